@@ -1,0 +1,91 @@
+// Turns a server's snapshots into the requests that it served between them.
+import ./bucket { Count }
+
+// Seconds since the start of 1970, in UTC.
+pub type Seconds = Int
+
+// One snapshot, with a count for each bucket. `follows_restart` is for a restart that the paste
+// declares, since one that the counts have already outgrown can't be seen in them.
+pub data Sample { at: Seconds, counts: List<Count>, follows_restart: Bool = false }
+
+pub type StepKind = first | ordinary | restart | new_edges
+
+// The requests between two snapshots. Nobody knows when a server's first one began counting.
+pub data Step { from: Seconds?, to: Seconds, kind: StepKind, counts: List<Count> }
+
+pub fn Step.total(self) -> Count { @counts.sum() }
+
+// Undoes counts that each include all the faster buckets. Such counts can't fall along a row.
+pub fn per_bucket(cumulative: [Count]) -> List<Count>? {
+  claim never panics
+  claim (result is none) == any i in 1..cumulative.size { cumulative[i] < cumulative[i - 1] }
+  claim if result is some(counts) {
+    counts.size == cumulative.size
+      and every i in 0..counts.size { counts[..i + 1].sum() == cumulative[i] }
+  }
+
+  var counts = List<Count>(), so_far = 0
+  for count in cumulative {
+    if count < so_far { return none }
+    counts.push(count - so_far)
+    so_far = count
+  }
+
+  counts
+}
+
+// Running totals only grow, so one bucket that fell is enough, even if the total rose.
+pub fn any_fell(before: [Count], after: [Count]) -> Bool {
+  require before.size == after.size
+  claim result == any i in 0..after.size { after[i] < before[i] }
+
+  after.size.any_below(i => after[i] < before[i])
+}
+
+// What running totals say was served between two snapshots. After a restart they began again from
+// zero, so all that the later one holds is new.
+pub fn step_between(before: Sample, after: Sample) -> Step {
+  require before.counts.size == after.counts.size
+  claim never panics
+  claim result.from == before.at and result.to == after.at
+  claim result.counts.size == after.counts.size
+
+  spec has_restarted = after.follows_restart
+    or any i in 0..after.counts.size { after.counts[i] < before.counts[i] }
+
+  claim if has_restarted { result.kind == :restart and result.counts == after.counts }
+  claim if not has_restarted {
+    result.kind == :ordinary
+      and every i, count in result.counts { before.counts[i] + count == after.counts[i] }
+  }
+
+  // A restart never makes a count negative, and never makes up requests.
+  claim every i, count in result.counts { 0 <= count <= after.counts[i] }
+
+  if after.follows_restart or any_fell(before.counts, after.counts) {
+    return Step { from: before.at, to: after.at, kind: :restart, counts: after.counts }
+  }
+
+  counts = List<Count>.filled_by(after.counts.size, i => after.counts[i] - before.counts[i])
+  Step { from: before.at, to: after.at, kind: :ordinary, counts }
+}
+
+// Makes one step for each sample. If the server had other edges before these, `changed_after` is
+// its last snapshot with those. Changing them takes a restart, so the new counts began since then.
+pub fn steps(samples: [Sample], are_running: Bool, changed_after: Seconds?) -> List<Step> {
+  require every sample in samples { sample.counts.size == samples[0].counts.size }
+  claim result.size == samples.size
+  claim every i, step in result { step.counts.size == samples[i].counts.size }
+
+  List.filled_by(samples.size, i => {
+    sample = samples[i]
+    if i == 0 {
+      kind: StepKind = if changed_after is none { :first } else { :new_edges }
+      Step { from: changed_after, to: sample.at, kind, counts: sample.counts }
+    } else if are_running {
+      step_between(samples[i - 1], sample)
+    } else {
+      Step { from: samples[i - 1].at, to: sample.at, kind: :ordinary, counts: sample.counts }
+    }
+  })
+}
