@@ -21,6 +21,11 @@ pub fn Span.is_open_ended(self) -> Bool { @high == forever }
 // One of a server's original buckets. `series` is the position of the series that it came from.
 pub data Bucket { series: Int, span: Span, count: Count }
 
+// Whether it has requests that could be on either side of `time`.
+pub fn Bucket.straddles(self, time: Nanos) -> Bool {
+  @count > 0 and @span.starts_by(time) and not @span.ends_by(time)
+}
+
 pub fn total(buckets: [Bucket]) -> Count { buckets.sum(bucket => bucket.count) }
 
 // The requests that took `time` or less, even if each was as slow as its bucket allows.

@@ -1,7 +1,8 @@
 // The promises that the page makes about its bounds, stated in terms of the requests' real times.
 // Nobody knows those times, so each promise is proved for all the times that the buckets allow.
 import ./bounds { Share, Target, everyone, judge, percentile }
-import ./bucket { Bucket, Nanos, possibly_within, surely_within, total }
+import ./bucket { Bucket, Nanos, Span, possibly_within, surely_within, total }
+import ./merge { possibly_inside, surely_inside }
 
 // `times[i]` lists how long each of the requests in `buckets[i]` might really have taken.
 spec fn could_be(buckets: [Bucket], times: [List<Nanos>]) -> Bool {
@@ -90,6 +91,15 @@ pub proof fn counts_are_bounded(buckets: [Bucket], times: [List<Nanos>], limit: 
   claim if total(buckets) returns all { all == requests(times) }
   claim if surely_within(buckets, limit) returns least { least <= within(times, limit) }
   claim if possibly_within(buckets, limit) returns most { within(times, limit) <= most }
+}
+
+// The number of requests that really fell in a common bucket is between its bounds.
+pub proof fn common_counts_are_bounded(buckets: [Bucket], times: [List<Nanos>], span: Span) {
+  require could_be(buckets, times)
+
+  spec real = times.sum(group => group.count(time => span.holds(time)))
+  claim if surely_inside(buckets, span) returns least { least <= real }
+  claim if possibly_inside(buckets, span) returns most { real <= most }
 }
 
 spec fn are_fastest(buckets: [Bucket], times: [List<Nanos>]) -> Bool {

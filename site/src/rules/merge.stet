@@ -1,0 +1,93 @@
+// Carries the original buckets onto common ones. Where an original bucket lies across a common
+// edge, its requests are shared out as if they were evenly spread, and the bounds say how wrong
+// that can be.
+import ./bucket { Bucket, Count, Nanos, Span, forever }
+import ./grid { Grid }
+import ./window { Series, TimeWindow, exact_tally, pool }
+
+pub data CommonBucket { span: Span, count: Count, at_least: Count, at_most: Count }
+
+// The accepted requests, in their original buckets and in the common ones.
+pub data Combined { original: List<Bucket>, common: List<CommonBucket> }
+
+pub fn combine(all: [Series], window: TimeWindow, grid_for: fn([Bucket]) -> Grid) -> Combined {
+  // The merged counts add up exactly to the accepted requests.
+  claim result.common.sum(bucket => bucket.count) == exact_tally(all, window, :accepted)
+  claim result.original.sum(bucket => bucket.count) == exact_tally(all, window, :accepted)
+
+  original = pool(all, window)
+  common = merge(original, grid_for(original))
+  Combined { original, common }
+}
+
+pub fn merge(buckets: [Bucket], grid: Grid) -> List<CommonBucket> {
+  claim result.sum(common => common.count) == buckets.sum(bucket => bucket.count)
+  claim result.size == grid.edges.size
+  claim every i, common in result { common.span == grid.span(i) }
+
+  var merged = List<CommonBucket>(), carried = 0
+  for i, edge in grid.edges {
+    invariant merged.sum(common => common.count) == carried
+    invariant if i > 0 { carried == estimated_within(buckets, grid.edges[i - 1]) }
+
+    span = grid.span(i)
+
+    // Taking differences of one running figure means that rounding can't lose or add a request.
+    so_far = estimated_within(buckets, edge)
+    merged.push(CommonBucket {
+      span,
+      count: so_far - carried,
+      at_least: surely_inside(buckets, span),
+      at_most: possibly_inside(buckets, span),
+    })
+
+    carried = so_far
+  }
+
+  merged
+}
+
+// How many requests took `time` or less, if they were spread evenly in their buckets.
+pub fn estimated_within(buckets: [Bucket], time: Nanos) -> Count {
+  claim if time == forever { result == buckets.sum(bucket => bucket.count) }
+
+  buckets.sum(bucket => part_within(bucket, time))
+}
+
+fn part_within(bucket: Bucket, time: Nanos) -> Count {
+  span = bucket.span
+  if time >= span.high { return bucket.count }
+  if time <= span.low { return 0 }
+
+  // A bucket with no upper edge is taken to end at twice its lower one.
+  width = if span.is_open_ended() { span.low } else { span.high - span.low }
+  if time - span.low >= width { return bucket.count }
+  bucket.count.mul_div(time - span.low, width, :floor) else never
+}
+
+pub fn surely_inside(buckets: [Bucket], span: Span) -> Count {
+  buckets.sum(it => if span.low <= it.span.low and it.span.high <= span.high {
+    it.count
+  } else {
+    0
+  })
+}
+
+pub fn possibly_inside(buckets: [Bucket], span: Span) -> Count {
+  buckets.sum(it => if it.span.starts_by(span.high) and span.starts_by(it.span.high) {
+    it.count
+  } else {
+    0
+  })
+}
+
+// The estimate never falls as the time grows, so no common bucket's count can be negative.
+pub proof fn estimates_only_grow(buckets: [Bucket], sooner: Nanos, later: Nanos) {
+  require sooner <= later
+  claim if estimated_within(buckets, sooner) returns fewer
+      and estimated_within(buckets, later) returns more {
+    fewer <= more
+  }
+
+  prove every bucket in buckets { part_within(bucket, sooner) <= part_within(bucket, later) }
+}
