@@ -1,0 +1,105 @@
+// Reads a whole paste. A line that can't be read is reported and left out, and the rest still
+// count.
+import ./snapshot { Format, Layout, Problem, Snapshot, Stamp, Unreadable }
+import ./tables { read_layout, read_row }
+import ./words { quoted, read_stamp, read_unix_time, split_words }
+
+pub data Paste { snapshots: List<Snapshot> = [], problems: List<Problem> = [] }
+
+// A heading that can't be read is `broken`, so that the lines under it aren't taken for part of
+// the one before.
+type Heading<T> = absent | broken | given(T)
+
+type Reader {
+  paste: Paste = Paste {},
+  server: Text? = none,
+  layout: Heading<Layout> = :absent,
+  stamp: Heading<Stamp> = :absent,
+  unnamed_tables: Int = 0,
+}
+
+pub fn read_paste(text: Str) -> Paste {
+  var reader = Reader {}
+  for index, line in text.trim_prefix("\u{feff}").lines() {
+    _ = reader.read_line(line.trim(), index + 1) catch e {
+      reader.paste.problems.push(Problem { line: index + 1, message: e.message })
+    }
+  }
+
+  reader.paste
+}
+
+fn Reader.read_line(edit self, line: Str, number: Int) {
+  content = line.cut('#').0.trim()
+  if content.strip_prefix("@") is some(rest) { return @read_time(split_words(rest)) }
+  words = split_words(content)
+  first = words.first() else return
+  match first.trim_suffix(":").lower_ascii()[..] {
+    "server" => @read_server(words[1..])
+    "edges" | "time" => @read_edges(:plain_table, words[1..])
+    "le" => @read_edges(:le_table, words[1..])
+    _ if first[0].is_digit() or first[0] == '-' => @read_counts(words, number)
+    else => {
+      // It may be a heading with a slip in it, so the rows below it can't be trusted.
+      @layout = :broken
+      fail Unreadable {
+        message: "A line begins with “server”, “edges” or a time, and not {quoted(first)}. "
+          + "Any rows under it are left out.",
+      }
+    }
+  }
+}
+
+fn Reader.read_server(edit self, words: [Str]) {
+  @layout = :absent
+  @server = if words.is_empty() { none } else { words.map(word => Text(word)).join(" ") }
+}
+
+fn Reader.read_edges(edit self, format: Format, words: [Str]) {
+  @layout = :broken
+  if @server is none { @unnamed_tables += 1 }
+  @layout = :given(read_layout(format, words))
+}
+
+fn Reader.read_time(edit self, words: [Str]) {
+  @stamp = :broken
+  if read_stamp(words) is some((stamp, size)) and size == words.size {
+    @stamp = :given(stamp)
+  } else if words is [word] and word.size >= 9 and read_unix_time(word) is some(stamp) {
+    @stamp = :given(stamp)
+  } else {
+    fail Unreadable {
+      message: "Write a time after the @, such as 14:05. The snapshots under it are left out.",
+    }
+  }
+}
+
+// A snapshot with no time of its own has that of the last @ line. It's none if that was unreadable.
+fn Reader.stamp_for(self, own: Stamp) -> Stamp? {
+  if own != :missing { return own }
+  match @stamp {
+    :absent => Stamp.missing
+    :broken => none
+    :given(stamp) => stamp
+  }
+}
+
+fn Reader.read_counts(edit self, words: [Str], line: Int) {
+  layout = match @layout {
+    :given(given) => given
+    :broken => return
+    :absent => fail Unreadable {
+      message: "These counts need a line such as “edges ms 100 250 1000 inf” above them.",
+    }
+  }
+
+  row = read_row(words, layout)
+  @paste.snapshots.push(Snapshot {
+    line,
+    server: @server else "server {@unnamed_tables}",
+    stamp: @stamp_for(row.stamp) else return,
+    layout,
+    counts: row.counts,
+    follows_restart: row.follows_restart,
+  })
+}

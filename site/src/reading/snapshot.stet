@@ -1,0 +1,35 @@
+// Snapshots as they were written, before anything has been decided about what they mean.
+import ../rules/bucket { Count }
+import ../rules/counters { Seconds }
+
+pub table Unit | symbol: Str | plural: Str    | nanos: Int {
+  nanoseconds  | "ns"        | "nanoseconds"  | 1
+  microseconds | "µs"        | "microseconds" | 1_000
+  milliseconds | "ms"        | "milliseconds" | 1_000_000
+  seconds      | "s"         | "seconds"      | 1_000_000_000
+}
+
+// A table whose edges line begins with `le` says that its counts are cumulative, as Prometheus's
+// are.
+pub type Format = plain_table | le_table | prometheus
+
+// `edges` rise, and leave out the last one, which is always infinity.
+pub data Layout { format: Format, edges: List<F64>, unit: Unit? }
+
+// A `clock` has only the seconds since midnight.
+pub type Stamp = missing | clock(Seconds) | dated(Seconds)
+
+pub data Snapshot {
+  line: Int,
+  server: Text,
+  stamp: Stamp,
+  layout: Layout,
+  counts: List<Count>,
+  follows_restart: Bool = false,
+} where counts.size == layout.edges.size + 1
+
+// Something in the paste that was left out, and why.
+pub data Problem { line: Int, message: Text }
+
+// The failure of a line that can't be read.
+pub data Unreadable { message: Text }
