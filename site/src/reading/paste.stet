@@ -1,5 +1,6 @@
 // Reads a whole paste. A line that can't be read is reported and left out, and the rest still
 // count.
+import ./prometheus { BucketLine, Scrapes, is_metric_line, read_bucket_line }
 import ./snapshot { Format, Layout, Problem, Snapshot, Stamp, Unreadable }
 import ./tables { read_layout, read_row }
 import ./words { quoted, read_stamp, read_unix_time, split_words }
@@ -16,6 +17,7 @@ type Reader {
   layout: Heading<Layout> = :absent,
   stamp: Heading<Stamp> = :absent,
   unnamed_tables: Int = 0,
+  scrapes: Scrapes = Scrapes(),
 }
 
 pub fn read_paste(text: Str) -> Paste {
@@ -26,10 +28,13 @@ pub fn read_paste(text: Str) -> Paste {
     }
   }
 
-  reader.paste
+  var paste = reader.paste
+  reader.scrapes.finish(edit paste.snapshots, edit paste.problems)
+  paste
 }
 
 fn Reader.read_line(edit self, line: Str, number: Int) {
+  if is_metric_line(line) { return @read_metric(line, number) }
   content = line.cut('#').0.trim()
   if content.strip_prefix("@") is some(rest) { return @read_time(split_words(rest)) }
   words = split_words(content)
@@ -102,4 +107,13 @@ fn Reader.read_counts(edit self, words: [Str], line: Int) {
     counts: row.counts,
     follows_restart: row.follows_restart,
   })
+}
+
+fn Reader.read_metric(edit self, line: Str, number: Int) {
+  bucket = read_bucket_line(line) else return
+  stamp = @stamp_for(bucket.stamp) else return
+
+  // A server line names the scrapes under it, unless it has a table of its own.
+  heading = if @layout is :absent { @server else "" } else { "" }
+  @scrapes.add(BucketLine { ..bucket, owner: "{heading} {bucket.owner}".trim(), stamp }, number)
 }
