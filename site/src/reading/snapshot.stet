@@ -16,6 +16,11 @@ pub type Format = plain_table | le_table | prometheus
 // `edges` rise, and leave out the last one, which is always infinity.
 pub data Layout { format: Format, edges: List<F64>, unit: Unit? }
 
+// The edges in whole nanoseconds, if they were written in `unit`.
+pub fn Layout.nanos(self, unit: Unit) -> List<Int> {
+  @edges.map(edge => (edge * F64(unit.nanos)).round().to_int_clamped())
+}
+
 // A `clock` has only the seconds since midnight.
 pub type Stamp = missing | clock(Seconds) | dated(Seconds)
 

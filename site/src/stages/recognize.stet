@@ -4,13 +4,13 @@ import ../rules/bucket { Count }
 import ../rules/counters { Sample, any_fell, per_bucket }
 
 pub table Shape | label: Str {
-  separate | "Separate counts"
-  cumulative | "Cumulative"
+  separate      | "Separate counts"
+  cumulative    | "Cumulative"
 }
 
 pub table Counting | label: Str {
-  running | "Running totals"
-  per_interval | "Per interval"
+  running          | "Running totals"
+  per_interval     | "Per interval"
 }
 
 // What's `stated` in the paste can't be overruled, and a `guess` is worth checking.
@@ -34,7 +34,11 @@ pub fn find_unit(layout: Layout) -> Finding<Unit> {
 
   last = layout.edges.last() else 0.0
   value = Unit.all.last_where(unit => last * F64(unit.nanos) <= 200e9) else Unit.nanoseconds
-  Finding { value, basis: :guess, reason: "No unit is given, and the last edge is {last.without_exponent().trim_suffix(".0")}." }
+  Finding {
+    value,
+    basis: :guess,
+    reason: "No unit is given, and the last edge is {last.without_exponent().trim_suffix(".0")}.",
+  }
 }
 
 // It goes by most of the rows, so that one slip doesn't change how all the others are read.
@@ -44,7 +48,10 @@ pub fn find_shape(format: Format, rows: [List<Count>]) -> Finding<Shape> {
   }
 
   used = rows.filter(row => row.any(count => count > 0))
-  if used.is_empty() { return Finding { value: :separate, basis: :clear, reason: "Every count is 0." } }
+  if used.is_empty() {
+    return Finding { value: :separate, basis: :clear, reason: "Every count is 0." }
+  }
+
   rising = used.filter(row => per_bucket(row) is not none)
   falling = used.size - rising.size
   if rising.size > falling {
@@ -74,7 +81,11 @@ pub fn find_counting(format: Format, samples: [Sample]) -> Finding<Counting> {
   }
 
   if samples.size < 2 {
-    return Finding { value: :running, basis: :clear, reason: "With one snapshot, it makes no difference." }
+    return Finding {
+      value: :running,
+      basis: :clear,
+      reason: "With one snapshot, it makes no difference.",
+    }
   }
 
   var grew = 0, fell = 0
@@ -92,10 +103,20 @@ fn counting_from(grew: Int, fell: Int) -> Finding<Counting> {
   if changes == 0 {
     Finding { value: :running, basis, reason: "The counts never change." }
   } else if grew >= fell {
-    Finding { value: :running, basis, reason: "No bucket falls in {grew} of {changes.with_noun("change")}." }
+    Finding {
+      value: :running,
+      basis,
+      reason: "No bucket falls in {grew} of {changes.with_noun("change")}.",
+    }
   } else {
-    Finding { value: :per_interval, basis, reason: "A bucket falls in {fell} of {changes.with_noun("change")}." }
+    Finding {
+      value: :per_interval,
+      basis,
+      reason: "A bucket falls in {fell} of {changes.with_noun("change")}.",
+    }
   }
 }
 
-fn clear_if(is_clear: Bool) -> Basis { if is_clear { :clear } else { :guess } }
+fn clear_if(is_clear: Bool) -> Basis {
+  if is_clear { :clear } else { :guess }
+}

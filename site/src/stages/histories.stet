@@ -1,0 +1,104 @@
+// Sorts the snapshots into each server's history, and splits that wherever its edges change.
+import ../reading/snapshot { Layout, Problem, Snapshot }
+import ../rules/counters { Seconds }
+
+pub const day = 86_400
+
+pub data Timed { at: Seconds, snapshot: Snapshot }
+
+// Each run has the snapshots that were taken with one set of edges, and none is empty.
+pub data History { server: Text, runs: List<List<Timed>> }
+
+pub fn histories(snapshots: [Snapshot], edit problems: List<Problem>) -> List<History> {
+  var found = List<History>()
+  for server, own in place_in_time(snapshots).group_by(it => Text(it.snapshot.server)) {
+    in_order = without_repeats(own.sorted_by(it => it.at), edit problems)
+    found.push(History { server, runs: split_runs(without_partial(in_order, edit problems)) })
+  }
+
+  found
+}
+
+// A clock time is on the day of the first dated snapshot, and a snapshot with no time comes last.
+fn place_in_time(snapshots: [Snapshot]) -> List<Timed> {
+  dates = snapshots.filter_map(it => if it.stamp is :dated(at) { at } else { none })
+  midnight = (dates.first() else 0).round_down(day)
+  var clocks = Clocks {}
+  times: List<Seconds?> = snapshots.map(snapshot => match snapshot.stamp {
+    :dated(at) => at
+    :clock(seconds) => midnight + clocks.follow(snapshot.server, seconds)
+    :missing => none
+  })
+
+  latest = times.filter_map(at => at).max() else 0
+  List.filled_by(snapshots.size, i => Timed { at: times[i] else latest, snapshot: snapshots[i] })
+}
+
+type Clocks { first: Seconds? = none, latest: Map<Text, Seconds> = Map() }
+
+// A clock that goes back by more than half a day has passed midnight.
+fn Clocks.follow(edit self, server: Str, seconds: Seconds) -> Seconds {
+  previous = @latest.get(server) else @first else seconds
+  at = seconds + max((previous - day / 2 - seconds).ceil_div(day), 0) * day
+  @latest[server] = at
+  if @first is none { @first = at }
+  at
+}
+
+fn without_repeats(in_order: [Timed], edit problems: List<Problem>) -> List<Timed> {
+  var kept = List<Timed>()
+  for timed in in_order {
+    if kept.last() is some(last) and last.at == timed.at {
+      message = "{timed.snapshot.server} already has a snapshot for this time, on line {last.snapshot.line}."
+      problems.push(Problem { line: timed.snapshot.line, message })
+    } else {
+      kept.push(timed)
+    }
+  }
+
+  kept
+}
+
+// A scrape that has lost a line would pass for a change of edges, and so for a restart, and all of
+// the server's running totals would be counted again.
+fn without_partial(in_order: [Timed], edit problems: List<Problem>) -> List<Timed> {
+  var kept = List<Timed>()
+  for i, timed in in_order {
+    layout = timed.snapshot.layout
+    beside = [i - 1, i + 1].filter_map(at => in_order.get(at).map(it => copy it.snapshot.layout))
+    if not beside.has(layout) and beside.any(other => is_part_of(layout, other)) {
+      message = "This scrape lacks some of the buckets of the one beside it."
+      problems.push(Problem { line: timed.snapshot.line, message })
+    } else {
+      kept.push(timed)
+    }
+  }
+
+  kept
+}
+
+fn is_part_of(part: Layout, whole: Layout) -> Bool {
+  part.format == :prometheus
+    and whole.format == :prometheus
+    and part.edges.all(edge => whole.edges.has(edge))
+}
+
+fn split_runs(in_order: [Timed]) -> List<List<Timed>> {
+  var runs = List<List<Timed>>()
+  for timed in in_order {
+    if edit runs.last() is some(run) and are_alike(run[0].snapshot.layout, timed.snapshot.layout) {
+      run.push(timed)
+    } else {
+      runs.push([timed])
+    }
+  }
+
+  runs
+}
+
+// The same edges may be written once in seconds and once in milliseconds, or once with no unit.
+fn are_alike(a: Layout, b: Layout) -> Bool {
+  if a.format != b.format { return false }
+  if a.unit is some(a_unit) and b.unit is some(b_unit) { return a.nanos(a_unit) == b.nanos(b_unit) }
+  a.edges == b.edges
+}
