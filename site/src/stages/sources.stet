@@ -1,0 +1,124 @@
+// Takes a paste as far as the requests in each step of each server's history.
+import json { Json }
+
+import ../reading/paste { Paste }
+import ../reading/snapshot { Layout, Problem, Unit }
+import ../rules/bucket { Nanos, Span, forever }
+import ../rules/counters { Sample, per_bucket, steps }
+import ../rules/window { Series }
+import ./histories { History, Timed, histories }
+import ./recognize { Counting, Finding, Shape, find_counting, find_shape, find_unit }
+
+// What the engineer has said about one source, in place of what was recognized.
+pub data Choices {
+  unit: Unit? = none,
+  shape: Shape? = none,
+  counting: Counting? = none,
+  is_included: Bool = true,
+}
+
+pub Choices is Json
+
+// One server with one set of edges. `server` is its position among the servers.
+pub data Source {
+  key id: Text,
+  name: Text,
+  server: Int,
+  unit: Finding<Unit>,
+  shape: Finding<Shape>,
+  counting: Finding<Counting>,
+  series: Series,
+}
+
+pub fn Source.guesses(self) -> Int {
+  if not @series.is_included { return 0 }
+  [@unit.basis, @shape.basis, @counting.basis].count(basis => basis == :guess)
+}
+
+pub data Intake {
+  servers: List<Text> = [],
+  sources: List<Source> = [],
+  problems: List<Problem> = [],
+}
+
+pub fn take_in(paste: Paste, choices: Map<Text, Choices>) -> Intake {
+  var intake = Intake { problems: paste.problems }
+  for history in histories(paste.snapshots, edit intake.problems) {
+    for at in 0..history.runs.size { intake.add_run(history, at, choices) }
+    intake.servers.push(history.server)
+  }
+
+  intake.problems.sort_by(problem => problem.line)
+  intake
+}
+
+fn Intake.add_run(edit self, history: History, at: Int, all_choices: Map<Text, Choices>) {
+  run = history.runs[at]
+  layout = (run.first_where(it => it.snapshot.layout.unit is not none) else run[0]).snapshot.layout
+
+  // The edges are part of the id, so that a choice isn't applied to different data.
+  id = "{history.server}/{at}/{layout.edges.map(edge => "{edge}").join(" ")}"
+  choices = all_choices.get(id) else Choices {}
+
+  unit = find_unit(layout).unless_chosen(choices.unit)
+  shape = find_shape(layout.format, run.map(it => it.snapshot.counts)).unless_chosen(choices.shape)
+  samples = separate_samples(run, shape.value, edit @problems)
+  counting = find_counting(layout.format, samples).unless_chosen(choices.counting)
+
+  var series = Series { spans: [], steps: [], is_included: choices.is_included }
+  if spans_of(layout, unit.value) is some(spans) {
+    changed_after = history.runs.get(at - 1)?.last()?.at
+    series = Series {
+      ..series,
+      spans,
+      steps: steps(samples, counting.value == :running, changed_after),
+    }
+  } else {
+    message =
+      "In {unit.value.plural}, this server's edges are over 100 days or under a nanosecond apart."
+    @problems.push(Problem { line: run[0].snapshot.line, message })
+  }
+
+  name = run_name(history, at)
+  @sources.push(Source { id, name, server: @servers.size, unit, shape, counting, series })
+}
+
+fn run_name(history: History, at: Int) -> Text {
+  match history.runs.size {
+    1 => history.server
+    2 => "{history.server} ({if at == 0 { "old" } else { "new" }})"
+    else => "{history.server} (edges {at + 1})"
+  }
+}
+
+fn separate_samples(run: [Timed], shape: Shape, edit problems: List<Problem>) -> List<Sample> {
+  var samples = List<Sample>()
+  for timed in run {
+    snapshot = timed.snapshot
+    counts = if shape == :separate {
+      snapshot.counts
+    } else {
+      per_bucket(snapshot.counts) else {
+        message = "These counts are cumulative, so none can be less than the one before it."
+        problems.push(Problem { line: snapshot.line, message })
+        continue
+      }
+    }
+
+    samples.push(Sample { at: timed.at, counts, follows_restart: snapshot.follows_restart })
+  }
+
+  samples
+}
+
+fn spans_of(layout: Layout, unit: Unit) -> List<Span>? {
+  var spans = List<Span>(), low: Nanos = 0
+  for edge in layout.nanos(unit) {
+    if edge >= forever or (edge <= low and not spans.is_empty()) { return none }
+    spans.push(Span { low, high: edge })
+    low = edge
+  }
+
+  spans.push(Span { low, high: forever })
+  spans
+}

@@ -1,0 +1,120 @@
+import ../reading/paste { read_paste }
+import ../rules/bounds { Share, Target, judge, percentile }
+import ../rules/bucket { Count }
+import ../rules/grid { round_edges }
+import ../rules/helpers { above, ms, span }
+import ../rules/merge { combine }
+import ../rules/window { TimeWindow }
+import ./stops { usual_stretch }
+
+fn intake_of(text: Str) -> Intake { take_in(read_paste(text), Map()) }
+
+fn counts_in(source: Source) -> List<List<Count>> { source.series.steps.map(step => step.counts) }
+
+test "cumulative running totals in seconds become separate counts for each step" {
+  source = intake_of("edges 0.1 0.25\n0:00 5 8 9\n0:01 6 12 13\n0:02 1 1 1").sources[0]
+  expect source.series.spans == [span(0, 100), span(100, 250), above(250)]
+  expect counts_in(source) == [[5, 3, 1], [1, 3, 0], [1, 0, 0]]
+}
+
+test "a restart that cumulative counts hide is found in the separate ones" {
+  source = intake_of("le 1s\n0:00 5 10\n0:01 50 52\n0:02 60 63").sources[0]
+  expect counts_in(source) == [[5, 5], [50, 2], [10, 1]]
+}
+
+test "a cumulative row that falls is left out" {
+  intake = intake_of("le 1s\n0:00 5 10\n0:01 50 20\n0:02 60 70")
+  expect intake.problems.map(it => it.line) == [3]
+  expect counts_in(intake.sources[0]) == [[5, 5], [55, 5]]
+}
+
+test "an upgraded server is two sources, and the second starts where the first ended" {
+  intake = intake_of("server a\nedges 1s\n0:00 5 1\n0:01 6 1\nedges 2s\n0:02 4 0")
+  expect intake.sources.map(it => (it.name, it.server)) == [("a (old)", 0), ("a (new)", 0)]
+  expect intake.sources[1].series.steps[0].from == 60
+}
+
+test "edges that don't fit their unit are refused" {
+  intake = intake_of("edges {each("1e9s", "0.1ns 0.2ns")}\n0:00 5 1\n0:01 5 1 1")
+  expect intake.problems.size == 2 and counts_in(intake.sources[0]) == []
+}
+
+test "the usual window starts before any snapshot only if a server has just one" {
+  (two, one) = ("server a\nedges 1s\n0:01 1 1\n0:02 2 2\n", "server b\nedges 1s\n0:03 1 1\n")
+  expect usual_stretch(intake_of(two).sources).window().from == 60
+  expect usual_stretch(intake_of(two + one).sources).window().from is none
+  expect usual_stretch([]).window().from is none
+}
+
+// The rest of this file simulates servers whose uploads' real times are known, writes out what
+// they would report, and checks the whole pipeline against the truth.
+type Millis = Int where 0 <= it <= 40
+
+data Minute { uploads: List<Millis>, restarts_first: Bool }
+
+data Simulated {
+  edges: List<Millis>,
+  in_seconds: Bool,
+  is_cumulative: Bool,
+  is_running: Bool,
+  minutes: List<Minute>,
+}
+
+fn Simulated.write(self, name: Str) -> Text {
+  edges = Set.of(@edges + [20]).keys().sorted()
+  written = edges.map(edge => if @in_seconds { "0.{edge.zero_pad(3)}s" } else { "{edge}ms" })
+  var text = "server {name}\nedges {written.join(" ")}\n", held = List<Millis>()
+  for i, minute in @minutes {
+    if minute.restarts_first or not @is_running { held.clear() }
+    held.extend(minute.uploads)
+    cells = List.filled_by(edges.size + 1, at => {
+      low = if @is_cumulative { -1 } else { edges.get(at - 1) else -1 }
+      "{held.count(time => low < time <= (edges.get(at) else 40))}"
+    })
+
+    mark = if minute.restarts_first and @is_running { "restart" } else { "" }
+    text.add("{i / 60}:{(i % 60).zero_pad(2)} {cells.join(" ")} {mark}\n")
+  }
+
+  text
+}
+
+fn simulated_intake(servers: [Simulated]) -> Intake {
+  paste = read_paste(List.filled_by(servers.size, i => servers[i].write("{i}")).join(""))
+  choices = Map.of(take_in(paste, Map()).sources, source => {
+    server = servers[source.name.to_int() else panic("each is named by its position")]
+    shape: Shape = if server.is_cumulative { :cumulative } else { :separate }
+    counting: Counting = if server.is_running { :running } else { :per_interval }
+    (source.id, Choices { shape, counting })
+  })
+
+  take_in(paste, choices)
+}
+
+test "the pipeline agrees with the uploads' real times" (
+  servers: List<Simulated>,
+  share: Share,
+  limit: Millis,
+) {
+  intake = simulated_intake(servers)
+  expect intake.problems == []
+
+  // The window leaves out each server's first minute, and all from its fifth on.
+  real = servers
+    .flat_map(
+      it => it.minutes.first_items(4)[min(1, it.minutes.size)..].flat_map(minute => minute.uploads)
+    )
+    .sorted()
+  window = TimeWindow { from: 0, to: 180 }
+  combined = combine(intake.sources.map(it => it.series), window, buckets => round_edges(buckets))
+  expect combined.common.sum(it => it.count) == real.size
+  expect combined.common.all(
+    it => it.at_least <= real.count(time => it.span.holds(ms(time))) <= it.at_most
+  )
+  if real.is_empty() { return }
+
+  real_percentile = real[(real.size * share).ceil_div(100_000) - 1]
+  expect percentile(combined.original, share) is some(range) and range.holds(ms(real_percentile))
+  verdict = judge(combined.original, Target { share, limit: ms(limit) })
+  expect verdict != if real_percentile <= limit { :missed } else { :met }
+}
