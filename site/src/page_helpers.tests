@@ -1,0 +1,19 @@
+// Steps and questions that the page tests share.
+import test_tabs { BrowserTab, css, open_tab }
+
+import ./examples { Example }
+
+pub fn open_with(text: Str) -> BrowserTab {
+  tab = open_tab("/")
+  tab.type("Snapshots", text)
+  tab
+}
+
+// It has 60, 39 and 1 uploads around edges at 100 ms and 1 s, and 80, 20 and 0 around 200 and 500
+// ms.
+pub fn open_small() -> BrowserTab { open_with(Example.by_hand.text) }
+
+// The text of each element that matches, with ordinary spaces.
+pub fn shown(tab: BrowserTab, selector: Str) -> List<Text> {
+  tab.texts(css(selector)).map(text => text.replace("\u{a0}", " "))
+}

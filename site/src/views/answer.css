@@ -1,0 +1,22 @@
+.answer {
+  container-type: inline-size;
+  display: grid;
+  grid-template-columns: minmax(0, 1fr);
+  gap: 2rem;
+  max-inline-size: 68rem;
+  margin-inline: auto;
+  padding: 1.25rem clamp(1rem, 2.5vw, 2rem) 3rem;
+}
+
+.summary {
+  display: grid;
+  grid-template-columns: minmax(0, 1fr);
+  gap: 0.75rem;
+}
+
+.basis {
+  margin: -0.25rem 0 0;
+  color: var(--muted-foreground);
+}
+
+.empty { margin-block-start: 15vh; }

@@ -1,0 +1,86 @@
+import extra/code_view { CodeField, Mark }
+
+import ../reading/snapshot { Problem }
+import ../workspace
+import ./stage { Stage }
+
+const problems_shown = 5
+
+pub view PasteStage() {
+  live servers = workspace.intake.servers.size.with_noun("server")
+  live snapshots = workspace.series.sum(series => series.steps.size).with_noun("snapshot")
+
+  <Stage number={1} title="Paste snapshots" outcome="{@snapshots} from {@servers}">
+    <Editor/>
+    <Problems problems={workspace.intake.problems}/>
+    <FormatHelp/>
+  </Stage>
+}
+
+view Editor() {
+  var draft = workspace.text
+  live marks = marks_for(workspace.text, workspace.intake.problems)
+
+  task pass_on {
+    restart on @draft
+
+    workspace.set_text(@draft)
+  }
+
+  <div class="editor">
+    <CodeField
+      id="snapshots"
+      aria-label="Snapshots"
+      placeholder="Paste tables or Prometheus scrapes here."
+      marks={@marks}
+      value={edit @draft}
+    />
+  </div>
+}
+
+fn marks_for(text: Str, problems: [Problem]) -> List<Mark> {
+  if problems.is_empty() { return [] }
+  lines = text.lines()
+  problems.map(it => Mark { line: it.line, start: 0, end: lines[it.line - 1].size })
+}
+
+view Problems(problems: [Problem]) {
+  if not problems.is_empty() {
+    <ul class="problems" aria-label="Left out">
+      for i, problem in problems.first_items(problems_shown) key i {
+        <li><b>"Line {problem.line}: "</b>{problem.message}</li>
+      }
+      if problems.size > problems_shown { <li>"And {problems.size - problems_shown} more."</li> }
+    </ul>
+  }
+}
+
+pub const table_sample = """
+  server web-1
+  edges ms  100  250  1000  inf
+  14:00      40   25     9    1
+  14:05      95   61    20    2
+  """
+
+pub const scrape_sample = """
+  @ 14:00
+  upload_seconds_bucket\{instance="web-2",le="0.5"} 80
+  upload_seconds_bucket\{instance="web-2",le="+Inf"} 96
+  """
+
+view FormatHelp() {
+  <details>
+    <summary>"What can I paste?"</summary>
+    <p>
+      "A table for each server, with the buckets' upper edges and then a row for each snapshot:"
+    </p>
+    <pre>{table_sample}</pre>
+    <p>
+      "Spaces, tabs or commas divide the columns. Give new edges where a server was upgraded, and "
+      "end a row with " <code>"restart"</code> " if it restarted without any count falling."
+    </p>
+    <p>"Or Prometheus scrapes. If they have no timestamps, put the time above each:"</p>
+    <pre>{scrape_sample}</pre>
+    <p>"Nothing that you paste leaves this browser."</p>
+  </details>
+}

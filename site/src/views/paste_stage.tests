@@ -1,0 +1,19 @@
+import test_tabs
+
+import ../page_helpers { open_with, shown }
+
+with test_tabs
+
+test "both of the help's samples can be pasted" {
+  tab = open_with("{table_sample}\n{scrape_sample}")
+  expect tab.is_visible("3 snapshots from 2 servers") and shown(tab, ".problems li") == []
+}
+
+test "bad lines are listed until they're mended" {
+  tab = open_with("edges 1s\n0:00 1 x\n0:01 1 2")
+  expect shown(tab, ".problems li") == ["Line 2: “x” isn't a whole number."]
+  tab.type("Snapshots", "edges 1s\n" + "0:00 1\n".repeat(7))
+  expect shown(tab, ".problems li").last() == "And 2 more."
+  tab.type("Snapshots", "edges 1s\n0:00 1 2")
+  expect shown(tab, ".problems li") == []
+}

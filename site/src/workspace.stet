@@ -1,0 +1,27 @@
+// What the engineer has pasted and chosen, and all that follows from it.
+import ./examples { Example }
+import ./reading/paste { read_paste }
+import ./rules/bounds { Share, percentile }
+import ./rules/bucket { total }
+import ./rules/grid { round_edges }
+import ./rules/merge { combine }
+import ./stages/sources { take_in }
+import ./stages/stops { usual_stretch }
+
+pub var text: Text = Example.upgrade.text
+
+// The percentile that the headline is about.
+pub var share: Share = 99_000
+
+pub live paste = read_paste(@text)
+pub live intake = take_in(@paste, Map())
+pub live series = @intake.sources.map(source => source.series)
+pub live stretch = usual_stretch(@intake.sources)
+pub live combined = combine(@series, @stretch.window(), buckets => round_edges(buckets))
+pub live buckets = @combined.original
+pub live accepted = total(@buckets)
+pub live range = percentile(@buckets, @share)
+
+pub fn set_text(pasted: Str) { @text = pasted }
+
+pub fn ask_about(chosen: Share) { @share = chosen }
