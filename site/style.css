@@ -48,3 +48,11 @@
   padding: 1.25rem 1.25rem 1rem 1rem;
   background: var(--sidebar);
 }
+
+/* Each server keeps one color throughout. None is amber, green or red. */
+.server-0 { --server: light-dark(#3b62d1, #7d9cf5); }
+.server-1 { --server: light-dark(#0e93a8, #45c2d6); }
+.server-2 { --server: light-dark(#8b52cc, #b98df0); }
+.server-3 { --server: light-dark(#d1569c, #ee8cc3); }
+.server-4 { --server: light-dark(#5c6b82, #9fadc4); }
+.server-5 { --server: light-dark(#8a6650, #c7a38c); }

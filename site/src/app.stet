@@ -1,6 +1,7 @@
 // The page's frame: the pipeline on one side, and its answer on the other.
 import extra/panes { Pane, Panes }
 import widgets/tabs
+import widgets/tooltips
 
 import ./views/answer { Answer }
 import ./views/paste_stage { PasteStage }
@@ -56,6 +57,7 @@ view Page() {
         </tabs.Panel>
       }
     </main>
+    <tooltips.Tooltips/>
   </div>
 }
 

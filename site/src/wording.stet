@@ -57,6 +57,11 @@ pub fn percent(part: Count, whole: Count, rounding: Round) -> Text {
   "{decimal(thousandths.mul_div(1, 10, rounding) else never, 100)}%"
 }
 
+pub fn percent_range(least: Count, most: Count, whole: Count) -> Text {
+  if least == most { return percent(least, whole, :floor) }
+  "{percent(least, whole, :floor)} to {percent(most, whole, :ceiling)}"
+}
+
 pub fn uploads(count: Count) -> Text {
   "{count.with_commas()} {if count == 1 { "upload" } else { "uploads" }}"
 }

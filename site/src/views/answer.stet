@@ -1,6 +1,7 @@
 // Everything that comes out of the pipeline.
 import ../wording { uploads }
 import ../workspace
+import ./chart { Chart }
 import ./headline { Headline, Percentiles }
 
 pub view Answer() {
@@ -12,6 +13,7 @@ pub view Answer() {
           "That holds wherever the {uploads(workspace.accepted)} fell in their buckets."
         </p>
         <Percentiles/>
+        <Chart range={range}/>
       </section>
     } else {
       <div class="empty">

@@ -1,0 +1,50 @@
+import test_tabs { css }
+
+import ../page_helpers { open_small, shown }
+
+with test_tabs
+
+// The edges at 100, 200, 500 and 1,000 ms are 18.8, 37.6, 62.4 and 81.2 percent of the way across.
+test "the band steps through the least and the most that can have finished" {
+  tab = open_small()
+
+  // The least are 0%, 30%, 70%, 80% and 99.5%, and the most are 70%, 89.5%, 99.5% twice, and 100%.
+  least = "0.0,100.0 18.8,100.0 18.8,83.4 37.6,83.4 37.6,70.2 62.4,70.2 62.4,66.0 81.2,66.0 81.2,35.7 100.0,35.7"
+  most = "0.0,70.2 18.8,70.2 18.8,60.2 37.6,60.2 37.6,35.7 62.4,35.7 62.4,35.7 81.2,35.7 81.2,0.0 100.0,0.0"
+  expect tab.attribute(css("path.met"), "d") == "M{least} 100.0,100.0 0.0,100.0Z"
+  expect tab.attribute(css("path.missed"), "d") == "M{most} 100.0,0.0 0.0,0.0Z"
+  expect tab.attribute(css("path.doubt"), "d")
+    == "M{least} {most.words().list().reversed().map(it => Text(it)).join(" ")}Z"
+}
+
+test "the bracket spans the percentile's range, at its level" {
+  tab = open_small()
+  test_tabs.wait(1s)
+  (plot, bracket) = (tab.bounding_box(css(".plot")), tab.bounding_box(css(".bracket")))
+  expect shown(tab, ".bracket") == ["p99: 200 ms – 1 s"]
+  expect ((bracket.x - plot.x) / plot.width).is_near(0.376, 0.002)
+  expect (bracket.width / plot.width).is_near(0.812 - 0.376, 0.002)
+  expect ((bracket.y + bracket.height / 2.0 - plot.y) / plot.height).is_near(0.411, 0.005)
+}
+
+test "pointing at a time reads off its bounds" {
+  tab = open_small()
+  tab.point_at(css(".plot"), tab.bounding_box(css(".plot")).width * 0.486, 20.0)
+  expect shown(tab, ".readout") == ["70% to 99.5% within 300 ms"]
+  tab.hover(css("h1"))
+  expect shown(tab, ".readout") == []
+}
+
+test "each server's lane has its own buckets" {
+  tab = open_small()
+  expect shown(tab, ".lane") == ["old", "new"]
+  expect tab.attribute(css(".lane:nth-child(2) .bucket:nth-child(3)"), "aria-label")
+    == "200\u{a0}ms – 500\u{a0}ms: 20 uploads"
+
+  (plot, bucket) = (
+    tab.bounding_box(css(".plot")),
+    tab.bounding_box(css(".lane:nth-child(2) .bucket:nth-child(3)")),
+  )
+  expect ((bucket.x - plot.x) / plot.width).is_near(0.376, 0.002)
+  expect (bucket.width / plot.width).is_near(0.624 - 0.376, 0.002)
+}
