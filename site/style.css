@@ -56,3 +56,30 @@
 .server-3 { --server: light-dark(#d1569c, #ee8cc3); }
 .server-4 { --server: light-dark(#5c6b82, #9fadc4); }
 .server-5 { --server: light-dark(#8a6650, #c7a38c); }
+
+/* A part of the answer, with its heading. */
+.part {
+  display: grid;
+  grid-template-columns: minmax(0, 1fr);
+  gap: 0.65rem;
+}
+
+.part h2 { margin: 0; font-size: 1.1rem; }
+.part hgroup p { margin: 0.1rem 0 0; font-size: 0.875rem; }
+
+/* A target's number, both in the list and on the chart. */
+.pin {
+  display: grid;
+  place-items: center;
+  inline-size: 1.35rem;
+  block-size: 1.35rem;
+  border-radius: 50%;
+  background: var(--muted-foreground);
+  color: var(--background);
+  font-size: 0.75rem;
+  font-weight: 700;
+}
+
+.pin.verdict-met { background: var(--success); }
+.pin.verdict-missed { background: var(--destructive); }
+.pin.verdict-undecided { background: var(--warning); }

@@ -1,7 +1,7 @@
 // What the engineer has pasted and chosen, and all that follows from it.
 import ./examples { Example }
 import ./reading/paste { read_paste }
-import ./rules/bounds { Share, percentile }
+import ./rules/bounds { Share, Target, percentile }
 import ./rules/bucket { total }
 import ./rules/grid { round_edges }
 import ./rules/merge { combine }
@@ -12,6 +12,7 @@ pub var text: Text = Example.upgrade.text
 
 // The percentile that the headline is about.
 pub var share: Share = 99_000
+pub var targets = Example.upgrade.targets()
 
 pub live paste = read_paste(@text)
 pub live intake = take_in(@paste, Map())
@@ -25,3 +26,11 @@ pub live range = percentile(@buckets, @share)
 pub fn set_text(pasted: Str) { @text = pasted }
 
 pub fn ask_about(chosen: Share) { @share = chosen }
+
+pub fn add_target(target: Target) { @targets.push(target) }
+
+pub fn move_target(at: Int, target: Target) {
+  if edit @targets.get(at) is some(moved) { moved = target }
+}
+
+pub fn remove_target(at: Int) { _ = @targets.remove(at) }

@@ -41,3 +41,15 @@ pub fn fraction_y(fraction: F64) -> F64 {
 }
 
 pub fn share_y(share: Share) -> F64 { fraction_y(F64(share) / F64(everyone)) }
+
+// The nearest share that someone might choose, such as 75%, 98% or 99.7%.
+pub fn share_at(y: F64) -> Share {
+  odds = (10.0).pow(top_odds - y.clamp(0.0, 100.0) / 100.0 * (top_odds - bottom_odds))
+  slower = (F64(everyone) / (1.0 + odds)).round().to_int_clamped(1, 95_000)
+  everyone
+    - if slower < 10_000 {
+      to_digits(slower, 1, :half_up)
+    } else {
+      (slower + 2500).round_down(5000)
+    }
+}

@@ -13,3 +13,8 @@ test "none and all of the uploads are at the chart's bottom and top" {
   expect [0.0, 0.5, 0.99, 1.0].map(it => fraction_y(it).to_fixed(1))
     == ["100.0", "76.8", "41.1", "0.0"]
 }
+
+test "pointing at a usual share finds it" {
+  share: Share = each(5_000, 50_000, 75_000, 90_000, 95_000, 99_000, 99_500, 99_990)
+  expect share_at(share_y(share)) == share
+}

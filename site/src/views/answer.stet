@@ -3,6 +3,7 @@ import ../wording { uploads }
 import ../workspace
 import ./chart { Chart }
 import ./headline { Headline, Percentiles }
+import ./targets { Targets }
 
 pub view Answer() {
   <div class="answer">
@@ -15,6 +16,7 @@ pub view Answer() {
         <Percentiles/>
         <Chart range={range}/>
       </section>
+      <Targets/>
     } else {
       <div class="empty">
         <h2>"Nothing to combine yet"</h2>

@@ -112,3 +112,5 @@ path.doubt {
 }
 
 .readout.on-left span { inset-inline: auto 0.4rem; }
+
+.plot:has(:global(.held)) .readout { display: none; }

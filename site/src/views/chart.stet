@@ -5,6 +5,7 @@ import ../rules/bucket { Nanos, Span, possibly_within, surely_within }
 import ../wording { exact_time, percent_range, range_text, share_number, share_text }
 import ../workspace
 import ./lanes { Lanes }
+import ./pins { Pins }
 
 pub view Chart(range: Span) {
   var pointed: Nanos? = none
@@ -25,6 +26,7 @@ pub view Chart(range: Span) {
       <Band axis={@axis}/>
       <Gridlines axis={@axis}/>
       <Bracket axis={@axis} range={range}/>
+      <Pins axis={@axis}/>
       if @pointed is some(time) { <Readout x={@axis.x(time)} time={time}/> }
     </div>
     <Lanes axis={@axis} range={range}/>

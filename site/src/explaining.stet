@@ -1,0 +1,41 @@
+// The sentences that explain an answer, which the page and the copied report share.
+import ./rules/bounds { Target, Verdict, judge, needed }
+import ./rules/bucket { Bucket, possibly_within, surely_within, total }
+import ./rules/doubt { straddlers }
+import ./stages/sources { Source }
+import ./wording { bucket_text, exact_time, percent, share_text, uploads }
+
+pub fn target_text(target: Target) -> Text {
+  "{share_text(target.share)} within {exact_time(target.limit)}"
+}
+
+pub table verdict_text(verdict: Verdict) -> Str {
+  :met         => "Met"
+  :missed      => "Missed"
+  :undecided   => "Can't tell"
+  :no_requests => "No uploads"
+}
+
+pub fn bucket_name(bucket: Bucket, sources: [Source]) -> Text {
+  "the “{bucket_text(bucket.span)}” bucket on {sources[bucket.series].name}"
+}
+
+pub fn explain_verdict(target: Target, buckets: [Bucket], sources: [Source]) -> Text {
+  requests = total(buckets)
+  least = percent(surely_within(buckets, target.limit), requests, :floor)
+  most = percent(possibly_within(buckets, target.limit), requests, :ceiling)
+  match judge(buckets, target) {
+    :met => "{least} were in time, even if each was as slow as its bucket allows."
+    :missed => "Only {most} were in time, even if each was as fast as its bucket allows."
+    :undecided => "From {least} to {most} were in time. {explain_doubt(target, buckets, sources)}"
+    :no_requests => "There's nothing to judge it by."
+  }
+}
+
+fn explain_doubt(target: Target, buckets: [Bucket], sources: [Source]) -> Text {
+  unsure = straddlers(buckets, target.limit)
+  shortfall = needed(target.share, total(buckets)) - surely_within(buckets, target.limit)
+  "It needs {shortfall.with_commas()} of the {uploads(total(unsure))} that could be on either side. "
+    + "An edge at {exact_time(target.limit)} in {bucket_name(unsure[0], sources)} would settle "
+    + "{unsure[0].count.with_commas()} of them."
+}
