@@ -83,3 +83,13 @@
 .pin.verdict-met { background: var(--success); }
 .pin.verdict-missed { background: var(--destructive); }
 .pin.verdict-undecided { background: var(--warning); }
+
+.swatch::before {
+  content: "";
+  display: inline-block;
+  inline-size: 0.65rem;
+  block-size: 0.65rem;
+  margin-inline-end: 0.45rem;
+  border-radius: 2px;
+  background: var(--server);
+}

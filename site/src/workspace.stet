@@ -3,6 +3,7 @@ import ./examples { Example }
 import ./reading/paste { read_paste }
 import ./rules/bounds { Share, Target, percentile }
 import ./rules/bucket { total }
+import ./rules/doubt
 import ./rules/grid { round_edges }
 import ./rules/merge { combine }
 import ./stages/sources { take_in }
@@ -22,6 +23,7 @@ pub live combined = combine(@series, @stretch.window(), buckets => round_edges(b
 pub live buckets = @combined.original
 pub live accepted = total(@buckets)
 pub live range = percentile(@buckets, @share)
+pub live culprits = if @range is some(span) { doubt.culprits(@buckets, span) } else { [] }
 
 pub fn set_text(pasted: Str) { @text = pasted }
 

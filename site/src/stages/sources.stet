@@ -30,6 +30,9 @@ pub data Source {
   series: Series,
 }
 
+// Which of the style sheet's six colors it's drawn in.
+pub fn Source.color(self) -> Int { @server % 6 }
+
 pub fn Source.guesses(self) -> Int {
   if not @series.is_included { return 0 }
   [@unit.basis, @shape.basis, @counting.basis].count(basis => basis == :guess)

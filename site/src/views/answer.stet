@@ -1,7 +1,9 @@
 // Everything that comes out of the pipeline.
+import ../explaining { bucket_name }
 import ../wording { uploads }
 import ../workspace
 import ./chart { Chart }
+import ./culprits { Culprits }
 import ./headline { Headline, Percentiles }
 import ./targets { Targets }
 
@@ -10,13 +12,12 @@ pub view Answer() {
     if workspace.range is some(range) {
       <section class="summary" aria-label="Summary">
         <Headline range={range}/>
-        <p class="basis">
-          "That holds wherever the {uploads(workspace.accepted)} fell in their buckets."
-        </p>
+        <Basis/>
         <Percentiles/>
         <Chart range={range}/>
       </section>
       <Targets/>
+      <Culprits range={range}/>
     } else {
       <div class="empty">
         <h2>"Nothing to combine yet"</h2>
@@ -24,4 +25,13 @@ pub view Answer() {
       </div>
     }
   </div>
+}
+
+view Basis() {
+  <p class="basis">
+    "That holds wherever the {uploads(workspace.accepted)} fell in their buckets."
+    if workspace.culprits.first() is some(worst) {
+      " The most doubt comes from {bucket_name(worst.bucket, workspace.intake.sources)}."
+    }
+  </p>
 }

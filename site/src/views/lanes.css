@@ -27,7 +27,11 @@
   inset-block: 0;
   border-inline: 1px solid var(--background);
   border-radius: 3px;
-  background: var(--server);
+  background: color-mix(in srgb, var(--server) var(--strength), var(--background));
+}
+
+.bucket.blamed {
+  background-image: repeating-linear-gradient(135deg, var(--doubt-line) 0 2px, transparent 2px 7px);
 }
 
 .bucket.open-ended { clip-path: polygon(0 0, calc(100% - 7px) 0, 100% 50%, calc(100% - 7px) 100%, 0 100%); }

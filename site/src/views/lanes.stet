@@ -24,7 +24,7 @@ view Lane(axis: TimeAxis, buckets: [Bucket]) {
   source = workspace.intake.sources.get(buckets[0].series) else return
   fullest = max(buckets.map(it => it.count).max() else 0, 1)
 
-  <div class="lane server-{source.server % 6}" role="group" aria-label="Buckets of {source.name}">
+  <div class="lane server-{source.color()}" role="group" aria-label="Buckets of {source.name}">
     <span class="name" data-tip={source.name}>{source.name}</span>
     for i, bucket in buckets key i {
       left = axis.x(bucket.span.low)
@@ -32,12 +32,13 @@ view Lane(axis: TimeAxis, buckets: [Bucket]) {
       <div
         class="bucket"
         class.open-ended={bucket.span.is_open_ended()}
+        class.blamed={workspace.culprits.first()?.bucket == bucket}
         role="img"
         aria-label={label}
         data-tip={label}
         style.left="{left}%"
         style.width="{axis.x(bucket.span.high) - left}%"
-        style.opacity={0.16 + 0.84 * (F64(bucket.count) / F64(fullest)).sqrt()}
+        style.--strength="{14.0 + 86.0 * (F64(bucket.count) / F64(fullest)).sqrt()}%"
       ></div>
     }
   </div>
