@@ -93,3 +93,5 @@
   border-radius: 2px;
   background: var(--server);
 }
+
+.caveat { margin: 0; padding-block: 0.45rem; }

@@ -5,6 +5,8 @@ import widgets/tooltips
 
 import ./views/answer { Answer }
 import ./views/paste_stage { PasteStage }
+import ./views/recognize_stage { RecognizeStage }
+import ./workspace
 
 table Side | label: Str {
   answer   | "Answer"
@@ -28,6 +30,15 @@ task follow_width {
   }
 }
 
+action visit(stage_id: Text) {
+  restart if running
+
+  @side = :pipeline
+  await next_draw()
+  Window.focus(stage_id)
+  Window.scroll_to(stage_id)
+}
+
 view Page() {
   <div class="frame" class.side-by-side={@is_wide}>
     <header class="top-bar">
@@ -39,7 +50,7 @@ view Page() {
       if @is_wide {
         <Panes panes={layout}>
           view pane(index) {
-            if index == 0 { <Pipeline/> } else { <Answer/> }
+            if index == 0 { <Pipeline/> } else { <Answer on.visit={visit(value)}/> }
           }
         </Panes>
       } else {
@@ -53,7 +64,7 @@ view Page() {
           view label(tab) { {tab.label} }
         </tabs.Tabs>
         <tabs.Panel id="sides">
-          if @side == :pipeline { <Pipeline/> } else { <Answer/> }
+          if @side == :pipeline { <Pipeline/> } else { <Answer on.visit={visit(value)}/> }
         </tabs.Panel>
       }
     </main>
@@ -64,5 +75,8 @@ view Page() {
 view Pipeline() {
   <div class="pipeline">
     <PasteStage/>
+    if not workspace.intake.sources.is_empty() {
+      <RecognizeStage/>
+    }
   </div>
 }

@@ -6,17 +6,20 @@ import ./rules/bucket { total }
 import ./rules/doubt
 import ./rules/grid { round_edges }
 import ./rules/merge { combine }
-import ./stages/sources { take_in }
+import ./stages/sources { Choices, take_in }
 import ./stages/stops { usual_stretch }
 
 pub var text: Text = Example.upgrade.text
+
+// These are kept by the source's id.
+pub var choices = Map<Text, Choices>()
 
 // The percentile that the headline is about.
 pub var share: Share = 99_000
 pub var targets = Example.upgrade.targets()
 
 pub live paste = read_paste(@text)
-pub live intake = take_in(@paste, Map())
+pub live intake = take_in(@paste, @choices)
 pub live series = @intake.sources.map(source => source.series)
 pub live stretch = usual_stretch(@intake.sources)
 pub live combined = combine(@series, @stretch.window(), buckets => round_edges(buckets))
@@ -26,6 +29,8 @@ pub live range = percentile(@buckets, @share)
 pub live culprits = if @range is some(span) { doubt.culprits(@buckets, span) } else { [] }
 
 pub fn set_text(pasted: Str) { @text = pasted }
+
+pub fn choose(source_id: Str, chosen: Choices) { @choices[source_id] = chosen }
 
 pub fn ask_about(chosen: Share) { @share = chosen }
 

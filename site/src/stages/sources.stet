@@ -33,7 +33,7 @@ pub data Source {
 // Which of the style sheet's six colors it's drawn in.
 pub fn Source.color(self) -> Int { @server % 6 }
 
-pub fn Source.guesses(self) -> Int {
+fn Source.guesses(self) -> Int {
   if not @series.is_included { return 0 }
   [@unit.basis, @shape.basis, @counting.basis].count(basis => basis == :guess)
 }
@@ -43,6 +43,8 @@ pub data Intake {
   sources: List<Source> = [],
   problems: List<Problem> = [],
 }
+
+pub fn Intake.guesses(self) -> Int { @sources.sum(source => source.guesses()) }
 
 pub fn take_in(paste: Paste, choices: Map<Text, Choices>) -> Intake {
   var intake = Intake { problems: paste.problems }

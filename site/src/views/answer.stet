@@ -2,17 +2,20 @@
 import ../explaining { bucket_name }
 import ../wording { uploads }
 import ../workspace
+import ./caveats { Caveats }
 import ./chart { Chart }
 import ./culprits { Culprits }
 import ./headline { Headline, Percentiles }
 import ./targets { Targets }
 
-pub view Answer() {
+// `on.visit` asks for the stage with that id to be shown.
+pub view Answer(on.visit: Text) {
   <div class="answer">
     if workspace.range is some(range) {
       <section class="summary" aria-label="Summary">
         <Headline range={range}/>
         <Basis/>
+        <Caveats on.visit={on.visit(value)}/>
         <Percentiles/>
         <Chart range={range}/>
       </section>

@@ -10,7 +10,7 @@ pub view PasteStage() {
   live servers = workspace.intake.servers.size.with_noun("server")
   live snapshots = workspace.series.sum(series => series.steps.size).with_noun("snapshot")
 
-  <Stage number={1} title="Paste snapshots" outcome="{@snapshots} from {@servers}">
+  <Stage id="paste" number={1} title="Paste snapshots" outcome="{@snapshots} from {@servers}">
     <Editor/>
     <Problems problems={workspace.intake.problems}/>
     <FormatHelp/>

@@ -1,6 +1,8 @@
 .stage {
   position: relative;
   padding-block-end: 1.75rem;
+  scroll-margin: 1rem;
+  outline: 0;
 }
 
 /* The pipe that joins each stage's number to the next. */

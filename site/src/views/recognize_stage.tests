@@ -1,0 +1,51 @@
+import test_tabs { css }
+
+import ../page_helpers { open_with, shown }
+
+with test_tabs
+
+const vague = "server a\nedges 1 5\n0:00 1 2 3\n0:01 11 22 33"
+
+test "guesses are flagged beside the answer until each is confirmed" {
+  tab = open_with(vague)
+  expect shown(tab, ".caveat") == ["This rests on 3 guesses about what the counts mean. Check"]
+  for finding in ["Unit", "Rows"] { tab.click("Confirm: {finding} of a") }
+  expect tab.is_visible("1 guess to check")
+  tab.click("Confirm: Counting of a")
+  expect shown(tab, ".caveat") == [] and tab.is_visible("Nothing to check")
+}
+
+test "each choice changes the answer, and can be reset" {
+  tab = open_with(vague)
+  expect tab.has_text(css(".basis"), "the 30 uploads")
+  tab.type("Rows of a", "Separate counts")
+  expect tab.has_text(css(".basis"), "the 60 uploads")
+  tab.type("Counting of a", "Per interval")
+  expect tab.has_text(css(".basis"), "the 66 uploads")
+  tab.type("Unit of a", "In milliseconds")
+  expect shown(tab, ".headline mark") == ["over 5 ms"]
+  tab.click("Reset: Unit of a")
+  expect shown(tab, ".headline mark") == ["over 5 s"]
+}
+
+test "a choice isn't carried over to other edges" {
+  tab = open_with(vague)
+  tab.type("Unit of a", "In milliseconds")
+  tab.type("Snapshots", vague.replace("1 5", "1 6"))
+  expect shown(tab, ".headline mark") == ["over 6 s"]
+}
+
+test "a server that's switched off is left out of the answer" {
+  tab = open_with("server a\nle 1s\n5 5\nserver b\nedges 9\n7 0")
+  tab.click("Include b")
+  expect shown(tab, ".headline mark") == ["1 s or less"] and shown(tab, ".lane") == ["a"]
+  expect shown(tab, ".caveat") == []
+}
+
+test "lines that were left out are flagged beside the answer, which leads to them" {
+  tab = open_with("le 1s\n0:00 5 5\n0:01 x")
+  tab.resize(390, 800)
+  expect shown(tab, ".caveat") == ["1 part of the paste was left out. See why"]
+  tab.click("See why")
+  expect shown(tab, ".problems li") == ["Line 3: “x” isn't a whole number."]
+}
