@@ -6,6 +6,8 @@ import widgets/tooltips
 import ./views/answer { Answer }
 import ./views/paste_stage { PasteStage }
 import ./views/recognize_stage { RecognizeStage }
+import ./views/restart_stage { RestartStage }
+import ./views/window_stage { WindowStage }
 import ./workspace
 
 table Side | label: Str {
@@ -77,6 +79,8 @@ view Pipeline() {
     <PasteStage/>
     if not workspace.intake.sources.is_empty() {
       <RecognizeStage/>
+      <RestartStage/>
+      <WindowStage/>
     }
   </div>
 }

@@ -2,6 +2,7 @@
 import ./rules/bounds { Target, Verdict, judge, needed }
 import ./rules/bucket { Bucket, possibly_within, surely_within, total }
 import ./rules/doubt { straddlers }
+import ./rules/window { Fate }
 import ./stages/sources { Intake, Source }
 import ./wording { bucket_text, exact_time, percent, share_text, uploads }
 
@@ -14,6 +15,14 @@ pub table verdict_text(verdict: Verdict) -> Str {
   :missed      => "Missed"
   :undecided   => "Can't tell"
   :no_requests => "No uploads"
+}
+
+pub table fate_text(fate: Fate) -> Str {
+  :accepted      => "Accepted"
+  :before_first  => "Before a server's first snapshot"
+  :outside       => "Outside the window"
+  :cut_by_window => "Only partly in the window"
+  :switched_off  => "On servers that are switched off"
 }
 
 pub fn bucket_name(bucket: Bucket, sources: [Source]) -> Text {

@@ -7,12 +7,13 @@ import ./rules/doubt
 import ./rules/grid { round_edges }
 import ./rules/merge { combine }
 import ./stages/sources { Choices, take_in }
-import ./stages/stops { usual_stretch }
+import ./stages/stops { Stretch, usual_stretch }
 
 pub var text: Text = Example.upgrade.text
 
 // These are kept by the source's id.
 pub var choices = Map<Text, Choices>()
+var chosen_stretch: Stretch? = none
 
 // The percentile that the headline is about.
 pub var share: Share = 99_000
@@ -21,7 +22,15 @@ pub var targets = Example.upgrade.targets()
 pub live paste = read_paste(@text)
 pub live intake = take_in(@paste, @choices)
 pub live series = @intake.sources.map(source => source.series)
-pub live stretch = usual_stretch(@intake.sources)
+live usual = usual_stretch(@intake.sources)
+
+// A chosen window only lasts while the snapshots have the times that it was chosen among.
+pub live stretch = if @chosen_stretch is some(chosen) and chosen.times == @usual.times {
+  chosen
+} else {
+  @usual
+}
+
 pub live combined = combine(@series, @stretch.window(), buckets => round_edges(buckets))
 pub live buckets = @combined.original
 pub live accepted = total(@buckets)
@@ -31,6 +40,10 @@ pub live culprits = if @range is some(span) { doubt.culprits(@buckets, span) } e
 pub fn set_text(pasted: Str) { @text = pasted }
 
 pub fn choose(source_id: Str, chosen: Choices) { @choices[source_id] = chosen }
+
+pub fn choose_window(first: Size, last: Size) {
+  @chosen_stretch = Stretch { times: @usual.times, first, last }
+}
 
 pub fn ask_about(chosen: Share) { @share = chosen }
 

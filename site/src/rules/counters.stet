@@ -15,6 +15,8 @@ pub data Step { from: Seconds?, to: Seconds, kind: StepKind, counts: List<Count>
 
 pub fn Step.total(self) -> Count { @counts.sum() }
 
+pub fn Step.follows_restart(self) -> Bool { @kind is :restart | :new_edges }
+
 // Undoes counts that each include all the faster buckets. Such counts can't fall along a row.
 pub fn per_bucket(cumulative: [Count]) -> List<Count>? {
   claim never panics

@@ -1,8 +1,10 @@
 // The times at which the window can begin and end.
 import json { Json }
+import time
 
 import ../rules/counters { Seconds }
 import ../rules/window { TimeWindow }
+import ./histories { day }
 import ./sources { Source }
 
 // Stop 0 is before any snapshot, and each later one is a time in `times`, which has every
@@ -25,11 +27,33 @@ pub fn usual_stretch(sources: [Source]) -> Stretch {
 
 pub fn Stretch.time_at(self, stop: Int) -> Seconds? { @times.get(stop - 1).map(at => at) }
 
-pub fn Stretch.stop_at(self, time: Seconds?) -> Int {
-  at = time else return 0
+pub fn Stretch.stop_at(self, when: Seconds?) -> Int {
+  at = when else return 0
   @times.partition_point(other => other < at) + 1
 }
 
 pub fn Stretch.window(self) -> TimeWindow {
   TimeWindow { from: @time_at(@first), to: @time_at(@last) else Int.min_value() }
 }
+
+pub fn Stretch.text(self) -> Text {
+  if @first == @last { return "An empty window" }
+  if @first == 0 and @last == @times.size { return "All that was counted" }
+  zone = if @is_dated() { " UTC" } else { "" }
+  "{@label(@time_at(@first))} to {@label(@time_at(@last))}{zone}"
+}
+
+// Writes a time with just enough detail to tell it from the other stops.
+pub fn Stretch.label(self, when: Seconds?) -> Text {
+  at = when else return "The start"
+  moment = Moment.from_seconds(at)
+  now = time.time_of_day(moment)
+  var clock = "{now.hour.zero_pad(2)}:{now.minute.zero_pad(2)}"
+  if @times.any(other => other % 60 != 0) { clock.add(":{now.second.zero_pad(2)}") }
+  if @times.all(other => other.floor_div(day) == at.floor_div(day)) { return clock }
+  if @is_dated() { return "{time.date(moment)} {clock}" }
+  if at < day { clock } else { "{clock} on day {at / day + 1}" }
+}
+
+// Times that were pasted with no date begin on the first day of 1970.
+fn Stretch.is_dated(self) -> Bool { not (0 <= (@times.first() else 0) < day) }

@@ -21,10 +21,18 @@ pub view Answer(on.visit: Text) {
       </section>
       <Targets/>
       <Culprits range={range}/>
-    } else {
+    } else if workspace.intake.sources.is_empty() {
       <div class="empty">
         <h2>"Nothing to combine yet"</h2>
         <p>"Paste some snapshots, or pick one of the examples."</p>
+        <Caveats on.visit={on.visit(value)}/>
+      </div>
+    } else {
+      <div class="empty">
+        <h2>"No uploads were accepted"</h2>
+        <p>"Try a wider window, and check that a server is switched on."</p>
+        <button on.click={on.visit("window")}>"Show the window"</button>
+        <Caveats on.visit={on.visit(value)}/>
       </div>
     }
   </div>

@@ -1,0 +1,59 @@
+import ../rules/counters { Step }
+import ../stages/sources { Source }
+import ../wording { uploads }
+import ../workspace
+import ./stage { Stage }
+
+const most_shown = 8
+
+data Restart { source: Text, color: Int, step: Step }
+
+fn restarts_in(sources: [Source]) -> List<Restart> {
+  sources
+    .flat_map(source => {
+      source.series.steps
+        .filter(step => step.follows_restart())
+        .map(step => Restart { source: source.name, color: source.color(), step })
+    })
+    .sorted_by(restart => restart.step.to)
+}
+
+pub view RestartStage() {
+  live restarts = restarts_in(workspace.intake.sources)
+
+  <Stage
+    id="restarts"
+    number={3}
+    title="Detect restarts"
+    outcome={@restarts.size.with_noun("restart")}
+  >
+    if @restarts.is_empty() {
+      <small class="muted">
+        "No running total ever fell. A restart can't be seen if every bucket has outgrown it by the next snapshot."
+      </small>
+    } else {
+      <ul class="restarts">
+        for i, restart in @restarts.first_items(most_shown) key i {
+          <RestartItem restart={restart}/>
+        }
+        if @restarts.size > most_shown {
+          <li>"And {@restarts.size - most_shown} more, marked below."</li>
+        }
+      </ul>
+      <small class="muted">
+        "Counting starts again from zero. Uploads between a server's last snapshot and its restart were never recorded."
+      </small>
+    }
+  </Stage>
+}
+
+view RestartItem(restart: Restart) {
+  step = restart.step
+  (from, to) = (workspace.stretch.label(step.from), workspace.stretch.label(step.to))
+  what = if step.kind == :new_edges { "came back with new edges" } else { "restarted" }
+
+  <li>
+    <b class="swatch server-{restart.color}">{restart.source}</b>
+    " {what} between {from} and {to}, then counted {uploads(step.total())}."
+  </li>
+}

@@ -1,0 +1,65 @@
+import test_tabs { BrowserTab, css }
+
+import ../page_helpers { open_with, shown }
+
+with test_tabs
+
+// Server a serves 10, 4 and 20 uploads in its steps, with a restart, and b serves 300 in one.
+const history = """
+  server a
+  le 1s
+  0:00 90 100
+  0:10 99 110
+  0:20 4 4 restart
+  0:30 4 24
+  server b
+  le 2s
+  0:00 1000 1000
+  0:30 1300 1300
+  """
+
+fn ledger(tab: BrowserTab) -> List<Text> { shown(tab, ".ledger dt, .ledger dd") }
+
+test "a restart is listed, and adds only what was counted after it" {
+  tab = open_with(history)
+  expect shown(tab, ".restarts li")
+    == ["a restarted between 00:10 and 00:20, then counted 4 uploads."]
+  expect tab.count(css(".history .restart")) == 1 and tab.is_visible("00:00 to 00:30")
+  expect ledger(tab)
+    == ["Accepted", "334", "Before a server's first snapshot", "1,100", "Counted in all", "1,434"]
+}
+
+test "a narrower window moves uploads to other headings, and the total stays" {
+  tab = open_with(history)
+  tab.type("End of the window", "3")
+  expect tab.is_visible("00:00 to 00:20") and shown(tab, ".headline mark") == ["over 1 s"]
+  expect ledger(tab)[..2] == ["Accepted", "14"]
+  expect ledger(tab)[4..]
+    == ["Outside the window", "20", "Only partly in the window", "300", "Counted in all", "1,434"]
+  tab.type("Start of the window", "2")
+  expect ledger(tab)[..2] == ["Accepted", "4"] and shown(tab, ".headline mark") == ["1 s or less"]
+}
+
+test "the bars show each step's rate and fate" {
+  tab = open_with(history)
+  tab.type("End of the window", "3")
+  expect tab.attribute(css(".history:nth-child(1) .accepted"), "d")
+    == "M25.30 100V50H49.70V100ZM50.30 100V80H74.70V100Z"
+  expect tab.attribute(css(".history:nth-child(1) .left-out"), "d")
+    == "M0.30 100V85H24.70V100ZM75.30 100V0H99.70V100Z"
+  expect tab.attribute(css(".history:nth-child(2) .cut"), "d") == "M25.30 100V0H99.70V100Z"
+}
+
+test "the window can take in what came before the first snapshots" {
+  tab = open_with(history)
+  tab.type("Start of the window", "0")
+  expect ledger(tab) == ["Accepted", "1,434", "Counted in all", "1,434"]
+}
+
+test "an empty window says so, and other snapshot times start it afresh" {
+  tab = open_with(history)
+  tab.type("End of the window", "1")
+  expect tab.is_visible("No uploads were accepted") and tab.count(css(".targets li")) == 0
+  tab.type("Snapshots", "le 1s\n1:00 1 1\n1:05 3 3\n1:10 9 9")
+  expect ledger(tab)[..2] == ["Accepted", "8"] and tab.value("End of the window") == "3"
+}
