@@ -4,6 +4,7 @@ import widgets/tabs
 import widgets/tooltips
 
 import ./views/answer { Answer }
+import ./views/grid_stage { GridStage }
 import ./views/paste_stage { PasteStage }
 import ./views/recognize_stage { RecognizeStage }
 import ./views/restart_stage { RestartStage }
@@ -81,6 +82,7 @@ view Pipeline() {
       <RecognizeStage/>
       <RestartStage/>
       <WindowStage/>
+      <GridStage/>
     }
   </div>
 }

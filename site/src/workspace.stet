@@ -4,8 +4,8 @@ import ./reading/paste { read_paste }
 import ./rules/bounds { Share, Target, percentile }
 import ./rules/bucket { total }
 import ./rules/doubt
-import ./rules/grid { round_edges }
 import ./rules/merge { combine }
+import ./stages/common_edges { GridKind, grid_for }
 import ./stages/sources { Choices, take_in }
 import ./stages/stops { Stretch, usual_stretch }
 
@@ -14,6 +14,8 @@ pub var text: Text = Example.upgrade.text
 // These are kept by the source's id.
 pub var choices = Map<Text, Choices>()
 var chosen_stretch: Stretch? = none
+pub var grid_kind = GridKind.round
+pub var own_edges = "300ms 1s 3s"
 
 // The percentile that the headline is about.
 pub var share: Share = 99_000
@@ -31,7 +33,9 @@ pub live stretch = if @chosen_stretch is some(chosen) and chosen.times == @usual
   @usual
 }
 
-pub live combined = combine(@series, @stretch.window(), buckets => round_edges(buckets))
+pub live combined =
+  combine(@series, @stretch.window(), buckets => grid_for(buckets, @grid_kind, @own_edges))
+
 pub live buckets = @combined.original
 pub live accepted = total(@buckets)
 pub live range = percentile(@buckets, @share)
@@ -44,6 +48,10 @@ pub fn choose(source_id: Str, chosen: Choices) { @choices[source_id] = chosen }
 pub fn choose_window(first: Size, last: Size) {
   @chosen_stretch = Stretch { times: @usual.times, first, last }
 }
+
+pub fn choose_grid(kind: GridKind) { @grid_kind = kind }
+
+pub fn set_own_edges(typed: Str) { @own_edges = typed }
 
 pub fn ask_about(chosen: Share) { @share = chosen }
 

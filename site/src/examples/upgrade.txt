@@ -53,7 +53,7 @@ edges ms 250 1000 5000 inf
 14:00    291  567   51   3
 14:05    302  586   46   1
 14:10    433  685   54   0
-14:15    506  859   61   0
+14:15    506  859   53   0
 14:20    356  684   59   0
 14:25    372  626   44   0
 14:30    425  802   60   1

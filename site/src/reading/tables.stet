@@ -14,7 +14,7 @@ pub fn read_layout(format: Format, words: [Str]) -> Layout {
     fail Unreadable { message: "List the buckets' upper edges, as in “edges ms 100 250 1000 inf”." }
   }
 
-  amounts = rest.map(word => {
+  amounts = with_units_joined(rest).map(word => {
     amount = read_amount(word)
       else fail Unreadable { message: "{quoted(word)} isn't an edge, such as 250 or 250ms." }
     Amount { ..amount, unit: if amount.unit is none { line_unit } else { amount.unit } }
@@ -27,6 +27,20 @@ pub fn read_layout(format: Format, words: [Str]) -> Layout {
   }
 
   Layout { format, edges, unit }
+}
+
+// "250 ms" is one edge, though it's two words.
+fn with_units_joined(words: [Str]) -> List<Text> {
+  var joined = List<Text>()
+  for word in words {
+    if read_unit(word) is not none and edit joined.last() is some(number) {
+      number.add(word)
+    } else {
+      joined.push(word)
+    }
+  }
+
+  joined
 }
 
 fn in_unit(amount: Amount, wanted: Unit?) -> F64 {

@@ -8,7 +8,7 @@ import ./window { Series, TimeWindow, exact_tally, pool }
 pub data CommonBucket { span: Span, count: Count, at_least: Count, at_most: Count }
 
 // The accepted requests, in their original buckets and in the common ones.
-pub data Combined { original: List<Bucket>, common: List<CommonBucket> }
+pub data Combined { original: List<Bucket>, grid: Grid, common: List<CommonBucket> }
 
 pub fn combine(all: [Series], window: TimeWindow, grid_for: fn([Bucket]) -> Grid) -> Combined {
   // The merged counts add up exactly to the accepted requests.
@@ -16,8 +16,9 @@ pub fn combine(all: [Series], window: TimeWindow, grid_for: fn([Bucket]) -> Grid
   claim result.original.sum(bucket => bucket.count) == exact_tally(all, window, :accepted)
 
   original = pool(all, window)
-  common = merge(original, grid_for(original))
-  Combined { original, common }
+  grid = grid_for(original)
+  common = merge(original, grid)
+  Combined { original, grid, common }
 }
 
 pub fn merge(buckets: [Bucket], grid: Grid) -> List<CommonBucket> {

@@ -5,6 +5,7 @@ import ../workspace
 import ./caveats { Caveats }
 import ./chart { Chart }
 import ./culprits { Culprits }
+import ./distribution { Distribution }
 import ./headline { Headline, Percentiles }
 import ./targets { Targets }
 
@@ -21,6 +22,7 @@ pub view Answer(on.visit: Text) {
       </section>
       <Targets/>
       <Culprits range={range}/>
+      <Distribution/>
     } else if workspace.intake.sources.is_empty() {
       <div class="empty">
         <h2>"Nothing to combine yet"</h2>

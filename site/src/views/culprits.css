@@ -1,6 +1,7 @@
 .blame {
   display: flex;
   align-items: center;
+  justify-content: end;
   gap: 0.6rem;
 }
 
@@ -18,6 +19,7 @@
 .track span {
   display: block;
   min-inline-size: 2px;
+  margin-inline-start: auto;
   block-size: 0.7rem;
   border: 1px solid var(--doubt-line);
   border-radius: 3px;

@@ -67,8 +67,8 @@ pub view Culprits(range: Span) {
 
 view Blame(blame: F64) {
   <span class="blame">
-    <span class="figure">{blame_text(blame)}</span>
     <span class="track"><span style.width="{100.0 * blame}%"></span></span>
+    <span class="figure">{blame_text(blame)}</span>
   </span>
 }
 

@@ -1,0 +1,59 @@
+import test_tabs { BrowserTab, css }
+
+import ../page_helpers { open_small, shown }
+
+with test_tabs
+
+// A tall window has room for all the rows of a table that only draws those in view.
+fn open_tall() -> BrowserTab {
+  tab = open_small()
+  tab.resize(1300, 2400)
+  tab
+}
+
+fn rows(tab: BrowserTab) -> List<Text> {
+  shown(tab, ".distribution tr[aria-rowindex] td").chunks(4).list().map(cells => cells.join(" | "))
+}
+
+test "the table has each common bucket's count and bounds" {
+  tab = open_tall()
+  expect rows(tab) == [
+    "up to 100 ms | 100 | 60 | 140",
+    "100 ms – 200 ms | 44 | 0 | 119",
+    "200 ms – 500 ms | 33 | 20 | 59",
+    "500 ms – 1 s | 22 | 0 | 39",
+    "over 1 s | 1 | 1 | 1",
+  ]
+
+  expect shown(tab, ".sum") == ["The counts add up to 200, which is every accepted upload."]
+}
+
+test "a bar is stacked by server, on the same scale as its whisker" {
+  tab = open_tall()
+  pixels = tab.bounding_box(css(".bar:first-child")).height / 140.0
+  uploads = [".server-0", ".server-1", ".whisker"].map(part => {
+    (tab.bounding_box(css(".bar:first-child {part}")).height / pixels).to_fixed(0)
+  })
+
+  expect uploads == ["60", "40", "80"]
+  expect shown(tab, ".bar .edge") == ["100 ms", "200 ms", "500 ms", "1 s"]
+}
+
+test "other common edges change the distribution, and not the percentiles" {
+  tab = open_tall()
+  tab.click("Exact")
+  expect rows(tab) == ["up to 1 s | 199 | 199 | 199", "over 1 s | 1 | 1 | 1"]
+  tab.click("My own")
+  tab.type("My own edges", "550 ms")
+  expect rows(tab) == ["up to 550 ms | 179 | 160 | 199", "over 550 ms | 21 | 1 | 40"]
+  expect shown(tab, ".headline mark") == ["between 200 ms and 1 s"] and shown(tab, ".mistake") == []
+}
+
+test "edges that can't be read are explained, and round ones stand in" {
+  tab = open_tall()
+  tab.click("My own")
+  tab.type("My own edges", "300 500")
+  expect shown(tab, ".mistake")
+    == ["Give the edges a unit, as in “300ms 1s 3s”. Until then, the edges are round ones."]
+  expect rows(tab).size == 5
+}
