@@ -1,6 +1,7 @@
 // The page's frame: the pipeline on one side, and its answer on the other.
 import extra/panes { Pane, Panes }
 import widgets/tabs
+import widgets/toasts
 import widgets/tooltips
 
 import ./views/answer { Answer }
@@ -72,6 +73,7 @@ view Page() {
       }
     </main>
     <tooltips.Tooltips/>
+    <toasts.ToastList/>
   </div>
 }
 

@@ -1,5 +1,6 @@
-// What the engineer has pasted and chosen, and all that follows from it.
-import ./examples { Example }
+// The page's state, and each stage's output as it follows from that.
+import storage
+
 import ./reading/paste { read_paste }
 import ./rules/bounds { Share, Target, percentile }
 import ./rules/bucket { total }
@@ -8,20 +9,33 @@ import ./rules/merge { combine }
 import ./stages/common_edges { GridKind, grid_for }
 import ./stages/sources { Choices, take_in }
 import ./stages/stops { Stretch, usual_stretch }
+import ./work { Work }
 
-pub var text: Text = Example.upgrade.text
+live saved = storage.slot("work", Work.example(:upgrade))
 
-// These are kept by the source's id.
-pub var choices = Map<Text, Choices>()
-var chosen_stretch: Stretch? = none
-pub var grid_kind = GridKind.round
-pub var own_edges = "300ms 1s 3s"
+// Each tab has its own work, and a new one starts from whichever was changed last.
+pub var current = @saved.value
 
-// The percentile that the headline is about.
-pub var share: Share = 99_000
-pub var targets = Example.upgrade.targets()
+// This counts the times that all the work was replaced, so that fields know to start over.
+pub var edition = 0
 
-pub live paste = read_paste(@text)
+task save {
+  restart on @current
+
+  await sleep(300ms)
+  if @current != @saved.value { @saved.set(@current) }
+}
+
+// Each part has a name of its own, so that a change to one doesn't rerun the stages before it.
+pub live text = @current.text
+pub live choices = @current.choices
+pub live grid_kind = @current.grid_kind
+pub live own_edges = @current.own_edges
+pub live share = @current.share
+pub live targets = @current.targets
+live chosen_stretch = @current.stretch
+
+live paste = read_paste(@text)
 pub live intake = take_in(@paste, @choices)
 pub live series = @intake.sources.map(source => source.series)
 live usual = usual_stretch(@intake.sources)
@@ -41,24 +55,29 @@ pub live accepted = total(@buckets)
 pub live range = percentile(@buckets, @share)
 pub live culprits = if @range is some(span) { doubt.culprits(@buckets, span) } else { [] }
 
-pub fn set_text(pasted: Str) { @text = pasted }
+pub fn replace_all(take next: Work) {
+  @current = next
+  @edition += 1
+}
 
-pub fn choose(source_id: Str, chosen: Choices) { @choices[source_id] = chosen }
+pub fn set_text(pasted: Str) { @current.text = pasted }
+
+pub fn choose(source_id: Str, chosen: Choices) { @current.choices[source_id] = chosen }
 
 pub fn choose_window(first: Size, last: Size) {
-  @chosen_stretch = Stretch { times: @usual.times, first, last }
+  @current.stretch = Stretch { times: @usual.times, first, last }
 }
 
-pub fn choose_grid(kind: GridKind) { @grid_kind = kind }
+pub fn choose_grid(kind: GridKind) { @current.grid_kind = kind }
 
-pub fn set_own_edges(typed: Str) { @own_edges = typed }
+pub fn set_own_edges(typed: Str) { @current.own_edges = typed }
 
-pub fn ask_about(chosen: Share) { @share = chosen }
+pub fn ask_about(chosen: Share) { @current.share = chosen }
 
-pub fn add_target(target: Target) { @targets.push(target) }
+pub fn add_target(target: Target) { @current.targets.push(target) }
 
 pub fn move_target(at: Int, target: Target) {
-  if edit @targets.get(at) is some(moved) { moved = target }
+  if edit @current.targets.get(at) is some(moved) { moved = target }
 }
 
-pub fn remove_target(at: Int) { _ = @targets.remove(at) }
+pub fn remove_target(at: Int) { _ = @current.targets.remove(at) }

@@ -17,7 +17,7 @@ pub view Answer(on.visit: Text) {
         <Headline range={range}/>
         <Basis/>
         <Caveats on.visit={on.visit(value)}/>
-        <Percentiles/>
+        <Percentiles key={workspace.edition}/>
         <Chart range={range}/>
       </section>
       <Targets/>

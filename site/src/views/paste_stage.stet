@@ -1,7 +1,9 @@
+import uploads
 import extra/code_view { CodeField, Mark }
 
 import ../reading/snapshot { Problem }
 import ../workspace
+import ./loading { LoadingButtons }
 import ./stage { Stage }
 
 const problems_shown = 5
@@ -11,7 +13,10 @@ pub view PasteStage() {
   live snapshots = workspace.series.sum(series => series.steps.size).with_noun("snapshot")
 
   <Stage id="paste" number={1} title="Paste snapshots" outcome="{@snapshots} from {@servers}">
-    <Editor/>
+    <LoadingButtons/>
+    <uploads.DropZone class="editor" on.files={loading.open_files(value)}>
+      <Editor key={workspace.edition}/>
+    </uploads.DropZone>
     <Problems problems={workspace.intake.problems}/>
     <FormatHelp/>
   </Stage>
@@ -27,15 +32,13 @@ view Editor() {
     workspace.set_text(@draft)
   }
 
-  <div class="editor">
-    <CodeField
-      id="snapshots"
-      aria-label="Snapshots"
-      placeholder="Paste tables or Prometheus scrapes here."
-      marks={@marks}
-      value={edit @draft}
-    />
-  </div>
+  <CodeField
+    id="snapshots"
+    aria-label="Snapshots"
+    placeholder="Paste tables or Prometheus scrapes here."
+    marks={@marks}
+    value={edit @draft}
+  />
 }
 
 fn marks_for(text: Str, problems: [Problem]) -> List<Mark> {

@@ -1,0 +1,68 @@
+import test_tabs { BrowserTab, css, open_tab, wait }
+
+import ../page_helpers { open_with, shown }
+
+with test_tabs
+
+const mine = "server mine\nle 7s\n3 3"
+
+fn load(tab: BrowserTab, example: Example) {
+  tab.click("Examples")
+  tab.click(example.title)
+}
+
+test "the first screen's example has one target of each kind, and nothing to check" {
+  tab = open_tab("/")
+  expect shown(tab, ".headline mark") == ["between 1.2 s and 5 s"]
+  expect tab.has_text(css(".basis"), "the 74,677 uploads") and shown(tab, ".caveat") == []
+  expect shown(tab, ".targets .badge") == ["Met", "Can't tell", "Missed"]
+}
+
+test "every example is read in full" {
+  tab = open_tab("/")
+  for example in Example.all {
+    load(tab, example)
+    expect tab.value("Snapshots") == example.text
+    expect shown(tab, ".problems li") == [] and tab.count(css(".headline")) == 1
+  }
+}
+
+test "a paste can be brought back after looking at two examples" {
+  tab = open_with(mine)
+  load(tab, :scrapes)
+  load(tab, :by_hand)
+  tab.click("Undo")
+  expect tab.value("Snapshots") == mine and shown(tab, ".headline mark") == ["7 s or less"]
+}
+
+test "clearing leaves the field ready for a paste, and keeps the targets" {
+  tab = open_tab("/")
+  tab.click("Clear")
+  expect tab.value("Snapshots") == "" and tab.is_focused("Snapshots")
+  tab.paste("Snapshots", mine)
+  expect tab.count(css(".targets li")) == 3
+}
+
+test "dropped files are read together, unless one isn't text" {
+  tab = open_tab("/")
+  tab.add_file("a.txt", "text/plain", mine.bytes)
+  tab.add_file("b.txt", "text/plain", "server b\nle 9s\n4 4".bytes)
+  tab.add_file("c.png", "image/png", [0xff, 0xfe])
+  tab.drop_files(css(".editor"), ["a.txt", "b.txt"])
+  expect tab.is_visible("2 snapshots from 2 servers")
+  tab.drop_files(css(".editor"), ["a.txt", "c.png"])
+  expect tab.is_visible("c.png isn't text.") and tab.is_visible("2 snapshots from 2 servers")
+}
+
+test "the paste and every choice outlast a reload" {
+  tab = open_tab("/")
+  tab.click("Include paris")
+  tab.type("Start of the window", "9")
+  tab.type("Another percentile", "97.5")
+  tab.click("Every edge")
+  tab.click("Remove 90% within 2\u{a0}s")
+  before = shown(tab, ".answer, .outcome")
+  wait(1s)
+  tab.reload()
+  expect shown(tab, ".answer, .outcome") == before and tab.value("Another percentile") == "97.5"
+}
