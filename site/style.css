@@ -95,3 +95,5 @@
 }
 
 .caveat { margin: 0; padding-block: 0.45rem; }
+
+.exports { margin-inline-start: auto; }

@@ -5,6 +5,7 @@ import widgets/toasts
 import widgets/tooltips
 
 import ./views/answer { Answer }
+import ./views/export_buttons { ExportButtons }
 import ./views/grid_stage { GridStage }
 import ./views/paste_stage { PasteStage }
 import ./views/recognize_stage { RecognizeStage }
@@ -49,6 +50,7 @@ view Page() {
       <img src="/icon.svg" alt="" width="28" height="28"/>
       <h1>"Mismatched Histograms Combined"</h1>
       <p class="wide-only">"Percentiles you can vouch for, from buckets that don't line up."</p>
+      <ExportButtons/>
     </header>
     <main>
       if @is_wide {

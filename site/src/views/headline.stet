@@ -4,7 +4,7 @@ import ../rules/bucket { Span }
 import ../wording { range_text, read_share, share_number, share_text, short_time, uploads }
 import ../workspace
 
-const usual_shares: List<Share> = [50_000, 90_000, 99_000, 99_900]
+pub const usual_shares: List<Share> = [50_000, 90_000, 99_000, 99_900]
 
 pub view Headline(range: Span) {
   (low, high) = (short_time(range.low, :floor), short_time(range.high, :ceiling))
