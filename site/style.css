@@ -97,3 +97,7 @@
 .caveat { margin: 0; padding-block: 0.45rem; }
 
 .exports { margin-inline-start: auto; }
+
+@container (width < 32rem) {
+  .part :is(th, td) { padding-inline: 0.3rem; font-size: 0.85rem; }
+}

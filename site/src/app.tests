@@ -1,4 +1,4 @@
-import test_tabs
+import test_tabs { css, open_tab }
 
 import ./page_helpers { open_with, shown }
 
@@ -15,4 +15,23 @@ test "a narrow window has a tab for each side, and keeps the paste between them"
   expect shown(tab, ".headline") == ["The time that 99% of uploads beat is 1 s or less."]
   tab.click("Snapshots and stages")
   expect tab.value("Snapshots") == "edges 1s\n3 0"
+}
+
+test "both sides fit a phone" {
+  tab = open_tab("/")
+  tab.resize(360, 740)
+  expect not tab.overflows_horizontally(css("html"))
+  for part in [".culprits", ".distribution"] {
+    table = tab.bounding_box(css("{part} table"))
+    expect table.x + table.width <= 360.0
+  }
+
+  tab.click("Snapshots and stages")
+  expect not tab.overflows_horizontally(css("html"))
+}
+
+test "nothing that someone does at random makes the page panic" {
+  set_time_limit(120s)
+  tab = open_tab("/")
+  tab.run_random_steps(150)
 }

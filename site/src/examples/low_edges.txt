@@ -1,5 +1,5 @@
-# Nobody wrote down the units, and the older server
-# stops counting carefully after 2 seconds.
+# Nobody wrote down the units, and the first
+# server has no edge above 2 seconds.
 
 server thumbnails
 edges   0.25   0.5     1     2  inf

@@ -1,4 +1,5 @@
-# Three scrapes of two servers. web-2 restarts before the last.
+# Three scrapes of two servers.
+# web-2 restarts before the last.
 
 @ 2027-01-08T09:00:00Z
 upload_seconds_bucket{instance="web-1",le="0.1"} 770

@@ -1,4 +1,5 @@
-# An hour of uploads, in the middle of an upgrade.
+# An example: an hour of uploads, mid-upgrade.
+# Edit it, or clear it and paste your own.
 
 server paris
 edges ms 250 1000 5000 inf

@@ -65,7 +65,8 @@ fn without_partial(in_order: [Timed], edit problems: List<Problem>) -> List<Time
   var kept = List<Timed>()
   for i, timed in in_order {
     layout = timed.snapshot.layout
-    beside = [i - 1, i + 1].filter_map(at => in_order.get(at).map(it => copy it.snapshot.layout))
+    beside =
+      [i - 1, i + 1].filter(at => 0 <= at < in_order.size).map(at => in_order[at].snapshot.layout)
     if not beside.has(layout) and beside.any(other => is_part_of(layout, other)) {
       message = "This scrape lacks some of the buckets of the one beside it."
       problems.push(Problem { line: timed.snapshot.line, message })

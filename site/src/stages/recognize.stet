@@ -56,10 +56,10 @@ pub fn find_shape(format: Format, rows: [List<Count>]) -> Finding<Shape> {
   falling = used.size - rising.size
   if rising.size > falling {
     is_clear = falling * 10 <= used.size and rising.count(levels_off) * 2 > rising.size
-    reason = "Counts never fall along {rising.size} of {used.size.with_noun("row")}."
+    reason = "The counts only climb in {rising.size} of {used.size.with_noun("row")}."
     Finding { value: :cumulative, basis: clear_if(is_clear), reason }
   } else {
-    reason = "Counts fall along {falling} of {used.size.with_noun("row")}."
+    reason = "The counts dip in {falling} of {used.size.with_noun("row")}."
     Finding { value: :separate, basis: clear_if(rising.size * 10 <= used.size), reason }
   }
 }
@@ -106,13 +106,13 @@ fn counting_from(grew: Int, fell: Int) -> Finding<Counting> {
     Finding {
       value: :running,
       basis,
-      reason: "No bucket falls in {grew} of {changes.with_noun("change")}.",
+      reason: "The totals grow in {grew} of {changes.with_noun("step")}.",
     }
   } else {
     Finding {
       value: :per_interval,
       basis,
-      reason: "A bucket falls in {fell} of {changes.with_noun("change")}.",
+      reason: "A bucket falls in {fell} of {changes.with_noun("step")}.",
     }
   }
 }

@@ -1,12 +1,15 @@
 figure {
-  --gutter: clamp(3.6rem, 11cqi, 5.5rem);
+  --gutter: 5.1rem;
   margin: 0.5rem 0 0;
 }
 
-figcaption {
+figcaption, .keys {
   display: flex;
   flex-wrap: wrap;
   gap: 0.15rem 1rem;
+}
+
+figcaption {
   margin-block-end: 0.6rem;
   color: var(--muted-foreground);
   font-size: 0.8rem;

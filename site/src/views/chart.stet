@@ -14,9 +14,11 @@ pub view Chart(range: Span) {
   <figure>
     <figcaption>
       <b>"Share of uploads finished within each time"</b>
-      <span class="key doubt">"The truth is in here"</span>
-      <span class="key met">"Surely reached"</span>
-      <span class="key missed">"Surely not"</span>
+      <span class="keys">
+        <span class="key doubt">"The truth is in here"</span>
+        <span class="key met">"Surely reached"</span>
+        <span class="key missed">"Surely not"</span>
+      </span>
     </figcaption>
     <div
       class="plot"

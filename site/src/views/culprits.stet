@@ -28,7 +28,7 @@ pub view Culprits(range: Span) {
     column("server", "Server", sortable: false),
     column("bucket", "Bucket", sortable: false),
     column("uploads", "Uploads", sortable: false, numeric: true),
-    column("blame", "Share of the doubt", sortable: false),
+    column("blame", "Doubt", sortable: false),
   ]
 
   live table = data_table.table(@rows, row => row.id, @columns)

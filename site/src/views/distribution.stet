@@ -25,7 +25,7 @@ pub view Distribution() {
     column("at_most", "At most", sortable: false),
   ]
 
-  live table = data_table.table(@rows, row => row.id, @columns, is_paged: false)
+  live table = data_table.table(@rows, row => row.id, @columns)
 
   <section class="part distribution" aria-label="Merged distribution">
     <hgroup>
@@ -36,7 +36,7 @@ pub view Distribution() {
       </p>
     </hgroup>
     <Histogram/>
-    <data_table.Table table={@table} label="Common buckets" cards={false} style.max-height="36rem">
+    <data_table.Table table={@table} label="Common buckets" cards={false}>
       view cell(row, field) {
         match field {
           "bucket" => "{row.bucket}"
@@ -46,6 +46,7 @@ pub view Distribution() {
         }
       }
     </data_table.Table>
+    if @table.page_count > 1 { <data_table.Footer table={@table}/> }
     <small class="muted sum">
       "The counts add up to {@rows.sum(row => row.uploads).with_commas()}, which is every accepted upload."
     </small>

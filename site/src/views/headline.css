@@ -15,13 +15,14 @@ mark {
 }
 
 .percentiles {
-  display: grid;
-  grid-template-columns: repeat(auto-fit, minmax(8.2rem, 1fr));
+  display: flex;
+  flex-wrap: wrap;
   gap: 0.5rem;
 }
 
 .tile {
   display: grid;
+  flex: 1 1 8.2rem;
   align-content: space-between;
   justify-content: stretch;
   gap: 0.1rem;

@@ -42,7 +42,7 @@ pub view Percentiles() {
         <Range share={share}/>
       </button>
     }
-    <label class="tile own" class.chosen={@own_share == workspace.share} on.click={ask_typed()}>
+    <label class="tile own" class.chosen={@own_share == workspace.share}>
       <span class="name">
         "p"
         <input
@@ -51,6 +51,7 @@ pub view Percentiles() {
           placeholder="95"
           value={edit @typed}
           on.input={ask_typed()}
+          on.click={ask_typed()}
         />
       </span>
       if @own_share is some(share) {

@@ -43,3 +43,9 @@
   border-radius: 4px;
   pointer-events: none;
 }
+
+.note {
+  margin: 0.35rem 0 0 var(--gutter);
+  color: var(--muted-foreground);
+  font-size: 0.75rem;
+}

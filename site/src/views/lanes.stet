@@ -18,6 +18,9 @@ pub view Lanes(axis: TimeAxis, range: Span) {
       style.width="{axis.x(range.high) - axis.x(range.low)}%"
     ></div>
   </div>
+  <p class="note">
+    "Each server's own buckets. A stronger color holds more, and the hatched one causes the most doubt."
+  </p>
 }
 
 view Lane(axis: TimeAxis, buckets: [Bucket]) {
