@@ -94,8 +94,6 @@
   background: var(--server);
 }
 
-.caveat { margin: 0; padding-block: 0.45rem; }
-
 .exports { margin-inline-start: auto; }
 
 @container (width < 32rem) {

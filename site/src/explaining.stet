@@ -3,7 +3,7 @@ import ./rules/bounds { Target, Verdict, judge, needed }
 import ./rules/bucket { Bucket, possibly_within, surely_within, total }
 import ./rules/doubt { straddlers }
 import ./rules/window { Fate }
-import ./stages/sources { Intake, Source }
+import ./stages/sources { Source }
 import ./wording { bucket_text, exact_time, percent, share_text, uploads }
 
 pub fn target_text(target: Target) -> Text {
@@ -47,17 +47,4 @@ fn explain_doubt(target: Target, buckets: [Bucket], sources: [Source]) -> Text {
   "It needs {shortfall.with_commas()} of the {uploads(total(unsure))} that could be on either side. "
     + "An edge at {exact_time(target.limit)} in {bucket_name(unsure[0], sources)} would settle "
     + "{unsure[0].count.with_commas()} of them."
-}
-
-pub fn problem_caveat(intake: Intake) -> Text? {
-  match intake.problems.size {
-    0 => none
-    1 => "1 part of the paste was left out."
-    count => "{count} parts of the paste were left out."
-  }
-}
-
-pub fn guess_caveat(intake: Intake) -> Text? {
-  if intake.guesses() == 0 { return none }
-  "This rests on {intake.guesses().with_noun("guess", "guesses")} about what the counts mean."
 }

@@ -1,7 +1,6 @@
 // The answer as text to take elsewhere.
-import ./explaining {
-  bucket_name, explain_verdict, guess_caveat, problem_caveat, target_text, verdict_text,
-}
+import ./caveats { caveats }
+import ./explaining { bucket_name, explain_verdict, target_text, verdict_text }
 import ./rules/bounds { Share, Target, judge, percentile }
 import ./rules/bucket { Bucket, Nanos, forever, total }
 import ./rules/doubt { culprits }
@@ -24,7 +23,7 @@ pub fn report(
     "{uploads(total(buckets))} on {included.join(", ")}",
     "Window: {stretch.text()}",
   ]
-  lines.extend([problem_caveat(intake), guess_caveat(intake)].filter_map(caveat => caveat))
+  lines.extend(caveats(intake, stretch.window()).map(caveat => caveat.text))
   lines.push("")
   for share in shares {
     range = percentile(buckets, share) else continue

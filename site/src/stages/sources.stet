@@ -4,7 +4,7 @@ import json { Json }
 import ../reading/paste { Paste }
 import ../reading/snapshot { Layout, Problem, Unit }
 import ../rules/bucket { Nanos, Span, forever }
-import ../rules/counters { Sample, per_bucket, steps }
+import ../rules/counters { Sample, Seconds, any_fell, per_bucket, steps }
 import ../rules/window { Series }
 import ./histories { History, Timed, histories }
 import ./recognize { Counting, Finding, Shape, find_counting, find_shape, find_unit }
@@ -28,6 +28,7 @@ pub data Source {
   shape: Finding<Shape>,
   counting: Finding<Counting>,
   series: Series,
+  odd_restarts: List<Seconds>,
 }
 
 // Which of the style sheet's six colors it's drawn in.
@@ -85,7 +86,17 @@ fn Intake.add_run(edit self, history: History, at: Int, all_choices: Map<Text, C
   }
 
   name = run_name(history, at)
-  @sources.push(Source { id, name, server: @servers.size, unit, shape, counting, series })
+  odd_restarts = if counting.value == :running { find_odd_restarts(samples) } else { [] }
+  @sources.push(Source {
+    id,
+    name,
+    server: @servers.size,
+    unit,
+    shape,
+    counting,
+    series,
+    odd_restarts,
+  })
 }
 
 fn run_name(history: History, at: Int) -> Text {
@@ -114,6 +125,20 @@ fn separate_samples(run: [Timed], shape: Shape, edit problems: List<Problem>) ->
   }
 
   samples
+}
+
+// When a bucket fell though the total didn't. That's taken for a restart, but a mistyped count
+// looks the same, and would have all of the server's running totals counted again.
+fn find_odd_restarts(samples: [Sample]) -> List<Seconds> {
+  var times = List<Seconds>()
+  for i in 1..samples.size {
+    (before, after) = (samples[i - 1].counts, samples[i].counts)
+    if not samples[i].follows_restart and any_fell(before, after) and after.sum() >= before.sum() {
+      times.push(samples[i].at)
+    }
+  }
+
+  times
 }
 
 fn spans_of(layout: Layout, unit: Unit) -> List<Span>? {

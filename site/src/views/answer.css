@@ -14,6 +14,15 @@
   gap: 0.75rem;
 }
 
+.scope {
+  margin: 0 0 -0.55rem;
+  color: var(--muted-foreground);
+  font-size: 0.85rem;
+  font-weight: 600;
+}
+
+.caveat { margin: 0; padding-block: 0.45rem; }
+
 .basis {
   margin: -0.25rem 0 0;
   color: var(--muted-foreground);

@@ -1,8 +1,8 @@
 // Everything that comes out of the pipeline.
+import ../caveats { caveats }
 import ../explaining { bucket_name }
 import ../wording { uploads }
 import ../workspace
-import ./caveats { Caveats }
 import ./chart { Chart }
 import ./culprits { Culprits }
 import ./distribution { Distribution }
@@ -11,9 +11,13 @@ import ./targets { Targets }
 
 // `on.visit` asks for the stage with that id to be shown.
 pub view Answer(on.visit: Text) {
+  live servers =
+    Set.of(workspace.intake.sources.filter(it => it.series.is_included).map(it => it.server)).size
+
   <div class="answer">
     if workspace.range is some(range) {
       <section class="summary" aria-label="Summary">
+        <p class="scope">"{workspace.stretch.text()} · {@servers.with_noun("server")}"</p>
         <Headline range={range}/>
         <Basis/>
         <Caveats on.visit={on.visit(value)}/>
@@ -47,4 +51,18 @@ view Basis() {
       " The most doubt comes from {bucket_name(worst.bucket, workspace.intake.sources)}."
     }
   </p>
+}
+
+view Caveats(on.visit: Text) {
+  for caveat in caveats(workspace.intake, workspace.stretch.window()) {
+    is_error = caveat.concern == :unread
+    <p class="alert caveat" class.danger={is_error} class.warning={not is_error}>
+      <span>
+        "{caveat.text} "
+        <button class="link" on.click={on.visit(caveat.concern.stage)}>
+          {caveat.concern.link}
+        </button>
+      </span>
+    </p>
+  }
 }

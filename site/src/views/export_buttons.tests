@@ -12,7 +12,7 @@ test "the report has the ranges, the verdicts and the caveats" {
   expect tab.copied() == """
     100 uploads on a
     Window: All that was counted
-    1 part of the paste was left out.
+    Left out 1 part of the paste.
     This rests on 1 guess about what the counts mean.
 
     p50: up to 1 s (most doubt: the “up to 1 s” bucket on a)

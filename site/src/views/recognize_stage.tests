@@ -45,7 +45,7 @@ test "a server that's switched off is left out of the answer" {
 test "lines that were left out are flagged beside the answer, which leads to them" {
   tab = open_with("le 1s\n0:00 5 5\n0:01 x")
   tab.resize(390, 800)
-  expect shown(tab, ".caveat") == ["1 part of the paste was left out. See why"]
+  expect shown(tab, ".caveat") == ["Left out 1 part of the paste. See why"]
   tab.click("See why")
   expect shown(tab, ".problems li") == ["Line 3: “x” isn't a whole number."]
 }

@@ -6,16 +6,19 @@ import ./stage { Stage }
 
 const most_shown = 8
 
-data Restart { source: Text, color: Int, step: Step }
+data Restart { source: Text, color: Int, step: Step, is_odd: Bool }
 
+// The odd ones come first, so that a long list doesn't hide them.
 fn restarts_in(sources: [Source]) -> List<Restart> {
-  sources
-    .flat_map(source => {
-      source.series.steps
-        .filter(step => step.follows_restart())
-        .map(step => Restart { source: source.name, color: source.color(), step })
-    })
-    .sorted_by(restart => restart.step.to)
+  var restarts = List<Restart>()
+  for source in sources {
+    for step in source.series.steps.filter(it => it.follows_restart()) {
+      is_odd = source.odd_restarts.has(step.to)
+      restarts.push(Restart { source: source.name, color: source.color(), step, is_odd })
+    }
+  }
+
+  restarts.sorted_by(restart => (not restart.is_odd, restart.step.to))
 }
 
 pub view RestartStage() {
@@ -55,5 +58,8 @@ view RestartItem(restart: Restart) {
   <li>
     <b class="swatch server-{restart.color}">{restart.source}</b>
     " {what} between {from} and {to}, then counted {uploads(step.total())}."
+    if restart.is_odd {
+      <span class="warning">" A bucket fell but the total didn't, so check that snapshot."</span>
+    }
   </li>
 }

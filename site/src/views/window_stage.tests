@@ -63,3 +63,23 @@ test "an empty window says so, and other snapshot times start it afresh" {
   tab.type("Snapshots", "le 1s\n1:00 1 1\n1:05 3 3\n1:10 9 9")
   expect ledger(tab)[..2] == ["Accepted", "8"] and tab.value("End of the window") == "3"
 }
+
+test "the answer names its window, and says if the window cuts through a step" {
+  tab = open_with(history)
+  tab.click("Confirm: Counting of b")
+  expect shown(tab, ".scope") == ["00:00 to 00:30 · 2 servers"] and shown(tab, ".caveat") == []
+  tab.type("End of the window", "3")
+  expect shown(tab, ".caveat")
+    == ["Left out 300 uploads that may have been in the window or outside it. See the window"]
+  tab.click("Include b")
+  expect shown(tab, ".scope") == ["00:00 to 00:20 · 1 server"] and shown(tab, ".caveat") == []
+}
+
+test "a restart in which the total rose is questioned, until its row is marked" {
+  rows = "le 1s\n0:00 1 2\n0:01 2 4\n0:02 3 6\n0:03 4 8\n0:04 90 91"
+  tab = open_with(rows)
+  expect shown(tab, ".caveat") == ["1 restart might be a slip in the counts. See which"]
+  expect tab.has_text(css(".restarts"), "A bucket fell but the total didn't")
+  tab.type("Snapshots", "{rows} restart")
+  expect shown(tab, ".caveat") == [] and tab.is_visible("1 restart")
+}
