@@ -34,17 +34,26 @@ pub fn explain_verdict(target: Target, buckets: [Bucket], sources: [Source]) -> 
   least = percent(surely_within(buckets, target.limit), requests, :floor)
   most = percent(possibly_within(buckets, target.limit), requests, :ceiling)
   match judge(buckets, target) {
-    :met => "{least} were in time, even if each was as slow as its bucket allows."
-    :missed => "Only {most} were in time, even if each was as fast as its bucket allows."
+    :met => "At least {least} were in time, even if each was as slow as its bucket allows."
+    :missed => "At most {most} were in time. {explain_miss(target, buckets)}"
     :undecided => "From {least} to {most} were in time. {explain_doubt(target, buckets, sources)}"
     :no_requests => "There's nothing to judge it by."
   }
 }
 
+// The counts show the miss even where the percentage has been rounded up to the target's.
+fn explain_miss(target: Target, buckets: [Bucket]) -> Text {
+  requests = total(buckets)
+  allowed = requests - needed(target.share, requests)
+  too_slow = requests - possibly_within(buckets, target.limit)
+  "It allows {uploads(allowed)} to be slower, and the count is at least {too_slow.with_commas()}."
+}
+
 fn explain_doubt(target: Target, buckets: [Bucket], sources: [Source]) -> Text {
   unsure = straddlers(buckets, target.limit)
   shortfall = needed(target.share, total(buckets)) - surely_within(buckets, target.limit)
+  settled: Text = if unsure.size == 1 { "all" } else { unsure[0].count.with_commas() }
   "It needs {shortfall.with_commas()} of the {uploads(total(unsure))} that could be on either side. "
     + "An edge at {exact_time(target.limit)} in {bucket_name(unsure[0], sources)} would settle "
-    + "{unsure[0].count.with_commas()} of them."
+    + "{settled} of them."
 }
