@@ -36,7 +36,7 @@ test "a bad row is reported, and the others are kept" {
 }
 
 test "rows under a broken heading don't go to the one before it" {
-  heading = each("edges 5 3", "edges 1s 5", "edges ms", "sever b")
+  heading = each("edges 5 3", "edges 1s 5", "edges ms", "sever b", "server_b eu")
   text = "server a\nedges 1 2\n14:00 1 2 3\n{heading}\n14:05 4 5 6"
   expect problem_lines(text) == [4]
   expect rows(text) == ["a: 1 2 3"]

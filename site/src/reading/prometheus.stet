@@ -18,7 +18,12 @@ pub fn is_metric_line(line: Str) -> Bool {
   if scanner.rest.starts_with("\{") { return true }
 
   // A line such as "edges 100" has the same shape, and so might a slip in one.
-  (name.has('_') or name == "up") and scanner.rest.words().list().size is 1 | 2
+  words = split_words(scanner.rest)
+  (name.has('_') or name == "up") and words.size is 1 | 2 and is_number(words[0])
+}
+
+fn is_number(word: Str) -> Bool {
+  word.to_float() is not none or word == "NaN" or is_infinity(word.trim_prefix("-"))
 }
 
 // Returns none for a metric that isn't a histogram's bucket.
