@@ -99,3 +99,5 @@
 @container (width < 32rem) {
   .part :is(th, td) { padding-inline: 0.3rem; font-size: 0.85rem; }
 }
+
+.examples { --gap: 0.5rem; margin-block: 0.75rem; }

@@ -7,6 +7,8 @@ with test_tabs
 test "an empty paste says what to do" {
   tab = open_with("")
   expect tab.is_visible("Paste some snapshots, or pick one of the examples.")
+  tab.click("Small enough to check by hand")
+  expect shown(tab, ".headline mark") == ["between 200 ms and 1 s"]
 }
 
 test "a narrow window has a tab for each side, and keeps the paste between them" {

@@ -46,7 +46,8 @@ fn explain_miss(target: Target, buckets: [Bucket]) -> Text {
   requests = total(buckets)
   allowed = requests - needed(target.share, requests)
   too_slow = requests - possibly_within(buckets, target.limit)
-  "It allows {uploads(allowed)} to be slower, and the count is at least {too_slow.with_commas()}."
+  verb = if too_slow == 1 { "was" } else { "were" }
+  "It allows {uploads(allowed)} to be slower, but at least {too_slow.with_commas()} {verb}."
 }
 
 fn explain_doubt(target: Target, buckets: [Bucket], sources: [Source]) -> Text {

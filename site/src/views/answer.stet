@@ -7,6 +7,7 @@ import ./chart { Chart }
 import ./culprits { Culprits }
 import ./distribution { Distribution }
 import ./headline { Headline, Percentiles }
+import ./loading { ExampleButtons }
 import ./targets { Targets }
 
 // `on.visit` asks for the stage with that id to be shown.
@@ -31,6 +32,7 @@ pub view Answer(on.visit: Text) {
       <div class="empty">
         <h2>"Nothing to combine yet"</h2>
         <p>"Paste some snapshots, or pick one of the examples."</p>
+        <ExampleButtons/>
         <Caveats on.visit={on.visit(value)}/>
       </div>
     } else {

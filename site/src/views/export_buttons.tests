@@ -22,7 +22,7 @@ test "the report has the ranges, the verdicts and the caveats" {
     p99.9: over 5 s (most doubt: the “over 5 s” bucket on a)
 
     90% within 2 s: Met. At least 90% were in time, even if each was as slow as its bucket allows.
-    99.9% within 4 s: Missed. At most 99% were in time. It allows 0 uploads to be slower, and the count is at least 1.
+    99.9% within 4 s: Missed. At most 99% were in time. It allows 0 uploads to be slower, but at least 1 was.
 
     """
 }

@@ -15,9 +15,7 @@ pub view LoadingButtons() {
     <menus.Menu class="small">
       view label() { <Icon name={icons.flask_conical}/>"Examples" }
       for example in Example.all {
-        <menus.MenuItem on.click={start_on(Work.example(example), "Loaded an example.")}>
-          {example.title}
-        </menus.MenuItem>
+        <menus.MenuItem on.click={load(example)}>{example.title}</menus.MenuItem>
       }
     </menus.Menu>
     <uploads.FileButton class="small" on.files={open_files(value)}>
@@ -28,6 +26,16 @@ pub view LoadingButtons() {
     </button>
   </div>
 }
+
+pub view ExampleButtons() {
+  <div class="stack examples">
+    for example in Example.all {
+      <button on.click={load(example)}>{example.title}</button>
+    }
+  </div>
+}
+
+fn load(example: Example) { start_on(Work.example(example), "Loaded an example.") }
 
 fn clear() {
   start_on(workspace.current.with_text(""), "Cleared the snapshots.")

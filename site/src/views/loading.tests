@@ -6,7 +6,7 @@ with test_tabs
 
 const mine = "server mine\nle 7s\n3 3"
 
-fn load(tab: BrowserTab, example: Example) {
+fn pick(tab: BrowserTab, example: Example) {
   tab.click("Examples")
   tab.click(example.title)
 }
@@ -21,7 +21,7 @@ test "the first screen's example has one target of each kind, and nothing to che
 test "every example is read in full" {
   tab = open_tab("/")
   for example in Example.all {
-    load(tab, example)
+    pick(tab, example)
     expect tab.value("Snapshots") == example.text
     expect shown(tab, ".problems li") == [] and tab.count(css(".headline")) == 1
   }
@@ -29,8 +29,8 @@ test "every example is read in full" {
 
 test "a paste can be brought back after looking at two examples" {
   tab = open_with(mine)
-  load(tab, :scrapes)
-  load(tab, :by_hand)
+  pick(tab, :scrapes)
+  pick(tab, :by_hand)
   tab.click("Undo")
   expect tab.value("Snapshots") == mine and shown(tab, ".headline mark") == ["7 s or less"]
 }

@@ -30,7 +30,7 @@ test "each verdict is given with the figures behind it" {
     "At least 80% were in time, even if each was as slow as its bucket allows.",
     "From 70% to 99.5% were in time. It needs 40 of the 59 uploads that could be on either side. "
       + "An edge at 300 ms in the “100 ms – 1 s” bucket on old would settle 39 of them.",
-    "At most 89.5% were in time. It allows 20 uploads to be slower, and the count is at least 21.",
+    "At most 89.5% were in time. It allows 20 uploads to be slower, but at least 21 were.",
   ]
 
   expect tab.count(css(".pins .verdict-met")) == 1 and tab.count(css(".pins .verdict-missed")) == 2
