@@ -20,6 +20,8 @@ pub fn needed(share: Share, requests: Count) -> Count {
 }
 
 pub fn judge(buckets: [Bucket], target: Target) -> Verdict {
+  claim (result == :no_requests) == (total(buckets) == 0)
+
   requests = total(buckets)
   if requests == 0 { return :no_requests }
   enough = needed(target.share, requests)
@@ -31,9 +33,10 @@ pub fn judge(buckets: [Bucket], target: Target) -> Verdict {
 // The span in which the percentile has to lie. There's none without any requests.
 pub fn percentile(buckets: [Bucket], share: Share) -> Span? {
   claim (result is none) == (total(buckets) == 0)
-  claim if result is some(range) and range.low > 0 {
-    buckets.sum(it => if it.span.starts_by(range.low) { it.count } else { 0 }) * everyone
-      < share * total(buckets)
+  claim if result is some(range) {
+    (range.low == 0 or falls_short(started_by(buckets, range.low), share, buckets))
+      and not falls_short(started_by(buckets, range.low + 1), share, buckets)
+      and (range.high == 0 or falls_short(ended_by(buckets, range.high - 1), share, buckets))
   }
 
   requests = total(buckets)
@@ -42,4 +45,17 @@ pub fn percentile(buckets: [Bucket], share: Share) -> Span? {
   earliest = forever.partition_point(time => possibly_within(buckets, time) < rank)
   latest = forever.partition_point(time => surely_within(buckets, time) < rank)
   Span { low: max(earliest - 1, 0), high: latest }
+}
+
+// These are `possibly_within` and `surely_within` in a proof's numbers, which can't overflow.
+pub spec fn started_by(buckets: [Bucket], time: Int) -> Int {
+  buckets.sum(it => if it.span.low < time or it.span.low == 0 { it.count } else { 0 })
+}
+
+pub spec fn ended_by(buckets: [Bucket], time: Int) -> Int {
+  buckets.sum(it => if it.span.high <= time { it.count } else { 0 })
+}
+
+pub spec fn falls_short(count: Int, share: Share, buckets: [Bucket]) -> Bool {
+  count * everyone < share * buckets.sum(it => it.count)
 }

@@ -8,7 +8,7 @@ pub type Nanos = Int where 0 <= it <= forever
 pub type Count = Int where it >= 0
 
 // The times above `low`, up to and including `high`. A span that starts at zero includes zero.
-pub data Span { low: Nanos, high: Nanos } where low < high or high == 0
+pub data Span { low: Nanos, high: Nanos } where low < high or (low == 0 and high == 0)
 
 pub fn Span.starts_by(self, time: Nanos) -> Bool { @low < time or @low == 0 }
 

@@ -76,7 +76,16 @@ pub fn step_between(before: Sample, after: Sample) -> Step {
 // its last snapshot with those. Changing them takes a restart, so the new counts began since then.
 pub fn steps(samples: [Sample], are_running: Bool, changed_after: Seconds?) -> List<Step> {
   require every sample in samples { sample.counts.size == samples[0].counts.size }
+  claim never panics
   claim result.size == samples.size
+  claim every i in 1..samples.size {
+    if are_running {
+      result[i] == step_between(samples[i - 1], samples[i])
+    } else {
+      result[i].counts == samples[i].counts
+    }
+  }
+
   claim every i, step in result { step.counts.size == samples[i].counts.size }
 
   List.filled_by(samples.size, i => {

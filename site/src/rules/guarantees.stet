@@ -1,6 +1,6 @@
 // The promises that the page makes about its bounds, stated in terms of the requests' real times.
 // Nobody knows those times, so each promise is proved for all the times that the buckets allow.
-import ./bounds { Share, Target, everyone, judge, percentile }
+import ./bounds { Share, Target, ended_by, everyone, judge, percentile, started_by }
 import ./bucket { Bucket, Nanos, Span, possibly_within, surely_within, total }
 import ./merge { possibly_inside, surely_inside }
 
@@ -85,6 +85,28 @@ pub proof fn percentile_is_in_its_range(
   }
 }
 
+// The range is no wider than it has to be. The percentile is at its bottom if every request was as
+// fast as its bucket allows, and at its top if every one was as slow.
+pub proof fn both_ends_are_possible(
+  buckets: [Bucket],
+  fastest: [List<Nanos>],
+  slowest: [List<Nanos>],
+  share: Share,
+) {
+  require could_be(buckets, fastest) and are_fastest(buckets, fastest)
+  require could_be(buckets, slowest) and are_slowest(buckets, slowest)
+  claim if percentile(buckets, share) returns some(range) {
+    reaches(fastest, share, range.low + 1) and not reaches(slowest, share, range.high - 1)
+  }
+
+  if percentile(buckets, share) returns some(range) {
+    counts_are_bounded(buckets, fastest, range.low)
+    counts_are_bounded(buckets, slowest, range.low)
+    fastest_count(buckets, fastest, range.low + 1)
+    slowest_count(buckets, slowest, range.high - 1)
+  }
+}
+
 // The band on the chart contains the real count at every time.
 pub proof fn counts_are_bounded(buckets: [Bucket], times: [List<Nanos>], limit: Nanos) {
   require could_be(buckets, times)
@@ -116,14 +138,14 @@ spec fn are_slowest(buckets: [Bucket], times: [List<Nanos>]) -> Bool {
   }
 }
 
-proof fn fastest_count(buckets: [Bucket], times: [List<Nanos>], limit: Nanos) {
-  require could_be(buckets, times) and are_fastest(buckets, times)
-  claim if possibly_within(buckets, limit) returns most { most == within(times, limit) }
+proof fn fastest_count(buckets: [Bucket], times: [List<Nanos>], limit: Int) {
+  require could_be(buckets, times) and are_fastest(buckets, times) and limit >= 0
+  claim within(times, limit) == started_by(buckets, limit)
 }
 
-proof fn slowest_count(buckets: [Bucket], times: [List<Nanos>], limit: Nanos) {
+proof fn slowest_count(buckets: [Bucket], times: [List<Nanos>], limit: Int) {
   require could_be(buckets, times) and are_slowest(buckets, times)
-  claim if surely_within(buckets, limit) returns least { least == within(times, limit) }
+  claim within(times, limit) == ended_by(buckets, limit)
 }
 
 proof fn within_grows(times: [List<Nanos>], sooner: Int, later: Int) {
@@ -132,6 +154,5 @@ proof fn within_grows(times: [List<Nanos>], sooner: Int, later: Int) {
 
 proof fn started_count(buckets: [Bucket], times: [List<Nanos>], limit: Nanos) {
   require could_be(buckets, times)
-  claim within(times, limit)
-    <= buckets.sum(it => if it.span.starts_by(limit) { it.count } else { 0 })
+  claim within(times, limit) <= started_by(buckets, limit)
 }
