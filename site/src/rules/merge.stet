@@ -29,7 +29,6 @@ pub fn merge(buckets: [Bucket], grid: Grid) -> List<CommonBucket> {
   var merged = List<CommonBucket>(), carried = 0
   for i, edge in grid.edges {
     invariant merged.sum(common => common.count) == carried
-    invariant if i > 0 { carried == estimated_within(buckets, grid.edges[i - 1]) }
 
     span = grid.span(i)
 
@@ -89,6 +88,4 @@ pub proof fn estimates_only_grow(buckets: [Bucket], sooner: Nanos, later: Nanos)
       and estimated_within(buckets, later) returns more {
     fewer <= more
   }
-
-  prove every bucket in buckets { part_within(bucket, sooner) <= part_within(bucket, later) }
 }

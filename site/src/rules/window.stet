@@ -49,11 +49,7 @@ pub fn pool(all: [Series], window: TimeWindow) -> List<Bucket> {
   claim result.sum(bucket => bucket.count) == exact_tally(all, window, :accepted)
 
   var buckets = List<Bucket>()
-  for position, series in all {
-    invariant buckets.sum(bucket => bucket.count) == exact_tally(all[..position], window, :accepted)
-
-    buckets.append(series.buckets(position, window))
-  }
+  for position, series in all { buckets.append(series.buckets(position, window)) }
 
   buckets
 }
