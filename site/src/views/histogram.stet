@@ -1,6 +1,7 @@
 // The merged distribution as bars, each in its servers' colors, with a whisker for its bounds.
 import ../rules/bucket { Count }
-import ../rules/merge { CommonBucket, merge }
+import ../rules/merge { Combined, CommonBucket, merge }
+import ../stages/sources { Intake }
 import ../wording { bucket_text, short_time, uploads }
 import ../workspace
 
@@ -9,22 +10,25 @@ const most_labels = 9
 // One server's count in each common bucket.
 data Layer { name: Text, color: Int, counts: List<Count> }
 
+// Each original bucket is shared out by itself, so the layers add up to the merged counts.
+fn layers_of(intake: Intake, combined: Combined) -> List<Layer> {
+  var layers = List<Layer>()
+  for own in intake.sources.chunks_by(source => source.server) {
+    server = own[0].server
+    buckets = combined.original.filter(bucket => intake.sources[bucket.series].server == server)
+    counts = merge(buckets, combined.grid).map(bucket => bucket.count)
+    if counts.sum() == 0 { continue }
+    layers.push(Layer { name: intake.servers[server], color: own[0].color(), counts })
+  }
+
+  layers
+}
+
 pub view Histogram() {
   live common = workspace.combined.common
   live tallest = F64(@common.map(bucket => bucket.at_most).max() else 1)
   live label_every = @common.size.ceil_div(most_labels)
-  live layers = workspace.intake.sources
-    .chunks_by(source => source.server)
-    .map(own => {
-      buckets =
-        workspace.buckets.filter(it => workspace.intake.sources[it.series].server == own[0].server)
-      Layer {
-        name: workspace.intake.servers[own[0].server],
-        color: own[0].color(),
-        counts: merge(buckets, workspace.combined.grid).map(bucket => bucket.count),
-      }
-    })
-    .filter(layer => layer.counts.sum() > 0)
+  live layers = layers_of(workspace.intake, workspace.combined)
 
   <figure>
     <figcaption>
