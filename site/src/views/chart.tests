@@ -48,3 +48,10 @@ test "each server's lane has its own buckets" {
   expect ((bucket.x - plot.x) / plot.width).is_near(0.376, 0.002)
   expect (bucket.width / plot.width).is_near(0.624 - 0.376, 0.002)
 }
+
+test "the frame over the lanes spans the percentile's range" {
+  tab = open_small()
+  (plot, frame) = (tab.bounding_box(css(".plot")), tab.bounding_box(css(".lanes .range")))
+  expect ((frame.x - plot.x) / plot.width).is_near(0.376, 0.002)
+  expect (frame.width / plot.width).is_near(0.812 - 0.376, 0.002)
+}

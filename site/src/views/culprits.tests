@@ -26,3 +26,13 @@ test "only the worst five are listed, and the rest are summed up" {
   expect tab.count(css(".culprits .blame")) == 5
   expect shown(tab, ".remainder") == ["The other 38% is in 3 more buckets."]
 }
+
+test "a bucket's bar is as long as its share of the doubt" {
+  tab = open_small()
+  tab.resize(1360, 860)
+  track = ".culprits tbody tr:has(.server-0) .track"
+  expect (tab.bounding_box(css("{track} span")).width / tab.bounding_box(css(track)).width).is_near(
+    0.84,
+    0.01,
+  )
+}

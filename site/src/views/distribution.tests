@@ -29,6 +29,9 @@ test "a bar is stacked by server, on the same scale as its whisker" {
   })
 
   expect uploads == ["60", "40", "80"]
+  (bar, whisker) =
+    (tab.bounding_box(css(".bar:first-child")), tab.bounding_box(css(".bar:first-child .whisker")))
+  expect ((bar.y + bar.height - whisker.y - whisker.height) / pixels).to_fixed(0) == "60"
   expect shown(tab, ".bar .edge") == ["100 ms", "200 ms", "500 ms", "1 s"]
 }
 

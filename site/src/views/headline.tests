@@ -26,3 +26,9 @@ test "another percentile can be typed, and a wrong one changes nothing" {
   expect shown(tab, ".headline")
     == ["The time that 80% of uploads beat is between 100 ms and 500 ms."]
 }
+
+test "a range with awkward edges is rounded outward" {
+  tab = open_with("edges us 1048576 4194304\n0 5 0")
+  expect shown(tab, ".headline mark") == ["between 1.048 s and 4.195 s"]
+  expect shown(tab, "button.tile")[0] == "p50 1.048 s – 4.195 s"
+}

@@ -1,6 +1,6 @@
 import test_tabs { BrowserTab, css }
 
-import ../page_helpers { open_small, shown }
+import ../page_helpers { open_small, open_with, shown }
 
 with test_tabs
 
@@ -82,4 +82,20 @@ test "a click on a pin, or a drag that's escaped, leaves its target alone" {
   tab.point_at(css(".plot"), 50.0, 50.0)
   tab.pointer_up()
   expect shown(tab, ".targets .goal") == ["90% within 123 ms"]
+}
+
+test "a pin stands at its target's time and share" {
+  tab = without_targets()
+  add(tab, "80", "500ms")
+  (plot, pin) = (tab.bounding_box(css(".plot")), tab.bounding_box(css(".pins .pin")))
+  expect ((pin.x + pin.width / 2.0 - plot.x) / plot.width).is_near(0.624, 0.005)
+  expect ((pin.y + pin.height / 2.0 - plot.y) / plot.height).is_near(0.660, 0.005)
+}
+
+test "the shares in a verdict are rounded outward" {
+  tab = open_with("edges 1s 5s\n4 2 1")
+  add(tab, "70", "2s")
+  expect shown(tab, ".targets .reason")[3]
+    == "From 57.14% to 85.72% were in time. It needs 1 of the 2 uploads that could be on either side. "
+      + "An edge at 2 s in the “1 s – 5 s” bucket on server 1 would settle all of them."
 }

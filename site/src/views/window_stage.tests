@@ -83,3 +83,16 @@ test "a restart in which the total rose is questioned, until its row is marked" 
   tab.type("Snapshots", "{rows} restart")
   expect shown(tab, ".caveat") == [] and tab.is_visible("1 restart")
 }
+
+test "a restart's mark is at the start of its step" {
+  tab = open_with(history)
+  (lane, mark) =
+    (tab.bounding_box(css(".history:nth-child(1)")), tab.bounding_box(css(".history .restart")))
+  expect ((mark.x + mark.width / 2.0 - lane.x) / lane.width).is_near(0.5, 0.005)
+}
+
+test "a change of edges is listed as a restart" {
+  tab = open_with("server a\nle 1s\n0:00 5 5\n0:01 8 8\nle 2s\n0:02 2 2")
+  expect shown(tab, ".restarts li")
+    == ["a (new) came back with new edges between 00:01 and 00:02, then counted 2 uploads."]
+}
