@@ -101,3 +101,4 @@
 }
 
 .examples { --gap: 0.5rem; margin-block: 0.75rem; }
+.examples button { inline-size: 100%; }

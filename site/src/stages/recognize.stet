@@ -64,10 +64,11 @@ pub fn find_shape(format: Format, rows: [List<Count>]) -> Finding<Shape> {
   }
 }
 
-// Separate counts can rise along a row too, but only cumulative ones end on a plateau.
+// Separate counts can rise along a row too, but they seldom climb and then end on a plateau. A row
+// that's flat or nearly empty could be either.
 fn levels_off(row: List<Count>) -> Bool {
-  [_, .., before, last] = row else return false
-  (last - before) * 10 <= last
+  [first, .., before, last] = row else return false
+  last >= 20 and (last - first) * 10 > last and (last - before) * 10 <= last
 }
 
 // `samples` have a separate count for each bucket.

@@ -24,6 +24,9 @@ test "rows that rise and level off are clearly cumulative" {
 
 test "rows that could be read either way are only a guess" {
   expect shape_of([[5, 20, 90, 400]]) == (:cumulative, :guess)
+  expect shape_of([[1, 1, 1]]) == (:cumulative, :guess)
+  expect shape_of([[0, 2, 2]]) == (:cumulative, :guess)
+  expect shape_of([[100, 101, 103]]) == (:cumulative, :guess)
   expect shape_of([[95, 100]]) == (:cumulative, :guess)
   expect shape_of([[5, 99, 100], [5, 9, 1]]) == (:separate, :guess)
 }

@@ -29,6 +29,9 @@ view TargetRow(at: Int, target: Target) {
     <div class="row">
       <b class="goal">{target_text(target)}</b>
       <VerdictBadge verdict={@verdict}/>
+      if workspace.intake.guesses() > 0 {
+        <small class="warning proviso">"if the guesses about the counts are right"</small>
+      }
     </div>
     <button
       class="ghost icon small"

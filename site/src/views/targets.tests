@@ -99,3 +99,10 @@ test "the shares in a verdict are rounded outward" {
     == "From 57.14% to 85.72% were in time. It needs 1 of the 2 uploads that could be on either side. "
       + "An edge at 2 s in the “1 s – 5 s” bucket on server 1 would settle all of them."
 }
+
+test "a verdict that rests on a guess says so, until the guess is settled" {
+  tab = open_with("server a\nedges 1s 5s\n1 1 1")
+  expect shown(tab, ".targets .badge")[0] == "Met" and tab.count(css(".proviso")) == 3
+  tab.type("Rows of a", "Separate counts")
+  expect shown(tab, ".targets .badge")[0] == "Missed" and tab.count(css(".proviso")) == 0
+}
