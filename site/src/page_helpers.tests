@@ -17,3 +17,10 @@ pub fn open_small() -> BrowserTab { open_with(Example.by_hand.text) }
 pub fn shown(tab: BrowserTab, selector: Str) -> List<Text> {
   tab.texts(css(selector)).map(text => text.replace("\u{a0}", " "))
 }
+
+pub fn ledger(tab: BrowserTab) -> List<Text> { shown(tab, ".ledger dt, .ledger dd") }
+
+// What's said of “99% within 3 s”, which is the second of the targets that the page starts with.
+pub fn verdict(tab: BrowserTab) -> Text {
+  shown(tab, ".targets li:nth-child(2) :is(.badge, .reason)").join(": ")
+}

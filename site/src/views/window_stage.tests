@@ -1,6 +1,6 @@
-import test_tabs { BrowserTab, css }
+import test_tabs { css }
 
-import ../page_helpers { open_with, shown }
+import ../page_helpers { ledger, open_with, shown }
 
 with test_tabs
 
@@ -17,8 +17,6 @@ const history = """
   0:00 1000 1000
   0:30 1300 1300
   """
-
-fn ledger(tab: BrowserTab) -> List<Text> { shown(tab, ".ledger dt, .ledger dd") }
 
 test "a restart is listed, and adds only what was counted after it" {
   tab = open_with(history)
