@@ -1,0 +1,147 @@
+// Simulates scraped servers whose uploads' real times are known, and checks the pipeline against
+// the truth from the pasted text on.
+import ../reading/paste { read_paste }
+import ../rules/bucket { forever, surely_within }
+import ../rules/helpers { ms }
+import ../rules/window { TimeWindow, pool }
+import ./sources { Intake, take_in }
+
+type Millis = Int where 1 <= it <= 30
+type Minute = Int where 0 <= it <= 2
+type Status = ok | timeout
+
+// How a server is told from the others, and how its next release's histograms differ.
+type Naming = instance | server_line | job | instance_under_a_line
+type Upgrade = renames_metric | changes_version | renames_label
+
+data Upload { time: Millis, status: Status }
+
+// What happens in the minute before a scrape.
+data Interval { upgrade: Upgrade?, uploads: List<Upload> }
+
+type Intervals = List<Interval> where 1 <= it.size <= 4
+data Server { naming: Naming, joins: Minute, intervals: Intervals }
+type Fleet = List<Server> where it.size <= 4
+
+const last_minute = 5
+
+// As a real client does, it has no histogram for timeouts until there has been one.
+fn Server.histograms(self, id: Int, minute: Int) -> List<List<Text>> {
+  if not (0 <= minute - @joins < @intervals.size) { return [] }
+  var metric = "upload_ms", label = "status", version = "", held = List<Upload>()
+  for i, interval in @intervals[..minute - @joins + 1] {
+    if interval.upgrade is some(upgrade) {
+      held.clear()
+      match upgrade {
+        :renames_metric => metric = "upload{i}_ms"
+        :changes_version => version = "version=\"{i}\","
+        :renames_label => label = "status{i}"
+      }
+    }
+
+    held.extend(interval.uploads)
+  }
+
+  own = match @naming {
+    :instance | :instance_under_a_line => "instance=\"web-{id}\","
+    :server_line => ""
+    :job => "instance=\"shared\",job=\"{id}\","
+  }
+
+  Status.all.filter(status => status == :ok or held.any(it => it.status == status)).map(status => {
+    [("10", 10), ("20", 20), ("+Inf", 30)]
+      .map(((edge, limit)) => {
+        count = held.count(it => it.status == status and it.time <= limit)
+        "{metric}_bucket\{{own}{version}{label}=\"{status.name}\",le=\"{edge}\"} {count}"
+      })
+      .list()
+  })
+}
+
+fn Server.heading(self, id: Int) -> Text {
+  match @naming {
+    :server_line => "server web-{id}"
+    :instance_under_a_line => "server eu"
+    :instance | :job => "server"
+  }
+}
+
+// `lines_of` is given each histogram's server, minute and lines, and says what to paste for it.
+fn paste_of(fleet: [Server], lines_of: fn(Int, Int, [Text]) -> List<Text>) -> Text {
+  var lines = List<Text>()
+  for minute in 0..=last_minute {
+    lines.push("@ 0:0{minute}")
+    for id, server in fleet {
+      for histogram in server.histograms(id, minute) {
+        lines.push(server.heading(id))
+        lines.append(lines_of(id, minute, histogram))
+      }
+    }
+  }
+
+  lines.join("\n")
+}
+
+fn intake_of(text: Str) -> Intake { take_in(read_paste(text), Map()) }
+
+// How many uploads took up to 10 ms, up to 20 ms and any time, of those that came between two
+// scrapes of one server, both inside the window.
+fn placed_inside(fleet: [Server], from: Int, to: Int) -> List<Int> {
+  var uploads = List<Upload>()
+  for server in fleet {
+    for i, interval in server.intervals {
+      if i > 0 and from < server.joins + i <= to { uploads.extend(interval.uploads) }
+    }
+  }
+
+  [10, 20, 30].map(limit => uploads.count(it => it.time <= limit)).list()
+}
+
+fn accepted(intake: Intake, from: Int, to: Int) -> List<Int> {
+  buckets = pool(intake.sources.map(it => it.series), TimeWindow { from: from * 60, to: to * 60 })
+  [ms(10), ms(20), forever].map(limit => Int(surely_within(buckets, limit))).list()
+}
+
+test "uploads that a server's scrapes place inside the window are accepted once" (fleet: Fleet) {
+  intake = intake_of(paste_of(fleet, (_, _, lines) => lines.list()))
+  expect intake.problems == []
+  for to in 0..=last_minute {
+    for from in 0..=to {
+      expect accepted(intake, from, to) == placed_inside(fleet, from, to)
+    }
+  }
+
+  expect intake.servers.size == fleet.size
+}
+
+type Damage = cut_off | lost_line | falling | bad_counts | bad_edges | bad_labels | junk | bad_time
+
+fn damaged(lines: [Text], damage: Damage, minute: Int) -> List<Text> {
+  match damage {
+    :cut_off => lines[..2].list()
+    :lost_line => lines[1..].list()
+    :falling => ["{lines[0].cut(' ').0} 999", lines[1], lines[2]]
+    :bad_counts => lines.map(line => "{line}x")
+    :bad_edges => lines.map(line => line.replace("le=", "el="))
+    :bad_labels => lines.map(line => line.replace("\",", ","))
+    :junk => lines.map(line => "> {line}")
+    :bad_time => ["@ noon"] + lines.list() + ["@ 0:0{minute}"]
+  }
+}
+
+test "damaged lines never bring in uploads from outside the window" (
+  fleet: Fleet,
+  victim: Status,
+  when: Minute,
+) {
+  for damage in Damage.all {
+    intake = intake_of(paste_of(fleet, (_, minute, lines) => {
+      is_hit = minute == when and lines[0].contains("\"{victim.name}\"")
+      if is_hit { damaged(lines, damage, minute) } else { lines.list() }
+    }))
+
+    for from in 0..=last_minute {
+      expect accepted(intake, from, last_minute)[2] <= placed_inside(fleet, from, last_minute)[2]
+    }
+  }
+}
