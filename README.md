@@ -28,6 +28,29 @@ distribution lies in, a verdict on each speed target, the buckets that cause the
 merged distribution. You can drag a target's pin around the chart, copy a report or download a CSV.
 Your work is kept in this browser.
 
+## Servers and their histograms
+
+- Scraped lines are one server's when they agree in their `instance` label, their `job` label and any
+  `server` line that names them. With neither an `instance` nor a `server` line, each set of labels is
+  its own server. `server web-1` and `instance="web-1"` name the same one, and an empty label is the
+  same as none.
+- Each of a server's names and sets of labels is a histogram, which can be switched off by itself.
+- A histogram that first appears in a later scrape of its server stood at zero at that server's
+  previous scrape. Its first counts are a step between those two times, and the restart stage lists it.
+- A histogram whose earlier lines were left out, as unreadable or incomplete, did not stand at zero.
+  That's so even if a scrape before those lines lacks it. Its first counts go under "Before a
+  server's first snapshot". A line with damaged labels is taken for any histogram that fits what can
+  be read of it. One that's in no readable scrape is earlier if it's higher in the paste.
+
+These rules have limits:
+
+- A scrape is one server's bucket lines with one time, to the second. A page with no readable
+  histogram isn't seen as a scrape, and nor is a table's row.
+- Paste each scrape whole. If a histogram is trimmed from a server's first scrapes, all that it had
+  ever counted is taken to have come just before it appears.
+- A histogram that goes missing and comes back isn't new. Its step runs across the gap.
+- An upgrade that changes the `instance` or the `job` makes a new server.
+
 ## The rules that it keeps
 
 These are proved, for the code in site/src/rules:

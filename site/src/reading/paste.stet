@@ -1,11 +1,9 @@
 // Reads a whole paste. A line that can't be read is reported and left out, and the rest still
 // count.
-import ./prometheus { BucketLine, Scrapes, is_metric_line, read_bucket_line }
-import ./snapshot { Format, Layout, Problem, Snapshot, Stamp, Unreadable }
+import ./prometheus { Scrapes, is_metric_line, read_bucket_line, read_lost_line }
+import ./snapshot { Format, Gap, Layout, Paste, Problem, Snapshot, Stamp, Unreadable }
 import ./tables { read_layout, read_row }
 import ./words { quoted, read_stamp, read_unix_time, split_words }
-
-pub data Paste { snapshots: List<Snapshot> = [], problems: List<Problem> = [] }
 
 // A heading that can't be read is `broken`, so that the lines under it aren't taken for part of
 // the one before.
@@ -25,11 +23,12 @@ pub fn read_paste(text: Str) -> Paste {
   for index, line in text.trim_prefix("\u{feff}").lines() {
     _ = reader.read_line(line.trim(), index + 1) catch e {
       reader.paste.problems.push(Problem { line: index + 1, message: e.message })
+      reader.note_lost(line, index + 1)
     }
   }
 
   var paste = reader.paste
-  reader.scrapes.finish(edit paste.snapshots, edit paste.problems)
+  reader.scrapes.finish(edit paste)
   paste
 }
 
@@ -99,9 +98,11 @@ fn Reader.read_counts(edit self, words: [Str], line: Int) {
   }
 
   row = read_row(words, layout)
+  server = @server else "server {@unnamed_tables}"
   @paste.snapshots.push(Snapshot {
     line,
-    server: @server else "server {@unnamed_tables}",
+    server,
+    histogram: server,
     stamp: @stamp_for(row.stamp) else return,
     layout,
     counts: row.counts,
@@ -109,11 +110,30 @@ fn Reader.read_counts(edit self, words: [Str], line: Int) {
   })
 }
 
-fn Reader.read_metric(edit self, line: Str, number: Int) {
-  bucket = read_bucket_line(line) else return
-  stamp = @stamp_for(bucket.stamp) else return
+// A server line names the scrapes under it, unless it has a table of its own.
+fn Reader.scrape_heading(self) -> Text {
+  if @layout is :absent { @server else "" } else { "" }
+}
 
-  // A server line names the scrapes under it, unless it has a table of its own.
-  heading = if @layout is :absent { @server else "" } else { "" }
-  @scrapes.add(BucketLine { ..bucket, owner: "{heading} {bucket.owner}".trim(), stamp }, number)
+fn Reader.read_metric(edit self, line: Str, number: Int) {
+  bucket = read_bucket_line(line, @scrape_heading()) else return
+  stamp = @stamp_for(bucket.stamp) else return @note_lost(line, number)
+  @scrapes.add(bucket, stamp, number)
+  @note_lost_to_server(line, number)
+}
+
+fn Reader.note_lost(edit self, line: Str, number: Int) {
+  @note_gap(@scrape_heading(), line, number)
+  @note_lost_to_server(line, number)
+}
+
+// Below a line that couldn't be read, the server line no longer names the scrapes. They may have
+// been that server's all the same.
+fn Reader.note_lost_to_server(edit self, line: Str, number: Int) {
+  if @layout is :broken and @server is some(name) { @note_gap(name, line, number) }
+}
+
+fn Reader.note_gap(edit self, heading: Str, line: Str, number: Int) {
+  lost = read_lost_line(line, heading) else return
+  @scrapes.add_lost(lost, Gap { line: number, stamp: @stamp_for(lost.stamp) })
 }

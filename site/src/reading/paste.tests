@@ -12,6 +12,7 @@ test "a table is read with its server, edges, unit and times" {
     Snapshot {
       line: 5,
       server: "eu 1",
+      histogram: "eu 1",
       stamp: :clock(50_700),
       layout,
       counts: [1, 2, 3],

@@ -2,13 +2,15 @@
 import scan
 
 import ../rules/bucket { Count }
-import ./snapshot { Layout, Problem, Snapshot, Stamp, Unit, Unreadable }
+import ./origin { Origin, Titles, titles_for }
+import ./snapshot { Gap, Layout, Paste, Problem, Snapshot, Stamp, Unit, Unreadable }
 import ./words { is_infinity, quoted, read_count, read_unit, read_unix_time, split_words }
 
 const name_bytes = ascii_set_where(c => c is 'a'..='z' | 'A'..='Z' | '0'..='9' | '_' | ':' | '.')
 
-// `owner` is what the labels other than `le` say, and `edge` is infinite for the last bucket.
-pub data BucketLine { metric: Text, owner: Text, edge: F64, count: Count, stamp: Stamp }
+// `owner` is what the server line and the labels other than `le` say, and `edge` is infinite for
+// the last bucket.
+pub data BucketLine { origin: Origin, owner: Text, edge: F64, count: Count, stamp: Stamp }
 
 // Whether it's a sample of any metric, so that a whole /metrics page can be pasted.
 pub fn is_metric_line(line: Str) -> Bool {
@@ -27,29 +29,69 @@ fn is_number(word: Str) -> Bool {
 }
 
 // Returns none for a metric that isn't a histogram's bucket.
-pub fn read_bucket_line(line: Str) -> BucketLine? {
-  var scanner = scan.new(line)
+pub fn read_bucket_line(line: Str, heading: Str) -> BucketLine? {
+  var scanner = scan.new(line), labels = Map<Text, Text>()
   metric = try scanner.eat_while(name_bytes).strip_suffix("_bucket")
-  labels = read_labels(edit scanner) else fail Unreadable {
-    message: "The labels should look like \{instance=\"web-1\",le=\"0.5\"}.",
+  if not read_labels(edit scanner, edit labels) {
+    fail Unreadable { message: "The labels should look like \{instance=\"web-1\",le=\"0.5\"}." }
   }
 
   edge = labels.get("le") else fail Unreadable { message: "This bucket has no “le” label." }
   (count, stamp) = read_value(split_words(scanner.rest.cut('#').0))
-  BucketLine { metric, owner: owner_in(labels), edge: read_edge(edge), count, stamp }
+  BucketLine {
+    origin: Origin(heading, metric, labels),
+    owner: "{heading} {owner_in(labels)}".trim(),
+    edge: read_edge(edge),
+    count,
+    stamp,
+  }
 }
 
-fn read_labels(edit scanner: scan.Scanner) -> Map<Text, Text>? {
-  if not scanner.eat("\{") { return none }
-  var labels = Map<Text, Text>()
-  while not scanner.eat_token("}") {
-    name = Text(scanner.eat_word(name_bytes))
-    if not (scanner.eat_token("=") and scanner.eat_token("\"")) { return none }
-    labels[name] = try read_to_quote(edit scanner)
-    _ = scanner.eat_token(",")
+// As much as can be made out of a bucket's line that's being left out.
+pub data LostLine { origin: Origin, has_all_labels: Bool, stamp: Stamp }
+
+// Returns none if it doesn't seem to be a bucket's line.
+pub fn read_lost_line(line: Str, heading: Str) -> LostLine? {
+  var scanner = scan.new(line), labels = Map<Text, Text>(), name = ""
+  while not name.ends_with("_bucket") {
+    _ = scanner.eat_until_one_of(name_bytes)
+    name = scanner.eat_while(name_bytes)
+    if name.is_empty() { return none }
   }
 
-  labels
+  has_all_labels = read_labels(edit scanner, edit labels) and labels.has("le")
+  (before_brace, after_brace) = scanner.rest.cut('#').0.cut_last('}')
+  stamp: Stamp = match split_words(after_brace else before_brace) {
+    [_, time] if read_unix_time(time) is some(own) => own
+    else => :missing
+  }
+
+  LostLine { origin: Origin(heading, name.trim_suffix("_bucket"), labels), has_all_labels, stamp }
+}
+
+// If they're damaged, it returns false, and `labels` has those that came before the damage.
+fn read_labels(edit scanner: scan.Scanner, edit labels: Map<Text, Text>) -> Bool {
+  if not scanner.eat("\{") { return false }
+
+  // A value that no comma follows may have lost its closing quote, and run on into the next label.
+  var unsure: Text? = none
+  while not scanner.eat_token("}") {
+    (name, value) = read_label(edit scanner) else {
+      if unsure is some(last) { labels.swap_remove(last) }
+      return false
+    }
+
+    unsure = if scanner.eat_token(",") { none } else { name }
+    labels[name] = value
+  }
+
+  true
+}
+
+fn read_label(edit scanner: scan.Scanner) -> (Text, Text)? {
+  name = Text(scanner.eat_word(name_bytes))
+  if not (scanner.eat_token("=") and scanner.eat_token("\"")) { return none }
+  (name, try read_to_quote(edit scanner))
 }
 
 const quote_or_escape = ascii_set("\"\\")
@@ -84,17 +126,22 @@ fn read_value(words: [Str]) -> (Count, Stamp) {
   }
 }
 
-data ScrapeKey { metric: Text, owner: Text, stamp: Stamp }
-data Scrape { line: Int, buckets: List<(F64, Count)> = [] }
+data ScrapeKey { origin: Origin, stamp: Stamp }
+data Scrape { line: Int, owner: Text, buckets: List<(F64, Count)> = [] }
 
 // Gathers lines into snapshots, in whatever order they come.
-pub type Scrapes { found: Map<ScrapeKey, Scrape> = Map() }
+pub type Scrapes {
+  found: Map<ScrapeKey, Scrape> = Map(),
+  gaps: Map<Origin, List<Gap>> = Map(),
+  // These origins lack the labels that couldn't be read, so each may fit several histograms.
+  vague_gaps: Map<Origin, List<Gap>> = Map(),
+}
 
 pub fn Scrapes.new() -> Scrapes { Scrapes {} }
 
-pub fn Scrapes.add(edit self, bucket: BucketLine, line: Int) {
-  key = ScrapeKey { metric: bucket.metric, owner: bucket.owner, stamp: bucket.stamp }
-  edit scrape = @found.get_or_insert(key, Scrape { line })
+pub fn Scrapes.add(edit self, bucket: BucketLine, stamp: Stamp, line: Int) {
+  key = ScrapeKey { origin: bucket.origin, stamp }
+  edit scrape = @found.get_or_insert(key, Scrape { line, owner: bucket.owner })
   if scrape.buckets.any(((edge, _)) => edge == bucket.edge) {
     fail Unreadable {
       message: "This bucket was already given for this time. Put a line such as “@ 14:05” above each scrape.",
@@ -104,32 +151,49 @@ pub fn Scrapes.add(edit self, bucket: BucketLine, line: Int) {
   scrape.buckets.push((bucket.edge, bucket.count))
 }
 
-pub fn Scrapes.finish(self, edit snapshots: List<Snapshot>, edit problems: List<Problem>) {
-  var metrics = Map<Text, Set<Text>>()
-  for key, _ in @found { metrics.get_or_insert(key.owner, Set()).add(key.metric) }
+pub fn Scrapes.add_lost(edit self, lost: LostLine, gap: Gap) {
+  edit by_origin = if lost.has_all_labels { @gaps } else { @vague_gaps }
+  edit gaps = by_origin.get_or_insert(lost.origin, [])
+  if not (gaps.last() is some(last) and last.stamp == gap.stamp) { gaps.push(gap) }
+}
+
+pub fn Scrapes.finish(self, edit paste: Paste) {
+  var owners = Map<Origin, Text>()
+  for key, scrape in @found { _ = owners.get_or_insert(key.origin, scrape.owner) }
+  titles = titles_for(owners)
+  for origin, own in titles { paste.gaps[own.histogram] = @gaps_of(origin) }
   for key, scrape in @found {
-    // Two histograms of one server are separate counters, so each needs a name of its own.
-    needs_metric = key.owner.is_empty() or (metrics.get(key.owner)?.size else 0) > 1
-    server: Text = if needs_metric { "{key.owner} {key.metric}".trim() } else { key.owner }
-    if scrape.snapshot(server, key) is some(snapshot) {
-      snapshots.push(snapshot)
+    own = titles[key.origin]
+    if scrape.snapshot(own, key) is some(snapshot) {
+      paste.snapshots.push(snapshot)
     } else {
       message =
         "This snapshot needs an edge and an le=\"+Inf\" line, or its slowest uploads would be lost."
-      problems.push(Problem { line: scrape.line, message })
+      paste.problems.push(Problem { line: scrape.line, message })
+      paste.gaps[own.histogram].push(Gap { line: scrape.line, stamp: key.stamp })
     }
   }
 }
 
-fn Scrape.snapshot(self, server: Str, key: ScrapeKey) -> Snapshot? {
+fn Scrapes.gaps_of(self, origin: Origin) -> List<Gap> {
+  var gaps: List<Gap> = @gaps.get(origin) else []
+  for vague, own in @vague_gaps {
+    if vague.might_be(origin) { gaps.extend(own) }
+  }
+
+  gaps
+}
+
+fn Scrape.snapshot(self, titles: Titles, key: ScrapeKey) -> Snapshot? {
   buckets = @buckets.sorted_by(((edge, _)) => edge)
   edges = buckets.map(((edge, _)) => edge).filter(edge => edge.is_finite())
   if edges.is_empty() or buckets.size != edges.size + 1 { return none }
   Snapshot {
     line: @line,
-    server,
+    server: titles.server,
+    histogram: titles.histogram,
     stamp: key.stamp,
-    layout: Layout { format: :prometheus, edges, unit: unit_in(key.metric) },
+    layout: Layout { format: :prometheus, edges, unit: unit_in(key.origin.metric) },
     counts: buckets.map(((_, count)) => count),
   }
 }

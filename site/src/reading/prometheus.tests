@@ -23,7 +23,8 @@ test "a /metrics page is read, whatever else is on it" {
   expect paste.snapshots == [
     Snapshot {
       line: 2,
-      server: "web-1 a \"#1\"",
+      server: "web-1",
+      histogram: "web-1 a \"#1\"",
       stamp: :dated(1_799_503_200),
       layout,
       counts: [10, 12],
@@ -38,7 +39,8 @@ test "scrapes with no labels take their name from a server line, or else from th
 
 test "two histograms on one server stay apart" {
   text = scrape("up_ms", `instance="a",`, (1, 2)) + scrape("down_ms", `instance="a",`, (3, 4))
-  expect servers(text) == ["a up_ms", "a down_ms"]
+  expect read_paste(text).snapshots.map(it => it.histogram) == ["a up_ms", "a down_ms"]
+  expect servers(text) == ["a", "a"]
 }
 
 test "a second scrape needs a time" {
@@ -62,4 +64,32 @@ test "a damaged line is reported" {
     `t_bucket{`,
   )
   expect problem_lines(line) == [1]
+}
+
+test "a server is its instance, job and server line, or with only other labels, all of those" {
+  labels = [
+    `instance="a",status="200",`,
+    `status="504",instance="a",`,
+    `instance="a",job="x",`,
+    `instance="a x",`,
+    `job="x",status="200",`,
+    `job="x",status="504",`,
+    `job="x",code="504",`,
+  ]
+
+  text = labels.map(own => scrape("t", own, (1, 2))).join("")
+  expect servers(text) == ["a", "a", "a x", "a x (2)", "x 200", "x 504", "504 x"]
+  expect servers("server eu\n{text}")
+    == ["eu a", "eu a", "eu a x", "eu a x (2)", "eu x", "eu x", "eu x"]
+}
+
+test "no labels at all are one server's, whatever the metric" {
+  expect servers(scrape("up_ms", "", (1, 2)) + scrape("up_s", "", (1, 2)))
+    == ["unnamed server", "unnamed server"]
+}
+
+test "an empty label is the same as none" {
+  text = "@ 0:01\n{scrape("t", `instance="a",error="",z="1",`, (1, 2))}"
+    + "@ 0:02\n{scrape("t", `instance="a",z="1",`, (3, 4))}"
+  expect Set.of(read_paste(text).snapshots.map(it => it.histogram)).size == 1
 }

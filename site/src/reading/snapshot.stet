@@ -24,17 +24,31 @@ pub fn Layout.nanos(self, unit: Unit) -> List<Int> {
 // A `clock` has only the seconds since midnight.
 pub type Stamp = missing | clock(Seconds) | dated(Seconds)
 
+// A scraped server can have several histograms. A table's has the name of its server.
 pub data Snapshot {
   line: Int,
   server: Text,
+  histogram: Text,
   stamp: Stamp,
   layout: Layout,
   counts: List<Count>,
   follows_restart: Bool = false,
 } where counts.size == layout.edges.size + 1
 
+pub fn Snapshot.is_scraped(self) -> Bool { @layout.format == :prometheus }
+
 // Something in the paste that was left out, and why.
 pub data Problem { line: Int, message: Text }
+
+// Where a scraped histogram had lines that gave no snapshot. `stamp` is none if it was unreadable.
+pub data Gap { line: Int, stamp: Stamp? }
+
+pub data Paste {
+  snapshots: List<Snapshot> = [],
+  problems: List<Problem> = [],
+  // These are kept by the histogram's name.
+  gaps: Map<Text, List<Gap>> = Map(),
+}
 
 // The failure of a line that can't be read.
 pub data Unreadable { message: Text }

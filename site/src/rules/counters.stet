@@ -8,14 +8,14 @@ pub type Seconds = Int
 // declares, since one that the counts have already outgrown can't be seen in them.
 pub data Sample { at: Seconds, counts: List<Count>, follows_restart: Bool = false }
 
-pub type StepKind = first | ordinary | restart | new_edges
+pub type StepKind = first | ordinary | restart | new_edges | appeared
 
 // The requests between two snapshots. Nobody knows when a server's first one began counting.
 pub data Step { from: Seconds?, to: Seconds, kind: StepKind, counts: List<Count> }
 
 pub fn Step.total(self) -> Count { @counts.sum() }
 
-pub fn Step.follows_restart(self) -> Bool { @kind is :restart | :new_edges }
+pub fn Step.follows_restart(self) -> Bool { @kind is :restart | :new_edges | :appeared }
 
 // Undoes counts that each include all the faster buckets. Such counts can't fall along a row.
 pub fn per_bucket(cumulative: [Count]) -> List<Count>? {
@@ -72,12 +72,22 @@ pub fn step_between(before: Sample, after: Sample) -> Step {
   Step { from: before.at, to: after.at, kind: :ordinary, counts }
 }
 
-// Makes one step for each sample. If the server had other edges before these, `changed_after` is
-// its last snapshot with those. Changing them takes a restart, so the new counts began since then.
-pub fn steps(samples: [Sample], are_running: Bool, changed_after: Seconds?) -> List<Step> {
+// When some counts are known to have stood at zero. That's at the last snapshot with other edges,
+// since changing them takes a restart, or at the last scrape before the histogram appeared.
+pub type Zero = unknown | other_edges(Seconds) | absent(Seconds)
+
+// Makes one step for each sample.
+pub fn steps(samples: [Sample], are_running: Bool, zero: Zero) -> List<Step> {
   require every sample in samples { sample.counts.size == samples[0].counts.size }
   claim never panics
   claim result.size == samples.size
+  claim if samples.size > 0 {
+    result[0].counts == samples[0].counts and result[0].to == samples[0].at and match zero {
+      :unknown => result[0].from is none
+      :other_edges(at) | :absent(at) => result[0].from == at
+    }
+  }
+
   claim every i in 1..samples.size {
     if are_running {
       result[i] == step_between(samples[i - 1], samples[i])
@@ -91,8 +101,11 @@ pub fn steps(samples: [Sample], are_running: Bool, changed_after: Seconds?) -> L
   List.filled_by(samples.size, i => {
     sample = samples[i]
     if i == 0 {
-      kind: StepKind = if changed_after is none { :first } else { :new_edges }
-      Step { from: changed_after, to: sample.at, kind, counts: sample.counts }
+      match zero {
+        :unknown => Step { from: none, to: sample.at, kind: :first, counts: sample.counts }
+        :other_edges(from) => Step { from, to: sample.at, kind: :new_edges, counts: sample.counts }
+        :absent(from) => Step { from, to: sample.at, kind: :appeared, counts: sample.counts }
+      }
     } else if are_running {
       step_between(samples[i - 1], sample)
     } else {

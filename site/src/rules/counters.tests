@@ -2,7 +2,7 @@ expect per_bucket([3, 3, 10]) == [3, 0, 7]
 expect per_bucket([3, 2, 10]) is none
 
 fn summary(samples: [Sample], are_running: Bool) -> List<(StepKind, List<Count>)> {
-  steps(samples, are_running, none).map(step => (step.kind, step.counts))
+  steps(samples, are_running, :unknown).map(step => (step.kind, step.counts))
 }
 
 fn sample(at: Seconds, counts: List<Count>) -> Sample { Sample { at, counts } }
@@ -28,6 +28,6 @@ test "counts for each interval are taken as they are" {
 }
 
 test "new edges start from the last snapshot with the old ones" {
-  expect steps([sample(120, [7])], true, 60)
+  expect steps([sample(120, [7])], true, :other_edges(60))
     == [Step { from: 60, to: 120, kind: :new_edges, counts: [7] }]
 }

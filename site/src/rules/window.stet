@@ -2,7 +2,7 @@
 import ./bucket { Bucket, Count, Span }
 import ./counters { Seconds, Step }
 
-// One server's history with one set of edges.
+// One histogram's history with one set of edges.
 pub data Series { spans: List<Span>, steps: List<Step>, is_included: Bool = true }
   where steps.all(step => step.counts.size == spans.size)
 

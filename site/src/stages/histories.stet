@@ -1,22 +1,65 @@
-// Sorts the snapshots into each server's history, and splits that wherever its edges change.
-import ../reading/snapshot { Layout, Problem, Snapshot }
+// Sorts the snapshots into each histogram's history, and splits that wherever its edges change.
+import ../reading/snapshot { Gap, Layout, Paste, Problem, Snapshot, Stamp }
 import ../rules/counters { Seconds }
 
 pub const day = 86_400
 
 pub data Timed { at: Seconds, snapshot: Snapshot }
 
-// Each run has the snapshots that were taken with one set of edges, and none is empty.
-pub data History { server: Text, runs: List<List<Timed>> }
+// The histogram wasn't in its server's scrape at `from`, and first appeared in the next, at `to`.
+pub data Arrival { from: Seconds, to: Seconds }
 
-pub fn histories(snapshots: [Snapshot], edit problems: List<Problem>) -> List<History> {
+// Each run has the snapshots that were taken with one set of edges, and none is empty.
+pub data History { name: Text, server: Text, runs: List<List<Timed>>, arrival: Arrival? }
+
+pub fn histories(paste: Paste, edit problems: List<Problem>) -> List<History> {
+  placed = place_in_time(paste.snapshots)
+  scrapes = scrape_times(placed)
   var found = List<History>()
-  for server, own in place_in_time(snapshots).group_by(it => Text(it.snapshot.server)) {
+  for name, own in placed.group_by(it => Text(it.snapshot.histogram)) {
     in_order = without_repeats(own.sorted_by(it => it.at), edit problems)
-    found.push(History { server, runs: split_runs(without_partial(in_order, edit problems)) })
+    first = in_order[0]
+    found.push(History {
+      name,
+      server: (own.first_where(it => it.snapshot.is_scraped()) else first).snapshot.server,
+      runs: split_runs(without_partial(in_order, edit problems)),
+      arrival: if first.snapshot.is_scraped() {
+        arrival(first, scrapes[first.snapshot.server], paste.gaps[name])
+      } else {
+        none
+      },
+    })
   }
 
   found
+}
+
+// When each server was scraped, by the way that the paste gave the time.
+fn scrape_times(placed: [Timed]) -> Map<Text, Map<Stamp, Seconds>> {
+  var times = Map<Text, Map<Stamp, Seconds>>()
+  for timed in placed {
+    if timed.snapshot.is_scraped() {
+      times.get_or_insert(timed.snapshot.server, Map())[timed.snapshot.stamp] = timed.at
+    }
+  }
+
+  times
+}
+
+// If earlier lines were left out, the histogram was already there, and its first counts could be of
+// any age. Lines that belong to no known scrape are earlier if they're higher up.
+fn arrival(first: Timed, scrapes: Map<Stamp, Seconds>, gaps: [Gap]) -> Arrival? {
+  for gap in gaps {
+    is_earlier = if gap.stamp is some(stamp) and scrapes.get(stamp) is some(at) {
+      at < first.at
+    } else {
+      gap.line < first.snapshot.line
+    }
+
+    if is_earlier { return none }
+  }
+
+  Arrival { from: try scrapes.values().filter(at => at < first.at).max(), to: first.at }
 }
 
 // A clock time is on the day of the first dated snapshot, and a snapshot with no time comes last.
@@ -26,7 +69,7 @@ fn place_in_time(snapshots: [Snapshot]) -> List<Timed> {
   var clocks = Clocks {}
   times: List<Seconds?> = snapshots.map(snapshot => match snapshot.stamp {
     :dated(at) => at
-    :clock(seconds) => midnight + clocks.follow(snapshot.server, seconds)
+    :clock(seconds) => midnight + clocks.follow(snapshot, seconds)
     :missing => none
   })
 
@@ -34,13 +77,19 @@ fn place_in_time(snapshots: [Snapshot]) -> List<Timed> {
   List.filled_by(snapshots.size, i => Timed { at: times[i] else latest, snapshot: snapshots[i] })
 }
 
-type Clocks { first: Seconds? = none, latest: Map<Text, Seconds> = Map() }
+type Clocks {
+  first: Seconds? = none,
+  latest: Map<Text, Seconds> = Map(),
+  scrapes: Map<(Text, Seconds), Seconds> = Map(),
+}
 
-// A clock that goes back by more than half a day has passed midnight.
-fn Clocks.follow(edit self, server: Str, seconds: Seconds) -> Seconds {
-  previous = @latest.get(server) else @first else seconds
-  at = seconds + max((previous - day / 2 - seconds).ceil_div(day), 0) * day
-  @latest[server] = at
+// A clock that goes back by more than half a day has passed midnight, but all the histograms of one
+// scrape are on the same day.
+fn Clocks.follow(edit self, snapshot: Snapshot, seconds: Seconds) -> Seconds {
+  previous = @latest.get(snapshot.server) else @first else seconds
+  var at = seconds + max((previous - day / 2 - seconds).ceil_div(day), 0) * day
+  if snapshot.is_scraped() { at = @scrapes.get_or_insert((snapshot.server, seconds), at) }
+  @latest[snapshot.server] = at
   if @first is none { @first = at }
   at
 }
@@ -49,7 +98,7 @@ fn without_repeats(in_order: [Timed], edit problems: List<Problem>) -> List<Time
   var kept = List<Timed>()
   for timed in in_order {
     if kept.last() is some(last) and last.at == timed.at {
-      message = "{timed.snapshot.server} already has a snapshot for this time, on line {last.snapshot.line}."
+      message = "{timed.snapshot.histogram} already has a snapshot for this time, on line {last.snapshot.line}."
       problems.push(Problem { line: timed.snapshot.line, message })
     } else {
       kept.push(timed)

@@ -1,11 +1,12 @@
 import ../reading/paste { read_paste }
+import ../scrape_helpers { histogram, scrape_at, web_1, web_2 }
 
 // Each server's runs, with times in minutes, and then the lines that were left out.
 fn outline(text: Str) -> Text {
   var problems = List<Problem>()
-  servers = histories(read_paste(text).snapshots, edit problems).map(history => {
+  servers = histories(read_paste(text), edit problems).map(history => {
     runs = history.runs.map(run => run.map(it => "{it.at / 60}").join(" "))
-    "{history.server}: {runs.join(" | ")}"
+    "{history.name}: {runs.join(" | ")}"
   })
 
   (servers + problems.map(it => "not line {it.line}")).join(", ")
@@ -59,4 +60,89 @@ test "a scrape that lost a line is left out, but one with an edge added is a new
   expect outline(scrape("0:01", all) + scrape("0:02", few) + scrape("0:03", all))
     == "t: 1 3, not line 6"
   expect outline(scrape("0:01", few) + scrape("0:02", few) + scrape("0:03", all)) == "t: 1 2 | 3"
+}
+
+fn with_status(status: Int, server: Str = `instance="web-1"`) -> Text {
+  histogram("{server},status=\"{status}\"", "1 2 3")
+}
+
+// The minutes between which the last histogram of the paste to be seen first appeared.
+fn arrival_in(text: Str) -> (Int, Int)? {
+  var problems = List<Problem>()
+  last = try histories(read_paste(text), edit problems).last()?.arrival
+  (last.from / 60, last.to / 60)
+}
+
+test "a histogram arrives after its own server's previous scrape, in whatever order they're pasted" {
+  scrapes = [
+    scrape_at("0:10", [with_status(200, server: web_2)]),
+    scrape_at("0:00", [with_status(200)]),
+    scrape_at("0:05", [with_status(200)]),
+    scrape_at("0:15", [with_status(200), with_status(504)]),
+  ]
+
+  expect arrival_in(scrapes.join("")) == (5, 15)
+  expect arrival_in(scrapes[1..].reversed().join("")) == (5, 15)
+}
+
+test "a server's histograms pass midnight together" {
+  times = ["14:00", "22:00", "6:00"]
+  earlier = times.map(time => scrape_at(time, [with_status(200)])).join("")
+  expect arrival_in(earlier + scrape_at("10:00", [with_status(504)])) == (30 * 60, 34 * 60)
+}
+
+test "histograms that are pasted one after the other are still in the same scrapes" {
+  text = [200, 504].flat_map(
+    status => ["1:00", "23:00"].map(time => scrape_at(time, [with_status(status)])).list()
+  )
+
+  expect outline(text.join("")) == "web-1 200: 60 1380, web-1 504: 60 1380"
+}
+
+// Whether web-1's timeouts stood at zero, if `line` is in the scrape before they're first read.
+fn arrives_despite(line: Str) -> Bool {
+  earlier = scrape_at("0:00", [with_status(200), "{line}\n"])
+  later = scrape_at("0:05", [with_status(200), with_status(504)])
+  arrives = arrival_in(earlier + later) is not none
+  expect (arrival_in(later + earlier) is not none) == arrives
+  arrives
+}
+
+test arrives_despite {
+  `upload_seconds_bucket{instance="web-1",status="504",le="1"} x` => false
+  `upload_seconds_bucket{instance="web-1",status="504",le="1} 0`  => false
+  `upload_seconds_bucket{instance="web-1",sta`                    => false
+  `upload_seconds_bucket{instance="web-1,status="504",le="1"} 0`  => false
+  `upload_seconds_bucket{instance="web-1",le="1"} x`              => true
+  `upload_seconds_bucket{instance="web-1",status="200",le="1} 0`  => true
+  `upload_seconds_bucket{instance="web-2",sta`                    => true
+  `db_query_seconds_bucket{instance="web-1",sta`                  => true
+}
+
+test "lines that are left out later don't stop a histogram from having arrived" {
+  text = scrape_at("0:00", [with_status(200)]) + scrape_at("0:05", [with_status(504)])
+  expect arrival_in(text + scrape_at(each("0:05", "0:10", "noon"), [with_status(504).cut('\n').0]))
+    == (0, 5)
+}
+
+test "a table and plain scrapes of the same server are still one history" {
+  text = table_for("web-1", "1s", ["0:00"]) + scrape_at("0:05", [histogram(web_1, "1 2 3")])
+  expect outline(text) == "web-1: 0 | 5"
+}
+
+test "a line that's left out is placed by its own timestamp" {
+  (earlier, later) = (" 1799503200000\n", " 1799503500000\n")
+  text = (with_status(200) + with_status(504)).replace("\n", later)
+    + with_status(200).replace("\n", earlier)
+  expect arrival_in(text) is not none
+  expect arrival_in(text + with_status(504).replace("\n", "x{earlier}")) is none
+}
+
+test "lines that a stray one cuts off from their server line were still there" {
+  stray = each("$ curl\n" + with_status(504), with_status(504).replace("upload", "> upload"))
+  text = "server eu\n"
+    + scrape_at("0:00", [with_status(200), stray])
+    + "server eu\n"
+    + scrape_at("0:05", [with_status(200), with_status(504)])
+  expect arrival_in(text) is none
 }

@@ -1,10 +1,9 @@
-// Takes a paste as far as the requests in each step of each server's history.
+// Takes a paste as far as the requests in each step of each histogram's history.
 import json { Json }
 
-import ../reading/paste { Paste }
-import ../reading/snapshot { Layout, Problem, Unit }
+import ../reading/snapshot { Layout, Paste, Problem, Unit }
 import ../rules/bucket { Nanos, Span, forever }
-import ../rules/counters { Sample, Seconds, any_fell, per_bucket, steps }
+import ../rules/counters { Sample, Seconds, Zero, any_fell, per_bucket, steps }
 import ../rules/window { Series }
 import ./histories { History, Timed, histories }
 import ./recognize { Counting, Finding, Shape, find_counting, find_shape, find_unit }
@@ -19,7 +18,7 @@ pub data Choices {
 
 pub Choices is Json
 
-// One server with one set of edges. `server` is its position among the servers.
+// One histogram with one set of edges. `server` is its position among the servers.
 pub data Source {
   key id: Text,
   name: Text,
@@ -39,6 +38,7 @@ fn Source.guesses(self) -> Int {
   [@unit.basis, @shape.basis, @counting.basis].count(basis => basis == :guess)
 }
 
+// Each server's sources are next to each other.
 pub data Intake {
   servers: List<Text> = [],
   sources: List<Source> = [],
@@ -49,21 +49,30 @@ pub fn Intake.guesses(self) -> Int { @sources.sum(source => source.guesses()) }
 
 pub fn take_in(paste: Paste, choices: Map<Text, Choices>) -> Intake {
   var intake = Intake { problems: paste.problems }
-  for history in histories(paste.snapshots, edit intake.problems) {
-    for at in 0..history.runs.size { intake.add_run(history, at, choices) }
-    intake.servers.push(history.server)
+  var servers = Map<Text, Int>()
+  for history in histories(paste, edit intake.problems) {
+    server = servers.get_or_insert(history.server, servers.size)
+    for at in 0..history.runs.size { intake.add_run(history, at, server, choices) }
   }
 
+  intake.servers = servers.keys()
+  intake.sources.sort_by(source => source.server)
   intake.problems.sort_by(problem => problem.line)
   intake
 }
 
-fn Intake.add_run(edit self, history: History, at: Int, all_choices: Map<Text, Choices>) {
+fn Intake.add_run(
+  edit self,
+  history: History,
+  at: Int,
+  server: Int,
+  all_choices: Map<Text, Choices>,
+) {
   run = history.runs[at]
   layout = (run.first_where(it => it.snapshot.layout.unit is not none) else run[0]).snapshot.layout
 
   // The edges are part of the id, so that a choice isn't applied to different data.
-  id = "{history.server}/{at}/{layout.edges.map(edge => "{edge}").join(" ")}"
+  id = "{history.name}/{at}/{layout.edges.map(edge => "{edge}").join(" ")}"
   choices = all_choices.get(id) else Choices {}
 
   unit = find_unit(layout).unless_chosen(choices.unit)
@@ -73,11 +82,10 @@ fn Intake.add_run(edit self, history: History, at: Int, all_choices: Map<Text, C
 
   var series = Series { spans: [], steps: [], is_included: choices.is_included }
   if spans_of(layout, unit.value) is some(spans) {
-    changed_after = history.runs.get(at - 1)?.last()?.at
     series = Series {
       ..series,
       spans,
-      steps: steps(samples, counting.value == :running, changed_after),
+      steps: steps(samples, counting.value == :running, zero_for(history, at, samples)),
     }
   } else {
     message =
@@ -87,23 +95,27 @@ fn Intake.add_run(edit self, history: History, at: Int, all_choices: Map<Text, C
 
   name = run_name(history, at)
   odd_restarts = if counting.value == :running { find_odd_restarts(samples) } else { [] }
-  @sources.push(Source {
-    id,
-    name,
-    server: @servers.size,
-    unit,
-    shape,
-    counting,
-    series,
-    odd_restarts,
-  })
+  @sources.push(Source { id, name, server, unit, shape, counting, series, odd_restarts })
+}
+
+fn zero_for(history: History, at: Int, samples: [Sample]) -> Zero {
+  if history.runs.get(at - 1)?.last()?.at is some(changed_after) {
+    return :other_edges(changed_after)
+  }
+
+  // The snapshot that it arrived with may have been left out since.
+  if history.arrival is some(arrival) and samples.first()?.at == arrival.to {
+    return :absent(arrival.from)
+  }
+
+  :unknown
 }
 
 fn run_name(history: History, at: Int) -> Text {
   match history.runs.size {
-    1 => history.server
-    2 => "{history.server} ({if at == 0 { "old" } else { "new" }})"
-    else => "{history.server} (edges {at + 1})"
+    1 => history.name
+    2 => "{history.name} ({if at == 0 { "old" } else { "new" }})"
+    else => "{history.name} (edges {at + 1})"
   }
 }
 

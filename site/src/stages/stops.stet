@@ -16,13 +16,25 @@ pub Stretch is Json
 // The window runs from the first snapshot to the last, unless that would leave out a whole server
 // because it has only one.
 pub fn usual_stretch(sources: [Source]) -> Stretch {
-  times =
-    Set.of(sources.flat_map(source => source.series.steps.map(step => step.to))).keys().sorted()
-  has_lone_snapshot = sources
-    .group_by(source => source.server)
-    .any((_, own) => own.sum(source => source.series.steps.size) == 1)
+  times = snapshot_times(sources).keys().sorted()
+  has_lone_snapshot =
+    sources.chunks_by(source => source.server).any(own => snapshot_times(own).size == 1)
 
   Stretch { first: if has_lone_snapshot { 0 } else { min(1, times.size) }, last: times.size, times }
+}
+
+fn snapshot_times(sources: [Source]) -> Set<Seconds> {
+  var times = Set<Seconds>()
+  for source in sources {
+    for step in source.series.steps {
+      times.add(step.to)
+
+      // No other source may have a snapshot from the scrape that this one was absent from.
+      if step.kind == :appeared and step.from is some(scraped) { times.add(scraped) }
+    }
+  }
+
+  times
 }
 
 pub fn Stretch.time_at(self, stop: Int) -> Seconds? { @times.get(stop - 1).map(at => at) }

@@ -53,11 +53,15 @@ pub view RestartStage() {
 view RestartItem(restart: Restart) {
   step = restart.step
   (from, to) = (workspace.stretch.label(step.from), workspace.stretch.label(step.to))
-  what = if step.kind == :new_edges { "came back with new edges" } else { "restarted" }
+  (what, then) = match step.kind {
+    :appeared => ("first appeared", "and had")
+    :new_edges => ("came back with new edges", "then")
+    else => ("restarted", "then")
+  }
 
   <li>
     <b class="swatch server-{restart.color}">{restart.source}</b>
-    " {what} between {from} and {to}, then counted {uploads(step.total())}."
+    " {what} between {from} and {to}, {then} counted {uploads(step.total())}."
     if restart.is_odd {
       <span class="warning">" A bucket fell but the total didn't, so check that snapshot."</span>
     }

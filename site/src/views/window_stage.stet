@@ -25,8 +25,9 @@ pub view WindowStage() {
 view ServerLane(server: Int, name: Str) {
   live sources = workspace.intake.sources.filter(source => source.server == server)
   live drawn = bars(@sources.map(source => source.series), workspace.stretch)
-  live restarts =
-    @sources.flat_map(source => source.series.steps.filter(step => step.follows_restart()))
+  live restarts = @sources
+    .flat_map(source => source.series.steps.filter(step => step.follows_restart()))
+    .group_by(step => workspace.stretch.stop_at(step.from))
 
   <div class="history server-{@sources.first()?.color() else 0}">
     <span class="name" data-tip={name}>{name}</span>
@@ -40,11 +41,10 @@ view ServerLane(server: Int, name: Str) {
       <path class="cut" d={@drawn.cut}/>
       <path class="left-out" d={@drawn.left_out}/>
     </svg>
-    for step in @restarts key step.to {
-      stop = workspace.stretch.stop_at(step.from)
+    for stop, steps in @restarts {
       <span
         class="restart"
-        data-tip="Restarted"
+        data-tip={if steps.all(it => it.kind == :appeared) { "New histogram" } else { "Restarted" }}
         style.left="{stop_x(workspace.stretch, stop)}%"
       ></span>
     }
