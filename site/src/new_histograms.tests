@@ -70,3 +70,16 @@ test "a histogram whose earlier lines were left out didn't stand at zero" {
   expect ledger(tab) == ["Accepted", "100", before_first, "10,020", "Counted in all", "10,120"]
   expect tab.count(css(".restarts li")) == 0
 }
+
+test "a server has one lane on the timeline, in which its histograms add up" {
+  tab = open_with(timeouts().join(""))
+  expect shown(tab, ".history .name") == ["web-1"]
+  expect tab.attribute(css(".history .restart"), "data-tip") == "New histogram"
+  expect tab.attribute(css(".history .accepted"), "d")
+    == "M33.63 100V0H66.37V100ZM66.97 100V17H99.70V100Z"
+  tab.click("Include web-1 504")
+  expect tab.attribute(css(".history .accepted"), "d")
+    == "M33.63 100V17H66.37V100ZM66.97 100V17H99.70V100Z"
+  expect tab.attribute(css(".history .left-out"), "d")
+    == "M0.30 100V85H33.03V100ZM33.63 17V0H66.37V17Z"
+}
