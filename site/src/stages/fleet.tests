@@ -42,20 +42,22 @@ fn Server.histograms(self, id: Int, minute: Int) -> List<List<Text>> {
     held.extend(interval.uploads)
   }
 
-  own = match @naming {
-    :instance | :instance_under_a_line => "instance=\"web-{id}\","
-    :server_line => ""
-    :job => "instance=\"shared\",job=\"{id}\","
-  }
-
   Status.all.filter(status => status == :ok or held.any(it => it.status == status)).map(status => {
     [("10", 10), ("20", 20), ("+Inf", 30)]
       .map(((edge, limit)) => {
         count = held.count(it => it.status == status and it.time <= limit)
-        "{metric}_bucket\{{own}{version}{label}=\"{status.name}\",le=\"{edge}\"} {count}"
+        "{metric}_bucket\{{@labels(id)}{version}{label}=\"{status.name}\",le=\"{edge}\"} {count}"
       })
       .list()
   })
+}
+
+fn Server.labels(self, id: Int) -> Text {
+  match @naming {
+    :instance | :instance_under_a_line => "instance=\"web-{id}\","
+    :server_line => ""
+    :job => "instance=\"shared\",job=\"{id}\","
+  }
 }
 
 fn Server.heading(self, id: Int) -> Text {
@@ -144,4 +146,53 @@ test "damaged lines never bring in uploads from outside the window" (
       expect accepted(intake, from, last_minute)[2] <= placed_inside(fleet, from, last_minute)[2]
     }
   }
+}
+
+// A histogram of something else, in each scrape from `since` on. It may be on one of the fleet's
+// servers, or on one that has no uploads and is scraped at other times.
+data Other { server: Minute, is_on_fleet: Bool, since: Minute, counts: List<(Millis, Millis)> }
+type Others = List<Other> where it.size <= 3
+
+fn other_lines(metric: Str, labels: Str, counts: (Millis, Millis)) -> List<Text> {
+  [
+    "{metric}_bucket\{{labels}le=\"7\"} {counts.0}",
+    "{metric}_bucket\{{labels}le=\"+Inf\"} {counts.0 + counts.1}",
+  ]
+}
+
+// Each scrape of the first server has a second histogram, so that the page has to ask.
+fn paste_with_others(fleet: [Server], others: [Other]) -> Text {
+  var text = paste_of(fleet, (id, minute, lines) => {
+    if not lines[0].contains("\"ok\"") { return lines.list() }
+    var all = lines.list(), labels = fleet[id].labels(id)
+    if id == 0 {
+      all.append(other_lines("queries_seconds", labels, (minute + 1, 1)))
+    }
+
+    for i, other in others {
+      if other.is_on_fleet
+          and other.server == id
+          and other.counts.get(minute - other.since) is some(counts) {
+        all.append(other_lines("other{i}_bytes", labels, counts))
+      }
+    }
+
+    all
+  })
+
+  for i, other in others {
+    if other.is_on_fleet { continue }
+    for at, counts in other.counts.first_items(3) {
+      text.add("\nserver database\n@ 0:0{other.since + at}:30\n")
+      text.add(other_lines("other{i}_bytes", "", counts).join("\n"))
+    }
+  }
+
+  text
+}
+
+test "nothing but uploads is ever accepted" (first: Server, rest: Fleet, others: Others) {
+  fleet = [first] + rest
+  intake = intake_of(paste_with_others(fleet, others))
+  expect accepted(intake, 0, last_minute)[2] <= placed_inside(fleet, 0, last_minute)[2]
 }
