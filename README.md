@@ -51,6 +51,26 @@ These rules have limits:
 - A histogram that goes missing and comes back isn't new. Its step runs across the gap.
 - An upgrade that changes the `instance` or the `job` makes a new server.
 
+## Which histograms are upload times
+
+- If any one scrape of a server has histograms of several names, the second stage lists all the
+  paste's names, none ticked. Until one is ticked there's no range, verdict, report or CSV.
+- Only ticked names count, along with any tables. The rest have their own heading in the ledger. They
+  cause no warnings about guesses or restarts, and don't move the window or the common buckets.
+- The answer and the report say which names were counted, whenever there was more than one.
+- The ticks are saved, and survive edits to the paste. A new name begins unticked. Clear, Open files
+  and the examples start afresh, as they do for the other choices.
+- If no scrape has several names, nothing is asked. The one exception is a paste that still has a name
+  which you left unticked while another was ticked. That name stays out, and the list stays up.
+
+These rules have limits:
+
+- Names that are never in one server's scrape together are all counted, unasked. That can happen to a
+  /metrics page with no `instance` label, where each set of labels is a server, so put a `server` line
+  above it.
+- An unticked histogram's lines are still read. They show when their server was scraped, and a bad one
+  is reported as left out.
+
 ## The rules that it keeps
 
 These are proved, for the code in site/src/rules:
@@ -65,6 +85,8 @@ These are proved, for the code in site/src/rules:
 - **A percentile lies in its range** wherever the requests fell, and no narrower range would do.
 - The real number of requests in a common bucket is between its "at least" and "at most".
 - A step is accepted exactly when its server is switched on and all of the step is in the window.
+- When names are asked about, just the ticked ones are chosen. Noticing that a scrape has several, and
+  keeping the others' counts out of the answer and under their own heading, are only tested.
 
 The proofs cover calls that return, so not a sum that overflows. Each count is limited to a trillion
 to leave room for that.
@@ -109,4 +131,5 @@ you overrule it, and warns beside the answer when the evidence is thin or a line
 It uses Stet's look, data_table, panes, code_view, uploads, icons, tabs, menus, toasts, tooltips and
 range_slider. There's no part for charts, so those are drawn here. It leaves out dialog, since
 replacing a paste offers Undo in a toast in place of a question, and extra/undo, since that one step
-needs no history.
+needs no history. The names are plain checkboxes and not combobox's MultiSelect, which would hide the
+unticked ones.

@@ -82,8 +82,8 @@ view Page() {
 view Pipeline() {
   <div class="pipeline">
     <PasteStage/>
-    if not workspace.intake.sources.is_empty() {
-      <RecognizeStage/>
+    if workspace.intake.selection.is_asked or not workspace.series.is_empty() { <RecognizeStage/> }
+    if not workspace.series.is_empty() {
       <RestartStage/>
       <WindowStage/>
       <GridStage/>

@@ -3,7 +3,7 @@ import ./rules/bounds { Target, Verdict, judge, needed }
 import ./rules/bucket { Bucket, possibly_within, surely_within, total }
 import ./rules/doubt { straddlers }
 import ./rules/window { Fate }
-import ./stages/sources { Source }
+import ./stages/sources { Intake, Source }
 import ./wording { bucket_text, exact_time, percent, share_text, uploads }
 
 pub fn target_text(target: Target) -> Text {
@@ -23,6 +23,14 @@ pub table fate_text(fate: Fate) -> Str {
   :outside       => "Outside the window"
   :cut_by_window => "Only partly in the window"
   :switched_off  => "On servers that are switched off"
+}
+
+// Says which histogram names the answer is made from, if there was a choice of them.
+pub fn names_text(intake: Intake) -> Text? {
+  if not intake.selection.is_asked and intake.selection.names.size < 2 { return none }
+  names = intake.sources.filter_map(it => if it.series.is_included { it.metric } else { none })
+  if names.is_empty() { return "Only tables are counted as upload times." }
+  "Names counted as upload times: {Set.of(names).keys().sorted().join(", ")}."
 }
 
 pub fn bucket_name(bucket: Bucket, sources: [Source]) -> Text {

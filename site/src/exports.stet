@@ -1,6 +1,6 @@
 // The answer as text to take elsewhere.
 import ./caveats { caveats }
-import ./explaining { bucket_name, explain_verdict, target_text, verdict_text }
+import ./explaining { bucket_name, explain_verdict, names_text, target_text, verdict_text }
 import ./rules/bounds { Share, Target, judge, percentile }
 import ./rules/bucket { Bucket, Nanos, forever, total }
 import ./rules/doubt { culprits }
@@ -23,6 +23,7 @@ pub fn report(
     "{uploads(total(buckets))} on {included.join(", ")}",
     "Window: {stretch.text()}",
   ]
+  if names_text(intake) is some(names) { lines.push(names) }
   lines.extend(caveats(intake, stretch.window()).map(caveat => caveat.text))
   lines.push("")
   for share in shares {

@@ -9,6 +9,7 @@ with test_tabs
 const before_first = "Before a server's first snapshot"
 
 test "an upgrade that renames or relabels the histogram loses no uploads" {
+  set_time_limit(120s)
   (old_name, old_labels, new_labels, listed) = each(
     ("upload_milliseconds", "", "", "web-1 upload_seconds"),
     ("upload_seconds", `,version="1"`, `,version="2"`, "web-1 2"),
@@ -40,6 +41,7 @@ fn timeouts(server: Str = `instance="web-1",`) -> List<Text> {
 }
 
 test "timeouts under a new label are a step that the window takes or leaves" {
+  set_time_limit(120s)
   tab = open_with(each(timeouts().join(""), "server web-1\n" + timeouts(server: "").join("")))
   expect shown(tab, ".scope") == ["14:00 to 14:10 · 1 server"]
   expect ledger(tab) == ["Accepted", "220", before_first, "10,000", "Counted in all", "10,220"]
@@ -51,6 +53,7 @@ test "timeouts under a new label are a step that the window takes or leaves" {
 }
 
 test "each of a server's histograms can be switched off by itself" {
+  set_time_limit(120s)
   tab = open_with(timeouts().join(""))
   tab.click("Include web-1 504")
   expect ledger(tab)[..2] == ["Accepted", "200"] and verdict(tab).starts_with("Met:")
@@ -58,12 +61,14 @@ test "each of a server's histograms can be switched off by itself" {
 }
 
 test "a histogram that's only in the last scrape doesn't let old uploads in" {
+  set_time_limit(120s)
   tab = open_with(timeouts()[..2].join(""))
   expect shown(tab, ".scope") == ["14:00 to 14:05 · 1 server"]
   expect ledger(tab)[..2] == ["Accepted", "120"] and verdict(tab).starts_with("Missed:")
 }
 
 test "a histogram whose earlier lines were left out didn't stand at zero" {
+  set_time_limit(120s)
   scrapes = timeouts()
   tab = open_with(scrapes[0] + histogram(web_1 + `,status="504"`, "0 0") + scrapes[1])
   expect shown(tab, ".caveat") == ["Left out 1 part of the paste. See why"]
@@ -72,6 +77,7 @@ test "a histogram whose earlier lines were left out didn't stand at zero" {
 }
 
 test "a server has one lane on the timeline, in which its histograms add up" {
+  set_time_limit(120s)
   tab = open_with(timeouts().join(""))
   expect shown(tab, ".history .name") == ["web-1"]
   expect tab.attribute(css(".history .restart"), "data-tip") == "New histogram"

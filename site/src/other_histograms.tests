@@ -1,8 +1,10 @@
 // What the page shows when a scrape has histograms of other things than uploads.
-import test_tabs { css }
+import json
+import test_tabs { css, open_tab, wait }
 
-import ./page_helpers { open_with, shown }
-import ./scrape_helpers { histogram, scrape_at, web_1 }
+import ./examples { Example }
+import ./page_helpers { ledger, open_with, shown, verdict }
+import ./scrape_helpers { histogram, scrape_at, web_1, web_2 }
 
 with test_tabs
 
@@ -14,10 +16,104 @@ fn whole_pages() -> Text {
 }
 
 test "there's no answer until a name is ticked, even from a table" {
+  set_time_limit(120s)
   tab = open_with(whole_pages() + each("", "server b\nle 1s\n14:00 1 1\n14:05 9 9"))
   expect shown(tab, ".headline, .tile, .targets li, .distribution") == []
   expect tab.is_disabled("Copy report") and tab.is_disabled("Download CSV")
   expect shown(tab, ".answer h2") == ["Which histograms are upload times?"]
   expect shown(tab, ".metrics label") == ["db_query_seconds", "upload_seconds"]
   expect tab.count(css(".metrics :checked")) == 0
+}
+
+const balanced: List<Text> = [
+  "Accepted",
+  "100",
+  "Before a server's first snapshot",
+  "1,000",
+  "Under names that aren't ticked",
+  "55,000",
+  "Counted in all",
+  "56,100",
+]
+
+test "only the ticked name counts, through a reload and an edit" {
+  set_time_limit(120s)
+  tab = open_with(whole_pages())
+  tab.click("upload_seconds")
+  expect ledger(tab) == balanced and tab.is_visible("4 snapshots from 1 server")
+  expect verdict(tab).starts_with("Missed: At most 80% were in time.")
+  expect shown(tab, ".names") == ["Names counted as upload times: upload_seconds."]
+  tab.click("Copy report")
+  expect tab.copied() is some(report)
+    and report.lines()[2] == "Names counted as upload times: upload_seconds."
+
+  before = shown(tab, ".answer, .ledger")
+  wait(1s)
+  tab.reload()
+  expect shown(tab, ".answer, .ledger") == before
+  tab.type("Snapshots", "# A note\n{whole_pages()}")
+  expect shown(tab, ".answer, .ledger") == before
+  tab.click("upload_seconds")
+  expect tab.is_visible("Which histograms are upload times?")
+}
+
+test "a new name begins unticked, and warns of no guess or restart until it's ticked" {
+  set_time_limit(120s)
+  tab = open_with(whole_pages())
+  tab.click("upload_seconds")
+  sizes = scrape_at("14:00", [histogram(web_2, "5 5 9", name: "file_bytes")])
+    + scrape_at("14:05", [histogram(web_2, "1 20 20", name: "file_bytes")])
+  tab.type("Snapshots", whole_pages() + sizes)
+  expect not tab.is_checked("file_bytes") and shown(tab, ".caveat, .proviso, .restarts li") == []
+  expect shown(tab, ".scope, .history .name") == ["web-1", "14:00 to 14:05 · 1 server"]
+  tab.click("file_bytes")
+  expect shown(tab, ".names") == ["Names counted as upload times: file_bytes, upload_seconds."]
+  expect tab.count(css(".caveat")) == 2 and tab.count(css(".restarts li")) == 1
+}
+
+test "tables count along with the ticked names" {
+  set_time_limit(120s)
+  tab = open_with(whole_pages() + "server b\nle 1s\n14:00 1 1\n14:05 9 9")
+  tab.click("upload_seconds")
+  expect ledger(tab)[..2] == ["Accepted", "108"]
+}
+
+test "a name that was passed over stays out, even once no scrape has two" {
+  set_time_limit(120s)
+  tab = open_with(whole_pages())
+  tab.click("upload_seconds")
+  tab.type(
+    "Snapshots",
+    whole_pages()
+      .replace(`query_seconds_bucket{instance="web-1"`, `query_seconds_bucket{instance="db"`),
+  )
+  expect ledger(tab) == balanced
+}
+
+test "nothing is asked of names that are never in one scrape, but the answer gives them" {
+  set_time_limit(120s)
+  tab = open_with(whole_pages())
+  tab.click("upload_seconds")
+  tab.type("Snapshots", Example.scrapes.text)
+  expect tab.count(css(".metrics")) == 0
+  expect shown(tab, ".names")
+    == ["Names counted as upload times: upload_milliseconds, upload_seconds."]
+}
+
+test "on a phone, the question leads to the names" {
+  set_time_limit(120s)
+  tab = open_with(whole_pages().replace("db_query", "a_long_name".repeat(8)))
+  tab.resize(360, 740)
+  tab.click("Show the names")
+  expect tab.is_visible("upload_seconds") and not tab.overflows_horizontally(css("html"))
+}
+
+test "work that was saved before there were ticks opens with its choices" {
+  set_time_limit(120s)
+  tab = open_tab("/")
+  choices = `{"web-1 db_query_seconds/0/0.01 0.1":{"is_included":false}}`
+  tab.store(:local, "work", `{"text":` + json.encode(whole_pages()) + `,"choices":` + choices + "}")
+  tab.reload()
+  tab.click("db_query_seconds")
+  expect not tab.is_checked("Include web-1 db_query_seconds")
 }

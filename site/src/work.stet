@@ -3,6 +3,7 @@ import json { Json }
 
 import ./examples { Example }
 import ./rules/bounds { Share, Target }
+import ./rules/selection { Ticks }
 import ./stages/common_edges { GridKind }
 import ./stages/sources { Choices }
 import ./stages/stops { Stretch }
@@ -11,6 +12,7 @@ pub data Work {
   text: Text = "",
   // These are kept by the source's id.
   choices: Map<Text, Choices> = Map(),
+  ticks: Ticks = Map(),
   stretch: Stretch? = none,
   grid_kind: GridKind = :round,
   own_edges: Text = "300ms 1s 3s",
@@ -27,7 +29,7 @@ pub fn Work.example(example: Example) -> Work {
 
 // Other snapshots, to be asked the same questions.
 pub fn Work.with_text(self, text: Str) -> Work {
-  Work { ..self, text, choices: Map(), stretch: none }
+  Work { ..self, text, choices: Map(), ticks: Map(), stretch: none }
 }
 
 pub fn Work.is_worth_keeping(self) -> Bool {

@@ -33,11 +33,12 @@ pub live grid_kind = @current.grid_kind
 pub live own_edges = @current.own_edges
 pub live share = @current.share
 pub live targets = @current.targets
+live ticks = @current.ticks
 live chosen_stretch = @current.stretch
 
 live paste = read_paste(@text)
-pub live intake = take_in(@paste, @choices)
-pub live series = @intake.sources.map(source => source.series)
+pub live intake = take_in(@paste, @choices, @ticks)
+pub live series = @intake.series()
 live usual = usual_stretch(@intake.sources)
 
 // A chosen window only lasts while the snapshots have the times that it was chosen among.
@@ -60,7 +61,15 @@ pub fn replace_all(take next: Work) {
   @edition += 1
 }
 
-pub fn set_text(pasted: Str) { @current.text = pasted }
+pub fn set_text(pasted: Str) {
+  @current.ticks = @intake.selection.noted_in(@ticks)
+  @current.text = pasted
+}
+
+pub fn tick(name: Str, is_ticked: Bool) {
+  @current.ticks = @intake.selection.noted_in(@ticks)
+  @current.ticks[name] = is_ticked
+}
 
 pub fn choose(source_id: Str, chosen: Choices) { @current.choices[source_id] = chosen }
 

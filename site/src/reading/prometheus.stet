@@ -162,8 +162,15 @@ pub fn Scrapes.finish(self, edit paste: Paste) {
   for key, scrape in @found { _ = owners.get_or_insert(key.origin, scrape.owner) }
   titles = titles_for(owners)
   for origin, own in titles { paste.gaps[own.histogram] = @gaps_of(origin) }
+  paste.metrics = Set.of(owners.map((origin, _) => Text(origin.metric))).keys().sorted()
+
+  var first_metrics = Map<(Text, Stamp), Text>()
   for key, scrape in @found {
     own = titles[key.origin]
+    if first_metrics.get_or_insert((own.server, key.stamp), key.origin.metric) != key.origin.metric {
+      paste.has_mixed_scrape = true
+    }
+
     if scrape.snapshot(own, key) is some(snapshot) {
       paste.snapshots.push(snapshot)
     } else {
@@ -192,6 +199,7 @@ fn Scrape.snapshot(self, titles: Titles, key: ScrapeKey) -> Snapshot? {
     line: @line,
     server: titles.server,
     histogram: titles.histogram,
+    metric: key.origin.metric,
     stamp: key.stamp,
     layout: Layout { format: :prometheus, edges, unit: unit_in(key.origin.metric) },
     counts: buckets.map(((_, count)) => count),

@@ -25,6 +25,7 @@ test "a /metrics page is read, whatever else is on it" {
       line: 2,
       server: "web-1",
       histogram: "web-1 a \"#1\"",
+      metric: "upload_seconds",
       stamp: :dated(1_799_503_200),
       layout,
       counts: [10, 12],

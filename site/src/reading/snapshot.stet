@@ -24,18 +24,20 @@ pub fn Layout.nanos(self, unit: Unit) -> List<Int> {
 // A `clock` has only the seconds since midnight.
 pub type Stamp = missing | clock(Seconds) | dated(Seconds)
 
-// A scraped server can have several histograms. A table's has the name of its server.
+// A scraped server can have several histograms. A table's has the name of its server, and no
+// `metric`.
 pub data Snapshot {
   line: Int,
   server: Text,
   histogram: Text,
+  metric: Text? = none,
   stamp: Stamp,
   layout: Layout,
   counts: List<Count>,
   follows_restart: Bool = false,
 } where counts.size == layout.edges.size + 1
 
-pub fn Snapshot.is_scraped(self) -> Bool { @layout.format == :prometheus }
+pub fn Snapshot.is_scraped(self) -> Bool { @metric is not none }
 
 // Something in the paste that was left out, and why.
 pub data Problem { line: Int, message: Text }
@@ -48,6 +50,9 @@ pub data Paste {
   problems: List<Problem> = [],
   // These are kept by the histogram's name.
   gaps: Map<Text, List<Gap>> = Map(),
+  metrics: List<Text> = [],
+  // Whether any one scrape of a server has several of those.
+  has_mixed_scrape: Bool = false,
 }
 
 // The failure of a line that can't be read.

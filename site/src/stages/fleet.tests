@@ -1,10 +1,14 @@
 // Simulates scraped servers whose uploads' real times are known, and checks the pipeline against
 // the truth from the pasted text on.
+import ../caveats { caveats }
 import ../reading/paste { read_paste }
 import ../rules/bucket { forever, surely_within }
+import ../rules/grid { every_edge }
 import ../rules/helpers { ms }
+import ../rules/merge { combine }
 import ../rules/window { TimeWindow, pool }
 import ./sources { Intake, take_in }
+import ./stops { usual_stretch }
 
 type Millis = Int where 1 <= it <= 30
 type Minute = Int where 0 <= it <= 2
@@ -84,7 +88,7 @@ fn paste_of(fleet: [Server], lines_of: fn(Int, Int, [Text]) -> List<Text>) -> Te
   lines.join("\n")
 }
 
-fn intake_of(text: Str) -> Intake { take_in(read_paste(text), Map()) }
+fn intake_of(text: Str) -> Intake { take_in(read_paste(text), Map(), Map()) }
 
 // How many uploads took up to 10 ms, up to 20 ms and any time, of those that came between two
 // scrapes of one server, both inside the window.
@@ -100,7 +104,7 @@ fn placed_inside(fleet: [Server], from: Int, to: Int) -> List<Int> {
 }
 
 fn accepted(intake: Intake, from: Int, to: Int) -> List<Int> {
-  buckets = pool(intake.sources.map(it => it.series), TimeWindow { from: from * 60, to: to * 60 })
+  buckets = pool(intake.series(), TimeWindow { from: from * 60, to: to * 60 })
   [ms(10), ms(20), forever].map(limit => Int(surely_within(buckets, limit))).list()
 }
 
@@ -195,4 +199,29 @@ test "nothing but uploads is ever accepted" (first: Server, rest: Fleet, others:
   fleet = [first] + rest
   intake = intake_of(paste_with_others(fleet, others))
   expect accepted(intake, 0, last_minute)[2] <= placed_inside(fleet, 0, last_minute)[2]
+}
+
+test "with the uploads' names ticked, the others change nothing but the ledger" (
+  first: Server,
+  rest: Fleet,
+  others: Others,
+) {
+  fleet = [first] + rest
+  plain = intake_of(paste_of(fleet, (_, _, lines) => lines.list()))
+  paste = read_paste(paste_with_others(fleet, others))
+  mixed = take_in(paste, Map(), Map.of(paste.metrics, name => (name, name.starts_with("upload"))))
+
+  stretch = usual_stretch(plain.sources)
+  expect usual_stretch(mixed.sources) == stretch
+  expect combine(mixed.series(), stretch.window(), buckets => every_edge(buckets))
+    == combine(plain.series(), stretch.window(), buckets => every_edge(buckets))
+  expect caveats(mixed, stretch.window()) == caveats(plain, stretch.window())
+
+  // Ticking the others too moves their counts out of that heading, and loses none.
+  all = take_in(paste, Map(), Map.of(paste.metrics, name => (name, true)))
+  expect counted_in(all) == counted_in(mixed) + mixed.unticked.sum(step => step.total())
+}
+
+fn counted_in(intake: Intake) -> Int {
+  intake.series().sum(series => series.steps.sum(step => step.total()))
 }

@@ -1,6 +1,7 @@
 // Sorts the snapshots into each histogram's history, and splits that wherever its edges change.
 import ../reading/snapshot { Gap, Layout, Paste, Problem, Snapshot, Stamp }
 import ../rules/counters { Seconds }
+import ../rules/selection { Selection }
 
 pub const day = 86_400
 
@@ -10,18 +11,26 @@ pub data Timed { at: Seconds, snapshot: Snapshot }
 pub data Arrival { from: Seconds, to: Seconds }
 
 // Each run has the snapshots that were taken with one set of edges, and none is empty.
-pub data History { name: Text, server: Text, runs: List<List<Timed>>, arrival: Arrival? }
+pub data History { name: Text, server: Text, is_counted: Bool, runs: List<List<Timed>>, arrival: Arrival? }
 
-pub fn histories(paste: Paste, edit problems: List<Problem>) -> List<History> {
+pub fn histories(paste: Paste, selection: Selection, edit problems: List<Problem>) -> List<History> {
   placed = place_in_time(paste.snapshots)
   scrapes = scrape_times(placed)
   var found = List<History>()
-  for name, own in placed.group_by(it => Text(it.snapshot.histogram)) {
+
+  // A table and scrapes with the same name are one history, unless the scrapes aren't of uploads.
+  groups = placed.group_by(it => {
+    (Text(it.snapshot.histogram), it.snapshot.metric.map(name => selection.counts(name)) else true)
+  })
+
+  for group, own in groups {
+    (name, is_counted) = group
     in_order = without_repeats(own.sorted_by(it => it.at), edit problems)
     first = in_order[0]
     found.push(History {
       name,
       server: (own.first_where(it => it.snapshot.is_scraped()) else first).snapshot.server,
+      is_counted,
       runs: split_runs(without_partial(in_order, edit problems)),
       arrival: if first.snapshot.is_scraped() {
         arrival(first, scrapes[first.snapshot.server], paste.gaps[name])

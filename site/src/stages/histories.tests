@@ -1,10 +1,16 @@
 import ../reading/paste { read_paste }
+import ../rules/selection { select }
 import ../scrape_helpers { histogram, scrape_at, web_1, web_2 }
 
-// Each server's runs, with times in minutes, and then the lines that were left out.
+fn histories_in(text: Str, edit problems: List<Problem>) -> List<History> {
+  paste = read_paste(text)
+  histories(paste, select(paste.metrics, false, Map()), edit problems)
+}
+
+// Each histogram's runs, with times in minutes, and then the lines that were left out.
 fn outline(text: Str) -> Text {
   var problems = List<Problem>()
-  servers = histories(read_paste(text), edit problems).map(history => {
+  servers = histories_in(text, edit problems).map(history => {
     runs = history.runs.map(run => run.map(it => "{it.at / 60}").join(" "))
     "{history.name}: {runs.join(" | ")}"
   })
@@ -69,7 +75,7 @@ fn with_status(status: Int, server: Str = `instance="web-1"`) -> Text {
 // The minutes between which the last histogram of the paste to be seen first appeared.
 fn arrival_in(text: Str) -> (Int, Int)? {
   var problems = List<Problem>()
-  last = try histories(read_paste(text), edit problems).last()?.arrival
+  last = try histories_in(text, edit problems).last()?.arrival
   (last.from / 60, last.to / 60)
 }
 

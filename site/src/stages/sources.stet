@@ -3,7 +3,8 @@ import json { Json }
 
 import ../reading/snapshot { Layout, Paste, Problem, Unit }
 import ../rules/bucket { Nanos, Span, forever }
-import ../rules/counters { Sample, Seconds, Zero, any_fell, per_bucket, steps }
+import ../rules/counters { Sample, Seconds, Step, Zero, any_fell, per_bucket, steps }
+import ../rules/selection { Selection, Ticks, select }
 import ../rules/window { Series }
 import ./histories { History, Timed, histories }
 import ./recognize { Counting, Finding, Shape, find_counting, find_shape, find_unit }
@@ -23,6 +24,7 @@ pub data Source {
   key id: Text,
   name: Text,
   server: Int,
+  metric: Text?,
   unit: Finding<Unit>,
   shape: Finding<Shape>,
   counting: Finding<Counting>,
@@ -38,21 +40,37 @@ fn Source.guesses(self) -> Int {
   [@unit.basis, @shape.basis, @counting.basis].count(basis => basis == :guess)
 }
 
-// Each server's sources are next to each other.
+// Each server's sources are next to each other. A histogram whose name isn't ticked gives no
+// source, so that nothing but the ledger can see it.
 pub data Intake {
   servers: List<Text> = [],
   sources: List<Source> = [],
   problems: List<Problem> = [],
+  selection: Selection = Selection {},
+  unticked: List<Step> = [],
+}
+
+// All that the answer is made from.
+pub fn Intake.series(self) -> List<Series> {
+  if @selection.is_waiting() { [] } else { @sources.map(source => source.series) }
 }
 
 pub fn Intake.guesses(self) -> Int { @sources.sum(source => source.guesses()) }
 
-pub fn take_in(paste: Paste, choices: Map<Text, Choices>) -> Intake {
-  var intake = Intake { problems: paste.problems }
+pub fn take_in(paste: Paste, choices: Map<Text, Choices>, ticks: Ticks) -> Intake {
+  selection = select(paste.metrics, paste.has_mixed_scrape, ticks)
+  var intake = Intake { problems: paste.problems, selection }
   var servers = Map<Text, Int>()
-  for history in histories(paste, edit intake.problems) {
+  for history in histories(paste, selection, edit intake.problems) {
     server = servers.get_or_insert(history.server, servers.size)
-    for at in 0..history.runs.size { intake.add_run(history, at, server, choices) }
+    for at, run in history.runs {
+      if history.is_counted {
+        intake.add_run(history, at, server, choices)
+      } else {
+        samples = separate_samples(run, :cumulative, edit intake.problems)
+        intake.unticked.append(steps(samples, true, :unknown))
+      }
+    }
   }
 
   intake.servers = servers.keys()
@@ -93,9 +111,9 @@ fn Intake.add_run(
     @problems.push(Problem { line: run[0].snapshot.line, message })
   }
 
-  name = run_name(history, at)
+  (name, metric) = (run_name(history, at), run[0].snapshot.metric)
   odd_restarts = if counting.value == :running { find_odd_restarts(samples) } else { [] }
-  @sources.push(Source { id, name, server, unit, shape, counting, series, odd_restarts })
+  @sources.push(Source { id, name, server, metric, unit, shape, counting, series, odd_restarts })
 }
 
 fn zero_for(history: History, at: Int, samples: [Sample]) -> Zero {

@@ -9,10 +9,11 @@ import ../rules/grid { round_edges }
 import ../rules/helpers { above, ms, span }
 import ../rules/merge { combine }
 import ../rules/window { TimeWindow, tally }
+import ../scrape_helpers { histogram, scrape_at, web_1 }
 import ./common_edges { GridKind, grid_for }
 import ./stops { usual_stretch }
 
-fn intake_of(text: Str) -> Intake { take_in(read_paste(text), Map()) }
+fn intake_of(text: Str) -> Intake { take_in(read_paste(text), Map(), Map()) }
 
 fn counts_in(source: Source) -> List<List<Count>> { source.series.steps.map(step => step.counts) }
 
@@ -51,6 +52,28 @@ test "the usual window starts before any snapshot only if a server has just one"
   expect usual_stretch([]).window().from is none
 }
 
+fn queries(counts: Str) -> Text { histogram(web_1, counts, name: "db_query_seconds") }
+
+test "an incomplete histogram is enough to ask which are upload times" {
+  expect intake_of(histogram(web_1, "1 2") + queries("1 2 3")).selection.is_waiting()
+}
+
+test "a scrape that has only unticked names still shows that the uploads stood at zero" {
+  text = scrape_at("0:00", [queries("1 2 3")])
+    + scrape_at("0:05", [queries("1 2 3"), histogram(web_1, "4 5 6")])
+  intake = take_in(read_paste(text), Map(), Map.of_pairs([("upload_seconds", true)]))
+  window = usual_stretch(intake.sources).window()
+  expect window == TimeWindow { from: 0, to: 300 }
+    and tally(intake.series(), window, :accepted) == 6
+}
+
+test "an unticked histogram isn't part of the history of a table with its server's name" {
+  text = scrape_at("0:05", [queries("1 2 3")]) + "server web-1\nle 1s\n0:00 1 1\n0:05 3 3"
+  ticks: Ticks = Map.of_pairs([("upload_seconds", true), ("db_query_seconds", false)])
+  intake = take_in(read_paste(text), Map(), ticks)
+  expect intake.problems == [] and intake.sources.map(it => Text(it.name)) == ["web-1"]
+}
+
 // The rest of this file simulates servers whose uploads' real times are known, writes out what
 // they would report, and checks the whole pipeline against the truth.
 type Millis = Int where 0 <= it <= 40
@@ -86,14 +109,14 @@ fn Simulated.write(self, name: Str) -> Text {
 
 fn simulated_intake(servers: [Simulated]) -> Intake {
   paste = read_paste(List.filled_by(servers.size, i => servers[i].write("{i}")).join(""))
-  choices = Map.of(take_in(paste, Map()).sources, source => {
+  choices = Map.of(take_in(paste, Map(), Map()).sources, source => {
     server = servers[source.name.to_int() else panic("each is named by its position")]
     shape: Shape = if server.is_cumulative { :cumulative } else { :separate }
     counting: Counting = if server.is_running { :running } else { :per_interval }
     (source.id, Choices { shape, counting })
   })
 
-  take_in(paste, choices)
+  take_in(paste, choices, Map())
 }
 
 test "the pipeline agrees with the uploads' real times" (
@@ -149,7 +172,7 @@ const odd_lines: List<Text> = [
 test "an odd paste still adds up, and can be drawn and reported" (picks: List<u8>, kind: GridKind) {
   intake = intake_of(picks.map(pick => odd_lines[Int(pick) % odd_lines.size]).join("\n"))
   stretch = usual_stretch(intake.sources)
-  series = intake.sources.map(it => it.series)
+  series = intake.series()
   combined = combine(series, stretch.window(), buckets => grid_for(buckets, kind, "1s"))
   accepted = tally(series, stretch.window(), :accepted)
   expect combined.common.sum(it => it.count) == accepted

@@ -23,9 +23,11 @@
 
 .caveat { margin: 0; padding-block: 0.45rem; }
 
-.basis {
+.basis, .names {
   margin: -0.25rem 0 0;
   color: var(--muted-foreground);
 }
+
+.names { overflow-wrap: anywhere; }
 
 .empty { margin-block-start: 15vh; }

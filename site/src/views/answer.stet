@@ -1,6 +1,6 @@
 // Everything that comes out of the pipeline.
 import ../caveats { caveats }
-import ../explaining { bucket_name }
+import ../explaining { bucket_name, names_text }
 import ../wording { uploads }
 import ../workspace
 import ./chart { Chart }
@@ -21,6 +21,7 @@ pub view Answer(on.visit: Text) {
         <p class="scope">"{workspace.stretch.text()} · {@servers.with_noun("server")}"</p>
         <Headline range={range}/>
         <Basis/>
+        if names_text(workspace.intake) is some(names) { <p class="names">{names}</p> }
         <Caveats on.visit={on.visit(value)}/>
         <Percentiles key={workspace.edition}/>
         <Chart range={range}/>
@@ -28,6 +29,13 @@ pub view Answer(on.visit: Text) {
       <Targets/>
       <Culprits range={range}/>
       <Distribution/>
+    } else if workspace.intake.selection.is_waiting() {
+      <div class="empty">
+        <h2>"Which histograms are upload times?"</h2>
+        <p>"The paste can't say, so tick at least one of their names."</p>
+        <button class="primary" on.click={on.visit("recognize")}>"Show the names"</button>
+        <Caveats on.visit={on.visit(value)}/>
+      </div>
     } else if workspace.intake.sources.is_empty() {
       <div class="empty">
         <h2>"Nothing to combine yet"</h2>

@@ -10,7 +10,7 @@ const problems_shown = 5
 
 pub view PasteStage() {
   live servers = workspace.intake.servers.size.with_noun("server")
-  live snapshots = workspace.series.sum(series => series.steps.size).with_noun("snapshot")
+  live snapshots = (workspace.intake.sources.sum(it => it.series.steps.size) + workspace.intake.unticked.size).with_noun("snapshot")
 
   <Stage id="paste" number={1} title="Paste snapshots" outcome="{@snapshots} from {@servers}">
     <LoadingButtons/>
@@ -84,6 +84,10 @@ view FormatHelp() {
     </p>
     <p>"Or Prometheus scrapes. If they have no timestamps, put the time above each:"</p>
     <pre>{scrape_sample}</pre>
+    <p>
+      "If a whole /metrics page has no " <code>"instance"</code> " label, put a line such as "
+      <code>"server web-2"</code> " above it. Otherwise each set of labels is taken for a server."
+    </p>
     <p>"Nothing that you paste leaves this browser."</p>
   </details>
 }

@@ -1,3 +1,10 @@
+.metrics {
+  gap: 0.3rem;
+  margin: 0;
+  font-size: 0.85rem;
+  overflow-wrap: anywhere;
+}
+
 .sources {
   container-type: inline-size;
   display: grid;

@@ -6,17 +6,32 @@ import ./stage { Stage }
 
 pub view RecognizeStage() {
   live guesses = workspace.intake.guesses()
-  live outcome = if @guesses == 0 {
+  live outcome = if workspace.intake.selection.is_waiting() {
+    "Tick a name"
+  } else if @guesses == 0 {
     "Nothing to check"
   } else {
     "{@guesses.with_noun("guess", "guesses")} to check"
   }
 
   <Stage id="recognize" number={2} title="Recognize the counts" outcome={@outcome}>
+    if workspace.intake.selection.is_asked { <Metrics/> }
     <ul class="sources">
       for source in workspace.intake.sources { <SourceCard source={source}/> }
     </ul>
   </Stage>
+}
+
+view Metrics() {
+  <fieldset class="metrics">
+    <legend>"Which of these are upload times?"</legend>
+    for name, is_ticked in workspace.intake.selection.names {
+      <label>
+        <input type="checkbox" checked={is_ticked} on.change={workspace.tick(name, checked)}/>
+        {name}
+      </label>
+    }
+  </fieldset>
 }
 
 view SourceCard(source: Source) {

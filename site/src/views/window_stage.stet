@@ -10,7 +10,9 @@ pub view WindowStage() {
   <Stage id="window" number={4} title="Choose a window" outcome={workspace.stretch.text()}>
     <div class="timeline">
       for server, name in workspace.intake.servers key name {
-        <ServerLane server={server} name={name}/>
+        if workspace.intake.sources.any(source => source.server == server) {
+          <ServerLane server={server} name={name}/>
+        }
       }
       <WindowSlider/>
       <div class="ends" aria-hidden="true">
@@ -75,6 +77,7 @@ view WindowSlider() {
 view Ledger() {
   live counts =
     Fate.all.map(fate => (fate, tally(workspace.series, workspace.stretch.window(), fate)))
+  live unticked = workspace.intake.unticked.sum(step => step.total())
 
   <dl class="ledger">
     for (fate, count) in @counts key fate {
@@ -82,8 +85,11 @@ view Ledger() {
         <div class="fate-{fate.name}"><dt>{fate_text(fate)}</dt><dd>{count.with_commas()}</dd></div>
       }
     }
+    if @unticked > 0 {
+      <div><dt>"Under names that aren't ticked"</dt><dd>{@unticked.with_commas()}</dd></div>
+    }
     <div class="total">
-      <dt>"Counted in all"</dt><dd>{@counts.sum(it => it.1).with_commas()}</dd>
+      <dt>"Counted in all"</dt><dd>{(@counts.sum(it => it.1) + @unticked).with_commas()}</dd>
     </div>
   </dl>
 }

@@ -1,0 +1,47 @@
+// Decides which of a paste's histogram names are counted as upload times.
+
+// What the engineer has said of each name that they've been asked about.
+pub type Ticks = Map<Text, Bool>
+
+// `names` has all the paste's histogram names, and whether each is counted.
+pub data Selection { is_asked: Bool = false, names: Map<Text, Bool> = Map() }
+
+// `has_mixed_scrape` says that some scrape of a server has histograms of several names.
+pub fn select(names: [Text], has_mixed_scrape: Bool, ticks: Ticks) -> Selection {
+  spec has_answered = any _, is_ticked in ticks { is_ticked }
+
+  claim result.is_asked
+    == (has_mixed_scrape or (has_answered and any name in names { ticks.get(name) == false }))
+  claim every name in names {
+    result.counts(name) == (not result.is_asked or ticks.get(name) == true)
+  }
+
+  // No edit to the paste lets in a name that was passed over for another.
+  claim every name, is_ticked in ticks {
+    if has_answered and not is_ticked { not result.counts(name) }
+  }
+
+  is_asked = has_mixed_scrape
+    or (ticks.any((_, is_ticked) => is_ticked) and names.any(name => ticks.get(name) == false))
+
+  var selection = Selection { is_asked }
+  for name in names {
+    selection.names[name] = not is_asked or ticks.get(name) == true
+  }
+
+  selection
+}
+
+pub fn Selection.counts(self, name: Str) -> Bool { @names.get(name) == true }
+
+// Until a name is ticked there's no answer, even from tables.
+pub fn Selection.is_waiting(self) -> Bool { @is_asked and not @names.any((_, counts) => counts) }
+
+// Adds the names that are being asked about, so that they're remembered when the paste changes.
+pub fn Selection.noted_in(self, take ticks: Ticks) -> Ticks {
+  if @is_asked {
+    for name, counts in @names { ticks[name] = counts }
+  }
+
+  ticks
+}
