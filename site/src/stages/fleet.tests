@@ -6,7 +6,7 @@ import ../rules/bucket { forever, surely_within }
 import ../rules/grid { every_edge }
 import ../rules/helpers { ms }
 import ../rules/merge { combine }
-import ../rules/window { TimeWindow, pool }
+import ../rules/window { TimeWindow, pool, tally }
 import ./sources { Intake, take_in }
 import ./stops { usual_stretch }
 
@@ -224,4 +224,36 @@ test "with the uploads' names ticked, the others change nothing but the ledger" 
 
 fn counted_in(intake: Intake) -> Int {
   intake.series().sum(series => series.steps.sum(step => step.total()))
+}
+
+test "the usual window has no old uploads, and leaves out no others without a word" (fleet: Fleet) {
+  intake = intake_of(paste_of(fleet, (_, _, lines) => lines.list()))
+  stretch = usual_stretch(intake.sources)
+  taken = tally(intake.series(), stretch.window(), :accepted)
+  said = caveats(intake, stretch.window()).map(caveat => caveat.text).join(" ")
+
+  // With nothing to take a difference from, the totals are all that there is.
+  if fleet.all(server => server.intervals.size == 1) {
+    expect taken == fleet.sum(server => server.intervals[0].uploads.size) and said == ""
+    return
+  }
+
+  expect taken == placed_inside(fleet, 0, last_minute)[2]
+  opens = fleet.map(server => server.joins).min() else panic("one has two scrapes")
+  for id, server in fleet {
+    unplaced = server.intervals[0].uploads.size
+    if server.joins > opens and unplaced > 0 {
+      expect said.contains(
+        "{intake.servers[position_of(fleet, id)]} at 00:0{server.joins} ({unplaced.with_commas()} upload"
+      )
+    }
+  }
+
+  expect said.is_empty() == fleet.all(it => it.joins == opens or it.intervals[0].uploads.is_empty())
+}
+
+// Servers are listed as they first appear in the paste.
+fn position_of(fleet: [Server], id: Int) -> Int {
+  fleet[..id].count(it => it.joins <= fleet[id].joins)
+    + fleet[id..].count(it => it.joins < fleet[id].joins)
 }
