@@ -107,8 +107,12 @@ you overrule it, and warns beside the answer when the evidence is thin or a line
   to a nanosecond. The 99th percentile is the least time that 99% of uploads took or beat.
 - Every histogram needs a count for the uploads slower than its last edge.
 - A step between two snapshots is taken whole or not at all. What a server had counted by its first
-  snapshot is only accepted if the window is opened to "The start". It begins there by itself if
-  some server has a single snapshot.
+  snapshot is only accepted if the window is opened to "The start". It begins there by itself only
+  if no server has snapshots at two times, and otherwise at the earliest snapshot.
+- If a server that's being counted has its first snapshot after the window opens, the uploads in that
+  snapshot stay out, since nothing says when they came. One warning, beside the answer and in the
+  report, says that they may belong in the window. It gives the first three such servers in the
+  paste, each with its time and count, and how many more there are. The verdicts don't cover them.
 - A change of edges counts as a restart. A restart can't be seen if every bucket has outgrown it by
   the next snapshot, so a table's row can be marked `restart`. Uploads between a snapshot and a
   restart were never recorded, and no figure covers them.

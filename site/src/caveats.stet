@@ -1,6 +1,7 @@
 // What the answer takes on trust. The page and the copied report both show these beside it.
-import ./rules/window { TimeWindow, tally }
+import ./rules/window { tally }
 import ./stages/sources { Intake }
+import ./stages/stops { Stretch, latecomers }
 import ./wording { uploads }
 
 // `stage` is the id of the stage that has the details.
@@ -9,15 +10,19 @@ pub table Concern | stage: Str  | link: Str {
   guessed         | "recognize" | "Check"
   odd_restart     | "restarts"  | "See which"
   cut_steps       | "window"    | "See the window"
+  late_servers    | "window"    | "See the window"
 }
 
 pub data Caveat { key concern: Concern, text: Text }
 
-pub fn caveats(intake: Intake, window: TimeWindow) -> List<Caveat> {
-  Concern.all.filter_map(concern => Caveat { concern, text: try describe(concern, intake, window) })
+pub fn caveats(intake: Intake, stretch: Stretch) -> List<Caveat> {
+  Concern.all.filter_map(concern => Caveat {
+    concern,
+    text: try describe(concern, intake, stretch),
+  })
 }
 
-fn describe(concern: Concern, intake: Intake, window: TimeWindow) -> Text? {
+fn describe(concern: Concern, intake: Intake, stretch: Stretch) -> Text? {
   included = intake.sources.filter(source => source.series.is_included)
   match concern {
     :unread => {
@@ -33,10 +38,27 @@ fn describe(concern: Concern, intake: Intake, window: TimeWindow) -> Text? {
       "{count.with_noun("restart")} might be a slip in the counts."
     }
     :cut_steps => {
-      count = try any_of(tally(included.map(source => source.series), window, :cut_by_window))
+      count =
+        try any_of(tally(included.map(source => source.series), stretch.window(), :cut_by_window))
       "Left out {uploads(count)} that may have been in the window or outside it."
     }
+    :late_servers => describe_latecomers(intake, stretch)
   }
+}
+
+const latecomers_named = 3
+
+fn describe_latecomers(intake: Intake, stretch: Stretch) -> Text? {
+  late = latecomers(intake.sources, stretch.window())
+  if late.is_empty() { return none }
+  var parts = late.first_items(latecomers_named)
+    .map(it => "{intake.servers[it.server]} at {stretch.label(it.at)} ({uploads(it.count)})")
+  if late.size > latecomers_named {
+    parts.push("and {(late.size - latecomers_named).with_noun("more server")}")
+  }
+
+  "Left out uploads that may belong in the window, since a server's first snapshot came after it "
+    + "opened: {parts.join(", ")}."
 }
 
 fn any_of(count: Int) -> Int? {

@@ -24,7 +24,7 @@ pub fn report(
     "Window: {stretch.text()}",
   ]
   if names_text(intake) is some(names) { lines.push(names) }
-  lines.extend(caveats(intake, stretch.window()).map(caveat => caveat.text))
+  lines.extend(caveats(intake, stretch).map(caveat => caveat.text))
   lines.push("")
   for share in shares {
     range = percentile(buckets, share) else continue

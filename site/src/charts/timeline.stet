@@ -25,7 +25,8 @@ fn stacks_of(own: [Series], window: TimeWindow) -> List<Stack> {
   var stacks = Map<(Seconds?, Seconds), Stack>()
   for series in own {
     for step in series.steps {
-      edit stack = stacks.get_or_insert((step.from, step.to), Stack { from: step.from, to: step.to })
+      edit stack =
+        stacks.get_or_insert((step.from, step.to), Stack { from: step.from, to: step.to })
       match fate(step, window, series.is_included) {
         :accepted => stack.accepted += step.total()
         :cut_by_window => stack.cut += step.total()

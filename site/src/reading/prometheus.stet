@@ -167,7 +167,8 @@ pub fn Scrapes.finish(self, edit paste: Paste) {
   var first_metrics = Map<(Text, Stamp), Text>()
   for key, scrape in @found {
     own = titles[key.origin]
-    if first_metrics.get_or_insert((own.server, key.stamp), key.origin.metric) != key.origin.metric {
+    if first_metrics.get_or_insert((own.server, key.stamp), key.origin.metric)
+        != key.origin.metric {
       paste.has_mixed_scrape = true
     }
 

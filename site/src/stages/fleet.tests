@@ -215,7 +215,7 @@ test "with the uploads' names ticked, the others change nothing but the ledger" 
   expect usual_stretch(mixed.sources) == stretch
   expect combine(mixed.series(), stretch.window(), buckets => every_edge(buckets))
     == combine(plain.series(), stretch.window(), buckets => every_edge(buckets))
-  expect caveats(mixed, stretch.window()) == caveats(plain, stretch.window())
+  expect caveats(mixed, stretch) == caveats(plain, stretch)
 
   // Ticking the others too moves their counts out of that heading, and loses none.
   all = take_in(paste, Map(), Map.of(paste.metrics, name => (name, true)))
@@ -230,7 +230,7 @@ test "the usual window has no old uploads, and leaves out no others without a wo
   intake = intake_of(paste_of(fleet, (_, _, lines) => lines.list()))
   stretch = usual_stretch(intake.sources)
   taken = tally(intake.series(), stretch.window(), :accepted)
-  said = caveats(intake, stretch.window()).map(caveat => caveat.text).join(" ")
+  said = caveats(intake, stretch).map(caveat => caveat.text).join(" ")
 
   // With nothing to take a difference from, the totals are all that there is.
   if fleet.all(server => server.intervals.size == 1) {

@@ -11,9 +11,19 @@ pub data Timed { at: Seconds, snapshot: Snapshot }
 pub data Arrival { from: Seconds, to: Seconds }
 
 // Each run has the snapshots that were taken with one set of edges, and none is empty.
-pub data History { name: Text, server: Text, is_counted: Bool, runs: List<List<Timed>>, arrival: Arrival? }
+pub data History {
+  name: Text,
+  server: Text,
+  is_counted: Bool,
+  runs: List<List<Timed>>,
+  arrival: Arrival?,
+}
 
-pub fn histories(paste: Paste, selection: Selection, edit problems: List<Problem>) -> List<History> {
+pub fn histories(
+  paste: Paste,
+  selection: Selection,
+  edit problems: List<Problem>,
+) -> List<History> {
   placed = place_in_time(paste.snapshots)
   scrapes = scrape_times(placed)
   var found = List<History>()

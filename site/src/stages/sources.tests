@@ -45,10 +45,12 @@ test "edges that don't fit their unit are refused" {
   expect intake.problems.size == 2 and counts_in(intake.sources[0]) == []
 }
 
-test "the usual window starts before any snapshot only if a server has just one" {
+test "the usual window starts before any snapshot only if no server has two" {
   (two, one) = ("server a\nedges 1s\n0:01 1 1\n0:02 2 2\n", "server b\nedges 1s\n0:03 1 1\n")
   expect usual_stretch(intake_of(two).sources).window().from == 60
-  expect usual_stretch(intake_of(two + one).sources).window().from is none
+  expect usual_stretch(intake_of(two + one).sources).window().from == 60
+  expect usual_stretch(intake_of(one + "server c\nedges 1s\n0:04 1 1").sources).window().from
+    is none
   expect usual_stretch([]).window().from is none
 }
 

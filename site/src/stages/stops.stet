@@ -1,9 +1,10 @@
-// The times at which the window can begin and end.
+// The times at which the window can begin and end, and the servers that began too late for it.
 import json { Json }
 import time
 
+import ../rules/bucket { Count }
 import ../rules/counters { Seconds }
-import ../rules/window { TimeWindow }
+import ../rules/window { TimeWindow, fate }
 import ./histories { day }
 import ./sources { Source }
 
@@ -13,14 +14,38 @@ pub data Stretch { times: List<Seconds>, first: Size, last: Size } where first <
 
 pub Stretch is Json
 
-// The window runs from the first snapshot to the last, unless that would leave out a whole server
-// because it has only one.
+// The window runs from the first snapshot to the last, unless no server has two to take a
+// difference from.
 pub fn usual_stretch(sources: [Source]) -> Stretch {
   times = snapshot_times(sources).keys().sorted()
-  has_lone_snapshot =
-    sources.chunks_by(source => source.server).any(own => snapshot_times(own).size == 1)
+  has_steps = sources.chunks_by(source => source.server).any(own => snapshot_times(own).size > 1)
+  Stretch { first: if has_steps { 1 } else { 0 }, last: times.size, times }
+}
 
-  Stretch { first: if has_lone_snapshot { 0 } else { min(1, times.size) }, last: times.size, times }
+// A server whose first snapshot came after the window opened. Nothing says whether the uploads in
+// that snapshot did too.
+pub data Latecomer { server: Int, at: Seconds, count: Count }
+
+pub fn latecomers(sources: [Source], window: TimeWindow) -> List<Latecomer> {
+  opens = window.from else return []
+  var found = List<Latecomer>()
+
+  // A table doesn't say when its server's scraped counts began, or the other way round.
+  for group, own in sources.group_by(source => (source.server, source.metric is none)) {
+    at = snapshot_times(own).keys().min() else continue
+    count = own.sum(source => {
+      step = source.series.steps.first() else return 0
+      if step.to == at and fate(step, window, source.series.is_included) == :before_first {
+        step.total()
+      } else {
+        0
+      }
+    })
+
+    if at > opens and count > 0 { found.push(Latecomer { server: group.0, at, count }) }
+  }
+
+  found
 }
 
 fn snapshot_times(sources: [Source]) -> Set<Seconds> {

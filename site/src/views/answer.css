@@ -21,7 +21,7 @@
   font-weight: 600;
 }
 
-.caveat { margin: 0; padding-block: 0.45rem; }
+.caveat { margin: 0; padding-block: 0.45rem; overflow-wrap: anywhere; }
 
 .basis, .names {
   margin: -0.25rem 0 0;

@@ -64,7 +64,7 @@ view Basis() {
 }
 
 view Caveats(on.visit: Text) {
-  for caveat in caveats(workspace.intake, workspace.stretch.window()) {
+  for caveat in caveats(workspace.intake, workspace.stretch) {
     is_error = caveat.concern == :unread
     <p class="alert caveat" class.danger={is_error} class.warning={not is_error}>
       <span>

@@ -10,7 +10,9 @@ const problems_shown = 5
 
 pub view PasteStage() {
   live servers = workspace.intake.servers.size.with_noun("server")
-  live snapshots = (workspace.intake.sources.sum(it => it.series.steps.size) + workspace.intake.unticked.size).with_noun("snapshot")
+  live snapshots = (
+    workspace.intake.sources.sum(it => it.series.steps.size) + workspace.intake.unticked.size
+  ).with_noun("snapshot")
 
   <Stage id="paste" number={1} title="Paste snapshots" outcome="{@snapshots} from {@servers}">
     <LoadingButtons/>
