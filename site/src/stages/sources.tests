@@ -76,6 +76,27 @@ test "an unticked histogram isn't part of the history of a table with its server
   expect intake.problems == [] and intake.sources.map(it => Text(it.name)) == ["web-1"]
 }
 
+// Twenty timeouts by 0:05, which the scrape at 0:10 lacks, and twenty at 0:15.
+fn timeouts_around(middle: [Text]) -> List<(Seconds?, Count)> {
+  (ok, timed_out) = (web_1 + `,status="200"`, web_1 + `,status="504"`)
+  text = scrape_at("0:05", [histogram(ok, "90 90 90"), histogram(timed_out, "0 0 20")])
+    + scrape_at("0:10", middle)
+    + scrape_at("0:15", [histogram(ok, "95 95 95"), histogram(timed_out, "0 0 20")])
+
+  intake_of(text).sources[1].series.steps[1..].map(step => (step.from, step.total()))
+}
+
+test "a histogram that a restart wiped counts from zero when it comes back" {
+  expect timeouts_around([histogram(web_1 + `,status="200"`, "5 5 5")]) == [(600, 20)]
+}
+
+test "a histogram that's only missing from a scrape isn't counted twice" {
+  ok = web_1 + `,status="200"`
+  expect timeouts_around([histogram(ok, each("92 92 92", "92 92 9"))]) == [(300, 0)]
+  expect timeouts_around([histogram(ok, "5 5 5"), histogram(web_1 + `,status="504"`, "0 0")])
+    == [(300, 0)]
+}
+
 // The rest of this file simulates servers whose uploads' real times are known, writes out what
 // they would report, and checks the whole pipeline against the truth.
 type Millis = Int where 0 <= it <= 40
