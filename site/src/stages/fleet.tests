@@ -21,7 +21,7 @@ type Upgrade = renames_metric | changes_version | renames_label
 data Upload { time: Millis, status: Status }
 
 // What happens in the minute before a scrape.
-data Interval { upgrade: Upgrade?, uploads: List<Upload> }
+data Interval { upgrade: Upgrade?, may_restart: Bool, uploads: List<Upload> }
 
 type Intervals = List<Interval> where 1 <= it.size <= 4
 data Server { naming: Naming, joins: Minute, intervals: Intervals }
@@ -41,6 +41,13 @@ fn Server.histograms(self, id: Int, minute: Int) -> List<List<Text>> {
         :changes_version => version = "version=\"{i}\","
         :renames_label => label = "status{i}"
       }
+    }
+
+    // It only restarts where that shows: it has served fewer since, and none has timed out.
+    if interval.may_restart
+        and interval.uploads.all(it => it.status == :ok)
+        and interval.uploads.size < held.count(it => it.status == :ok) {
+      held.clear()
     }
 
     held.extend(interval.uploads)
