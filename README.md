@@ -48,7 +48,9 @@ These rules have limits:
   histogram isn't seen as a scrape, and nor is a table's row.
 - Paste each scrape whole. If a histogram is trimmed from a server's first scrapes, all that it had
   ever counted is taken to have come just before it appears.
-- A histogram that goes missing and comes back isn't new. Its step runs across the gap.
+- A histogram that goes missing and comes back only counts from zero if a counted total on its server
+  fell meanwhile, which shows a restart. Otherwise its step runs across the gap.
+- The restart stage lists eight new histograms and restarts at most, and marks the rest on the timeline.
 - An upgrade that changes the `instance` or the `job` makes a new server.
 
 ## Which histograms are upload times

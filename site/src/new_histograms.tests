@@ -26,7 +26,7 @@ test "an upgrade that renames or relabels the histogram loses no uploads" {
   expect tab.is_visible("4 snapshots from 1 server")
   expect ledger(tab) == ["Accepted", "400", before_first, "1,000", "Counted in all", "1,400"]
   expect shown(tab, ".restarts li")
-    == ["{listed} first appeared between 14:05 and 14:10, and had counted 200 uploads."]
+    == ["{listed} appeared between 14:05 and 14:10, and had counted 200 uploads."]
   expect verdict(tab).starts_with("Missed: At most 87.5% were in time.")
 }
 

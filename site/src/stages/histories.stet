@@ -1,14 +1,12 @@
 // Sorts the snapshots into each histogram's history, and splits that wherever its edges change.
-import ../reading/snapshot { Gap, Layout, Paste, Problem, Snapshot, Stamp }
+import ../reading/snapshot { Layout, Paste, Problem, Snapshot }
 import ../rules/counters { Seconds }
 import ../rules/selection { Selection }
+import ./arrivals { Schedule }
 
 pub const day = 86_400
 
 pub data Timed { at: Seconds, snapshot: Snapshot }
-
-// The histogram wasn't in its server's scrape at `from`, and first appeared in the next, at `to`.
-pub data Arrival { from: Seconds, to: Seconds }
 
 // Each run has the snapshots that were taken with one set of edges, and none is empty.
 pub data History {
@@ -16,7 +14,8 @@ pub data History {
   server: Text,
   is_counted: Bool,
   runs: List<List<Timed>>,
-  arrival: Arrival?,
+  // By a snapshot's time, the scrape just before it in which the histogram stood at zero.
+  arrivals: Map<Seconds, Seconds>,
 }
 
 pub fn histories(
@@ -25,60 +24,36 @@ pub fn histories(
   edit problems: List<Problem>,
 ) -> List<History> {
   placed = place_in_time(paste.snapshots)
-  scrapes = scrape_times(placed)
-  var found = List<History>()
+  var schedules = Map<Text, Schedule>()
+  scraped = placed.filter(it => it.snapshot.is_scraped())
+  for server, own in scraped.group_by(it => Text(it.snapshot.server)) {
+    schedules[server] = Schedule(own)
+  }
 
   // A table and scrapes with the same name are one history, unless the scrapes aren't of uploads.
-  groups = placed.group_by(it => {
+  var groups = placed.group_by(it => {
     (Text(it.snapshot.histogram), it.snapshot.metric.map(name => selection.counts(name)) else true)
   })
 
-  for group, own in groups {
-    (name, is_counted) = group
-    in_order = without_repeats(own.sorted_by(it => it.at), edit problems)
-    first = in_order[0]
-    found.push(History {
-      name,
-      server: (own.first_where(it => it.snapshot.is_scraped()) else first).snapshot.server,
-      is_counted,
-      runs: split_runs(without_partial(in_order, edit problems)),
-      arrival: if first.snapshot.is_scraped() {
-        arrival(first, scrapes[first.snapshot.server], paste.gaps[name])
-      } else {
-        none
-      },
-    })
-  }
-
-  found
-}
-
-// When each server was scraped, by the way that the paste gave the time.
-fn scrape_times(placed: [Timed]) -> Map<Text, Map<Stamp, Seconds>> {
-  var times = Map<Text, Map<Stamp, Seconds>>()
-  for timed in placed {
-    if timed.snapshot.is_scraped() {
-      times.get_or_insert(timed.snapshot.server, Map())[timed.snapshot.stamp] = timed.at
+  for group, edit own in groups {
+    own = without_repeats(own.sorted_by(it => it.at), edit problems)
+    (_, is_counted) = group
+    if is_counted and edit schedules.get(server_of(own)) is some(schedule) {
+      schedule.note_restarts(own)
     }
   }
 
-  times
+  groups.map(((name, is_counted), own) => History {
+    name,
+    server: server_of(own),
+    is_counted,
+    runs: split_runs(without_partial(own, edit problems)),
+    arrivals: schedules.get(server_of(own))?.arrivals(own, paste.gaps.get(name) else []) else Map(),
+  })
 }
 
-// If earlier lines were left out, the histogram was already there, and its first counts could be of
-// any age. Lines that belong to no known scrape are earlier if they're higher up.
-fn arrival(first: Timed, scrapes: Map<Stamp, Seconds>, gaps: [Gap]) -> Arrival? {
-  for gap in gaps {
-    is_earlier = if gap.stamp is some(stamp) and scrapes.get(stamp) is some(at) {
-      at < first.at
-    } else {
-      gap.line < first.snapshot.line
-    }
-
-    if is_earlier { return none }
-  }
-
-  Arrival { from: try scrapes.values().filter(at => at < first.at).max(), to: first.at }
+fn server_of(own: [Timed]) -> Text {
+  (own.first_where(it => it.snapshot.is_scraped()) else own[0]).snapshot.server
 }
 
 // A clock time is on the day of the first dated snapshot, and a snapshot with no time comes last.

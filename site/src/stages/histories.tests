@@ -75,8 +75,8 @@ fn with_status(status: Int, server: Str = `instance="web-1"`) -> Text {
 // The minutes between which the last histogram of the paste to be seen first appeared.
 fn arrival_in(text: Str) -> (Int, Int)? {
   var problems = List<Problem>()
-  last = try histories_in(text, edit problems).last()?.arrival
-  (last.from / 60, last.to / 60)
+  arrivals = try histories_in(text, edit problems).last()?.arrivals
+  arrivals.map((to, from) => (from / 60, to / 60)).pop()
 }
 
 test "a histogram arrives after its own server's previous scrape, in whatever order they're pasted" {

@@ -103,7 +103,7 @@ fn Intake.add_run(
     series = Series {
       ..series,
       spans,
-      steps: steps(samples, counting.value == :running, zero_for(history, at, samples)),
+      steps: steps_of(history, at, samples, counting.value == :running),
     }
   } else {
     message =
@@ -116,17 +116,24 @@ fn Intake.add_run(
   @sources.push(Source { id, name, server, metric, unit, shape, counting, series, odd_restarts })
 }
 
-fn zero_for(history: History, at: Int, samples: [Sample]) -> Zero {
-  if history.runs.get(at - 1)?.last()?.at is some(changed_after) {
-    return :other_edges(changed_after)
+// Counting begins afresh with each run, and wherever the histogram arrives.
+fn steps_of(history: History, at: Int, samples: [Sample], are_running: Bool) -> List<Step> {
+  var all = List<Step>(), start = 0
+  for end in 1..=samples.size {
+    if end < samples.size and not history.arrivals.has(samples[end].at) { continue }
+    zero: Zero = if history.arrivals.get(samples[start].at) is some(scraped) {
+      :absent(scraped)
+    } else if history.runs.get(at - 1)?.last()?.at is some(changed_after) {
+      :other_edges(changed_after)
+    } else {
+      :unknown
+    }
+
+    all.append(steps(samples[start..end], are_running, zero))
+    start = end
   }
 
-  // The snapshot that it arrived with may have been left out since.
-  if history.arrival is some(arrival) and samples.first()?.at == arrival.to {
-    return :absent(arrival.from)
-  }
-
-  :unknown
+  all
 }
 
 fn run_name(history: History, at: Int) -> Text {

@@ -54,7 +54,7 @@ view RestartItem(restart: Restart) {
   step = restart.step
   (from, to) = (workspace.stretch.label(step.from), workspace.stretch.label(step.to))
   (what, then) = match step.kind {
-    :appeared => ("first appeared", "and had")
+    :appeared => ("appeared", "and had")
     :new_edges => ("came back with new edges", "then")
     else => ("restarted", "then")
   }

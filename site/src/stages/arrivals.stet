@@ -1,0 +1,58 @@
+// Finds where a scraped histogram stood at zero, from its absence in its server's previous scrape.
+import ../reading/snapshot { Gap, Stamp }
+import ../rules/counters { Seconds }
+import ./histories { Timed }
+
+// When one server was scraped, and the times between which it surely restarted.
+pub type Schedule {
+  by_stamp: Map<Stamp, Seconds>,
+  times: List<Seconds>,
+  restarts: List<(Seconds, Seconds)> = [],
+}
+
+// `scraped` has all the server's snapshots.
+pub fn Schedule.new(scraped: [Timed]) -> Schedule {
+  by_stamp = Map.of(scraped, timed => (timed.snapshot.stamp, timed.at))
+  Schedule { by_stamp, times: by_stamp.values().sorted() }
+}
+
+// Only a total that falls is sure enough, since a bucket that falls by itself might be a slip.
+pub fn Schedule.note_restarts(edit self, in_order: [Timed]) {
+  sound = in_order.filter(it => it.snapshot.is_scraped() and it.snapshot.counts.is_sorted())
+  for i in 1..sound.size {
+    (before, after) = (sound[i - 1], sound[i])
+    if (after.snapshot.counts.last() else 0) < (before.snapshot.counts.last() else 0) {
+      @restarts.push((before.at, after.at))
+    }
+  }
+}
+
+// For each of one histogram's snapshots that was counted from zero, the time of that zero.
+pub fn Schedule.arrivals(self, in_order: [Timed], gaps: [Gap]) -> Map<Seconds, Seconds> {
+  var found = Map<Seconds, Seconds>()
+  for i, timed in in_order {
+    if not timed.snapshot.is_scraped() { continue }
+    previous = @times.get(@times.partition_point(at => at < timed.at) - 1) else continue
+    is_new = if in_order.get(i - 1) is some(last) {
+      last.at < previous and @was_wiped(last, timed, gaps)
+    } else {
+      not gaps.any(gap => @is_before(gap, timed))
+    }
+
+    if is_new { found[timed.at] = previous }
+  }
+
+  found
+}
+
+// With no restart to explain it, a missing histogram may just have been trimmed from the paste.
+fn Schedule.was_wiped(self, last: Timed, next: Timed, gaps: [Gap]) -> Bool {
+  @restarts.any(((from, to)) => last.at <= from and to <= next.at)
+    and not gaps.any(gap => @is_before(gap, last) != @is_before(gap, next))
+}
+
+// Lines that belong to no known scrape are earlier if they're higher up.
+fn Schedule.is_before(self, gap: Gap, timed: Timed) -> Bool {
+  if gap.stamp is some(stamp) and @by_stamp.get(stamp) is some(at) { return at < timed.at }
+  gap.line < timed.snapshot.line
+}
