@@ -112,7 +112,8 @@ fn Intake.add_run(
   }
 
   (name, metric) = (run_name(history, at), run[0].snapshot.metric)
-  odd_restarts = if counting.value == :running { find_odd_restarts(samples) } else { [] }
+  var odd_restarts = if counting.value == :running { find_odd_restarts(samples) } else { [] }
+  odd_restarts.retain(time => not history.arrivals.has(time))
   @sources.push(Source { id, name, server, metric, unit, shape, counting, series, odd_restarts })
 }
 

@@ -90,6 +90,15 @@ test "a histogram that a restart wiped counts from zero when it comes back" {
   expect timeouts_around([histogram(web_1 + `,status="200"`, "5 5 5")]) == [(600, 20)]
 }
 
+test "a histogram that comes back with other counts isn't taken for a slip" {
+  (ok, timed_out) = (web_1 + `,status="200"`, web_1 + `,status="504"`)
+  text = scrape_at("0:05", [histogram(ok, "9 9 9"), histogram(timed_out, "0 1 1")])
+    + scrape_at("0:10", [histogram(ok, "0 0 0")])
+    + scrape_at("0:15", [histogram(timed_out, "1 1 1")])
+
+  expect intake_of(text).sources.map(source => source.odd_restarts.size) == [0, 0]
+}
+
 test "a histogram that's only missing from a scrape isn't counted twice" {
   ok = web_1 + `,status="200"`
   expect timeouts_around([histogram(ok, each("92 92 92", "92 92 9"))]) == [(300, 0)]
