@@ -58,7 +58,7 @@ These rules have limits:
 - If any one scrape of a server has histograms of several names, the second stage lists all the
   paste's names, none ticked. Until one is ticked there's no range, verdict, report or CSV.
 - Only ticked names count, along with any tables. The rest have their own heading in the ledger. They
-  cause no warnings about guesses or restarts, and don't move the window or the common buckets.
+  cause no warnings about guesses or restarts, and add no times to the window or edges to the buckets.
 - The answer and the report say which names were counted, whenever there was more than one.
 - The ticks are saved, and survive edits to the paste. A new name begins unticked. Clear, Open files
   and the examples start afresh, as they do for the other choices.
@@ -70,15 +70,16 @@ These rules have limits:
 - Names that are never in one server's scrape together are all counted, unasked. That can happen to a
   /metrics page with no `instance` label, where each set of labels is a server, so put a `server` line
   above it.
-- An unticked histogram's lines are still read. They show when their server was scraped, and a bad one
-  is reported as left out.
+- An unticked histogram's lines are still read. They show when their server was scraped, so a ticked
+  histogram can have stood at zero then, and a bad one is reported as left out.
 
 ## The rules that it keeps
 
 These are proved, for the code in site/src/rules:
 
 - **The merged counts add up exactly to the accepted requests,** on any common buckets. Every
-  request between two snapshots is either accepted or under just one other heading in the ledger.
+  request in a counted histogram's steps is either accepted or under just one other heading in the
+  ledger.
 - **A restart never produces a negative count.** If any running total falls, the step holds just
   what the later snapshot counted. Otherwise, unless a restart is declared, it holds the difference.
 - **A target is marked met only if it holds wherever the requests fell in their original buckets,**
@@ -86,7 +87,9 @@ These are proved, for the code in site/src/rules:
   way, and nothing is met with no requests.
 - **A percentile lies in its range** wherever the requests fell, and no narrower range would do.
 - The real number of requests in a common bucket is between its "at least" and "at most".
-- A step is accepted exactly when its server is switched on and all of the step is in the window.
+- A step is accepted exactly when its histogram is switched on and all of the step is in the window.
+- A histogram's first step holds all that it had counted, and begins when it stood at zero, if that's
+  known. Telling servers apart and finding that time are only tested.
 - When names are asked about, just the ticked ones are chosen. Noticing that a scrape has several, and
   keeping the others' counts out of the answer and under their own heading, are only tested.
 
@@ -95,10 +98,11 @@ to leave room for that.
 
 The rest is only tested: reading the paste, recognizing units and kinds of count, putting snapshots
 in order, adding each step's counts to the right original bucket, how an estimate is shared out and
-that it's shown with its own bounds, ranking the doubt, rounding, and all that's drawn. One test
-simulates servers whose uploads' real times are known, and checks the pipeline against them from the
-pasted text on. Page tests compare the figures and drawings with answers that were worked out
-separately.
+that it's shown with its own bounds, ranking the doubt, rounding, where the window begins, the
+warnings, and all that's drawn. Some tests simulate servers whose uploads' real times are known, and
+check the pipeline against them from the pasted text on. Their scrapes are renamed, relabeled, late,
+damaged and mixed with other histograms. Page tests compare the figures and drawings with answers that
+were worked out separately.
 
 No proof can say that your counts mean what the page takes them to. So it shows its evidence, lets
 you overrule it, and warns beside the answer when the evidence is thin or a line was left out.
@@ -118,7 +122,7 @@ you overrule it, and warns beside the answer when the evidence is thin or a line
 - A change of edges counts as a restart. A restart can't be seen if every bucket has outgrown it by
   the next snapshot, so a table's row can be marked `restart`. Uploads between a snapshot and a
   restart were never recorded, and no figure covers them.
-- A date with no zone is in UTC. A clock time that goes back over 12 hours has passed midnight.
+- A date with no zone is in UTC. A server's clock time that goes back over 12 hours has passed midnight.
 - Merged counts spread a bucket's uploads evenly, and take one with no upper edge to end at twice its
   lower one. No percentile or verdict uses that estimate.
 - A bucket's share of the doubt is its uploads times the part of the range that it covers.
@@ -129,8 +133,8 @@ you overrule it, and warns beside the answer when the evidence is thin or a line
 | In site/src | |
 |-|-|
 | reading/ | Turns the paste into snapshots |
-| stages/ | Orders them, and recognizes what their counts mean |
-| rules/ | Differences, the window, the merge and the bounds. guarantees.stet states the promises about real times |
+| stages/ | Orders them, finds new histograms, and recognizes what their counts mean |
+| rules/ | The ticked names, differences, the window, the merge and the bounds. guarantees.stet states the promises about real times |
 | workspace.stet | The page's state, and the stages joined up |
 | charts/, views/ | The geometry of the drawings, and the markup |
 
