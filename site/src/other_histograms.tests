@@ -2,7 +2,6 @@
 import json
 import test_tabs { css, open_tab, wait }
 
-import ./examples { Example }
 import ./page_helpers { ledger, open_with, shown, verdict }
 import ./scrape_helpers { histogram, scrape_at, web_1, web_2 }
 
@@ -94,7 +93,8 @@ test "nothing is asked of names that are never in one scrape, but the answer giv
   set_time_limit(120s)
   tab = open_with(whole_pages())
   tab.click("upload_seconds")
-  tab.type("Snapshots", Example.scrapes.text)
+  renamed = histogram(web_2, "1 2 3", name: "upload_milliseconds")
+  tab.type("Snapshots", histogram(web_1, "1 2 3") + renamed)
   expect tab.count(css(".metrics")) == 0
   expect shown(tab, ".names")
     == ["Names counted as upload times: upload_milliseconds, upload_seconds."]
