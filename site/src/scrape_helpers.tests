@@ -13,6 +13,12 @@ pub fn histogram(labels: Str, counts: Str, name: Str = "upload_seconds") -> Text
   List.filled_by(cells.size, i => "{name}_bucket\{{before}le=\"{edges[i]}\"} {cells[i]}\n").join("")
 }
 
+// A server's uploads that succeeded, and those that timed out. `server` is the labels that name it.
+pub fn statuses(server: Str, ok: Str, timed_out: Str) -> List<Text> {
+  before = if server.is_empty() { "" } else { "{server}," }
+  [histogram(before + `status="200"`, ok), histogram(before + `status="504"`, timed_out)]
+}
+
 pub fn scrape_at(time: Str, histograms: [Text]) -> Text { "@ {time}\n{histograms.join("")}" }
 
 pub const web_1 = `instance="web-1"`
