@@ -43,13 +43,7 @@ fn Server.histograms(self, id: Int, minute: Int) -> List<List<Text>> {
       }
     }
 
-    // It only restarts where that shows: it has served fewer since, and none has timed out.
-    if interval.may_restart
-        and interval.uploads.all(it => it.status == :ok)
-        and interval.uploads.size < held.count(it => it.status == :ok) {
-      held.clear()
-    }
-
+    if interval.may_restart and would_show_restart(held, interval.uploads) { held.clear() }
     held.extend(interval.uploads)
   }
 
@@ -61,6 +55,15 @@ fn Server.histograms(self, id: Int, minute: Int) -> List<List<Text>> {
       })
       .list()
   })
+}
+
+// A server only restarts where that shows: it has served fewer since, of the kind that it had most
+// of. If nothing has timed out since, only its successes can show it.
+fn would_show_restart(held: [Upload], since: [Upload]) -> Bool {
+  (ok, ok_since) = (held.count(it => it.status == :ok), since.count(it => it.status == :ok))
+  (timeouts, timeouts_since) = (held.size - ok, since.size - ok_since)
+  if timeouts_since == 0 { return ok_since < ok }
+  (ok >= timeouts and ok_since < ok) or (timeouts >= ok and timeouts_since < timeouts)
 }
 
 fn Server.labels(self, id: Int) -> Text {
@@ -125,6 +128,34 @@ test "uploads that a server's scrapes place inside the window are accepted once"
   }
 
   expect intake.servers.size == fleet.size
+}
+
+// It restarts before each scrape where that would show. It has timeouts all along, so that their
+// histogram never goes missing.
+fn crash_loop(naming: Naming, minutes: [List<Upload>]) -> Server {
+  intervals = minutes.map(uploads => Interval {
+    upgrade: none,
+    may_restart: true,
+    uploads: uploads + [Upload { time: 30, status: :timeout }],
+  })
+
+  Server { naming, joins: 0, intervals }
+}
+
+type Minutes = List<List<Upload>> where 2 <= it.size <= 4
+
+test "a crash loop loses no uploads, and isn't taken for a slip" (
+  naming: Naming,
+  minutes: Minutes,
+  rest: Fleet,
+) {
+  fleet = [crash_loop(naming, minutes)] + rest
+  intake = intake_of(paste_of(fleet, (_, _, lines) => lines.list()))
+  for from in 0..last_minute {
+    expect accepted(intake, from, from + 1) == placed_inside(fleet, from, from + 1)
+  }
+
+  expect intake.sources.all(source => source.odd_restarts.is_empty())
 }
 
 type Damage = cut_off | lost_line | falling | bad_counts | bad_edges | bad_labels | junk | bad_time
