@@ -53,6 +53,30 @@ These rules have limits:
 - The restart stage lists eight new histograms and restarts at most, and marks the rest on the timeline.
 - An upgrade that changes the `instance` or the `job` makes a new server.
 
+## When a whole server restarts
+
+- Take two successive scrapes of a server, and the histograms with counted names that are readable in
+  both. The busiest has the largest total in the earlier scrape. If its total falls, the server has
+  restarted. Where several tie, a fall in any of them is enough.
+- Every scraped histogram of that server then counts from zero. A step that spans the restart holds
+  all that its later snapshot counted, even if none of its own buckets fell. The restart stage lists
+  it as a restart, and never as a possible slip. Other servers and tables aren't touched.
+- If only a less busy histogram falls, the others' steps are still differences.
+- A histogram that's switched off can still show a restart. An unticked name never shows one, and a
+  scrape with no readable histogram of a counted name is passed over, so that it can't hide one.
+
+These rules have limits:
+
+- If the busiest histogram's total has outgrown a restart by the next scrape, each histogram goes by
+  its own buckets, and timeouts can still be lost.
+- A snapshot that's left out, for any fault in its lines, isn't readable. If it's the busiest
+  histogram's, the next busiest decides. That can miss a restart, or take one label's reset for the
+  server's and bring in old uploads. Only "Left out … of the paste" warns of it.
+- A busiest total that's mistyped too low looks just like a restart.
+- The rules above for histograms that appear still apply. One that's new or comes back after a restart
+  is listed as having appeared. One whose earlier lines were all left out has no step to span the
+  restart, so its first counts still go under "Before a server's first snapshot".
+
 ## Which histograms are upload times
 
 - If any one scrape of a server has histograms of several names, the second stage lists all the
@@ -133,8 +157,8 @@ you overrule it, and warns beside the answer when the evidence is thin or a line
 | In site/src | |
 |-|-|
 | reading/ | Turns the paste into snapshots |
-| stages/ | Orders them, finds new histograms, and recognizes what their counts mean |
-| rules/ | The ticked names, differences, the window, the merge and the bounds. guarantees.stet states the promises about real times |
+| stages/ | Orders them, finds new histograms and servers' restarts, and recognizes what their counts mean |
+| rules/ | The ticked names, restarts, differences, the window, the merge and the bounds. guarantees.stet states the promises about real times |
 | workspace.stet | The page's state, and the stages joined up |
 | charts/, views/ | The geometry of the drawings, and the markup |
 

@@ -39,6 +39,11 @@ pub data Snapshot {
 
 pub fn Snapshot.is_scraped(self) -> Bool { @metric is not none }
 
+// It's none for a table's row, and for a scrape whose counts aren't cumulative, which is left out.
+pub fn Snapshot.scraped_total(self) -> Count? {
+  if @is_scraped() and @counts.is_sorted() { @counts[@counts.size - 1] } else { none }
+}
+
 // Something in the paste that was left out, and why.
 pub data Problem { line: Int, message: Text }
 

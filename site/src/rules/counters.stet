@@ -5,7 +5,7 @@ import ./bucket { Count }
 pub type Seconds = Int
 
 // One snapshot, with a count for each bucket. `follows_restart` is for a restart that the paste
-// declares, since one that the counts have already outgrown can't be seen in them.
+// declares or another histogram shows, since these counts may already have outgrown it.
 pub data Sample { at: Seconds, counts: List<Count>, follows_restart: Bool = false }
 
 pub type StepKind = first | ordinary | restart | new_edges | appeared

@@ -3,11 +3,11 @@ import ../reading/snapshot { Gap, Stamp }
 import ../rules/counters { Seconds }
 import ./histories { Timed }
 
-// When one server was scraped, and the times between which it surely restarted.
+// When one server was scraped, and the times between which any of its counted totals fell.
 pub type Schedule {
   by_stamp: Map<Stamp, Seconds>,
   times: List<Seconds>,
-  restarts: List<(Seconds, Seconds)> = [],
+  falls: List<(Seconds, Seconds)> = [],
 }
 
 // `scraped` has all the server's snapshots.
@@ -17,13 +17,11 @@ pub fn Schedule.new(scraped: [Timed]) -> Schedule {
 }
 
 // Only a total that falls is sure enough, since a bucket that falls by itself might be a slip.
-pub fn Schedule.note_restarts(edit self, in_order: [Timed]) {
-  sound = in_order.filter(it => it.snapshot.is_scraped() and it.snapshot.counts.is_sorted())
-  for i in 1..sound.size {
-    (before, after) = (sound[i - 1], sound[i])
-    if (after.snapshot.counts.last() else 0) < (before.snapshot.counts.last() else 0) {
-      @restarts.push((before.at, after.at))
-    }
+pub fn Schedule.note_falls(edit self, in_order: [Timed]) {
+  totals = in_order.filter_map(it => (it.at, try it.snapshot.scraped_total()))
+  for i in 1..totals.size {
+    ((from, before), (to, after)) = (totals[i - 1], totals[i])
+    if after < before { @falls.push((from, to)) }
   }
 }
 
@@ -47,7 +45,7 @@ pub fn Schedule.arrivals(self, in_order: [Timed], gaps: [Gap]) -> Map<Seconds, S
 
 // With no restart to explain it, a missing histogram may just have been trimmed from the paste.
 fn Schedule.was_wiped(self, last: Timed, next: Timed, gaps: [Gap]) -> Bool {
-  @restarts.any(((from, to)) => last.at <= from and to <= next.at)
+  @falls.any(((from, to)) => last.at <= from and to <= next.at)
     and not gaps.any(gap => @is_before(gap, last) != @is_before(gap, next))
 }
 

@@ -3,6 +3,7 @@
 import ../caveats { caveats }
 import ../reading/paste { read_paste }
 import ../rules/bucket { forever, surely_within }
+import ../rules/counters { Step }
 import ../rules/grid { every_edge }
 import ../rules/helpers { ms }
 import ../rules/merge { combine }
@@ -257,12 +258,19 @@ test "with the uploads' names ticked, the others change nothing but the ledger" 
 
   // Ticking the others too moves their counts out of that heading, and loses none.
   all = take_in(paste, Map(), Map.of(paste.metrics, name => (name, true)))
-  expect counted_in(all) == counted_in(mixed) + mixed.unticked.sum(step => step.total())
+  (before, after) = (steps_in(mixed) + mixed.unticked, steps_in(all))
+  expect after.map(step => step.to).sorted() == before.map(step => step.to).sorted()
+
+  // But once it's ticked, a histogram can show a restart, or be too busy for the uploads to.
+  if others.any(other => not other.counts.map(it => it.0 + it.1).is_sorted())
+      or steps_in(plain).any(step => step.kind == :restart) {
+    return
+  }
+
+  expect after.sum(step => step.total()) == before.sum(step => step.total())
 }
 
-fn counted_in(intake: Intake) -> Int {
-  intake.series().sum(series => series.steps.sum(step => step.total()))
-}
+fn steps_in(intake: Intake) -> List<Step> { intake.series().flat_map(series => series.steps) }
 
 test "the usual window has no old uploads, and leaves out no others without a word" (fleet: Fleet) {
   intake = intake_of(paste_of(fleet, (_, _, lines) => lines.list()))

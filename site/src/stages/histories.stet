@@ -3,6 +3,7 @@ import ../reading/snapshot { Layout, Paste, Problem, Snapshot }
 import ../rules/counters { Seconds }
 import ../rules/selection { Selection }
 import ./arrivals { Schedule }
+import ./server_restarts { mark_restarts }
 
 pub const day = 86_400
 
@@ -39,17 +40,20 @@ pub fn histories(
     own = without_repeats(own.sorted_by(it => it.at), edit problems)
     (_, is_counted) = group
     if is_counted and edit schedules.get(server_of(own)) is some(schedule) {
-      schedule.note_restarts(own)
+      schedule.note_falls(own)
     }
   }
 
-  groups.map(((name, is_counted), own) => History {
+  var all = groups.map(((name, is_counted), own) => History {
     name,
     server: server_of(own),
     is_counted,
     runs: split_runs(without_partial(own, edit problems)),
     arrivals: schedules.get(server_of(own))?.arrivals(own, paste.gaps.get(name) else []) else Map(),
   })
+
+  mark_restarts(edit all)
+  all
 }
 
 fn server_of(own: [Timed]) -> Text {

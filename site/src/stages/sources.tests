@@ -9,7 +9,7 @@ import ../rules/grid { round_edges }
 import ../rules/helpers { above, ms, span }
 import ../rules/merge { combine }
 import ../rules/window { TimeWindow, tally }
-import ../scrape_helpers { histogram, scrape_at, web_1 }
+import ../scrape_helpers { histogram, scrape_at, statuses, web_1 }
 import ./common_edges { GridKind, grid_for }
 import ./stops { usual_stretch }
 
@@ -102,8 +102,11 @@ test "a histogram that comes back with other counts isn't taken for a slip" {
 test "a histogram that's only missing from a scrape isn't counted twice" {
   ok = web_1 + `,status="200"`
   expect timeouts_around([histogram(ok, each("92 92 92", "92 92 9"))]) == [(300, 0)]
-  expect timeouts_around([histogram(ok, "5 5 5"), histogram(web_1 + `,status="504"`, "0 0")])
-    == [(300, 0)]
+}
+
+test "a step runs across lines that were left out, and counts from zero only after a restart" {
+  (ok, timeouts) = each(("92 92 92", 0), ("5 5 5", 20))
+  expect timeouts_around(statuses(web_1, ok, "0 0")) == [(300, timeouts)]
 }
 
 // The rest of this file simulates servers whose uploads' real times are known, writes out what
