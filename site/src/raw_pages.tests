@@ -1,0 +1,58 @@
+// What the page shows for a /metrics page that doesn't say which server it's from.
+import test_tabs { css }
+
+import ./page_helpers { ledger, open_with, shown, verdict }
+import ./scrape_helpers { histogram, scrape_at, statuses }
+
+with test_tabs
+
+fn whole_page(time: Str, uploads: Str, queries: Str) -> Text {
+  scrape_at(time, [
+    histogram(`status="200"`, uploads),
+    histogram(`query="select"`, queries, name: "db_query_seconds"),
+  ])
+}
+
+test "several names are asked about, though no two have the same labels" {
+  set_time_limit(120s)
+  tab = open_with(
+    whole_page("14:00", "900 1000 1000", "40000 50000 50000")
+      + whole_page("14:05", "960 1080 1100", "44000 55000 55000")
+  )
+
+  expect shown(tab, ".answer h2") == ["Which histograms are upload times?"]
+  expect shown(tab, ".headline, .tile, .targets li, .distribution") == []
+  tab.click("upload_seconds")
+  expect ledger(tab)[..2] == ["Accepted", "100"] and shown(tab, ".caveat") == []
+  expect verdict(tab).starts_with("Missed: At most 80% were in time.")
+}
+
+fn crash() -> Text {
+  scrape_at("14:00", statuses("", "9000 10000 10000", "0 0 20"))
+    + scrape_at("14:05", statuses("", "90 100 100", "0 0 20"))
+}
+
+const warning =
+  "Some histograms have no “instance” label, so each set of labels was taken for a server. "
+    + "If they're one server's, a “server” line above them will let restarts and new labels be seen."
+
+test "sets of labels that are taken for servers are warned of, while two are counted" {
+  set_time_limit(120s)
+  tab = open_with(crash())
+  expect tab.count(css(".metrics")) == 0 and shown(tab, ".scope") == ["14:00 to 14:05 · 2 servers"]
+  expect ledger(tab)[..2] == ["Accepted", "100"] and verdict(tab).starts_with("Met:")
+  expect shown(tab, ".caveat") == ["{warning} See the paste"]
+  tab.click("Copy report")
+  expect tab.copied() is some(report) and report.lines().count(line => line == warning) == 1
+  tab.click("Include 504")
+  expect shown(tab, ".caveat") == []
+}
+
+test "a server line lets their restart be seen" {
+  set_time_limit(120s)
+  tab = open_with("server web-1\n" + crash())
+  expect ledger(tab)
+    == ["Accepted", "120", "Before a server's first snapshot", "10,020", "Counted in all", "10,140"]
+  expect shown(tab, ".restarts b") == ["web-1 200", "web-1 504"] and shown(tab, ".caveat") == []
+  expect verdict(tab).starts_with("Missed: At most 83.34% were in time.")
+}
