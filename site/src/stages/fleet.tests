@@ -272,6 +272,43 @@ test "with the uploads' names ticked, the others change nothing but the ledger" 
 
 fn steps_in(intake: Intake) -> List<Step> { intake.series().flat_map(series => series.steps) }
 
+// The first server's pages are as it serves them, with nothing to say whose they are.
+fn paste_with_raw_pages(intervals: Intervals, rest: [Server]) -> (List<Server>, Text) {
+  fleet = [Server { naming: :server_line, joins: 0, intervals }] + rest.list()
+  (fleet, paste_of(fleet, (_, _, lines) => lines.list()).replace("server web-0", "server"))
+}
+
+test "nothing but uploads is accepted from a raw page" (
+  intervals: Intervals,
+  rest: Fleet,
+  others: Others,
+) {
+  (fleet, uploads) = paste_with_raw_pages(intervals, rest)
+  var text = uploads
+  for i, other in others {
+    for at, counts in other.counts.first_items(3) {
+      text.add("\nserver\n@ 0:0{other.since + at}\n")
+      text.add(other_lines("other{i}_bytes", "kind=\"{other.server}\",", counts).join("\n"))
+    }
+  }
+
+  expect accepted(intake_of(text), 0, last_minute)[2] <= placed_inside(fleet, 0, last_minute)[2]
+}
+
+test "a raw page's uploads are all accepted, or else there's a warning" (
+  intervals: Intervals,
+  rest: Fleet,
+) {
+  (fleet, text) = paste_with_raw_pages(intervals, rest)
+  paste = read_paste(text)
+  intake = take_in(paste, Map(), Map.of(paste.metrics, name => (name, true)))
+  is_warned =
+    caveats(intake, usual_stretch(intake.sources)).any(it => it.text.contains("taken for a server"))
+
+  expect is_warned or accepted(intake, 0, last_minute) == placed_inside(fleet, 0, last_minute)
+  expect is_warned == (intake.servers.size > fleet.size)
+}
+
 test "the usual window has no old uploads, and leaves out no others without a word" (fleet: Fleet) {
   intake = intake_of(paste_of(fleet, (_, _, lines) => lines.list()))
   stretch = usual_stretch(intake.sources)
