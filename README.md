@@ -31,9 +31,12 @@ Your work is kept in this browser.
 ## Servers and their histograms
 
 - Scraped lines are one server's when they agree in their `instance` label, their `job` label and any
-  `server` line that names them. With neither an `instance` nor a `server` line, each set of labels is
-  its own server. `server web-1` and `instance="web-1"` name the same one, and an empty label is the
-  same as none.
+  `server` line that names them. `server web-1` and `instance="web-1"` name the same one, and an empty
+  label is the same as none.
+- A histogram with neither an `instance` label nor a `server` line is *unplaced*, as those on a page
+  straight from /metrics are. Each such set of labels is its own server. If two or more of these
+  servers are being counted, one warning beside the answer and in the report says so, and suggests a
+  `server` line. Those that are switched off, or have only unticked names, don't count toward the two.
 - Each of a server's names and sets of labels is a histogram, which can be switched off by itself.
 - A histogram that first appears in a later scrape of its server stood at zero at that server's
   previous scrape. Its first counts are a step between those two times, and the restart stage lists it.
@@ -51,6 +54,8 @@ These rules have limits:
 - A histogram that goes missing and comes back only counts from zero if a counted total on its server
   fell meanwhile, which shows a restart. Otherwise its step runs across the gap.
 - The restart stage lists eight new histograms and restarts at most, and marks the rest on the timeline.
+- Until a `server` line joins them, one unplaced set of labels can't show another's restart, or that
+  it's new. The verdicts can then be wrong, with just that warning beside them.
 - An upgrade that changes the `instance` or the `job` makes a new server.
 
 ## When a whole server restarts
@@ -69,9 +74,9 @@ These rules have limits:
 
 - If the busiest histogram's total has outgrown a restart by the next scrape, each histogram goes by
   its own buckets, and timeouts can still be lost.
-- A snapshot that's left out, for any fault in its lines, isn't readable. If it's the busiest
-  histogram's, the next busiest decides. That can miss a restart, or take one label's reset for the
-  server's and bring in old uploads. Only "Left out … of the paste" warns of it.
+- A snapshot that's reported as left out isn't readable. If the busiest histogram's is left out, or
+  missing, the next busiest decides. That can miss a restart, or take one label's reset for the
+  server's and bring in old uploads.
 - A busiest total that's mistyped too low looks just like a restart.
 - The rules above for histograms that appear still apply. One that's new or comes back after a restart
   is listed as having appeared. One whose earlier lines were all left out has no step to span the
@@ -80,20 +85,20 @@ These rules have limits:
 ## Which histograms are upload times
 
 - If any one scrape of a server has histograms of several names, the second stage lists all the
-  paste's names, none ticked. Until one is ticked there's no range, verdict, report or CSV.
+  paste's names, none ticked. So it does if the paste has several names and any histogram is unplaced.
+  Until one is ticked there's no range, verdict, report or CSV.
 - Only ticked names count, along with any tables. The rest have their own heading in the ledger. They
   cause no warnings about guesses or restarts, and add no times to the window or edges to the buckets.
 - The answer and the report say which names were counted, whenever there was more than one.
 - The ticks are saved, and survive edits to the paste. A new name begins unticked. Clear, Open files
   and the examples start afresh, as they do for the other choices.
-- If no scrape has several names, nothing is asked. The one exception is a paste that still has a name
-  which you left unticked while another was ticked. That name stays out, and the list stays up.
+- Of any other paste, nothing is asked. The one exception is a paste that still has a name which you
+  left unticked while another was ticked. That name stays out, and the list stays up.
 
 These rules have limits:
 
-- Names that are never in one server's scrape together are all counted, unasked. That can happen to a
-  /metrics page with no `instance` label, where each set of labels is a server, so put a `server` line
-  above it.
+- If no histogram is unplaced, names that are never in one server's scrape together are all counted,
+  unasked.
 - An unticked histogram's lines are still read. They show when their server was scraped, so a ticked
   histogram can have stood at zero then, and a bad one is reported as left out.
 
@@ -105,7 +110,12 @@ These are proved, for the code in site/src/rules:
   request in a counted histogram's steps is either accepted or under just one other heading in the
   ledger.
 - **A restart never produces a negative count.** If any running total falls, the step holds just
-  what the later snapshot counted. Otherwise, unless a restart is declared, it holds the difference.
+  what the later snapshot counted. So it does if it's marked as following a restart, by a table's row
+  or for its whole server. Otherwise it holds the difference.
+- Given two scrapes' totals, a server is taken to have restarted exactly when a busiest histogram's
+  total falls, and never because smaller ones fell while the busiest didn't. A step is found to span a
+  restart exactly when it reaches from the scrape before one to the scrape after it. Gathering those
+  totals, pairing the scrapes and marking the steps are only tested.
 - **A target is marked met only if it holds wherever the requests fell in their original buckets,**
   and missed only if it fails wherever they fell. "Can't tell" means that it really could go either
   way, and nothing is met with no requests.
@@ -114,8 +124,9 @@ These are proved, for the code in site/src/rules:
 - A step is accepted exactly when its histogram is switched on and all of the step is in the window.
 - A histogram's first step holds all that it had counted, and begins when it stood at zero, if that's
   known. Telling servers apart and finding that time are only tested.
-- When names are asked about, just the ticked ones are chosen. Noticing that a scrape has several, and
-  keeping the others' counts out of the answer and under their own heading, are only tested.
+- When names are asked about, just the ticked ones are chosen. Noticing that a scrape has several or a
+  histogram is unplaced, and keeping the others' counts out of the answer and under their own heading,
+  are only tested.
 
 The proofs cover calls that return, so not a sum that overflows. Each count is limited to a trillion
 to leave room for that.
@@ -124,9 +135,9 @@ The rest is only tested: reading the paste, recognizing units and kinds of count
 in order, adding each step's counts to the right original bucket, how an estimate is shared out and
 that it's shown with its own bounds, ranking the doubt, rounding, where the window begins, the
 warnings, and all that's drawn. Some tests simulate servers whose uploads' real times are known, and
-check the pipeline against them from the pasted text on. Their scrapes are renamed, relabeled, late,
-damaged and mixed with other histograms. Page tests compare the figures and drawings with answers that
-were worked out separately.
+check the pipeline against them from the pasted text on. They crash, and their scrapes are renamed,
+relabeled, late, damaged, unplaced and mixed with other histograms. Page tests compare the figures and
+drawings with answers that were worked out separately.
 
 No proof can say that your counts mean what the page takes them to. So it shows its evidence, lets
 you overrule it, and warns beside the answer when the evidence is thin or a line was left out.
@@ -143,8 +154,8 @@ you overrule it, and warns beside the answer when the evidence is thin or a line
   snapshot stay out, since nothing says when they came. One warning, beside the answer and in the
   report, says that they may belong in the window. It gives the first three such servers in the
   paste, each with its time and count, and how many more there are. The verdicts don't cover them.
-- A change of edges counts as a restart. A restart can't be seen if every bucket has outgrown it by
-  the next snapshot, so a table's row can be marked `restart`. Uploads between a snapshot and a
+- A change of edges counts as a restart. A histogram can't show a restart if every bucket has outgrown
+  it by the next snapshot, so a table's row can be marked `restart`. Uploads between a snapshot and a
   restart were never recorded, and no figure covers them.
 - A date with no zone is in UTC. A server's clock time that goes back over 12 hours has passed midnight.
 - Merged counts spread a bucket's uploads evenly, and take one with no upper edge to end at twice its

@@ -7,6 +7,7 @@ import ./wording { uploads }
 // `stage` is the id of the stage that has the details.
 pub table Concern | stage: Str  | link: Str {
   unread          | "paste"     | "See why"
+  unplaced        | "paste"     | "See the paste"
   guessed         | "recognize" | "Check"
   odd_restart     | "restarts"  | "See which"
   cut_steps       | "window"    | "See the window"
@@ -28,6 +29,12 @@ fn describe(concern: Concern, intake: Intake, stretch: Stretch) -> Text? {
     :unread => {
       count = try any_of(intake.problems.size)
       "Left out {count.with_noun("part")} of the paste."
+    }
+    :unplaced => {
+      servers = Set.of(included.filter(source => source.is_unplaced).map(source => source.server))
+      if servers.size < 2 { return none }
+      "Some histograms have no “instance” label, so each set of labels was taken for a server. "
+        + "If they're one server's, a “server” line above them will let restarts and new labels be seen."
     }
     :guessed => {
       count = try any_of(intake.guesses())

@@ -1,5 +1,5 @@
 import ./reading/paste { read_paste }
-import ./scrape_helpers { histogram, scrape_at, web_1 }
+import ./scrape_helpers { histogram, scrape_at, statuses, web_1, web_2 }
 import ./stages/sources { Choices, take_in }
 import ./stages/stops { usual_stretch }
 
@@ -36,4 +36,29 @@ test "a late server's count is that of its histograms that are switched on" {
 test "labeled scrapes that begin after their server's table are warned of" {
   expect late_in(two_statuses() + early.replace("server a", "server web-1"))
     == "web-1 at 00:05 (23 uploads)."
+}
+
+// Only the names of uploads are ticked.
+fn warns_of_unplaced(text: Str) -> Bool {
+  paste = read_paste(text)
+  intake = take_in(paste, Map(), Map.of(paste.metrics, name => (name, name.starts_with("upload"))))
+  describe(:unplaced, intake, usual_stretch(intake.sources)) is not none
+}
+
+test "only the servers with unplaced histograms of ticked names count toward the two" {
+  ok = histogram(`status="200"`, "1 2 3")
+  expect warns_of_unplaced(ok + histogram(each("", `status="504"`, `instance="",job="a"`), "1 2 3"))
+  expect not warns_of_unplaced(
+    ok + each(
+      histogram(`status="200"`, "1 2 3", name: "upload_milliseconds"),
+      histogram(`query="select"`, "1 2 3", name: "db_query_seconds"),
+      histogram(web_1, "1 2 3") + histogram(web_2, "1 2 3"),
+      "server web-1\n" + histogram(`status="504"`, "1 2 3"),
+      "le 1s\n1 2\nle 2s\n1 2\n",
+    )
+  )
+}
+
+test "a server line that has a table of its own doesn't place the scrapes under it" {
+  expect warns_of_unplaced(early + statuses("", "1 2 3", "0 0 20").join(""))
 }

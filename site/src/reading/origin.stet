@@ -22,11 +22,13 @@ pub fn Origin.new(heading: Str, metric: Str, labels: Map<Text, Text>) -> Origin 
   origin
 }
 
+pub fn Origin.is_unplaced(self) -> Bool { @place.is_empty() }
+
 pub data ServerId { place: List<Text>, labels: List<Label> }
 
 // With nothing to say where it's from, any label might be what tells two servers apart.
 pub fn Origin.server(self) -> ServerId {
-  ServerId { place: @place, labels: @labels.filter(it => @place.is_empty() or it.name == "job") }
+  ServerId { place: @place, labels: @labels.filter(it => @is_unplaced() or it.name == "job") }
 }
 
 // Whether a damaged line, of which only this much could be read, might have been one of `whole`'s.

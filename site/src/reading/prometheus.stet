@@ -163,13 +163,14 @@ pub fn Scrapes.finish(self, edit paste: Paste) {
   titles = titles_for(owners)
   for origin, own in titles { paste.gaps[own.histogram] = @gaps_of(origin) }
   paste.metrics = Set.of(owners.map((origin, _) => Text(origin.metric))).keys().sorted()
+  paste.may_mix_names = paste.metrics.size > 1 and owners.any((origin, _) => origin.is_unplaced())
 
   var first_metrics = Map<(Text, Stamp), Text>()
   for key, scrape in @found {
     own = titles[key.origin]
     if first_metrics.get_or_insert((own.server, key.stamp), key.origin.metric)
         != key.origin.metric {
-      paste.has_mixed_scrape = true
+      paste.may_mix_names = true
     }
 
     if scrape.snapshot(own, key) is some(snapshot) {
@@ -201,6 +202,7 @@ fn Scrape.snapshot(self, titles: Titles, key: ScrapeKey) -> Snapshot? {
     server: titles.server,
     histogram: titles.histogram,
     metric: key.origin.metric,
+    is_unplaced: key.origin.is_unplaced(),
     stamp: key.stamp,
     layout: Layout { format: :prometheus, edges, unit: unit_in(key.origin.metric) },
     counts: buckets.map(((_, count)) => count),

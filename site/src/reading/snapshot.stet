@@ -31,6 +31,8 @@ pub data Snapshot {
   server: Text,
   histogram: Text,
   metric: Text? = none,
+  // Whether it was scraped with neither an instance label nor a server line.
+  is_unplaced: Bool = false,
   stamp: Stamp,
   layout: Layout,
   counts: List<Count>,
@@ -56,8 +58,9 @@ pub data Paste {
   // These are kept by the histogram's name.
   gaps: Map<Text, List<Gap>> = Map(),
   metrics: List<Text> = [],
-  // Whether any one scrape of a server has several of those.
-  has_mixed_scrape: Bool = false,
+  // Whether any one scrape of a server has several of those, or might have, since an unplaced
+  // histogram could be from the same scrape as any other.
+  may_mix_names: Bool = false,
 }
 
 // The failure of a line that can't be read.

@@ -6,12 +6,12 @@ pub type Ticks = Map<Text, Bool>
 // `names` has all the paste's histogram names, and whether each is counted.
 pub data Selection { is_asked: Bool = false, names: Map<Text, Bool> = Map() }
 
-// `has_mixed_scrape` says that some scrape of a server has histograms of several names.
-pub fn select(names: [Text], has_mixed_scrape: Bool, ticks: Ticks) -> Selection {
+// `may_mix_names` says that some scrape of a server has histograms of several names, or might have.
+pub fn select(names: [Text], may_mix_names: Bool, ticks: Ticks) -> Selection {
   spec has_answered = any _, is_ticked in ticks { is_ticked }
 
   claim result.is_asked
-    == (has_mixed_scrape or (has_answered and any name in names { ticks.get(name) == false }))
+    == (may_mix_names or (has_answered and any name in names { ticks.get(name) == false }))
   claim every name in names {
     result.counts(name) == (not result.is_asked or ticks.get(name) == true)
   }
@@ -21,7 +21,7 @@ pub fn select(names: [Text], has_mixed_scrape: Bool, ticks: Ticks) -> Selection 
     if has_answered and not is_ticked { not result.counts(name) }
   }
 
-  is_asked = has_mixed_scrape
+  is_asked = may_mix_names
     or (ticks.any((_, is_ticked) => is_ticked) and names.any(name => ticks.get(name) == false))
 
   var selection = Selection { is_asked }

@@ -25,6 +25,7 @@ pub data Source {
   name: Text,
   server: Int,
   metric: Text?,
+  is_unplaced: Bool,
   unit: Finding<Unit>,
   shape: Finding<Shape>,
   counting: Finding<Counting>,
@@ -58,7 +59,7 @@ pub fn Intake.series(self) -> List<Series> {
 pub fn Intake.guesses(self) -> Int { @sources.sum(source => source.guesses()) }
 
 pub fn take_in(paste: Paste, choices: Map<Text, Choices>, ticks: Ticks) -> Intake {
-  selection = select(paste.metrics, paste.has_mixed_scrape, ticks)
+  selection = select(paste.metrics, paste.may_mix_names, ticks)
   var intake = Intake { problems: paste.problems, selection }
   var servers = Map<Text, Int>()
   for history in histories(paste, selection, edit intake.problems) {
@@ -111,10 +112,20 @@ fn Intake.add_run(
     @problems.push(Problem { line: run[0].snapshot.line, message })
   }
 
-  (name, metric) = (run_name(history, at), run[0].snapshot.metric)
   var odd_restarts = if counting.value == :running { find_odd_restarts(samples) } else { [] }
   odd_restarts.retain(time => not history.arrivals.has(time))
-  @sources.push(Source { id, name, server, metric, unit, shape, counting, series, odd_restarts })
+  @sources.push(Source {
+    id,
+    name: run_name(history, at),
+    server,
+    metric: run[0].snapshot.metric,
+    is_unplaced: run[0].snapshot.is_unplaced,
+    unit,
+    shape,
+    counting,
+    series,
+    odd_restarts,
+  })
 }
 
 // Counting begins afresh with each run, and wherever the histogram arrives.

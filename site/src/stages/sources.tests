@@ -60,6 +60,12 @@ test "an incomplete histogram is enough to ask which are upload times" {
   expect intake_of(histogram(web_1, "1 2") + queries("1 2 3")).selection.is_waiting()
 }
 
+test "one unplaced histogram is enough to ask about several names, but not about one" {
+  unplaced = histogram(each("", `status="200"`), each("1 2 3", "1 2"))
+  expect intake_of(unplaced + queries("1 2 3")).selection.is_waiting()
+  expect not intake_of(unplaced + histogram(web_1, "1 2 3")).selection.is_asked
+}
+
 test "a scrape that has only unticked names still shows that the uploads stood at zero" {
   text = scrape_at("0:00", [queries("1 2 3")])
     + scrape_at("0:05", [queries("1 2 3"), histogram(web_1, "4 5 6")])
