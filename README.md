@@ -66,7 +66,7 @@ These rules have limits:
 - Every scraped histogram of that server then counts from zero. A step that spans the restart holds
   all that its later snapshot counted, even if none of its own buckets fell. The restart stage lists
   it as a restart, and never as a possible slip. Other servers and tables aren't touched.
-- If only a less busy histogram falls, the others' steps are still differences.
+- If only a less busy histogram falls, the others that are in both scrapes go by their own buckets.
 - A histogram that's switched off can still show a restart. An unticked name never shows one, and a
   scrape with no readable histogram of a counted name is passed over, so that it can't hide one.
 
@@ -74,9 +74,9 @@ These rules have limits:
 
 - If the busiest histogram's total has outgrown a restart by the next scrape, each histogram goes by
   its own buckets, and timeouts can still be lost.
-- A snapshot that's reported as left out isn't readable. If the busiest histogram's is left out, or
-  missing, the next busiest decides. That can miss a restart, or take one label's reset for the
-  server's and bring in old uploads.
+- A snapshot that's left out as damaged or incomplete isn't readable. If the busiest histogram's is
+  left out or missing, the next busiest decides. That can miss a restart, or take one label's reset
+  for the server's and bring in old uploads.
 - A busiest total that's mistyped too low looks just like a restart.
 - The rules above for histograms that appear still apply. One that's new or comes back after a restart
   is listed as having appeared. One whose earlier lines were all left out has no step to span the
