@@ -3,7 +3,7 @@
 // that can be.
 import ./bucket { Bucket, Count, Nanos, Span, forever }
 import ./grid { Grid }
-import ./window { Series, TimeWindow, exact_tally, pool }
+import ./window { Series, TimeWindow, exact_tally, is_pooled, pool }
 
 pub data CommonBucket { span: Span, count: Count, at_least: Count, at_most: Count }
 
@@ -14,6 +14,7 @@ pub fn combine(all: [Series], window: TimeWindow, grid_for: fn([Bucket]) -> Grid
   // The merged counts add up exactly to the accepted requests.
   claim result.common.sum(bucket => bucket.count) == exact_tally(all, window, :accepted)
   claim result.original.sum(bucket => bucket.count) == exact_tally(all, window, :accepted)
+  claim is_pooled(result.original, all, window)
 
   original = pool(all, window)
   grid = grid_for(original)

@@ -47,6 +47,7 @@ pub fn tally(all: [Series], window: TimeWindow, wanted: Fate) -> Count {
 // Every series' buckets, holding just the accepted requests.
 pub fn pool(all: [Series], window: TimeWindow) -> List<Bucket> {
   claim result.sum(bucket => bucket.count) == exact_tally(all, window, :accepted)
+  claim is_pooled(result, all, window)
 
   var buckets = List<Bucket>()
   for position, series in all { buckets.append(series.buckets(position, window)) }
@@ -56,7 +57,11 @@ pub fn pool(all: [Series], window: TimeWindow) -> List<Bucket> {
 
 fn Series.buckets(self, position: Int, window: TimeWindow) -> List<Bucket> {
   claim result.sum(bucket => bucket.count) == series_tally(self, window, :accepted)
-  claim result.size == @spans.size and every i, bucket in result { bucket.span == @spans[i] }
+  claim result.size == @spans.size and every i, bucket in result {
+    bucket.series == position
+      and bucket.span == @spans[i]
+      and bucket.count == accepted_in(self, i, window)
+  }
 
   var buckets = @spans.map(span => Bucket { series: position, span, count: 0 })
   for step in @steps {
@@ -78,6 +83,35 @@ fn add_counts(edit buckets: List<Bucket>, counts: [Count]) {
     == (old buckets).sum(bucket => bucket.count) + counts.sum()
 
   for i, count in counts { buckets[i].count += count }
+}
+
+// The requests that a series' accepted steps counted in its bucket number `at`.
+pub spec fn accepted_in(series: Series, at: Int, window: TimeWindow) -> Int {
+  series.steps.sum(step => if fate(step, window, series.is_included) == :accepted {
+    step.counts.get(at) else 0
+  } else {
+    0
+  })
+}
+
+// Where the buckets of the series at `position` begin, among those of all the series.
+pub spec fn first_bucket(all: [Series], position: Int) -> Int {
+  require 0 <= position <= all.size
+
+  all[..position].sum(series => series.spans.size)
+}
+
+// There's one bucket for each span of each series, and it holds just what was accepted in that
+// span.
+pub spec fn is_pooled(buckets: [Bucket], all: [Series], window: TimeWindow) -> Bool {
+  buckets.size == first_bucket(all, all.size) and every position, series in all {
+    every at, span in series.spans {
+      buckets.get(first_bucket(all, position) + at) is some(bucket)
+        and bucket.series == position
+        and bucket.span == span
+        and bucket.count == accepted_in(series, at, window)
+    }
+  }
 }
 
 pub spec fn series_tally(series: Series, window: TimeWindow, wanted: Fate) -> Int {
