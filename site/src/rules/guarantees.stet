@@ -2,7 +2,8 @@
 // Nobody knows those times, so each promise is proved for all the times that the buckets allow.
 import ./bounds { Share, Target, ended_by, everyone, judge, percentile, started_by }
 import ./bucket { Bucket, Nanos, Span, possibly_within, surely_within, total }
-import ./merge { possibly_inside, surely_inside }
+import ./grid { Grid }
+import ./merge { merge, possibly_inside, surely_inside }
 
 // `times[i]` lists how long each of the requests in `buckets[i]` might really have taken.
 spec fn could_be(buckets: [Bucket], times: [List<Nanos>]) -> Bool {
@@ -122,6 +123,20 @@ pub proof fn common_counts_are_bounded(buckets: [Bucket], times: [List<Nanos>], 
   spec real = times.sum(group => group.count(time => span.holds(time)))
   claim if surely_inside(buckets, span) returns least { least <= real }
   claim if possibly_inside(buckets, span) returns most { real <= most }
+}
+
+// So is the one in each row of the merged distribution, as `merge` gives it.
+pub proof fn merged_bounds_hold(buckets: [Bucket], times: [List<Nanos>], grid: Grid) {
+  require could_be(buckets, times)
+  claim if merge(buckets, grid) returns merged {
+    every common in merged {
+      common.at_least <= inside(times, common.span) <= common.at_most
+    }
+  }
+}
+
+spec fn inside(times: [List<Nanos>], span: Span) -> Int {
+  times.sum(group => group.count(time => (span.low < time or span.low == 0) and time <= span.high))
 }
 
 spec fn are_fastest(buckets: [Bucket], times: [List<Nanos>]) -> Bool {

@@ -15,6 +15,7 @@ pub fn combine(all: [Series], window: TimeWindow, grid_for: fn([Bucket]) -> Grid
   claim result.common.sum(bucket => bucket.count) == exact_tally(all, window, :accepted)
   claim result.original.sum(bucket => bucket.count) == exact_tally(all, window, :accepted)
   claim is_pooled(result.original, all, window)
+  claim result.common == merge(result.original, result.grid)
 
   original = pool(all, window)
   grid = grid_for(original)
@@ -26,15 +27,24 @@ pub fn merge(buckets: [Bucket], grid: Grid) -> List<CommonBucket> {
   claim result.sum(common => common.count) == buckets.sum(bucket => bucket.count)
   claim result.size == grid.edges.size
   claim every i, common in result { common.span == grid.span(i) }
+  claim every common in result {
+    common.at_least == wholly_in(buckets, common.span)
+      and common.at_most == partly_in(buckets, common.span)
+  }
+
+  claim every common in result { common.at_least <= common.count <= common.at_most }
 
   var merged = List<CommonBucket>(), carried = 0
   for i, edge in grid.edges {
     invariant merged.sum(common => common.count) == carried
+    invariant carried == if i == 0 { 0 } else { spread_within(buckets, grid.edges[i - 1]) }
+    invariant every common in merged { common.at_least <= common.count <= common.at_most }
 
     span = grid.span(i)
 
     // Taking differences of one running figure means that rounding can't lose or add a request.
     so_far = estimated_within(buckets, edge)
+    proof estimate_is_bounded(buckets, span)
     merged.push(CommonBucket {
       span,
       count: so_far - carried,
@@ -50,6 +60,7 @@ pub fn merge(buckets: [Bucket], grid: Grid) -> List<CommonBucket> {
 
 // How many requests took `time` or less, if they were spread evenly in their buckets.
 pub fn estimated_within(buckets: [Bucket], time: Nanos) -> Count {
+  claim result == spread_within(buckets, time)
   claim if time == forever { result == buckets.sum(bucket => bucket.count) }
 
   buckets.sum(bucket => part_within(bucket, time))
@@ -82,6 +93,28 @@ pub fn possibly_inside(buckets: [Bucket], span: Span) -> Count {
   })
 }
 
+// These are `estimated_within`, `surely_inside` and `possibly_inside` in a proof's numbers, which
+// can't overflow.
+pub spec fn spread_within(buckets: [Bucket], time: Nanos) -> Int {
+  buckets.sum(bucket => part_within(bucket, time))
+}
+
+pub spec fn wholly_in(buckets: [Bucket], span: Span) -> Int {
+  buckets.sum(it => if span.low <= it.span.low and it.span.high <= span.high {
+    it.count
+  } else {
+    0
+  })
+}
+
+pub spec fn partly_in(buckets: [Bucket], span: Span) -> Int {
+  buckets.sum(it => if it.span.starts_by(span.high) and span.starts_by(it.span.high) {
+    it.count
+  } else {
+    0
+  })
+}
+
 // The estimate never falls as the time grows, so no common bucket's count can be negative.
 pub proof fn estimates_only_grow(buckets: [Bucket], sooner: Nanos, later: Nanos) {
   require sooner <= later
@@ -89,4 +122,13 @@ pub proof fn estimates_only_grow(buckets: [Bucket], sooner: Nanos, later: Nanos)
       and estimated_within(buckets, later) returns more {
     fewer <= more
   }
+}
+
+// A common bucket gets all of each original one that's inside it, and none of any that's outside.
+proof fn estimate_is_bounded(buckets: [Bucket], span: Span) {
+  require span.high > 0
+
+  spec before = if span.low == 0 { 0 } else { spread_within(buckets, span.low) }
+  claim wholly_in(buckets, span) + before <= spread_within(buckets, span.high)
+  claim spread_within(buckets, span.high) <= partly_in(buckets, span) + before
 }
