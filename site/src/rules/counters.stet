@@ -83,8 +83,9 @@ pub fn steps(samples: [Sample], are_running: Bool, zero: Zero) -> List<Step> {
   claim result.size == samples.size
   claim if samples.size > 0 {
     result[0].counts == samples[0].counts and result[0].to == samples[0].at and match zero {
-      :unknown => result[0].from is none
-      :other_edges(at) | :absent(at) => result[0].from == at
+      :unknown => result[0].from is none and result[0].kind == :first
+      :other_edges(at) => result[0].from == at and result[0].kind == :new_edges
+      :absent(at) => result[0].from == at and result[0].kind == :appeared
     }
   }
 
@@ -92,8 +93,13 @@ pub fn steps(samples: [Sample], are_running: Bool, zero: Zero) -> List<Step> {
     if are_running {
       result[i] == step_between(samples[i - 1], samples[i])
     } else {
-      result[i].counts == samples[i].counts
+      result[i].kind == :ordinary and result[i].counts == samples[i].counts
     }
+  }
+
+  // Each later step begins just where the one before it ended, whichever way the counts are kept.
+  claim every i in 1..samples.size {
+    result[i].from == samples[i - 1].at and result[i].to == samples[i].at
   }
 
   claim every i, step in result { step.counts.size == samples[i].counts.size }
@@ -112,4 +118,18 @@ pub fn steps(samples: [Sample], are_running: Bool, zero: Zero) -> List<Step> {
       Step { from: samples[i - 1].at, to: sample.at, kind: :ordinary, counts: sample.counts }
     }
   })
+}
+
+// Until there's a restart, no request is lost or counted twice: the steps up to any snapshot add up
+// to its running total, in every bucket.
+pub proof fn steps_add_up(samples: [Sample], zero: Zero, bucket: Int) {
+  require every sample in samples { sample.counts.size == samples[0].counts.size }
+  require samples.size > 0 and 0 <= bucket < samples[0].counts.size
+  claim if steps(samples, true, zero) returns made {
+    every last in 0..samples.size {
+      if every i in 0..=last { made[i].kind != :restart } {
+        made[..last + 1].sum(step => step.counts.get(bucket) else 0) == samples[last].counts[bucket]
+      }
+    }
+  }
 }

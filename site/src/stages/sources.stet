@@ -3,7 +3,7 @@ import json { Json }
 
 import ../reading/snapshot { Layout, Paste, Problem, Unit }
 import ../rules/bucket { Nanos, Span, forever }
-import ../rules/counters { Sample, Seconds, Step, Zero, any_fell, per_bucket, steps }
+import ../rules/counters { Sample, Seconds, Step, Zero, any_fell, per_bucket, step_between, steps }
 import ../rules/selection { Selection, Ticks, select }
 import ../rules/window { Series }
 import ./histories { History, Timed, histories }
@@ -130,8 +130,19 @@ fn Intake.add_run(
 
 // Counting begins afresh with each run, and wherever the histogram arrives.
 fn steps_of(history: History, at: Int, samples: [Sample], are_running: Bool) -> List<Step> {
+  claim result.size == samples.size
+  claim every i, step in result { is_step_to(step, history, at, samples, i, are_running) }
+
   var all = List<Step>(), start = 0
-  for end in 1..=samples.size {
+  for end in 1..samples.size + 1 {
+    invariant all.size == start and start < end and (end <= samples.size or start == samples.size)
+    invariant start == 0 or start == samples.size or history.arrivals.has(samples[start].at)
+    invariant every i in start + 1..min(end, samples.size) {
+      not history.arrivals.has(samples[i].at)
+    }
+
+    invariant every i, step in all { is_step_to(step, history, at, samples, i, are_running) }
+
     if end < samples.size and not history.arrivals.has(samples[end].at) { continue }
     zero: Zero = if history.arrivals.get(samples[start].at) is some(scraped) {
       :absent(scraped)
@@ -146,6 +157,31 @@ fn steps_of(history: History, at: Int, samples: [Sample], are_running: Bool) -> 
   }
 
   all
+}
+
+// What the step that ends at sample `i` of run `at` has to be.
+spec fn is_step_to(
+  step: Step,
+  history: History,
+  at: Int,
+  samples: [Sample],
+  i: Int,
+  are_running: Bool,
+) -> Bool {
+  sample = samples.get(i) else return false
+  if step.to != sample.at { return false }
+  if history.arrivals.get(sample.at) is some(zero) {
+    step.kind == :appeared and step.from == zero and step.counts == sample.counts
+  } else if i > 0 and are_running {
+    samples[i - 1].counts.size == sample.counts.size
+      and step == step_between(samples[i - 1], sample)
+  } else if i > 0 {
+    step.kind == :ordinary and step.from == samples[i - 1].at and step.counts == sample.counts
+  } else if history.runs.get(at - 1)?.last() is some(last) {
+    step.kind == :new_edges and step.from == last.at and step.counts == sample.counts
+  } else {
+    step.kind == :first and step.from is none and step.counts == sample.counts
+  }
 }
 
 fn run_name(history: History, at: Int) -> Text {
@@ -191,6 +227,13 @@ fn find_odd_restarts(samples: [Sample]) -> List<Seconds> {
 }
 
 fn spans_of(layout: Layout, unit: Unit) -> List<Span>? {
+  // The spans end at the edges and then at no limit, and each begins where the one before it ended.
+  claim if result is some(made) and layout.nanos(unit) returns edges {
+    made.size == edges.size + 1 and every i, span in made {
+      span.low == (edges.get(i - 1) else 0) and span.high == (edges.get(i) else forever)
+    }
+  }
+
   var spans = List<Span>(), low: Nanos = 0
   for edge in layout.nanos(unit) {
     if edge >= forever or (edge <= low and not spans.is_empty()) { return none }
