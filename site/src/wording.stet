@@ -12,9 +12,22 @@ pub fn exact_time(time: Nanos) -> Text {
   "{decimal(time, unit.nanos)}\u{a0}{unit.symbol}"
 }
 
-pub fn short_time(time: Nanos, rounding: Round = :half_up) -> Text {
-  if time == forever { return exact_time(time) }
-  exact_time(min(to_digits(time, 4, rounding), forever - 1))
+pub fn short_time(time: Nanos) -> Text { exact_time(shortened(time, :half_up)) }
+
+// A real time never becomes `forever`.
+fn shortened(time: Nanos, rounding: Round) -> Nanos {
+  if time == forever { forever } else { min(to_digits(time, 4, rounding), forever - 1) }
+}
+
+// A range as it's shown. It takes in all of the exact one, and at most a thousandth more at each
+// end.
+pub fn outward(range: Span) -> Span {
+  claim result.low <= range.low and range.high <= result.high
+  claim (range.low - result.low) * 1000 <= range.low
+  claim (result.high - range.high) * 1000 <= range.high
+  claim result.is_open_ended() == range.is_open_ended()
+
+  Span { low: shortened(range.low, :floor), high: shortened(range.high, :ceiling) }
 }
 
 // Keeps the first `digits` digits.
@@ -34,8 +47,9 @@ pub fn bucket_text(span: Span) -> Text {
   span_text(span, short_time(span.low), short_time(span.high))
 }
 
-pub fn range_text(span: Span) -> Text {
-  span_text(span, short_time(span.low, :floor), short_time(span.high, :ceiling))
+pub fn range_text(range: Span) -> Text {
+  shown = outward(range)
+  span_text(shown, exact_time(shown.low), exact_time(shown.high))
 }
 
 fn span_text(span: Span, low: Str, high: Str) -> Text {
@@ -50,11 +64,21 @@ pub fn share_number(share: Share) -> Text { decimal(share, 1000) }
 
 pub fn share_text(share: Share) -> Text { "{share_number(share)}%" }
 
-// A percentage with two decimals, or three where it's close to 100.
 pub fn percent(part: Count, whole: Count, rounding: Round) -> Text {
-  thousandths = part.mul_div(everyone, whole, rounding) else return "0%"
-  if thousandths > 99_900 { return "{decimal(thousandths, 1000)}%" }
-  "{decimal(thousandths.mul_div(1, 10, rounding) else never, 100)}%"
+  "{decimal(rounded_share(part, whole, rounding), 1000)}%"
+}
+
+// In thousandths of a percent. It has two decimals, or three where it's close to 100%.
+fn rounded_share(part: Count, whole: Count, rounding: Round) -> Int {
+  claim if 0 < whole and part <= whole {
+    spec error = result * whole - part * everyone
+    (rounding != :floor or -10 * whole < error <= 0)
+      and (rounding != :ceiling or 0 <= error < 10 * whole)
+  }
+
+  thousandths = part.mul_div(everyone, whole, rounding) else return 0
+  if thousandths > 99_900 { return thousandths }
+  (thousandths.mul_div(1, 10, rounding) else never) * 10
 }
 
 pub fn percent_range(least: Count, most: Count, whole: Count) -> Text {

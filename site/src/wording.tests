@@ -1,3 +1,5 @@
+import ./figure_helpers { percents_in, times_in }
+
 fn plain(text: Str) -> Text { text.replace("\u{a0}", " ") }
 
 expect plain(exact_time(1_048_576_000)) == "1.048576 s"
@@ -10,6 +12,38 @@ test "a range is rounded outward, and a bucket's name to the nearest" {
   expect plain(bucket_text(span)) == "1.049 s – 4.194 s"
   expect plain(range_text(Span { low: 0, high: 500 })) == "up to 500 ns"
   expect plain(range_text(Span { low: 5_000, high: forever })) == "over 5 µs"
+}
+
+// Drawn numbers are mostly small, so these are scaled to have any number of digits.
+data AnyTime { digits: u32, power: u8 }
+
+fn AnyTime.nanos(self) -> Nanos { 1 + Int(@digits) * 7919 % 10.pow(1 + @power % 15) }
+
+test "a range as it's written takes in all of the exact one, and little more" (
+  start: AnyTime,
+  width: AnyTime,
+) {
+  (low, high) = (start.nanos(), start.nanos() + width.nanos())
+  [from, to] = times_in(range_text(Span { low, high })) else panic("it has two ends")
+  expect low - low / 1000 <= from <= low and high <= to <= high + high / 1000
+  expect times_in(range_text(Span { low: 0, high })) == [to]
+  expect times_in(range_text(Span { low, high: forever })) == [from]
+}
+
+test "the longest real time isn't rounded down, or up to no limit" {
+  expect times_in(range_text(Span { low: 0, high: forever - 1 })) == [forever - 1]
+}
+
+test "a range of shares as it's written takes in the exact ones" (
+  sure: u32,
+  unsure: u16,
+  slow: u16,
+) {
+  (least, most) = (Int(sure), Int(sure) + unsure + 1)
+  whole = most + slow
+  [from, to] = percents_in(percent_range(least, most, whole)) else panic("it has two ends")
+  expect from * whole <= least * 100_000 < (from + 10) * whole
+  expect (to - 10) * whole < most * 100_000 <= to * whole
 }
 
 test "a share that falls short is never rounded up to its target" {

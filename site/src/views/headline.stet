@@ -1,13 +1,14 @@
 // The answer in one sentence, and the ranges of the usual percentiles.
 import ../rules/bounds { Share, percentile }
 import ../rules/bucket { Span }
-import ../wording { range_text, read_share, share_number, share_text, short_time, uploads }
+import ../wording { exact_time, outward, range_text, read_share, share_number, share_text }
 import ../workspace
 
 pub const usual_shares: List<Share> = [50_000, 90_000, 99_000, 99_900]
 
 pub view Headline(range: Span) {
-  (low, high) = (short_time(range.low, :floor), short_time(range.high, :ceiling))
+  shown = outward(range)
+  (low, high) = (exact_time(shown.low), exact_time(shown.high))
 
   <h2 class="headline">
     "The time that {share_text(workspace.share)} of uploads beat "

@@ -1,0 +1,34 @@
+import ./figure_helpers { percents_in }
+import ./reading/paste { read_paste }
+import ./rules/bounds { Share }
+import ./rules/helpers { ms }
+import ./rules/window { TimeWindow, pool }
+import ./stages/sources { take_in }
+
+test "a verdict's reason never claims more than the counts show" (
+  fast: u16,
+  unsure: u8,
+  slow: u8,
+  share: Share,
+) {
+  (least, most) = (Int(fast), Int(fast) + unsure)
+  whole = most + slow
+  intake = take_in(read_paste("le 1s 3s\n{least} {most} {whole}"), Map(), Map())
+  buckets = pool(intake.series(), TimeWindow { from: none, to: 0 })
+  target = Target { share, limit: ms(2000) }
+  said = percents_in(explain_verdict(target, buckets, intake.sources))
+  match judge(buckets, target) {
+    :met => {
+      expect said is [low] and 0 <= least * 100_000 - low * whole < 10 * whole
+    }
+    :missed => {
+      expect said is [high] and 0 <= high * whole - most * 100_000 < 10 * whole
+    }
+    :undecided => {
+      expect said is [low, high]
+        and 0 <= least * 100_000 - low * whole < 10 * whole
+        and 0 <= high * whole - most * 100_000 < 10 * whole
+    }
+    :no_requests => { expect whole == 0 and said == [] }
+  }
+}
