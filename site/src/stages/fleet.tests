@@ -1,134 +1,44 @@
-// Simulates scraped servers whose uploads' real times are known, and checks the pipeline against
-// the truth from the pasted text on.
+// Checks the pipeline against the truth about simulated servers, from the pasted text on.
 import ../caveats { caveats }
 import ../reading/paste { read_paste }
-import ../rules/bucket { forever, surely_within }
+import ../rules/bounds { Share, Target, judge, percentile }
 import ../rules/counters { Step }
-import ../rules/grid { every_edge }
+import ../rules/grid { every_edge, round_edges }
 import ../rules/helpers { ms }
 import ../rules/merge { combine }
-import ../rules/window { TimeWindow, pool, tally }
+import ../rules/window { TimeWindow, tally }
+import ./fleet_helpers {
+  Fleet, Interval, Intervals, Millis, Minute, Naming, Scraped, Server, Status, Upload, accepted,
+  all_along, buckets_of, clock, intake_of, paste_of, paste_with, placed_inside, scrapes_of,
+  windows_of,
+}
 import ./sources { Intake, take_in }
 import ./stops { usual_stretch }
 
-type Millis = Int where 1 <= it <= 30
-type Minute = Int where 0 <= it <= 2
-type Status = ok | timeout
-
-// How a server is told from the others, and how its next release's histograms differ.
-type Naming = instance | server_line | job | instance_under_a_line
-type Upgrade = renames_metric | changes_version | renames_label
-
-data Upload { time: Millis, status: Status }
-
-// What happens in the minute before a scrape.
-data Interval { upgrade: Upgrade?, may_restart: Bool, uploads: List<Upload> }
-
-type Intervals = List<Interval> where 1 <= it.size <= 4
-data Server { naming: Naming, joins: Minute, intervals: Intervals }
-type Fleet = List<Server> where it.size <= 4
-
-const last_minute = 5
-
-// As a real client does, it has no histogram for timeouts until there has been one.
-fn Server.histograms(self, id: Int, minute: Int) -> List<List<Text>> {
-  if not (0 <= minute - @joins < @intervals.size) { return [] }
-  var metric = "upload_ms", label = "status", version = "", held = List<Upload>()
-  for i, interval in @intervals[..minute - @joins + 1] {
-    if interval.upgrade is some(upgrade) {
-      held.clear()
-      match upgrade {
-        :renames_metric => metric = "upload{i}_ms"
-        :changes_version => version = "version=\"{i}\","
-        :renames_label => label = "status{i}"
-      }
-    }
-
-    if interval.may_restart and would_show_restart(held, interval.uploads) { held.clear() }
-    held.extend(interval.uploads)
-  }
-
-  Status.all.filter(status => status == :ok or held.any(it => it.status == status)).map(status => {
-    [("10", 10), ("20", 20), ("+Inf", 30)]
-      .map(((edge, limit)) => {
-        count = held.count(it => it.status == status and it.time <= limit)
-        "{metric}_bucket\{{@labels(id)}{version}{label}=\"{status.name}\",le=\"{edge}\"} {count}"
-      })
-      .list()
-  })
-}
-
-// A server only restarts where that shows: it has served fewer since, of the kind that it had most
-// of. If nothing has timed out since, only its successes can show it.
-fn would_show_restart(held: [Upload], since: [Upload]) -> Bool {
-  (ok, ok_since) = (held.count(it => it.status == :ok), since.count(it => it.status == :ok))
-  (timeouts, timeouts_since) = (held.size - ok, since.size - ok_since)
-  if timeouts_since == 0 { return ok_since < ok }
-  (ok >= timeouts and ok_since < ok) or (timeouts >= ok and timeouts_since < timeouts)
-}
-
-fn Server.labels(self, id: Int) -> Text {
-  match @naming {
-    :instance | :instance_under_a_line => "instance=\"web-{id}\","
-    :server_line => ""
-    :job => "instance=\"shared\",job=\"{id}\","
-  }
-}
-
-fn Server.heading(self, id: Int) -> Text {
-  match @naming {
-    :server_line => "server web-{id}"
-    :instance_under_a_line => "server eu"
-    :instance | :job => "server"
-  }
-}
-
-// `lines_of` is given each histogram's server, minute and lines, and says what to paste for it.
-fn paste_of(fleet: [Server], lines_of: fn(Int, Int, [Text]) -> List<Text>) -> Text {
-  var lines = List<Text>()
-  for minute in 0..=last_minute {
-    lines.push("@ 0:0{minute}")
-    for id, server in fleet {
-      for histogram in server.histograms(id, minute) {
-        lines.push(server.heading(id))
-        lines.append(lines_of(id, minute, histogram))
-      }
-    }
-  }
-
-  lines.join("\n")
-}
-
-fn intake_of(text: Str) -> Intake { take_in(read_paste(text), Map(), Map()) }
-
-// How many uploads took up to 10 ms, up to 20 ms and any time, of those that came between two
-// scrapes of one server, both inside the window.
-fn placed_inside(fleet: [Server], from: Int, to: Int) -> List<Int> {
-  var uploads = List<Upload>()
-  for server in fleet {
-    for i, interval in server.intervals {
-      if i > 0 and from < server.joins + i <= to { uploads.extend(interval.uploads) }
-    }
-  }
-
-  [10, 20, 30].map(limit => uploads.count(it => it.time <= limit)).list()
-}
-
-fn accepted(intake: Intake, from: Int, to: Int) -> List<Int> {
-  buckets = pool(intake.series(), TimeWindow { from: from * 60, to: to * 60 })
-  [ms(10), ms(20), forever].map(limit => Int(surely_within(buckets, limit))).list()
-}
-
 test "uploads that a server's scrapes place inside the window are accepted once" (fleet: Fleet) {
-  intake = intake_of(paste_of(fleet, (_, _, lines) => lines.list()))
+  intake = intake_of(paste_of(scrapes_of(fleet)))
   expect intake.problems == []
-  for to in 0..=last_minute {
-    for from in 0..=to {
-      expect accepted(intake, from, to) == placed_inside(fleet, from, to)
-    }
+  for window in windows_of(fleet) {
+    expect accepted(intake, window) == buckets_of(placed_inside(fleet, window))
   }
 
   expect intake.servers.size == fleet.size
+}
+
+test "the answer agrees with the uploads' real times" (fleet: Fleet, share: Share, limit: Millis) {
+  intake = intake_of(paste_of(scrapes_of(fleet)))
+  combined = combine(intake.series(), all_along, buckets => round_edges(buckets))
+  real = placed_inside(fleet, all_along).map(it => it.time).sorted()
+  expect combined.common.sum(it => it.count) == real.size
+  expect combined.common.all(
+    it => it.at_least <= real.count(time => it.span.holds(ms(time))) <= it.at_most
+  )
+  if real.is_empty() { return }
+
+  real_percentile = real[(real.size * share).ceil_div(100_000) - 1]
+  expect percentile(combined.original, share) is some(range) and range.holds(ms(real_percentile))
+  verdict = judge(combined.original, Target { share, limit: ms(limit) })
+  expect verdict != if real_percentile <= limit { :missed } else { :met }
 }
 
 // It restarts before each scrape where that would show. It has timeouts all along, so that their
@@ -138,9 +48,10 @@ fn crash_loop(naming: Naming, minutes: [List<Upload>]) -> Server {
     upgrade: none,
     may_restart: true,
     uploads: uploads + [Upload { time: 30, status: :timeout }],
+    second: 0,
   })
 
-  Server { naming, joins: 0, intervals }
+  Server { naming, joins: 0, edges: 0, unit: 0, intervals }
 }
 
 type Minutes = List<List<Upload>> where 2 <= it.size <= 4
@@ -151,9 +62,9 @@ test "a crash loop loses no uploads, and isn't taken for a slip" (
   rest: Fleet,
 ) {
   fleet = [crash_loop(naming, minutes)] + rest
-  intake = intake_of(paste_of(fleet, (_, _, lines) => lines.list()))
-  for from in 0..last_minute {
-    expect accepted(intake, from, from + 1) == placed_inside(fleet, from, from + 1)
+  intake = intake_of(paste_of(scrapes_of(fleet)))
+  for window in windows_of(fleet) {
+    expect accepted(intake, window) == buckets_of(placed_inside(fleet, window))
   }
 
   expect intake.sources.all(source => source.odd_restarts.is_empty())
@@ -161,16 +72,16 @@ test "a crash loop loses no uploads, and isn't taken for a slip" (
 
 type Damage = cut_off | lost_line | falling | bad_counts | bad_edges | bad_labels | junk | bad_time
 
-fn damaged(lines: [Text], damage: Damage, minute: Int) -> List<Text> {
+fn damaged(lines: [Text], damage: Damage) -> List<Text> {
   match damage {
-    :cut_off => lines[..2].list()
+    :cut_off => lines[..lines.size - 1].list()
     :lost_line => lines[1..].list()
-    :falling => ["{lines[0].cut(' ').0} 999", lines[1], lines[2]]
+    :falling => ["{lines[0].cut(' ').0} 999"] + lines[1..].list()
     :bad_counts => lines.map(line => "{line}x")
     :bad_edges => lines.map(line => line.replace("le=", "el="))
     :bad_labels => lines.map(line => line.replace("\",", ","))
     :junk => lines.map(line => "> {line}")
-    :bad_time => ["@ noon"] + lines.list() + ["@ 0:0{minute}"]
+    :bad_time => ["@ noon"] + lines.list()
   }
 }
 
@@ -179,14 +90,16 @@ test "damaged lines never bring in uploads from outside the window" (
   victim: Status,
   when: Minute,
 ) {
+  scrapes = scrapes_of(fleet)
   for damage in Damage.all {
-    intake = intake_of(paste_of(fleet, (_, minute, lines) => {
-      is_hit = minute == when and lines[0].contains("\"{victim.name}\"")
-      if is_hit { damaged(lines, damage, minute) } else { lines.list() }
+    intake = intake_of(paste_with(scrapes, it => {
+      is_hit = it.at / 60 == when and it.labels.contains("\"{victim.name}\"")
+      if is_hit { damaged(it.lines(), damage) } else { it.lines() }
     }))
 
-    for from in 0..=last_minute {
-      expect accepted(intake, from, last_minute)[2] <= placed_inside(fleet, from, last_minute)[2]
+    for from in scrapes.map(it => it.at) {
+      window = TimeWindow { ..all_along, from }
+      expect accepted(intake, window).size <= placed_inside(fleet, window).size
     }
   }
 }
@@ -196,48 +109,50 @@ test "damaged lines never bring in uploads from outside the window" (
 data Other { server: Minute, is_on_fleet: Bool, since: Minute, counts: List<(Millis, Millis)> }
 type Others = List<Other> where it.size <= 3
 
-fn other_lines(metric: Str, labels: Str, counts: (Millis, Millis)) -> List<Text> {
-  [
-    "{metric}_bucket\{{labels}le=\"7\"} {counts.0}",
-    "{metric}_bucket\{{labels}le=\"+Inf\"} {counts.0 + counts.1}",
-  ]
+fn other_histogram(
+  heading: Str,
+  at: Int,
+  metric: Str,
+  labels: Str,
+  counts: (Millis, Millis),
+) -> Scraped {
+  Scraped { heading, at, metric, labels, edges: ["7"], counts: [counts.0, counts.0 + counts.1] }
 }
 
 // Each scrape of the first server has a second histogram, so that the page has to ask.
-fn paste_with_others(fleet: [Server], others: [Other]) -> Text {
-  var text = paste_of(fleet, (id, minute, lines) => {
-    if not lines[0].contains("\"ok\"") { return lines.list() }
-    var all = lines.list(), labels = fleet[id].labels(id)
-    if id == 0 {
-      all.append(other_lines("queries_seconds", labels, (minute + 1, 1)))
-    }
-
-    for i, other in others {
-      if other.is_on_fleet
-          and other.server == id
-          and other.counts.get(minute - other.since) is some(counts) {
-        all.append(other_lines("other{i}_bytes", labels, counts))
+fn with_others(fleet: [Server], others: [Other]) -> List<Scraped> {
+  var all = scrapes_of(fleet)
+  for id, server in fleet {
+    (heading, labels) = (server.heading(id), server.labels(id))
+    for interval in 0..server.intervals.size {
+      at = server.scraped_at(interval)
+      if id == 0 {
+        all.push(other_histogram(heading, at, "queries_seconds", labels, (at / 60 + 1, 1)))
       }
-    }
 
-    all
-  })
-
-  for i, other in others {
-    if other.is_on_fleet { continue }
-    for at, counts in other.counts.first_items(3) {
-      text.add("\nserver database\n@ 0:0{other.since + at}:30\n")
-      text.add(other_lines("other{i}_bytes", "", counts).join("\n"))
+      for i, other in others {
+        if not other.is_on_fleet or other.server != id { continue }
+        counts = other.counts.get(at / 60 - other.since) else continue
+        all.push(other_histogram(heading, at, "other{i}_bytes", labels, counts))
+      }
     }
   }
 
-  text
+  for i, other in others {
+    if other.is_on_fleet { continue }
+    for minute, counts in other.counts.first_items(3) {
+      at = (other.since + minute) * 60 + 30
+      all.push(other_histogram("server database", at, "other{i}_bytes", "", counts))
+    }
+  }
+
+  all.sorted_by(it => it.at / 60)
 }
 
 test "nothing but uploads is ever accepted" (first: Server, rest: Fleet, others: Others) {
   fleet = [first] + rest
-  intake = intake_of(paste_with_others(fleet, others))
-  expect accepted(intake, 0, last_minute)[2] <= placed_inside(fleet, 0, last_minute)[2]
+  intake = intake_of(paste_of(with_others(fleet, others)))
+  expect accepted(intake, all_along).size <= placed_inside(fleet, all_along).size
 }
 
 test "with the uploads' names ticked, the others change nothing but the ledger" (
@@ -246,8 +161,8 @@ test "with the uploads' names ticked, the others change nothing but the ledger" 
   others: Others,
 ) {
   fleet = [first] + rest
-  plain = intake_of(paste_of(fleet, (_, _, lines) => lines.list()))
-  paste = read_paste(paste_with_others(fleet, others))
+  plain = intake_of(paste_of(scrapes_of(fleet)))
+  paste = read_paste(paste_of(with_others(fleet, others)))
   mixed = take_in(paste, Map(), Map.of(paste.metrics, name => (name, name.starts_with("upload"))))
 
   stretch = usual_stretch(plain.sources)
@@ -263,7 +178,7 @@ test "with the uploads' names ticked, the others change nothing but the ledger" 
 
   // But once it's ticked, a histogram can show a restart, or be too busy for the uploads to.
   if others.any(other => not other.counts.map(it => it.0 + it.1).is_sorted())
-      or steps_in(plain).any(step => step.kind == :restart) {
+      or steps_in(plain).any(step => step.kind is :restart | :new_edges) {
     return
   }
 
@@ -273,44 +188,45 @@ test "with the uploads' names ticked, the others change nothing but the ledger" 
 fn steps_in(intake: Intake) -> List<Step> { intake.series().flat_map(series => series.steps) }
 
 // The first server's pages are as it serves them, with nothing to say whose they are.
-fn paste_with_raw_pages(intervals: Intervals, rest: [Server]) -> (List<Server>, Text) {
-  fleet = [Server { naming: :server_line, joins: 0, intervals }] + rest.list()
-  (fleet, paste_of(fleet, (_, _, lines) => lines.list()).replace("server web-0", "server"))
+fn paste_with_raw_pages(first: Server, rest: [Server]) -> (List<Server>, Text) {
+  fleet = [Server { ..first, naming: :server_line, joins: 0 }] + rest.list()
+  (fleet, paste_of(scrapes_of(fleet)).replace("server web-0", "server"))
 }
 
 test "nothing but uploads is accepted from a raw page" (
-  intervals: Intervals,
+  first: Server,
   rest: Fleet,
   others: Others,
 ) {
-  (fleet, uploads) = paste_with_raw_pages(intervals, rest)
+  (fleet, uploads) = paste_with_raw_pages(first, rest)
   var text = uploads
   for i, other in others {
-    for at, counts in other.counts.first_items(3) {
-      text.add("\nserver\n@ 0:0{other.since + at}\n")
-      text.add(other_lines("other{i}_bytes", "kind=\"{other.server}\",", counts).join("\n"))
+    for minute, counts in other.counts.first_items(3) {
+      (at, labels) = ((other.since + minute) * 60, "kind=\"{other.server}\",")
+      text.add(paste_of([other_histogram("server", at, "other{i}_bytes", labels, counts)]))
     }
   }
 
-  expect accepted(intake_of(text), 0, last_minute)[2] <= placed_inside(fleet, 0, last_minute)[2]
+  expect accepted(intake_of(text), all_along).size <= placed_inside(fleet, all_along).size
 }
 
 test "a raw page's uploads are all accepted, or else there's a warning" (
-  intervals: Intervals,
+  first: Server,
   rest: Fleet,
 ) {
-  (fleet, text) = paste_with_raw_pages(intervals, rest)
+  (fleet, text) = paste_with_raw_pages(first, rest)
   paste = read_paste(text)
   intake = take_in(paste, Map(), Map.of(paste.metrics, name => (name, true)))
   is_warned =
     caveats(intake, usual_stretch(intake.sources)).any(it => it.text.contains("taken for a server"))
 
-  expect is_warned or accepted(intake, 0, last_minute) == placed_inside(fleet, 0, last_minute)
+  expect is_warned or accepted(intake, all_along) == buckets_of(placed_inside(fleet, all_along))
   expect is_warned == (intake.servers.size > fleet.size)
 }
 
 test "the usual window has no old uploads, and leaves out no others without a word" (fleet: Fleet) {
-  intake = intake_of(paste_of(fleet, (_, _, lines) => lines.list()))
+  scrapes = scrapes_of(fleet)
+  intake = intake_of(paste_of(scrapes))
   stretch = usual_stretch(intake.sources)
   taken = tally(intake.series(), stretch.window(), :accepted)
   said = caveats(intake, stretch).map(caveat => caveat.text).join(" ")
@@ -321,18 +237,22 @@ test "the usual window has no old uploads, and leaves out no others without a wo
     return
   }
 
-  expect taken == placed_inside(fleet, 0, last_minute)[2]
-  opens = fleet.map(server => server.joins).min() else panic("one has two scrapes")
+  expect taken == placed_inside(fleet, all_along).size
+  opens = scrapes.map(it => it.at).min() else panic("one has two scrapes")
   for id, server in fleet {
-    unplaced = server.intervals[0].uploads.size
-    if server.joins > opens and unplaced > 0 {
-      expect said.contains(
-        "{intake.servers[position_of(fleet, id)]} at 00:0{server.joins} ({unplaced.with_commas()} upload"
-      )
-    }
+    if not is_late(server, opens) { continue }
+    (at, count) = (clock(server.scraped_at(0)), server.intervals[0].uploads.size)
+    shown = if scrapes.all(it => it.at % 60 == 0) { at[..5] } else { at[..] }
+    expect said.contains(
+      "{intake.servers[position_of(fleet, id)]} at {shown} ({count.with_commas()} upload"
+    )
   }
 
-  expect said.is_empty() == fleet.all(it => it.joins == opens or it.intervals[0].uploads.is_empty())
+  expect said.is_empty() == not fleet.any(server => is_late(server, opens))
+}
+
+fn is_late(server: Server, opens: Int) -> Bool {
+  server.scraped_at(0) > opens and not server.intervals[0].uploads.is_empty()
 }
 
 // Servers are listed as they first appear in the paste.

@@ -115,6 +115,27 @@ test "a step runs across lines that were left out, and counts from zero only aft
   expect timeouts_around(statuses(web_1, ok, "0 0")) == [(300, timeouts)]
 }
 
+test "timeouts that come back with new edges count from zero, across the gap if no total fell" {
+  (ok, timed_out) = (web_1 + `,status="200"`, web_1 + `,status="504"`)
+  (busy, from) = each(("92 92 92", 300), ("5 5 5", 600))
+  upgraded = scrape_at("0:10", [histogram(ok, busy)])
+    + scrape_at("0:15", statuses(web_1, "95 95 95", "0 0 20"))
+  text = scrape_at("0:05", [histogram(ok, "90 90 90"), histogram(timed_out, "0 0 20")])
+    + upgraded.replace(`le="3"`, `le="5"`)
+
+  expect intake_of(text).sources[3].series.steps.map(step => (step.from, step.total()))
+    == [(from, 20)]
+}
+
+test "an upgrade that only drops an edge counts once a second scrape bears it out" {
+  text = scrape_at("0:00", [histogram(web_1, "9 9 9")])
+    + scrape_at("0:05", [histogram(web_1, "0 4 4").cut('\n').1 else ""])
+  alone = intake_of(text)
+  expect alone.problems.size == 1 and alone.sources.map(counts_in) == [[[9, 0, 0]]]
+  borne_out = intake_of(text + scrape_at("0:10", [histogram(web_1, "0 5 7").cut('\n').1 else ""]))
+  expect borne_out.problems == [] and counts_in(borne_out.sources[1]) == [[4, 0], [1, 2]]
+}
+
 // The rest of this file simulates servers whose uploads' real times are known, writes out what
 // they would report, and checks the whole pipeline against the truth.
 type Millis = Int where 0 <= it <= 40
