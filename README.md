@@ -52,7 +52,8 @@ These rules have limits:
 - Paste each scrape whole. If a histogram is trimmed from a server's first scrapes, all that it had
   ever counted is taken to have come just before it appears.
 - A histogram that goes missing and comes back only counts from zero if a counted total on its server
-  fell meanwhile, which shows a restart. Otherwise its step runs across the gap.
+  fell meanwhile, which shows a restart. Otherwise its step runs across the gap. It isn't missing
+  from a scrape that has only unticked names.
 - The restart stage lists eight new histograms and restarts at most, and marks the rest on the timeline.
 - Until a `server` line joins them, one unplaced set of labels can't show another's restart, or that
   it's new. The verdicts can then be wrong, with just that warning beside them.
@@ -100,7 +101,7 @@ These rules have limits:
 - If no histogram is unplaced, names that are never in one server's scrape together are all counted,
   unasked.
 - An unticked histogram's lines are still read. They show when their server was scraped, so a ticked
-  histogram can have stood at zero then, and a bad one is reported as left out.
+  histogram that first appears later can have stood at zero then, and a bad one is reported as left out.
 
 ## The rules that it keeps
 

@@ -1,19 +1,23 @@
 // Finds where a scraped histogram stood at zero, from its absence in its server's previous scrape.
 import ../reading/snapshot { Gap, Stamp }
 import ../rules/counters { Seconds }
+import ../rules/selection { Selection }
 import ./histories { Timed }
 
-// When one server was scraped, and the times between which any of its counted totals fell.
+// When one server was scraped, which of those scrapes had a counted name, and the times between
+// which any of its counted totals fell.
 pub type Schedule {
   by_stamp: Map<Stamp, Seconds>,
   times: List<Seconds>,
+  counted: List<Seconds>,
   falls: List<(Seconds, Seconds)> = [],
 }
 
 // `scraped` has all the server's snapshots.
-pub fn Schedule.new(scraped: [Timed]) -> Schedule {
+pub fn Schedule.new(scraped: [Timed], selection: Selection) -> Schedule {
   by_stamp = Map.of(scraped, timed => (timed.snapshot.stamp, timed.at))
-  Schedule { by_stamp, times: by_stamp.values().sorted() }
+  counted = scraped.filter_map(it => if it.snapshot.is_counted(selection) { it.at } else { none })
+  Schedule { by_stamp, times: by_stamp.values().sorted(), counted: counted.sorted() }
 }
 
 // Only a total that falls is sure enough, since a bucket that falls by itself might be a slip.
@@ -30,17 +34,22 @@ pub fn Schedule.arrivals(self, in_order: [Timed], gaps: [Gap]) -> Map<Seconds, S
   var found = Map<Seconds, Seconds>()
   for i, timed in in_order {
     if not timed.snapshot.is_scraped() { continue }
-    previous = @times.get(@times.partition_point(at => at < timed.at) - 1) else continue
-    is_new = if in_order.get(i - 1) is some(last) {
-      last.at < previous and @was_wiped(last, timed, gaps)
+    if in_order.get(i - 1) is some(last) {
+      // It isn't missing from a scrape that has only unticked names. Otherwise such a scrape would
+      // let any small total that fell bring in all of this one's old uploads.
+      previous = last_before(@counted, timed.at) else continue
+      if last.at < previous and @was_wiped(last, timed, gaps) { found[timed.at] = previous }
     } else {
-      not gaps.any(gap => @is_before(gap, timed))
+      previous = last_before(@times, timed.at) else continue
+      if not gaps.any(gap => @is_before(gap, timed)) { found[timed.at] = previous }
     }
-
-    if is_new { found[timed.at] = previous }
   }
 
   found
+}
+
+fn last_before(in_order: [Seconds], time: Seconds) -> Seconds? {
+  in_order.get(in_order.partition_point(at => at < time) - 1).map(at => at)
 }
 
 // With no restart to explain it, a missing histogram may just have been trimmed from the paste.

@@ -185,6 +185,45 @@ test "with the uploads' names ticked, the others change nothing but the ledger" 
   expect after.sum(step => step.total()) == before.sum(step => step.total())
 }
 
+// A scrape of one of the fleet's servers that has only an unticked name, some time after its first.
+data Lone { server: Minute, delay: u8, counts: (Millis, Millis) }
+
+fn with_lone_scrapes(fleet: [Server], lones: [Lone]) -> List<Scraped> {
+  var all = with_others(fleet, [])
+  for lone in lones {
+    server = fleet.get(lone.server) else continue
+    (heading, labels) = (server.heading(lone.server), server.labels(lone.server))
+    at = server.scraped_at(0) + lone.delay
+    all.push(other_histogram(heading, at, "lone_bytes", labels, lone.counts))
+  }
+
+  all.sorted_by(it => it.at / 60)
+}
+
+test "a scrape with only unticked names can only move the start of a new histogram's first step" (
+  first: Server,
+  rest: Fleet,
+  lones: List<Lone>,
+) {
+  fleet = [first] + rest
+  plain = intake_of(paste_of(scrapes_of(fleet)))
+  paste = read_paste(paste_of(with_lone_scrapes(fleet, lones)))
+  mixed = take_in(paste, Map(), Map.of(paste.metrics, name => (name, name.starts_with("upload"))))
+  expect accepted(mixed, all_along) == buckets_of(placed_inside(fleet, all_along))
+
+  var expected = plain.series()
+  for i, source in plain.sources {
+    edit step = expected[i].steps[0]
+    if step.kind == :appeared and source.id.contains("/0/") {
+      from = mixed.sources[i].series.steps[0].from
+      expect from is some(moved) and step.from is some(was) and was <= moved < step.to
+      step.from = from
+    }
+  }
+
+  expect mixed.series() == expected
+}
+
 fn steps_in(intake: Intake) -> List<Step> { intake.series().flat_map(series => series.steps) }
 
 // The first server's pages are as it serves them, with nothing to say whose they are.

@@ -192,7 +192,9 @@ pub fn placed_inside(fleet: [Server], window: TimeWindow) -> List<Recorded> {
 
 // This and `accepted` list each upload's bucket, in nanoseconds and in order.
 pub fn buckets_of(uploads: [Recorded]) -> List<(Int, Int)> {
-  uploads.map(it => (it.low * 1_000_000, it.high.map(high => high * 1_000_000) else forever)).sorted()
+  uploads
+    .map(it => (it.low * 1_000_000, it.high.map(high => high * 1_000_000) else forever))
+    .sorted()
 }
 
 pub fn accepted(intake: Intake, window: TimeWindow) -> List<(Int, Int)> {

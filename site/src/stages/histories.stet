@@ -28,13 +28,12 @@ pub fn histories(
   var schedules = Map<Text, Schedule>()
   scraped = placed.filter(it => it.snapshot.is_scraped())
   for server, own in scraped.group_by(it => Text(it.snapshot.server)) {
-    schedules[server] = Schedule(own)
+    schedules[server] = Schedule(own, selection)
   }
 
   // A table and scrapes with the same name are one history, unless the scrapes aren't of uploads.
-  var groups = placed.group_by(it => {
-    (Text(it.snapshot.histogram), it.snapshot.metric.map(name => selection.counts(name)) else true)
-  })
+  var groups =
+    placed.group_by(it => (Text(it.snapshot.histogram), it.snapshot.is_counted(selection)))
 
   for group, edit own in groups {
     own = without_repeats(own.sorted_by(it => it.at), edit problems)

@@ -68,6 +68,15 @@ test "a page on which all the uploads are left out doesn't hide a restart" {
   expect steps_of("web-1 504", text) == [(:restart, 25)]
 }
 
+test "a scrape with only unticked names doesn't let a small reset bring in old uploads" {
+  text = before()
+    + queries("1 2 3")
+    + scrape_at("0:05", [queries("1 2 3")])
+    + scrape_at("0:10", statuses(web_1, "990 1100 1100", "0 0 3"))
+  expect steps_of("web-1 200", text) == [(:ordinary, 100)]
+  expect steps_of("web-1 504", text) == [(:restart, 3)]
+}
+
 test "an unticked histogram counts from zero in the ledger, and can't outweigh the uploads" {
   text = before() + queries("0 0 5000") + after() + queries("0 0 6000")
   expect intake_of(text).unticked.map(step => step.total()) == [5000, 6000]
