@@ -1,6 +1,7 @@
 // Checks the pipeline against the truth about simulated servers, from the pasted text on.
 import ../caveats { caveats }
 import ../reading/paste { read_paste }
+import ../reading/snapshot { Paste }
 import ../rules/bounds { Share, Target, judge, percentile }
 import ../rules/counters { Step }
 import ../rules/grid { every_edge, round_edges }
@@ -12,6 +13,7 @@ import ./fleet_helpers {
   all_along, buckets_of, clock, intake_of, paste_of, paste_with, placed_inside, scrapes_of,
   windows_of,
 }
+import ./plain_rules { outcome_of, plain_outcome }
 import ./sources { Intake, take_in }
 import ./stops { usual_stretch }
 
@@ -111,29 +113,34 @@ type Others = List<Other> where it.size <= 3
 
 fn other_histogram(
   heading: Str,
+  labels: Str,
   at: Int,
   metric: Str,
-  labels: Str,
   counts: (Millis, Millis),
 ) -> Scraped {
-  Scraped { heading, at, metric, labels, edges: ["7"], counts: [counts.0, counts.0 + counts.1] }
+  totals: List<Int> = [counts.0, counts.0 + counts.1]
+  Scraped { server: heading, heading, at, metric, labels, edges: ["7"], counts: totals }
+}
+
+fn other_on(fleet: [Server], id: Int, at: Int, metric: Str, counts: (Millis, Millis)) -> Scraped {
+  scraped = other_histogram(fleet[id].heading(id), fleet[id].labels(id), at, metric, counts)
+  Scraped { ..scraped, server: "{id}" }
 }
 
 // Each scrape of the first server has a second histogram, so that the page has to ask.
 fn with_others(fleet: [Server], others: [Other]) -> List<Scraped> {
   var all = scrapes_of(fleet)
   for id, server in fleet {
-    (heading, labels) = (server.heading(id), server.labels(id))
     for interval in 0..server.intervals.size {
       at = server.scraped_at(interval)
       if id == 0 {
-        all.push(other_histogram(heading, at, "queries_seconds", labels, (at / 60 + 1, 1)))
+        all.push(other_on(fleet, id, at, "queries_seconds", (at / 60 + 1, 1)))
       }
 
       for i, other in others {
         if not other.is_on_fleet or other.server != id { continue }
         counts = other.counts.get(at / 60 - other.since) else continue
-        all.push(other_histogram(heading, at, "other{i}_bytes", labels, counts))
+        all.push(other_on(fleet, id, at, "other{i}_bytes", counts))
       }
     }
   }
@@ -142,7 +149,7 @@ fn with_others(fleet: [Server], others: [Other]) -> List<Scraped> {
     if other.is_on_fleet { continue }
     for minute, counts in other.counts.first_items(3) {
       at = (other.since + minute) * 60 + 30
-      all.push(other_histogram("server database", at, "other{i}_bytes", "", counts))
+      all.push(other_histogram("server database", "", at, "other{i}_bytes", counts))
     }
   }
 
@@ -163,26 +170,43 @@ test "with the uploads' names ticked, the others change nothing but the ledger" 
   fleet = [first] + rest
   plain = intake_of(paste_of(scrapes_of(fleet)))
   paste = read_paste(paste_of(with_others(fleet, others)))
-  mixed = take_in(paste, Map(), Map.of(paste.metrics, name => (name, name.starts_with("upload"))))
+  mixed = with_uploads_ticked(paste)
 
   stretch = usual_stretch(plain.sources)
   expect usual_stretch(mixed.sources) == stretch
   expect combine(mixed.series(), stretch.window(), buckets => every_edge(buckets))
     == combine(plain.series(), stretch.window(), buckets => every_edge(buckets))
   expect caveats(mixed, stretch) == caveats(plain, stretch)
+}
 
-  // Ticking the others too moves their counts out of that heading, and loses none.
+fn with_uploads_ticked(paste: Paste) -> Intake {
+  take_in(paste, Map(), Map.of(paste.metrics, name => (name, name.starts_with("upload"))))
+}
+
+test "ticking the others too moves their counts out of that heading, and loses none" (
+  first: Server,
+  rest: Fleet,
+  others: Others,
+) {
+  fleet = [first] + rest
+  scrapes = with_others(fleet, others)
+  paste = read_paste(paste_of(scrapes))
+  mixed = with_uploads_ticked(paste)
   all = take_in(paste, Map(), Map.of(paste.metrics, name => (name, true)))
+  expect steps_in(mixed).sum(step => step.total())
+    == fleet.sum(server => server.intervals.sum(it => it.uploads.size))
+  expect outcome_of(mixed)
+    == plain_outcome(scrapes, paste.metrics.filter(name => name.starts_with("upload")))
+  expect outcome_of(all) == plain_outcome(scrapes, paste.metrics)
   (before, after) = (steps_in(mixed) + mixed.unticked, steps_in(all))
   expect after.map(step => step.to).sorted() == before.map(step => step.to).sorted()
 
-  // But once it's ticked, a histogram can show a restart, or be too busy for the uploads to.
-  if others.any(other => not other.counts.map(it => it.0 + it.1).is_sorted())
-      or steps_in(plain).any(step => step.kind is :restart | :new_edges) {
-    return
+  // Once it's ticked, a histogram can show a restart, or be too busy for the uploads to. The plain
+  // rules say what that does to the sum. With no fall, it does nothing.
+  if others.all(other => other.counts.map(it => it.0 + it.1).is_sorted())
+      and not steps_in(mixed).any(step => step.kind is :restart | :new_edges) {
+    expect after.sum(step => step.total()) == before.sum(step => step.total())
   }
-
-  expect after.sum(step => step.total()) == before.sum(step => step.total())
 }
 
 // A scrape of one of the fleet's servers that has only an unticked name, some time after its first.
@@ -192,9 +216,8 @@ fn with_lone_scrapes(fleet: [Server], lones: [Lone]) -> List<Scraped> {
   var all = with_others(fleet, [])
   for lone in lones {
     server = fleet.get(lone.server) else continue
-    (heading, labels) = (server.heading(lone.server), server.labels(lone.server))
     at = server.scraped_at(0) + lone.delay
-    all.push(other_histogram(heading, at, "lone_bytes", labels, lone.counts))
+    all.push(other_on(fleet, lone.server, at, "lone_bytes", lone.counts))
   }
 
   all.sorted_by(it => it.at / 60)
@@ -208,7 +231,7 @@ test "a scrape with only unticked names can only move the start of a new histogr
   fleet = [first] + rest
   plain = intake_of(paste_of(scrapes_of(fleet)))
   paste = read_paste(paste_of(with_lone_scrapes(fleet, lones)))
-  mixed = take_in(paste, Map(), Map.of(paste.metrics, name => (name, name.starts_with("upload"))))
+  mixed = with_uploads_ticked(paste)
   expect accepted(mixed, all_along) == buckets_of(placed_inside(fleet, all_along))
 
   var expected = plain.series()
@@ -242,7 +265,7 @@ test "nothing but uploads is accepted from a raw page" (
   for i, other in others {
     for minute, counts in other.counts.first_items(3) {
       (at, labels) = ((other.since + minute) * 60, "kind=\"{other.server}\",")
-      text.add(paste_of([other_histogram("server", at, "other{i}_bytes", labels, counts)]))
+      text.add(paste_of([other_histogram("server", labels, at, "other{i}_bytes", counts)]))
     }
   }
 

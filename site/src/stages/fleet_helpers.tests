@@ -102,6 +102,7 @@ fn Process.edges_in_ms(self) -> List<Int> { edge_sets[@edges % edge_sets.size] }
 
 // One histogram in one scrape. `counts` are cumulative, and have one more for +Inf.
 pub data Scraped {
+  server: Text,
   heading: Text,
   at: Seconds,
   metric: Text,
@@ -115,6 +116,7 @@ fn Server.scrape(self, id: Int, interval: Int) -> List<Scraped> {
   process = @process_at(interval)
   (edges, unit) = (process.edges_in_ms(), units[process.unit % units.size])
   Status.all.filter(status => status == :ok or has_timeouts(process.held)).map(status => Scraped {
+    server: "{id}",
     heading: @heading(id),
     at: @scraped_at(interval),
     metric: "{process.name}_{unit}",
