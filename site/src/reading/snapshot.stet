@@ -1,7 +1,6 @@
 // Snapshots as they were written, before anything has been decided about what they mean.
 import ../rules/bucket { Count }
 import ../rules/counters { Seconds }
-import ../rules/selection { Selection }
 
 pub table Unit | symbol: Str | plural: Str    | nanos: Int {
   nanoseconds  | "ns"        | "nanoseconds"  | 1
@@ -42,10 +41,8 @@ pub data Snapshot {
 
 pub fn Snapshot.is_scraped(self) -> Bool { @metric is not none }
 
-// A table's rows always count.
-pub fn Snapshot.is_counted(self, selection: Selection) -> Bool {
-  @metric.map(name => selection.counts(name)) else true
-}
+// When and where a snapshot was taken, with nothing of what it counted.
+pub data Sighting { server: Text, metric: Text?, stamp: Stamp }
 
 // It's none for a table's row, and for a scrape whose counts aren't cumulative, which is left out.
 pub fn Snapshot.scraped_total(self) -> Count? {

@@ -34,6 +34,9 @@ pub fn select(names: [Text], may_mix_names: Bool, ticks: Ticks) -> Selection {
 
 pub fn Selection.counts(self, name: Str) -> Bool { @names.get(name) == true }
 
+// A table has no name, and always counts.
+pub fn Selection.lets_in(self, name: Text?) -> Bool { name.map(it => @counts(it)) else true }
+
 // Until a name is ticked there's no answer, even from tables.
 pub fn Selection.is_waiting(self) -> Bool { @is_asked and not @names.any((_, counts) => counts) }
 

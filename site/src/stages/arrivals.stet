@@ -1,5 +1,5 @@
 // Finds where a scraped histogram stood at zero, from its absence in its server's previous scrape.
-import ../reading/snapshot { Gap, Stamp }
+import ../reading/snapshot { Gap, Sighting, Stamp }
 import ../rules/counters { Seconds }
 import ../rules/selection { Selection }
 import ./histories { Timed }
@@ -7,17 +7,32 @@ import ./histories { Timed }
 // When one server was scraped, which of those scrapes had a counted name, and the times between
 // which any of its counted totals fell.
 pub type Schedule {
-  by_stamp: Map<Stamp, Seconds>,
-  times: List<Seconds>,
-  counted: List<Seconds>,
+  by_stamp: Map<Stamp, Seconds> = Map(),
+  times: List<Seconds> = [],
+  counted: List<Seconds> = [],
   falls: List<(Seconds, Seconds)> = [],
 }
 
-// `scraped` has all the server's snapshots.
-pub fn Schedule.new(scraped: [Timed], selection: Selection) -> Schedule {
-  by_stamp = Map.of(scraped, timed => (timed.snapshot.stamp, timed.at))
-  counted = scraped.filter_map(it => if it.snapshot.is_counted(selection) { it.at } else { none })
-  Schedule { by_stamp, times: by_stamp.values().sorted(), counted: counted.sorted() }
+// Each scraped server's schedule. `times` says when each sighting was.
+pub fn schedules_of(
+  sightings: [Sighting],
+  times: [Seconds],
+  selection: Selection,
+) -> Map<Text, Schedule> {
+  var schedules = Map<Text, Schedule>()
+  for i, sighting in sightings {
+    if sighting.metric is none { continue }
+    edit schedule = schedules.get_or_insert(sighting.server, Schedule {})
+    schedule.by_stamp[sighting.stamp] = times[i]
+    if selection.lets_in(sighting.metric) { schedule.counted.push(times[i]) }
+  }
+
+  for _, edit schedule in schedules {
+    schedule.times = schedule.by_stamp.values().sorted()
+    schedule.counted.sort()
+  }
+
+  schedules
 }
 
 // Only a total that falls is sure enough, since a bucket that falls by itself might be a slip.

@@ -1,9 +1,11 @@
 // Sorts the snapshots into each histogram's history, and splits that wherever its edges change.
-import ../reading/snapshot { Layout, Paste, Problem, Snapshot }
+import ../reading/snapshot { Gap, Layout, Problem, Sighting, Snapshot }
 import ../rules/counters { Seconds }
 import ../rules/selection { Selection }
-import ./arrivals { Schedule }
-import ./server_restarts { mark_restarts }
+import ./arrivals { Schedule, schedules_of }
+import ./unticked { is_same_unless_unticked }
+
+part proofs/histories
 
 pub const day = 86_400
 
@@ -13,46 +15,64 @@ pub data Timed { at: Seconds, snapshot: Snapshot }
 pub data History {
   name: Text,
   server: Text,
-  is_counted: Bool,
   runs: List<List<Timed>>,
   // By a snapshot's time, the scrape just before it in which the histogram stood at zero.
   arrivals: Map<Seconds, Seconds>,
 }
 
+// A paste's snapshots, placed in time. Only `unticked` has anything that an unticked name counted.
+pub data Placed { counted: List<Timed>, unticked: List<Timed>, schedules: Map<Text, Schedule> }
+
+pub fn place(snapshots: [Snapshot], selection: Selection) -> Placed {
+  claim result.counted.size + result.unticked.size == snapshots.size
+  claim every timed in result.counted { not is_unticked(timed.snapshot, selection) }
+  claim every timed in result.unticked { is_unticked(timed.snapshot, selection) }
+
+  sightings = sightings_of(snapshots)
+  times = place_in_time(sightings)
+  all = with_times(snapshots, times)
+  Placed {
+    counted: counted_in(all, selection),
+    unticked: all.filter(it => not selection.lets_in(it.snapshot.metric)),
+    schedules: schedules_of(sightings, times, selection),
+  }
+}
+
+pub spec fn is_unticked(snapshot: Snapshot, selection: Selection) -> Bool {
+  snapshot.metric is some(name) and not selection.counts(name)
+}
+
+fn sightings_of(snapshots: [Snapshot]) -> List<Sighting> {
+  snapshots.map(it => Sighting { server: it.server, metric: it.metric, stamp: it.stamp })
+}
+
+fn with_times(snapshots: [Snapshot], times: [Seconds]) -> List<Timed> {
+  List.filled_by(snapshots.size, i => Timed { at: times[i], snapshot: snapshots[i] })
+}
+
+fn counted_in(all: [Timed], selection: Selection) -> List<Timed> {
+  all.filter(it => selection.lets_in(it.snapshot.metric))
+}
+
+// A table and scrapes with the same name are one history.
 pub fn histories(
-  paste: Paste,
-  selection: Selection,
+  snapshots: [Timed],
+  take schedules: Map<Text, Schedule>,
+  gaps: Map<Text, List<Gap>>,
   edit problems: List<Problem>,
 ) -> List<History> {
-  placed = place_in_time(paste.snapshots)
-  var schedules = Map<Text, Schedule>()
-  scraped = placed.filter(it => it.snapshot.is_scraped())
-  for server, own in scraped.group_by(it => Text(it.snapshot.server)) {
-    schedules[server] = Schedule(own, selection)
-  }
-
-  // A table and scrapes with the same name are one history, unless the scrapes aren't of uploads.
-  var groups =
-    placed.group_by(it => (Text(it.snapshot.histogram), it.snapshot.is_counted(selection)))
-
-  for group, edit own in groups {
+  var groups = snapshots.group_by(it => Text(it.snapshot.histogram))
+  for _, edit own in groups {
     own = without_repeats(own.sorted_by(it => it.at), edit problems)
-    (_, is_counted) = group
-    if is_counted and edit schedules.get(server_of(own)) is some(schedule) {
-      schedule.note_falls(own)
-    }
+    if edit schedules.get(server_of(own)) is some(schedule) { schedule.note_falls(own) }
   }
 
-  var all = groups.map(((name, is_counted), own) => History {
+  groups.map((name, own) => History {
     name,
     server: server_of(own),
-    is_counted,
     runs: split_runs(without_partial(own, edit problems)),
-    arrivals: schedules.get(server_of(own))?.arrivals(own, paste.gaps.get(name) else []) else Map(),
+    arrivals: schedules.get(server_of(own))?.arrivals(own, gaps.get(name) else []) else Map(),
   })
-
-  mark_restarts(edit all)
-  all
 }
 
 fn server_of(own: [Timed]) -> Text {
@@ -60,18 +80,18 @@ fn server_of(own: [Timed]) -> Text {
 }
 
 // A clock time is on the day of the first dated snapshot, and a snapshot with no time comes last.
-fn place_in_time(snapshots: [Snapshot]) -> List<Timed> {
-  dates = snapshots.filter_map(it => if it.stamp is :dated(at) { at } else { none })
+fn place_in_time(sightings: [Sighting]) -> List<Seconds> {
+  dates = sightings.filter_map(it => if it.stamp is :dated(at) { at } else { none })
   midnight = (dates.first() else 0).round_down(day)
   var clocks = Clocks {}
-  times: List<Seconds?> = snapshots.map(snapshot => match snapshot.stamp {
+  times: List<Seconds?> = sightings.map(sighting => match sighting.stamp {
     :dated(at) => at
-    :clock(seconds) => midnight + clocks.follow(snapshot, seconds)
+    :clock(seconds) => midnight + clocks.follow(sighting, seconds)
     :missing => none
   })
 
   latest = times.filter_map(at => at).max() else 0
-  List.filled_by(snapshots.size, i => Timed { at: times[i] else latest, snapshot: snapshots[i] })
+  times.map(at => at else latest)
 }
 
 type Clocks {
@@ -82,11 +102,11 @@ type Clocks {
 
 // A clock that goes back by more than half a day has passed midnight, but all the histograms of one
 // scrape are on the same day.
-fn Clocks.follow(edit self, snapshot: Snapshot, seconds: Seconds) -> Seconds {
-  previous = @latest.get(snapshot.server) else @first else seconds
+fn Clocks.follow(edit self, sighting: Sighting, seconds: Seconds) -> Seconds {
+  previous = @latest.get(sighting.server) else @first else seconds
   var at = seconds + max((previous - day / 2 - seconds).ceil_div(day), 0) * day
-  if snapshot.is_scraped() { at = @scrapes.get_or_insert((snapshot.server, seconds), at) }
-  @latest[snapshot.server] = at
+  if sighting.metric is not none { at = @scrapes.get_or_insert((sighting.server, seconds), at) }
+  @latest[sighting.server] = at
   if @first is none { @first = at }
   at
 }

@@ -4,7 +4,8 @@ import ../scrape_helpers { histogram, scrape_at, web_1, web_2 }
 
 fn histories_in(text: Str, edit problems: List<Problem>) -> List<History> {
   paste = read_paste(text)
-  histories(paste, select(paste.metrics, false, Map()), edit problems)
+  placed = place(paste.snapshots, select(paste.metrics, false, Map()))
+  histories(placed.counted, placed.schedules, paste.gaps, edit problems)
 }
 
 // Each histogram's runs, with times in minutes, and then the lines that were left out.

@@ -4,8 +4,7 @@ import ../rules/restarts { Restarts, Totals, has_restarted }
 import ./histories { History }
 
 // Marks each snapshot whose step spans a restart, as a table's row can be marked in the paste.
-pub fn mark_restarts(edit all: List<History>) {
-  by_server = restarts_by_server(all)
+pub fn mark_restarts(edit all: List<History>, by_server: Map<Text, Restarts>) {
   for edit history in all {
     restarts = by_server.get(history.server) else continue
     for edit run in history.runs {
@@ -22,12 +21,11 @@ pub fn mark_restarts(edit all: List<History>) {
   }
 }
 
-// A scrape that has only unticked names is passed over, or it would hide a restart by coming
-// between the two that show it.
-fn restarts_by_server(all: [History]) -> Map<Text, Restarts> {
+// It's given just the counted histories. So a scrape that has only unticked names can't hide a
+// restart by coming between the two that show it.
+pub fn restarts_by_server(all: [History]) -> Map<Text, Restarts> {
   var scrapes = Map<Text, Map<Seconds, Totals>>()
   for history in all {
-    if not history.is_counted { continue }
     for run in history.runs {
       for timed in run {
         total = timed.snapshot.scraped_total() else continue

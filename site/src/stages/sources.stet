@@ -1,13 +1,16 @@
 // Takes a paste as far as the requests in each step of each histogram's history.
 import json { Json }
 
-import ../reading/snapshot { Layout, Paste, Problem, Unit }
+import ../reading/snapshot { Gap, Layout, Paste, Problem, Unit }
 import ../rules/bucket { Nanos, Span, forever }
 import ../rules/counters { Sample, Seconds, Step, Zero, any_fell, per_bucket, step_between, steps }
+import ../rules/restarts { Restarts }
 import ../rules/selection { Selection, Ticks, select }
 import ../rules/window { Series }
-import ./histories { History, Timed, histories }
+import ./arrivals { Schedule }
+import ./histories { History, Timed, histories, place }
 import ./recognize { Counting, Finding, Shape, find_counting, find_shape, find_unit }
+import ./server_restarts { mark_restarts, restarts_by_server }
 
 // What the engineer has said about one source, in place of what was recognized.
 pub data Choices {
@@ -60,24 +63,42 @@ pub fn Intake.guesses(self) -> Int { @sources.sum(source => source.guesses()) }
 
 pub fn take_in(paste: Paste, choices: Map<Text, Choices>, ticks: Ticks) -> Intake {
   selection = select(paste.metrics, paste.may_mix_names, ticks)
-  var intake = Intake { problems: paste.problems, selection }
-  var servers = Map<Text, Int>()
-  for history in histories(paste, selection, edit intake.problems) {
-    server = servers.get_or_insert(history.server, servers.size)
-    for at, run in history.runs {
-      if history.is_counted {
-        intake.add_run(history, at, server, choices)
-      } else {
-        samples = separate_samples(run, :cumulative, edit intake.problems)
-        intake.unticked.append(steps(samples, true, :unknown))
-      }
+  placed = place(paste.snapshots, selection)
+  (counted, restarts) = take_counted(placed.counted, placed.schedules, paste.gaps, choices)
+  var problems = paste.problems + counted.problems
+  var others = histories(placed.unticked, Map(), Map(), edit problems)
+  mark_restarts(edit others, restarts)
+  var servers = Set.of(counted.servers), unticked = List<Step>()
+  for history in others {
+    servers.add(history.server)
+    for run in history.runs {
+      unticked.append(steps(separate_samples(run, :cumulative, edit problems), true, :unknown))
     }
+  }
+
+  problems.sort_by(problem => problem.line)
+  Intake { servers: servers.keys(), sources: counted.sources, problems, selection, unticked }
+}
+
+// It's never given an unticked histogram. It also returns the restarts that each server shows.
+fn take_counted(
+  snapshots: [Timed],
+  take schedules: Map<Text, Schedule>,
+  gaps: Map<Text, List<Gap>>,
+  choices: Map<Text, Choices>,
+) -> (Intake, Map<Text, Restarts>) {
+  var intake = Intake {}, servers = Map<Text, Int>()
+  var all = histories(snapshots, schedules, gaps, edit intake.problems)
+  restarts = restarts_by_server(all)
+  mark_restarts(edit all, restarts)
+  for history in all {
+    server = servers.get_or_insert(history.server, servers.size)
+    for at in 0..history.runs.size { intake.add_run(history, at, server, choices) }
   }
 
   intake.servers = servers.keys()
   intake.sources.sort_by(source => source.server)
-  intake.problems.sort_by(problem => problem.line)
-  intake
+  (intake, restarts)
 }
 
 fn Intake.add_run(

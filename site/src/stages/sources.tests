@@ -11,7 +11,7 @@ import ../rules/merge { combine }
 import ../rules/window { TimeWindow, tally }
 import ../scrape_helpers { histogram, scrape_at, statuses, web_1 }
 import ./common_edges { GridKind, grid_for }
-import ./stops { usual_stretch }
+import ./stops { latecomers, usual_stretch }
 
 fn intake_of(text: Str) -> Intake { take_in(read_paste(text), Map(), Map()) }
 
@@ -80,6 +80,23 @@ test "an unticked histogram isn't part of the history of a table with its server
   ticks: Ticks = Map.of_pairs([("upload_seconds", true), ("db_query_seconds", false)])
   intake = take_in(read_paste(text), Map(), ticks)
   expect intake.problems == [] and intake.sources.map(it => Text(it.name)) == ["web-1"]
+}
+
+test "a table leads on to its server's scrapes, unless those have several names" {
+  (others, from, late) = each<(Text, Seconds?, Int)>(("", 300, 0), (queries("1 2 3"), none, 1))
+  text = "server web-1\nle 1s\n0:00 1 1\n0:05 3 3\n"
+    + scrape_at("0:10", [histogram(web_1, "4 5 6"), others])
+  intake = take_in(read_paste(text), Map(), Map.of_pairs([("upload_seconds", true)]))
+  expect intake.sources[1].series.steps.map(step => step.from) == [from]
+  expect latecomers(intake.sources, usual_stretch(intake.sources).window()).size == late
+}
+
+test "a server that has only unticked names is listed after the others" {
+  text = histogram(`instance="db"`, "1 2 3", name: "db_query_seconds")
+    + histogram(web_1, "1 2 3")
+    + queries("1 2 3")
+  intake = take_in(read_paste(text), Map(), Map.of_pairs([("upload_seconds", true)]))
+  expect intake.servers == ["web-1", "db"] and intake.sources.map(it => it.server) == [0]
 }
 
 // Twenty timeouts by 0:05, which the scrape at 0:10 lacks, and twenty at 0:15.
