@@ -38,7 +38,7 @@ pub fn has_restarted(before: Totals, after: Totals) -> Bool {
 }
 
 // The times of the scrapes on either side of each of one server's restarts, in order.
-pub type Restarts { between: List<(Seconds, Seconds)> = [] }
+pub type Restarts { pub readonly between: List<(Seconds, Seconds)> = [] }
   claim every later in 0..@between.size {
     every earlier in 0..later {
       @between[earlier].0 <= @between[later].0 and @between[earlier].1 <= @between[later].1
