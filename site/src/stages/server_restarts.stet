@@ -1,5 +1,6 @@
 // Carries a restart that a server's busiest histogram shows over to all of its scraped histograms.
 import ../reading/snapshot { Snapshot }
+import ../rules/bucket { Count }
 import ../rules/counters { Seconds }
 import ../rules/restarts { Restarts, Totals, has_restarted }
 import ./histories { History, Timed }
@@ -91,27 +92,107 @@ spec fn last_readable(run: [Timed]) -> Seconds? {
 // It's given just the counted histories. So a scrape that has only unticked names can't hide a
 // restart by coming between the two that show it.
 pub fn restarts_by_server(all: [History]) -> Map<Text, Restarts> {
-  var scrapes = Map<Text, Map<Seconds, Totals>>()
-  for history in all {
-    for run in history.runs {
-      for timed in run {
-        total = timed.snapshot.scraped_total() else continue
-        edit own = scrapes.get_or_insert(history.server, Map())
-        own.get_or_insert(timed.at, Map())[history.name] = total
-      }
-    }
+  spec scrapes = gather(readings_in(all))
+  claim every server, _ in result { scrapes.has(server) }
+  claim every server, own in scrapes {
+    result.get(server) is some(restarts) and are_restarts_of(restarts, own)
   }
 
-  Map.of_pairs(scrapes.map((server, own) => (Text(server), restarts_in(own))))
+  var found = Map<Text, Restarts>()
+  for server, own in gather(readings_in(all)) { found[server] = restarts_in(own) }
+
+  found
 }
 
-fn restarts_in(scrapes: Map<Seconds, Totals>) -> Restarts {
+// One histogram's total in one scrape.
+data Reading { server: Text, at: Seconds, name: Text, total: Count }
+
+fn readings_in(all: [History]) -> List<Reading> {
+  all.flat_map(history => history.runs.flat_map(run => run.filter_map(timed => Reading {
+    server: history.server,
+    at: timed.at,
+    name: history.name,
+    total: try timed.snapshot.scraped_total(),
+  })))
+}
+
+// One server's scrapes, by their times.
+type Scrapes = Map<Seconds, Totals>
+
+fn gather(readings: [Reading]) -> Map<Text, Scrapes> {
+  claim is_gathered(result, readings)
+
+  var scrapes = Map<Text, Scrapes>()
+  for i, reading in readings {
+    invariant is_gathered(scrapes, readings[..i])
+
+    edit own = scrapes.get_or_insert(reading.server, Map())
+    own.get_or_insert(reading.at, Map())[reading.name] = reading.total
+  }
+
+  scrapes
+}
+
+// Each reading is under its own server, time and name, and nothing else is there.
+spec fn is_gathered(scrapes: Map<Text, Scrapes>, readings: [Reading]) -> Bool {
+  (every it in readings {
+    scrapes.get(it.server) is some(own) and own.get(it.at) is some(totals) and totals.has(it.name)
+  })
+    and every server, own in scrapes {
+      every at, totals in own {
+        (any it in readings { it.server == server and it.at == at })
+          and every name, total in totals {
+            any it in readings {
+              it.server == server and it.at == at and it.name == name and it.total == total
+            }
+          }
+      }
+    }
+}
+
+fn restarts_in(scrapes: Scrapes) -> Restarts {
+  claim are_restarts_of(result, scrapes)
+
   times = scrapes.keys().sorted()
   var found = Restarts()
   for i in 1..times.size {
+    invariant every pair in found.between { is_restart(scrapes, pair.0, pair.1) }
+    invariant every at in 1..i {
+      if is_restart(scrapes, times[at - 1], times[at]) {
+        found.between.has((times[at - 1], times[at]))
+      }
+    }
+
     (from, to) = (times[i - 1], times[i])
     if has_restarted(scrapes[from], scrapes[to]) { found.add(from, to) }
   }
 
+  prove every a in 0..times.size {
+    every b in 0..times.size {
+      if is_restart(scrapes, times[a], times[b]) { b == a + 1 }
+    }
+  } by {
+    prove a < b
+    prove scrapes.has(times[a + 1]) and times[a] < times[a + 1]
+  }
+
   found
+}
+
+// They're just the pairs of successive scrapes between which the busiest total fell.
+spec fn are_restarts_of(restarts: Restarts, scrapes: Scrapes) -> Bool {
+  (every pair in restarts.between { is_restart(scrapes, pair.0, pair.1) })
+    and every from, _ in scrapes {
+      every to, _ in scrapes {
+        if is_restart(scrapes, from, to) { restarts.between.has((from, to)) }
+      }
+    }
+}
+
+spec fn is_restart(scrapes: Scrapes, from: Seconds, to: Seconds) -> Bool {
+  from < to
+    and (every at, _ in scrapes { at <= from or to <= at })
+    and scrapes.get(from) is some(before)
+    and scrapes.get(to) is some(after)
+    and has_restarted(before, after)
 }
