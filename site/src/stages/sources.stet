@@ -214,6 +214,12 @@ fn run_name(history: History, at: Int) -> Text {
 }
 
 fn separate_samples(run: [Timed], shape: Shape, edit problems: List<Problem>) -> List<Sample> {
+  // Only cumulative counts that fall along their row are left out, and each such row is reported.
+  spec kept = usable(run, shape)
+  claim result.size == kept.size
+    and every i, sample in result { is_sample_of(sample, kept[i], shape) }
+  claim problems.size == (old problems).size + run.size - kept.size
+
   var samples = List<Sample>()
   for timed in run {
     snapshot = timed.snapshot
@@ -231,6 +237,20 @@ fn separate_samples(run: [Timed], shape: Shape, edit problems: List<Problem>) ->
   }
 
   samples
+}
+
+spec fn usable(run: [Timed], shape: Shape) -> [Timed] {
+  run.filter(it => shape == :separate or it.snapshot.counts.is_sorted())
+}
+
+spec fn is_sample_of(sample: Sample, timed: Timed, shape: Shape) -> Bool {
+  written = timed.snapshot.counts
+  sample.at == timed.at
+    and sample.follows_restart == timed.snapshot.follows_restart
+    and sample.counts.size == written.size
+    and every i, count in written {
+      count == if shape == :separate { sample.counts[i] } else { sample.counts[..i + 1].sum() }
+    }
 }
 
 // When a bucket fell though the total didn't. That's taken for a restart, but a mistyped count
