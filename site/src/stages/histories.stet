@@ -151,12 +151,16 @@ fn is_part_of(part: Layout, whole: Layout) -> Bool {
 }
 
 fn split_runs(in_order: [Timed]) -> List<List<Timed>> {
-  var runs = List<List<Timed>>()
-  for timed in in_order {
-    if edit runs.last() is some(run) and are_alike(run[0].snapshot.layout, timed.snapshot.layout) {
+  // Each snapshot is compared with the first in its run that gives a unit, if there's been one.
+  var runs = List<List<Timed>>(), model = 0
+  for i, timed in in_order {
+    (known, layout) = (in_order[model].snapshot.layout, timed.snapshot.layout)
+    if edit runs.last() is some(run) and are_alike(known, layout) {
       run.push(timed)
+      if known.unit is none { model = i }
     } else {
       runs.push([timed])
+      model = i
     }
   }
 

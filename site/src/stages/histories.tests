@@ -58,6 +58,23 @@ test "new edges begin a new run, and a new spelling of them doesn't" {
   expect outline(text) == "a: 1 2 3 | 4"
 }
 
+test "the same numbers in another unit are new edges, even after a table with no unit" {
+  text = table_for("a", each("1ms", "1"), ["0:01"])
+    + table_for("a", "1ms", ["0:02"])
+    + table_for("a", "1s", ["0:03"])
+    + table_for("a", "1000ms", ["0:04"])
+
+  expect outline(text) == "a: 1 2 | 3 4"
+}
+
+test "a new spelling isn't taken for new edges after a table with no unit" {
+  text = table_for("a", "1", ["0:01"])
+    + table_for("a", "1s", ["0:02"])
+    + table_for("a", "1000ms", ["0:03"])
+
+  expect outline(text) == "a: 1 2 3"
+}
+
 fn scrape(time: Str, edges: [Str]) -> Text {
   "@ {time}\n" + edges.map(edge => "t_bucket\{le=\"{edge}\"} 5\n").join("")
 }
