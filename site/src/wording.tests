@@ -50,6 +50,7 @@ test "a share that falls short is never rounded up to its target" {
   expect percent(98_999, 100_000, :floor) == "98.99%"
   expect percent(98_991, 100_000, :ceiling) == "99%"
   expect percent(9_999_999, 10_000_000, :floor) == "99.999%"
+  expect percent_range(98_999, 98_999, 100_000) == "98.99%"
 }
 
 expect read_share(" 99.9 % ") == 99_900

@@ -35,6 +35,11 @@ test "clock times carry on past midnight" {
   expect outline(text) == "a: 1435 1440 1445, b: 1442"
 }
 
+test "a clock has passed midnight only if it goes back by over twelve hours" {
+  expect outline(table_for("a", "1s", ["20:00", "8:00"])) == "a: 480 1200"
+  expect outline(table_for("a", "1s", ["20:00", "7:59"])) == "a: 1200 1919"
+}
+
 test "a long day isn't taken for two" {
   text = table_for("a", "1s", ["1:00", "23:00"]) + table_for("b", "1s", ["1:00"])
   expect outline(text) == "a: 60 1380, b: 60"
@@ -73,6 +78,10 @@ test "a new spelling isn't taken for new edges after a table with no unit" {
     + table_for("a", "1000ms", ["0:03"])
 
   expect outline(text) == "a: 1 2 3"
+}
+
+test "separate counts and cumulative ones aren't one run, though their edges are the same" {
+  expect outline(table_for("a", "1s", ["0:01"]) + "le 1s\n0:02 1 2") == "a: 1 | 2"
 }
 
 fn scrape(time: Str, edges: [Str]) -> Text {
@@ -147,6 +156,20 @@ test "lines that are left out later don't stop a histogram from having arrived" 
   text = scrape_at("0:00", [with_status(200)]) + scrape_at("0:05", [with_status(504)])
   expect arrival_in(text + scrape_at(each("0:05", "0:10", "noon"), [with_status(504).cut('\n').0]))
     == (0, 5)
+}
+
+test "a table didn't stand at zero when its server was scraped" {
+  expect arrival_in(scrape_at("0:00", [with_status(200)]) + table_for("web-1", "1s", ["0:05"]))
+    is none
+}
+
+test "lines that were left out long before don't stop a histogram from coming back" {
+  fallen = histogram(web_1 + `,status="200"`, "0 0 0")
+  text = scrape_at("0:00", [with_status(200), with_status(504).cut('\n').0 + "\n"])
+    + scrape_at("0:05", [with_status(200), with_status(504)])
+    + scrape_at("0:10", [fallen])
+    + scrape_at("0:15", [fallen, with_status(504)])
+  expect arrival_in(text) == (10, 15)
 }
 
 test "a table and plain scrapes of the same server are still one history" {

@@ -9,7 +9,7 @@ import ../rules/grid { round_edges }
 import ../rules/helpers { above, ms, span }
 import ../rules/merge { combine }
 import ../rules/window { TimeWindow, tally }
-import ../scrape_helpers { histogram, scrape_at, statuses, web_1 }
+import ../scrape_helpers { histogram, scrape_at, statuses, web_1, web_2 }
 import ./common_edges { GridKind, grid_for }
 import ./stops { latecomers, usual_stretch }
 
@@ -38,6 +38,30 @@ test "an upgraded server is two sources, and the second starts where the first e
   intake = intake_of("server a\nedges 1s\n0:00 5 1\n0:01 6 1\nedges 2s\n0:02 4 0")
   expect intake.sources.map(it => (it.name, it.server)) == [("a (old)", 0), ("a (new)", 0)]
   expect intake.sources[1].series.steps[0].from == 60
+}
+
+test "a unit that's given later holds for the whole run" {
+  source = intake_of("server a\nedges 2\n0:00 5 1\nedges 2ms\n0:01 6 1").sources[0]
+  expect source.unit.basis == :stated and source.series.spans == [span(0, 2), above(2)]
+}
+
+test "an edge in seconds is exactly the same as one in milliseconds" {
+  edges = List.filled_by(5000, i => "{(i + 1) / 1000}.{((i + 1) % 1000).zero_pad(3)}")
+  source = intake_of("edges s {edges.join(" ")}\n{"0 ".repeat(5001)}").sources[0]
+  expect source.series.spans[..5000] == List.filled_by(5000, i => span(i, i + 1))
+}
+
+test "a release that's rolled back has its own choices" {
+  paste = read_paste("server a\nedges 1s\n0:00 5 1\nedges 2s\n0:01 4 0\nedges 1s\n0:02 3 0")
+  first = take_in(paste, Map(), Map()).sources[0].id
+  intake = take_in(paste, Map.of_pairs([(first, Choices { is_included: false })]), Map())
+  expect intake.series().map(series => series.is_included) == [false, true, true]
+}
+
+test "a server's sources are together, though another's lines come between them" {
+  text = [web_1 + `,status="200"`, web_2, web_1 + `,status="504"`].map(it => histogram(it, "1 2 3"))
+  expect intake_of(text.join("")).sources.map(it => Text(it.name))
+    == ["web-1 200", "web-1 504", "web-2"]
 }
 
 test "edges that don't fit their unit are refused" {
