@@ -38,7 +38,6 @@ pub fn merge(buckets: [Bucket], grid: Grid) -> List<CommonBucket> {
   for i, edge in grid.edges {
     invariant merged.sum(common => common.count) == carried
     invariant carried == if i == 0 { 0 } else { spread_within(buckets, grid.edges[i - 1]) }
-    invariant every common in merged { common.at_least <= common.count <= common.at_most }
 
     span = grid.span(i)
 

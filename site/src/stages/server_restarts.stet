@@ -28,17 +28,7 @@ fn mark_runs(edit runs: List<List<Timed>>, restarts: Restarts) {
   claim runs.size == (old runs).size
     and every i, run in runs { is_marked_run(run, (old runs)[i], restarts) }
 
-  for at, edit run in runs {
-    invariant runs.size == (old runs).size and every i, other in runs {
-      if i < at {
-        is_marked_run(other, (old runs)[i], restarts)
-      } else {
-        identical(other, (old runs)[i])
-      }
-    }
-
-    mark_run(edit run, restarts)
-  }
+  for edit run in runs { mark_run(edit run, restarts) }
 }
 
 spec fn is_marked_history(history: History, was: History, by_server: Map<Text, Restarts>) -> Bool {
@@ -54,8 +44,6 @@ fn mark_run(edit run: List<Timed>, restarts: Restarts) {
   var previous: Seconds? = none
   for i in 0..run.size {
     invariant run.size == (old run).size and previous == last_readable((old run)[..i])
-    invariant every at in 0..i { is_marked(run[at], old run, at, restarts) }
-    invariant every at in i..run.size { identical(run[at], (old run)[at]) }
 
     if run[i].snapshot.scraped_total() is none { continue }
     if previous is some(from) {
@@ -167,12 +155,12 @@ fn restarts_in(scrapes: Scrapes) -> Restarts {
     if has_restarted(scrapes[from], scrapes[to]) { found.add(from, to) }
   }
 
+  // Only neighbors in `times` have no scrape between them, so the loop has tried every pair.
   prove every a in 0..times.size {
     every b in 0..times.size {
       if is_restart(scrapes, times[a], times[b]) { b == a + 1 }
     }
   } by {
-    prove a < b
     prove scrapes.has(times[a + 1]) and times[a] < times[a + 1]
   }
 

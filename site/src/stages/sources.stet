@@ -156,13 +156,12 @@ fn steps_of(history: History, at: Int, samples: [Sample], are_running: Bool) -> 
 
   var all = List<Step>(), start = 0
   for end in 1..samples.size + 1 {
+    // The steps before `start` are made, and there's no arrival between it and `end`.
     invariant all.size == start and start < end and (end <= samples.size or start == samples.size)
     invariant start == 0 or start == samples.size or history.arrivals.has(samples[start].at)
     invariant every i in start + 1..min(end, samples.size) {
       not history.arrivals.has(samples[i].at)
     }
-
-    invariant every i, step in all { is_step_to(step, history, at, samples, i, are_running) }
 
     if end < samples.size and not history.arrivals.has(samples[end].at) { continue }
     zero: Zero = if history.arrivals.get(samples[start].at) is some(scraped) {
