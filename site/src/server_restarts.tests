@@ -86,3 +86,17 @@ test "an unticked name never shows a restart" {
   tab.click("upload_seconds")
   expect ledger(tab)[..2] == ["Accepted", "100"] and shown(tab, ".restarts li") == []
 }
+
+test "a scrape with only an unticked name doesn't turn a miss into a false “Met”" {
+  set_time_limit(120s)
+  queries = histogram(web_1, "1 2 3", name: "db_query_seconds")
+  tab = open_with(
+    scrape_at("14:00", statuses(web_1, "9000 10000 10000", "0 0 20") + [queries])
+      + scrape_at("14:05", [queries])
+      + scrape_at("14:10", statuses(web_1, "9090 10100 10100", "0 0 3"))
+  )
+
+  tab.click("upload_seconds")
+  expect ledger(tab)[..2] == ["Accepted", "103"]
+  expect verdict(tab).starts_with("Missed: At most 97.09% were in time.")
+}

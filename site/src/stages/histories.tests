@@ -159,8 +159,9 @@ test "lines that are left out later don't stop a histogram from having arrived" 
 }
 
 test "a table didn't stand at zero when its server was scraped" {
-  expect arrival_in(scrape_at("0:00", [with_status(200)]) + table_for("web-1", "1s", ["0:05"]))
-    is none
+  var problems = List<Problem>()
+  text = scrape_at("0:00", [with_status(200)]) + table_for("web-1", "1s", ["0:05"])
+  expect histories_in(text, edit problems).map(history => history.arrivals.size) == [0, 0]
 }
 
 test "lines that were left out long before don't stop a histogram from coming back" {
