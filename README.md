@@ -9,6 +9,19 @@ It's written in Stet, whose pages are experimental. It has only been tried in Ch
     stet prove --thorough && stet test --thorough --scripts   # checks it
     stet release                                              # writes the site to site/dist
 
+## Open questions
+
+An unticked name is to affect no range, verdict or merged count. What it counted never does, but its
+being in the paste still can. Should either of these change?
+
+- **Its scrape can be where a ticked histogram stood at zero,** if that histogram first appears later.
+  The rule for new histograms asks for this, and it's right if each scrape is pasted whole. If the two
+  names come from different pages of one server, fetched at different times, it brings in old
+  uploads. The only sign is that the restart stage lists the histogram as having appeared.
+- **It can part a table from its server's later scrapes.** With one name and no other labels, they're
+  one history, and the first scrape counts as a restart. With a second name, even unticked, that
+  scrape's uploads are left out with the warning about late servers. That's the safer of the two.
+
 ## Using it
 
 Paste your snapshots over the example, as a table for each server or as Prometheus scrapes:
@@ -102,43 +115,72 @@ These rules have limits:
   unasked.
 - An unticked histogram's lines are still read. They show when their server was scraped, so a ticked
   histogram that first appears later can have stood at zero then, and a bad one is reported as left out.
+- Their times also help to place other lines, as any line's do: a clock time on its day, a snapshot
+  with no time, and a line that was left out.
 
 ## The rules that it keeps
 
-These are proved, for the code in site/src/rules:
+### Proved
+
+Each of these is proved of one stage, for whatever it's given.
 
 - **The merged counts add up exactly to the accepted requests,** on any common buckets. Every
   request in a counted histogram's steps is either accepted or under just one other heading in the
-  ledger.
+  ledger. Each original bucket holds just what its own histogram's accepted steps counted in it.
 - **A restart never produces a negative count.** If any running total falls, the step holds just
   what the later snapshot counted. So it does if it's marked as following a restart, by a table's row
-  or for its whole server. Otherwise it holds the difference.
-- Given two scrapes' totals, a server is taken to have restarted exactly when a busiest histogram's
-  total falls, and never because smaller ones fell while the busiest didn't. A step is found to span a
-  restart exactly when it reaches from the scrape before one to the scrape after it. Gathering those
-  totals, pairing the scrapes and marking the steps are only tested.
+  or for its whole server. Otherwise it holds the difference, so that until a restart, each bucket's
+  steps add up to its running total.
 - **A target is marked met only if it holds wherever the requests fell in their original buckets,**
   and missed only if it fails wherever they fell. "Can't tell" means that it really could go either
   way, and nothing is met with no requests.
 - **A percentile lies in its range** wherever the requests fell, and no narrower range would do.
-- The real number of requests in a common bucket is between its "at least" and "at most".
+- In each row of the merged distribution, both the real number of requests and the estimate are
+  between its "at least" and "at most".
 - A step is accepted exactly when its histogram is switched on and all of the step is in the window.
-- A histogram's first step holds all that it had counted, and begins when it stood at zero, if that's
-  known. Telling servers apart and finding that time are only tested.
-- When names are asked about, just the ticked ones are chosen. Noticing that a scrape has several or a
-  histogram is unplaced, and keeping the others' counts out of the answer and under their own heading,
-  are only tested.
+- Given a histogram's snapshots with one set of edges, each ends one step, unless its cumulative
+  counts fall along the row, which is reported. A step begins at the snapshot before it, for running
+  totals and counts per interval alike. A first step, or one in which the histogram appeared, holds
+  all that it had counted, and begins when it stood at zero, if that's known. Finding where a
+  histogram appeared or changed its edges is only tested.
+- If a histogram's edges are accepted, its buckets end at them, with no gap or overlap. Turning the
+  edges into nanoseconds is only tested.
+- Given each histogram's total in each scrape, a server's restarts are exactly those pairs of its own
+  successive scrapes in which a busiest total falls. Smaller ones that fall while the busiest doesn't
+  never make one. In every one of its scraped histograms, just the steps that span one are marked.
+  No table is changed, nor anything by another server's restart. Telling servers apart and reading
+  off the totals are only tested.
+- When names are asked about, just the ticked ones are chosen. **Whatever counts and edges an unticked
+  histogram's snapshots have, the counted histograms' buckets and steps are the same.** That says
+  nothing of adding or removing such a snapshot, which is only tested, and has the exceptions under
+  "Open questions" and in the limits above. Noticing that a scrape has several names or a histogram
+  is unplaced, and the ledger's count for unticked names, are only tested too.
+- A percentile's range is only rounded outward, by at most a thousandth at each end. A share that's
+  rounded down or up moves only that way, by under 0.01%. Choosing the way for each share, and writing
+  the digits, are only tested.
 
 The proofs cover calls that return, so not a sum that overflows. Each count is limited to a trillion
 to leave room for that.
 
-The rest is only tested: reading the paste, recognizing units and kinds of count, putting snapshots
-in order, adding each step's counts to the right original bucket, how an estimate is shared out and
-that it's shown with its own bounds, ranking the doubt, rounding, where the window begins, the
-warnings, and all that's drawn. Some tests simulate servers whose uploads' real times are known, and
-check the pipeline against them from the pasted text on. They crash, and their scrapes are renamed,
-relabeled, late, damaged, unplaced and mixed with other histograms. Page tests compare the figures and
-drawings with answers that were worked out separately.
+### Checked as it runs
+
+A snapshot or a step has one count for each of its buckets, and the window never ends before it
+begins. Wherever the compiler can't prove that, breaking it is a panic and not a wrong answer.
+
+### Only tested
+
+That's all the rest: reading the paste, recognizing units and kinds of count, putting snapshots in
+order, passing each stage's output to the next, how an estimate is shared out within its bounds,
+ranking the doubt, where the window begins, the warnings, and all that's drawn or exported.
+
+- Simulated servers, whose uploads' real times are known, check the pipeline from the pasted text on.
+  They have their own edges, units and scrape times. They crash, and their upgrades change names,
+  labels, edges and units. Their scrapes are late, damaged, unplaced and mixed with other histograms,
+  and some have only unticked names. They only restart where the rules above can see it.
+- A slow, plain version of the rules for scrapes gives the steps and the ledger's count for unticked
+  names. It's compared on those servers, and on counts that rise, fall and go missing at random.
+- Generated ranges and shares are read back from their text, and compared with the exact ones.
+- Page tests compare the figures and drawings with answers that were worked out separately.
 
 No proof can say that your counts mean what the page takes them to. So it shows its evidence, lets
 you overrule it, and warns beside the answer when the evidence is thin or a line was left out.
@@ -158,6 +200,9 @@ you overrule it, and warns beside the answer when the evidence is thin or a line
 - A change of edges counts as a restart. A histogram can't show a restart if every bucket has outgrown
   it by the next snapshot, so a table's row can be marked `restart`. Uploads between a snapshot and a
   restart were never recorded, and no figure covers them.
+- A scrape with only some of the edges of the one beside it is left out as incomplete, unless its
+  other neighbor has the same edges. Two in a row that lost the same line pass for a change of edges.
+- A share that's known exactly is shown rounded down.
 - A date with no zone is in UTC. A server's clock time that goes back over 12 hours has passed midnight.
 - Merged counts spread a bucket's uploads evenly, and take one with no upper edge to end at twice its
   lower one. No percentile or verdict uses that estimate.
@@ -169,7 +214,7 @@ you overrule it, and warns beside the answer when the evidence is thin or a line
 | In site/src | |
 |-|-|
 | reading/ | Turns the paste into snapshots |
-| stages/ | Orders them, finds new histograms and servers' restarts, and recognizes what their counts mean |
+| stages/ | Orders them, finds new histograms and servers' restarts, and recognizes what their counts mean. unticked.stet states the promise about unticked names |
 | rules/ | The ticked names, restarts, differences, the window, the merge and the bounds. guarantees.stet states the promises about real times |
 | workspace.stet | The page's state, and the stages joined up |
 | charts/, views/ | The geometry of the drawings, and the markup |
