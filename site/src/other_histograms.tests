@@ -1,8 +1,8 @@
 // What the page shows when a scrape has histograms of other things than uploads.
 import json
-import test_tabs { css, open_tab, wait }
+import test_tabs { BrowserTab, css, open_tab, wait }
 
-import ./page_helpers { ledger, open_with, shown, verdict }
+import ./page_helpers { ledger, open_with, paste_over, shown, verdict }
 import ./scrape_helpers { histogram, scrape_at, web_1, web_2 }
 
 with test_tabs
@@ -77,15 +77,39 @@ test "tables count along with the ticked names" {
   expect ledger(tab)[..2] == ["Accepted", "108"]
 }
 
+fn parted_pages() -> Text {
+  whole_pages()
+    .replace(`query_seconds_bucket{instance="web-1"`, `query_seconds_bucket{instance="db"`)
+}
+
 test "a name that was passed over stays out, even once no scrape has two" {
   set_time_limit(120s)
   tab = open_with(whole_pages())
   tab.click("upload_seconds")
-  tab.type(
-    "Snapshots",
-    whole_pages()
-      .replace(`query_seconds_bucket{instance="web-1"`, `query_seconds_bucket{instance="db"`),
-  )
+  tab.type("Snapshots", parted_pages())
+  expect ledger(tab) == balanced
+}
+
+// The uploads were ticked, and then the queries moved to a server of their own.
+fn open_with_names_parted() -> BrowserTab {
+  tab = open_tab("/")
+  paste_over(tab, whole_pages())
+  tab.click("upload_seconds")
+  paste_over(tab, parted_pages())
+  tab
+}
+
+test "unticking the last name counts none, even once no scrape has two" {
+  tab = open_with_names_parted()
+  tab.click("upload_seconds")
+  expect shown(tab, ".answer h2") == ["Which histograms are upload times?"]
+}
+
+test "ticking the last name can be taken back, even once no scrape has two" {
+  tab = open_with_names_parted()
+  tab.click("db_query_seconds")
+  expect ledger(tab)[..2] == ["Accepted", "5,100"] and tab.count(css(".metrics :checked")) == 2
+  tab.click("db_query_seconds")
   expect ledger(tab) == balanced
 }
 

@@ -9,6 +9,12 @@ pub fn open_with(text: Str) -> BrowserTab {
   tab
 }
 
+// It's quicker than typing, for a long text.
+pub fn paste_over(tab: BrowserTab, text: Str) {
+  tab.press_in("Snapshots", "ctrl+a")
+  tab.paste("Snapshots", text)
+}
+
 // It has 60, 39 and 1 uploads around edges at 100 ms and 1 s, and 80, 20 and 0 around 200 and 500
 // ms.
 pub fn open_small() -> BrowserTab { open_with(Example.by_hand.text) }
