@@ -67,8 +67,7 @@ pub fn set_text(pasted: Str) {
 }
 
 pub fn tick(name: Str, is_ticked: Bool) {
-  @current.ticks = @intake.selection.noted_in(@ticks)
-  @current.ticks[name] = is_ticked
+  @current.ticks = @intake.selection.with_tick(@ticks, name, is_ticked)
 }
 
 pub fn choose(source_id: Str, chosen: Choices) { @current.choices[source_id] = chosen }

@@ -48,3 +48,30 @@ pub fn Selection.noted_in(self, take ticks: Ticks) -> Ticks {
 
   ticks
 }
+
+// The ticks after the engineer has ticked or unticked one name.
+pub fn Selection.with_tick(self, take ticks: Ticks, name: Str, is_ticked: Bool) -> Ticks {
+  var next = @noted_in(ticks)
+  next[name] = is_ticked
+  next
+}
+
+// A tick changes whether its own name is counted, and no other's. It can be taken back, since a
+// list of several names stays up.
+pub proof fn a_tick_changes_only_its_own_name(
+  names: [Text],
+  may_mix_names: Bool,
+  ticks: Ticks,
+  name: Text,
+  is_ticked: Bool,
+) {
+  require names.has(name)
+  claim if select(names, may_mix_names, ticks) returns before
+      and before.is_asked
+      and before.with_tick(ticks, name, is_ticked) returns next
+      and select(names, may_mix_names, next) returns after {
+    after.counts(name) == is_ticked and every other in names {
+      other == name or (after.is_asked and after.counts(other) == before.counts(other))
+    }
+  }
+}
