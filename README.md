@@ -106,8 +106,8 @@ These rules have limits:
 - The answer and the report say which names were counted, whenever there was more than one.
 - The ticks are saved, and survive edits to the paste. A new name begins unticked. Clear, Open files
   and the examples start afresh, as they do for the other choices.
-- Of any other paste, nothing is asked. The one exception is a paste that still has a name which you
-  left unticked while another was ticked. That name stays out, and the list stays up.
+- Of any other paste, nothing is asked, unless you've answered before. Then the list stays up while
+  the paste has a name that you left unticked, or two that you ticked.
 
 These rules have limits:
 
@@ -150,7 +150,8 @@ Each of these is proved of one stage, for whatever it's given.
   never make one. In every one of its scraped histograms, just the steps that span one are marked.
   No table is changed, nor anything by another server's restart. Telling servers apart and reading
   off the totals are only tested.
-- When names are asked about, just the ticked ones are chosen. **Whatever counts and edges an unticked
+- When names are asked about, just the ticked ones are chosen. Ticking or unticking a name chooses or
+  drops that name alone, and a list of several stays up. **Whatever counts and edges an unticked
   histogram's snapshots have, the counted histograms' buckets and steps are the same.** That says
   nothing of adding or removing such a snapshot, which is only tested, and has the exceptions under
   "Open questions" and in the limits above. Noticing that a scrape has several names or a histogram

@@ -7,7 +7,8 @@ test "a tick for a name that's no longer in the paste doesn't answer the questio
 }
 
 test "a name that arrives after the answer is remembered as passed over" {
-  ticks = select(both, true, Map.of_pairs([("uploads", true)])).noted_in(Map())
+  answer: Ticks = Map.of_pairs([("uploads", true)])
+  ticks = select(both, true, answer).noted_in(answer)
   expect counted(select(both, false, ticks)) == ["uploads"]
 }
 
