@@ -1,3 +1,5 @@
+import ../scrape_helpers { histogram, scrape_at, web_1 }
+
 fn problem_lines(text: Str) -> List<Int> { read_paste(text).problems.map(it => it.line) }
 
 fn rows(text: Str) -> List<Text> {
@@ -41,6 +43,30 @@ test "rows under a broken heading don't go to the one before it" {
   text = "server a\nedges 1 2\n14:00 1 2 3\n{heading}\n14:05 4 5 6"
   expect problem_lines(text) == [4]
   expect rows(text) == ["a: 1 2 3"]
+}
+
+test "a table under a mistyped server line doesn't go to the server before it" {
+  text = "server a\nedges 1\n14:00 1 2\nsever b\nedges 1\n14:05 3 4\nserver c\nedges 1\n14:05 5 6"
+  expect problem_lines(text) == [4]
+  expect rows(text) == ["a: 1 2", "c: 5 6"]
+}
+
+test "a scrape under a stray line isn't counted as a second server" {
+  text = "server a\n"
+    + scrape_at("14:00", [histogram("", "1 2 3")])
+    + "$ curl localhost/metrics\n"
+    + scrape_at("14:05", [histogram("", "4 5 6")])
+
+  expect problem_lines(text) == [6]
+  expect rows(text) == ["a: 1 2 3"]
+}
+
+test "a server line and an instance label that agree name one server" {
+  text = scrape_at("14:00", [histogram(web_1, "1 2 3")])
+    + "server web-1\n"
+    + scrape_at("14:05", [histogram(web_1, "4 5 6")])
+
+  expect rows(text) == ["web-1: 1 2 3", "web-1: 4 5 6"]
 }
 
 test "a new server needs its own edges" {
