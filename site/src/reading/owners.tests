@@ -1,0 +1,50 @@
+// However a paste's headings are written or damaged, each snapshot is its own server's or is left
+// out.
+import ../scrape_helpers { histogram, scrape_at }
+import ./paste { read_paste }
+
+type Few = Int where 0 <= it <= 2
+type Form = table | raw_page | labeled_page | labeled_page_under_its_name
+type Flaw = mistyped_heading | prompt_for_heading | note_under_heading | damaged_line_under_heading
+
+data Block { server: Few, form: Form, flaw: Flaw? }
+
+// Its counts are all `number`, by which it can be found again.
+fn Block.write(self, number: Int) -> Text {
+  (name, time, counts) = ("web-{@server}", "14:{number.zero_pad(2)}", "{number} ".repeat(3))
+  heading: Text = if @form == :labeled_page { "server" } else { "server {name}" }
+  top: Text = match @flaw {
+    none => heading
+    some(:mistyped_heading) => "sever {name}"
+    some(:prompt_for_heading) => "$ curl {name}/metrics"
+    some(:note_under_heading) => "{heading}\nUpload times"
+    some(:damaged_line_under_heading) => "{heading}\n> other_bucket\{le=\"1\"} 5"
+  }
+
+  "{top}\n" + match @form {
+    :table => "le 1s 3s\n{time} {counts}\n"
+    :raw_page => scrape_at(time, [histogram("", counts)])
+    else => scrape_at(time, [histogram("instance=\"{name}\"", counts)])
+  }
+}
+
+fn Block.has_heading(self) -> Bool { @flaw is not some(:mistyped_heading | :prompt_for_heading) }
+
+type Blocks = List<Block> where it.size <= 8
+
+test "each snapshot goes to its own server, unless its heading is unreadable" (drawn: Blocks) {
+  // Where no server line is in force, a stray line can't be told from a title.
+  var blocks = List<Block>(), is_named = false
+  for block in drawn {
+    blocks.push(if block.has_heading() or is_named { block } else { Block { ..block, flaw: none } })
+    if blocks[blocks.size - 1].has_heading() { is_named = block.form != :labeled_page }
+  }
+
+  paste = read_paste(List.filled_by(blocks.size, i => blocks[i].write(i)).join(""))
+  for number, block in blocks {
+    servers = paste.snapshots.filter(it => it.counts[0] == number).map(it => Text(it.server))
+    expect servers == if block.has_heading() { ["web-{block.server}"] } else { [] }
+  }
+
+  expect paste.problems.size == blocks.count(block => block.flaw is not none)
+}
