@@ -45,7 +45,10 @@ Your work is kept in this browser.
 
 - Scraped lines are one server's when they agree in their `instance` label, their `job` label and any
   `server` line that names them. `server web-1` and `instance="web-1"` name the same one, and an empty
-  label is the same as none.
+  label is the same as none. A `server` line that has a table of its own doesn't name scrapes.
+- A stray line, such as a shell's prompt, may be a `server` line with a slip in it. So once a `server`
+  line has snapshots under it, a stray one leaves out all that follows, as far as the next. A damaged
+  bucket's line doesn't, and nor does any line while no `server` line is in force.
 - A histogram with neither an `instance` label nor a `server` line is *unplaced*, as those on a page
   straight from /metrics are. Each such set of labels is its own server. If two or more of these
   servers are being counted, one warning beside the answer and in the report says so, and suggests a

@@ -6,13 +6,14 @@ pub data Label { name: Text, value: Text }
 // the others but `le`, in order of name.
 pub data Origin { place: List<Text>, metric: Text, labels: List<Label> }
 
-// To Prometheus, an empty label is the same as none.
+// To Prometheus, an empty label is the same as none. An instance that repeats the server line adds
+// nothing to it.
 pub fn Origin.new(heading: Str, metric: Str, labels: Map<Text, Text>) -> Origin {
   var origin = Origin { place: if heading.is_empty() { [] } else { [heading] }, metric, labels: [] }
   for name, value in labels {
     if value.is_empty() or name == "le" { continue }
     if name == "instance" {
-      origin.place.push(value)
+      if value != heading { origin.place.push(value) }
     } else {
       origin.labels.push(Label { name, value })
     }

@@ -9,9 +9,13 @@ import ./words { quoted, read_stamp, read_unix_time, split_words }
 // the one before.
 type Heading<T> = absent | broken | given(T)
 
+// What there has been under the last server line.
+type Contents = nothing | scrapes | table
+
 type Reader {
   paste: Paste = Paste {},
-  server: Text? = none,
+  server: Heading<Text> = :absent,
+  contents: Contents = :nothing,
   layout: Heading<Layout> = :absent,
   stamp: Heading<Stamp> = :absent,
   unnamed_tables: Int = 0,
@@ -43,25 +47,33 @@ fn Reader.read_line(edit self, line: Str, number: Int) {
     "edges" | "time" => @read_edges(:plain_table, words[1..])
     "le" => @read_edges(:le_table, words[1..])
     _ if first[0].is_digit() or first[0] == '-' => @read_counts(words, number)
-    else => {
-      // It may be a heading with a slip in it, so the rows below it can't be trusted.
-      @layout = :broken
-      fail Unreadable {
-        message: "A line begins with “server”, “edges” or a time, and not {quoted(first)}. "
-          + "Any rows under it are left out.",
-      }
+    else => fail Unreadable {
+      message: "A line begins with “server”, “edges” or a time, and not {quoted(first)}. "
+        + @distrust_what_follows(line),
     }
   }
 }
 
+// A stray line may be a heading with a slip in it. It isn't another server's if it's part of a
+// scrape, or if this server has had nothing yet. Returns a sentence on what's left out.
+fn Reader.distrust_what_follows(edit self, stray: Str) -> Text {
+  @layout = :broken
+  if @server is :absent or @contents == :nothing or read_lost_line(stray, "") is not none {
+    return "Any rows under it are left out."
+  }
+
+  @server = :broken
+  "All that's under it is left out, as far as the next “server” line."
+}
+
 fn Reader.read_server(edit self, words: [Str]) {
-  @layout = :absent
-  @server = if words.is_empty() { none } else { words.map(word => Text(word)).join(" ") }
+  (@layout, @contents) = (:absent, :nothing)
+  @server = if words.is_empty() { :absent } else { :given(words.map(word => Text(word)).join(" ")) }
 }
 
 fn Reader.read_edges(edit self, format: Format, words: [Str]) {
-  @layout = :broken
-  if @server is none { @unnamed_tables += 1 }
+  (@layout, @contents) = (:broken, :table)
+  if @server is :absent { @unnamed_tables += 1 }
   @layout = :given(read_layout(format, words))
 }
 
@@ -91,14 +103,22 @@ fn Reader.stamp_for(self, own: Stamp) -> Stamp? {
 fn Reader.read_counts(edit self, words: [Str], line: Int) {
   layout = match @layout {
     :given(given) => given
-    :broken => return
+    :broken => {
+      @contents = :table
+      return
+    }
     :absent => fail Unreadable {
       message: "These counts need a line such as “edges ms 100 250 1000 inf” above them.",
     }
   }
 
   row = read_row(words, layout)
-  server = @server else "server {@unnamed_tables}"
+  server: Text = match @server {
+    :given(name) => name
+    :broken => return
+    :absent => "server {@unnamed_tables}"
+  }
+
   @paste.snapshots.push(Snapshot {
     line,
     server,
@@ -112,28 +132,23 @@ fn Reader.read_counts(edit self, words: [Str], line: Int) {
 
 // A server line names the scrapes under it, unless it has a table of its own.
 fn Reader.scrape_heading(self) -> Text {
-  if @layout is :absent { @server else "" } else { "" }
+  if @contents != :table and @server is :given(name) { name } else { "" }
 }
 
 fn Reader.read_metric(edit self, line: Str, number: Int) {
   bucket = read_bucket_line(line, @scrape_heading()) else return
-  stamp = @stamp_for(bucket.stamp) else return @note_lost(line, number)
-  @scrapes.add(bucket, stamp, number)
-  @note_lost_to_server(line, number)
+  if @contents == :nothing { @contents = :scrapes }
+  if @server is not :broken and @stamp_for(bucket.stamp) is some(stamp) {
+    @scrapes.add(bucket, stamp, number)
+  } else {
+    @note_lost(line, number)
+  }
 }
 
 fn Reader.note_lost(edit self, line: Str, number: Int) {
-  @note_gap(@scrape_heading(), line, number)
-  @note_lost_to_server(line, number)
-}
+  var lost = read_lost_line(line, @scrape_heading()) else return
 
-// Below a line that couldn't be read, the server line no longer names the scrapes. They may have
-// been that server's all the same.
-fn Reader.note_lost_to_server(edit self, line: Str, number: Int) {
-  if @layout is :broken and @server is some(name) { @note_gap(name, line, number) }
-}
-
-fn Reader.note_gap(edit self, heading: Str, line: Str, number: Int) {
-  lost = read_lost_line(line, heading) else return
+  // With its server line in doubt, it might have been under any.
+  if @server is :broken { lost.has_all_labels = false }
   @scrapes.add_lost(lost, Gap { line: number, stamp: @stamp_for(lost.stamp) })
 }

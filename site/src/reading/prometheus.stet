@@ -20,7 +20,7 @@ pub fn is_metric_line(line: Str) -> Bool {
   if scanner.rest.starts_with("\{") { return true }
 
   // A line such as "edges 100" has the same shape, and so might a slip in one.
-  words = split_words(scanner.rest)
+  words = split_words(scanner.rest.cut('#').0)
   (name.has('_') or name == "up") and words.size is 1 | 2 and is_number(words[0])
 }
 

@@ -15,6 +15,7 @@ test "a /metrics page is read, whatever else is on it" {
     upload_seconds_bucket\{instance="web-1", zone="a \\"#1\\"", le="0.25",} 1e1 1799503200000 # \{id="x"} 0.2
     upload_seconds_count\{instance="web-1"} 12
     go_goroutines 8
+    requests_total 17 # \{id="y"} 1
     up 1
     """)
 
