@@ -50,6 +50,22 @@ test "a clock time takes the others' date, and no time at all is the latest" {
   expect outline(text) == "a: 1445 1450, b: 1450"
 }
 
+test "a clock time passes midnight after a date, or before one" {
+  times = each(["1970-01-05T23:55", "0:00"], ["23:55", "1970-01-06T00:00"])
+  expect outline(table_for("a", "1s", times)) == "a: 7195 7200"
+}
+
+test "a server that joins after midnight is on the day of the scrape that it's in" {
+  text = ["10:00", "23:00"].map(time => scrape_at(time, [histogram(web_1, "1 2 3")])).join("")
+    + scrape_at("0:00", [histogram(web_1, "1 2 3"), histogram(web_2, "1 2 3")])
+  expect outline(text) == "web-1: 600 1380 1440, web-2: 1440"
+}
+
+test "servers are on the same day though the first in the paste began after midnight" {
+  text = table_for("a", "1s", ["0:00", "0:05"]) + table_for("b", "1s", ["23:55", "0:00", "0:05"])
+  expect outline(text) == "a: 1440 1445, b: 1435 1440 1445"
+}
+
 test "a snapshot that's pasted twice counts once" {
   expect outline(table_for("a", "1s", ["0:05", "0:05"])) == "a: 5, not line 4"
 }
