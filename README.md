@@ -207,7 +207,9 @@ you overrule it, and warns beside the answer when the evidence is thin or a line
 - A scrape with only some of the edges of the one beside it is left out as incomplete, unless its
   other neighbor has the same edges. Two in a row that lost the same line pass for a change of edges.
 - A share that's known exactly is shown rounded down.
-- A date with no zone is in UTC. A server's clock time that goes back over 12 hours has passed midnight.
+- A clock time, or a date with no zone, is in UTC. A server's clock time that goes back over 12 hours,
+  from a date or from another, has passed midnight. A server with no dates goes on the day when it
+  overlaps the others most, or else comes nearest to them.
 - Merged counts spread a bucket's uploads evenly, and take one with no upper edge to end at twice its
   lower one. No percentile or verdict uses that estimate.
 - A bucket's share of the doubt is its uploads times the part of the range that it covers.

@@ -33,6 +33,7 @@ pub fn read_paste(text: Str) -> Paste {
 
   var paste = reader.paste
   reader.scrapes.finish(edit paste)
+  paste.snapshots.sort_by(snapshot => snapshot.line)
   paste
 }
 

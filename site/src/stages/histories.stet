@@ -3,11 +3,10 @@ import ../reading/snapshot { Gap, Layout, Problem, Sighting, Snapshot }
 import ../rules/counters { Seconds }
 import ../rules/selection { Selection }
 import ./arrivals { Schedule, schedules_of }
+import ./clocks { place_in_time }
 import ./unticked { is_same_unless_unticked }
 
 part proofs/histories
-
-pub const day = 86_400
 
 pub data Timed { at: Seconds, snapshot: Snapshot }
 
@@ -77,38 +76,6 @@ pub fn histories(
 
 fn server_of(own: [Timed]) -> Text {
   (own.first_where(it => it.snapshot.is_scraped()) else own[0]).snapshot.server
-}
-
-// A clock time is on the day of the first dated snapshot, and a snapshot with no time comes last.
-fn place_in_time(sightings: [Sighting]) -> List<Seconds> {
-  dates = sightings.filter_map(it => if it.stamp is :dated(at) { at } else { none })
-  midnight = (dates.first() else 0).round_down(day)
-  var clocks = Clocks {}
-  times: List<Seconds?> = sightings.map(sighting => match sighting.stamp {
-    :dated(at) => at
-    :clock(seconds) => midnight + clocks.follow(sighting, seconds)
-    :missing => none
-  })
-
-  latest = times.filter_map(at => at).max() else 0
-  times.map(at => at else latest)
-}
-
-type Clocks {
-  first: Seconds? = none,
-  latest: Map<Text, Seconds> = Map(),
-  scrapes: Map<(Text, Seconds), Seconds> = Map(),
-}
-
-// A clock that goes back by more than half a day has passed midnight, but all the histograms of one
-// scrape are on the same day.
-fn Clocks.follow(edit self, sighting: Sighting, seconds: Seconds) -> Seconds {
-  previous = @latest.get(sighting.server) else @first else seconds
-  var at = seconds + max((previous - day / 2 - seconds).ceil_div(day), 0) * day
-  if sighting.metric is not none { at = @scrapes.get_or_insert((sighting.server, seconds), at) }
-  @latest[sighting.server] = at
-  if @first is none { @first = at }
-  at
 }
 
 fn without_repeats(in_order: [Timed], edit problems: List<Problem>) -> List<Timed> {

@@ -55,6 +55,17 @@ test "a clock time passes midnight after a date, or before one" {
   expect outline(table_for("a", "1s", times)) == "a: 7195 7200"
 }
 
+test "a table passes midnight after its server's scrapes" {
+  text = scrape_at("23:55", [histogram(web_1, "1 2 3")]) + table_for("web-1", "1s", ["0:00"])
+  expect outline(text) == "web-1: 1435 | 1440"
+}
+
+test "servers that are half a day apart stay on one day" {
+  (a, b) = each((8, 20), (20, 8))
+  expect outline(table_for("a", "1s", ["{a}:00"]) + table_for("b", "1s", ["{b}:00"]))
+    == "a: {a * 60}, b: {b * 60}"
+}
+
 test "a server that joins after midnight is on the day of the scrape that it's in" {
   text = ["10:00", "23:00"].map(time => scrape_at(time, [histogram(web_1, "1 2 3")])).join("")
     + scrape_at("0:00", [histogram(web_1, "1 2 3"), histogram(web_2, "1 2 3")])

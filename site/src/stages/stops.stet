@@ -5,7 +5,7 @@ import time
 import ../rules/bucket { Count }
 import ../rules/counters { Seconds }
 import ../rules/window { TimeWindow, fate }
-import ./histories { day }
+import ./clocks { day }
 import ./sources { Source }
 
 // Stop 0 is before any snapshot, and each later one is a time in `times`, which has every
