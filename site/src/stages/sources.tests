@@ -78,6 +78,18 @@ test "the usual window starts before any snapshot only if no server has two" {
   expect usual_stretch([]).window().from is none
 }
 
+test "a scrape above the first @ line isn't taken for the last" {
+  intake = intake_of(
+    histogram(web_1, "900 1000 1000")
+      + scrape_at("14:05", [histogram(web_1, "960 1080 1100")])
+      + scrape_at("14:10", [histogram(web_1, "970 1090 1110")])
+      + scrape_at("14:11", [histogram(web_2, "0 0 0")])
+  )
+
+  expect counts_in(intake.sources[0]) == [[960, 120, 20], [10, 0, 0]]
+  expect intake.problems.map(it => it.line) == [1]
+}
+
 fn queries(counts: Str) -> Text { histogram(web_1, counts, name: "db_query_seconds") }
 
 test "an incomplete histogram is enough to ask which are upload times" {
