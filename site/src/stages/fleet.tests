@@ -106,6 +106,21 @@ test "damaged lines never bring in uploads from outside the window" (
   }
 }
 
+test "a scrape that lost its time never brings in uploads from outside the window" (
+  fleet: Fleet,
+  victim: u8,
+) {
+  scrapes = scrapes_of(fleet)
+  lost = scrapes.get(Int(victim) % max(scrapes.size, 1)) else return
+  untimed = scrapes.filter(it => it.server == lost.server and it.at == lost.at)
+  top = untimed.map(it => "{it.heading}\n{it.lines().join("\n")}\n").join("")
+  intake = intake_of(top + paste_of(scrapes.filter(it => not untimed.has(it))))
+  for from in scrapes.map(it => it.at) {
+    window = TimeWindow { ..all_along, from }
+    expect accepted(intake, window).size <= placed_inside(fleet, window).size
+  }
+}
+
 // A histogram of something else, in each scrape from `since` on. It may be on one of the fleet's
 // servers, or on one that has no uploads and is scraped at other times.
 data Other { server: Minute, is_on_fleet: Bool, since: Minute, counts: List<(Millis, Millis)> }
