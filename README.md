@@ -210,6 +210,8 @@ you overrule it, and warns beside the answer when the evidence is thin or a line
 - A clock time, or a date with no zone, is in UTC. A server's clock time that goes back over 12 hours,
   from a date or from another, has passed midnight. A server with no dates goes on the day when it
   overlaps the others most, or else comes nearest to them.
+- A snapshot with no time is left out if any of its server's others has one. Otherwise it's put at the
+  paste's latest time.
 - Merged counts spread a bucket's uploads evenly, and take one with no upper edge to end at twice its
   lower one. No percentile or verdict uses that estimate.
 - A bucket's share of the doubt is its uploads times the part of the range that it covers.

@@ -57,10 +57,11 @@ fn counted_in(all: [Timed], selection: Selection) -> List<Timed> {
 pub fn histories(
   snapshots: [Timed],
   take schedules: Map<Text, Schedule>,
-  gaps: Map<Text, List<Gap>>,
+  take gaps: Map<Text, List<Gap>>,
   edit problems: List<Problem>,
 ) -> List<History> {
-  var groups = snapshots.group_by(it => Text(it.snapshot.histogram))
+  var groups =
+    without_untimed(snapshots, edit gaps, edit problems).group_by(it => Text(it.snapshot.histogram))
   for _, edit own in groups {
     own = without_repeats(own.sorted_by(it => it.at), edit problems)
     if edit schedules.get(server_of(own)) is some(schedule) { schedule.note_falls(own) }
@@ -76,6 +77,32 @@ pub fn histories(
 
 fn server_of(own: [Timed]) -> Text {
   (own.first_where(it => it.snapshot.is_scraped()) else own[0]).snapshot.server
+}
+
+// Among a server's other snapshots, one with no time could be anywhere. If it were put in the wrong
+// place, its totals would seem to fall, and would be counted again.
+fn without_untimed(
+  snapshots: [Timed],
+  edit gaps: Map<Text, List<Gap>>,
+  edit problems: List<Problem>,
+) -> List<Timed> {
+  timed_servers = Set.of(
+    snapshots.filter(it => it.snapshot.stamp != :missing).map(it => Text(it.snapshot.server))
+  )
+
+  var kept = List<Timed>()
+  for timed in snapshots {
+    snapshot = timed.snapshot
+    if snapshot.stamp == :missing and timed_servers.has(snapshot.server) {
+      message = "This snapshot needs a time, such as “@ 14:05” above it, since its server's others have one."
+      problems.push(Problem { line: snapshot.line, message })
+      gaps.get_or_insert(snapshot.histogram, []).push(Gap { line: snapshot.line, stamp: none })
+    } else {
+      kept.push(timed)
+    }
+  }
+
+  kept
 }
 
 fn without_repeats(in_order: [Timed], edit problems: List<Problem>) -> List<Timed> {

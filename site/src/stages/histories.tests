@@ -185,6 +185,11 @@ test "lines that are left out later don't stop a histogram from having arrived" 
     == (0, 5)
 }
 
+test "a histogram whose earlier lines had no time didn't stand at zero" {
+  text = scrape_at("0:00", [with_status(200)]) + scrape_at("0:05", [with_status(504)])
+  expect arrival_in(text) == (0, 5) and arrival_in(with_status(504) + text) is none
+}
+
 test "a table didn't stand at zero when its server was scraped" {
   var problems = List<Problem>()
   text = scrape_at("0:00", [with_status(200)]) + table_for("web-1", "1s", ["0:05"])

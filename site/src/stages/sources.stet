@@ -84,7 +84,7 @@ pub fn take_in(paste: Paste, choices: Map<Text, Choices>, ticks: Ticks) -> Intak
 fn take_counted(
   snapshots: [Timed],
   take schedules: Map<Text, Schedule>,
-  gaps: Map<Text, List<Gap>>,
+  take gaps: Map<Text, List<Gap>>,
   choices: Map<Text, Choices>,
 ) -> (Intake, Map<Text, Restarts>) {
   var intake = Intake {}, servers = Map<Text, Int>()
