@@ -40,6 +40,20 @@ test "an upgraded server is two sources, and the second starts where the first e
   expect intake.sources[1].series.steps[0].from == 60
 }
 
+test "running totals carry on where the same edges are only written another way" {
+  later =
+    each("edges 1000ms 3s\n0:05 960 120 20", scrape_at("0:05", [histogram(web_1, "960 1080 1100")]))
+  intake = intake_of("server web-1\nle 1s 3s\n0:00 900 1000 1000\n{later}")
+  expect counts_in(intake.sources[1]) == [[60, 20, 20]]
+}
+
+test "two scrapes in a row that lost the same line are questioned" {
+  text = scrape_at("0:00", [histogram(web_1, "900 1000 1000")])
+    + scrape_at("0:05", [histogram(web_1, "960 1080 1100").cut('\n').1 else ""])
+    + scrape_at("0:10", [histogram(web_1, "970 1090 1110").cut('\n').1 else ""])
+  expect intake_of(text).sources.map(it => it.odd_restarts) == [[], [300]]
+}
+
 test "a unit that's given later holds for the whole run" {
   source = intake_of("server a\nedges 2\n0:00 5 1\nedges 2ms\n0:01 6 1").sources[0]
   expect source.unit.basis == :stated and source.series.spans == [span(0, 2), above(2)]
