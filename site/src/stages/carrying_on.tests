@@ -1,0 +1,69 @@
+// A server that never restarts has its running totals written in any way, and with slips in them.
+import ../caveats { caveats }
+import ../reading/paste { read_paste }
+import ../rules/helpers { ms }
+import ../rules/window { pool }
+import ./sources { Choices, Intake, take_in }
+import ./stops { usual_stretch }
+
+type Few = Int where 0 <= it <= 5
+type Form = separate_table | cumulative_table | table_with_no_unit | scrape
+type Slip = lost_first_edge | lost_second_edge | mistyped_edge
+
+// The uploads in each bucket since the snapshot before, and how this one is written.
+data Minute { fast: Few, middling: Few, slow: Few, form: Form, slip: Slip? }
+type Minutes = List<Minute> where 2 <= it.size <= 6
+
+fn counts_in(minutes: [Minute]) -> List<Int> {
+  [minutes.sum(it => it.fast), minutes.sum(it => it.middling), minutes.sum(it => it.slow)]
+}
+
+// The last of `minutes`, with the running totals of them all.
+fn snapshot_of(minutes: [Minute]) -> Text {
+  (minute, time, counts) = (minutes[minutes.size - 1], "0:0{minutes.size}", counts_in(minutes))
+  var edges: List<Int> = [1, 3], totals = List.filled_by(3, i => counts[..i + 1].sum())
+  match minute.slip {
+    some(:lost_first_edge) => _ = (edges.remove(0), totals.remove(0))
+    some(:lost_second_edge) => _ = (edges.remove(1), totals.remove(1))
+    some(:mistyped_edge) => edges[1] = 4
+    none => {}
+  }
+
+  separate = List.filled_by(totals.size, i => totals[i] - (totals.get(i - 1) else 0))
+  "server a\n" + match minute.form {
+    :separate_table => "edges ms {spaced(edges.map(it => it * 1000))}\n{time} {spaced(separate)}\n"
+    :cumulative_table => "le ms {spaced(edges.map(it => it * 1000))}\n{time} {spaced(totals)}\n"
+    :table_with_no_unit => "le {spaced(edges)}\n{time} {spaced(totals)}\n"
+    :scrape => "@ {time}\n"
+      + List
+        .filled_by(totals.size, i => {
+          "t_seconds_bucket\{le=\"{edges.get(i).map(it => "{it}") else "+Inf"}\"} {totals[i]}\n"
+        })
+        .join("")
+  }
+}
+
+fn spaced(numbers: [Int]) -> Text { numbers.map(it => "{it}").join(" ") }
+
+// The engineer has put right any wrong guesses.
+fn intake_of(minutes: [Minute]) -> Intake {
+  paste = read_paste(List.filled_by(minutes.size, i => snapshot_of(minutes[..i + 1])).join(""))
+  truth = Choices { unit: :seconds, shape: :separate, counting: :running }
+  take_in(paste, Map.of(take_in(paste, Map(), Map()).sources, it => (it.id, truth)), Map())
+}
+
+test "however running totals are written, each upload is accepted once" (minutes: Minutes) {
+  intake = intake_of(minutes.map(it => Minute { ..it, slip: none }))
+  stretch = usual_stretch(intake.sources)
+  accepted = pool(intake.series(), stretch.window())
+  by_bucket = [0, 1000, 3000].map(low => accepted.filter(it => it.span.low == ms(low)))
+  expect by_bucket.map(own => own.sum(it => Int(it.count))) == counts_in(minutes[1..])
+  expect caveats(intake, stretch) == []
+}
+
+test "a slip in the edges never has an upload counted twice without a warning" (minutes: Minutes) {
+  intake = intake_of(minutes)
+  counted = intake.series().sum(series => series.steps.sum(step => step.total()))
+  is_warned = caveats(intake, usual_stretch(intake.sources)).any(it => it.concern == :odd_restart)
+  expect is_warned == (counted > counts_in(minutes).sum()) or (is_warned and intake.problems != [])
+}
