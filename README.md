@@ -19,8 +19,8 @@ being in the paste still can. Should either of these change?
   names come from different pages of one server, fetched at different times, it brings in old
   uploads. The only sign is that the restart stage lists the histogram as having appeared.
 - **It can part a table from its server's later scrapes.** With one name and no other labels, they're
-  one history, and the first scrape counts as a restart. With a second name, even unticked, that
-  scrape's uploads are left out with the warning about late servers. That's the safer of the two.
+  one history, and the first scrape's step runs from the table's last row. With a second name, even unticked, that
+  scrape's uploads are left out with the warning about late servers.
 
 ## Using it
 
@@ -204,8 +204,14 @@ you overrule it, and warns beside the answer when the evidence is thin or a line
 - A change of edges counts as a restart. A histogram can't show a restart if every bucket has outgrown
   it by the next snapshot, so a table's row can be marked `restart`. Uploads between a snapshot and a
   restart were never recorded, and no figure covers them.
+- Running totals carry on where the same edges are only written another way, as when a table leads on
+  to its server's scrapes.
+- A restart is warned of as a possible slip if its running total didn't fall, unless its row is marked
+  or its whole server restarted. That goes for a bucket that falls and for a change of edges, and for
+  running totals that follow counts per interval with the same edges. It still counts as a restart.
 - A scrape with only some of the edges of the one beside it is left out as incomplete, unless its
-  other neighbor has the same edges. Two in a row that lost the same line pass for a change of edges.
+  other neighbor has the same edges. Two in a row that lost the same line pass for a change of edges,
+  with that warning.
 - A share that's known exactly is shown rounded down.
 - A clock time, or a date with no zone, is in UTC. A server's clock time that goes back over 12 hours,
   from a date or from another, has passed midnight. A server with no dates goes on the day when it

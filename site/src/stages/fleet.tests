@@ -69,7 +69,16 @@ test "a crash loop loses no uploads, and isn't taken for a slip" (
     expect accepted(intake, window) == buckets_of(placed_inside(fleet, window))
   }
 
-  expect intake.sources.all(source => source.odd_restarts.is_empty())
+  expect questions_only_new_edges(intake)
+}
+
+// The plain rules say which of those are questioned.
+fn questions_only_new_edges(intake: Intake) -> Bool {
+  intake.sources.all(
+    source => source.series.steps.all(
+      step => step.kind == :new_edges or not source.odd_restarts.has(step.to)
+    )
+  )
 }
 
 type Damage = cut_off | lost_line | falling | bad_counts | bad_edges | bad_labels | junk | bad_time
@@ -306,7 +315,9 @@ test "the usual window has no old uploads, and leaves out no others without a wo
   intake = intake_of(paste_of(scrapes))
   stretch = usual_stretch(intake.sources)
   taken = tally(intake.series(), stretch.window(), :accepted)
-  said = caveats(intake, stretch).map(caveat => caveat.text).join(" ")
+  expect questions_only_new_edges(intake)
+  said =
+    caveats(intake, stretch).filter(it => it.concern != :odd_restart).map(it => it.text).join(" ")
 
   // With nothing to take a difference from, the totals are all that there is.
   if fleet.all(server => server.intervals.size == 1) {

@@ -7,25 +7,34 @@ import ./sources { Intake, take_in }
 // When it ends, when it begins or else -1, and each bucket's count.
 type PlainStep = (Int, Int, List<Int>)
 
-// The counted histograms' steps, in order, and the ledger's count for unticked names.
-pub data Outcome { steps: List<PlainStep>, unticked: Int }
+// The counted histograms' steps, the times of the restarts that might be slips, both in order, and
+// the ledger's count for unticked names.
+pub data Outcome { steps: List<PlainStep>, questioned: List<Int>, unticked: Int }
 
 pub fn outcome_of(intake: Intake) -> Outcome {
   steps = intake.series().flat_map(series => series.steps)
   Outcome {
     steps: steps.map(it => (it.to, it.from else -1, it.counts.map(count => Int(count)))).sorted(),
+    questioned: intake.sources.flat_map(source => source.odd_restarts).sorted(),
     unticked: intake.unticked.sum(step => step.total()),
   }
 }
 
 pub fn plain_outcome(all: [Scraped], ticked: [Text]) -> Outcome {
-  var outcome = Outcome { steps: [], unticked: 0 }
+  var outcome = Outcome { steps: [], questioned: [], unticked: 0 }
   for now in all {
-    step = step_to(now, all.filter(it => it.server == now.server), ticked)
+    own = all.filter(it => it.server == now.server)
+    step = step_to(now, own, ticked)
+    if ticked.has(now.metric)
+        and is_questioned(now, step, own.filter(it => ticked.has(it.metric))) {
+      outcome.questioned.push(now.at)
+    }
+
     if ticked.has(now.metric) { outcome.steps.push(step) } else { outcome.unticked += step.2.sum() }
   }
 
   outcome.steps.sort()
+  outcome.questioned.sort()
   outcome
 }
 
@@ -50,6 +59,16 @@ fn step_to(now: Scraped, own: [Scraped], ticked: [Text]) -> PlainStep {
   }
 
   (now.at, last.at, List.filled_by(after.size, i => after[i] - before[i]))
+}
+
+// Whether the step counted a total again that hadn't fallen, with no restart of its server.
+fn is_questioned(now: Scraped, step: PlainStep, counted: [Scraped]) -> Bool {
+  last = previous(now, counted) else return false
+  meanwhile = counted.filter(it => last.at <= it.at <= now.at)
+  step.1 == last.at
+    and step.2.sum() == total(now)
+    and 0 < total(last) <= total(now)
+    and not meanwhile.any(it => shows_restart(it, meanwhile))
 }
 
 // Whether it was the busiest of those in both its scrape and the one before, and has fallen since.

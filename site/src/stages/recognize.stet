@@ -82,11 +82,7 @@ pub fn find_counting(format: Format, samples: [Sample]) -> Finding<Counting> {
   }
 
   if samples.size < 2 {
-    return Finding {
-      value: :running,
-      basis: :clear,
-      reason: "With one snapshot, it makes no difference.",
-    }
+    return Finding { value: :running, basis: :clear, reason: "There's only one snapshot to go by." }
   }
 
   var grew = 0, fell = 0

@@ -64,7 +64,7 @@ pub fn Intake.guesses(self) -> Int { @sources.sum(source => source.guesses()) }
 pub fn take_in(paste: Paste, choices: Map<Text, Choices>, ticks: Ticks) -> Intake {
   selection = select(paste.metrics, paste.may_mix_names, ticks)
   placed = place(paste.snapshots, selection)
-  (counted, restarts) = take_counted(placed.counted, placed.schedules, paste.gaps, choices)
+  (counted, restarts) = take_counted(placed.counted, placed.schedules, copy paste.gaps, choices)
   var problems = paste.problems + counted.problems
   var others = histories(placed.unticked, Map(), Map(), edit problems)
   mark_restarts(edit others, restarts)
@@ -93,12 +93,32 @@ fn take_counted(
   mark_restarts(edit all, restarts)
   for history in all {
     server = servers.get_or_insert(history.server, servers.size)
-    for at in 0..history.runs.size { intake.add_run(history, at, server, choices) }
+    own_restarts = restarts.get(history.server) else Restarts()
+    var ending: Ending? = none
+    for at in 0..history.runs.size {
+      intake.add_run(history, at, server, choices, own_restarts, edit ending)
+    }
   }
 
   intake.servers = servers.keys()
   intake.sources.sort_by(source => source.server)
   (intake, restarts)
+}
+
+// The last sample of a histogram's earlier runs.
+data Ending { sample: Sample, spans: List<Span>, is_running: Bool }
+
+// Running totals carry on where the same edges are only written another way.
+fn Ending.carried_to(self, spans: List<Span>?) -> List<Sample> {
+  if @is_running and @spans == spans { [@sample] } else { [] }
+}
+
+// Whether running totals that begin a run might have carried on after all. Lost lines or a mistyped
+// edge look like new edges, and counts per interval have no total to fall.
+fn Ending.doubts_restart(self, next: Sample, spans: [Span]) -> Bool {
+  if next.follows_restart { return false }
+  if not @is_running { return @spans == spans }
+  @spans != spans and 0 < @sample.counts.sum() <= next.counts.sum()
 }
 
 fn Intake.add_run(
@@ -107,6 +127,8 @@ fn Intake.add_run(
   at: Int,
   server: Int,
   all_choices: Map<Text, Choices>,
+  restarts: Restarts,
+  edit ending: Ending?,
 ) {
   run = history.runs[at]
   layout = (run.first_where(it => it.snapshot.layout.unit is not none) else run[0]).snapshot.layout
@@ -117,15 +139,25 @@ fn Intake.add_run(
 
   unit = find_unit(layout).unless_chosen(choices.unit)
   shape = find_shape(layout.format, run.map(it => it.snapshot.counts)).unless_chosen(choices.shape)
-  samples = separate_samples(run, shape.value, edit @problems)
+  spans = spans_of(layout, unit.value)
+  var own = separate_samples(run, shape.value, edit @problems)
+  if run[0].snapshot.is_scraped() and ending is some(last) and edit own.first() is some(first) {
+    first.follows_restart = restarts.any_within(last.sample.at, first.at)
+  }
+
+  carried = ending?.carried_to(spans) else []
+  samples = carried + own
   counting = find_counting(layout.format, samples).unless_chosen(choices.counting)
+  is_running = counting.value == :running
 
   var series = Series { spans: [], steps: [], is_included: choices.is_included }
-  if spans_of(layout, unit.value) is some(spans) {
-    series = Series {
-      ..series,
-      spans,
-      steps: steps_of(history, at, samples, counting.value == :running),
+  var odd_restarts = if is_running { find_odd_restarts(samples) } else { [] }
+  if spans is some(made) {
+    own_steps = steps_of(history, at, samples, is_running)[carried.size..]
+    series = Series { ..series, spans: made, steps: own_steps }
+    if own.first() is some(first) {
+      if is_running and ending?.doubts_restart(first, made) == true { odd_restarts.push(first.at) }
+      ending = Ending { sample: own[own.size - 1], spans: made, is_running }
     }
   } else {
     message =
@@ -133,7 +165,6 @@ fn Intake.add_run(
     @problems.push(Problem { line: run[0].snapshot.line, message })
   }
 
-  var odd_restarts = if counting.value == :running { find_odd_restarts(samples) } else { [] }
   odd_restarts.retain(time => not history.arrivals.has(time))
   @sources.push(Source {
     id,
@@ -149,7 +180,7 @@ fn Intake.add_run(
   })
 }
 
-// Counting begins afresh with each run, and wherever the histogram arrives.
+// Counting begins afresh with the first of `samples`, and wherever the histogram arrives.
 fn steps_of(history: History, at: Int, samples: [Sample], are_running: Bool) -> List<Step> {
   claim result.size == samples.size
   claim every i, step in result { is_step_to(step, history, at, samples, i, are_running) }

@@ -54,6 +54,13 @@ test "two scrapes in a row that lost the same line are questioned" {
   expect intake_of(text).sources.map(it => it.odd_restarts) == [[], [300]]
 }
 
+test "running totals after counts per interval are questioned if the edges are the same" {
+  (edges, mark, odd) =
+    each<(Text, Text, List<Seconds>)>(("1s", "", [240]), ("1s", "restart", []), ("2s", "", []))
+  text = "server a\nedges 1s\n0:01 9 1\n0:02 8 1\n0:03 7 1\nle {edges}\n0:04 90 99 {mark}"
+  expect intake_of(text).sources[1].odd_restarts == odd
+}
+
 test "a unit that's given later holds for the whole run" {
   source = intake_of("server a\nedges 2\n0:00 5 1\nedges 2ms\n0:01 6 1").sources[0]
   expect source.unit.basis == :stated and source.series.spans == [span(0, 2), above(2)]

@@ -62,7 +62,9 @@ view RestartItem(restart: Restart) {
   <li>
     <b class="swatch server-{restart.color}">{restart.source}</b>
     " {what} between {from} and {to}, {then} counted {uploads(step.total())}."
-    if restart.is_odd {
+    if restart.is_odd and step.kind == :new_edges {
+      <span class="warning">" No total fell, so check that it really did."</span>
+    } else if restart.is_odd {
       <span class="warning">" A bucket fell but the total didn't, so check that snapshot."</span>
     }
   </li>

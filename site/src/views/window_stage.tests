@@ -82,6 +82,12 @@ test "a restart in which the total rose is questioned, until its row is marked" 
   expect shown(tab, ".caveat") == [] and tab.is_visible("1 restart")
 }
 
+test "new edges with which no total fell are questioned" {
+  tab = open_with("server a\nle 1s\n0:00 1 2\nle 2s\n0:01 2 4")
+  expect shown(tab, ".caveat") == ["1 restart might be a slip in the counts. See which"]
+  expect tab.has_text(css(".restarts"), "No total fell, so check that it really did.")
+}
+
 test "a restart's mark is at the start of its step" {
   tab = open_with(history)
   (lane, mark) =
