@@ -70,6 +70,17 @@ test "a new name begins unticked, and warns of no guess or restart until it's ti
   expect tab.count(css(".caveat")) == 2 and tab.count(css(".restarts li")) == 1
 }
 
+test "a histogram stays switched off when an unticked name joins it" {
+  tab = open_tab("/")
+  uploads = scrape_at("13:55", [histogram(web_1, "0 0 0"), histogram(web_2, "0 0 0")])
+    + scrape_at("14:05", [histogram(web_2, "7 7 7")])
+  paste_over(tab, uploads)
+  tab.click("Include web-1")
+  paste_over(tab, uploads + whole_pages())
+  tab.click("upload_seconds")
+  expect ledger(tab)[..2] == ["Accepted", "7"]
+}
+
 test "tables count along with the ticked names" {
   set_time_limit(120s)
   tab = open_with(whole_pages() + "server b\nle 1s\n14:00 1 1\n14:05 9 9")
