@@ -14,7 +14,7 @@ import ./fleet_helpers {
   windows_of,
 }
 import ./plain_rules { outcome_of, plain_outcome }
-import ./sources { Intake, take_in }
+import ./sources { Choices, Intake, take_in }
 import ./stops { usual_stretch }
 
 test "uploads that a server's scrapes place inside the window are accepted once" (fleet: Fleet) {
@@ -201,6 +201,33 @@ test "with the uploads' names ticked, the others change nothing but the ledger" 
   expect combine(mixed.series(), stretch.window(), buckets => every_edge(buckets))
     == combine(plain.series(), stretch.window(), buckets => every_edge(buckets))
   expect caveats(mixed, stretch) == caveats(plain, stretch)
+}
+
+test "each choice stays with its own histogram when others are pasted in" (
+  first: Server,
+  rest: Fleet,
+  others: Others,
+  switches: u64,
+) {
+  // A table after the first server's scrapes may be one history with them.
+  fleet = [first] + rest
+  tables = "server web-0\nle 1s\n0:30 2 2\n"
+  bare = scrapes_of(fleet).filter(it => it.labels.contains("\"ok\""))
+  plain = read_paste(paste_of(bare).replace(`status="ok",`, "") + tables)
+  ticks = Map.of(plain.metrics, name => (name, true))
+  var choices = Map<Text, Choices>()
+  for i, source in take_in(plain, Map(), ticks).sources {
+    choices[source.id] = Choices { is_included: (switches >> (i % 64)) & 1 == 1 }
+  }
+
+  added = with_others(fleet, others).filter(it => not it.metric.starts_with("upload"))
+  mixed = read_paste(paste_of(bare + added).replace(`status="ok",`, "") + tables)
+  expect switched_on(take_in(mixed, choices, ticks)) == switched_on(take_in(plain, choices, ticks))
+}
+
+fn switched_on(intake: Intake) -> List<(Text, Int)> {
+  included = intake.sources.filter(source => source.series.is_included)
+  included.flat_map(it => it.series.steps.map(step => (Text(it.metric else ""), step.to))).sorted()
 }
 
 fn with_uploads_ticked(paste: Paste) -> Intake {
