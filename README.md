@@ -54,6 +54,7 @@ Your work is kept in this browser.
   servers are being counted, one warning beside the answer and in the report says so, and suggests a
   `server` line. Those that are switched off, or have only unticked names, don't count toward the two.
 - Each of a server's names and sets of labels is a histogram, which can be switched off by itself.
+  What's chosen for it stays with it when other histograms are pasted in or taken out.
 - A histogram that first appears in a later scrape of its server stood at zero at that server's
   previous scrape. Its first counts are a step between those two times, and the restart stage lists it.
 - A histogram whose earlier lines were left out, as unreadable or incomplete, did not stand at zero.

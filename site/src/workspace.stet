@@ -28,7 +28,7 @@ task save {
 
 // Each part has a name of its own, so that a change to one doesn't rerun the stages before it.
 pub live text = @current.text
-pub live choices = @current.choices
+live choices = @current.choices
 pub live grid_kind = @current.grid_kind
 pub live own_edges = @current.own_edges
 pub live share = @current.share

@@ -25,6 +25,11 @@ pub fn Origin.new(heading: Str, metric: Str, labels: Map<Text, Text>) -> Origin 
 
 pub fn Origin.is_unplaced(self) -> Bool { @place.is_empty() }
 
+// It's different for each origin, since no part of one has a line break.
+pub fn Origin.id(self) -> Text {
+  (@place + [@metric] + @labels.map(it => "{it.name}={it.value}")).join("\n")
+}
+
 pub data ServerId { place: List<Text>, labels: List<Label> }
 
 // With nothing to say where it's from, any label might be what tells two servers apart.

@@ -202,6 +202,7 @@ fn Scrape.snapshot(self, titles: Titles, key: ScrapeKey) -> Snapshot? {
     server: titles.server,
     histogram: titles.histogram,
     metric: key.origin.metric,
+    origin: key.origin.id(),
     is_unplaced: key.origin.is_unplaced(),
     stamp: key.stamp,
     layout: Layout { format: :prometheus, edges, unit: unit_in(key.origin.metric) },

@@ -27,6 +27,7 @@ test "a /metrics page is read, whatever else is on it" {
       server: "web-1",
       histogram: "web-1 a \"#1\"",
       metric: "upload_seconds",
+      origin: "web-1\nupload_seconds\nzone=a \"#1\"",
       stamp: :dated(1_799_503_200),
       layout,
       counts: [10, 12],

@@ -31,6 +31,8 @@ pub data Snapshot {
   server: Text,
   histogram: Text,
   metric: Text? = none,
+  // A scraped histogram's id. Unlike its title, that doesn't depend on the rest of the paste.
+  origin: Text? = none,
   // Whether it was scraped with neither an instance label nor a server line.
   is_unplaced: Bool = false,
   stamp: Stamp,

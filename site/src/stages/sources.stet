@@ -29,6 +29,7 @@ pub data Source {
   server: Int,
   metric: Text?,
   is_unplaced: Bool,
+  choices: Choices,
   unit: Finding<Unit>,
   shape: Finding<Shape>,
   counting: Finding<Counting>,
@@ -133,10 +134,7 @@ fn Intake.add_run(
   run = history.runs[at]
   layout = (run.first_where(it => it.snapshot.layout.unit is not none) else run[0]).snapshot.layout
 
-  // The edges are part of the id, so that a choice isn't applied to different data.
-  id = "{history.name}/{at}/{layout.edges.map(edge => "{edge}").join(" ")}"
-  choices = all_choices.get(id) else Choices {}
-
+  (id, choices) = find_choices(history, at, layout, all_choices)
   unit = find_unit(layout).unless_chosen(choices.unit)
   shape = find_shape(layout.format, run.map(it => it.snapshot.counts)).unless_chosen(choices.shape)
   spans = spans_of(layout, unit.value)
@@ -172,12 +170,32 @@ fn Intake.add_run(
     server,
     metric: run[0].snapshot.metric,
     is_unplaced: run[0].snapshot.is_unplaced,
+    choices,
     unit,
     shape,
     counting,
     series,
     odd_restarts,
   })
+}
+
+// A run's id, and what has been chosen for it. The edges are part of the id, so that a choice isn't
+// applied to different data. Nothing about any other histogram is, so that it outlasts edits to
+// them.
+fn find_choices(
+  history: History,
+  at: Int,
+  layout: Layout,
+  all: Map<Text, Choices>,
+) -> (Text, Choices) {
+  origin = history.runs[at][0].snapshot.origin
+  number = history.runs[..at].count(run => run[0].snapshot.origin == origin)
+  edges = layout.edges.map(edge => "{edge}").join(" ")
+  owner = if origin is some(scraped) { "#scrape {scraped}" } else { "#table {history.name}" }
+  id = "{owner}/{number}/{edges}"
+
+  // Work that was saved by an earlier version has its choices under the histogram's title.
+  (id, all.get(id) else all.get("{history.name}/{at}/{edges}") else Choices {})
 }
 
 // Counting begins afresh with the first of `samples`, and wherever the histogram arrives.

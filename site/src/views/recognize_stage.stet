@@ -35,8 +35,6 @@ view Metrics() {
 }
 
 view SourceCard(source: Source) {
-  live choices = workspace.choices.get(source.id) else Choices {}
-
   fn choose(changed: Choices) { workspace.choose(source.id, changed) }
 
   <li class="server-{source.color()}" class.off={not source.series.is_included}>
@@ -45,7 +43,7 @@ view SourceCard(source: Source) {
         type="checkbox"
         aria-label="Include {source.name}"
         checked={source.series.is_included}
-        on.change={choose(Choices { ..@choices, is_included: checked })}
+        on.change={choose(Choices { ..source.choices, is_included: checked })}
       />
       <b>{source.name}</b>
       <small>{source.series.spans.size.with_noun("bucket")}</small>
@@ -56,7 +54,7 @@ view SourceCard(source: Source) {
       selected={Int(source.unit.value)}
       basis={source.unit.basis}
       reason={source.unit.reason}
-      on.choose={choose(Choices { ..@choices, unit: value.map(at => Unit.all[at]) })}
+      on.choose={choose(Choices { ..source.choices, unit: value.map(at => Unit.all[at]) })}
     />
     <FindingField
       label="Rows of {source.name}"
@@ -64,7 +62,7 @@ view SourceCard(source: Source) {
       selected={Int(source.shape.value)}
       basis={source.shape.basis}
       reason={source.shape.reason}
-      on.choose={choose(Choices { ..@choices, shape: value.map(at => Shape.all[at]) })}
+      on.choose={choose(Choices { ..source.choices, shape: value.map(at => Shape.all[at]) })}
     />
     <FindingField
       label="Counting of {source.name}"
@@ -72,7 +70,7 @@ view SourceCard(source: Source) {
       selected={Int(source.counting.value)}
       basis={source.counting.basis}
       reason={source.counting.reason}
-      on.choose={choose(Choices { ..@choices, counting: value.map(at => Counting.all[at]) })}
+      on.choose={choose(Choices { ..source.choices, counting: value.map(at => Counting.all[at]) })}
     />
   </li>
 }
