@@ -66,3 +66,27 @@ test "the paste and every choice outlast a reload" {
   tab.reload()
   expect shown(tab, ".answer, .outcome") == before and tab.value("Another percentile") == "97.5"
 }
+
+test "a reload keeps this tab's work, though another tab was changed since" {
+  tab = open_with(mine)
+  wait(1s)
+  open_tab("/").click("Clear")
+  wait(1s)
+  tab.reload()
+  expect tab.value("Snapshots") == mine
+}
+
+test "a change that's made just before the tab closes is kept" {
+  open_with(mine).close()
+  expect open_tab("/").value("Snapshots") == mine
+}
+
+test "what was pasted since clearing can be brought back after Undo" {
+  tab = open_with(mine)
+  tab.click("Clear")
+  tab.paste("Snapshots", "le 9s\n4 4")
+  tab.click("Undo")
+  expect tab.value("Snapshots") == mine
+  tab.click("Undo")
+  expect tab.value("Snapshots") == "le 9s\n4 4"
+}
