@@ -222,7 +222,8 @@ you overrule it, and warns beside the answer when the evidence is thin or a line
 - Merged counts spread a bucket's uploads evenly, and take one with no upper edge to end at twice its
   lower one. No percentile or verdict uses that estimate.
 - A bucket's share of the doubt is its uploads times the part of the range that it covers.
-- Each tab has its own work, and a new tab starts from whichever was changed last.
+- Each tab has its own work, which outlasts a reload. A new tab starts from whichever was changed last,
+  and only that one is sure to outlast its tab.
 
 ## The code
 

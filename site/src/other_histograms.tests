@@ -1,6 +1,6 @@
 // What the page shows when a scrape has histograms of other things than uploads.
 import json
-import test_tabs { BrowserTab, css, open_tab, wait }
+import test_tabs { BrowserTab, css, open_blank_tab, open_tab, wait }
 
 import ./page_helpers { ledger, open_with, paste_over, shown, verdict }
 import ./scrape_helpers { histogram, scrape_at, web_1, web_2 }
@@ -145,10 +145,10 @@ test "on a phone, the question leads to the names" {
 
 test "work that was saved before there were ticks opens with its choices" {
   set_time_limit(120s)
-  tab = open_tab("/")
+  tab = open_blank_tab()
   choices = `{"web-1 db_query_seconds/0/0.01 0.1":{"is_included":false}}`
   tab.store(:local, "work", `{"text":` + json.encode(whole_pages()) + `,"choices":` + choices + "}")
-  tab.reload()
+  tab.visit("/")
   tab.click("db_query_seconds")
   expect not tab.is_checked("Include web-1 db_query_seconds")
 }

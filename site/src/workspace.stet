@@ -11,19 +11,34 @@ import ./stages/sources { Choices, take_in }
 import ./stages/stops { Stretch, usual_stretch }
 import ./work { Work }
 
-live saved = storage.slot("work", Work.example(:upgrade))
-
 // Each tab has its own work, and a new one starts from whichever was changed last.
-pub var current = @saved.value
+live shared = storage.slot("work", Work.example(:upgrade))
+live own = storage.slot("tab-work", Work {}, area: :session)
+
+pub var current = @own.found else @shared.value
 
 // This counts the times that all the work was replaced, so that fields know to start over.
 pub var edition = 0
 
-task save {
+task save_soon {
   restart on @current
 
+  if @own.found is none { @own.set(@current) }
   await sleep(300ms)
-  if @current != @saved.value { @saved.set(@current) }
+  save()
+}
+
+task save_on_leaving {
+  loop {
+    await Window.wait_for(["pagehide", "visibilitychange"])
+    save()
+  }
+}
+
+fn save() {
+  if @current == @own.value { return }
+  @own.set(@current)
+  @shared.set(@current)
 }
 
 // Each part has a name of its own, so that a change to one doesn't rerun the stages before it.

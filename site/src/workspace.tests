@@ -1,4 +1,4 @@
-// Two tabs are changed, reloaded and replaced in any order, with or without time to save.
+// Two tabs are changed, reloaded and replaced in any order.
 import test_tabs { open_tab, wait }
 
 import ./page_helpers { paste_over }
@@ -6,25 +6,20 @@ import ./page_helpers { paste_over }
 with test_tabs
 
 type Act = paste | clear_and_undo | reload | close_and_open
-data Move { is_second_tab: Bool, act: Act, is_hurried: Bool }
-type Moves = List<Move> where it.size <= 6
 
-test "each tab keeps its own work, and a new one has the latest" (moves: Moves) {
+// Drawing longer runs of acts would take minutes in a browser, so it tries every pair.
+test "each tab keeps its own work, and a new one has the latest" {
   set_time_limit(120s)
   first = open_tab("/")
   paste_over(first, "# At first")
   wait(1s)
   var tabs = [first, open_tab("/")], texts: List<Text> = ["# At first", "# At first"]
   var latest = "# At first"
-  for number, move in moves {
-    at = if move.is_second_tab { 1 } else { 0 }
-
-    // Nobody gets from one tab to the other in an instant.
-    if not move.is_hurried or moves.get(number - 1)?.is_second_tab != move.is_second_tab {
-      wait(1s)
-    }
-
-    match move.act {
+  moves = [(0, Act.all[each(0..4)]), (each(0, 1), Act.all[each(0..4)]), (0, Act.reload)]
+  for number, (at, act) in moves {
+    // There's only time to save on the way from one tab to the other.
+    if moves.get(number - 1) is some(last) and last.0 != at { wait(1s) }
+    match act {
       :paste => {
         (texts[at], latest) = ("# Paste {number}", "# Paste {number}")
         paste_over(tabs[at], latest)

@@ -48,7 +48,11 @@ action start_on(next: Work, notice: Text) {
   before = copy workspace.current
   workspace.replace_all(next)
   if before.is_worth_keeping() and await toasts.show_with_button(notice, "Undo", duration: 20s) {
-    workspace.replace_all(before)
+    if workspace.current == next {
+      workspace.replace_all(before)
+    } else {
+      start_on(before, "Put the earlier work back.")
+    }
   }
 }
 
