@@ -55,3 +55,18 @@ test "the frame over the lanes spans the percentile's range" {
   expect ((frame.x - plot.x) / plot.width).is_near(0.376, 0.002)
   expect (frame.width / plot.width).is_near(0.812 - 0.376, 0.002)
 }
+
+test "the keyboard can reach each count that a lane shows under the pointer" {
+  tab = open_small()
+  tab.press_in(css("summary", text: "Each server's counts"), "enter")
+  expect shown(tab, ".counts dt, .counts dd") == [
+    "old",
+    "up to 100 ms: 60 uploads",
+    "100 ms – 1 s: 39 uploads",
+    "over 1 s: 1 upload",
+    "new",
+    "up to 200 ms: 80 uploads",
+    "200 ms – 500 ms: 20 uploads",
+    "over 500 ms: 0 uploads",
+  ]
+}
