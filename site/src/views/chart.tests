@@ -1,5 +1,6 @@
-import test_tabs { css }
+import test_tabs { css, open_tab }
 
+import ../examples { Example }
 import ../page_helpers { open_small, shown }
 
 with test_tabs
@@ -69,4 +70,24 @@ test "the keyboard can reach each count that a lane shows under the pointer" {
     "200 ms – 500 ms: 20 uploads",
     "over 500 ms: 0 uploads",
   ]
+}
+
+test "every tooltip on every example's lanes is in the list of counts" {
+  tab = open_tab("/")
+  tab.click("Examples")
+  tab.click(Example.all[each(0..Example.all.size)].title)
+  var tips = List<Text?>()
+  for lane in 1..=tab.count(css(".lane")) {
+    parts = ".lane:nth-child({lane}) [data-tip]"
+    for part in 1..=tab.count(css(parts)) {
+      tips.push(tab.attribute(css("{parts}:nth-child({part})"), "data-tip"))
+    }
+  }
+
+  for summary in tab.texts(css(".answer summary")) {
+    tab.press_in(css("summary", text: summary), "enter")
+  }
+
+  expect tips.filter_map(tip => tip.map(it => it.replace("\u{a0}", " ")))
+    == shown(tab, ".counts dt, .counts dd")
 }
