@@ -49,3 +49,24 @@
   color: var(--muted-foreground);
   font-size: 0.75rem;
 }
+
+.counts {
+  margin: 0.35rem 0 0 var(--gutter);
+  font-size: 0.75rem;
+}
+
+.counts summary { color: var(--primary-text); }
+
+.counts dl {
+  display: grid;
+  grid-template-columns: repeat(auto-fill, minmax(min(13rem, 100%), 1fr));
+  gap: 0.75rem;
+  margin: 0.5rem 0 0;
+}
+
+.counts dt {
+  font-weight: 600;
+  overflow-wrap: anywhere;
+}
+
+.counts dd { margin: 0; }

@@ -21,7 +21,21 @@ pub view Lanes(axis: TimeAxis, range: Span) {
   <p class="note">
     "Each server's own buckets. A stronger color holds more, and the hatched one causes the most doubt."
   </p>
+  <details class="counts">
+    <summary>"Each server's counts"</summary>
+    <dl>
+      for own in @by_source key own[0].series {
+        source = workspace.intake.sources.get(own[0].series) else continue
+        <div>
+          <dt>{source.name}</dt>
+          for i, bucket in own key i { <dd>{count_text(bucket)}</dd> }
+        </div>
+      }
+    </dl>
+  </details>
 }
+
+fn count_text(bucket: Bucket) -> Text { "{bucket_text(bucket.span)}: {uploads(bucket.count)}" }
 
 view Lane(axis: TimeAxis, buckets: [Bucket]) {
   source = workspace.intake.sources.get(buckets[0].series) else return
@@ -31,7 +45,7 @@ view Lane(axis: TimeAxis, buckets: [Bucket]) {
     <span class="name" data-tip={source.name}>{source.name}</span>
     for i, bucket in buckets key i {
       left = axis.x(bucket.span.low)
-      label = "{bucket_text(bucket.span)}: {uploads(bucket.count)}"
+      label = count_text(bucket)
       <div
         class="bucket"
         class.open-ended={bucket.span.is_open_ended()}
