@@ -111,7 +111,7 @@ data Ending { sample: Sample, spans: List<Span>, is_running: Bool }
 
 // Running totals carry on where the same edges are only written another way.
 fn Ending.carried_to(self, spans: List<Span>?) -> List<Sample> {
-  if @is_running and @spans == spans { [@sample] } else { [] }
+  if @is_running and @spans == spans { [Sample { ..@sample, follows_restart: false }] } else { [] }
 }
 
 // Whether running totals that begin a run might have carried on after all. Lost lines or a mistyped

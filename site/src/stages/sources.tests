@@ -61,6 +61,11 @@ test "running totals after counts per interval are questioned if the edges are t
   expect intake_of(text).sources[1].odd_restarts == odd
 }
 
+test "a row that's marked as a restart doesn't settle how the next table counts" {
+  intake = intake_of("server a\nedges 1s\n0:01 9 1 restart\nle 1s\n0:02 10 11")
+  expect intake.sources.map(it => it.counting.basis) == [:stated, :guess]
+}
+
 test "a unit that's given later holds for the whole run" {
   source = intake_of("server a\nedges 2\n0:00 5 1\nedges 2ms\n0:01 6 1").sources[0]
   expect source.unit.basis == :stated and source.series.spans == [span(0, 2), above(2)]
