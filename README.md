@@ -11,16 +11,27 @@ It's written in Stet, whose pages are experimental. It has only been tried in Ch
 
 ## Open questions
 
-An unticked name is to affect no range, verdict or merged count. What it counted never does, but its
-being in the paste still can. Should either of these change?
+The first four can give a false “Met” with no warning beside it. Each follows the rules as they stand.
 
-- **Its scrape can be where a ticked histogram stood at zero,** if that histogram first appears later.
-  The rule for new histograms asks for this, and it's right if each scrape is pasted whole. If the two
-  names come from different pages of one server, fetched at different times, it brings in old
-  uploads. The only sign is that the restart stage lists the histogram as having appeared.
-- **It can part a table from its server's later scrapes.** With one name and no other labels, they're
-  one history, and the first scrape's step runs from the table's last row. With a second name, even unticked, that
-  scrape's uploads are left out with the warning about late servers.
+1. **Should a smaller histogram's fall count when the busiest is missing?** Say that the 200s are
+   trimmed from one scrape, in which the 504s were reset. All the 200s' old uploads then come in,
+   though their total never fell. The rule for restarts asks for this, but one small label's reset
+   isn't meant to do it. The page could warn whenever a busier histogram was missing.
+2. **Should a scrape with only other names be where a histogram stood at zero?** The rule for new
+   histograms asks for this, and it's right if each scrape is pasted whole. If two pages of one server
+   were fetched even a second apart, it brings in old uploads, and an unticked name has changed the
+   answer. The only sign is that the restart stage lists the histogram as having appeared. The page
+   could warn of that, or leave those counts out and risk losing a new histogram's first uploads.
+3. **Should clock times that are out of order be questioned?** Rows are sorted by time. So 12:55 and
+   then 1:00 on a 12-hour clock, or rows pasted newest first across midnight, are put the wrong way
+   round, and look like a restart. The page could warn when sorting makes a total fall.
+4. **Should a table that overlaps its server's labeled scrapes be questioned?** They're taken for
+   different histograms, so uploads that are in both count twice. The page could warn of that.
+5. **Should a doubtful restart still count?** One in which no total fell is warned of, but all of its
+   running total is accepted. Leaving the step out would lose a real upgrade's first uploads instead.
+6. **Should an unticked name part a table from its server's later scrapes?** With one name and no other
+   labels they're one history, and the first scrape's step runs from the table's last row. With a
+   second name, even unticked, that step's uploads are left out with the warning about late servers.
 
 ## Using it
 
@@ -140,13 +151,15 @@ Each of these is proved of one stage, for whatever it's given.
   way, and nothing is met with no requests.
 - **A percentile lies in its range** wherever the requests fell, and no narrower range would do.
 - In each row of the merged distribution, both the real number of requests and the estimate are
-  between its "at least" and "at most".
+  between its "at least" and "at most". That's for the row's exact edges, which the CSV has. The page
+  shows them to four digits.
 - A step is accepted exactly when its histogram is switched on and all of the step is in the window.
 - Given a histogram's snapshots with one set of edges, each ends one step, unless its cumulative
   counts fall along the row, which is reported. A step begins at the snapshot before it, for running
   totals and counts per interval alike. A first step, or one in which the histogram appeared, holds
   all that it had counted, and begins when it stood at zero, if that's known. Finding where a
-  histogram appeared or changed its edges is only tested.
+  histogram appeared or changed its edges, and carrying totals on from a table to a scrape or between
+  kinds of table, are only tested.
 - If a histogram's edges are accepted, its buckets end at them, with no gap or overlap. Turning the
   edges into nanoseconds is only tested.
 - Given each histogram's total in each scrape, a server's restarts are exactly those pairs of its own
@@ -155,11 +168,12 @@ Each of these is proved of one stage, for whatever it's given.
   No table is changed, nor anything by another server's restart. Telling servers apart and reading
   off the totals are only tested.
 - When names are asked about, just the ticked ones are chosen. Ticking or unticking a name chooses or
-  drops that name alone, and a list of several stays up. **Whatever counts and edges an unticked
-  histogram's snapshots have, the counted histograms' buckets and steps are the same.** That says
-  nothing of adding or removing such a snapshot, which is only tested, and has the exceptions under
-  "Open questions" and in the limits above. Noticing that a scrape has several names or a histogram
-  is unplaced, and the ledger's count for unticked names, are only tested too.
+  drops that name alone, and a list of several stays up.
+- **Whatever counts and edges an unticked histogram's snapshots have, the counted histograms' buckets
+  and steps are the same.** That says nothing of adding or removing such a snapshot, which is only
+  tested, and has the exceptions under "Open questions" and in the limits above. Noticing that a scrape
+  has several names or a histogram is unplaced, and the ledger's count for unticked names, are only
+  tested too.
 - A percentile's range is only rounded outward, by at most a thousandth at each end. A share that's
   rounded down or up moves only that way, by under 0.01%. Choosing the way for each share, and writing
   the digits, are only tested.
@@ -182,8 +196,11 @@ ranking the doubt, where the window begins, the warnings, and all that's drawn o
   They have their own edges, units and scrape times. They crash, and their upgrades change names,
   labels, edges and units. Their scrapes are late, damaged, unplaced and mixed with other histograms,
   and some have only unticked names. They only restart where the rules above can see it.
-- A slow, plain version of the rules for scrapes gives the steps and the ledger's count for unticked
-  names. It's compared on those servers, and on counts that rise, fall and go missing at random.
+- A slow, plain version of the rules for scrapes gives the steps, the doubtful restarts and the
+  ledger's count for unticked names. It's compared on those servers, and on counts that rise, fall and
+  go missing at random.
+- Generated pastes check that each snapshot goes to its own server however its heading is damaged, and
+  to its own day around midnight. Others write one server's totals in every form, and with slips.
 - Generated ranges and shares are read back from their text, and compared with the exact ones.
 - Page tests compare the figures and drawings with answers that were worked out separately.
 
@@ -230,7 +247,7 @@ you overrule it, and warns beside the answer when the evidence is thin or a line
 | In site/src | |
 |-|-|
 | reading/ | Turns the paste into snapshots |
-| stages/ | Orders them, finds new histograms and servers' restarts, and recognizes what their counts mean. unticked.stet states the promise about unticked names |
+| stages/ | Places them in time, finds new histograms and servers' restarts, and recognizes what their counts mean. unticked.stet states the promise about unticked names |
 | rules/ | The ticked names, restarts, differences, the window, the merge and the bounds. guarantees.stet states the promises about real times |
 | workspace.stet | The page's state, and the stages joined up |
 | charts/, views/ | The geometry of the drawings, and the markup |
