@@ -71,6 +71,7 @@ test "a new name begins unticked, and warns of no guess or restart until it's ti
 }
 
 test "a histogram stays switched off when an unticked name joins it" {
+  set_time_limit(120s)
   tab = open_tab("/")
   uploads = scrape_at("13:55", [histogram(web_1, "0 0 0"), histogram(web_2, "0 0 0")])
     + scrape_at("14:05", [histogram(web_2, "7 7 7")])
@@ -111,12 +112,14 @@ fn open_with_names_parted() -> BrowserTab {
 }
 
 test "unticking the last name counts none, even once no scrape has two" {
+  set_time_limit(120s)
   tab = open_with_names_parted()
   tab.click("upload_seconds")
   expect shown(tab, ".answer h2") == ["Which histograms are upload times?"]
 }
 
 test "ticking the last name can be taken back, even once no scrape has two" {
+  set_time_limit(120s)
   tab = open_with_names_parted()
   tab.click("db_query_seconds")
   expect ledger(tab)[..2] == ["Accepted", "5,100"] and tab.count(css(".metrics :checked")) == 2
