@@ -32,6 +32,15 @@ pub fn Work.with_text(self, text: Str) -> Work {
   Work { ..self, text, choices: Map(), ticks: Map(), stretch: none }
 }
 
+// A chosen window only lasts while the snapshots have the times that it was chosen among.
+pub fn Work.stretch_in(self, usual: Stretch) -> Stretch {
+  if @stretch is some(chosen) and chosen.times == usual.times { chosen } else { usual }
+}
+
+pub fn Work.choose_window(edit self, usual: Stretch, first: Size, last: Size) {
+  @stretch = Stretch { times: usual.times, first, last }
+}
+
 pub fn Work.is_worth_keeping(self) -> Bool {
   not Example.all.any(example => self == Work.example(example))
 }

@@ -49,19 +49,12 @@ pub live own_edges = @current.own_edges
 pub live share = @current.share
 pub live targets = @current.targets
 live ticks = @current.ticks
-live chosen_stretch = @current.stretch
 
 live paste = read_paste(@text)
 pub live intake = take_in(@paste, @choices, @ticks)
 pub live series = @intake.series()
 live usual = usual_stretch(@intake.sources)
-
-// A chosen window only lasts while the snapshots have the times that it was chosen among.
-pub live stretch = if @chosen_stretch is some(chosen) and chosen.times == @usual.times {
-  chosen
-} else {
-  @usual
-}
+pub live stretch = @current.stretch_in(@usual)
 
 pub live combined =
   combine(@series, @stretch.window(), buckets => grid_for(buckets, @grid_kind, @own_edges))
@@ -88,7 +81,7 @@ pub fn tick(name: Str, is_ticked: Bool) {
 pub fn choose(source_id: Str, chosen: Choices) { @current.choices[source_id] = chosen }
 
 pub fn choose_window(first: Size, last: Size) {
-  @current.stretch = Stretch { times: @usual.times, first, last }
+  @current.choose_window(@usual, first, last)
 }
 
 pub fn choose_grid(kind: GridKind) { @current.grid_kind = kind }
