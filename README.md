@@ -133,6 +133,19 @@ These rules have limits:
 - Their times also help to place other lines, as any line's do: a clock time on its day, a snapshot
   with no time, and a line that was left out.
 
+## The window
+
+- An end that you've moved keeps its time through edits and reloads, even at the slider's limit. If
+  no snapshot has that time any more, it's a stop of its own until you move it again.
+- An end that you haven't moved follows the paste, but never passes the other end.
+- Clear, Open files and the examples start afresh. Pasting over the text is an edit.
+- A paste with no dates numbers its days from its earliest snapshot. If an edit renumbers them, or
+  adds or removes the dates, a moved end stays with the snapshots that it was chosen among.
+
+That has a limit. Those snapshots are recognized by their clock times and counts, from a sample of
+200 whose counts had changed. If none is left, a moved end keeps its clock time, and goes on the day
+when the old paste would overlap the new one most, or else come nearest to it.
+
 ## The rules that it keeps
 
 ### Proved
@@ -154,6 +167,10 @@ Each of these is proved of one stage, for whatever it's given.
   between its "at least" and "at most". That's for the row's exact edges, which the CSV has. The page
   shows them to four digits.
 - A step is accepted exactly when its histogram is switched on and all of the step is in the window.
+- **An end of the window that you've moved keeps its time of day, whatever the paste has.** If the
+  paste has dates and had them then, it keeps its date too. An end that you haven't moved is where
+  it usually is, unless it would pass the other, and then it's at that one. Recording a move, saving
+  it, and finding its day without dates are only tested.
 - Given a histogram's snapshots with one set of edges, each ends one step, unless its cumulative
   counts fall along the row, which is reported. A step begins at the snapshot before it, for running
   totals and counts per interval alike. A first step, or one in which the histogram appeared, holds
@@ -190,7 +207,7 @@ begins. Wherever the compiler can't prove that, breaking it is a panic and not a
 
 That's all the rest: reading the paste, recognizing units and kinds of count, putting snapshots in
 order, passing each stage's output to the next, how an estimate is shared out within its bounds,
-ranking the doubt, where the window begins, the warnings, and all that's drawn or exported.
+ranking the doubt, where the window usually begins, the warnings, and all that's drawn or exported.
 
 - Simulated servers, whose uploads' real times are known, check the pipeline from the pasted text on.
   They have their own edges, units and scrape times. They crash, and their upgrades change names,
@@ -201,6 +218,7 @@ ranking the doubt, where the window begins, the warnings, and all that's drawn o
   go missing at random.
 - Generated pastes check that each snapshot goes to its own server however its heading is damaged, and
   to its own day around midnight. Others write one server's totals in every form, and with slips.
+- Generated runs of moves, edits and reloads check the window against the real times of its ends.
 - Generated ranges and shares are read back from their text, and compared with the exact ones.
 - Page tests compare the figures and drawings with answers that were worked out separately.
 
@@ -247,7 +265,7 @@ you overrule it, and warns beside the answer when the evidence is thin or a line
 | In site/src | |
 |-|-|
 | reading/ | Turns the paste into snapshots |
-| stages/ | Places them in time, finds new histograms and servers' restarts, and recognizes what their counts mean. unticked.stet states the promise about unticked names |
+| stages/ | Places them in time, finds new histograms and servers' restarts, and recognizes what their counts mean. ends.stet keeps the window's moved ends, and unticked.stet states the promise about unticked names |
 | rules/ | The ticked names, restarts, differences, the window, the merge and the bounds. guarantees.stet states the promises about real times |
 | workspace.stet | The page's state, and the stages joined up |
 | charts/, views/ | The geometry of the drawings, and the markup |

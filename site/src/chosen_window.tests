@@ -1,6 +1,8 @@
 // What the page shows when the paste is edited after the window has been chosen.
-import test_tabs { BrowserTab, open_tab }
+import json
+import test_tabs { BrowserTab, css, open_blank_tab, open_tab, wait }
 
+import ./examples { Example }
 import ./page_helpers { ledger, paste_over, shown, verdict }
 import ./scrape_helpers { histogram, scrape_at, web_1 }
 
@@ -41,4 +43,65 @@ test "a start that was moved keeps its time when its scrape is deleted" {
   expect answer(tab) == ["14:05 to 14:15", "100", "Met"]
   expect shown(tab, ".caveat")
     == ["Left out 10,100 uploads that may have been in the window or outside it. See the window"]
+}
+
+test "a thumb that leaves a stop with no snapshot shows where it has gone" {
+  set_time_limit(120s)
+  tab = open_tab("/")
+  paste_over(tab, scrapes([0, 1, 2]))
+  tab.type("End of the window", "2")
+  paste_over(tab, scrapes([0, 2, 3]))
+  tab.press_in("End of the window", "right")
+  expect answer(tab)[0] == "14:00 to 14:10" and tab.value("End of the window") == "2"
+  tab.press_in("End of the window", "right")
+  expect answer(tab)[0] == "14:00 to 14:15"
+}
+
+test "Clear, Open files and the examples start afresh, and Undo brings the window back" {
+  set_time_limit(120s)
+  tab = open_at_incident()
+  match each("Clear", "Open files", "Examples") {
+    "Clear" => tab.click("Clear")
+    "Examples" => {
+      tab.click("Examples")
+      tab.click(Example.by_hand.title)
+    }
+    else => {
+      tab.add_file("a.txt", "text/plain", scrapes([0, 1]).bytes)
+      tab.drop_files(css(".editor"), ["a.txt"])
+    }
+  }
+
+  paste_over(tab, scrapes([0, 1, 2, 3]))
+  expect answer(tab)[0] == "14:00 to 14:15"
+  tab.click("Undo")
+  expect answer(tab)[0] == "14:05 to 14:10"
+}
+
+// The start was moved to the second of `times`.
+fn old_work(times: Str) -> Text {
+  text = json.encode(scrapes([0, 1, 2]))
+  `{"text":` + text + `,"stretch":{"times":[` + times + `],"first":2,"last":3}}`
+}
+
+test "an earlier version's window opens as it was last shown, and then outlasts edits" {
+  set_time_limit(120s)
+  (times, start) = each(("50400,50700,51000", "14:05"), ("0,60,120", "14:00"))
+  tab = open_blank_tab()
+  tab.store(:local, "work", old_work(times))
+  tab.visit("/")
+  expect shown(tab, "#window .outcome") == ["{start} to 14:10"]
+  paste_over(tab, scrapes([0, 1, 2, 3]))
+  expect shown(tab, "#window .outcome") == ["{start} to 14:15"]
+}
+
+test "opening a tab's old window doesn't replace the work that was changed last" {
+  set_time_limit(120s)
+  tab = open_blank_tab()
+  tab.store(:session, "tab-work", old_work("50400,50700,51000"))
+  tab.store(:local, "work", `{"text":"# The latest"}`)
+  tab.visit("/")
+  wait(1s)
+  expect shown(tab, "#window .outcome") == ["14:05 to 14:10"]
+  expect open_tab("/").value("Snapshots") == "# The latest"
 }

@@ -2,10 +2,12 @@
 import json { Json }
 
 import ./examples { Example }
+import ./reading/paste { read_paste }
 import ./rules/bounds { Share, Target }
 import ./rules/selection { Ticks }
 import ./stages/common_edges { GridKind }
-import ./stages/sources { Choices }
+import ./stages/ends { Ends, PasteTimes }
+import ./stages/sources { Choices, take_in }
 import ./stages/stops { Stretch }
 
 pub data Work {
@@ -13,6 +15,8 @@ pub data Work {
   // These are kept by the source's id.
   choices: Map<Text, Choices> = Map(),
   ticks: Ticks = Map(),
+  ends: Ends = Ends {},
+  // Only work that an earlier version saved has this, in place of `ends`.
   stretch: Stretch? = none,
   grid_kind: GridKind = :round,
   own_edges: Text = "300ms 1s 3s",
@@ -29,16 +33,19 @@ pub fn Work.example(example: Example) -> Work {
 
 // Other snapshots, to be asked the same questions.
 pub fn Work.with_text(self, text: Str) -> Work {
-  Work { ..self, text, choices: Map(), ticks: Map(), stretch: none }
+  Work { ..self, text, choices: Map(), ticks: Map(), ends: Ends {} }
 }
 
-// A chosen window only lasts while the snapshots have the times that it was chosen among.
-pub fn Work.stretch_in(self, usual: Stretch) -> Stretch {
-  if @stretch is some(chosen) and chosen.times == usual.times { chosen } else { usual }
-}
+// An earlier version's window opens as it was last shown. It only held while the snapshots had the
+// times that it was chosen among.
+pub fn Work.brought_up_to_date(take self) -> Work {
+  chosen = @stretch.take() else return self
+  times = PasteTimes(take_in(read_paste(@text), @choices, @ticks).sources)
+  if chosen.times == times.usual.times {
+    @ends = Ends {}.moved_to(times, chosen.first, chosen.last)
+  }
 
-pub fn Work.choose_window(edit self, usual: Stretch, first: Size, last: Size) {
-  @stretch = Stretch { times: usual.times, first, last }
+  self
 }
 
 pub fn Work.is_worth_keeping(self) -> Bool {

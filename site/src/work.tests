@@ -1,10 +1,6 @@
 // The window's ends are moved, and the paste is edited, in any order.
 import json
 
-import ./reading/paste { read_paste }
-import ./stages/sources { take_in }
-import ./stages/stops { usual_stretch }
-
 // Since the first hour that a snapshot can have, which may be on the day before the others.
 type Hour = Int where 0 <= it <= 11
 type HourOfDay = Int where 0 <= it <= 23
@@ -19,8 +15,8 @@ fn table_of(hours: [Int], has_dates: Bool) -> Text {
   "le 1s\n{rows.join("")}"
 }
 
-fn usual_of(work: Work) -> Stretch {
-  usual_stretch(take_in(read_paste(work.text), Map(), Map()).sources)
+fn times_of(work: Work) -> PasteTimes {
+  PasteTimes(take_in(read_paste(work.text), Map(), Map()).sources)
 }
 
 // What the engineer has pasted and moved, in real hours. "The start" is -1.
@@ -42,8 +38,8 @@ test "an end that was moved keeps its time, and the other follows the paste" (
 ) {
   var work = Work {}, truth = Truth {}
   for act in acts {
-    (usual, stops) = (usual_of(work), truth.stops())
-    shown = work.stretch_in(usual)
+    (times, stops) = (times_of(work), truth.stops())
+    shown = work.ends.stretch_in(times)
     match act {
       :paste(hours, has_dates) => {
         truth.hours = Set.of(hours.map(hour => Int(origin) + hour)).keys().sorted()
@@ -54,20 +50,54 @@ test "an end that was moved keeps its time, and the other follows the paste" (
       :move_start(pick) => {
         stop = Int(pick) % (shown.last + 1)
         if stop != shown.first { truth.start = stops[stop] }
-        work.choose_window(usual, stop, shown.last)
+        work.ends = work.ends.moved_to(times, stop, shown.last)
       }
       :move_end(pick) => {
         stop = shown.first + Int(pick) % (stops.size - shown.first)
         if stop != shown.last { truth.end = stops[stop] }
-        work.choose_window(usual, shown.first, stop)
+        work.ends = work.ends.moved_to(times, shown.first, stop)
       }
-      :reload => work = json.decode<Work>(json.encode(work))
+      :reload => work = json.decode<Work>(json.encode(work)).brought_up_to_date()
     }
 
     // The stops are in order and under a day apart, so their clock times tell them apart.
-    now = work.stretch_in(usual_of(work))
+    now = work.ends.stretch_in(times_of(work))
     expect now.times.map(at => at.floor_mod(86_400) / 3600) == truth.stops()[1..].map(it => it % 24)
     expect (now.times.last() else 0) - (now.times.first() else 0) < 86_400
     expect (truth.stops()[now.first], truth.stops()[now.last]) == truth.window()
   }
+}
+
+type Reach = Int where 1 <= it <= 90
+
+// An idle server has the same counts on every day, so it can't show which is which.
+fn days_around(hour: Int, before: Reach, after: Reach) -> Text {
+  hours = List.filled_by(before + after + 1, i => hour - before + i)
+  idle = hours.map(it => "{it % 24}:00 0 0\n").join("")
+  "le 1s\n{idle}{table_of(hours, false)}"
+}
+
+test "a moved end keeps its day, however a long paste with no dates grows or shrinks" (
+  hour: HourOfDay,
+  was: (Reach, Reach),
+  now: (Reach, Reach),
+) {
+  var work = Work { text: days_around(96 + hour, was.0, was.1) }
+  work.ends = work.ends.moved_to(times_of(work), was.0 + 1, was.0 + was.1 + 1)
+  work.text = days_around(96 + hour, now.0, now.1)
+  expect work.ends.stretch_in(times_of(work)).first == now.0 + 1
+}
+
+test "a moved end with a date stays on that date" {
+  var work = Work { text: table_of([1, 2, 3], true) }
+  work.ends = work.ends.moved_to(times_of(work), 2, 3)
+  work.text = table_of([25, 26, 27], true)
+  expect work.ends.stretch_in(times_of(work)).text() == "2027-01-01 02:00 to 2027-01-02 03:00 UTC"
+}
+
+test "a moved end that's left on the day before a paste with no dates has no date either" {
+  var work = Work { text: table_of([22, 23, 24, 25], false) }
+  work.ends = work.ends.moved_to(times_of(work), 2, 4)
+  work.text = table_of([24, 25], false)
+  expect work.ends.stretch_in(times_of(work)).text() == "23:00 to 01:00 on day 2"
 }

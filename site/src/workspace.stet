@@ -7,15 +7,15 @@ import ./rules/bucket { total }
 import ./rules/doubt
 import ./rules/merge { combine }
 import ./stages/common_edges { GridKind, grid_for }
+import ./stages/ends { PasteTimes }
 import ./stages/sources { Choices, take_in }
-import ./stages/stops { Stretch, usual_stretch }
 import ./work { Work }
 
 // Each tab has its own work, and a new one starts from whichever was changed last.
 live shared = storage.slot("work", Work.example(:upgrade))
 live own = storage.slot("tab-work", Work {}, area: :session)
 
-pub var current = @own.found else @shared.value
+pub var current = (@own.found else @shared.value).brought_up_to_date()
 
 // This counts the times that all the work was replaced, so that fields know to start over.
 pub var edition = 0
@@ -23,7 +23,8 @@ pub var edition = 0
 task save_soon {
   restart on @current
 
-  if @own.found is none { @own.set(@current) }
+  // Opening work isn't a change to it, so it doesn't become what new tabs start from.
+  if @own.found is none or @own.value.stretch is not none { @own.set(@current) }
   await sleep(300ms)
   save()
 }
@@ -49,12 +50,13 @@ pub live own_edges = @current.own_edges
 pub live share = @current.share
 pub live targets = @current.targets
 live ticks = @current.ticks
+live ends = @current.ends
 
 live paste = read_paste(@text)
 pub live intake = take_in(@paste, @choices, @ticks)
 pub live series = @intake.series()
-live usual = usual_stretch(@intake.sources)
-pub live stretch = @current.stretch_in(@usual)
+live times = PasteTimes(@intake.sources)
+pub live stretch = @ends.stretch_in(@times)
 
 pub live combined =
   combine(@series, @stretch.window(), buckets => grid_for(buckets, @grid_kind, @own_edges))
@@ -81,7 +83,7 @@ pub fn tick(name: Str, is_ticked: Bool) {
 pub fn choose(source_id: Str, chosen: Choices) { @current.choices[source_id] = chosen }
 
 pub fn choose_window(first: Size, last: Size) {
-  @current.choose_window(@usual, first, last)
+  @current.ends = @ends.moved_to(@times, first, last)
 }
 
 pub fn choose_grid(kind: GridKind) { @current.grid_kind = kind }

@@ -79,11 +79,14 @@ fn Timeline.period(self) -> Period? {
   Period { from: try times.min(), to: try times.max() }
 }
 
-data Period { from: Seconds, to: Seconds }
+pub data Period { from: Seconds, to: Seconds }
+
+// Times that were pasted with no date begin on the first day of 1970.
+pub fn Period.is_dated(self) -> Bool { not (0 <= @from < day) }
 
 // The whole days by which to move it, so that it begins within a day of the others and overlaps
 // them the most, or else comes nearest.
-fn Period.shift_toward(self, others: Period) -> Seconds {
+pub fn Period.shift_toward(self, others: Period) -> Seconds {
   sooner = midnight_of(others.from - @from)
   later = sooner + day
   if (@overlap(later, others), -later.abs()) > (@overlap(sooner, others), -sooner.abs()) {

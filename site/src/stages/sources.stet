@@ -2,7 +2,7 @@
 import json { Json }
 
 import ../reading/snapshot { Gap, Layout, Paste, Problem, Unit }
-import ../rules/bucket { Nanos, Span, forever }
+import ../rules/bucket { Count, Nanos, Span, forever }
 import ../rules/counters { Sample, Seconds, Step, Zero, any_fell, per_bucket, step_between, steps }
 import ../rules/restarts { Restarts }
 import ../rules/selection { Selection, Ticks, select }
@@ -34,6 +34,8 @@ pub data Source {
   shape: Finding<Shape>,
   counting: Finding<Counting>,
   series: Series,
+  // Each snapshot's time, and the sum of its counts as they're written.
+  sums: List<(Seconds, Count)>,
   odd_restarts: List<Seconds>,
 }
 
@@ -175,6 +177,7 @@ fn Intake.add_run(
     shape,
     counting,
     series,
+    sums: run.map(it => (it.at, it.snapshot.counts.sum())),
     odd_restarts,
   })
 }

@@ -5,11 +5,11 @@ import time
 import ../rules/bucket { Count }
 import ../rules/counters { Seconds }
 import ../rules/window { TimeWindow, fate }
-import ./clocks { day }
+import ./clocks { Period, day }
 import ./sources { Source }
 
 // Stop 0 is before any snapshot, and each later one is a time in `times`, which has every
-// snapshot's. The window runs from stop `first` to stop `last`.
+// snapshot's and each moved end's. The window runs from stop `first` to stop `last`.
 pub data Stretch { times: List<Seconds>, first: Size, last: Size } where first <= last <= times.size
 
 pub Stretch is Json
@@ -69,6 +69,10 @@ pub fn Stretch.stop_at(self, when: Seconds?) -> Int {
   @times.partition_point(other => other < at) + 1
 }
 
+pub fn Stretch.period(self) -> Period? {
+  Period { from: try @times.first(), to: try @times.last() }
+}
+
 pub fn Stretch.window(self) -> TimeWindow {
   TimeWindow { from: @time_at(@first), to: @time_at(@last) else Int.min_value() }
 }
@@ -89,8 +93,9 @@ pub fn Stretch.label(self, when: Seconds?) -> Text {
   if @times.any(other => other % 60 != 0) { clock.add(":{now.second.zero_pad(2)}") }
   if @times.all(other => other.floor_div(day) == at.floor_div(day)) { return clock }
   if @is_dated() { return "{time.date(moment)} {clock}" }
-  if at < day { clock } else { "{clock} on day {at / day + 1}" }
+  days = at.floor_div(day) - @times[0].floor_div(day)
+  if days == 0 { clock } else { "{clock} on day {days + 1}" }
 }
 
-// Times that were pasted with no date begin on the first day of 1970.
-fn Stretch.is_dated(self) -> Bool { not (0 <= (@times.first() else 0) < day) }
+// Times that were pasted with no date begin on the first day of 1970. A moved end may be earlier.
+fn Stretch.is_dated(self) -> Bool { not @times.any(at => 0 <= at < day) }

@@ -58,7 +58,8 @@ view WindowSlider() {
   var thumbs = @chosen
 
   task follow_paste {
-    restart on @chosen
+    // A stop that no snapshot has goes when its thumb leaves it, which renumbers the later ones.
+    restart on workspace.stretch
 
     @thumbs = @chosen
   }

@@ -54,11 +54,13 @@ test "the window can take in what came before the first snapshots" {
   expect ledger(tab) == ["Accepted", "1,434", "Counted in all", "1,434"]
 }
 
-test "an empty window says so, and other snapshot times start it afresh" {
+test "an empty window says so, and stays empty while its end is before every snapshot" {
   tab = open_with(history)
   tab.type("End of the window", "1")
   expect tab.is_visible("No uploads were accepted") and tab.count(css(".targets li")) == 0
   tab.type("Snapshots", "le 1s\n1:00 1 1\n1:05 3 3\n1:10 9 9")
+  expect ledger(tab)[..2] == ["Accepted", "0"] and tab.is_visible("An empty window")
+  tab.type("End of the window", "4")
   expect ledger(tab)[..2] == ["Accepted", "8"] and tab.value("End of the window") == "3"
 }
 
