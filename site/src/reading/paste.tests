@@ -80,3 +80,31 @@ test "an @ line gives its time to the rows that have none" {
 }
 
 test "any text can be read" (text: Text) { _ = read_paste(text) }
+
+const prompt = "ann@box:~$ curl -s web-1:9100/metrics\n"
+
+// Three scrapes under one server line, each after a prompt. `second` is in place of the second.
+fn session(second: Str) -> Text {
+  "server web-1\n"
+    + scrape_at("14:00", [prompt, histogram("", "9000 10000 10000")])
+    + scrape_at("14:05", [second, histogram("", "9090 10100 10100")])
+    + scrape_at("14:10", [prompt, histogram("", "9150 10180 10200")])
+}
+
+test "the scrapes after a shell's prompt are read, under the server line in force" {
+  text = session(each(prompt, "$ curl localhost/metrics\n", "[ann@box ~]$\n", "box ~ $ ./scrape\n"))
+  expect problem_lines(text) == [3, 8, 13]
+  expect rows(text)
+    == ["web-1: 9000 10000 10000", "web-1: 9090 10100 10100", "web-1: 9150 10180 10200"]
+}
+
+test "any other stray line leaves out all that follows, even after a later prompt" {
+  text = session(each("sever web-2\n", "sever $web\n", "sever web-2 # costs 5$\n"))
+  expect problem_lines(text) == [3, 8, 13] and rows(text) == ["web-1: 9000 10000 10000"]
+}
+
+test "a table after a prompt is left out as far as the next server line, and the scrapes aren't" {
+  text =
+    session(prompt + each("le 1s\n", "") + "14:01 1 2\n") + "server b\n{prompt}le 1s\n14:00 3 4"
+  expect rows(text)[1..] == ["web-1: 9090 10100 10100", "web-1: 9150 10180 10200", "b: 3 4"]
+}
