@@ -57,9 +57,12 @@ Your work is kept in this browser.
 - Scraped lines are one server's when they agree in their `instance` label, their `job` label and any
   `server` line that names them. `server web-1` and `instance="web-1"` name the same one, and an empty
   label is the same as none. A `server` line that has a table of its own doesn't name scrapes.
-- A stray line, such as a shell's prompt, may be a `server` line with a slip in it. So once a `server`
-  line has snapshots under it, a stray one leaves out all that follows, as far as the next. A damaged
-  bucket's line doesn't, and nor does any line while no `server` line is in force.
+- A stray line may be a `server` line with a slip in it. So once a `server` line has snapshots under
+  it, a stray one leaves out all that follows, as far as the next. A damaged bucket's line doesn't,
+  and nor does any line while no `server` line is in force.
+- A stray line with a word that ends in `$`, before any `#`, is a shell's prompt. It's reported, and
+  tables after it are left out as for any stray line. Scrapes after it are read, under the `server`
+  line in force. Naming a histogram in its command, as `grep` does, doesn't make it a damaged line.
 - A histogram with neither an `instance` label nor a `server` line is *unplaced*, as those on a page
   straight from /metrics are. Each such set of labels is its own server. If two or more of these
   servers are being counted, one warning beside the answer and in the report says so, and suggests a
@@ -85,6 +88,8 @@ These rules have limits:
 - The restart stage lists eight new histograms and restarts at most, and marks the rest on the timeline.
 - Until a `server` line joins them, one unplaced set of labels can't show another's restart, or that
   it's new. The verdicts can then be wrong, with just that warning beside them.
+- A prompt's command isn't read, so another server's page needs its own `server` line. A prompt that
+  ends in `%` or `#` is an ordinary stray line, and so is anything else that a command prints.
 - An upgrade that changes the `instance` or the `job` makes a new server.
 
 ## When a whole server restarts
@@ -217,7 +222,8 @@ ranking the doubt, where the window usually begins, the warnings, and all that's
   ledger's count for unticked names. It's compared on those servers, and on counts that rise, fall and
   go missing at random.
 - Generated pastes check that each snapshot goes to its own server however its heading is damaged, and
-  to its own day around midnight. Others write one server's totals in every form, and with slips.
+  to its own day around midnight. Others have prompts between any two lines, or write one server's
+  totals in every form, and with slips.
 - Generated runs of moves, edits and reloads check the window against the real times of its ends.
 - Generated ranges and shares are read back from their text, and compared with the exact ones.
 - Page tests compare the figures and drawings with answers that were worked out separately.

@@ -5,7 +5,7 @@ import ./paste { read_paste }
 
 type Few = Int where 0 <= it <= 2
 type Form = table | raw_page | labeled_page | labeled_page_under_its_name
-type Flaw = mistyped_heading | prompt_for_heading | note_under_heading | damaged_line_under_heading
+type Flaw = mistyped_heading | command_for_heading | note_under_heading | damaged_line_under_heading
 
 data Block { server: Few, form: Form, flaw: Flaw? }
 
@@ -16,7 +16,7 @@ fn Block.write(self, number: Int) -> Text {
   top: Text = match @flaw {
     none => heading
     some(:mistyped_heading) => "sever {name}"
-    some(:prompt_for_heading) => "$ curl {name}/metrics"
+    some(:command_for_heading) => "curl {name}/metrics"
     some(:note_under_heading) => "{heading}\nUpload times"
     some(:damaged_line_under_heading) => "{heading}\n> other_bucket\{le=\"1\"} 5"
   }
@@ -28,7 +28,7 @@ fn Block.write(self, number: Int) -> Text {
   }
 }
 
-fn Block.has_heading(self) -> Bool { @flaw is not some(:mistyped_heading | :prompt_for_heading) }
+fn Block.has_heading(self) -> Bool { @flaw is not some(:mistyped_heading | :command_for_heading) }
 
 type Blocks = List<Block> where it.size <= 8
 
@@ -47,4 +47,21 @@ test "each snapshot goes to its own server, unless its heading is unreadable" (d
   }
 
   expect paste.problems.size == blocks.count(block => block.flaw is not none)
+}
+
+test "after a prompt, a table is left out and a scrape is read as if there were none" (
+  above: Block,
+  below: Blocks,
+) {
+  // The blocks below have a prompt in place of a heading.
+  if above.form == :labeled_page or not above.has_heading() { return }
+  var prompted = above.write(0), plain = above.write(0)
+  for i, block in below {
+    body = Block { ..block, flaw: none }.write(i + 1).cut('\n').1 else ""
+    prompted.add("$ curl web-{block.server}/metrics\n{body}")
+    plain.add(if block.form == :table { "\n\n\n" } else { "\n{body}" })
+  }
+
+  expect read_paste(prompted).snapshots == read_paste(plain).snapshots
+  expect read_paste(prompted).problems.size == read_paste(plain).problems.size + below.size
 }

@@ -16,6 +16,8 @@ type Reader {
   paste: Paste = Paste {},
   server: Heading<Text> = :absent,
   contents: Contents = :nothing,
+  // Whether a prompt has ended the server line for tables, though not for scrapes.
+  skips_tables: Bool = false,
   layout: Heading<Layout> = :absent,
   stamp: Heading<Stamp> = :absent,
   unnamed_tables: Int = 0,
@@ -48,6 +50,8 @@ fn Reader.read_line(edit self, line: Str, number: Int) {
     "edges" | "time" => @read_edges(:plain_table, words[1..])
     "le" => @read_edges(:le_table, words[1..])
     _ if first[0].is_digit() or first[0] == '-' => @read_counts(words, number)
+    _ if @server is not :broken and words.any(word => word.ends_with("$")) =>
+      @read_prompt(line, number)
     else => fail Unreadable {
       message: "A line begins with “server”, “edges” or a time, and not {quoted(first)}. "
         + @distrust_what_follows(line),
@@ -56,24 +60,48 @@ fn Reader.read_line(edit self, line: Str, number: Int) {
 }
 
 // A stray line may be a heading with a slip in it. It isn't another server's if it's part of a
-// scrape, or if this server has had nothing yet. Returns a sentence on what's left out.
+// scrape, or if this server has had nothing yet.
+fn Reader.may_begin_another_server(self, stray: Str) -> Bool {
+  @server is not :absent and @contents != :nothing and read_lost_line(stray, "") is none
+}
+
+// Returns a sentence on what's left out.
 fn Reader.distrust_what_follows(edit self, stray: Str) -> Text {
   @layout = :broken
-  if @server is :absent or @contents == :nothing or read_lost_line(stray, "") is not none {
-    return "Any rows under it are left out."
-  }
-
+  if not @may_begin_another_server(stray) { return "Any rows under it are left out." }
   @server = :broken
   "All that's under it is left out, as far as the next “server” line."
 }
 
+fn Reader.read_prompt(edit self, line: Str, number: Int) {
+  @layout = :broken
+  if @may_begin_another_server(line) { @skips_tables = true }
+  left_out = if @skips_tables {
+    "tables are left out as far as the next “server” line"
+  } else {
+    "any rows are left out"
+  }
+
+  message = "This is taken for a shell's prompt. Scrapes under it are read, but {left_out}."
+  @paste.problems.push(Problem { line: number, message })
+
+  // A bucket's line may have landed after it. A command that only names a histogram has lost none.
+  if line.contains("_bucket\{") { @note_lost(line, number) }
+}
+
+// A table that's left out for a prompt doesn't stop the server line from naming scrapes.
+fn Reader.note_table(edit self) {
+  if not @skips_tables { @contents = :table }
+}
+
 fn Reader.read_server(edit self, words: [Str]) {
-  (@layout, @contents) = (:absent, :nothing)
+  (@layout, @contents, @skips_tables) = (:absent, :nothing, false)
   @server = if words.is_empty() { :absent } else { :given(words.map(word => Text(word)).join(" ")) }
 }
 
 fn Reader.read_edges(edit self, format: Format, words: [Str]) {
-  (@layout, @contents) = (:broken, :table)
+  @layout = :broken
+  @note_table()
   if @server is :absent { @unnamed_tables += 1 }
   @layout = :given(read_layout(format, words))
 }
@@ -104,16 +132,14 @@ fn Reader.stamp_for(self, own: Stamp) -> Stamp? {
 fn Reader.read_counts(edit self, words: [Str], line: Int) {
   layout = match @layout {
     :given(given) => given
-    :broken => {
-      @contents = :table
-      return
-    }
+    :broken => return @note_table()
     :absent => fail Unreadable {
       message: "These counts need a line such as “edges ms 100 250 1000 inf” above them.",
     }
   }
 
   row = read_row(words, layout)
+  if @skips_tables { return }
   server: Text = match @server {
     :given(name) => name
     :broken => return

@@ -54,7 +54,7 @@ test "a table under a mistyped server line doesn't go to the server before it" {
 test "a scrape under a stray line isn't counted as a second server" {
   text = "server a\n"
     + scrape_at("14:00", [histogram("", "1 2 3")])
-    + "$ curl localhost/metrics\n"
+    + "curl localhost/metrics\n"
     + scrape_at("14:05", [histogram("", "4 5 6")])
 
   expect problem_lines(text) == [6]
@@ -107,4 +107,9 @@ test "a table after a prompt is left out as far as the next server line, and the
   text =
     session(prompt + each("le 1s\n", "") + "14:01 1 2\n") + "server b\n{prompt}le 1s\n14:00 3 4"
   expect rows(text)[1..] == ["web-1: 9090 10100 10100", "web-1: 9150 10180 10200", "b: 3 4"]
+}
+
+test "a bucket's line after a prompt is a lost line, but its name in a command isn't" {
+  (command, gaps) = each((`upload_seconds_bucket{le="1"} 5`, 1), ("grep upload_seconds_bucket", 0))
+  expect read_paste(session("$ {command}\n")).gaps["web-1"].size == gaps
 }
