@@ -1,0 +1,69 @@
+// What the page shows when the paste can't settle whether old uploads have been counted.
+import test_tabs { BrowserTab }
+
+import ./page_helpers { ledger, open_with, shown, verdict }
+import ./scrape_helpers { histogram, scrape_at, statuses, web_1 }
+
+with test_tabs
+
+const one_slip = "1 restart might be a slip in the counts."
+
+fn warns_of(tab: BrowserTab, warning: Str) -> Bool {
+  tab.click("Copy report")
+  shown(tab, ".caveat").count(it => it.starts_with(warning)) == 1
+    and tab.copied() is some(report)
+    and report.lines().has(warning)
+}
+
+const older =
+  "This step may hold older uploads, since it has more than all of its server's last scrape."
+
+const ok = web_1 + `,status="200"`
+const timed_out = web_1 + `,status="504"`
+
+test "a busy histogram that comes back after a small one's reset is questioned" {
+  set_time_limit(120s)
+  tab = open_with(
+    scrape_at("14:00", statuses(web_1, "9000 10000 10000", "0 0 20"))
+      + scrape_at("14:05", [histogram(timed_out, "0 0 3")])
+      + scrape_at("14:10", statuses(web_1, "9180 10200 10200", "0 0 3"))
+  )
+
+  expect ledger(tab)[..2] == ["Accepted", "10,203"] and warns_of(tab, one_slip)
+  expect shown(tab, ".restarts li") == [
+    "web-1 200 appeared between 14:05 and 14:10, and had counted 10,200 uploads. {older}",
+    "web-1 504 restarted between 14:00 and 14:05, then counted 3 uploads.",
+  ]
+  tab.click("Include web-1 200")
+  expect shown(tab, ".caveat") == []
+}
+
+test "uploads whose page was fetched a second after another are questioned" {
+  set_time_limit(120s)
+  queries = histogram(web_1, "4 5 5", name: "db_query_seconds")
+  tab = open_with(
+    scrape_at("14:00:00", [queries])
+      + scrape_at("14:00:01", [histogram(web_1, "9000 10000 10000")])
+      + scrape_at("14:05:00", [queries])
+      + scrape_at("14:05:01", [histogram(web_1, "9060 10080 10100")])
+  )
+
+  expect ledger(tab)[..2] == ["Accepted", "10,100"] and warns_of(tab, one_slip)
+  expect shown(tab, ".restarts li") == [
+    "web-1 upload_seconds appeared between 14:00:00 and 14:00:01, and had counted 10,000 uploads. {older}",
+  ]
+}
+
+test "a small histogram that appears, and outlasts a restart, isn't questioned" {
+  set_time_limit(120s)
+  tab = open_with(
+    scrape_at("14:00", [histogram(ok, "9000 10000 10000")])
+      + scrape_at("14:05", statuses(web_1, "9090 10100 10100", "0 0 20"))
+      + scrape_at("14:10", statuses(web_1, "90 100 100", "0 0 20"))
+  )
+
+  expect ledger(tab)[..2] == ["Accepted", "240"] and verdict(tab).starts_with("Missed:")
+  expect shown(tab, ".caveat, .restarts .warning") == []
+  tab.click("Include web-1 200")
+  expect ledger(tab)[..2] == ["Accepted", "40"] and shown(tab, ".caveat") == []
+}
