@@ -25,8 +25,9 @@ pub fn plain_outcome(all: [Scraped], ticked: [Text]) -> Outcome {
   for now in all {
     own = all.filter(it => it.server == now.server)
     step = step_to(now, own, ticked)
+    counted = own.filter(it => ticked.has(it.metric))
     if ticked.has(now.metric)
-        and is_questioned(now, step, own.filter(it => ticked.has(it.metric))) {
+        and (is_questioned(now, step, counted) or may_hold_older(now, step, counted)) {
       outcome.questioned.push(now.at)
     }
 
@@ -69,6 +70,21 @@ fn is_questioned(now: Scraped, step: PlainStep, counted: [Scraped]) -> Bool {
     and step.2.sum() == total(now)
     and 0 < total(last) <= total(now)
     and not meanwhile.any(it => shows_restart(it, meanwhile))
+}
+
+// Whether it appeared, came back or restarted with its server, though its own total didn't fall,
+// and then counted more than all of its server's last scrape.
+fn may_hold_older(now: Scraped, step: PlainStep, counted: [Scraped]) -> Bool {
+  is_from_zero = if previous(now, counted) is some(last) {
+    meanwhile = counted.filter(it => last.at <= it.at <= now.at)
+    total(last) <= total(now)
+      and (step.1 > last.at or meanwhile.any(it => shows_restart(it, meanwhile)))
+  } else {
+    step.1 != -1
+  }
+
+  earlier = scrape_before(now.at, counted)
+  is_from_zero and step.2.sum() > counted.filter(it => it.at == earlier).sum(total)
 }
 
 // Whether it was the busiest of those in both its scrape and the one before, and has fallen since.
