@@ -99,7 +99,7 @@ These rules have limits:
   restarted. Where several tie, a fall in any of them is enough.
 - Every scraped histogram of that server then counts from zero. A step that spans the restart holds
   all that its later snapshot counted, even if none of its own buckets fell. The restart stage lists
-  it as a restart, and never as a possible slip. Other servers and tables aren't touched.
+  it as a restart, which only the warnings below can question. Other servers and tables aren't touched.
 - If only a less busy histogram falls, the others that are in both scrapes go by their own buckets.
 - A histogram that's switched off can still show a restart. An unticked name never shows one, and a
   scrape with no readable histogram of a counted name is passed over, so that it can't hide one.
@@ -115,6 +115,25 @@ These rules have limits:
 - The rules above for histograms that appear still apply. One that's new or comes back after a restart
   is listed as having appeared. One whose earlier lines were all left out has no step to span the
   restart, so its first counts still go under "Before a server's first snapshot".
+
+## Warnings that uploads may be counted wrongly
+
+The paste can't settle these, so each is warned of beside the answer and in the report. No warning
+changes a count, a range or a verdict. Possible slips are counted on the histograms that are switched
+on, whatever the window, and the restart stage says what to check for each.
+
+- **Older uploads.** A scraped histogram can count from zero though its own total didn't fall, because
+  it appeared, came back, or its server restarted. Take the server's last scrape before that step's end
+  that has a readable histogram of a counted name, and add up those totals, switched off or not. With
+  no such scrape, take zero. If the step holds more than that, it's a possible slip.
+
+These warnings have limits:
+
+- A doubtful restart still counts, with all of its running total. Leaving the step out would lose a
+  real upgrade's first uploads instead.
+- Older uploads pass unwarned if they're no more than that scrape's sum, as when a quieter histogram
+  was trimmed from the paste, or another page of the server has a busier name that's counted.
+- A real new histogram is questioned too if its server had counted less than it.
 
 ## Which histograms are upload times
 
@@ -224,6 +243,8 @@ ranking the doubt, where the window usually begins, the warnings, and all that's
 - Generated pastes check that each snapshot goes to its own server however its heading is damaged, and
   to its own day around midnight. Others have prompts between any two lines, or write one server's
   totals in every form, and with slips.
+- A server with 10,000 old uploads has its scrapes trimmed and its small histograms reset at random,
+  and those uploads must never be accepted without a warning.
 - Generated runs of moves, edits and reloads check the window against the real times of its ends.
 - Generated ranges and shares are read back from their text, and compared with the exact ones.
 - Page tests compare the figures and drawings with answers that were worked out separately.

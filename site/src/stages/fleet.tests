@@ -69,16 +69,19 @@ test "a crash loop loses no uploads, and isn't taken for a slip" (
     expect accepted(intake, window) == buckets_of(placed_inside(fleet, window))
   }
 
-  expect questions_only_new_edges(intake)
+  expect questions_only_the_doubtful(intake, fleet)
 }
 
-// The plain rules say which of those are questioned.
-fn questions_only_new_edges(intake: Intake) -> Bool {
-  intake.sources.all(
-    source => source.series.steps.all(
-      step => step.kind == :new_edges or not source.odd_restarts.has(step.to)
+// Only new edges and steps that outgrew a scrape are questioned, and the plain rules say which.
+fn questions_only_the_doubtful(intake: Intake, fleet: [Server]) -> Bool {
+  scrapes = scrapes_of(fleet)
+  outcome_of(intake) == plain_outcome(scrapes, scrapes.map(it => Text(it.metric)))
+    and intake.sources.all(
+      source => source.series.steps.all(
+        step => step.kind == :new_edges
+          or source.odd_restarts.get(step.to) is none | some(:may_hold_older)
+      )
     )
-  )
 }
 
 type Damage = cut_off | lost_line | falling | bad_counts | bad_edges | bad_labels | junk | bad_time
@@ -364,7 +367,7 @@ test "the usual window has no old uploads, and leaves out no others without a wo
   intake = intake_of(paste_of(scrapes))
   stretch = usual_stretch(intake.sources)
   taken = tally(intake.series(), stretch.window(), :accepted)
-  expect questions_only_new_edges(intake)
+  expect questions_only_the_doubtful(intake, fleet)
   said =
     caveats(intake, stretch).filter(it => it.concern != :odd_restart).map(it => it.text).join(" ")
 

@@ -92,6 +92,19 @@ pub fn restarts_by_server(all: [History]) -> Map<Text, Restarts> {
   found
 }
 
+// A scrape's time, and the sum of its readable totals.
+pub type ScrapeSum = (Seconds, Int)
+
+// Each server's are in order.
+pub fn scrape_sums_by_server(all: [History]) -> Map<Text, List<ScrapeSum>> {
+  var found = Map<Text, List<ScrapeSum>>()
+  for server, own in gather(readings_in(all)) {
+    found[server] = own.map((at, totals) => (at, totals.values().sum())).sorted()
+  }
+
+  found
+}
+
 // One histogram's total in one scrape.
 data Reading { server: Text, at: Seconds, name: Text, total: Count }
 

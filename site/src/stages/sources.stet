@@ -10,7 +10,7 @@ import ../rules/window { Series }
 import ./arrivals { Schedule }
 import ./histories { History, Timed, histories, place }
 import ./recognize { Counting, Finding, Shape, find_counting, find_shape, find_unit }
-import ./server_restarts { mark_restarts, restarts_by_server }
+import ./server_restarts { ScrapeSum, mark_restarts, restarts_by_server, scrape_sums_by_server }
 
 // What the engineer has said about one source, in place of what was recognized.
 pub data Choices {
@@ -21,6 +21,9 @@ pub data Choices {
 }
 
 pub Choices is Json
+
+// Why a step that counts from zero might be a slip.
+pub type Oddity = only_a_bucket_fell | no_total_fell | may_hold_older
 
 // One histogram with one set of edges. `server` is its position among the servers.
 pub data Source {
@@ -36,7 +39,8 @@ pub data Source {
   series: Series,
   // Each snapshot's time, and the sum of its counts as they're written.
   sums: List<(Seconds, Count)>,
-  odd_restarts: List<Seconds>,
+  // These are kept by the time at which the step ends.
+  odd_restarts: Map<Seconds, Oddity>,
 }
 
 // Which of the style sheet's six colors it's drawn in.
@@ -94,12 +98,14 @@ fn take_counted(
   var all = histories(snapshots, schedules, gaps, edit intake.problems)
   restarts = restarts_by_server(all)
   mark_restarts(edit all, restarts)
+  scrape_sums = scrape_sums_by_server(all)
   for history in all {
     server = servers.get_or_insert(history.server, servers.size)
     own_restarts = restarts.get(history.server) else Restarts()
+    own_sums = scrape_sums.get(history.server) else []
     var ending: Ending? = none
     for at in 0..history.runs.size {
-      intake.add_run(history, at, server, choices, own_restarts, edit ending)
+      intake.add_run(history, at, server, choices, own_restarts, own_sums, edit ending)
     }
   }
 
@@ -131,9 +137,11 @@ fn Intake.add_run(
   server: Int,
   all_choices: Map<Text, Choices>,
   restarts: Restarts,
+  scrape_sums: [ScrapeSum],
   edit ending: Ending?,
 ) {
   run = history.runs[at]
+  is_scraped = run[0].snapshot.is_scraped()
   layout = (run.first_where(it => it.snapshot.layout.unit is not none) else run[0]).snapshot.layout
 
   (id, choices) = find_choices(history, at, layout, all_choices)
@@ -141,7 +149,7 @@ fn Intake.add_run(
   shape = find_shape(layout.format, run.map(it => it.snapshot.counts)).unless_chosen(choices.shape)
   spans = spans_of(layout, unit.value)
   var own = separate_samples(run, shape.value, edit @problems)
-  if run[0].snapshot.is_scraped() and ending is some(last) and edit own.first() is some(first) {
+  if is_scraped and ending is some(last) and edit own.first() is some(first) {
     first.follows_restart = restarts.any_within(last.sample.at, first.at)
   }
 
@@ -151,12 +159,16 @@ fn Intake.add_run(
   is_running = counting.value == :running
 
   var series = Series { spans: [], steps: [], is_included: choices.is_included }
-  var odd_restarts = if is_running { find_odd_restarts(samples) } else { [] }
+  var odd_restarts = if is_running { find_odd_restarts(samples) } else { Map() }
+  falls = if is_running { find_falls(ending, own) } else { Set() }
   if spans is some(made) {
     own_steps = steps_of(history, at, samples, is_running)[carried.size..]
     series = Series { ..series, spans: made, steps: own_steps }
     if own.first() is some(first) {
-      if is_running and ending?.doubts_restart(first, made) == true { odd_restarts.push(first.at) }
+      if is_running and ending?.doubts_restart(first, made) == true {
+        odd_restarts[first.at] = :no_total_fell
+      }
+
       ending = Ending { sample: own[own.size - 1], spans: made, is_running }
     }
   } else {
@@ -165,7 +177,13 @@ fn Intake.add_run(
     @problems.push(Problem { line: run[0].snapshot.line, message })
   }
 
-  odd_restarts.retain(time => not history.arrivals.has(time))
+  odd_restarts.retain((time, _) => not history.arrivals.has(time))
+  for step in series.steps {
+    if is_scraped and not falls.has(step.to) and may_hold_older(step, restarts, scrape_sums) {
+      odd_restarts[step.to] = :may_hold_older
+    }
+  }
+
   @sources.push(Source {
     id,
     name: run_name(history, at),
@@ -306,16 +324,38 @@ spec fn is_sample_of(sample: Sample, timed: Timed, shape: Shape) -> Bool {
 
 // When a bucket fell though the total didn't. That's taken for a restart, but a mistyped count
 // looks the same, and would have all of the server's running totals counted again.
-fn find_odd_restarts(samples: [Sample]) -> List<Seconds> {
-  var times = List<Seconds>()
+fn find_odd_restarts(samples: [Sample]) -> Map<Seconds, Oddity> {
+  var found = Map<Seconds, Oddity>()
   for i in 1..samples.size {
     (before, after) = (samples[i - 1].counts, samples[i].counts)
     if not samples[i].follows_restart and any_fell(before, after) and after.sum() >= before.sum() {
-      times.push(samples[i].at)
+      found[samples[i].at] = :only_a_bucket_fell
     }
   }
 
+  found
+}
+
+// When a run's running total was less than at its histogram's snapshot before, whatever the edges.
+fn find_falls(ending: Ending?, own: [Sample]) -> Set<Seconds> {
+  var times = Set<Seconds>()
+  var before = if ending is some(last) and last.is_running { last.sample.counts.sum() } else { 0 }
+  for sample in own {
+    total = sample.counts.sum()
+    if total < before { times.add(sample.at) }
+    before = total
+  }
+
   times
+}
+
+// Whether a scraped step counts from zero on the evidence of other histograms, and then has more
+// than all that its server's last scrape had counted.
+fn may_hold_older(step: Step, restarts: Restarts, scrape_sums: [ScrapeSum]) -> Bool {
+  from = step.from else return false
+  if step.kind != :appeared and not restarts.any_within(from, step.to) { return false }
+  last = scrape_sums.get(scrape_sums.partition_point(((at, _)) => at < step.to) - 1)
+  step.total() > (last.map(((_, sum)) => sum) else 0)
 }
 
 fn spans_of(layout: Layout, unit: Unit) -> List<Span>? {

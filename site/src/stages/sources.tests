@@ -51,14 +51,14 @@ test "two scrapes in a row that lost the same line are questioned" {
   text = scrape_at("0:00", [histogram(web_1, "900 1000 1000")])
     + scrape_at("0:05", [histogram(web_1, "960 1080 1100").cut('\n').1 else ""])
     + scrape_at("0:10", [histogram(web_1, "970 1090 1110").cut('\n').1 else ""])
-  expect intake_of(text).sources.map(it => it.odd_restarts) == [[], [300]]
+  expect intake_of(text).sources.map(it => it.odd_restarts.keys()) == [[], [300]]
 }
 
 test "running totals after counts per interval are questioned if the edges are the same" {
   (edges, mark, odd) =
     each<(Text, Text, List<Seconds>)>(("1s", "", [240]), ("1s", "restart", []), ("2s", "", []))
   text = "server a\nedges 1s\n0:01 9 1\n0:02 8 1\n0:03 7 1\nle {edges}\n0:04 90 99 {mark}"
-  expect intake_of(text).sources[1].odd_restarts == odd
+  expect intake_of(text).sources[1].odd_restarts.keys() == odd
 }
 
 test "a row that's marked as a restart doesn't settle how the next table counts" {
@@ -175,13 +175,23 @@ test "a histogram that a restart wiped counts from zero when it comes back" {
   expect timeouts_around([histogram(web_1 + `,status="200"`, "5 5 5")]) == [(600, 20)]
 }
 
-test "a histogram that comes back with other counts isn't taken for a slip" {
+test "a histogram that comes back with other counts is only questioned if it outgrew a scrape" {
   (ok, timed_out) = (web_1 + `,status="200"`, web_1 + `,status="504"`)
+  (between, odd) = each<(Text, List<Oddity>)>(("1 1 1", []), ("0 0 0", [:may_hold_older]))
   text = scrape_at("0:05", [histogram(ok, "9 9 9"), histogram(timed_out, "0 1 1")])
-    + scrape_at("0:10", [histogram(ok, "0 0 0")])
+    + scrape_at("0:10", [histogram(ok, between)])
     + scrape_at("0:15", [histogram(timed_out, "1 1 1")])
 
-  expect intake_of(text).sources.map(source => source.odd_restarts.size) == [0, 0]
+  expect intake_of(text).sources.map(source => source.odd_restarts.values()) == [[], odd]
+}
+
+test "a server's restart is questioned where a total that didn't fall outgrew the last scrape" {
+  (busy, odd) = each<(Text, List<Oddity>)>(("9000 10000 10000", [:may_hold_older]), ("9 9 9", []))
+  text = scrape_at("0:00", statuses(web_1, "9000 10000 10000", "0 0 20"))
+    + scrape_at("0:05", statuses(web_1, "0 0", "0 0 3"))
+    + scrape_at("0:10", statuses(web_1, busy, "0 0 3"))
+
+  expect intake_of(text).sources.map(source => source.odd_restarts.values()) == [odd, []]
 }
 
 test "a histogram that's only missing from a scrape isn't counted twice" {

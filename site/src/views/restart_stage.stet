@@ -1,24 +1,30 @@
 import ../rules/counters { Step }
-import ../stages/sources { Source }
+import ../stages/sources { Oddity, Source }
 import ../wording { uploads }
 import ../workspace
 import ./stage { Stage }
 
 const most_shown = 8
 
-data Restart { source: Text, color: Int, step: Step, is_odd: Bool }
+data Restart { source: Text, color: Int, step: Step, oddity: Oddity? }
+
+table advice(oddity: Oddity) -> Str {
+  :only_a_bucket_fell => "A bucket fell but the total didn't, so check that snapshot."
+  :no_total_fell => "No total fell, so check that it really did."
+  :may_hold_older => "This step may hold older uploads, since it has more than all of its server's last scrape."
+}
 
 // The odd ones come first, so that a long list doesn't hide them.
 fn restarts_in(sources: [Source]) -> List<Restart> {
   var restarts = List<Restart>()
   for source in sources {
     for step in source.series.steps.filter(it => it.follows_restart()) {
-      is_odd = source.odd_restarts.has(step.to)
-      restarts.push(Restart { source: source.name, color: source.color(), step, is_odd })
+      oddity = source.odd_restarts.get(step.to).map(it => it)
+      restarts.push(Restart { source: source.name, color: source.color(), step, oddity })
     }
   }
 
-  restarts.sorted_by(restart => (not restart.is_odd, restart.step.to))
+  restarts.sorted_by(restart => (restart.oddity is none, restart.step.to))
 }
 
 pub view RestartStage() {
@@ -62,10 +68,6 @@ view RestartItem(restart: Restart) {
   <li>
     <b class="swatch server-{restart.color}">{restart.source}</b>
     " {what} between {from} and {to}, {then} counted {uploads(step.total())}."
-    if restart.is_odd and step.kind == :new_edges {
-      <span class="warning">" No total fell, so check that it really did."</span>
-    } else if restart.is_odd {
-      <span class="warning">" A bucket fell but the total didn't, so check that snapshot."</span>
-    }
+    if restart.oddity is some(oddity) { <span class="warning">" {advice(oddity)}"</span> }
   </li>
 }
