@@ -67,3 +67,27 @@ test "a small histogram that appears, and outlasts a restart, isn't questioned" 
   tab.click("Include web-1 200")
   expect ledger(tab)[..2] == ["Accepted", "40"] and shown(tab, ".caveat") == []
 }
+
+// Three rows, of which the last was taken at one in the afternoon.
+fn afternoon(one: Str) -> List<Text> {
+  ["12:50 9000 10000 10000\n", "12:55 9090 10100 10100\n", "{one} 9150 10180 10200\n"]
+}
+
+const table_top = "server a\nle s 1 3 inf\n"
+
+test "a fall that sorting clock times made is questioned" {
+  set_time_limit(120s)
+  tab = open_with(table_top + afternoon("1:00").join(""))
+  expect ledger(tab)[..2] == ["Accepted", "10,100"] and warns_of(tab, one_slip)
+  expect shown(tab, ".restarts li") == [
+    "a restarted between 01:00 and 12:50, then counted 10,000 uploads. Its snapshots were sorted by their clock times, so check the order of the times.",
+  ]
+}
+
+test "sorting that makes no fall isn't questioned" {
+  set_time_limit(120s)
+  rows = afternoon("13:00")
+  tab = open_with(table_top + each(rows, rows.reversed()).join(""))
+  expect ledger(tab)[..2] == ["Accepted", "200"] and verdict(tab).starts_with("Missed:")
+  expect shown(tab, ".caveat").all(it => not it.contains("slip")) and tab.is_visible("0 restarts")
+}
