@@ -44,3 +44,29 @@ test "trimmed scrapes and small resets never let old uploads in without a warnin
   ticks = Map.of(paste.metrics, name => (name, counts_queries or name == "upload_seconds"))
   expect is_right_or_warned(take_in(paste, Map(), ticks))
 }
+
+type Hour = Int where 0 <= it <= 23
+type Snapshots = Int where 3 <= it <= 8
+
+test "clock times never let old uploads in without a warning, on either clock and in either order" (
+  first: Hour,
+  count: Snapshots,
+  is_scraped: Bool,
+) {
+  (has_12_hours, is_newest_first) = each((false, false), (false, true), (true, false), (true, true))
+  var parts = List.filled_by(count, i => {
+    (hour, counts) = ((first + i) % 24, "0 0 {old_uploads + i}")
+    time = "{if has_12_hours { (hour + 11) % 12 + 1 } else { hour }}:00"
+    if is_scraped {
+      scrape_at(time, [histogram("", counts)])
+    } else {
+      "le 1s 3s\n{time} {counts}\n"
+    }
+  })
+
+  if is_newest_first { parts.reverse() }
+  paste = read_paste("server a\n{parts.join("")}")
+  running = Choices { counting: :running }
+  choices = Map.of(take_in(paste, Map(), Map()).sources, it => (it.id, running))
+  expect is_right_or_warned(take_in(paste, choices, Map()))
+}

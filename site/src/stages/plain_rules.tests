@@ -20,6 +20,7 @@ pub fn outcome_of(intake: Intake) -> Outcome {
   }
 }
 
+// `all` is in the order of the paste, and its times have no dates.
 pub fn plain_outcome(all: [Scraped], ticked: [Text]) -> Outcome {
   var outcome = Outcome { steps: [], questioned: [], unticked: 0 }
   for now in all {
@@ -27,7 +28,9 @@ pub fn plain_outcome(all: [Scraped], ticked: [Text]) -> Outcome {
     step = step_to(now, own, ticked)
     counted = own.filter(it => ticked.has(it.metric))
     if ticked.has(now.metric)
-        and (is_questioned(now, step, counted) or may_hold_older(now, step, counted)) {
+        and (is_questioned(now, step, counted)
+          or may_hold_older(now, step, counted)
+          or fell_once_sorted(now, counted)) {
       outcome.questioned.push(now.at)
     }
 
@@ -85,6 +88,12 @@ fn may_hold_older(now: Scraped, step: PlainStep, counted: [Scraped]) -> Bool {
 
   earlier = scrape_before(now.at, counted)
   is_from_zero and step.2.sum() > counted.filter(it => it.at == earlier).sum(total)
+}
+
+// Whether its total fell, and its histogram's snapshots weren't pasted in order.
+fn fell_once_sorted(now: Scraped, counted: [Scraped]) -> Bool {
+  times = counted.filter(it => are_same(it, now)).map(it => it.at)
+  times != times.sorted() and previous(now, counted) is some(last) and total(now) < total(last)
 }
 
 // Whether it was the busiest of those in both its scrape and the one before, and has fallen since.
@@ -166,9 +175,12 @@ test "any scrapes give the steps that the plain rules do, in whichever order the
 
   ticks: Map<Text, Bool> =
     Map.of_pairs([("upload_seconds", true), ("query_seconds", counts_queries)])
-  expected = plain_outcome(all, ticks.keys().filter(name => ticks[name]))
+  ticked = ticks.keys().filter(name => ticks[name])
   for pasted in [all, all.reversed(), all.sorted_by(it => it.labels[..])] {
     intake = take_in(read_paste(paste_of(pasted)), Map(), ticks)
-    expect intake.problems == [] and outcome_of(intake) == expected
+    expect intake.problems == [] and outcome_of(intake) == plain_outcome(pasted, ticked)
+
+    // The order can raise a warning, but that changes no step.
+    expect outcome_of(intake).steps == plain_outcome(all, ticked).steps
   }
 }
