@@ -126,6 +126,9 @@ on, whatever the window, and the restart stage says what to check for each.
   it appeared, came back, or its server restarted. Take the server's last scrape before that step's end
   that has a readable histogram of a counted name, and add up those totals, switched off or not. With
   no such scrape, take zero. If the step holds more than that, it's a possible slip.
+- **Times out of order.** If any of a histogram's snapshots has a clock time with no date, and sorting
+  moved any of them, each fall in its total is a possible slip, unless its row is marked `restart`.
+  Sorting with no fall raises no warning.
 
 These warnings have limits:
 
@@ -134,6 +137,9 @@ These warnings have limits:
 - Older uploads pass unwarned if they're no more than that scrape's sum, as when a quieter histogram
   was trimmed from the paste, or another page of the server has a busier name that's counted.
 - A real new histogram is questioned too if its server had counted less than it.
+- Wrong times pass unwarned if sorting moves nothing, as with just 00:05 and then 23:55, or if they
+  all have dates. Counts per interval have no total to fall, and two rows that are the wrong way round
+  are guessed to be those, with only the warning about guesses.
 
 ## Which histograms are upload times
 
@@ -244,7 +250,7 @@ ranking the doubt, where the window usually begins, the warnings, and all that's
   to its own day around midnight. Others have prompts between any two lines, or write one server's
   totals in every form, and with slips.
 - A server with 10,000 old uploads has its scrapes trimmed and its small histograms reset at random,
-  and those uploads must never be accepted without a warning.
+  or its times written on a 12-hour clock or newest first. Those uploads must never be accepted without a warning.
 - Generated runs of moves, edits and reloads check the window against the real times of its ends.
 - Generated ranges and shares are read back from their text, and compared with the exact ones.
 - Page tests compare the figures and drawings with answers that were worked out separately.

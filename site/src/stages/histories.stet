@@ -17,6 +17,8 @@ pub data History {
   runs: List<List<Timed>>,
   // By a snapshot's time, the scrape just before it in which the histogram stood at zero.
   arrivals: Map<Seconds, Seconds>,
+  // Whether it has clock times with no date, and sorting moved any of its snapshots.
+  is_order_in_doubt: Bool,
 }
 
 // A paste's snapshots, placed in time. Only `unticked` has anything that an unticked name counted.
@@ -62,7 +64,12 @@ pub fn histories(
 ) -> List<History> {
   var groups =
     without_untimed(snapshots, edit gaps, edit problems).group_by(it => Text(it.snapshot.histogram))
-  for _, edit own in groups {
+  var reordered = Set<Text>()
+  for name, edit own in groups {
+    if own.any(it => it.snapshot.stamp is :clock(_)) and not own.map(it => it.at).is_sorted() {
+      reordered.add(name)
+    }
+
     own = without_repeats(own.sorted_by(it => it.at), edit problems)
     if edit schedules.get(server_of(own)) is some(schedule) { schedule.note_falls(own) }
   }
@@ -72,6 +79,7 @@ pub fn histories(
     server: server_of(own),
     runs: split_runs(without_partial(own, edit problems)),
     arrivals: schedules.get(server_of(own))?.arrivals(own, gaps.get(name) else []) else Map(),
+    is_order_in_doubt: reordered.has(name),
   })
 }
 

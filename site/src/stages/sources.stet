@@ -23,7 +23,7 @@ pub data Choices {
 pub Choices is Json
 
 // Why a step that counts from zero might be a slip.
-pub type Oddity = only_a_bucket_fell | no_total_fell | may_hold_older
+pub type Oddity = only_a_bucket_fell | no_total_fell | may_hold_older | fell_once_sorted
 
 // One histogram with one set of edges. `server` is its position among the servers.
 pub data Source {
@@ -178,8 +178,13 @@ fn Intake.add_run(
   }
 
   odd_restarts.retain((time, _) => not history.arrivals.has(time))
-  for step in series.steps {
-    if is_scraped and not falls.has(step.to) and may_hold_older(step, restarts, scrape_sums) {
+  for i, step in series.steps {
+    if falls.has(step.to) {
+      is_marked_row = not is_scraped and own[i].follows_restart
+      if history.is_order_in_doubt and not is_marked_row {
+        odd_restarts[step.to] = :fell_once_sorted
+      }
+    } else if is_scraped and may_hold_older(step, restarts, scrape_sums) {
       odd_restarts[step.to] = :may_hold_older
     }
   }

@@ -54,6 +54,20 @@ test "two scrapes in a row that lost the same line are questioned" {
   expect intake_of(text).sources.map(it => it.odd_restarts.keys()) == [[], [300]]
 }
 
+test "each fall in rows that were sorted is questioned, unless it's marked or they all have dates" {
+  (date, other_date, mark, count) = each(
+    ("", "", "", 2),
+    ("", "", "restart", 1),
+    ("2027-01-09T", "", "", 2),
+    ("2027-01-09T", "2027-01-09T", "", 0),
+  )
+
+  text = "server a\nle 1s\n{date}02:00 5 5 {mark}\n{date}01:00 9 9\n{date}03:00 6 6\n"
+    + "{date}04:00 7 7\nle 2s\n{other_date}05:00 1 1"
+  expect intake_of(text).sources.flat_map(it => it.odd_restarts.values())
+    == List.filled(count, Oddity.fell_once_sorted)
+}
+
 test "running totals after counts per interval are questioned if the edges are the same" {
   (edges, mark, odd) =
     each<(Text, Text, List<Seconds>)>(("1s", "", [240]), ("1s", "restart", []), ("2s", "", []))
