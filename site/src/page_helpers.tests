@@ -30,3 +30,11 @@ pub fn ledger(tab: BrowserTab) -> List<Text> { shown(tab, ".ledger dt, .ledger d
 pub fn verdict(tab: BrowserTab) -> Text {
   shown(tab, ".targets li:nth-child(2) :is(.badge, .reason)").join(": ")
 }
+
+// Whether it's given once beside the answer, and in the report.
+pub fn warns_of(tab: BrowserTab, warning: Str) -> Bool {
+  tab.click("Copy report")
+  shown(tab, ".caveat").count(it => it.starts_with(warning)) == 1
+    and tab.copied() is some(report)
+    and report.lines().has(warning)
+}

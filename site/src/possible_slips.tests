@@ -1,20 +1,12 @@
 // What the page shows when the paste can't settle whether old uploads have been counted.
-import test_tabs { BrowserTab }
+import test_tabs
 
-import ./page_helpers { ledger, open_with, shown, verdict }
+import ./page_helpers { ledger, open_with, shown, verdict, warns_of }
 import ./scrape_helpers { histogram, scrape_at, statuses, web_1 }
 
 with test_tabs
 
 const one_slip = "1 restart might be a slip in the counts."
-
-fn warns_of(tab: BrowserTab, warning: Str) -> Bool {
-  tab.click("Copy report")
-  shown(tab, ".caveat").count(it => it.starts_with(warning)) == 1
-    and tab.copied() is some(report)
-    and report.lines().has(warning)
-}
-
 const older =
   "This step may hold older uploads, since it has more than all of its server's last scrape."
 
