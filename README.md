@@ -129,6 +129,10 @@ on, whatever the window, and the restart stage says what to check for each.
 - **Times out of order.** If any of a histogram's snapshots has a clock time with no date, and sorting
   moved any of them, each fall in its total is a possible slip, unless its row is marked `restart`.
   Sorting with no fall raises no warning.
+- **Counting twice.** If a table and a separate scraped histogram of one server have accepted steps
+  that overlap in time, one warning says that uploads may be counted twice. It names the first three
+  such servers, and says how many more there are. Steps that only touch don't overlap. A first
+  snapshot's step, which is accepted from "The start", reaches back without limit.
 
 These warnings have limits:
 
@@ -140,6 +144,9 @@ These warnings have limits:
 - Wrong times pass unwarned if sorting moves nothing, as with just 00:05 and then 23:55, or if they
   all have dates. Counts per interval have no total to fall, and two rows that are the wrong way round
   are guessed to be those, with only the warning about guesses.
+- A table is only compared with the scrapes of the server that's listed under its name. So one under
+  `server web-1` can count twice unwarned with scrapes that have a `job` label, or an `instance` of
+  `web-1:9100`. Nor are two tables compared, or two scraped histograms.
 
 ## Which histograms are upload times
 
@@ -214,6 +221,8 @@ Each of these is proved of one stage, for whatever it's given.
   never make one. In every one of its scraped histograms, just the steps that span one are marked.
   No table is changed, nor anything by another server's restart. Telling servers apart and reading
   off the totals are only tested.
+- Given the times of a server's accepted steps, its tables are found to overlap its scrapes exactly
+  when a step of each shares more than an instant. Picking out those steps is only tested.
 - When names are asked about, just the ticked ones are chosen. Ticking or unticking a name chooses or
   drops that name alone, and a list of several stays up.
 - **Whatever counts and edges an unticked histogram's snapshots have, the counted histograms' buckets
@@ -251,6 +260,7 @@ ranking the doubt, where the window usually begins, the warnings, and all that's
   totals in every form, and with slips.
 - A server with 10,000 old uploads has its scrapes trimmed and its small histograms reset at random,
   or its times written on a 12-hour clock or newest first. Those uploads must never be accepted without a warning.
+- Servers with both tables and scrapes must be warned of exactly when an upload is accepted twice.
 - Generated runs of moves, edits and reloads check the window against the real times of its ends.
 - Generated ranges and shares are read back from their text, and compared with the exact ones.
 - Page tests compare the figures and drawings with answers that were worked out separately.

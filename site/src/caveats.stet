@@ -1,5 +1,6 @@
 // What the answer takes on trust. The page and the copied report both show these beside it.
 import ./rules/window { tally }
+import ./stages/overlaps { overlapping_servers }
 import ./stages/sources { Intake }
 import ./stages/stops { Stretch, latecomers }
 import ./wording { uploads }
@@ -10,6 +11,7 @@ pub table Concern | stage: Str  | link: Str {
   unplaced        | "paste"     | "See the paste"
   guessed         | "recognize" | "Check"
   odd_restart     | "restarts"  | "See which"
+  counted_twice   | "recognize" | "See the histograms"
   cut_steps       | "window"    | "See the window"
   late_servers    | "window"    | "See the window"
 }
@@ -44,6 +46,11 @@ fn describe(concern: Concern, intake: Intake, stretch: Stretch) -> Text? {
       count = try any_of(included.sum(source => source.odd_restarts.size))
       "{count.with_noun("restart")} might be a slip in the counts."
     }
+    :counted_twice => {
+      servers = overlapping_servers(intake.sources, stretch.window())
+      names = try list_servers(servers, server => Text(intake.servers[server]))
+      "Uploads may be counted twice, since a table overlaps its server's scrapes: {names}."
+    }
     :cut_steps => {
       count =
         try any_of(tally(included.map(source => source.series), stretch.window(), :cut_by_window))
@@ -53,19 +60,26 @@ fn describe(concern: Concern, intake: Intake, stretch: Stretch) -> Text? {
   }
 }
 
-const latecomers_named = 3
-
 fn describe_latecomers(intake: Intake, stretch: Stretch) -> Text? {
-  late = latecomers(intake.sources, stretch.window())
-  if late.is_empty() { return none }
-  var parts = late.first_items(latecomers_named)
-    .map(it => "{intake.servers[it.server]} at {stretch.label(it.at)} ({uploads(it.count)})")
-  if late.size > latecomers_named {
-    parts.push("and {(late.size - latecomers_named).with_noun("more server")}")
-  }
+  late = try list_servers(
+    latecomers(intake.sources, stretch.window()),
+    it => "{intake.servers[it.server]} at {stretch.label(it.at)} ({uploads(it.count)})",
+  )
 
   "Left out uploads that may belong in the window, since a server's first snapshot came after it "
-    + "opened: {parts.join(", ")}."
+    + "opened: {late}."
+}
+
+const servers_named = 3
+
+fn list_servers<T>(servers: [T], name_of: fn(T) -> Text) -> Text? {
+  if servers.is_empty() { return none }
+  var parts = servers.first_items(servers_named).map(it => name_of(it))
+  if servers.size > servers_named {
+    parts.push("and {(servers.size - servers_named).with_noun("more server")}")
+  }
+
+  parts.join(", ")
 }
 
 fn any_of(count: Int) -> Int? {

@@ -7,6 +7,7 @@ import ./scrape_helpers { histogram, scrape_at, statuses, web_1 }
 with test_tabs
 
 const one_slip = "1 restart might be a slip in the counts."
+
 const older =
   "This step may hold older uploads, since it has more than all of its server's last scrape."
 

@@ -10,9 +10,9 @@ data Restart { source: Text, color: Int, step: Step, oddity: Oddity? }
 
 table advice(oddity: Oddity) -> Str {
   :only_a_bucket_fell => "A bucket fell but the total didn't, so check that snapshot."
-  :no_total_fell => "No total fell, so check that it really did."
-  :may_hold_older => "This step may hold older uploads, since it has more than all of its server's last scrape."
-  :fell_once_sorted => "Its snapshots were sorted by their clock times, so check the order of the times."
+  :no_total_fell      => "No total fell, so check that it really did."
+  :may_hold_older     => "This step may hold older uploads, since it has more than all of its server's last scrape."
+  :fell_once_sorted   => "Its snapshots were sorted by their clock times, so check the order of the times."
 }
 
 // The odd ones come first, so that a long list doesn't hide them.
