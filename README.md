@@ -9,30 +9,6 @@ It's written in Stet, whose pages are experimental. It has only been tried in Ch
     stet prove --thorough && stet test --thorough --scripts   # checks it
     stet release                                              # writes the site to site/dist
 
-## Open questions
-
-The first four can give a false “Met” with no warning beside it. Each follows the rules as they stand.
-
-1. **Should a smaller histogram's fall count when the busiest is missing?** Say that the 200s are
-   trimmed from one scrape, in which the 504s were reset. All the 200s' old uploads then come in,
-   though their total never fell. The rule for restarts asks for this, but one small label's reset
-   isn't meant to do it. The page could warn whenever a busier histogram was missing.
-2. **Should a scrape with only other names be where a histogram stood at zero?** The rule for new
-   histograms asks for this, and it's right if each scrape is pasted whole. If two pages of one server
-   were fetched even a second apart, it brings in old uploads, and an unticked name has changed the
-   answer. The only sign is that the restart stage lists the histogram as having appeared. The page
-   could warn of that, or leave those counts out and risk losing a new histogram's first uploads.
-3. **Should clock times that are out of order be questioned?** Rows are sorted by time. So 12:55 and
-   then 1:00 on a 12-hour clock, or rows pasted newest first across midnight, are put the wrong way
-   round, and look like a restart. The page could warn when sorting makes a total fall.
-4. **Should a table that overlaps its server's labeled scrapes be questioned?** They're taken for
-   different histograms, so uploads that are in both count twice. The page could warn of that.
-5. **Should a doubtful restart still count?** One in which no total fell is warned of, but all of its
-   running total is accepted. Leaving the step out would lose a real upgrade's first uploads instead.
-6. **Should an unticked name part a table from its server's later scrapes?** With one name and no other
-   labels they're one history, and the first scrape's step runs from the table's last row. With a
-   second name, even unticked, that step's uploads are left out with the warning about late servers.
-
 ## Using it
 
 Paste your snapshots over the example, as a table for each server or as Prometheus scrapes:
@@ -81,7 +57,8 @@ These rules have limits:
 - A scrape is one server's bucket lines with one time, to the second. A page with no readable
   histogram isn't seen as a scrape, and nor is a table's row.
 - Paste each scrape whole. If a histogram is trimmed from a server's first scrapes, all that it had
-  ever counted is taken to have come just before it appears.
+  ever counted is taken to have come just before it appears. So it is if two pages of one server were
+  fetched even a second apart. Only the warning about older uploads, below, can show that.
 - A histogram that goes missing and comes back only counts from zero if a counted total on its server
   fell meanwhile, which shows a restart. Otherwise its step runs across the gap. It isn't missing
   from a scrape that has only unticked names.
@@ -110,7 +87,7 @@ These rules have limits:
   its own buckets, and timeouts can still be lost.
 - A snapshot that's left out as damaged or incomplete isn't readable. If the busiest histogram's is
   left out or missing, the next busiest decides. That can miss a restart, or take one label's reset
-  for the server's and bring in old uploads.
+  for the server's and bring in old uploads, with just the warning about those.
 - A busiest total that's mistyped too low looks just like a restart.
 - The rules above for histograms that appear still apply. One that's new or comes back after a restart
   is listed as having appeared. One whose earlier lines were all left out has no step to span the
@@ -155,6 +132,7 @@ These warnings have limits:
   Until one is ticked there's no range, verdict, report or CSV.
 - Only ticked names count, along with any tables. The rest have their own heading in the ledger. They
   cause no warnings about guesses or restarts, and add no times to the window or edges to the buckets.
+- An unticked name's counts and edges change no answer, though its presence and times may.
 - The answer and the report say which names were counted, whenever there was more than one.
 - The ticks are saved, and survive edits to the paste. A new name begins unticked. Clear, Open files
   and the examples start afresh, as they do for the other choices.
@@ -167,8 +145,11 @@ These rules have limits:
   unasked.
 - An unticked histogram's lines are still read. They show when their server was scraped, so a ticked
   histogram that first appears later can have stood at zero then, and a bad one is reported as left out.
-- Their times also help to place other lines, as any line's do: a clock time on its day, a snapshot
-  with no time, and a line that was left out.
+- A second name, even unticked, parts a table from its server's later scrapes. With one name and no
+  other labels they're one history, and the first scrape's step runs from the table's last row. With
+  two, that step's uploads are left out, with the warning about late servers.
+- An unticked name's times also help to place other lines, as any line's do: a clock time on its day,
+  a snapshot with no time, and a line that was left out.
 
 ## The window
 
@@ -227,7 +208,7 @@ Each of these is proved of one stage, for whatever it's given.
   drops that name alone, and a list of several stays up.
 - **Whatever counts and edges an unticked histogram's snapshots have, the counted histograms' buckets
   and steps are the same.** That says nothing of adding or removing such a snapshot, which is only
-  tested, and has the exceptions under "Open questions" and in the limits above. Noticing that a scrape
+  tested, and has the exceptions in the limits above. Noticing that a scrape
   has several names or a histogram is unplaced, and the ledger's count for unticked names, are only
   tested too.
 - A percentile's range is only rounded outward, by at most a thousandth at each end. A share that's
@@ -259,7 +240,8 @@ ranking the doubt, where the window usually begins, the warnings, and all that's
   to its own day around midnight. Others have prompts between any two lines, or write one server's
   totals in every form, and with slips.
 - A server with 10,000 old uploads has its scrapes trimmed and its small histograms reset at random,
-  or its times written on a 12-hour clock or newest first. Those uploads must never be accepted without a warning.
+  or its times written on a 12-hour clock or newest first. Those uploads must never be accepted
+  without a warning.
 - Servers with both tables and scrapes must be warned of exactly when an upload is accepted twice.
 - Generated runs of moves, edits and reloads check the window against the real times of its ends.
 - Generated ranges and shares are read back from their text, and compared with the exact ones.
@@ -288,6 +270,7 @@ you overrule it, and warns beside the answer when the evidence is thin or a line
 - A restart is warned of as a possible slip if its running total didn't fall, unless its row is marked
   or its whole server restarted. That goes for a bucket that falls and for a change of edges, and for
   running totals that follow counts per interval with the same edges. It still counts as a restart.
+  The other possible slips are under "Warnings that uploads may be counted wrongly".
 - A scrape with only some of the edges of the one beside it is left out as incomplete, unless its
   other neighbor has the same edges. Two in a row that lost the same line pass for a change of edges,
   with that warning.
@@ -308,7 +291,7 @@ you overrule it, and warns beside the answer when the evidence is thin or a line
 | In site/src | |
 |-|-|
 | reading/ | Turns the paste into snapshots |
-| stages/ | Places them in time, finds new histograms and servers' restarts, and recognizes what their counts mean. ends.stet keeps the window's moved ends, and unticked.stet states the promise about unticked names |
+| stages/ | Places them in time, finds new histograms, servers' restarts and overlaps, and recognizes what their counts mean. ends.stet keeps the window's moved ends, and unticked.stet states the promise about unticked names |
 | rules/ | The ticked names, restarts, differences, the window, the merge and the bounds. guarantees.stet states the promises about real times |
 | workspace.stet | The page's state, and the stages joined up |
 | charts/, views/ | The geometry of the drawings, and the markup |
