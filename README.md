@@ -186,9 +186,9 @@ Each of these is proved of one stage, for whatever it's given.
   shows them to four digits.
 - A step is accepted exactly when its histogram is switched on and all of the step is in the window.
 - **An end of the window that you've moved keeps its time of day, whatever the paste has.** If the
-  paste has dates and had them then, it keeps its date too. An end that you haven't moved is where
-  it usually is, unless it would pass the other, and then it's at that one. Recording a move, saving
-  it, and finding its day without dates are only tested.
+  paste has dates after 1970 and had them then, it keeps its date too. An end that you haven't moved is
+  where it usually is, unless it would pass the other, and then it's at that one. Recording a move,
+  saving it, and finding its day without dates are only tested.
 - Given a histogram's snapshots with one set of edges, each ends one step, unless its cumulative
   counts fall along the row, which is reported. A step begins at the snapshot before it, for running
   totals and counts per interval alike. A first step, or one in which the histogram appeared, holds

@@ -1,6 +1,8 @@
 // The window's ends are moved, and the paste is edited, in any order.
 import json
 
+import ./scrape_helpers { histogram, scrape_at, web_1 }
+
 // Since the first hour that a snapshot can have, which may be on the day before the others.
 type Hour = Int where 0 <= it <= 11
 type HourOfDay = Int where 0 <= it <= 23
@@ -100,4 +102,14 @@ test "a moved end that's left on the day before a paste with no dates has no dat
   work.ends = work.ends.moved_to(times_of(work), 2, 4)
   work.text = table_of([24, 25], false)
   expect work.ends.stretch_in(times_of(work)).text() == "23:00 to 01:00 on day 2"
+}
+
+test "a moved end finds its date, though only an unticked name was scraped on the first day" {
+  text = scrape_at("23:55", [histogram(web_1, "1 1 1", name: "db_query_seconds")])
+    + "server a\nle 1s\n0:00 1 1\n0:05 2 2\n0:10 3 3"
+  ticks: Ticks = Map.of_pairs([("db_query_seconds", false)])
+  (before, after) = (text, text.replace("0:10", "2027-01-09T00:10"))
+  ends = Ends {}.moved_to(PasteTimes(take_in(read_paste(before), Map(), ticks).sources), 2, 3)
+  expect ends.stretch_in(PasteTimes(take_in(read_paste(after), Map(), ticks).sources)).text()
+    == "00:05 to 00:10 UTC"
 }

@@ -81,8 +81,8 @@ fn Timeline.period(self) -> Period? {
 
 pub data Period { from: Seconds, to: Seconds }
 
-// Times that were pasted with no date begin on the first day of 1970.
-pub fn Period.is_dated(self) -> Bool { not (0 <= @from < day) }
+// A paste with no dates begins on the first day of 1970, though its counted snapshots may not.
+pub fn Period.is_dated(self) -> Bool { not (0 <= @from < 365 * day) }
 
 // The whole days by which to move it, so that it begins within a day of the others and overlaps
 // them the most, or else comes nearest.
