@@ -164,6 +164,42 @@ That has a limit. Those snapshots are recognized by their clock times and counts
 200 whose counts had changed. If none is left, a moved end keeps its clock time, and goes on the day
 when the old paste would overlap the new one most, or else come nearest to it.
 
+## Groups
+
+"Group by" offers Nothing, Server, Edges, and each label of a counted name but `le` and `instance`.
+It never changes how restarts are found, the window or the warnings, even while a group is shown alone.
+
+- By a label, each value is a group. Tables, and histograms without it, make one more, such as "no
+  version". By Edges, histograms go together when their edges are the same times, whatever their unit
+  or form, so one whose edges changed has steps in both groups.
+- **The breakdown** gives each group's accepted uploads, how many servers had any of them, the chosen
+  percentile's range and each target's verdict. A verdict says so if one of the group's histograms
+  that's switched on has a guess. The slowest come first, by the range's lower end, then its upper
+  end, then by name. Groups with no uploads come last, with no range, verdict or comparison. Ten rows
+  are shown, and the rest on request.
+- A target that isn't Missed overall names the first three groups in the breakdown that miss it, and
+  says how many more do.
+- **The baseline** is the group with the most accepted uploads, the first by name in a tie, until you
+  pick another. Each other group is Slower, Faster or Can't tell at the chosen percentile. Ranges that
+  only touch settle it, and a gap between them is given, rounded down to four digits. If the baseline
+  has no uploads, nothing is compared.
+- **The doubt** is ranked after a group's buckets with the same two edges are added together. There's
+  a lane for each set of edges in a group, and the merged distribution is colored by group. The second
+  stage folds its cards under their groups, and opens any group with a guess.
+- **A group that's shown alone** has the answer, and the CSV, that switching off all the others would
+  give, so its targets name no other group. The ledger puts the others' accepted uploads "In other
+  groups", and the breakdown still has them all.
+- The report names the grouping, the baseline and any group shown alone, and has every row.
+- The grouping, a picked baseline and a shown group outlast edits and reloads. A group that the paste
+  no longer has stays chosen, with no uploads, and so does a label. Changing the grouping drops the
+  other two choices. Clear, Open files and the examples start afresh.
+
+These rules have limits:
+
+- Names are put in order character by character, so "web-10" comes before "web-2".
+- A range that starts at zero includes zero, so it's never Slower, even than a range of exactly zero.
+- There are six colors, so a seventh group shares one. The first four stages keep the servers' colors.
+
 ## The rules that it keeps
 
 ### Proved
