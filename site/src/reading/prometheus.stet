@@ -161,7 +161,11 @@ pub fn Scrapes.finish(self, edit paste: Paste) {
   var owners = Map<Origin, Text>()
   for key, scrape in @found { _ = owners.get_or_insert(key.origin, scrape.owner) }
   titles = titles_for(owners)
-  for origin, own in titles { paste.gaps[own.histogram] = @gaps_of(origin) }
+  for origin, own in titles {
+    paste.gaps[own.histogram] = @gaps_of(origin)
+    paste.origins[origin.id()] = origin
+  }
+
   paste.metrics = Set.of(owners.map((origin, _) => Text(origin.metric))).keys().sorted()
   paste.may_mix_names = paste.metrics.size > 1 and owners.any((origin, _) => origin.is_unplaced())
 

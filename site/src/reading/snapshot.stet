@@ -1,6 +1,7 @@
 // Snapshots as they were written, before anything has been decided about what they mean.
 import ../rules/bucket { Count }
 import ../rules/counters { Seconds }
+import ./origin { Origin }
 
 pub table Unit | symbol: Str | plural: Str    | nanos: Int {
   nanoseconds  | "ns"        | "nanoseconds"  | 1
@@ -62,6 +63,8 @@ pub data Paste {
   problems: List<Problem> = [],
   // These are kept by the histogram's name.
   gaps: Map<Text, List<Gap>> = Map(),
+  // These are kept by their ids.
+  origins: Map<Text, Origin> = Map(),
   metrics: List<Text> = [],
   // Whether any one scrape of a server has several of those, or might have, since an unplaced
   // histogram could be from the same scrape as any other.

@@ -1,6 +1,7 @@
 // Takes a paste as far as the requests in each step of each histogram's history.
 import json { Json }
 
+import ../reading/origin { Origin }
 import ../reading/snapshot { Gap, Layout, Paste, Problem, Unit }
 import ../rules/bucket { Count, Nanos, Span, forever }
 import ../rules/counters { Sample, Seconds, Step, Zero, any_fell, per_bucket, step_between, steps }
@@ -31,6 +32,7 @@ pub data Source {
   name: Text,
   server: Int,
   metric: Text?,
+  origin: Origin?,
   is_unplaced: Bool,
   choices: Choices,
   unit: Finding<Unit>,
@@ -46,7 +48,7 @@ pub data Source {
 // Which of the style sheet's six colors it's drawn in.
 pub fn Source.color(self) -> Int { @server % 6 }
 
-fn Source.guesses(self) -> Int {
+pub fn Source.guesses(self) -> Int {
   if not @series.is_included { return 0 }
   [@unit.basis, @shape.basis, @counting.basis].count(basis => basis == :guess)
 }
@@ -71,7 +73,7 @@ pub fn Intake.guesses(self) -> Int { @sources.sum(source => source.guesses()) }
 pub fn take_in(paste: Paste, choices: Map<Text, Choices>, ticks: Ticks) -> Intake {
   selection = select(paste.metrics, paste.may_mix_names, ticks)
   placed = place(paste.snapshots, selection)
-  (counted, restarts) = take_counted(placed.counted, placed.schedules, copy paste.gaps, choices)
+  (counted, restarts) = take_counted(placed.counted, placed.schedules, copy paste.gaps, paste.origins, choices)
   var problems = paste.problems + counted.problems
   var others = histories(placed.unticked, Map(), Map(), edit problems)
   mark_restarts(edit others, restarts)
@@ -92,6 +94,7 @@ fn take_counted(
   snapshots: [Timed],
   take schedules: Map<Text, Schedule>,
   take gaps: Map<Text, List<Gap>>,
+  origins: Map<Text, Origin>,
   choices: Map<Text, Choices>,
 ) -> (Intake, Map<Text, Restarts>) {
   var intake = Intake {}, servers = Map<Text, Int>()
@@ -105,7 +108,7 @@ fn take_counted(
     own_sums = scrape_sums.get(history.server) else []
     var ending: Ending? = none
     for at in 0..history.runs.size {
-      intake.add_run(history, at, server, choices, own_restarts, own_sums, edit ending)
+      intake.add_run(history, at, server, origins, choices, own_restarts, own_sums, edit ending)
     }
   }
 
@@ -135,6 +138,7 @@ fn Intake.add_run(
   history: History,
   at: Int,
   server: Int,
+  origins: Map<Text, Origin>,
   all_choices: Map<Text, Choices>,
   restarts: Restarts,
   scrape_sums: [ScrapeSum],
@@ -194,6 +198,7 @@ fn Intake.add_run(
     name: run_name(history, at),
     server,
     metric: run[0].snapshot.metric,
+    origin: run[0].snapshot.origin.map(it => origins[it]),
     is_unplaced: run[0].snapshot.is_unplaced,
     choices,
     unit,

@@ -1,0 +1,103 @@
+// Sorts the sources into groups. It comes after their steps are made, so it can't change those.
+import json { Json }
+
+import ../rules/bucket { Span }
+import ../wording { exact_time }
+import ./sources { Intake, Source }
+
+pub type Grouping = nothing | server | edges | label(Text)
+
+pub Grouping is Json
+
+pub fn Grouping.text(self) -> Text {
+  match self {
+    :nothing => "Nothing"
+    :server => "Server"
+    :edges => "Edges"
+    :label(name) => name
+  }
+}
+
+// The labels that the sources can be grouped by, and the chosen one even if it's gone.
+pub fn labels_offered(sources: [Source], chosen: Grouping) -> List<Text> {
+  var names = Set<Text>()
+  if chosen is :label(name) { names.add(name) }
+  for source in sources {
+    origin = source.origin else continue
+    for label in origin.labels { names.add(label.name) }
+  }
+
+  names.keys().sorted()
+}
+
+// A group's id doesn't depend on the rest of the paste, though its name may. `color` is one of the
+// style sheet's six, and `members` has the positions of its sources.
+pub data Group { key id: Text, name: Text, color: Int, members: List<Int> = [] }
+
+// `of_source` has the position in `all` of each source's group. Grouped by nothing, each source
+// stands alone.
+pub data Groups { by: Grouping, all: List<Group>, of_source: List<Int> }
+
+pub fn Groups.new(intake: Intake, grouping: Grouping) -> Groups {
+  var found = Map<Text, Group>(), of_source = List<Int>()
+  for own in intake.sources.chunks_by(source => source.server) {
+    server = (server_id(own, intake.servers), Text(intake.servers[own[0].server]))
+    for source in own {
+      (id, name) = match grouping {
+        :nothing => (source.id, source.name)
+        :server => server
+        :edges => (edges_text(source.series.spans), short_edges_text(source.series.spans))
+        :label(label) => by_label(source, label)
+      }
+
+      color = if grouping is :nothing | :server { source.color() } else { found.size % 6 }
+      at = found.position_or_insert(id, Group { id, name, color })
+      found.value_at(at).members.push(of_source.size)
+      of_source.push(at)
+    }
+  }
+
+  var all = found.values()
+  if grouping == :edges { spell_out_repeats(edit all) }
+  Groups { by: grouping, all, of_source }
+}
+
+pub fn Groups.is_grouped(self) -> Bool { @by != :nothing }
+
+pub fn Group.guesses(self, sources: [Source]) -> Int { @members.sum(at => sources[at].guesses()) }
+
+// A scraped server's title can change when others are pasted in, so it goes by what names it.
+fn server_id(own: [Source], titles: [Text]) -> Text {
+  origin = own.first_where(it => it.origin is not none)?.origin else return titles[own[0].server]
+  server = origin.server()
+  (server.place + server.labels.map(it => "\n{it.name}={it.value}")).join("\n")
+}
+
+// No label has an empty value, so that's the id of the group that lacks it.
+fn by_label(source: Source, label: Str) -> (Text, Text) {
+  lacking = "no {label}"
+  value = source.origin?.labels.first_where(it => it.name == label)?.value else return ("", lacking)
+  (value, if value == lacking { "{label}=\"{value}\"" } else { value })
+}
+
+// It has every digit of every edge, so it tells any two sets apart.
+fn edges_text(spans: [Span]) -> Text {
+  edges = spans.filter(it => not it.is_open_ended()).map(it => exact_time(it.high))
+  if edges.is_empty() { "no edges" } else { edges.join(", ") }
+}
+
+const most_edges_named = 4
+
+fn short_edges_text(spans: [Span]) -> Text {
+  edges = spans.size - 1
+  if edges <= most_edges_named { return edges_text(spans) }
+  "{edges} edges, {exact_time(spans[0].high)} to {exact_time(spans[edges].low)}"
+}
+
+fn spell_out_repeats(edit by_edges: List<Group>) {
+  var uses = Map<Text, Int>()
+  for group in by_edges { uses.increment(group.name) }
+  for edit group in by_edges {
+    if uses[group.name] > 1 { group.name = copy group.id }
+  }
+}
