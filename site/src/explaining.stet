@@ -1,10 +1,10 @@
 // The sentences that explain an answer, which the page and the copied report share.
 import ./rules/bounds { Target, Verdict, judge, needed }
-import ./rules/bucket { Bucket, possibly_within, surely_within, total }
+import ./rules/bucket { Bucket, Span, possibly_within, surely_within, total }
 import ./rules/doubt { straddlers }
 import ./rules/window { Fate }
 import ./stages/sources { Intake, Source }
-import ./wording { bucket_text, exact_time, percent, share_text, uploads }
+import ./wording { bucket_text, exact_time, outward, percent, range_text, share_text, uploads }
 
 pub fn target_text(target: Target) -> Text {
   "{share_text(target.share)} within {exact_time(target.limit)}"
@@ -31,6 +31,12 @@ pub fn names_text(intake: Intake) -> Text? {
   names = intake.sources.filter_map(it => if it.series.is_included { it.metric } else { none })
   if names.is_empty() { return "Only tables are counted as upload times." }
   "Names counted as upload times: {Set.of(names).keys().sorted().join(", ")}."
+}
+
+// A range in the breakdown, worded as the headline's is.
+pub fn group_range_text(range: Span) -> Text {
+  if range.low > 0 or range.is_open_ended() { return range_text(range) }
+  "{exact_time(outward(range).high)} or less"
 }
 
 pub fn bucket_name(bucket: Bucket, sources: [Source]) -> Text {

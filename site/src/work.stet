@@ -7,6 +7,7 @@ import ./rules/bounds { Share, Target }
 import ./rules/selection { Ticks }
 import ./stages/common_edges { GridKind }
 import ./stages/ends { Ends, PasteTimes }
+import ./stages/grouping { Grouping }
 import ./stages/sources { Choices, take_in }
 import ./stages/stops { Stretch }
 
@@ -23,6 +24,7 @@ pub data Work {
   // The percentile that the headline is about.
   share: Share = 99_000,
   targets: List<Target> = [],
+  grouping: Grouping = :nothing,
 }
 
 pub Work is Json
@@ -33,7 +35,7 @@ pub fn Work.example(example: Example) -> Work {
 
 // Other snapshots, to be asked the same questions.
 pub fn Work.with_text(self, text: Str) -> Work {
-  Work { ..self, text, choices: Map(), ticks: Map(), ends: Ends {} }
+  Work { ..self, text, choices: Map(), ticks: Map(), ends: Ends {}, grouping: :nothing }
 }
 
 // An earlier version's window opens as it was last shown. It only held while the snapshots had the

@@ -1,6 +1,7 @@
 // The page's state, and each stage's output as it follows from that.
 import storage
 
+import ./breakdown { Breakdown }
 import ./reading/paste { read_paste }
 import ./rules/bounds { Share, Target, percentile }
 import ./rules/bucket { total }
@@ -8,6 +9,7 @@ import ./rules/doubt
 import ./rules/merge { combine }
 import ./stages/common_edges { GridKind, grid_for }
 import ./stages/ends { PasteTimes }
+import ./stages/grouping { Grouping, Groups }
 import ./stages/sources { Choices, take_in }
 import ./work { Work }
 
@@ -49,6 +51,7 @@ pub live grid_kind = @current.grid_kind
 pub live own_edges = @current.own_edges
 pub live share = @current.share
 pub live targets = @current.targets
+pub live grouping = @current.grouping
 live ticks = @current.ticks
 live ends = @current.ends
 
@@ -57,6 +60,7 @@ pub live intake = take_in(@paste, @choices, @ticks)
 pub live series = @intake.series()
 live times = PasteTimes(@intake.sources)
 pub live stretch = @ends.stretch_in(@times)
+pub live groups = Groups(@intake, @grouping)
 
 pub live combined =
   combine(@series, @stretch.window(), buckets => grid_for(buckets, @grid_kind, @own_edges))
@@ -65,6 +69,8 @@ pub live buckets = @combined.original
 pub live accepted = total(@buckets)
 pub live range = percentile(@buckets, @share)
 pub live culprits = if @range is some(span) { doubt.culprits(@buckets, span) } else { [] }
+pub live has_breakdown = @groups.is_grouped() and not @series.is_empty()
+pub live breakdown = Breakdown(@groups, @intake.sources, @buckets, @share)
 
 pub fn replace_all(take next: Work) {
   @current = next
@@ -89,6 +95,8 @@ pub fn choose_window(first: Size, last: Size) {
 pub fn choose_grid(kind: GridKind) { @current.grid_kind = kind }
 
 pub fn set_own_edges(typed: Str) { @current.own_edges = typed }
+
+pub fn group_by(chosen: Grouping) { @current.grouping = chosen }
 
 pub fn ask_about(chosen: Share) { @current.share = chosen }
 

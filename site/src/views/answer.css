@@ -30,4 +30,4 @@
 
 .names { overflow-wrap: anywhere; }
 
-.empty { margin-block-start: 15vh; }
+.empty:last-child { margin-block-start: 15vh; }

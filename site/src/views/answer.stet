@@ -6,52 +6,62 @@ import ../workspace
 import ./chart { Chart }
 import ./culprits { Culprits }
 import ./distribution { Distribution }
+import ./group_bar { GroupBar }
+import ./group_table { GroupTable }
 import ./headline { Headline, Percentiles }
 import ./loading { ExampleButtons }
 import ./targets { Targets }
 
 // `on.visit` asks for the stage with that id to be shown.
 pub view Answer(on.visit: Text) {
-  live servers =
-    Set.of(workspace.intake.sources.filter(it => it.series.is_included).map(it => it.server)).size
-
   <div class="answer">
-    if workspace.range is some(range) {
-      <section class="summary" aria-label="Summary">
-        <p class="scope">"{workspace.stretch.text()} · {@servers.with_noun("server")}"</p>
+    <section class="summary" aria-label="Summary">
+      <GroupBar/>
+      if workspace.range is some(range) {
+        <Scope/>
         <Headline range={range}/>
         <Basis/>
         if names_text(workspace.intake) is some(names) { <p class="names">{names}</p> }
         <Caveats on.visit={on.visit(value)}/>
         <Percentiles key={workspace.edition}/>
-        <Chart range={range}/>
-      </section>
+      } else {
+        <NoAnswer on.visit={on.visit(value)}/>
+      }
+      if workspace.has_breakdown { <GroupTable key={(workspace.edition, workspace.grouping)}/> }
+      if workspace.range is some(range) { <Chart range={range}/> }
+    </section>
+    if workspace.range is some(range) {
       <Targets/>
       <Culprits range={range}/>
       <Distribution/>
-    } else if workspace.intake.selection.is_waiting() {
-      <div class="empty">
-        <h2>"Which histograms are upload times?"</h2>
-        <p>"The paste can't say, so tick at least one of their names."</p>
-        <button class="primary" on.click={on.visit("recognize")}>"Show the names"</button>
-        <Caveats on.visit={on.visit(value)}/>
-      </div>
-    } else if workspace.intake.sources.is_empty() {
-      <div class="empty">
-        <h2>"Nothing to combine yet"</h2>
-        <p>"Paste some snapshots, or pick one of the examples."</p>
-        <ExampleButtons/>
-        <Caveats on.visit={on.visit(value)}/>
-      </div>
-    } else {
-      <div class="empty">
-        <h2>"No uploads were accepted"</h2>
-        <p>"Try a wider window, and check that a server is switched on."</p>
-        <button on.click={on.visit("window")}>"Show the window"</button>
-        <Caveats on.visit={on.visit(value)}/>
-      </div>
     }
   </div>
+}
+
+view NoAnswer(on.visit: Text) {
+  <div class="empty">
+    if workspace.intake.selection.is_waiting() {
+      <h2>"Which histograms are upload times?"</h2>
+      <p>"The paste can't say, so tick at least one of their names."</p>
+      <button class="primary" on.click={on.visit("recognize")}>"Show the names"</button>
+    } else if workspace.intake.sources.is_empty() {
+      <h2>"Nothing to combine yet"</h2>
+      <p>"Paste some snapshots, or pick one of the examples."</p>
+      <ExampleButtons/>
+    } else {
+      <h2>"No uploads were accepted"</h2>
+      <p>"Try a wider window, and check that a server is switched on."</p>
+      <button on.click={on.visit("window")}>"Show the window"</button>
+    }
+    <Caveats on.visit={on.visit(value)}/>
+  </div>
+}
+
+view Scope() {
+  live servers =
+    Set.of(workspace.intake.sources.filter(it => it.series.is_included).map(it => it.server)).size
+
+  <p class="scope">"{workspace.stretch.text()} · {@servers.with_noun("server")}"</p>
 }
 
 view Basis() {

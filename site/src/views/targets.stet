@@ -44,7 +44,7 @@ view TargetRow(at: Int, target: Target) {
   </li>
 }
 
-view VerdictBadge(verdict: Verdict) {
+pub view VerdictBadge(verdict: Verdict) {
   <span
     class="badge"
     class.success={verdict == :met}

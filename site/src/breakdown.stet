@@ -1,0 +1,45 @@
+// The answer for each group, which the page and the copied report share.
+import ./rules/bounds { Share, Target, Verdict, judge, percentile }
+import ./rules/bucket { Bucket, Count, Span, total }
+import ./rules/parts { split }
+import ./stages/grouping { Groups }
+import ./stages/sources { Source }
+
+// `group` is its position among the groups, and `servers` counts those that had any of its uploads.
+pub data Row {
+  group: Int,
+  name: Text,
+  buckets: List<Bucket>,
+  uploads: Count,
+  servers: Int,
+  range: Span?,
+  has_guesses: Bool,
+}
+
+pub fn Row.verdict(self, target: Target) -> Verdict { judge(@buckets, target) }
+
+// The slowest rows are first, and those with no uploads are last.
+pub data Breakdown { rows: List<Row> }
+
+// `buckets` have every group's accepted uploads.
+pub fn Breakdown.new(groups: Groups, sources: [Source], buckets: [Bucket], share: Share) -> Breakdown {
+  var rows = List<Row>()
+  for group, own in split(buckets, groups.of_source, groups.all.size) {
+    rows.push(Row {
+      group,
+      name: groups.all[group].name,
+      buckets: own,
+      uploads: total(own),
+      servers: Set.of(own.filter(it => it.count > 0).map(it => sources[it.series].server)).size,
+      range: percentile(own, share),
+      has_guesses: groups.all[group].guesses(sources) > 0,
+    })
+  }
+
+  rows.sort_by(row => (slowest_first(row.range), row.name[..]))
+  Breakdown { rows }
+}
+
+fn slowest_first(range: Span?) -> (Int, Int) {
+  if range is some(span) { (-span.low, -span.high) } else { (1, 0) }
+}

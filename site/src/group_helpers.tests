@@ -1,0 +1,52 @@
+// A fleet with a slow canary, and ways to read its breakdown off the page.
+import json
+import test_tabs { BrowserTab, css, open_blank_tab }
+
+import ./page_helpers { shown }
+import ./rules/bounds { Target }
+import ./scrape_helpers { histogram, scrape_at }
+import ./work { Work }
+
+// Each histogram has its labels' counts at 14:05, and had none at 14:00.
+pub fn from_zero(all: [(Text, Text)]) -> Text {
+  scrape_at("14:00", all.map(((labels, _)) => histogram(labels, "0 0 0")))
+    + scrape_at("14:05", all.map(((labels, counts)) => histogram(labels, counts)))
+}
+
+pub fn release(server: Str, version: Str) -> Text { "instance=\"{server}\",version=\"{version}\"" }
+
+pub fn without_canary() -> Text {
+  from_zero([
+    (release("web-1", "1.8"), "9000 10000 10000"),
+    (release("web-2", "1.8"), "4500 5000 5000"),
+  ])
+}
+
+pub fn with_canary() -> Text { without_canary() + from_zero([(release("web-3", "1.9"), "60 80 100")]) }
+
+// Twelve slow servers, and a big one that hides them.
+pub fn thirteen_servers() -> Text {
+  slow: List<(Text, Text)> =
+    List.filled_by(12, i => ("instance=\"s{(12 - i).zero_pad(2)}\"", "60 80 100"))
+  from_zero(slow + [(`instance="big"`, "90000 100000 100000")])
+}
+
+// Its only target is 99% within 3 s.
+pub fn open_grouped(text: Str, grouping: Str) -> BrowserTab {
+  work = Work { text, targets: [Target { share: 99_000, limit: 3_000_000_000 }] }
+  tab = open_blank_tab()
+  tab.store(:local, "work", json.encode(work))
+  tab.visit("/")
+  tab.type("Group by", grouping)
+  tab
+}
+
+// What each row of the breakdown says, without its buttons.
+pub fn rows(tab: BrowserTab) -> List<Text> {
+  List.filled_by(tab.count(css(".breakdown .name")), at => {
+    parts = ":is(.name, .uploads, .range, .comparison, .verdict)"
+    shown(tab, ".breakdown tbody tr:nth-child({at + 1}) {parts}").join(" | ")
+  })
+}
+
+pub fn choices(tab: BrowserTab) -> List<Text> { shown(tab, ".group-bar option") }

@@ -1,0 +1,15 @@
+// Divides the accepted requests among groups. `group_of` has the number of each series' group.
+import ./bucket { Bucket }
+
+// Each group's own buckets.
+pub fn split(buckets: [Bucket], group_of: [Int], groups: Size) -> List<List<Bucket>> {
+  // Each bucket is in its own series' group and no other, and no request is lost on the way.
+  claim result.size == groups
+  claim every group, own in result { own == buckets.filter(it => group_of.get(it.series) == group) }
+  claim result.sum(own => own.sum(it => it.count)) == buckets.sum(it => it.count)
+
+  var parts = List.filled(groups, List<Bucket>())
+  for bucket in buckets { parts[group_of[bucket.series]].push(bucket) }
+
+  parts
+}

@@ -1,0 +1,101 @@
+import test_tabs { css, open_tab, wait }
+
+import ../group_helpers {
+  choices, from_zero, open_grouped, release, rows, thirteen_servers, with_canary,
+}
+import ../page_helpers { ledger, paste_over, shown }
+import ../scrape_helpers { histogram, scrape_at, statuses, web_1 }
+
+with test_tabs
+
+test "there's no breakdown until a grouping is chosen" {
+  tab = open_tab("/")
+  expect tab.value("Group by") == "Nothing" and rows(tab) == []
+  before = shown(tab, ".headline, .tile, .targets .badge, .distribution td, .ledger, .outcome")
+  tab.type("Group by", "Server")
+  expect rows(tab).size == 4
+  expect shown(tab, ".headline, .tile, .targets .badge, .distribution td, .ledger, .outcome")
+    == before
+}
+
+test "a canary that the fleet hides has the first row" {
+  tab = open_grouped(with_canary(), "version")
+  expect ledger(tab)[..2] == ["Accepted", "15,100"] and shown(tab, ".targets .badge") == ["Met"]
+  expect rows(tab) == [
+    "1.9 | 100 from 1 server | over 3 s | Missed",
+    "1.8 | 15,000 from 2 servers | 1 s – 3 s | Met",
+  ]
+}
+
+test "a restart that one group shows still counts in another" {
+  text = scrape_at("14:00", statuses(web_1, "9000 10000 10000", "0 0 20"))
+    + scrape_at("14:05", statuses(web_1, "90 100 100", "0 0 20"))
+  tab = open_grouped(text, "status")
+  expect rows(tab)
+    == ["504 | 20 from 1 server | over 3 s | Missed", "200 | 100 from 1 server | 1 s – 3 s | Met"]
+}
+
+test "an upgraded server is in both versions, until the window leaves one out" {
+  (before, after) = (release("web-1", "1.8"), release("web-1", "1.9"))
+  text = scrape_at("14:00", [histogram(before, "900 1000 1000")])
+    + scrape_at("14:05", [histogram(before, "990 1100 1100")])
+    + scrape_at("14:10", [histogram(after, "100 150 200")])
+  tab = open_grouped(text, "version")
+  expect rows(tab)
+    == ["1.9 | 200 from 1 server | over 3 s | Missed", "1.8 | 100 from 1 server | 1 s – 3 s | Met"]
+
+  tab.type("Start of the window", "2")
+  expect rows(tab) == ["1.9 | 200 from 1 server | over 3 s | Missed", "1.8 | No uploads"]
+}
+
+test "tables and empty labels have no version, and an unticked name's labels aren't offered" {
+  text = with_canary()
+    + from_zero([(release("web-4", ""), "10 10 10")])
+    + histogram(web_1 + `,query="find"`, "5 5 5", name: "db_query_seconds")
+    + "server old\nle s 1 3 inf\n14:00 0 0 0\n14:05 10 10 10\n"
+  tab = open_grouped(text, "Server")
+  expect rows(tab) == []
+  tab.click("upload_seconds")
+  expect choices(tab) == ["Nothing", "Server", "Edges", "version"]
+  tab.type("Group by", "version")
+  expect rows(tab) == [
+    "1.9 | 100 from 1 server | over 3 s | Missed",
+    "1.8 | 15,000 from 2 servers | 1 s – 3 s | Met",
+    "no version | 20 from 2 servers | 1 s or less | Met rests on a guess",
+  ]
+
+  tab.click("Confirm: Counting of old")
+  tab.click("Include web-3 1.9")
+  expect rows(tab)[1..]
+    == ["no version | 20 from 2 servers | 1 s or less | Met", "1.9 | No uploads"]
+}
+
+test "ten rows are shown until the rest are asked for" {
+  tab = open_grouped(thirteen_servers(), "Server")
+  expect ledger(tab)[..2] == ["Accepted", "101,200"] and shown(tab, ".targets .badge") == ["Met"]
+  expect shown(tab, ".breakdown .name") == List.filled_by(10, i => "s{(i + 1).zero_pad(2)}")
+  tab.click("Show 3 more")
+  expect shown(tab, ".breakdown .name")[9..] == ["s10", "s11", "s12", "big"]
+}
+
+test "the rest are all shown, however many there are" {
+  tab = open_grouped("le 1s\n3 3\n".repeat(40), "Server")
+  tab.click("Show 30 more")
+  expect tab.count(css(".breakdown .name")) == 40
+}
+
+test "a label that's gone stays chosen through a reload, until the paste is cleared" {
+  tab = open_grouped(with_canary(), "version")
+  paste_over(tab, from_zero([(web_1, "5 5 5")]))
+  wait(1s)
+  tab.reload()
+  expect tab.value("Group by") == "label version"
+  expect rows(tab) == ["no version | 5 from 1 server | 1 s or less | Met"]
+  tab.click("Clear")
+  expect tab.value("Group by") == "Nothing" and choices(tab) == ["Nothing", "Server", "Edges"]
+}
+
+test "a label can have the name of another grouping" {
+  tab = open_grouped(from_zero([(web_1 + `,Edges="odd"`, "5 5 5")]), "label Edges")
+  expect shown(tab, ".breakdown .name") == ["odd"]
+}
