@@ -1,6 +1,7 @@
 // The answer for each group, which the page and the copied report share.
 import ./rules/bounds { Share, Target, Verdict, judge, percentile }
 import ./rules/bucket { Bucket, Count, Span, total }
+import ./rules/comparison { Comparison, compare }
 import ./rules/parts { split }
 import ./stages/grouping { Groups }
 import ./stages/sources { Source }
@@ -18,11 +19,16 @@ pub data Row {
 
 pub fn Row.verdict(self, target: Target) -> Verdict { judge(@buckets, target) }
 
-// The slowest rows are first, and those with no uploads are last.
-pub data Breakdown { rows: List<Row> }
+// The slowest rows are first, and those with no uploads are last. `baseline` is one's position.
+pub data Breakdown { rows: List<Row>, baseline: Int? }
 
 // `buckets` have every group's accepted uploads.
-pub fn Breakdown.new(groups: Groups, sources: [Source], buckets: [Bucket], share: Share) -> Breakdown {
+pub fn Breakdown.new(
+  groups: Groups,
+  sources: [Source],
+  buckets: [Bucket],
+  share: Share,
+) -> Breakdown {
   var rows = List<Row>()
   for group, own in split(buckets, groups.of_source, groups.all.size) {
     rows.push(Row {
@@ -37,7 +43,23 @@ pub fn Breakdown.new(groups: Groups, sources: [Source], buckets: [Bucket], share
   }
 
   rows.sort_by(row => (slowest_first(row.range), row.name[..]))
-  Breakdown { rows }
+  baseline = if groups.baseline is some(picked) {
+    rows.find_where(row => row.group == picked)
+  } else {
+    rows.find_min_by(row => (-row.uploads, row.name[..]))
+  }
+
+  Breakdown { rows, baseline }
+}
+
+pub fn Breakdown.baseline_row(self) -> read Row? { @rows.get(try @baseline) }
+
+pub fn Breakdown.is_baseline(self, row: Row) -> Bool { @baseline_row()?.group == row.group }
+
+// There's none for the baseline itself, or unless both have uploads.
+pub fn Breakdown.comparison(self, row: Row) -> Comparison? {
+  if @is_baseline(row) { return none }
+  compare(try row.range, try @baseline_row()?.range)
 }
 
 fn slowest_first(range: Span?) -> (Int, Int) {

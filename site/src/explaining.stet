@@ -1,10 +1,13 @@
 // The sentences that explain an answer, which the page and the copied report share.
 import ./rules/bounds { Target, Verdict, judge, needed }
 import ./rules/bucket { Bucket, Span, possibly_within, surely_within, total }
+import ./rules/comparison { Comparison, Gap }
 import ./rules/doubt { straddlers }
 import ./rules/window { Fate }
 import ./stages/sources { Intake, Source }
-import ./wording { bucket_text, exact_time, outward, percent, range_text, share_text, uploads }
+import ./wording {
+  bucket_text, exact_time, outward, percent, range_text, share_text, time_at_least, uploads,
+}
 
 pub fn target_text(target: Target) -> Text {
   "{share_text(target.share)} within {exact_time(target.limit)}"
@@ -37,6 +40,18 @@ pub fn names_text(intake: Intake) -> Text? {
 pub fn group_range_text(range: Span) -> Text {
   if range.low > 0 or range.is_open_ended() { return range_text(range) }
   "{exact_time(outward(range).high)} or less"
+}
+
+pub fn comparison_text(comparison: Comparison) -> Text {
+  match comparison {
+    :slower(gap) => "Slower{gap_text(gap)}"
+    :faster(gap) => "Faster{gap_text(gap)}"
+    :undecided => "Can't tell"
+  }
+}
+
+fn gap_text(gap: Gap) -> Text {
+  if gap == 0 { "" } else { " by more than {time_at_least(gap)}" }
 }
 
 pub fn bucket_name(bucket: Bucket, sources: [Source]) -> Text {

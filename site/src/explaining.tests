@@ -1,4 +1,4 @@
-import ./figure_helpers { percents_in }
+import ./figure_helpers { percents_in, times_in }
 import ./reading/paste { read_paste }
 import ./rules/bounds { Share }
 import ./rules/helpers { ms }
@@ -30,5 +30,12 @@ test "a verdict's reason never claims more than the counts show" (
         and 0 <= high * whole - most * 100_000 < 10 * whole
     }
     :no_requests => { expect whole == 0 and said == [] }
+  }
+}
+
+test "a gap is never said to be more than it is" (gap: Gap) {
+  for comparison in [Comparison.slower(gap), :faster(gap)] {
+    said = times_in(comparison_text(comparison))
+    expect if gap == 0 { said == [] } else { said is [time] and 0 <= gap - time <= gap / 1000 }
   }
 }

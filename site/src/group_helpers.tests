@@ -22,7 +22,9 @@ pub fn without_canary() -> Text {
   ])
 }
 
-pub fn with_canary() -> Text { without_canary() + from_zero([(release("web-3", "1.9"), "60 80 100")]) }
+pub fn with_canary() -> Text {
+  without_canary() + from_zero([(release("web-3", "1.9"), "60 80 100")])
+}
 
 // Twelve slow servers, and a big one that hides them.
 pub fn thirteen_servers() -> Text {
@@ -44,7 +46,7 @@ pub fn open_grouped(text: Str, grouping: Str) -> BrowserTab {
 // What each row of the breakdown says, without its buttons.
 pub fn rows(tab: BrowserTab) -> List<Text> {
   List.filled_by(tab.count(css(".breakdown .name")), at => {
-    parts = ":is(.name, .uploads, .range, .comparison, .verdict)"
+    parts = ":is(.name, .uploads, .range, .comparison, .badge, .proviso)"
     shown(tab, ".breakdown tbody tr:nth-child({at + 1}) {parts}").join(" | ")
   })
 }

@@ -14,6 +14,8 @@ pub fn exact_time(time: Nanos) -> Text {
 
 pub fn short_time(time: Nanos) -> Text { exact_time(shortened(time, :half_up)) }
 
+pub fn time_at_least(time: Nanos) -> Text { exact_time(shortened(time, :floor)) }
+
 // A real time never becomes `forever`.
 fn shortened(time: Nanos, rounding: Round) -> Nanos {
   if time == forever { forever } else { min(to_digits(time, 4, rounding), forever - 1) }

@@ -7,7 +7,7 @@ import ./rules/bounds { Share, Target }
 import ./rules/selection { Ticks }
 import ./stages/common_edges { GridKind }
 import ./stages/ends { Ends, PasteTimes }
-import ./stages/grouping { Grouping }
+import ./stages/grouping { Grouping, Picked }
 import ./stages/sources { Choices, take_in }
 import ./stages/stops { Stretch }
 
@@ -25,6 +25,7 @@ pub data Work {
   share: Share = 99_000,
   targets: List<Target> = [],
   grouping: Grouping = :nothing,
+  baseline: Picked? = none,
 }
 
 pub Work is Json
@@ -35,7 +36,12 @@ pub fn Work.example(example: Example) -> Work {
 
 // Other snapshots, to be asked the same questions.
 pub fn Work.with_text(self, text: Str) -> Work {
-  Work { ..self, text, choices: Map(), ticks: Map(), ends: Ends {}, grouping: :nothing }
+  Work { ..self, text, choices: Map(), ticks: Map(), ends: Ends {} }.grouped_by(:nothing)
+}
+
+// What was picked among the old groups means nothing among the new.
+pub fn Work.grouped_by(take self, grouping: Grouping) -> Work {
+  Work { ..self, grouping, baseline: none }
 }
 
 // An earlier version's window opens as it was last shown. It only held while the snapshots had the

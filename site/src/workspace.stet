@@ -52,6 +52,7 @@ pub live own_edges = @current.own_edges
 pub live share = @current.share
 pub live targets = @current.targets
 pub live grouping = @current.grouping
+live baseline = @current.baseline
 live ticks = @current.ticks
 live ends = @current.ends
 
@@ -60,7 +61,7 @@ pub live intake = take_in(@paste, @choices, @ticks)
 pub live series = @intake.series()
 live times = PasteTimes(@intake.sources)
 pub live stretch = @ends.stretch_in(@times)
-pub live groups = Groups(@intake, @grouping)
+pub live groups = Groups(@intake, @grouping, baseline: @baseline)
 
 pub live combined =
   combine(@series, @stretch.window(), buckets => grid_for(buckets, @grid_kind, @own_edges))
@@ -96,7 +97,9 @@ pub fn choose_grid(kind: GridKind) { @current.grid_kind = kind }
 
 pub fn set_own_edges(typed: Str) { @current.own_edges = typed }
 
-pub fn group_by(chosen: Grouping) { @current.grouping = chosen }
+pub fn group_by(chosen: Grouping) { @current = @current.grouped_by(chosen) }
+
+pub fn pick_baseline(group: Int) { @current.baseline = @groups.all[group].picked() }
 
 pub fn ask_about(chosen: Share) { @current.share = chosen }
 

@@ -5,7 +5,10 @@ import ./bucket { Bucket }
 pub fn split(buckets: [Bucket], group_of: [Int], groups: Size) -> List<List<Bucket>> {
   // Each bucket is in its own series' group and no other, and no request is lost on the way.
   claim result.size == groups
-  claim every group, own in result { own == buckets.filter(it => group_of.get(it.series) == group) }
+  claim every group, own in result {
+    own == buckets.filter(it => group_of.get(it.series) == group)
+  }
+
   claim result.sum(own => own.sum(it => it.count)) == buckets.sum(it => it.count)
 
   var parts = List.filled(groups, List<Bucket>())

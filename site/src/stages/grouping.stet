@@ -34,11 +34,18 @@ pub fn labels_offered(sources: [Source], chosen: Grouping) -> List<Text> {
 // style sheet's six, and `members` has the positions of its sources.
 pub data Group { key id: Text, name: Text, color: Int, members: List<Int> = [] }
 
-// `of_source` has the position in `all` of each source's group. Grouped by nothing, each source
-// stands alone.
-pub data Groups { by: Grouping, all: List<Group>, of_source: List<Int> }
+// A group that the engineer chose. It keeps its name, for when the paste no longer has it.
+pub data Picked { id: Text, name: Text }
 
-pub fn Groups.new(intake: Intake, grouping: Grouping) -> Groups {
+pub Picked is Json
+
+pub fn Group.picked(self) -> Picked { Picked { id: @id, name: @name } }
+
+// `of_source` has the position in `all` of each source's group. Grouped by nothing, each source
+// stands alone. `baseline` is the position of the one that was picked, if any was.
+pub data Groups { by: Grouping, all: List<Group>, of_source: List<Int>, baseline: Int? = none }
+
+pub fn Groups.new(intake: Intake, grouping: Grouping, baseline: Picked? = none) -> Groups {
   var found = Map<Text, Group>(), of_source = List<Int>()
   for own in intake.sources.chunks_by(source => source.server) {
     server = (server_id(own, intake.servers), Text(intake.servers[own[0].server]))
@@ -59,7 +66,15 @@ pub fn Groups.new(intake: Intake, grouping: Grouping) -> Groups {
 
   var all = found.values()
   if grouping == :edges { spell_out_repeats(edit all) }
-  Groups { by: grouping, all, of_source }
+  baseline_at = find_or_add(edit all, baseline)
+  Groups { by: grouping, all, of_source, baseline: baseline_at }
+}
+
+fn find_or_add(edit all: List<Group>, picked: Picked?) -> Int? {
+  wanted = try picked
+  if all.find_where(it => it.id == wanted.id) is some(at) { return at }
+  all.push(Group { id: wanted.id, name: wanted.name, color: all.size % 6 })
+  all.size - 1
 }
 
 pub fn Groups.is_grouped(self) -> Bool { @by != :nothing }

@@ -73,7 +73,8 @@ pub fn Intake.guesses(self) -> Int { @sources.sum(source => source.guesses()) }
 pub fn take_in(paste: Paste, choices: Map<Text, Choices>, ticks: Ticks) -> Intake {
   selection = select(paste.metrics, paste.may_mix_names, ticks)
   placed = place(paste.snapshots, selection)
-  (counted, restarts) = take_counted(placed.counted, placed.schedules, copy paste.gaps, paste.origins, choices)
+  (counted, restarts) =
+    take_counted(placed.counted, placed.schedules, copy paste.gaps, paste.origins, choices)
   var problems = paste.problems + counted.problems
   var others = histories(placed.unticked, Map(), Map(), edit problems)
   mark_restarts(edit others, restarts)

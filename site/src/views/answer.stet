@@ -27,7 +27,9 @@ pub view Answer(on.visit: Text) {
       } else {
         <NoAnswer on.visit={on.visit(value)}/>
       }
-      if workspace.has_breakdown { <GroupTable key={(workspace.edition, workspace.grouping)}/> }
+      if workspace.has_breakdown {
+        <GroupTable key={(workspace.edition, workspace.grouping)}/>
+      }
       if workspace.range is some(range) { <Chart range={range}/> }
     </section>
     if workspace.range is some(range) {

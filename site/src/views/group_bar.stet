@@ -29,7 +29,9 @@ pub view GroupBar() {
   </div>
 }
 
-view Choice(grouping: Grouping) { <option value={value_of(grouping)}>{grouping.text()}</option> }
+view Choice(grouping: Grouping) {
+  <option value={value_of(grouping)}>{grouping.text()}</option>
+}
 
 // A label may itself be called “Server”.
 fn value_of(grouping: Grouping) -> Text {

@@ -3,8 +3,7 @@ import fields
 import extra/data_table { Query, column }
 
 import ../breakdown { Row }
-import ../explaining { group_range_text, target_text }
-import ../rules/bounds { Target }
+import ../explaining { comparison_text, group_range_text, target_text }
 import ../wording { share_number }
 import ../workspace
 import ./targets { VerdictBadge }
@@ -12,27 +11,34 @@ import ./targets { VerdictBadge }
 const most_shown = 10
 
 // `at` is its position in the breakdown.
-data Line { id: Text, at: Int }
+data Line { id: Text, at: Int, group: Text, uploads: Int, range: Text, comparison: Text }
 Line is fields.Fields
+
+fn line_at(at: Int) -> Line {
+  row = workspace.breakdown.rows[at]
+  Line {
+    id: workspace.groups.all[row.group].id,
+    at,
+    group: row.name,
+    uploads: row.uploads,
+    range: row.range.map(it => group_range_text(it)) else "",
+    comparison: workspace.breakdown.comparison(row).map(it => comparison_text(it)) else "",
+  }
+}
 
 pub view GroupTable() {
   var shows_all = false
   live size = workspace.breakdown.rows.size
-  live lines = List.filled_by(if @shows_all { @size } else { min(@size, most_shown) }, at => Line {
-    id: workspace.groups.all[workspace.breakdown.rows[at].group].id,
-    at,
-  })
+  live lines =
+    List.filled_by(if @shows_all { @size } else { min(@size, most_shown) }, at => line_at(at))
 
-  // The targets' columns have a fixed width, so that dragging a pin can't move the chart below.
   live columns = [
-    column("group", workspace.grouping.text(), cell_class: "wrap", has_data: false),
-    column("uploads", "Uploads", numeric: true, has_data: false),
-    column("range", "p{share_number(workspace.share)}", has_data: false),
-  ].list()
-    + List.filled_by(
-      workspace.targets.size,
-      at => column("{at}", target_text(workspace.targets[at]), width: 112, has_data: false),
-    )
+    column("group", workspace.grouping.text(), sortable: false, cell_class: "wrap"),
+    column("uploads", "Uploads", sortable: false),
+    column("range", "p{share_number(workspace.share)}", sortable: false),
+    column("comparison", "Compared", sortable: false, cell_class: "wrap"),
+    column("verdicts", "Targets", hidden: workspace.targets.is_empty(), has_data: false),
+  ]
 
   live table =
     data_table.table(@lines, line => line.id, @columns, Query { page_size: max(@lines.size, 1) })
@@ -40,20 +46,26 @@ pub view GroupTable() {
   <section class="part breakdown" aria-label="Breakdown" tabindex="-1">
     <hgroup>
       <h2>"Each group's answer"</h2>
-      <p>"The slowest are first."</p>
+      <p>
+        "The slowest are first."
+        if workspace.breakdown.baseline_row() is some(baseline) {
+          if baseline.uploads == 0 {
+            " The baseline, “{baseline.name}”, has no uploads, so nothing is compared."
+          } else {
+            " Each is compared with “{baseline.name}” at p{share_number(workspace.share)}."
+          }
+        }
+      </p>
     </hgroup>
-    <data_table.Table table={@table} label="Groups" class="in-pane">
+    <data_table.Table table={@table} label="Groups" cards={false}>
       view cell(line, field) {
         row = workspace.breakdown.rows.get(line.at) else return
         match field {
           "group" => <Name row={row}/>
           "uploads" => <Uploads row={row}/>
-          "range" => if row.range is some(range) {
-            <span class="range">{group_range_text(range)}</span>
-          }
-          else => if workspace.targets.get(field.to_int() else never) is some(target) {
-            <RowVerdict row={row} target={target}/>
-          }
+          "range" => if row.uploads > 0 { <span class="range">{line.range}</span> }
+          "comparison" => <Compared row={row} text={line.comparison}/>
+          else => if row.uploads > 0 { <Verdicts row={row}/> }
         }
       }
     </data_table.Table>
@@ -81,11 +93,31 @@ view Uploads(row: Row) {
   }
 }
 
-view RowVerdict(row: Row, target: Target) {
-  if row.uploads > 0 {
-    <span class="verdict">
-      <VerdictBadge verdict={row.verdict(target)}/>
-      if row.has_guesses { " " <small class="warning">"rests on a guess"</small> }
+view Compared(row: Row, text: Str) {
+  if workspace.breakdown.is_baseline(row) {
+    <b class="comparison">"Baseline"</b>
+  } else {
+    <span>
+      if not text.is_empty() { <span class="comparison">{text}</span> }
+      <button
+        class="link"
+        aria-label="Use as baseline: {row.name}"
+        on.click={workspace.pick_baseline(row.group)}
+      >
+        "Use as baseline"
+      </button>
     </span>
+  }
+}
+
+view Verdicts(row: Row) {
+  <div class="verdicts">
+    for at, target in workspace.targets key at {
+      <span class="goal">"{target_text(target)} "</span>
+      <VerdictBadge verdict={row.verdict(target)}/>
+    }
+  </div>
+  if row.has_guesses {
+    <small class="warning proviso">"if the guesses are right"</small>
   }
 }
