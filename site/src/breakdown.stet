@@ -62,6 +62,26 @@ pub fn Breakdown.comparison(self, row: Row) -> Comparison? {
   compare(try row.range, try @baseline_row()?.range)
 }
 
+const most_named = 3
+
+// Names the groups that miss a target, unless its `overall` verdict already says that it's missed.
+pub fn Breakdown.hidden_misses(self, target: Target, overall: Verdict) -> Text? {
+  if overall == :missed { return none }
+  missing =
+    @rows.filter_map(row => if row.verdict(target) == :missed { "“{row.name}”" } else { none })
+  var names = missing.first_items(most_named).list()
+  if missing.size > most_named {
+    names.push("{(missing.size - most_named).with_commas()} more")
+  }
+
+  last = try names.pop()
+  if names.is_empty() {
+    "But {last} misses it."
+  } else {
+    "But {names.join(", ")} and {last} miss it."
+  }
+}
+
 fn slowest_first(range: Span?) -> (Int, Int) {
   if range is some(span) { (-span.low, -span.high) } else { (1, 0) }
 }

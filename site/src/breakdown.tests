@@ -28,3 +28,22 @@ test "the baseline has the most uploads, and is the first by name in a tie" {
   expect breakdown.baseline_row()?.name == "b"
   expect by_server([]).baseline_row() is none
 }
+
+test "a target names the slowest groups that miss it, unless it's missed overall" {
+  target = Target { share: 99_000, limit: 2_000_000_000 }
+  others: List<Text> = ["met\nle 2s\n5 5", "unsure\nle 3s\n5 5", "idle\nle 2s\n0 0"]
+  slow: List<Text> = ["a\nle 2s\n0 1", "b\nle 3s\n0 1", "c\nle 4s\n0 1", "d\nle 5s\n0 1"]
+  notes = List.filled_by(
+    5,
+    n => by_server(others + slow[..n].list()).hidden_misses(target, :undecided) else "",
+  )
+  expect notes == [
+    "",
+    "But “a” misses it.",
+    "But “b” and “a” miss it.",
+    "But “c”, “b” and “a” miss it.",
+    "But “d”, “c”, “b” and 1 more miss it.",
+  ]
+
+  expect by_server(slow).hidden_misses(target, :missed) is none
+}

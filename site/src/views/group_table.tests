@@ -23,6 +23,7 @@ test "there's no breakdown until a grouping is chosen" {
 test "a canary that the fleet hides has the first row" {
   tab = open_grouped(with_canary(), "version")
   expect ledger(tab)[..2] == ["Accepted", "15,100"] and shown(tab, ".targets .badge") == ["Met"]
+  expect shown(tab, ".misses") == ["But “1.9” misses it."]
   expect rows(tab) == [
     "1.9 | 100 from 1 server | over 3 s | Slower | Missed",
     "1.8 | 15,000 from 2 servers | 1 s – 3 s | Baseline | Met",
@@ -77,12 +78,14 @@ test "tables and empty labels have no version, and an unticked name's labels are
   tab.click("Include web-3 1.9")
   expect rows(tab)[1..]
     == ["no version | 20 from 2 servers | 1 s or less | Faster | Met", "1.9 | No uploads"]
+  expect shown(tab, ".misses") == []
 }
 
 test "ten rows are shown until the rest are asked for" {
   tab = open_grouped(thirteen_servers(), "Server")
   expect ledger(tab)[..2] == ["Accepted", "101,200"] and shown(tab, ".targets .badge") == ["Met"]
   expect shown(tab, ".breakdown .name") == List.filled_by(10, i => "s{(i + 1).zero_pad(2)}")
+  expect shown(tab, ".misses") == ["But “s01”, “s02”, “s03” and 9 more miss it."]
   tab.click("Show 3 more")
   expect shown(tab, ".breakdown .name")[9..] == ["s10", "s11", "s12", "big"]
   tab.click("Use as baseline: s01")

@@ -15,10 +15,12 @@ li {
   border-block-start: 1px solid var(--border);
 }
 
-.reason {
+.reason { color: var(--muted-foreground); }
+.misses { font-weight: 600; }
+
+.reason, .misses {
   grid-column: 2;
   margin: 0;
-  color: var(--muted-foreground);
   font-size: 0.875rem;
   overflow-wrap: anywhere;
 }
