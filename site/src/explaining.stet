@@ -4,7 +4,8 @@ import ./rules/bucket { Bucket, Span, possibly_within, surely_within, total }
 import ./rules/comparison { Comparison, Gap }
 import ./rules/doubt { straddlers }
 import ./rules/window { Fate }
-import ./stages/sources { Intake, Source }
+import ./stages/grouping { Groups }
+import ./stages/sources { Intake }
 import ./wording {
   bucket_text, exact_time, outward, percent, range_text, share_text, time_at_least, uploads,
 }
@@ -54,18 +55,21 @@ fn gap_text(gap: Gap) -> Text {
   if gap == 0 { "" } else { " by more than {time_at_least(gap)}" }
 }
 
-pub fn bucket_name(bucket: Bucket, sources: [Source]) -> Text {
-  "the “{bucket_text(bucket.span)}” bucket on {sources[bucket.series].name}"
+// Here and below, the buckets have been added up by `groups`.
+pub fn bucket_name(bucket: Bucket, groups: Groups) -> Text {
+  name = groups.all[bucket.series].name
+  place = if groups.by is :nothing | :server { "on {name}" } else { "in the group “{name}”" }
+  "the “{bucket_text(bucket.span)}” bucket {place}"
 }
 
-pub fn explain_verdict(target: Target, buckets: [Bucket], sources: [Source]) -> Text {
+pub fn explain_verdict(target: Target, buckets: [Bucket], groups: Groups) -> Text {
   requests = total(buckets)
   least = percent(surely_within(buckets, target.limit), requests, :floor)
   most = percent(possibly_within(buckets, target.limit), requests, :ceiling)
   match judge(buckets, target) {
     :met => "At least {least} were in time, even if each was as slow as its bucket allows."
     :missed => "At most {most} were in time. {explain_miss(target, buckets)}"
-    :undecided => "From {least} to {most} were in time. {explain_doubt(target, buckets, sources)}"
+    :undecided => "From {least} to {most} were in time. {explain_doubt(target, buckets, groups)}"
     :no_requests => "There's nothing to judge it by."
   }
 }
@@ -79,11 +83,11 @@ fn explain_miss(target: Target, buckets: [Bucket]) -> Text {
   "It allows {uploads(allowed)} to be slower, but at least {too_slow.with_commas()} {verb}."
 }
 
-fn explain_doubt(target: Target, buckets: [Bucket], sources: [Source]) -> Text {
+fn explain_doubt(target: Target, buckets: [Bucket], groups: Groups) -> Text {
   unsure = straddlers(buckets, target.limit)
   shortfall = needed(target.share, total(buckets)) - surely_within(buckets, target.limit)
   settled: Text = if unsure.size == 1 { "all" } else { unsure[0].count.with_commas() }
   "It needs {shortfall.with_commas()} of the {uploads(total(unsure))} that could be on either side. "
-    + "An edge at {exact_time(target.limit)} in {bucket_name(unsure[0], sources)} would settle "
+    + "An edge at {exact_time(target.limit)} in {bucket_name(unsure[0], groups)} would settle "
     + "{settled} of them."
 }

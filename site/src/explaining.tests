@@ -16,7 +16,7 @@ test "a verdict's reason never claims more than the counts show" (
   intake = take_in(read_paste("le 1s 3s\n{least} {most} {whole}"), Map(), Map())
   buckets = pool(intake.series(), TimeWindow { from: none, to: 0 })
   target = Target { share, limit: ms(2000) }
-  said = percents_in(explain_verdict(target, buckets, intake.sources))
+  said = percents_in(explain_verdict(target, buckets, Groups(intake, :nothing)))
   match judge(buckets, target) {
     :met => {
       expect said is [low] and 0 <= least * 100_000 - low * whole < 10 * whole

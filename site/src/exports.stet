@@ -5,14 +5,17 @@ import ./rules/bounds { Share, Target, judge, percentile }
 import ./rules/bucket { Bucket, Nanos, forever, total }
 import ./rules/doubt { culprits }
 import ./rules/merge { CommonBucket }
+import ./stages/grouping { Groups }
 import ./stages/sources { Intake }
 import ./stages/stops { Stretch }
 import ./wording { decimal, range_text, share_number, uploads }
 
-// A summary for a ticket or a chat. It carries the same caveats as the page.
+// A summary for a ticket or a chat. It carries the same caveats as the page. `buckets` have been
+// added up by `groups`.
 pub fn report(
   intake: Intake,
   stretch: Stretch,
+  groups: Groups,
   buckets: [Bucket],
   shares: [Share],
   targets: [Target],
@@ -30,7 +33,7 @@ pub fn report(
     range = percentile(buckets, share) else continue
     var line = "p{share_number(share)}: {range_text(range)}"
     if culprits(buckets, range).first() is some(worst) {
-      line.add(" (most doubt: {bucket_name(worst.bucket, intake.sources)})")
+      line.add(" (most doubt: {bucket_name(worst.bucket, groups)})")
     }
 
     lines.push(line)
@@ -40,7 +43,7 @@ pub fn report(
   for target in targets {
     verdict = verdict_text(judge(buckets, target))
     lines.push(
-      "{target_text(target)}: {verdict}. {explain_verdict(target, buckets, intake.sources)}"
+      "{target_text(target)}: {verdict}. {explain_verdict(target, buckets, groups)}"
     )
   }
 

@@ -69,7 +69,8 @@ pub live combined =
 pub live buckets = @combined.original
 pub live accepted = total(@buckets)
 pub live range = percentile(@buckets, @share)
-pub live culprits = if @range is some(span) { doubt.culprits(@buckets, span) } else { [] }
+pub live added_up = @groups.add_up(@buckets)
+pub live culprits = if @range is some(span) { doubt.culprits(@added_up, span) } else { [] }
 pub live has_breakdown = @groups.is_grouped() and not @series.is_empty()
 pub live breakdown = Breakdown(@groups, @intake.sources, @buckets, @share)
 

@@ -18,7 +18,8 @@ pub fn Span.holds(self, time: Nanos) -> Bool { @starts_by(time) and time <= @hig
 
 pub fn Span.is_open_ended(self) -> Bool { @high == forever }
 
-// One of a server's original buckets. `series` is the position of the series that it came from.
+// One of a server's original buckets. `series` is the position of the series that it came from,
+// or of its group once a group's buckets have been added up.
 pub data Bucket { series: Int, span: Span, count: Count }
 
 // Whether it has requests that could be on either side of `time`.

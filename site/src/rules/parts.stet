@@ -1,5 +1,5 @@
 // Divides the accepted requests among groups. `group_of` has the number of each series' group.
-import ./bucket { Bucket }
+import ./bucket { Bucket, Count, Span }
 
 // Each group's own buckets.
 pub fn split(buckets: [Bucket], group_of: [Int], groups: Size) -> List<List<Bucket>> {
@@ -15,4 +15,14 @@ pub fn split(buckets: [Bucket], group_of: [Int], groups: Size) -> List<List<Buck
   for bucket in buckets { parts[group_of[bucket.series]].push(bucket) }
 
   parts
+}
+
+// Makes one bucket of all those in a group that have the same two edges.
+pub fn add_up(buckets: [Bucket], group_of: [Int]) -> List<Bucket> {
+  var counts = Map<(Int, Span), Count>()
+  for bucket in buckets {
+    counts.get_or_insert((group_of[bucket.series], bucket.span), 0) += bucket.count
+  }
+
+  counts.map((key, count) => Bucket { series: key.0, span: key.1, count })
 }

@@ -1,7 +1,8 @@
 // Sorts the sources into groups. It comes after their steps are made, so it can't change those.
 import json { Json }
 
-import ../rules/bucket { Span }
+import ../rules/bucket { Bucket, Span }
+import ../rules/parts
 import ../wording { exact_time }
 import ./sources { Intake, Source }
 
@@ -78,6 +79,11 @@ fn find_or_add(edit all: List<Group>, picked: Picked?) -> Int? {
 }
 
 pub fn Groups.is_grouped(self) -> Bool { @by != :nothing }
+
+// The buckets that doubt is blamed on. Each one's `series` is the position of its group.
+pub fn Groups.add_up(self, buckets: [Bucket]) -> List<Bucket> {
+  if @is_grouped() { parts.add_up(buckets, @of_source) } else { buckets.list() }
+}
 
 pub fn Group.guesses(self, sources: [Source]) -> Int { @members.sum(at => sources[at].guesses()) }
 

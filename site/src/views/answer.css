@@ -28,6 +28,6 @@
   color: var(--muted-foreground);
 }
 
-.names { overflow-wrap: anywhere; }
+.basis, .names { overflow-wrap: anywhere; }
 
 .empty:last-child { margin-block-start: 15vh; }

@@ -70,7 +70,7 @@ view Basis() {
   <p class="basis">
     "That holds wherever the {uploads(workspace.accepted)} fell in their buckets."
     if workspace.culprits.first() is some(worst) {
-      " The most doubt comes from {bucket_name(worst.bucket, workspace.intake.sources)}."
+      " The most doubt comes from {bucket_name(worst.bucket, workspace.groups)}."
     }
   </p>
 }

@@ -1,3 +1,5 @@
+.swatch { overflow-wrap: anywhere; }
+
 .blame {
   display: flex;
   align-items: center;

@@ -8,16 +8,16 @@ import ../workspace
 
 const most_shown = 5
 
-data CulpritRow { id: Text, server: Text, color: Int, bucket: Text, uploads: Int, blame: F64 }
+data CulpritRow { id: Text, owner: Text, color: Int, bucket: Text, uploads: Int, blame: F64 }
 CulpritRow is fields.Fields
 
 pub view Culprits(range: Span) {
   live rows = workspace.culprits.first_items(most_shown).map(culprit => {
-    source = workspace.intake.sources[culprit.bucket.series]
+    group = workspace.groups.all[culprit.bucket.series]
     CulpritRow {
-      id: "{source.id}/{culprit.bucket.span.high}",
-      server: source.name,
-      color: source.color(),
+      id: "{group.id}/{culprit.bucket.span.low}/{culprit.bucket.span.high}",
+      owner: group.name,
+      color: group.color,
       bucket: bucket_text(culprit.bucket.span),
       uploads: culprit.bucket.count,
       blame: culprit.blame,
@@ -25,7 +25,11 @@ pub view Culprits(range: Span) {
   })
 
   live columns = [
-    column("server", "Server", sortable: false),
+    if workspace.groups.is_grouped() {
+      column("owner", workspace.grouping.text(), sortable: false, cell_class: "wrap")
+    } else {
+      column("owner", "Server", sortable: false)
+    },
     column("bucket", "Bucket", sortable: false),
     column("uploads", "Uploads", sortable: false, numeric: true),
     column("blame", "Doubt", sortable: false),
@@ -54,7 +58,7 @@ pub view Culprits(range: Span) {
     >
       view cell(row, field) {
         match field {
-          "server" => <span class="swatch server-{row.color}">{row.server}</span>
+          "owner" => <span class="swatch server-{row.color}">{row.owner}</span>
           "bucket" => "{row.bucket}"
           "uploads" => "{row.uploads.with_commas()}"
           else => <Blame blame={row.blame}/>

@@ -25,7 +25,10 @@ action copy_report() {
   skip if running
 
   shares = Set.of(usual_shares + [workspace.share]).keys().sorted()
-  text = report(workspace.intake, workspace.stretch, workspace.buckets, shares, workspace.targets)
+  text = report(
+    workspace.intake, workspace.stretch, workspace.groups, workspace.added_up, shares,
+    workspace.targets,
+  )
   if await Clipboard.write(text) {
     toasts.show("Copied the report.", kind: :success)
   } else {

@@ -9,6 +9,7 @@ figcaption {
   font-size: 0.8rem;
 }
 
+.swatch { overflow-wrap: anywhere; }
 .whisker-key { margin-inline-start: auto; }
 
 .columns-of-bars {

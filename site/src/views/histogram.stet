@@ -1,24 +1,23 @@
-// The merged distribution as bars, each in its servers' colors, with a whisker for its bounds.
+// The merged distribution as bars, each in its servers' or groups' colors, with a whisker for its bounds.
 import ../rules/bucket { Count }
 import ../rules/merge { Combined, CommonBucket, merge }
-import ../stages/sources { Intake }
+import ../rules/parts { split }
+import ../stages/grouping { Groups }
 import ../wording { bucket_text, short_time, uploads }
 import ../workspace
 
 const most_labels = 9
 
-// One server's count in each common bucket.
+// One server's or group's count in each common bucket.
 data Layer { name: Text, color: Int, counts: List<Count> }
 
 // Each original bucket is shared out by itself, so the layers add up to the merged counts.
-fn layers_of(intake: Intake, combined: Combined) -> List<Layer> {
+fn layers_of(groups: Groups, combined: Combined) -> List<Layer> {
   var layers = List<Layer>()
-  for own in intake.sources.chunks_by(source => source.server) {
-    server = own[0].server
-    buckets = combined.original.filter(bucket => intake.sources[bucket.series].server == server)
-    counts = merge(buckets, combined.grid).map(bucket => bucket.count)
+  for at, own in split(combined.original, groups.of_source, groups.all.size) {
+    counts = merge(own, combined.grid).map(bucket => bucket.count)
     if counts.sum() == 0 { continue }
-    layers.push(Layer { name: intake.servers[server], color: own[0].color(), counts })
+    layers.push(Layer { name: groups.all[at].name, color: groups.all[at].color, counts })
   }
 
   layers
@@ -28,7 +27,9 @@ pub view Histogram() {
   live common = workspace.combined.common
   live tallest = F64(@common.map(bucket => bucket.at_most).max() else 1)
   live label_every = @common.size.ceil_div(most_labels)
-  live layers = layers_of(workspace.intake, workspace.combined)
+  live groups =
+    if workspace.groups.is_grouped() { workspace.groups } else { Groups(workspace.intake, :server) }
+  live layers = layers_of(@groups, workspace.combined)
 
   <figure>
     <figcaption>

@@ -1,17 +1,16 @@
-// Each source's original buckets, drawn to the chart's scale so that their edges can be compared.
+// The original buckets, drawn to the chart's scale so that their edges can be compared.
 import ../charts/axes { TimeAxis }
+import ../charts/lanes { Lane, lanes }
 import ../rules/bucket { Bucket, Span }
 import ../wording { bucket_text, uploads }
 import ../workspace
 
 pub view Lanes(axis: TimeAxis, range: Span) {
-  live by_source = workspace.buckets
-    .filter(it => workspace.series[it.series].is_included)
-    .chunks_by(it => it.series)
-    .map(own => own.list())
+  live all = lanes(workspace.groups, workspace.buckets.filter(it => workspace.series[it.series].is_included))
+  live owner = if workspace.groups.is_grouped() { "group" } else { "server" }
 
   <div class="lanes">
-    for own in @by_source key own[0].series { <Lane axis={axis} buckets={own}/> }
+    for at, lane in @all key at { <LaneView axis={axis} lane={lane}/> }
     <div
       class="range"
       style.left="{axis.x(range.low)}%"
@@ -19,16 +18,15 @@ pub view Lanes(axis: TimeAxis, range: Span) {
     ></div>
   </div>
   <p class="note">
-    "Each server's own buckets. A stronger color holds more, and the hatched one causes the most doubt."
+    "Each {@owner}'s own buckets. A stronger color holds more, and the hatched one causes the most doubt."
   </p>
   <details class="counts">
-    <summary>"Each server's counts"</summary>
+    <summary>"Each {@owner}'s counts"</summary>
     <dl>
-      for own in @by_source key own[0].series {
-        source = workspace.intake.sources.get(own[0].series) else continue
+      for at, lane in @all key at {
         <div>
-          <dt>{source.name}</dt>
-          for i, bucket in own key i { <dd>{count_text(bucket)}</dd> }
+          <dt>{lane.name}</dt>
+          for i, bucket in lane.buckets key i { <dd>{count_text(bucket)}</dd> }
         </div>
       }
     </dl>
@@ -37,19 +35,19 @@ pub view Lanes(axis: TimeAxis, range: Span) {
 
 fn count_text(bucket: Bucket) -> Text { "{bucket_text(bucket.span)}: {uploads(bucket.count)}" }
 
-view Lane(axis: TimeAxis, buckets: [Bucket]) {
-  source = workspace.intake.sources.get(buckets[0].series) else return
-  fullest = max(buckets.map(it => it.count).max() else 0, 1)
+view LaneView(axis: TimeAxis, lane: Lane) {
+  worst = workspace.culprits.first()?.bucket
+  fullest = max(lane.buckets.map(it => it.count).max() else 0, 1)
 
-  <div class="lane server-{source.color()}" role="group" aria-label="Buckets of {source.name}">
-    <span class="name" data-tip={source.name}>{source.name}</span>
-    for i, bucket in buckets key i {
+  <div class="lane server-{lane.color}" role="group" aria-label="Buckets of {lane.name}">
+    <span class="name" data-tip={lane.name}>{lane.name}</span>
+    for i, bucket in lane.buckets key i {
       left = axis.x(bucket.span.low)
       label = count_text(bucket)
       <div
         class="bucket"
         class.open-ended={bucket.span.is_open_ended()}
-        class.blamed={workspace.culprits.first()?.bucket == bucket}
+        class.blamed={bucket.count > 0 and worst?.series == bucket.series and worst?.span == bucket.span}
         role="img"
         aria-label={label}
         data-tip={label}

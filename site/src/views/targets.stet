@@ -40,7 +40,7 @@ view TargetRow(at: Int, target: Target) {
     >
       <Icon name={icons.x}/>
     </button>
-    <p class="reason">{explain_verdict(target, workspace.buckets, workspace.intake.sources)}</p>
+    <p class="reason">{explain_verdict(target, workspace.added_up, workspace.groups)}</p>
     if workspace.has_breakdown and workspace.breakdown.hidden_misses(target, @verdict) is some(note) {
       <p class="misses danger">{note}</p>
     }
