@@ -75,6 +75,7 @@ test "tables and empty labels have no version, and an unticked name's labels are
   ]
 
   tab.click("Confirm: Counting of old")
+  tab.click(css(".folds summary", showing: "1.9"))
   tab.click("Include web-3 1.9")
   expect rows(tab)[1..]
     == ["no version | 20 from 2 servers | 1 s or less | Faster | Met", "1.9 | No uploads"]

@@ -15,6 +15,11 @@
   list-style: none;
 }
 
+.folds { outline: 0; }
+.folds summary { gap: 0.5rem; font-size: 0.875rem; }
+.folds summary b { overflow-wrap: anywhere; }
+.folds summary small { white-space: nowrap; }
+
 li {
   display: grid;
   grid-template-columns: repeat(3, minmax(0, 1fr));

@@ -1,4 +1,5 @@
 import ../reading/snapshot { Unit }
+import ../stages/grouping { Group }
 import ../stages/recognize { Basis, Counting, Shape }
 import ../stages/sources { Choices, Source }
 import ../workspace
@@ -16,10 +17,55 @@ pub view RecognizeStage() {
 
   <Stage id="recognize" number={2} title="Recognize the counts" outcome={@outcome}>
     if workspace.intake.selection.is_asked { <Metrics/> }
-    <ul class="sources">
-      for source in workspace.intake.sources { <SourceCard source={source}/> }
-    </ul>
+    if workspace.groups.is_grouped() {
+      <Folds key={(workspace.edition, workspace.grouping)}/>
+    } else {
+      <ul class="sources">
+        for source in workspace.intake.sources { <SourceCard source={source}/> }
+      </ul>
+    }
   </Stage>
+}
+
+view Folds() {
+  // Another unit can move a card to another group, where it shouldn't be hidden.
+  var changed_id: Text? = none
+
+  <div class="folds" tabindex="-1">
+    for group in workspace.groups.all {
+      if group.members.is_empty() { continue }
+      <Fold group={group} changed_id={edit @changed_id}/>
+    }
+  </div>
+}
+
+view Fold(group: Group, edit changed_id: Text?) {
+  live sources = group.members.map(at => workspace.intake.sources[at])
+  live guesses = group.guesses(workspace.intake.sources)
+  live has_changed = @sources.any(source => source.id == @changed_id)
+  var is_open = @guesses > 0
+
+  // It never folds by itself, which would hide a card as its last guess was confirmed.
+  task open_when_needed {
+    restart on @guesses, @has_changed
+
+    if @guesses > 0 or @has_changed { @is_open = true }
+  }
+
+  <details open={@is_open}>
+    <summary on.click.prevent={@is_open = not @is_open}>
+      <b class="swatch server-{group.color}">{group.name}</b>
+      <small class="muted">" {@sources.size.with_noun("histogram")}"</small>
+      if @guesses > 0 {
+        <small class="warning">" {@guesses.with_noun("guess", "guesses")}"</small>
+      }
+    </summary>
+    <ul class="sources">
+      for source in @sources {
+        <SourceCard source={source} on.changed={@changed_id = source.id}/>
+      }
+    </ul>
+  </details>
 }
 
 view Metrics() {
@@ -34,8 +80,11 @@ view Metrics() {
   </fieldset>
 }
 
-view SourceCard(source: Source) {
-  fn choose(changed: Choices) { workspace.choose(source.id, changed) }
+view SourceCard(source: Source, on.changed) {
+  fn choose(changed: Choices) {
+    on.changed()
+    workspace.choose(source.id, changed)
+  }
 
   <li class="server-{source.color()}" class.off={not source.series.is_included}>
     <label class="title">

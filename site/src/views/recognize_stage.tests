@@ -1,6 +1,7 @@
 import test_tabs { css }
 
-import ../page_helpers { open_with, shown }
+import ../group_helpers { open_grouped, with_canary }
+import ../page_helpers { open_with, paste_over, shown }
 
 with test_tabs
 
@@ -48,4 +49,31 @@ test "lines that were left out are flagged beside the answer, which leads to the
   expect shown(tab, ".caveat") == ["Left out 1 part of the paste. See why"]
   tab.click("See why")
   expect shown(tab, ".problems li") == ["Line 3: “x” isn't a whole number."]
+}
+
+test "cards are folded under their groups, and a group with a guess is left open" {
+  tab = open_grouped(with_canary() + "server a\nle s 1 3\n14:00 0 0 0\n14:05 5 5 5\n", "version")
+  expect shown(tab, ".folds summary")
+    == ["1.8 2 histograms", "1.9 1 histogram", "no version 1 histogram 1 guess"]
+  expect shown(tab, "details[open] .title b") == ["a"]
+  tab.click("Confirm: Counting of a")
+  tab.click(css("summary", showing: "1.8"))
+  tab.click("Include web-2 1.8")
+  expect shown(tab, "details[open] .title b") == ["web-1 1.8", "web-2 1.8", "a"]
+}
+
+test "a folded group opens when an edit gives it a guess" {
+  text = with_canary() + "server a\nle s 1 3\n14:00 0 0 0\n"
+  tab = open_grouped(text, "version")
+  expect shown(tab, "details[open] .title b") == []
+  paste_over(tab, text + "14:05 5 5 5\n")
+  expect shown(tab, "details[open] .title b") == ["a"]
+}
+
+test "a card stays in view when another unit moves it to other edges" {
+  tab = open_grouped("server a\nle 1 3\n5 5 5\nserver b\nle ms 1 3\n5 5 5", "Edges")
+  expect shown(tab, "details[open] .title b") == ["a"]
+  tab.type("Unit of a", "In milliseconds")
+  expect shown(tab, ".folds summary") == ["1 ms, 3 ms 2 histograms"]
+  expect shown(tab, "details[open] .title b") == ["a", "b"]
 }
