@@ -4,7 +4,7 @@ import test_tabs { BrowserTab, css, open_blank_tab }
 
 import ./page_helpers { shown }
 import ./rules/bounds { Target }
-import ./scrape_helpers { histogram, scrape_at }
+import ./scrape_helpers { histogram, scrape_at, statuses, web_1 }
 import ./work { Work }
 
 // Each histogram has its labels' counts at 14:05, and had none at 14:00.
@@ -24,6 +24,12 @@ pub fn without_canary() -> Text {
 
 pub fn with_canary() -> Text {
   without_canary() + from_zero([(release("web-3", "1.9"), "60 80 100")])
+}
+
+// Only its successes show that it restarted.
+pub fn restarted_statuses() -> Text {
+  scrape_at("14:00", statuses(web_1, "9000 10000 10000", "0 0 20"))
+    + scrape_at("14:05", statuses(web_1, "90 100 100", "0 0 20"))
 }
 
 // Twelve slow servers, and a big one that hides them.

@@ -26,6 +26,8 @@ pub data Work {
   targets: List<Target> = [],
   grouping: Grouping = :nothing,
   baseline: Picked? = none,
+  // The group that's shown alone.
+  shown: Picked? = none,
 }
 
 pub Work is Json
@@ -41,7 +43,7 @@ pub fn Work.with_text(self, text: Str) -> Work {
 
 // What was picked among the old groups means nothing among the new.
 pub fn Work.grouped_by(take self, grouping: Grouping) -> Work {
-  Work { ..self, grouping, baseline: none }
+  Work { ..self, grouping, baseline: none, shown: none }
 }
 
 // An earlier version's window opens as it was last shown. It only held while the snapshots had the

@@ -6,7 +6,9 @@ import ./reading/paste { read_paste }
 import ./rules/bounds { Share, Target, percentile }
 import ./rules/bucket { total }
 import ./rules/doubt
-import ./rules/merge { combine }
+import ./rules/merge { Combined, combine }
+import ./rules/parts { alone }
+import ./rules/window { Series, pool }
 import ./stages/common_edges { GridKind, grid_for }
 import ./stages/ends { PasteTimes }
 import ./stages/grouping { Grouping, Groups }
@@ -53,6 +55,7 @@ pub live share = @current.share
 pub live targets = @current.targets
 pub live grouping = @current.grouping
 live baseline = @current.baseline
+live shown = @current.shown
 live ticks = @current.ticks
 live ends = @current.ends
 
@@ -61,18 +64,32 @@ pub live intake = take_in(@paste, @choices, @ticks)
 pub live series = @intake.series()
 live times = PasteTimes(@intake.sources)
 pub live stretch = @ends.stretch_in(@times)
-pub live groups = Groups(@intake, @grouping, baseline: @baseline)
+pub live groups = Groups(@intake, @grouping, baseline: @baseline, shown: @shown)
+pub live answering = @groups.answering(@intake.sources)
 
-pub live combined =
-  combine(@series, @stretch.window(), buckets => grid_for(buckets, @grid_kind, @own_edges))
+// This and what follows from it are for the group that's shown alone, if one is.
+pub live combined = if @groups.shown is some(group) {
+  combine_as_chosen(alone(@series, @groups.of_source, group))
+} else {
+  combine_as_chosen(@series)
+}
+
+fn combine_as_chosen(all: [Series]) -> Combined {
+  combine(all, @stretch.window(), buckets => grid_for(buckets, @grid_kind, @own_edges))
+}
 
 pub live buckets = @combined.original
 pub live accepted = total(@buckets)
 pub live range = percentile(@buckets, @share)
 pub live added_up = @groups.add_up(@buckets)
 pub live culprits = if @range is some(span) { doubt.culprits(@added_up, span) } else { [] }
+pub live has_guesses = @answering.any(at => @intake.sources[at].guesses() > 0)
+
+// The breakdown has every group, whichever is shown.
+live all_buckets = pool(@series, @stretch.window())
+pub live in_other_groups = if @shown is none { 0 } else { total(@all_buckets) - @accepted }
 pub live has_breakdown = @groups.is_grouped() and not @series.is_empty()
-pub live breakdown = Breakdown(@groups, @intake.sources, @buckets, @share)
+pub live breakdown = Breakdown(@groups, @intake.sources, @all_buckets, @share)
 
 pub fn replace_all(take next: Work) {
   @current = next
@@ -101,6 +118,10 @@ pub fn set_own_edges(typed: Str) { @current.own_edges = typed }
 pub fn group_by(chosen: Grouping) { @current = @current.grouped_by(chosen) }
 
 pub fn pick_baseline(group: Int) { @current.baseline = @groups.all[group].picked() }
+
+pub fn show_alone(group: Int) { @current.shown = @groups.all[group].picked() }
+
+pub fn show_all() { @current.shown = none }
 
 pub fn ask_about(chosen: Share) { @current.share = chosen }
 

@@ -1,5 +1,6 @@
 // Divides the accepted requests among groups. `group_of` has the number of each series' group.
 import ./bucket { Bucket, Count, Span }
+import ./window { Series }
 
 // Each group's own buckets.
 pub fn split(buckets: [Bucket], group_of: [Int], groups: Size) -> List<List<Bucket>> {
@@ -15,6 +16,11 @@ pub fn split(buckets: [Bucket], group_of: [Int], groups: Size) -> List<List<Buck
   for bucket in buckets { parts[group_of[bucket.series]].push(bucket) }
 
   parts
+}
+
+// Switches off every series that's in another group.
+pub fn alone(all: [Series], group_of: [Int], group: Int) -> List<Series> {
+  List.filled_by(all.size, i => Series { ..all[i], is_included: all[i].is_included and group_of[i] == group })
 }
 
 // Makes one bucket of all those in a group that have the same two edges.

@@ -43,10 +43,10 @@ pub Picked is Json
 pub fn Group.picked(self) -> Picked { Picked { id: @id, name: @name } }
 
 // `of_source` has the position in `all` of each source's group. Grouped by nothing, each source
-// stands alone. `baseline` is the position of the one that was picked, if any was.
-pub data Groups { by: Grouping, all: List<Group>, of_source: List<Int>, baseline: Int? = none }
+// stands alone. `baseline` and `shown` are the positions of any that were picked.
+pub data Groups { by: Grouping, all: List<Group>, of_source: List<Int>, baseline: Int?, shown: Int? }
 
-pub fn Groups.new(intake: Intake, grouping: Grouping, baseline: Picked? = none) -> Groups {
+pub fn Groups.new(intake: Intake, grouping: Grouping, baseline: Picked? = none, shown: Picked? = none) -> Groups {
   var found = Map<Text, Group>(), of_source = List<Int>()
   for own in intake.sources.chunks_by(source => source.server) {
     server = (server_id(own, intake.servers), Text(intake.servers[own[0].server]))
@@ -68,7 +68,8 @@ pub fn Groups.new(intake: Intake, grouping: Grouping, baseline: Picked? = none) 
   var all = found.values()
   if grouping == :edges { spell_out_repeats(edit all) }
   baseline_at = find_or_add(edit all, baseline)
-  Groups { by: grouping, all, of_source, baseline: baseline_at }
+  shown_at = find_or_add(edit all, shown)
+  Groups { by: grouping, all, of_source, baseline: baseline_at, shown: shown_at }
 }
 
 fn find_or_add(edit all: List<Group>, picked: Picked?) -> Int? {
@@ -79,6 +80,14 @@ fn find_or_add(edit all: List<Group>, picked: Picked?) -> Int? {
 }
 
 pub fn Groups.is_grouped(self) -> Bool { @by != :nothing }
+
+pub fn Groups.shown_group(self) -> read Group? { @all.get(try @shown) }
+
+// The positions of the sources that the answer is for: switched on, and in any group shown alone.
+pub fn Groups.answering(self, sources: [Source]) -> List<Int> {
+  List.filled_by(sources.size, at => at)
+    .filter(at => sources[at].series.is_included and (@shown is none or @shown == @of_source[at]))
+}
 
 // The buckets that doubt is blamed on. Each one's `series` is the position of its group.
 pub fn Groups.add_up(self, buckets: [Bucket]) -> List<Bucket> {

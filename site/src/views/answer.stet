@@ -50,8 +50,11 @@ view NoAnswer(on.visit: Text) {
       <h2>"Nothing to combine yet"</h2>
       <p>"Paste some snapshots, or pick one of the examples."</p>
       <ExampleButtons/>
+    } else if workspace.groups.shown_group() is some(group) and group.members.is_empty() {
+      <h2>"No uploads in this group"</h2>
+      <p>"The paste no longer has any of its histograms."</p>
     } else {
-      <h2>"No uploads were accepted"</h2>
+      <h2>if workspace.groups.shown is none { "No uploads were accepted" } else { "No uploads in this group" }</h2>
       <p>"Try a wider window, and check that a server is switched on."</p>
       <button on.click={on.visit("window")}>"Show the window"</button>
     }
@@ -60,8 +63,7 @@ view NoAnswer(on.visit: Text) {
 }
 
 view Scope() {
-  live servers =
-    Set.of(workspace.intake.sources.filter(it => it.series.is_included).map(it => it.server)).size
+  live servers = Set.of(workspace.answering.map(at => workspace.intake.sources[at].server)).size
 
   <p class="scope">"{workspace.stretch.text()} · {@servers.with_noun("server")}"</p>
 }

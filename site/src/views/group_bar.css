@@ -3,7 +3,19 @@
   flex-wrap: wrap-reverse;
   align-items: center;
   gap: 0.5rem 1rem;
+  outline: 0;
   font-size: 0.85rem;
+  scroll-margin: 1rem;
+}
+
+.shown {
+  display: flex;
+  flex-wrap: wrap;
+  align-items: center;
+  gap: 0.25rem 0.75rem;
+  margin: 0;
+  font-size: 1rem;
+  overflow-wrap: anywhere;
 }
 
 label {

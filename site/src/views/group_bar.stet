@@ -1,4 +1,4 @@
-// The choice of what to break the answer down by.
+// The choice of what to break the answer down by, and the way back from one group to all.
 import ../stages/grouping { Grouping, labels_offered }
 import ../workspace
 
@@ -14,7 +14,13 @@ pub view GroupBar() {
     }
   }
 
-  <div class="group-bar">
+  <div id="group-bar" class="group-bar" tabindex="-1">
+    if workspace.groups.shown_group() is some(group) {
+      <p class="shown">
+        <b class="swatch server-{group.color}">"Showing only “{group.name}”"</b>
+        <button class="small" on.click={workspace.show_all()}>"Show all groups"</button>
+      </p>
+    }
     <label>
       "Group by"
       <select value={value_of(workspace.grouping)} on.change={choose(value)}>

@@ -81,6 +81,20 @@ view Name(row: Row) {
   color = workspace.groups.all.get(row.group)?.color else return
 
   <b class="swatch server-{color} name">{row.name}</b>
+  if workspace.groups.shown == row.group {
+    <small class="muted">"Shown alone"</small>
+  } else {
+    <button class="link" aria-label="Show alone: {row.name}" on.click={show_alone(row.group)}>"Show alone"</button>
+  }
+}
+
+// The group's answer is above the table, and may be out of view.
+action show_alone(group: Int) {
+  restart if running
+
+  workspace.show_alone(group)
+  await next_draw()
+  Window.focus("group-bar")
 }
 
 view Uploads(row: Row) {

@@ -1,10 +1,10 @@
 import test_tabs { BrowserTab, css, open_tab, wait }
 
 import ../group_helpers {
-  choices, from_zero, open_grouped, release, rows, thirteen_servers, with_canary, without_canary,
+  choices, from_zero, open_grouped, release, restarted_statuses, rows, thirteen_servers, with_canary, without_canary,
 }
 import ../page_helpers { ledger, paste_over, shown }
-import ../scrape_helpers { histogram, scrape_at, statuses, web_1 }
+import ../scrape_helpers { histogram, scrape_at, web_1 }
 
 with test_tabs
 
@@ -31,9 +31,7 @@ test "a canary that the fleet hides has the first row" {
 }
 
 test "a restart that one group shows still counts in another" {
-  text = scrape_at("14:00", statuses(web_1, "9000 10000 10000", "0 0 20"))
-    + scrape_at("14:05", statuses(web_1, "90 100 100", "0 0 20"))
-  tab = open_grouped(text, "status")
+  tab = open_grouped(restarted_statuses(), "status")
   expect rows(tab) == [
     "504 | 20 from 1 server | over 3 s | Slower | Missed",
     "200 | 100 from 1 server | 1 s – 3 s | Baseline | Met",

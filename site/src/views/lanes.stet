@@ -6,7 +6,8 @@ import ../wording { bucket_text, uploads }
 import ../workspace
 
 pub view Lanes(axis: TimeAxis, range: Span) {
-  live all = lanes(workspace.groups, workspace.buckets.filter(it => workspace.series[it.series].is_included))
+  live drawn = Set.of(workspace.answering)
+  live all = lanes(workspace.groups, workspace.buckets.filter(it => @drawn.has(it.series)))
   live owner = if workspace.groups.is_grouped() { "group" } else { "server" }
 
   <div class="lanes">

@@ -29,7 +29,7 @@ view TargetRow(at: Int, target: Target) {
     <div class="row">
       <b class="goal">{target_text(target)}</b>
       <VerdictBadge verdict={@verdict}/>
-      if workspace.intake.guesses() > 0 {
+      if workspace.has_guesses {
         <small class="warning proviso">"if the guesses about the counts are right"</small>
       }
     </div>
@@ -41,7 +41,7 @@ view TargetRow(at: Int, target: Target) {
       <Icon name={icons.x}/>
     </button>
     <p class="reason">{explain_verdict(target, workspace.added_up, workspace.groups)}</p>
-    if workspace.has_breakdown and workspace.breakdown.hidden_misses(target, @verdict) is some(note) {
+    if workspace.has_breakdown and workspace.groups.shown is none and workspace.breakdown.hidden_misses(target, @verdict) is some(note) {
       <p class="misses danger">{note}</p>
     }
   </li>
