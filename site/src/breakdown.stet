@@ -20,7 +20,7 @@ pub data Row {
 pub fn Row.verdict(self, target: Target) -> Verdict { judge(@buckets, target) }
 
 // The slowest rows are first, and those with no uploads are last. `baseline` is one's position.
-pub data Breakdown { rows: List<Row>, baseline: Int? }
+pub data Breakdown { share: Share, rows: List<Row>, baseline: Int? }
 
 // `buckets` have every group's accepted uploads.
 pub fn Breakdown.new(
@@ -49,7 +49,7 @@ pub fn Breakdown.new(
     rows.find_min_by(row => (-row.uploads, row.name[..]))
   }
 
-  Breakdown { rows, baseline }
+  Breakdown { share, rows, baseline }
 }
 
 pub fn Breakdown.baseline_row(self) -> read Row? { @rows.get(try @baseline) }

@@ -20,7 +20,10 @@ pub fn split(buckets: [Bucket], group_of: [Int], groups: Size) -> List<List<Buck
 
 // Switches off every series that's in another group.
 pub fn alone(all: [Series], group_of: [Int], group: Int) -> List<Series> {
-  List.filled_by(all.size, i => Series { ..all[i], is_included: all[i].is_included and group_of[i] == group })
+  List.filled_by(all.size, i => Series {
+    ..all[i],
+    is_included: all[i].is_included and group_of[i] == group,
+  })
 }
 
 // Makes one bucket of all those in a group that have the same two edges.

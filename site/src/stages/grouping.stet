@@ -44,9 +44,20 @@ pub fn Group.picked(self) -> Picked { Picked { id: @id, name: @name } }
 
 // `of_source` has the position in `all` of each source's group. Grouped by nothing, each source
 // stands alone. `baseline` and `shown` are the positions of any that were picked.
-pub data Groups { by: Grouping, all: List<Group>, of_source: List<Int>, baseline: Int?, shown: Int? }
+pub data Groups {
+  by: Grouping,
+  all: List<Group>,
+  of_source: List<Int>,
+  baseline: Int?,
+  shown: Int?,
+}
 
-pub fn Groups.new(intake: Intake, grouping: Grouping, baseline: Picked? = none, shown: Picked? = none) -> Groups {
+pub fn Groups.new(
+  intake: Intake,
+  grouping: Grouping,
+  baseline: Picked? = none,
+  shown: Picked? = none,
+) -> Groups {
   var found = Map<Text, Group>(), of_source = List<Int>()
   for own in intake.sources.chunks_by(source => source.server) {
     server = (server_id(own, intake.servers), Text(intake.servers[own[0].server]))
@@ -85,7 +96,8 @@ pub fn Groups.shown_group(self) -> read Group? { @all.get(try @shown) }
 
 // The positions of the sources that the answer is for: switched on, and in any group shown alone.
 pub fn Groups.answering(self, sources: [Source]) -> List<Int> {
-  List.filled_by(sources.size, at => at)
+  List
+    .filled_by(sources.size, at => at)
     .filter(at => sources[at].series.is_included and (@shown is none or @shown == @of_source[at]))
 }
 

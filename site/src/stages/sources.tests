@@ -1,3 +1,4 @@
+import ../breakdown { Breakdown }
 import ../charts/axes { TimeAxis }
 import ../charts/band { band }
 import ../charts/timeline { bars }
@@ -11,7 +12,7 @@ import ../rules/merge { combine }
 import ../rules/window { TimeWindow, tally }
 import ../scrape_helpers { histogram, scrape_at, statuses, web_1, web_2 }
 import ./common_edges { GridKind, grid_for }
-import ./grouping { Groups }
+import ./grouping { Grouping, Groups }
 import ./stops { latecomers, usual_stretch }
 
 fn intake_of(text: Str) -> Intake { take_in(read_paste(text), Map(), Map()) }
@@ -343,7 +344,21 @@ test "an odd paste still adds up, and can be drawn and reported" (picks: List<u8
   accepted = tally(series, stretch.window(), :accepted)
   expect combined.common.sum(it => it.count) == accepted
   targets = [Target { share: 99_000, limit: ms(1500) }]
-  _ = report(intake, stretch, Groups(intake, :nothing), combined.original, [1, 100_000], targets)
+  _ = report(
+    intake,
+    stretch,
+    Groups(intake, :nothing),
+    none,
+    combined.original,
+    [1, 100_000],
+    targets,
+  )
+  for grouping in [Grouping.server, :edges, :label("zone")] {
+    groups = Groups(intake, grouping)
+    breakdown = Breakdown(groups, intake.sources, combined.original, 99_000)
+    _ = report(intake, stretch, groups, breakdown, groups.add_up(combined.original), [1], targets)
+  }
+
   expect not bars(series, stretch).accepted.contains("NaN")
   if accepted > 0 {
     expect not band(combined.original, TimeAxis(combined.original)).doubt.contains("NaN")

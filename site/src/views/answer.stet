@@ -54,7 +54,13 @@ view NoAnswer(on.visit: Text) {
       <h2>"No uploads in this group"</h2>
       <p>"The paste no longer has any of its histograms."</p>
     } else {
-      <h2>if workspace.groups.shown is none { "No uploads were accepted" } else { "No uploads in this group" }</h2>
+      <h2>
+        if workspace.groups.shown is none {
+          "No uploads were accepted"
+        } else {
+          "No uploads in this group"
+        }
+      </h2>
       <p>"Try a wider window, and check that a server is switched on."</p>
       <button on.click={on.visit("window")}>"Show the window"</button>
     }

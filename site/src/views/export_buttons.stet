@@ -11,7 +11,11 @@ pub view ExportButtons() {
     <button class="small ghost" disabled={workspace.accepted == 0} on.click={download()}>
       <Icon name={icons.download}/>"Download CSV"
     </button>
-    <button class="small" disabled={workspace.accepted == 0} on.click={copy_report()}>
+    <button
+      class="small"
+      disabled={workspace.accepted + workspace.in_other_groups == 0}
+      on.click={copy_report()}
+    >
       <Icon name={icons.clipboard_copy}/>"Copy report"
     </button>
   </div>
@@ -25,8 +29,9 @@ action copy_report() {
   skip if running
 
   shares = Set.of(usual_shares + [workspace.share]).keys().sorted()
+  breakdown = if workspace.has_breakdown { some(workspace.breakdown) } else { none }
   text = report(
-    workspace.intake, workspace.stretch, workspace.groups, workspace.added_up, shares,
+    workspace.intake, workspace.stretch, workspace.groups, breakdown, workspace.added_up, shares,
     workspace.targets,
   )
   if await Clipboard.write(text) {

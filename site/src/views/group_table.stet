@@ -84,7 +84,9 @@ view Name(row: Row) {
   if workspace.groups.shown == row.group {
     <small class="muted">"Shown alone"</small>
   } else {
-    <button class="link" aria-label="Show alone: {row.name}" on.click={show_alone(row.group)}>"Show alone"</button>
+    <button class="link" aria-label="Show alone: {row.name}" on.click={show_alone(row.group)}>
+      "Show alone"
+    </button>
   }
 }
 

@@ -1,4 +1,5 @@
-// The merged distribution as bars, each in its servers' or groups' colors, with a whisker for its bounds.
+// The merged distribution as bars, each in its servers' or groups' colors, with a whisker for its
+// bounds.
 import ../rules/bucket { Count }
 import ../rules/merge { Combined, CommonBucket, merge }
 import ../rules/parts { split }
@@ -27,8 +28,12 @@ pub view Histogram() {
   live common = workspace.combined.common
   live tallest = F64(@common.map(bucket => bucket.at_most).max() else 1)
   live label_every = @common.size.ceil_div(most_labels)
-  live groups =
-    if workspace.groups.is_grouped() { workspace.groups } else { Groups(workspace.intake, :server) }
+  live groups = if workspace.groups.is_grouped() {
+    workspace.groups
+  } else {
+    Groups(workspace.intake, :server)
+  }
+
   live layers = layers_of(@groups, workspace.combined)
 
   <figure>

@@ -48,7 +48,9 @@ view LaneView(axis: TimeAxis, lane: Lane) {
       <div
         class="bucket"
         class.open-ended={bucket.span.is_open_ended()}
-        class.blamed={bucket.count > 0 and worst?.series == bucket.series and worst?.span == bucket.span}
+        class.blamed={
+          bucket.count > 0 and worst?.series == bucket.series and worst?.span == bucket.span
+        }
         role="img"
         aria-label={label}
         data-tip={label}

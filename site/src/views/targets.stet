@@ -41,7 +41,9 @@ view TargetRow(at: Int, target: Target) {
       <Icon name={icons.x}/>
     </button>
     <p class="reason">{explain_verdict(target, workspace.added_up, workspace.groups)}</p>
-    if workspace.has_breakdown and workspace.groups.shown is none and workspace.breakdown.hidden_misses(target, @verdict) is some(note) {
+    if workspace.has_breakdown
+        and workspace.groups.shown is none
+        and workspace.breakdown.hidden_misses(target, @verdict) is some(note) {
       <p class="misses danger">{note}</p>
     }
   </li>

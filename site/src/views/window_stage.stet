@@ -84,8 +84,12 @@ view Ledger() {
     for (fate, count) in @counts key fate {
       if count > 0 or fate == :accepted {
         moved = if fate == :accepted { workspace.in_other_groups } else { 0 }
-        <div class="fate-{fate.name}"><dt>{fate_text(fate)}</dt><dd>{(count - moved).with_commas()}</dd></div>
-        if moved > 0 { <div><dt>"In other groups"</dt><dd>{moved.with_commas()}</dd></div> }
+        <div class="fate-{fate.name}">
+          <dt>{fate_text(fate)}</dt><dd>{(count - moved).with_commas()}</dd>
+        </div>
+        if moved > 0 {
+          <div><dt>"In other groups"</dt><dd>{moved.with_commas()}</dd></div>
+        }
       }
     }
     if @unticked > 0 {
