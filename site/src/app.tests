@@ -37,3 +37,12 @@ test "nothing that someone does at random makes the page panic" {
   tab = open_tab("/")
   tab.run_random_steps(150)
 }
+
+test "nor does anything that they do to a grouped answer" {
+  set_time_limit(120s)
+  tab = open_tab("/")
+  tab.click("Examples")
+  tab.click("A slow canary")
+  tab.click("Show alone: 1.9")
+  tab.run_random_steps(100)
+}

@@ -33,7 +33,7 @@ pub data Work {
 pub Work is Json
 
 pub fn Work.example(example: Example) -> Work {
-  Work { text: example.text, targets: example.targets() }
+  Work { text: example.text, targets: example.targets(), grouping: example.grouping() }
 }
 
 // Other snapshots, to be asked the same questions.

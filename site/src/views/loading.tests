@@ -1,5 +1,6 @@
 import test_tabs { BrowserTab, css, open_tab, wait }
 
+import ../group_helpers { rows }
 import ../page_helpers { open_with, shown }
 
 with test_tabs
@@ -89,4 +90,33 @@ test "what was pasted since clearing can be brought back after Undo" {
   expect tab.value("Snapshots") == mine
   tab.click("Undo")
   expect tab.value("Snapshots") == "le 9s\n4 4"
+}
+
+test "the canary opens grouped by version, and hides in the fleet's verdicts" {
+  tab = open_tab("/")
+  pick(tab, :canary)
+  expect shown(tab, ".targets :is(.badge, .misses)") == ["Met", "Met", "But “1.9” misses it."]
+  expect shown(tab, ".caveat") == []
+    and rows(tab) == [
+      "1.9 | 600 from 1 server | 5 s – 10 s | Slower by more than 3 s | Met | Missed",
+      "1.8 | 18,000 from 3 servers | 1 s – 2 s | Baseline | Met | Met",
+    ]
+}
+
+test "examples and opened files drop what was chosen among the groups" {
+  tab = open_tab("/")
+  pick(tab, :canary)
+  fresh = shown(tab, ".answer")
+  tab.click("Use as baseline: 1.9")
+  tab.click("Show alone: 1.9")
+  pick(tab, :canary)
+  expect shown(tab, ".answer") == fresh
+  pick(tab, :scrapes)
+  expect tab.value("Group by") == "Nothing"
+
+  pick(tab, :canary)
+  tab.click("Show alone: 1.9")
+  tab.add_file("a.txt", "text/plain", Example.canary.text.bytes)
+  tab.drop_files(css(".editor"), ["a.txt"])
+  expect tab.value("Group by") == "Nothing" and shown(tab, ".shown") == []
 }
