@@ -98,6 +98,8 @@ fn would_show_restart(held: [Upload], since: [Upload]) -> Bool {
   (ok >= timeouts and ok_since < ok) or (timeouts >= ok and timeouts_since < timeouts)
 }
 
+fn Process.labels(self, status: Status) -> Text { "{@version}{@label}=\"{status.name}\"," }
+
 fn Process.edges_in_ms(self) -> List<Int> { edge_sets[@edges % edge_sets.size] }
 
 // One histogram in one scrape. `counts` are cumulative, and have one more for +Inf.
@@ -120,7 +122,7 @@ fn Server.scrape(self, id: Int, interval: Int) -> List<Scraped> {
     heading: @heading(id),
     at: @scraped_at(interval),
     metric: "{process.name}_{unit}",
-    labels: "{@labels(id)}{process.version}{process.label}=\"{status.name}\",",
+    labels: @labels(id) + process.labels(status),
     edges: edges.map(edge => match unit[..] {
       "seconds" => "0.{edge.zero_pad(3)}"
       "microseconds" => "{edge}000"
@@ -169,22 +171,34 @@ pub fn windows_of(fleet: [Server]) -> List<TimeWindow> {
 }
 
 // An upload's real time and its bucket's edges, in milliseconds. The slowest bucket has no `high`.
-pub data Recorded { time: Millis, low: Int, high: Int? }
+// `server` is a position in the fleet, and `edges` and `labels` are those of its histogram.
+pub data Recorded {
+  time: Millis,
+  low: Int,
+  high: Int?,
+  server: Int,
+  edges: List<Int>,
+  labels: Text,
+}
 
 // The uploads that came between two scrapes of one server, both inside the window.
 pub fn placed_inside(fleet: [Server], window: TimeWindow) -> List<Recorded> {
   var found = List<Recorded>()
-  for server in fleet {
+  for id, server in fleet {
     for i in 1..server.intervals.size {
       if server.scraped_at(i - 1) < (window.from else 0) or server.scraped_at(i) > window.to {
         continue
       }
 
-      edges = server.process_at(i).edges_in_ms()
+      process = server.process_at(i)
+      edges = process.edges_in_ms()
       found.append(server.intervals[i].uploads.map(upload => Recorded {
         time: upload.time,
         low: edges.last_where(edge => edge < upload.time) else 0,
         high: edges.first_where(edge => upload.time <= edge).map(edge => edge),
+        server: id,
+        edges,
+        labels: server.labels(id) + process.labels(upload.status),
       }))
     }
   }
