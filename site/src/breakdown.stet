@@ -29,6 +29,14 @@ pub fn Breakdown.new(
   buckets: [Bucket],
   share: Share,
 ) -> Breakdown {
+  // Each row's figures are made from its own group's buckets, and no upload is lost or repeated.
+  claim result.rows.sum(row => row.uploads) == buckets.sum(it => it.count)
+  claim every row in result.rows {
+    row.buckets == buckets.filter(it => groups.of_source.get(it.series) == row.group)
+      and row.uploads == total(row.buckets)
+      and row.range == percentile(row.buckets, share)
+  }
+
   var rows = List<Row>()
   for group, own in split(buckets, groups.of_source, groups.all.size) {
     rows.push(Row {

@@ -2,6 +2,7 @@
 // Nobody knows those times, so each promise is proved for all the times that the buckets allow.
 import ./bounds { Share, Target, ended_by, everyone, judge, percentile, started_by }
 import ./bucket { Bucket, Nanos, Span, possibly_within, surely_within, total }
+import ./comparison { compare }
 import ./grid { Grid }
 import ./merge { merge, possibly_inside, surely_inside }
 
@@ -84,6 +85,34 @@ pub proof fn percentile_is_in_its_range(
     within_grows(times, real, range.low)
     within_grows(times, range.high, real - 1)
   }
+}
+
+// A group is called slower or faster only if its real percentile is, by more than the gap that's
+// given, wherever its requests and the baseline's fell.
+pub proof fn comparisons_hold_wherever_requests_fell(
+  buckets: [Bucket],
+  times: [List<Nanos>],
+  real: Nanos,
+  baseline: [Bucket],
+  baseline_times: [List<Nanos>],
+  baseline_real: Nanos,
+  share: Share,
+) {
+  require could_be(buckets, times) and could_be(baseline, baseline_times)
+  require reaches(times, share, real) and not reaches(times, share, real - 1)
+  require reaches(baseline_times, share, baseline_real)
+    and not reaches(baseline_times, share, baseline_real - 1)
+  claim if percentile(buckets, share) returns some(range)
+      and percentile(baseline, share) returns some(baseline_range) {
+    match compare(range, baseline_range) {
+      :slower(gap) => real > baseline_real + gap
+      :faster(gap) => real + gap < baseline_real
+      :undecided => true
+    }
+  }
+
+  percentile_is_in_its_range(buckets, times, share, real)
+  percentile_is_in_its_range(baseline, baseline_times, share, baseline_real)
 }
 
 // The range is no wider than it has to be. The percentile is at its bottom if every request was as

@@ -1,6 +1,9 @@
 // Divides the accepted requests among groups. `group_of` has the number of each series' group.
+import ./bounds { Share, Target, ended_by, judge, percentile, started_by }
 import ./bucket { Bucket, Count, Span }
-import ./window { Series }
+import ./window { Series, TimeWindow, accepted_in, first_bucket, is_pooled, pool }
+
+part proofs/parts
 
 // Each group's own buckets.
 pub fn split(buckets: [Bucket], group_of: [Int], groups: Size) -> List<List<Bucket>> {
@@ -20,18 +23,77 @@ pub fn split(buckets: [Bucket], group_of: [Int], groups: Size) -> List<List<Buck
 
 // Switches off every series that's in another group.
 pub fn alone(all: [Series], group_of: [Int], group: Int) -> List<Series> {
+  claim is_alone(result, all, group_of, group)
+
   List.filled_by(all.size, i => Series {
     ..all[i],
     is_included: all[i].is_included and group_of[i] == group,
   })
 }
 
+spec fn is_alone(switched: [Series], all: [Series], group_of: [Int], group: Int) -> Bool {
+  switched.size == all.size and every i, series in switched {
+    series == Series { ..all[i], is_included: all[i].is_included and group_of.get(i) == group }
+  }
+}
+
 // Makes one bucket of all those in a group that have the same two edges.
 pub fn add_up(buckets: [Bucket], group_of: [Int]) -> List<Bucket> {
+  claim result.sum(it => it.count) == buckets.sum(it => it.count)
+  claim every sum in result {
+    sum.count == count_in(buckets, group_of, sum.series, sum.span)
+  }
+
+  claim every later in 0..result.size {
+    every earlier in 0..later {
+      result[earlier].series != result[later].series or result[earlier].span != result[later].span
+    }
+  }
+
   var counts = Map<(Int, Span), Count>()
   for bucket in buckets {
     counts.get_or_insert((group_of[bucket.series], bucket.span), 0) += bucket.count
   }
 
   counts.map((key, count) => Bucket { series: key.0, span: key.1, count })
+}
+
+spec fn count_in(buckets: [Bucket], group_of: [Int], group: Int, span: Span) -> Int {
+  buckets.sum(it => if group_of.get(it.series) == group and it.span == span { it.count } else { 0 })
+}
+
+// A group's range and verdicts are those that switching off every other group's series gives.
+pub proof fn a_part_is_as_if_alone(
+  all: [Series],
+  window: TimeWindow,
+  group_of: [Int],
+  groups: Size,
+  group: Int,
+  share: Share,
+  target: Target,
+) {
+  require 0 <= group < groups
+  claim if pool(all, window) returns buckets
+      and split(buckets, group_of, groups) returns parts
+      and alone(all, group_of, group) returns switched
+      and pool(switched, window) returns left {
+    have_same_answer(parts[group], left, share, target)
+  }
+
+  if pool(all, window) returns buckets
+      and split(buckets, group_of, groups) returns parts
+      and alone(all, group_of, group) returns switched
+      and pool(switched, window) returns left {
+    others_are_emptied(all, switched, buckets, left, window, group_of, group, all.size)
+    prove every time: Int { agree_at(parts[group], left, time) } by {
+      same_counts(parts[group], left, buckets, group_of, group, time)
+    }
+
+    same_counts_give_same_answer(parts[group], left, share, target)
+  }
+}
+
+spec fn have_same_answer(a: [Bucket], b: [Bucket], share: Share, target: Target) -> Bool {
+  (if percentile(a, share) returns one and percentile(b, share) returns other { one == other })
+    and (if judge(a, target) returns one and judge(b, target) returns other { one == other })
 }

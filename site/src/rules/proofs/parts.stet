@@ -1,0 +1,108 @@
+part of parts
+
+// `left` is what remains of `bucket` once the other groups are switched off.
+spec fn is_left_of(left: Bucket, bucket: Bucket, group_of: [Int], group: Int) -> Bool {
+  left.span == bucket.span
+    and left.count == if group_of.get(bucket.series) == group { bucket.count } else { 0 }
+}
+
+// Switching off empties just the other groups' buckets, as far as the first `done` series.
+proof fn others_are_emptied(
+  all: [Series],
+  switched: [Series],
+  buckets: [Bucket],
+  left: [Bucket],
+  window: TimeWindow,
+  group_of: [Int],
+  group: Int,
+  done: Int,
+) {
+  require is_alone(switched, all, group_of, group) and 0 <= done <= all.size
+  require is_pooled(buckets, all, window) and is_pooled(left, switched, window)
+  claim first_bucket(switched, done) == first_bucket(all, done)
+  claim every at in 0..first_bucket(all, done) {
+    left.get(at) is some(own)
+      and buckets.get(at) is some(whole)
+      and is_left_of(own, whole, group_of, group)
+  }
+
+  if done > 0 {
+    others_are_emptied(all, switched, buckets, left, window, group_of, group, done - 1)
+    spec start = first_bucket(all, done - 1)
+    prove first_bucket(all, done) == start + all[done - 1].spans.size
+    prove every at in start..first_bucket(all, done) {
+      left.get(at) is some(own)
+        and buckets.get(at) is some(whole)
+        and is_left_of(own, whole, group_of, group)
+    } by {
+      one_is_emptied(all, switched, buckets, left, window, group_of, group, done - 1, at - start)
+    }
+  }
+}
+
+proof fn one_is_emptied(
+  all: [Series],
+  switched: [Series],
+  buckets: [Bucket],
+  left: [Bucket],
+  window: TimeWindow,
+  group_of: [Int],
+  group: Int,
+  position: Int,
+  at: Int,
+) {
+  require is_alone(switched, all, group_of, group) and 0 <= position < all.size
+  require is_pooled(buckets, all, window) and is_pooled(left, switched, window)
+  require 0 <= at < all[position].spans.size
+  require first_bucket(switched, position) == first_bucket(all, position)
+  claim left.get(first_bucket(all, position) + at) is some(own)
+    and buckets.get(first_bucket(all, position) + at) is some(whole)
+    and is_left_of(own, whole, group_of, group)
+
+  prove accepted_in(switched[position], at, window)
+    == if group_of.get(position) == group { accepted_in(all[position], at, window) } else { 0 }
+}
+
+// Empty buckets count for nothing.
+proof fn same_counts(
+  own: [Bucket],
+  left: [Bucket],
+  buckets: [Bucket],
+  group_of: [Int],
+  group: Int,
+  time: Int,
+) {
+  require own == buckets.filter(it => group_of.get(it.series) == group)
+  require left.size == buckets.size
+    and every at in 0..left.size { is_left_of(left[at], buckets[at], group_of, group) }
+  claim agree_at(own, left, time)
+}
+
+spec fn agree_at(a: [Bucket], b: [Bucket], time: Int) -> Bool {
+  a.sum(it => it.count) == b.sum(it => it.count)
+    and started_by(a, time) == started_by(b, time)
+    and ended_by(a, time) == ended_by(b, time)
+}
+
+proof fn same_counts_give_same_answer(a: [Bucket], b: [Bucket], share: Share, target: Target) {
+  require every time: Int { agree_at(a, b, time) }
+  claim have_same_answer(a, b, share, target)
+
+  prove agree_at(a, b, target.limit)
+
+  if percentile(a, share) returns some(one) and percentile(b, share) returns some(other) {
+    prove agree_at(a, b, one.low) and agree_at(a, b, other.low)
+    prove agree_at(a, b, one.high) and agree_at(a, b, other.high)
+    counts_grow(a, one.low + 1, other.low)
+    counts_grow(b, other.low + 1, one.low)
+    counts_grow(a, other.high, one.high - 1)
+    counts_grow(b, one.high, other.high - 1)
+  }
+}
+
+proof fn counts_grow(buckets: [Bucket], sooner: Int, later: Int) {
+  claim if sooner <= later {
+    started_by(buckets, sooner) <= started_by(buckets, later)
+      and ended_by(buckets, sooner) <= ended_by(buckets, later)
+  }
+}
