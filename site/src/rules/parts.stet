@@ -39,7 +39,7 @@ spec fn is_alone(switched: [Series], all: [Series], group_of: [Int], group: Int)
 
 // Makes one bucket of all those in a group that have the same two edges.
 pub fn add_up(buckets: [Bucket], group_of: [Int]) -> List<Bucket> {
-  claim result.sum(it => it.count) == buckets.sum(it => it.count)
+  claim every time: Int { agree_at(result, buckets, time) }
   claim every sum in result {
     sum.count == count_in(buckets, group_of, sum.series, sum.span)
   }
@@ -60,6 +60,22 @@ pub fn add_up(buckets: [Bucket], group_of: [Int]) -> List<Bucket> {
 
 spec fn count_in(buckets: [Bucket], group_of: [Int], group: Int, span: Span) -> Int {
   buckets.sum(it => if group_of.get(it.series) == group and it.span == span { it.count } else { 0 })
+}
+
+// The report and the targets' reasons are made from the added-up buckets.
+pub proof fn adding_up_changes_no_answer(
+  buckets: [Bucket],
+  group_of: [Int],
+  share: Share,
+  target: Target,
+) {
+  claim if add_up(buckets, group_of) returns added_up {
+    have_same_answer(added_up, buckets, share, target)
+  }
+
+  if add_up(buckets, group_of) returns added_up {
+    same_counts_give_same_answer(added_up, buckets, share, target)
+  }
 }
 
 // A group's range and verdicts are those that switching off every other group's series gives.
@@ -96,4 +112,11 @@ pub proof fn a_part_is_as_if_alone(
 spec fn have_same_answer(a: [Bucket], b: [Bucket], share: Share, target: Target) -> Bool {
   (if percentile(a, share) returns one and percentile(b, share) returns other { one == other })
     and (if judge(a, target) returns one and judge(b, target) returns other { one == other })
+}
+
+// They hold as many requests, with the same bounds on how many took `time` or less.
+spec fn agree_at(a: [Bucket], b: [Bucket], time: Int) -> Bool {
+  a.sum(it => it.count) == b.sum(it => it.count)
+    and started_by(a, time) == started_by(b, time)
+    and ended_by(a, time) == ended_by(b, time)
 }

@@ -78,12 +78,6 @@ proof fn same_counts(
   claim agree_at(own, left, time)
 }
 
-spec fn agree_at(a: [Bucket], b: [Bucket], time: Int) -> Bool {
-  a.sum(it => it.count) == b.sum(it => it.count)
-    and started_by(a, time) == started_by(b, time)
-    and ended_by(a, time) == ended_by(b, time)
-}
-
 proof fn same_counts_give_same_answer(a: [Bucket], b: [Bucket], share: Share, target: Target) {
   require every time: Int { agree_at(a, b, time) }
   claim have_same_answer(a, b, share, target)
