@@ -111,6 +111,7 @@ pub proof fn comparisons_hold_wherever_requests_fell(
     }
   }
 
+  // Each real percentile is in its own range.
   percentile_is_in_its_range(buckets, times, share, real)
   percentile_is_in_its_range(baseline, baseline_times, share, baseline_real)
 }

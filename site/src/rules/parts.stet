@@ -1,7 +1,7 @@
 // Divides the accepted requests among groups. `group_of` has the number of each series' group.
 import ./bounds { Share, Target, ended_by, judge, percentile, started_by }
 import ./bucket { Bucket, Count, Span }
-import ./window { Series, TimeWindow, accepted_in, first_bucket, is_pooled, pool }
+import ./window { Series, TimeWindow, first_bucket, is_pooled, pool }
 
 part proofs/parts
 
@@ -51,7 +51,26 @@ pub fn add_up(buckets: [Bucket], group_of: [Int]) -> List<Bucket> {
   }
 
   var counts = Map<(Int, Span), Count>()
-  for bucket in buckets {
+  for at, bucket in buckets {
+    // The claims can be proved without these, but only by a long search.
+    invariant every group: Int {
+      every span: Span {
+        (counts.get((group, span)) else 0) == count_in(buckets[..at], group_of, group, span)
+      }
+    }
+
+    invariant counts.entry_list().sum(it => it.value) == buckets[..at].sum(it => it.count)
+    invariant every time: Int {
+      counts.entry_list()
+          .sum(it => if it.key.1.low < time or it.key.1.low == 0 { it.value } else { 0 })
+        == started_by(buckets[..at], time)
+    }
+
+    invariant every time: Int {
+      counts.entry_list().sum(it => if it.key.1.high <= time { it.value } else { 0 })
+        == ended_by(buckets[..at], time)
+    }
+
     counts.get_or_insert((group_of[bucket.series], bucket.span), 0) += bucket.count
   }
 

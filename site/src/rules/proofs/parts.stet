@@ -28,39 +28,7 @@ proof fn others_are_emptied(
 
   if done > 0 {
     others_are_emptied(all, switched, buckets, left, window, group_of, group, done - 1)
-    spec start = first_bucket(all, done - 1)
-    prove first_bucket(all, done) == start + all[done - 1].spans.size
-    prove every at in start..first_bucket(all, done) {
-      left.get(at) is some(own)
-        and buckets.get(at) is some(whole)
-        and is_left_of(own, whole, group_of, group)
-    } by {
-      one_is_emptied(all, switched, buckets, left, window, group_of, group, done - 1, at - start)
-    }
   }
-}
-
-proof fn one_is_emptied(
-  all: [Series],
-  switched: [Series],
-  buckets: [Bucket],
-  left: [Bucket],
-  window: TimeWindow,
-  group_of: [Int],
-  group: Int,
-  position: Int,
-  at: Int,
-) {
-  require is_alone(switched, all, group_of, group) and 0 <= position < all.size
-  require is_pooled(buckets, all, window) and is_pooled(left, switched, window)
-  require 0 <= at < all[position].spans.size
-  require first_bucket(switched, position) == first_bucket(all, position)
-  claim left.get(first_bucket(all, position) + at) is some(own)
-    and buckets.get(first_bucket(all, position) + at) is some(whole)
-    and is_left_of(own, whole, group_of, group)
-
-  prove accepted_in(switched[position], at, window)
-    == if group_of.get(position) == group { accepted_in(all[position], at, window) } else { 0 }
 }
 
 // Empty buckets count for nothing.
