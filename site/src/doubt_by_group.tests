@@ -1,5 +1,5 @@
 // The doubt, the lanes and the merged distribution, when the answer is grouped.
-import test_tabs { css }
+import test_tabs { css, open_tab }
 
 import ./group_helpers { from_zero, open_grouped, release, rows, with_canary }
 import ./page_helpers { shown }
@@ -70,4 +70,14 @@ test "grouping doesn't change how the merged counts are rounded" {
   before = shown(tab, ".distribution td")
   tab.type("Group by", "version")
   expect shown(tab, ".distribution td") == before
+}
+
+test "the doubt fits a phone when the groups have long names" {
+  tab = open_tab("/")
+  tab.type("Group by", "Edges")
+  tab.resize(360, 740)
+  table = tab.bounding_box(css(".culprits table"))
+  expect table.x + table.width <= 360.0 and not tab.overflows_horizontally(css("html"))
+  tab.click("Snapshots and stages")
+  expect not tab.overflows_horizontally(css("html"))
 }

@@ -133,7 +133,7 @@ const most_edges_named = 4
 fn short_edges_text(spans: [Span]) -> Text {
   edges = spans.size - 1
   if edges <= most_edges_named { return edges_text(spans) }
-  "{edges} edges, {exact_time(spans[0].high)} to {exact_time(spans[edges].low)}"
+  "{exact_time(spans[0].high)} to {exact_time(spans[edges].low)} ({edges} edges)"
 }
 
 fn spell_out_repeats(edit by_edges: List<Group>) {

@@ -59,7 +59,7 @@ test "a long set of edges has a short name, unless another would have the same" 
     .map(edges => "le s {edges}\n{"1 ".repeat(edges.words().list().size + 1)}\n")
     .join("")
   expect grouped(text, :edges) == [
-    "6 edges, 1 s to 6 s: server 1",
+    "1 s to 6 s (6 edges): server 1",
     "1 s, 2 s, 3 s, 4 s, 9 s: server 2",
     "1 s, 2 s, 3 s, 4.000000001 s, 9 s: server 3",
   ]

@@ -1,4 +1,5 @@
 .swatch { overflow-wrap: anywhere; }
+.culprits :global(td.wrap) { min-inline-size: 4rem; }
 
 .blame {
   display: flex;

@@ -9,7 +9,7 @@ small, .link { display: block; font-size: 0.75rem; }
 /* Its size doesn't follow the targets, or dragging a pin would move the chart that's below. */
 .verdicts {
   display: grid;
-  grid-template-columns: 7.5rem 4.5rem;
+  grid-template-columns: 8.25rem 4.5rem;
   align-items: center;
   justify-items: start;
   gap: 0.15rem 0.4rem;
@@ -30,7 +30,7 @@ small, .link { display: block; font-size: 0.75rem; }
 .breakdown :global(td:first-child) { min-inline-size: 6rem; }
 
 /* The table's own cards begin at 48rem, which would give them to a laptop. */
-@container (width < 40rem) {
+@container (width < 41rem) {
   .breakdown :global(thead) { display: none; }
   .breakdown :global(:is(table, tbody, tr)) { display: block; }
   .breakdown :global(tr) { padding-block: 0.6rem; border-block-start: 1px solid var(--border); }
@@ -47,7 +47,7 @@ small, .link { display: block; font-size: 0.75rem; }
 
   .breakdown :global(td:is(:nth-child(2), :nth-child(3), :nth-child(4))) {
     display: grid;
-    grid-template-columns: 7.5rem minmax(0, 1fr);
+    grid-template-columns: 8.25rem minmax(0, 1fr);
     align-items: baseline;
     gap: 0.4rem;
   }

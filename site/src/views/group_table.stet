@@ -129,7 +129,7 @@ view Compared(row: Row, text: Str) {
 view Verdicts(row: Row) {
   <div class="verdicts">
     for at, target in workspace.targets key at {
-      <span class="goal">"{target_text(target)} "</span>
+      <span class="goal" data-tip={target_text(target)}>"{target_text(target)} "</span>
       <VerdictBadge verdict={row.verdict(target)}/>
     }
   </div>

@@ -166,3 +166,16 @@ test "dragging a pin changes the groups' verdicts, and doesn't move the chart" {
   expect shown(tab, ".breakdown .badge") == ["Can't tell", "Can't tell"]
   expect tab.bounding_box(css(".plot")).y == plot.y
 }
+
+test "the columns follow the percentile and the targets" {
+  tab = open_grouped(with_canary(), "version")
+  tab.resize(1360, 900)
+  tab.type("Another percentile", "95")
+  tab.click("Remove 99% within 3\u{a0}s")
+  expect shown(tab, ".breakdown th") == ["version", "Uploads", "p95", "Compared"]
+  tab.type("Share of uploads", "99.99")
+  tab.type("Time limit", "250 ms")
+  tab.click("Add target")
+  expect shown(tab, ".breakdown tr:first-child .verdicts") == ["99.99% within 250 ms Missed"]
+  expect not tab.overflows_horizontally(css(".breakdown tr:first-child .goal"))
+}
