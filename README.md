@@ -25,7 +25,8 @@ Paste your snapshots over the example, as a table for each server or as Promethe
 Then go down the stages: check what was recognized, see the restarts, and choose a window and the
 common buckets. The answer follows each change. It has the percentiles' ranges, a band that the true
 distribution lies in, a verdict on each speed target, the buckets that cause the most doubt, and the
-merged distribution. You can drag a target's pin around the chart, copy a report or download a CSV.
+merged distribution. "Group by" breaks it down by server, edges or a label such as `version`, as in the
+slow canary example. You can drag a target's pin around the chart, copy a report or download a CSV.
 Your work is kept in this browser.
 
 ## Servers and their histograms
@@ -198,7 +199,11 @@ These rules have limits:
 
 - Names are put in order character by character, so "web-10" comes before "web-2".
 - A range that starts at zero includes zero, so it's never Slower, even than a range of exactly zero.
-- There are six colors, so a seventh group shares one. The first four stages keep the servers' colors.
+- There are six colors, so a seventh group shares one. The cards, restarts and timeline keep their
+  servers' colors.
+- A set of more than four edges is named by its first, its last and their number, unless another set
+  would have the same name.
+- A comparison doesn't say that it rests on a guess. The verdicts in its row or the baseline's do.
 
 ## The rules that it keeps
 
@@ -217,6 +222,16 @@ Each of these is proved of one stage, for whatever it's given.
   and missed only if it fails wherever they fell. "Can't tell" means that it really could go either
   way, and nothing is met with no requests.
 - **A percentile lies in its range** wherever the requests fell, and no narrower range would do.
+- **A group is called slower or faster only if its percentile is, by more than the gap, wherever its
+  requests and the baseline's fell.** It's "Can't tell" only when the two ranges share a time. Finding
+  the baseline's row, and rounding the gap for the page, are only tested.
+- **Each accepted request is in just its own histogram's group,** and the breakdown's uploads add up
+  to them all. Deciding which group a histogram is in is only tested.
+- **A group's range and verdicts are those that switching off the other groups' histograms gives,**
+  for the same steps and window. That a card's switch leaves the steps as they are is only tested.
+- Adding up a group's buckets gives one for each pair of edges, with just that group's requests
+  between them, and changes no total, range or verdict. That grouping leaves the merged counts, the
+  window and the warnings alone is only tested.
 - In each row of the merged distribution, both the real number of requests and the estimate are
   between its "at least" and "at most". That's for the row's exact edges, which the CSV has. The page
   shows them to four digits.
@@ -263,12 +278,15 @@ begins. Wherever the compiler can't prove that, breaking it is a panic and not a
 
 That's all the rest: reading the paste, recognizing units and kinds of count, putting snapshots in
 order, passing each stage's output to the next, how an estimate is shared out within its bounds,
-ranking the doubt, where the window usually begins, the warnings, and all that's drawn or exported.
+ranking the doubt and the groups, where the window usually begins, the warnings, and all that's drawn
+or exported.
 
 - Simulated servers, whose uploads' real times are known, check the pipeline from the pasted text on.
   They have their own edges, units and scrape times. They crash, and their upgrades change names,
   labels, edges and units. Their scrapes are late, damaged, unplaced and mixed with other histograms,
   and some have only unticked names. They only restart where the rules above can see it.
+- The same servers are grouped by server, edges and labels. Each group must hold just its own uploads,
+  be compared as their real times allow with every baseline, and match switching off the others.
 - A slow, plain version of the rules for scrapes gives the steps, the doubtful restarts and the
   ledger's count for unticked names. It's compared on those servers, and on counts that rise, fall and
   go missing at random.
@@ -327,8 +345,9 @@ you overrule it, and warns beside the answer when the evidence is thin or a line
 | In site/src | |
 |-|-|
 | reading/ | Turns the paste into snapshots |
-| stages/ | Places them in time, finds new histograms, servers' restarts and overlaps, and recognizes what their counts mean. ends.stet keeps the window's moved ends, and unticked.stet states the promise about unticked names |
-| rules/ | The ticked names, restarts, differences, the window, the merge and the bounds. guarantees.stet states the promises about real times |
+| stages/ | Places them in time, finds new histograms, servers' restarts and overlaps, and recognizes what their counts mean. grouping.stet sorts them into groups, ends.stet keeps the window's moved ends, and unticked.stet states the promise about unticked names |
+| rules/ | The ticked names, restarts, differences, the window, the merge, the bounds, and each group's part and comparison. guarantees.stet states the promises about real times |
+| breakdown.stet | Each group's row, their order and the baseline |
 | workspace.stet | The page's state, and the stages joined up |
 | charts/, views/ | The geometry of the drawings, and the markup |
 
@@ -336,4 +355,6 @@ It uses Stet's look, data_table, panes, code_view, uploads, icons, tabs, menus, 
 range_slider. There's no part for charts, so those are drawn here. It leaves out dialog, since
 replacing a paste offers Undo in a toast in place of a question, and extra/undo, since that one step
 needs no history. The names are plain checkboxes and not combobox's MultiSelect, which would hide the
-unticked ones.
+unticked ones. The breakdown is a data_table with its own cards for a phone, since the table's would
+also replace it on a laptop. The second stage's groups are plain `details`, since tree_view keeps
+the focus and the arrow keys, which the cards' fields need.
