@@ -22,12 +22,53 @@ Paste your snapshots over the example, as a table for each server or as Promethe
     upload_seconds_bucket{instance="web-2",le="0.5"} 80
     upload_seconds_bucket{instance="web-2",le="+Inf"} 96
 
+You can also paste or open the CSVs that this page downloads, to combine several regions' answers.
+
 Then go down the stages: check what was recognized, see the restarts, and choose a window and the
 common buckets. The answer follows each change. It has the percentiles' ranges, a band that the true
 distribution lies in, a verdict on each speed target, the buckets that cause the most doubt, and the
 merged distribution. "Group by" breaks it down by server, edges or a label such as `version`, as in the
 slow canary example. You can drag a target's pin around the chart, copy a report or download a CSV.
 Your work is kept in this browser.
+
+## Reading the page's own CSV
+
+**A question for the owner:** should the download be exact by default? On Round buckets, most of its
+`uploads` are estimates. The ticket has each row hold its `uploads`, but a target could then be marked
+Met that the real times miss. So estimated rows are joined, as below, which can leave little to go by.
+
+    server eu
+    above_ms,up_to_ms,uploads,at_least,at_most
+    0,1000,9000,9000,9000
+    1000,3000,1000,1000,1000
+    3000,inf,0,0,0
+
+- That heading begins a CSV, and the row that goes up to `inf` ends it. Each row is a bucket that holds
+  its `uploads`. The counts are separate and in milliseconds, so neither is a guess.
+- A CSV is one snapshot, like a table with one row and no time. A `server` line names it, or else it's
+  numbered along with the unnamed tables, even if it's damaged. As for that table, an `@` line above
+  it gives it a time, and a prompt or a stray line above it can leave it out.
+- It needs at least two rows, of five cells with commas between them. The first begins at 0, each
+  other begins where the one before ended, and each ends above where it begins. Its last three cells
+  are counts, with a table's limits. Blank lines and comments are passed over.
+- A CSV that breaks any of this, or never reaches `inf`, is left out whole. It's reported once, at its
+  first bad row or else at its heading. Another CSV, a `server`, edges or `@` line, a scraped line or
+  a prompt cuts it short, and is read as usual.
+- Any other line in a CSV is a bad row. But if the CSV never reaches `inf`, and that line lacks five
+  cells, it may be a `server` line with a slip in it, and leaves out what any stray line would.
+- **A row whose `at_least` is below its `at_most` is an estimate.** Its uploads may really be in the
+  rows beside it, so estimated rows that are next to each other are joined into one bucket, whose
+  count is exact. No upload is lost. A warning beside the answer and in the report names the first
+  three such servers that are switched on, and suggests a download with the Exact buckets.
+
+These rules have limits:
+
+- If every row is an estimate, the CSV is one bucket, whose uploads could have taken any time. Exact
+  buckets can come to that too, and their download of one row is left out.
+- A CSV has no window or warnings of its own, so nothing shows that two regions chose different
+  windows, or that one's counts rested on a guess. One that's given twice, unnamed, counts twice.
+- One `server` line takes one CSV for each time, as it does a table's rows. Nothing says whether
+  several at different times are running totals, so that's recognized as for a table, and can be a guess.
 
 ## Servers and their histograms
 
