@@ -5,6 +5,7 @@ import ./explaining {
   bucket_name, comparison_text, explain_verdict, group_range_text, names_text, target_text,
   verdict_text,
 }
+import ./reading/csv { csv_heading }
 import ./rules/bounds { Share, Target, judge, percentile }
 import ./rules/bucket { Bucket, Nanos, forever, total }
 import ./rules/doubt { culprits }
@@ -85,7 +86,7 @@ pub fn csv(common: [CommonBucket]) -> Text {
   rows = common.map(
     it => "{in_ms(it.span.low)},{in_ms(it.span.high)},{it.count},{it.at_least},{it.at_most}\n"
   )
-  "above_ms,up_to_ms,uploads,at_least,at_most\n{rows.join("")}"
+  "{csv_heading}\n{rows.join("")}"
 }
 
 fn in_ms(time: Nanos) -> Text {

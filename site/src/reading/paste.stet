@@ -1,8 +1,10 @@
 // Reads a whole paste. A line that can't be read is reported and left out, and the rest still
 // count.
+import ../rules/estimates { join_estimates }
+import ./csv { CsvLine, csv_heading, csv_layout, read_csv }
 import ./prometheus { Scrapes, is_metric_line, read_bucket_line, read_lost_line }
 import ./snapshot { Format, Gap, Layout, Paste, Problem, Snapshot, Stamp, Unreadable }
-import ./tables { read_layout, read_row }
+import ./tables { Row, read_layout, read_row }
 import ./words { quoted, read_stamp, read_unix_time, split_words }
 
 // A heading that can't be read is `broken`, so that the lines under it aren't taken for part of
@@ -11,6 +13,12 @@ type Heading<T> = absent | broken | given(T)
 
 // What there has been under the last server line.
 type Contents = nothing | scrapes | table
+
+// What a line is, if it's neither blank nor a metric's.
+type LineKind = time | server | edges(Format) | csv_heading | counts | prompt | stray
+
+// None of a CSV counts until it has ended. `stray` is a line in it that may be a server line.
+data OpenCsv { heading_line: Int, lines: List<CsvLine> = [], stray: Text? = none }
 
 type Reader {
   paste: Paste = Paste {},
@@ -21,6 +29,7 @@ type Reader {
   layout: Heading<Layout> = :absent,
   stamp: Heading<Stamp> = :absent,
   unnamed_tables: Int = 0,
+  csv: OpenCsv? = none,
   scrapes: Scrapes = Scrapes(),
 }
 
@@ -33,6 +42,7 @@ pub fn read_paste(text: Str) -> Paste {
     }
   }
 
+  reader.end_csv()
   var paste = reader.paste
   reader.scrapes.finish(edit paste)
   paste.snapshots.sort_by(snapshot => snapshot.line)
@@ -40,22 +50,45 @@ pub fn read_paste(text: Str) -> Paste {
 }
 
 fn Reader.read_line(edit self, line: Str, number: Int) {
-  if is_metric_line(line) { return @read_metric(line, number) }
+  if is_metric_line(line) {
+    @end_csv()
+    return @read_metric(line, number)
+  }
+
   content = line.cut('#').0.trim()
-  if content.strip_prefix("@") is some(rest) { return @read_time(split_words(rest)) }
   words = split_words(content)
   first = words.first() else return
-  match first.trim_suffix(":").lower_ascii()[..] {
-    "server" => @read_server(words[1..])
-    "edges" | "time" => @read_edges(:plain_table, words[1..])
-    "le" => @read_edges(:le_table, words[1..])
-    _ if first[0].is_digit() or first[0] == '-' => @read_counts(words, number)
-    _ if @server is not :broken and words.any(word => word.ends_with("$")) =>
-      @read_prompt(line, number)
+  kind = kind_of(content, words)
+  if @csv is not none and kind is :counts | :stray {
+    return @add_to_csv(CsvLine(number, content), line, kind)
+  }
+
+  @end_csv()
+  match kind {
+    :time => @read_time(split_words(content[1..]))
+    :server => @read_server(words[1..])
+    :edges(format) => @read_edges(format, words[1..])
+    :csv_heading => @begin_csv(number)
+    :counts => @read_counts(words, number)
+    :prompt if @server is not :broken => @read_prompt(line, number)
     else => fail Unreadable {
       message: "A line begins with “server”, “edges” or a time, and not {quoted(first)}. "
         + @distrust_what_follows(line),
     }
+  }
+}
+
+fn kind_of(content: Str, words: [Str]) -> LineKind {
+  if content.starts_with("@") { return :time }
+  if content == csv_heading { return :csv_heading }
+  first = words[0]
+  match first.trim_suffix(":").lower_ascii()[..] {
+    "server" => :server
+    "edges" | "time" => :edges(:plain_table)
+    "le" => :edges(:le_table)
+    _ if first[0].is_digit() or first[0] == '-' => :counts
+    _ if words.any(word => word.ends_with("$")) => :prompt
+    else => :stray
   }
 }
 
@@ -99,11 +132,49 @@ fn Reader.read_server(edit self, words: [Str]) {
   @server = if words.is_empty() { :absent } else { :given(words.map(word => Text(word)).join(" ")) }
 }
 
-fn Reader.read_edges(edit self, format: Format, words: [Str]) {
+fn Reader.begin_table(edit self) {
   @layout = :broken
   @note_table()
   if @server is :absent { @unnamed_tables += 1 }
+}
+
+fn Reader.read_edges(edit self, format: Format, words: [Str]) {
+  @begin_table()
   @layout = :given(read_layout(format, words))
+}
+
+fn Reader.begin_csv(edit self, number: Int) {
+  @begin_table()
+  @csv = OpenCsv { heading_line: number }
+}
+
+fn Reader.add_to_csv(edit self, row: CsvLine, line: Str, kind: LineKind) {
+  may_be_server = kind == :stray and not row.has_all_cells() and @may_begin_another_server(line)
+  if edit @csv is some(open) {
+    open.lines.push(row)
+    if may_be_server { open.stray = line }
+
+    // What comes before a CSV's last row isn't the heading of what comes after.
+    if row.is_last() { open.stray = none }
+  }
+
+  @note_lost(line, row.number)
+  if row.is_last() { @end_csv() }
+}
+
+// A damaged CSV leaves the layout broken, so that any more of its rows aren't reported again.
+fn Reader.end_csv(edit self) {
+  open = @csv.take() else return
+  rows = read_csv(open.heading_line, open.lines) catch problem {
+    var message = problem.message
+    if open.stray is some(stray) { message.add(" {@distrust_what_follows(stray)}") }
+    return @paste.problems.push(Problem { line: problem.line, message })
+  }
+
+  @layout = :absent
+  parts = join_estimates(rows)
+  row = Row { stamp: :missing, counts: parts.map(part => part.count), follows_restart: false }
+  @add_row(row, csv_layout(parts), open.heading_line)
 }
 
 fn Reader.read_time(edit self, words: [Str]) {
@@ -138,7 +209,10 @@ fn Reader.read_counts(edit self, words: [Str], line: Int) {
     }
   }
 
-  row = read_row(words, layout)
+  @add_row(read_row(words, layout), layout, line)
+}
+
+fn Reader.add_row(edit self, row: Row, layout: Layout, line: Int) {
   if @skips_tables { return }
   server: Text = match @server {
     :given(name) => name

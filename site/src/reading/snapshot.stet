@@ -12,7 +12,7 @@ pub table Unit | symbol: Str | plural: Str    | nanos: Int {
 
 // A table whose edges line begins with `le` says that its counts are cumulative, as Prometheus's
 // are.
-pub type Format = plain_table | le_table | prometheus
+pub type Format = plain_table | le_table | prometheus | csv
 
 // `edges` rise, and leave out the last one, which is always infinity.
 pub data Layout { format: Format, edges: List<F64>, unit: Unit? }

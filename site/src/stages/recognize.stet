@@ -43,6 +43,10 @@ pub fn find_unit(layout: Layout) -> Finding<Unit> {
 
 // It goes by most of the rows, so that one slip doesn't change how all the others are read.
 pub fn find_shape(format: Format, rows: [List<Count>]) -> Finding<Shape> {
+  if format == :csv {
+    return Finding { value: :separate, basis: :stated, reason: "A CSV's always are." }
+  }
+
   if format != :plain_table {
     return Finding { value: :cumulative, basis: :stated, reason: "That's what “le” means." }
   }

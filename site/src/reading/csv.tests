@@ -1,0 +1,118 @@
+import ../csv_helpers { csv_of, eu_rows, us_rows }
+import ../scrape_helpers { histogram, scrape_at, web_1 }
+import ./paste { read_paste }
+import ./snapshot { Snapshot }
+
+fn problems(text: Str) -> List<Text> {
+  read_paste(text).problems.map(it => "{it.line}: {it.message}")
+}
+
+fn problem_lines(text: Str) -> List<Int> { read_paste(text).problems.map(it => it.line) }
+
+fn counted(text: Str) -> List<Text> {
+  read_paste(text).snapshots.map(it => "{it.server}: {it.counts.map(n => "{n}").join(" ")}")
+}
+
+const unfinished = csv_of("0,1000,9000,9000,9000")
+
+test "a CSV is one snapshot, however it's spaced" {
+  paste = read_paste("""
+    server eu
+     above_ms,up_to_ms,uploads,at_least,at_most # From Ann
+    0,1.048576,1,1,1
+
+    1.048576, 1e3, 2.0, 2, 2 # Slow
+    1000,+Inf,1000000000000,1000000000000,1000000000000
+    """)
+
+  layout = Layout { format: :csv, edges: [1.048576, 1000.0], unit: :milliseconds }
+  expect paste.problems == [] and paste.snapshots.size == 1
+  expect paste.snapshots[0] == Snapshot {
+    line: 2,
+    server: "eu",
+    histogram: "eu",
+    stamp: :missing,
+    layout,
+    counts: [1, 2, 1_000_000_000_000],
+  }
+}
+
+test "CSVs are numbered along with the unnamed tables, even if they're damaged" {
+  expect counted("edges 1\n1 2\n{csv_of(eu_rows)}{unfinished}{csv_of(us_rows)}edges 1\n3 4")
+    == ["server 1: 1 2", "server 2: 9000 1000 0", "server 4: 60 20 20", "server 5: 3 4"]
+}
+
+test "a damaged CSV is reported once, and the next one is read" {
+  (rows, problem) = each(
+    ("", "2: No row goes up to “inf”."),
+    ("0,1,5,5,5 1,2,5,5,5", "2: No row goes up to “inf”."),
+    ("0,inf,7,7,7", "2: There have to be at least two rows."),
+    ("0,1,5,5 1,inf,5", "3: This row has 4 cells but needs 5."),
+    ("0,1,5,5,5 1,inf,5,5,5,", "4: This row has 6 cells but needs 5."),
+    ("0,1,,5,5,5 1,inf,5,5,5", "3: This row has 6 cells but needs 5."),
+    ("0,1,5,5,5 oops 1,inf,5,5,5", "4: This row has 1 cell but needs 5."),
+    ("1,2,5,5,5 2,inf,5,5,5", "3: This row has to begin at 0, and not at “1”."),
+    (
+      "0,1,5,5,5 2,inf,5,5,5 1,2,5,5,5",
+      "4: This row has to begin at the end of the row before it, and not at “2”.",
+    ),
+    (
+      "0,2,5,5,5 1,inf,5,5,5",
+      "4: This row has to begin at the end of the row before it, and not at “1”.",
+    ),
+    ("0,0,5,5,5 0,inf,5,5,5", "3: This row has to end above where it begins."),
+    ("0,2,5,5,5 2,1,5,5,5 1,inf,5,5,5", "4: This row has to end above where it begins."),
+    ("0,1s,5,5,5 1s,inf,5,5,5", "3: “1s” isn't a number of milliseconds."),
+    ("0,1,5,5,5 x,2,5,5,5", "4: “x” isn't a number of milliseconds."),
+    ("-1,1,5,5,5 1,inf,5,5,5", "3: “-1” isn't a number of milliseconds."),
+    ("0,9e9,5,5,5 9e9,inf,5,5,5", "3: “9e9” milliseconds is over 100 days."),
+    ("0,1,-5,5,5 1,inf,5,5,5", "3: “-5” is negative, which a count can't be."),
+    ("0,1,5,0.5,5 1,inf,5,5,5", "3: “0.5” isn't a whole number."),
+    ("0,1,5,5,5 1,inf,5,5,", "4: “” isn't a whole number."),
+    ("0,1,2e12,5,5 1,inf,5,5,5", "3: “2e12” is over a trillion, which is too many."),
+  )
+
+  text = "server us\n" + csv_of(rows) + csv_of(us_rows)
+  expect problems(text) == ["{problem} The whole CSV is left out."]
+  expect counted(text) == ["us: 60 20 20"]
+}
+
+test "whatever cuts a CSV short is read as usual" {
+  (next, snapshot) = each(
+    ("server us\n{csv_of(us_rows)}", "us: 60 20 20"),
+    ("edges 1\n1 2", "eu: 1 2"),
+    (scrape_at("14:00", [histogram(web_1, "1 2 3")]), "web-1: 1 2 3"),
+    (histogram(web_1, "1 2 3") + "1000,inf,5,5,5", "web-1: 1 2 3"),
+  )
+
+  text = "server eu\n{unfinished}{next}"
+  expect problem_lines(text) == [2] and counted(text) == [snapshot]
+}
+
+test "a CSV's rows are never taken for those of the table above it" {
+  above = "edges 1 2 3 4\n1 2 3 4 5\n"
+  expect counted(above + csv_of("0,1,5,5,5 2,inf,5,5,5 1,2,5,5,5")) == ["server 1: 1 2 3 4 5"]
+
+  text = above + csv_of("{us_rows} 1,2,3,4,5")
+  expect counted(text) == ["server 1: 1 2 3 4 5", "server 2: 60 20 20"]
+  expect problem_lines(text) == [7]
+}
+
+test "a mistyped server line after a CSV doesn't give the next one to the wrong server" {
+  rest = "sever us\n{csv_of(us_rows)}server asia\n{csv_of(us_rows)}"
+  expect counted("server eu\n{csv_of(eu_rows)}{rest}") == ["eu: 9000 1000 0", "asia: 60 20 20"]
+  expect counted("server eu\n{unfinished}{rest}") == ["asia: 60 20 20"]
+  expect problems("server eu\n{unfinished}{rest}") == [
+    "4: This row has 1 cell but needs 5. The whole CSV is left out. All that's under it is left out, as far as the next “server” line.",
+  ]
+}
+
+test "a prompt leaves out a CSV just where it would a table" {
+  text = "server eu\n$ cat eu.csv\n{csv_of(eu_rows)}$ cat us.csv\n{csv_of(us_rows)}"
+  expect counted(text) == ["eu: 9000 1000 0"] and problem_lines(text) == [2, 7]
+}
+
+test "a damaged bucket's line after an unfinished CSV is still a lost line" {
+  text = "{unfinished}> {histogram(web_1, "1")}" + scrape_at("14:05", [histogram(web_1, "1 2 3")])
+  expect read_paste(text).gaps["web-1"].map(it => it.line) == [3]
+}
