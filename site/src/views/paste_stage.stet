@@ -1,6 +1,7 @@
 import uploads
 import extra/code_view { CodeField, Mark }
 
+import ../reading/csv { csv_heading }
 import ../reading/snapshot { Problem }
 import ../workspace
 import ./loading { LoadingButtons }
@@ -37,7 +38,7 @@ view Editor() {
   <CodeField
     id="snapshots"
     aria-label="Snapshots"
-    placeholder="Paste tables or Prometheus scrapes here."
+    placeholder="Paste tables, Prometheus scrapes or this page's CSVs here."
     marks={@marks}
     value={edit @draft}
   />
@@ -73,6 +74,13 @@ pub const scrape_sample = """
   upload_seconds_bucket\{instance="web-2",le="+Inf"} 96
   """
 
+pub const csv_sample = """
+  server eu
+  {csv_heading}
+  0,1000,90,90,90
+  1000,inf,10,10,10
+  """
+
 view FormatHelp() {
   <details>
     <summary>"What can I paste?"</summary>
@@ -89,6 +97,12 @@ view FormatHelp() {
     <p>
       "If a whole /metrics page has no " <code>"instance"</code> " label, put a line such as "
       <code>"server web-2"</code> " above it. Otherwise each set of labels is taken for a server."
+    </p>
+    <p>"Or CSVs that this page downloaded, each of which is one snapshot:"</p>
+    <pre>{csv_sample}</pre>
+    <p>
+      "Download them with the common buckets set to Exact. Rows that are only estimates are joined "
+      "into wider buckets."
     </p>
     <p>"Nothing that you paste leaves this browser."</p>
   </details>

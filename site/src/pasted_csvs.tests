@@ -1,0 +1,80 @@
+// What the page shows when it's given its own CSVs.
+import test_tabs { BrowserTab, css }
+
+import ./csv_helpers { csv_of, eu_rows, us_rows }
+import ./group_helpers { from_zero, open_grouped, rows }
+import ./page_helpers { ledger, shown, warns_of }
+
+with test_tabs
+
+const eu = "server eu\n{csv_of(eu_rows)}"
+const us = "server us\n{csv_of(us_rows)}"
+
+// The accepted uploads, the percentile's range, and the verdict on 99% within 3 s.
+fn answer(tab: BrowserTab) -> Text {
+  (ledger(tab)[1..2] + shown(tab, ".headline mark") + shown(tab, ".targets .badge")).join(" | ")
+}
+
+test "an exact CSV is downloaded again just as it was pasted" {
+  tab = open_grouped(eu, "Nothing")
+  expect answer(tab) == "10,000 | between 1 s and 3 s | Met" and shown(tab, ".caveat") == []
+  tab.click("Exact")
+  tab.click("Download CSV")
+  expect tab.downloads()[0].text() == csv_of(eu_rows)
+}
+
+test "two regions' CSVs give one answer, and each is a server that can be switched off" {
+  tab = open_grouped(eu + us, "Server")
+  expect answer(tab) == "10,100 | between 1 s and 3 s | Met" and shown(tab, ".caveat") == []
+  expect rows(tab) == [
+    "us | 100 from 1 server | over 2 s | Can't tell | Can't tell",
+    "eu | 10,000 from 1 server | 1 s – 3 s | Baseline | Met",
+  ]
+
+  tab.type("Group by", "Nothing")
+  tab.click("Include eu")
+  expect answer(tab) == "100 | over 2 s | Can't tell"
+}
+
+test "CSVs can be opened as files, with Windows line endings and no names" {
+  tab = open_grouped("", "Nothing")
+  tab.add_file("eu.csv", "text/csv", csv_of(eu_rows).replace("\n", "\r\n").bytes)
+  tab.add_file("us.csv", "text/csv", csv_of(us_rows).replace("\n", "\r\n").bytes)
+  tab.drop_files(css(".editor"), ["eu.csv", "us.csv"])
+  expect answer(tab) == "10,100 | between 1 s and 3 s | Met" and shown(tab, ".caveat") == []
+  expect shown(tab, ".sources .title b") == ["server 1", "server 2"]
+}
+
+test "a CSV's counts are separate even if they rise" {
+  tab = open_grouped(csv_of("0,0.5,10,10,10 0.5,3000,20,20,20 3000,inf,30,30,30"), "Nothing")
+  tab.type("Another percentile", "10")
+  expect answer(tab) == "60 | 500 µs or less | Missed" and shown(tab, ".caveat") == []
+  expect tab.is_visible("Nothing to check")
+  expect shown(tab, ".finding .stated") == ["In milliseconds", "Separate counts"]
+}
+
+test "a damaged CSV is left out whole" {
+  damaged = each(
+    "0,1000,9000,9000,9000 3000,inf,0,0,0",
+    "0,1000,9000,9000,9000 1000,3000,1000,1000,1000",
+    "0,1000,-5,9000,9000 1000,3000,1000,1000,1000 3000,inf,0,0,0",
+    "0,inf,7,7,7",
+  )
+
+  tab = open_grouped("server eu\n{csv_of(damaged)}{us}", "Nothing")
+  expect answer(tab) == "100 | over 2 s | Can't tell"
+  expect shown(tab, ".caveat") == ["Left out 1 part of the paste. See why"]
+}
+
+test "beside scrapes, a CSV is a late server until the window is opened to the start" {
+  tab = open_grouped(eu + from_zero([(`instance="web-3"`, "60 80 100")]), "Nothing")
+  expect answer(tab) == "100 | over 3 s | Missed"
+  expect warns_of(
+    tab,
+    "Left out uploads that may belong in the window, since a server's first snapshot came after it "
+      + "opened: eu at 14:05 (10,000 uploads).",
+  )
+
+  tab.type("Start of the window", "0")
+  expect answer(tab) == "10,100 | between 1 s and 3 s | Met" and shown(tab, ".caveat") == []
+}
