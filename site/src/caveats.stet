@@ -9,6 +9,7 @@ import ./wording { uploads }
 pub table Concern | stage: Str  | link: Str {
   unread          | "paste"     | "See why"
   unplaced        | "paste"     | "See the paste"
+  joined_rows     | "paste"     | "See the paste"
   guessed         | "recognize" | "Check"
   odd_restart     | "restarts"  | "See which"
   counted_twice   | "recognize" | "See the histograms"
@@ -37,6 +38,12 @@ fn describe(concern: Concern, intake: Intake, stretch: Stretch) -> Text? {
       if servers.size < 2 { return none }
       "Some histograms have no “instance” label, so each set of labels was taken for a server. "
         + "If they're one server's, a “server” line above them will let restarts and new labels be seen."
+    }
+    :joined_rows => {
+      servers = Set.of(included.filter(it => it.has_joined_rows).map(it => it.server)).keys()
+      names = try list_servers(servers, server => Text(intake.servers[server]))
+      "Some CSV rows are only estimates, so they were joined into wider buckets: {names}. "
+        + "A download with the common buckets set to Exact may give a narrower answer."
     }
     :guessed => {
       count = try any_of(intake.guesses())

@@ -3,7 +3,7 @@ import test_tabs { BrowserTab, css }
 
 import ./csv_helpers { csv_of, eu_rows, us_rows }
 import ./group_helpers { from_zero, open_grouped, rows }
-import ./page_helpers { ledger, shown, warns_of }
+import ./page_helpers { ledger, paste_over, shown, warns_of }
 
 with test_tabs
 
@@ -77,4 +77,35 @@ test "beside scrapes, a CSV is a late server until the window is opened to the s
 
   tab.type("Start of the window", "0")
   expect answer(tab) == "10,100 | between 1 s and 3 s | Met" and shown(tab, ".caveat") == []
+}
+
+fn joined_warning(servers: Str) -> Text {
+  "Some CSV rows are only estimates, so they were joined into wider buckets: {servers}. "
+    + "A download with the common buckets set to Exact may give a narrower answer."
+}
+
+test "a download's estimates don't settle a target that its own paste couldn't" {
+  // The 12 slow uploads might all have taken 4 s, but the estimates put four of them within 2 s.
+  tab = open_grouped("server eu\nle 1s 4s\n988 1000 1000", "Nothing")
+  expect answer(tab) == "1,000 | between 1 s and 4 s | Can't tell"
+  tab.click("Download CSV")
+  download = tab.downloads()[0].text()
+  expect download == csv_of("0,1000,988,988,988 1000,2000,4,0,12 2000,inf,8,0,12")
+
+  paste_over(tab, "server eu\n{download}")
+  expect answer(tab) == "1,000 | over 1 s | Can't tell" and warns_of(tab, joined_warning("eu"))
+  paste_over(tab, "server eu\n{download}{us}")
+  expect warns_of(tab, joined_warning("eu"))
+  tab.click("Include eu")
+  expect shown(tab, ".caveat") == []
+}
+
+test "a CSV that's all estimates keeps its uploads, which could have taken any time" {
+  tab = open_grouped(
+    "server eu\n{csv_of("0,1000,999,0,1000 1000,inf,1,0,1000")}",
+    each("Nothing", "Edges"),
+  )
+  expect answer(tab) == "1,000 | Can't tell"
+  expect shown(tab, ".headline") == ["The time that 99% of uploads beat could be anything."]
+  expect warns_of(tab, joined_warning("eu"))
 }

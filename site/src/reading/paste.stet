@@ -174,7 +174,7 @@ fn Reader.end_csv(edit self) {
   @layout = :absent
   parts = join_estimates(rows)
   row = Row { stamp: :missing, counts: parts.map(part => part.count), follows_restart: false }
-  @add_row(row, csv_layout(parts), open.heading_line)
+  @add_row(row, csv_layout(parts), open.heading_line, has_joined_rows: parts.size < rows.size)
 }
 
 fn Reader.read_time(edit self, words: [Str]) {
@@ -212,7 +212,7 @@ fn Reader.read_counts(edit self, words: [Str], line: Int) {
   @add_row(read_row(words, layout), layout, line)
 }
 
-fn Reader.add_row(edit self, row: Row, layout: Layout, line: Int) {
+fn Reader.add_row(edit self, row: Row, layout: Layout, line: Int, has_joined_rows: Bool = false) {
   if @skips_tables { return }
   server: Text = match @server {
     :given(name) => name
@@ -228,6 +228,7 @@ fn Reader.add_row(edit self, row: Row, layout: Layout, line: Int) {
     layout,
     counts: row.counts,
     follows_restart: row.follows_restart,
+    has_joined_rows,
   })
 }
 

@@ -40,6 +40,8 @@ pub data Snapshot {
   layout: Layout,
   counts: List<Count>,
   follows_restart: Bool = false,
+  // Whether it's a CSV with estimates, and so has fewer buckets than it had rows.
+  has_joined_rows: Bool = false,
 } where counts.size == layout.edges.size + 1
 
 pub fn Snapshot.is_scraped(self) -> Bool { @metric is not none }

@@ -34,6 +34,7 @@ pub data Source {
   metric: Text?,
   origin: Origin?,
   is_unplaced: Bool,
+  has_joined_rows: Bool,
   choices: Choices,
   unit: Finding<Unit>,
   shape: Finding<Shape>,
@@ -201,6 +202,7 @@ fn Intake.add_run(
     metric: run[0].snapshot.metric,
     origin: run[0].snapshot.origin.map(it => origins[it]),
     is_unplaced: run[0].snapshot.is_unplaced,
+    has_joined_rows: run.any(it => it.snapshot.has_joined_rows),
     choices,
     unit,
     shape,
