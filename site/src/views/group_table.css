@@ -41,6 +41,7 @@ small, .link { display: block; font-size: 0.75rem; }
     max-inline-size: none;
     padding-block: 0.1rem;
     border: 0;
+    box-shadow: none;
     text-align: start;
     white-space: normal;
   }
