@@ -79,22 +79,31 @@ path.doubt {
   .crowded .time-tick:nth-child(odd) span { display: none; }
 }
 
+/* A margin centers it, since `translate` would keep its label from rising over the pins. */
 .bracket {
   block-size: 11px;
+  margin-block-start: -5.5px;
   border-inline: 2px solid var(--foreground);
   background: linear-gradient(var(--foreground) 0 0) center / 100% 2px no-repeat;
-  translate: 0 -50%;
 }
 
 .bracket.open-ended { border-inline-end: 0; }
 
+/* It's clear of any pin at the bracket's level, and in front of one that's elsewhere. */
 .bracket span {
+  --clear-of-pins: calc(50% + 0.85rem);
   position: absolute;
-  inset: auto calc(100% + 0.3rem) 50% auto;
+  inset: auto 100% var(--clear-of-pins) auto;
+  z-index: 1;
+  padding-inline: 0.25rem;
+  border-radius: 0.25rem;
+  background: color-mix(in srgb, var(--background) 85%, transparent);
   font-weight: 650;
+  line-height: 1rem;
 }
 
-.bracket.label-after span { inset: auto auto 100% 0; }
+.bracket.label-after span { inset-inline: 0 auto; }
+.bracket.label-below span { inset-block: var(--clear-of-pins) auto; }
 
 @media (prefers-reduced-motion: no-preference) {
   .bracket { transition: left 0.25s, top 0.25s, width 0.25s; }

@@ -71,6 +71,7 @@ view Bracket(axis: TimeAxis, range: Span) {
     class="bracket"
     class.open-ended={range.is_open_ended()}
     class.label-after={left < 35.0}
+    class.label-below={share_y(workspace.share) < 12.0}
     style.left="{left}%"
     style.width="{right - left}%"
     style.top="{share_y(workspace.share)}%"

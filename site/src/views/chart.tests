@@ -1,6 +1,7 @@
 import test_tabs { css, open_tab }
 
 import ../examples { Example }
+import ../group_helpers { open_grouped }
 import ../page_helpers { open_small, shown }
 
 with test_tabs
@@ -90,4 +91,22 @@ test "every tooltip on every example's lanes is in the list of counts" {
 
   expect tips.filter_map(tip => tip.map(it => it.replace("\u{a0}", " ")))
     == shown(tab, ".counts dt, .counts dd")
+}
+
+test "the range's label stays on the chart, and clear of the pins at its level" {
+  set_time_limit(120s)
+  (percentile, label) =
+    each(("99", "p99: over 3 s"), ("99.99", "p99.99: over 3 s"), ("50", "p50: up to 1 s"))
+  tab = open_grouped("le 1s 3s\n60 80 100", "Nothing")
+  tab.resize(each(360, 1360), 640)
+  tab.type("Another percentile", percentile)
+  tab.type("Share of uploads", percentile)
+  tab.type("Time limit", "2 s")
+  tab.click("Add target")
+  test_tabs.wait(1s)
+
+  (plot, text) = (tab.bounding_box(css(".plot")), tab.bounding_box(css(".bracket span")))
+  pin = tab.bounding_box(css(".pins .pin:last-child"))
+  expect shown(tab, ".bracket") == [label] and text.y >= plot.y
+  expect text.y + text.height <= pin.y or pin.y + pin.height <= text.y
 }
