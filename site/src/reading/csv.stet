@@ -23,8 +23,25 @@ pub fn CsvLine.is_last(self) -> Bool { is_infinity(@cells.get(1) else "") }
 
 // `lines` are those under the heading. It fails with a Problem at the first thing that's wrong.
 pub fn read_csv(heading_line: Int, lines: [CsvLine]) -> List<CommonBucket> {
+  // It's all or nothing. Every line gives a row, and they cover all times with no gap or overlap.
+  claim if succeeds {
+    result.size == lines.size >= 2
+      and result[0].span.low == 0
+      and result[result.size - 1].span.high == forever
+      and every i in 1..result.size { result[i].span.low == result[i - 1].span.high }
+  }
+
+  claim if succeeds {
+    every i, row in result { has_counts_of(row, lines[i]) }
+  }
+
   var rows = List<CommonBucket>(), reached: Nanos = 0
-  for line in lines {
+  for at, line in lines {
+    invariant rows.size == at and reached == if at == 0 { 0 } else { rows[at - 1].span.high }
+    invariant every i, row in rows {
+      row.span.low == if i == 0 { 0 } else { rows[i - 1].span.high }
+    }
+
     row = read_bucket(line, reached) catch e { fail left_out(line.number, e.message) }
     reached = row.span.high
     rows.push(row)
@@ -36,6 +53,13 @@ pub fn read_csv(heading_line: Int, lines: [CsvLine]) -> List<CommonBucket> {
   }
 
   rows
+}
+
+spec fn has_counts_of(row: CommonBucket, line: CsvLine) -> Bool {
+  line.cells.size == 5
+    and (read_count(line.cells[2]) returns count and count == row.count)
+    and (read_count(line.cells[3]) returns least and least == row.at_least)
+    and (read_count(line.cells[4]) returns most and most == row.at_most)
 }
 
 fn left_out(line: Int, reason: Str) -> Problem {

@@ -1,6 +1,8 @@
 // Takes the estimates back out of a merged distribution, so that verdicts can rest on it.
-import ./bucket { Count, Nanos }
-import ./merge { CommonBucket }
+import ./bounds { ended_by, started_by }
+import ./bucket { Bucket, Count, Nanos, Span }
+import ./grid { Grid }
+import ./merge { CommonBucket, merge, partly_in, spread_within, wholly_in }
 
 // The requests above the part before it, up to and including `up_to`.
 pub data Part { up_to: Nanos, count: Count }
@@ -8,8 +10,19 @@ pub data Part { up_to: Nanos, count: Count }
 // Where two estimates meet, requests may be on the wrong side of the edge, so they're joined. No
 // original bucket lies across either edge of an exact row, so each count that's left is exact.
 pub fn join_estimates(rows: [CommonBucket]) -> List<Part> {
+  claim result.sum(part => part.count) == rows.sum(row => row.count)
+  claim if rows.all(row => row.at_least == row.at_most) {
+    result.size == rows.size
+      and every i, row in rows { result[i] == Part { up_to: row.span.high, count: row.count } }
+  }
+
+  claim ends_at_sure_edges(result, rows)
+
   var parts = List<Part>(), count = 0
   for i, row in rows {
+    invariant parts.sum(part => part.count) + count == rows[..i].sum(it => it.count)
+    invariant ends_at_sure_edges(parts, rows) and (i < rows.size or count == 0)
+
     count += row.count
     if i + 1 < rows.size and is_estimate(row) and is_estimate(rows[i + 1]) { continue }
     parts.push(Part { up_to: row.span.high, count })
@@ -20,3 +33,52 @@ pub fn join_estimates(rows: [CommonBucket]) -> List<Part> {
 }
 
 fn is_estimate(row: CommonBucket) -> Bool { row.at_least < row.at_most }
+
+spec fn ends_at_sure_edges(parts: [Part], rows: [CommonBucket]) -> Bool {
+  every k, part in parts {
+    any i in 0..rows.size {
+      has_sure_edge(rows, i)
+        and part.up_to == rows[i].span.high
+        and parts[..k + 1].sum(it => it.count) == rows[..i + 1].sum(it => it.count)
+    }
+  }
+}
+
+spec fn has_sure_edge(rows: [CommonBucket], at: Int) -> Bool {
+  0 <= at < rows.size
+    and (at == rows.size - 1
+      or rows[at].at_least >= rows[at].at_most
+      or rows[at + 1].at_least >= rows[at + 1].at_most)
+}
+
+// Whatever the common buckets were, the count up to each edge that's kept is the same whether every
+// request was as slow as its original bucket allows, or as fast.
+pub proof fn joined_counts_are_certain(buckets: [Bucket], grid: Grid) {
+  claim if merge(buckets, grid) returns rows and join_estimates(rows) returns parts {
+    every k, part in parts {
+      is_certain(buckets, part.up_to, parts[..k + 1].sum(it => it.count))
+    }
+  }
+
+  if merge(buckets, grid) returns rows {
+    prove every row in rows { bounds_its_edges(buckets, row.span) } by {
+      exact_span_is_not_crossed(buckets, row.span)
+    }
+  }
+}
+
+spec fn is_certain(buckets: [Bucket], time: Nanos, count: Int) -> Bool {
+  ended_by(buckets, time) == count and started_by(buckets, time) == count
+}
+
+spec fn bounds_its_edges(buckets: [Bucket], span: Span) -> Bool {
+  if wholly_in(buckets, span) >= partly_in(buckets, span) {
+    is_certain(buckets, span.high, spread_within(buckets, span.high))
+      and (span.low == 0 or is_certain(buckets, span.low, spread_within(buckets, span.low)))
+  }
+}
+
+proof fn exact_span_is_not_crossed(buckets: [Bucket], span: Span) {
+  require span.high > 0
+  claim bounds_its_edges(buckets, span)
+}

@@ -33,6 +33,9 @@ pub fn merge(buckets: [Bucket], grid: Grid) -> List<CommonBucket> {
   }
 
   claim every common in result { common.at_least <= common.count <= common.at_most }
+  claim every i, edge in grid.edges {
+    result[..i + 1].sum(common => common.count) == spread_within(buckets, edge)
+  }
 
   var merged = List<CommonBucket>(), carried = 0
   for i, edge in grid.edges {
