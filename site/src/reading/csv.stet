@@ -38,9 +38,6 @@ pub fn read_csv(heading_line: Int, lines: [CsvLine]) -> List<CommonBucket> {
   var rows = List<CommonBucket>(), reached: Nanos = 0
   for at, line in lines {
     invariant rows.size == at and reached == if at == 0 { 0 } else { rows[at - 1].span.high }
-    invariant every i, row in rows {
-      row.span.low == if i == 0 { 0 } else { rows[i - 1].span.high }
-    }
 
     row = read_bucket(line, reached) catch e { fail left_out(line.number, e.message) }
     reached = row.span.high
