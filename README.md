@@ -9,6 +9,14 @@ It's written in Stet, whose pages are experimental. It has only been tried in Ch
     stet prove --thorough && stet test --thorough --scripts   # checks it
     stet release                                              # writes the site to site/dist
 
+## A question for the owner
+
+Should the download carry each original bucket? Where a region's servers have different edges, most of
+its CSV's `uploads` are estimates. The ticket has each row hold its `uploads`, but a target could then
+be marked Met that the real times miss. So estimated rows are joined when they're read back, which
+can leave little to go by: three of the five examples come back as one bucket. A download of the
+original buckets would lose nothing, but the ticket keeps the download as it is.
+
 ## Using it
 
 Paste your snapshots over the example, as a table for each server or as Prometheus scrapes:
@@ -32,10 +40,6 @@ slow canary example. You can drag a target's pin around the chart, copy a report
 Your work is kept in this browser.
 
 ## Reading the page's own CSV
-
-**A question for the owner:** should the download be exact by default? On Round buckets, most of its
-`uploads` are estimates. The ticket has each row hold its `uploads`, but a target could then be marked
-Met that the real times miss. So estimated rows are joined, as below, which can leave little to go by.
 
     server eu
     above_ms,up_to_ms,uploads,at_least,at_most
@@ -276,6 +280,13 @@ Each of these is proved of one stage, for whatever it's given.
 - In each row of the merged distribution, both the real number of requests and the estimate are
   between its "at least" and "at most". That's for the row's exact edges, which the CSV has. The page
   shows them to four digits.
+- **A CSV's rows are read all together or not at all.** If they're read, there are at least two, each
+  has its own line's counts, and they run from 0 to no limit with no gap or overlap. Finding which
+  lines are a CSV's, reading the numbers, and that a sound CSV is accepted are only tested.
+- **Joining a merged distribution's estimates loses no request, and leaves only certain counts,** on any
+  common buckets. The count up to each edge that's kept is the same wherever the requests fell in
+  their original buckets. If every row is exact, none is joined. That no more are joined than the rule
+  says, writing the CSV, and making a snapshot of the joined rows are only tested.
 - A step is accepted exactly when its histogram is switched on and all of the step is in the window.
 - **An end of the window that you've moved keeps its time of day, whatever the paste has.** If the
   paste has dates after 1970 and had them then, it keeps its date too. An end that you haven't moved is
@@ -338,6 +349,9 @@ or exported.
   or its times written on a 12-hour clock or newest first. Those uploads must never be accepted
   without a warning.
 - Servers with both tables and scrapes must be warned of exactly when an upload is accepted twice.
+- Generated regions' downloads are pasted back in. They must keep every upload, and settle no verdict
+  or range that their original buckets don't. A damaged one must be reported once and add nothing, and
+  one among other lines must have the server, time and steps that its table would.
 - Generated runs of moves, edits and reloads check the window against the real times of its ends.
 - Generated ranges and shares are read back from their text, and compared with the exact ones.
 - Page tests compare the figures and drawings with answers that were worked out separately.
@@ -378,6 +392,8 @@ you overrule it, and warns beside the answer when the evidence is thin or a line
 - Merged counts spread a bucket's uploads evenly, and take one with no upper edge to end at twice its
   lower one. No percentile or verdict uses that estimate.
 - A bucket's share of the doubt is its uploads times the part of the range that it covers.
+- The chart's range label is clear of the pins at its own level, and in front of any other but the one
+  that's being pointed at.
 - Each tab has its own work, which outlasts a reload. A new tab starts from whichever was changed last,
   and only that one is sure to outlast its tab.
 
@@ -387,7 +403,7 @@ you overrule it, and warns beside the answer when the evidence is thin or a line
 |-|-|
 | reading/ | Turns the paste into snapshots |
 | stages/ | Places them in time, finds new histograms, servers' restarts and overlaps, and recognizes what their counts mean. grouping.stet sorts them into groups, ends.stet keeps the window's moved ends, and unticked.stet states the promise about unticked names |
-| rules/ | The ticked names, restarts, differences, the window, the merge, the bounds, and each group's part and comparison. guarantees.stet states the promises about real times |
+| rules/ | The ticked names, restarts, differences, the window, the merge, the bounds, joining a CSV's estimates, and each group's part and comparison. guarantees.stet states the promises about real times |
 | breakdown.stet | Each group's row, their order and the baseline |
 | workspace.stet | The page's state, and the stages joined up |
 | charts/, views/ | The geometry of the drawings, and the markup |
