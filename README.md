@@ -254,19 +254,59 @@ These rules have limits:
 
 ### Proved
 
-Each of these is proved of one stage, for whatever it's given.
+Each rule is proved of one stage, for whatever that stage is given. Reading the paste, telling its
+servers apart, recognizing what its counts mean, and keeping each switch with its histogram are only
+tested. So "Met" is proved of the counts as the page read them, and a misread paste can still get a
+wrong one. REVIEWS.md has examples.
 
-- **The merged counts add up exactly to the accepted requests,** on any common buckets. Every
-  request in a counted histogram's steps is either accepted or under just one other heading in the
-  ledger. Each original bucket holds just what its own histogram's accepted steps counted in it.
-- **A restart never produces a negative count.** If any running total falls, the step holds just
-  what the later snapshot counted. So it does if it's marked as following a restart, by a table's row
-  or for its whole server. Otherwise it holds the difference, so that until a restart, each bucket's
-  steps add up to its running total.
+A *step* is what a histogram counted from one snapshot to the next.
+
+#### The answer
+
 - **A target is marked met only if it holds wherever the requests fell in their original buckets,**
   and missed only if it fails wherever they fell. "Can't tell" means that it really could go either
   way, and nothing is met with no requests.
 - **A percentile lies in its range** wherever the requests fell, and no narrower range would do.
+- **The merged counts add up exactly to the accepted requests,** on any common buckets. Each request
+  in a counted histogram's steps is under just one heading in the ledger. Each original bucket holds
+  just what its own histogram's accepted steps counted in it.
+- In each row of the merged distribution, both the real number of requests and the estimate are
+  between its "at least" and "at most". That's for the row's exact edges, which the CSV has. The page
+  shows them to four digits.
+- A percentile's range is only rounded outward, by at most a thousandth at each end. A share that's
+  rounded down or up moves only that way, by under 0.01%. Choosing the way for each share, and writing
+  the digits, are only tested.
+
+#### Steps and restarts
+
+- **A restart never produces a negative count.** If any bucket's running total falls, or the snapshot
+  is marked as following a restart, the step holds just what that snapshot counted. Otherwise it holds
+  the difference, so until a restart, each bucket's steps add up to its running total.
+- While a histogram's edges stay the same, each snapshot ends one step, which begins at the snapshot
+  before it. A snapshot whose cumulative counts fall along the row is reported instead.
+- A histogram's first step, or one in which it appeared, holds all that it had counted. It begins when
+  the histogram stood at zero, if that's known. Finding where a histogram appeared or changed its
+  edges is only tested.
+- A server has restarted between two successive scrapes exactly when the total fell for the busiest
+  histogram that's in both. Just the steps that span that restart are marked, in all of that server's
+  scraped histograms. No table or other server is touched. Reading off the totals is only tested.
+- A histogram's buckets end at its edges, with no gap or overlap. Turning the edges into nanoseconds
+  is only tested.
+
+Carrying totals or a restart on from a table to a scrape, or between kinds of table, is only tested.
+
+#### The window
+
+- A step is accepted exactly when its histogram is switched on and all of the step is in the window.
+- **An end of the window that you've moved keeps its time of day, whatever the paste has.** It keeps
+  its date too, if the paste had dates after 1970 both then and now. Recording a move, saving it, and
+  finding its day without dates are only tested.
+- An end that you haven't moved is where it usually is, but stops at the other end and never passes it.
+- A server's table is found to overlap its scrapes exactly when a step of each shares more than an
+  instant. Picking out the accepted steps to compare is only tested.
+
+#### Groups
+
 - **A group is called slower or faster only if its percentile is, by more than the gap, wherever its
   requests and the baseline's fell.** It's "Can't tell" only when the two ranges share a time. Finding
   the baseline's row, and rounding the gap for the page, are only tested.
@@ -274,49 +314,30 @@ Each of these is proved of one stage, for whatever it's given.
   to them all. Deciding which group a histogram is in is only tested.
 - **A group's range and verdicts are those that switching off the other groups' histograms gives,**
   for the same steps and window. That a card's switch leaves the steps as they are is only tested.
-- Adding up a group's buckets gives one for each pair of edges, with just that group's requests
-  between them, and changes no total, range or verdict. That grouping leaves the merged counts, the
-  window and the warnings alone is only tested.
-- In each row of the merged distribution, both the real number of requests and the estimate are
-  between its "at least" and "at most". That's for the row's exact edges, which the CSV has. The page
-  shows them to four digits.
+- Adding together a group's buckets that have the same two edges takes in just that group's requests,
+  and changes no total, range or verdict. That grouping leaves the merged counts, the window and the
+  warnings alone is only tested.
+
+#### CSVs
+
 - **A CSV's rows are read all together or not at all.** If they're read, there are at least two, each
   has its own line's counts, and they run from 0 to no limit with no gap or overlap. Finding which
-  lines are a CSV's, reading the numbers, and that a sound CSV is accepted are only tested.
-- **Joining a merged distribution's estimates loses no request, and leaves only certain counts,** on any
-  common buckets. The count up to each edge that's kept is the same wherever the requests fell in
-  their original buckets. If every row is exact, none is joined. That no more are joined than the rule
-  says, writing the CSV, and making a snapshot of the joined rows are only tested.
-- A step is accepted exactly when its histogram is switched on and all of the step is in the window.
-- **An end of the window that you've moved keeps its time of day, whatever the paste has.** If the
-  paste has dates after 1970 and had them then, it keeps its date too. An end that you haven't moved is
-  where it usually is, unless it would pass the other, and then it's at that one. Recording a move,
-  saving it, and finding its day without dates are only tested.
-- Given a histogram's snapshots with one set of edges, each ends one step, unless its cumulative
-  counts fall along the row, which is reported. A step begins at the snapshot before it, for running
-  totals and counts per interval alike. A first step, or one in which the histogram appeared, holds
-  all that it had counted, and begins when it stood at zero, if that's known. Finding where a
-  histogram appeared or changed its edges, and carrying totals on from a table to a scrape or between
-  kinds of table, are only tested.
-- If a histogram's edges are accepted, its buckets end at them, with no gap or overlap. Turning the
-  edges into nanoseconds is only tested.
-- Given each histogram's total in each scrape, a server's restarts are exactly those pairs of its own
-  successive scrapes in which a busiest total falls. Smaller ones that fall while the busiest doesn't
-  never make one. In every one of its scraped histograms, just the steps that span one are marked.
-  No table is changed, nor anything by another server's restart. Telling servers apart and reading
-  off the totals are only tested.
-- Given the times of a server's accepted steps, its tables are found to overlap its scrapes exactly
-  when a step of each shares more than an instant. Picking out those steps is only tested.
-- When names are asked about, just the ticked ones are chosen. Ticking or unticking a name chooses or
-  drops that name alone, and a list of several stays up.
-- **Whatever counts and edges an unticked histogram's snapshots have, the counted histograms' buckets
-  and steps are the same.** That says nothing of adding or removing such a snapshot, which is only
-  tested, and has the exceptions in the limits above. Noticing that a scrape
-  has several names or a histogram is unplaced, and the ledger's count for unticked names, are only
-  tested too.
-- A percentile's range is only rounded outward, by at most a thousandth at each end. A share that's
-  rounded down or up moves only that way, by under 0.01%. Choosing the way for each share, and writing
-  the digits, are only tested.
+  lines are a CSV's, and that a sound CSV is accepted, are only tested.
+- **Joining a CSV's estimates loses no request,** and if every row is exact, none is joined. That no
+  more are joined than the rule says is only tested.
+- **Joining leaves only certain counts, if the rows are just as this page merged them.** The count up
+  to each edge that's kept is then the same wherever the requests fell in their original buckets.
+  Writing the CSV and making a snapshot of the joined rows are only tested. Nothing checks that a row's
+  three counts agree, so in a file that was edited or cut short, an estimate can pass for exact.
+
+#### Ticked names
+
+- When the page asks which names are upload times, it counts just the ticked ones. Ticking or
+  unticking a name changes that name alone, and a list of several stays up. Noticing that it has to
+  ask is only tested.
+- **Changing an unticked histogram's counts or edges changes no counted histogram's buckets or steps.**
+  Adding, removing or damaging one of its snapshots can, as the limits under "Which histograms are
+  upload times" say. That, and the ledger's count for unticked names, are only tested.
 
 The proofs cover calls that return, so not a sum that overflows. Each count is limited to a trillion
 to leave room for that.
@@ -357,7 +378,9 @@ or exported.
 - Page tests compare the figures and drawings with answers that were worked out separately.
 
 No proof can say that your counts mean what the page takes them to. So it shows its evidence, lets
-you overrule it, and warns beside the answer when the evidence is thin or a line was left out.
+you overrule it, and warns beside the answer when it has guessed or left out a line. It can be wrong
+with no warning: separate counts that climb and level off pass for cumulative, and counts per interval
+that keep growing pass for running totals.
 
 ## Where the brief is silent
 
