@@ -7,3 +7,10 @@ pub fn csv_of(rows: Str) -> Text {
 
 pub const eu_rows = "0,1000,9000,9000,9000 1000,3000,1000,1000,1000 3000,inf,0,0,0"
 pub const us_rows = "0,500,60,60,60 500,2000,20,20,20 2000,inf,20,20,20"
+
+// An exact CSV with edges at 1 s and 3 s.
+pub fn exact_csv(fast: Int, middling: Int, slow: Int) -> Text {
+  csv_of(
+    "0,1000,{fast},{fast},{fast} 1000,3000,{middling},{middling},{middling} 3000,inf,{slow},{slow},{slow}"
+  )
+}

@@ -38,3 +38,8 @@ pub fn warns_of(tab: BrowserTab, warning: Str) -> Bool {
     and tab.copied() is some(report)
     and report.lines().has(warning)
 }
+
+// The accepted uploads, and the verdict on each target.
+pub fn outcome(tab: BrowserTab) -> Text {
+  (ledger(tab)[1..2] + shown(tab, ".targets .badge")).join(" | ")
+}
