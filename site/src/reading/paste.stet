@@ -33,6 +33,11 @@ type Reader {
   scrapes: Scrapes = Scrapes(),
 }
 
+// The paste that opening these files gives.
+pub fn join_files(texts: [Text]) -> Text {
+  texts.map(text => Text(text.trim_prefix("\u{feff}"))).join("\n")
+}
+
 pub fn read_paste(text: Str) -> Paste {
   var reader = Reader {}
   for index, line in text.trim_prefix("\u{feff}").lines() {

@@ -5,6 +5,7 @@ import widgets/menus
 import widgets/toasts
 
 import ../examples { Example }
+import ../reading/paste { join_files }
 import ../work { Work }
 import ../workspace
 
@@ -67,8 +68,8 @@ pub action open_files(files: List<File>) {
   for file in files {
     text = await Files.read_text(file)
       else return toasts.show("{Files.name(file)} isn't text.", kind: :error)
-    texts.push(text.trim_prefix("\u{feff}"))
+    texts.push(text)
   }
 
-  start_on(workspace.current.with_text(texts.join("\n")), "Opened {files.size.with_noun("file")}.")
+  start_on(workspace.current.with_text(join_files(texts)), "Opened {files.size.with_noun("file")}.")
 }
