@@ -39,6 +39,21 @@ merged distribution. "Group by" breaks it down by server, edges or a label such 
 slow canary example. You can drag a target's pin around the chart, copy a report or download a CSV.
 Your work is kept in this browser.
 
+## Opening several files
+
+- Each file begins afresh. No `server`, edges, `@` or stray line in one applies to the next, and a CSV
+  ends with its file. The paste has the line `=== next file ===` between them, so that outlasts edits
+  and reloads. You can type that line too.
+- One server's snapshots can be spread over several files, if each file names it. Unnamed tables and
+  CSVs are numbered through all the files.
+
+These rules have limits:
+
+- Deleting that line joins the two files, and mistyping it makes it a stray line. Files that an
+  earlier version opened have no such line until they're opened again.
+- A bucket's line that's left out of one file can still show that a histogram in another didn't stand
+  at zero, since they may be one server's.
+
 ## Reading the page's own CSV
 
     server eu

@@ -15,7 +15,7 @@ type Heading<T> = absent | broken | given(T)
 type Contents = nothing | scrapes | table
 
 // What a line is, if it's neither blank nor a metric's.
-type LineKind = time | server | edges(Format) | csv_heading | counts | prompt | stray
+type LineKind = next_file | time | server | edges(Format) | csv_heading | counts | prompt | stray
 
 // None of a CSV counts until it has ended. `stray` is a line in it that may be a server line.
 data OpenCsv { heading_line: Int, lines: List<CsvLine> = [], stray: Text? = none }
@@ -33,9 +33,23 @@ type Reader {
   scrapes: Scrapes = Scrapes(),
 }
 
+// Where one opened file ends is written in the paste, so that it outlasts edits and reloads. It
+// isn't a comment, so a slip in it is reported.
+pub const file_divider = "=== next file ==="
+
 // The paste that opening these files gives.
 pub fn join_files(texts: [Text]) -> Text {
-  texts.map(text => Text(text.trim_prefix("\u{feff}"))).join("\n")
+  var paste = ""
+  for i, text in texts {
+    if i > 0 {
+      if not paste.ends_with("\n") { paste.add("\n") }
+      paste.add("{file_divider}\n")
+    }
+
+    paste.add(text.trim_prefix("\u{feff}"))
+  }
+
+  paste
 }
 
 pub fn read_paste(text: Str) -> Paste {
@@ -70,6 +84,7 @@ fn Reader.read_line(edit self, line: Str, number: Int) {
 
   @end_csv()
   match kind {
+    :next_file => @begin_file()
     :time => @read_time(split_words(content[1..]))
     :server => @read_server(words[1..])
     :edges(format) => @read_edges(format, words[1..])
@@ -84,6 +99,7 @@ fn Reader.read_line(edit self, line: Str, number: Int) {
 }
 
 fn kind_of(content: Str, words: [Str]) -> LineKind {
+  if content == file_divider { return :next_file }
   if content.starts_with("@") { return :time }
   if content == csv_heading { return :csv_heading }
   first = words[0]
@@ -130,6 +146,12 @@ fn Reader.read_prompt(edit self, line: Str, number: Int) {
 // A table that's left out for a prompt doesn't stop the server line from naming scrapes.
 fn Reader.note_table(edit self) {
   if not @skips_tables { @contents = :table }
+}
+
+// Only what has been read is kept, and nothing that's in force.
+fn Reader.begin_file(edit self) {
+  Reader { paste, unnamed_tables, scrapes, .. } = replace(edit self, Reader {})
+  self = Reader { paste, unnamed_tables, scrapes }
 }
 
 fn Reader.read_server(edit self, words: [Str]) {

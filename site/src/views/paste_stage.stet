@@ -2,6 +2,7 @@ import uploads
 import extra/code_view { CodeField, Mark }
 
 import ../reading/csv { csv_heading }
+import ../reading/paste { file_divider }
 import ../reading/snapshot { Problem }
 import ../workspace
 import ./loading { LoadingButtons }
@@ -103,6 +104,10 @@ view FormatHelp() {
     <p>
       "Download them with the common buckets set to Exact. Rows that are only estimates are joined "
       "into wider buckets."
+    </p>
+    <p>
+      "Files that are opened together have the line " <code>{file_divider}</code> " between them. "
+      "No server, edges or time above it applies below it."
     </p>
     <p>"Nothing that you paste leaves this browser."</p>
   </details>
