@@ -109,3 +109,11 @@ test "a CSV that's all estimates keeps its uploads, which could have taken any t
   expect shown(tab, ".headline") == ["The time that 99% of uploads beat could be anything."]
   expect warns_of(tab, joined_warning("eu"))
 }
+
+test "a download that lost its last digit is reported, and gives no verdict" {
+  whole = csv_of("0,1000,9860,9860,9860 1000,2000,40,0,120 2000,inf,100,20,140")
+  tab = open_grouped(whole, "Nothing")
+  expect answer(tab) == "10,000 | over 1 s | Can't tell"
+  paste_over(tab, whole.trim_suffix("0\n"))
+  expect shown(tab, ".targets .badge") == [] and shown(tab, ".problems b") == ["Line 4:"]
+}

@@ -77,6 +77,20 @@ test "a damaged CSV is reported once, and the next one is read" {
   expect counted(text) == ["us: 60 20 20"]
 }
 
+test "a CSV that contradicts itself is reported at a row that's out of bounds, or else a lone estimate" {
+  (rows, line) = each(
+    ("0,3000,1000,10,10 3000,inf,0,90,90", 6),
+    ("0,3000,1000,1000,1000 3000,inf,0,0,500", 7),
+    ("0,1,5,0,9 1,2,5,5,5 2,inf,4,5,5", 8),
+    ("0,1,5,0,9 1,2,5,5,5 2,inf,5,0,9", 6),
+    ("0,1,5,0,9 1,2,5,0,9 2,3,5,5,5 3,4,5,0,9 4,inf,5,5,5", 9),
+    ("0,1,5,9,0 1,inf,5,9,0", 6),
+  )
+
+  text = csv_of(eu_rows) + csv_of(rows)
+  expect problem_lines(text) == [line] and counted(text) == ["server 1: 9000 1000 0"]
+}
+
 test "whatever cuts a CSV short is read as usual" {
   (next, snapshot) = each(
     ("server us\n{csv_of(us_rows)}", "us: 60 20 20"),
