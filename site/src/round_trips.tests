@@ -58,7 +58,19 @@ test "every digit of an edge is read back" (high: u32, low: u16) {
   expect accepted(csv(merge([], Grid([edge]))))[0].span.high == edge
 }
 
-type Damage = row_lost | row_repeated | rows_swapped | end_lost | cell_lost | cell_spoiled
+type Damage =
+  | row_lost
+  | row_repeated
+  | rows_swapped
+  | end_lost
+  | cell_lost
+  | cell_spoiled
+  | too_many
+  | too_few
+
+fn one_more(count: Str) -> Text {
+  "{(count.to_int() else panic("it's a download's count")) + 1}"
+}
 
 fn Damage.done_to(self, download: Str, pick: u8, cell: u8) -> Text {
   var rows = download.lines()[1..].map(line => Text(line))
@@ -72,9 +84,11 @@ fn Damage.done_to(self, download: Str, pick: u8, cell: u8) -> Text {
     :end_lost => rows.truncate(at)
     :cell_lost => _ = cells.remove(Int(cell) % 5)
     :cell_spoiled => cells[Int(cell) % 5] = ["", "x", "-1", "NaN"][Int(cell) % 4]
+    :too_many => cells[2] = one_more(cells[4])
+    :too_few => cells[3] = one_more(cells[2])
   }
 
-  if self is :cell_lost | :cell_spoiled { rows[at] = cells.join(",") }
+  if self is :cell_lost | :cell_spoiled | :too_many | :too_few { rows[at] = cells.join(",") }
   csv_of(rows.join(" "))
 }
 

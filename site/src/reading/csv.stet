@@ -1,6 +1,6 @@
 // Reads the CSV that the page downloads, which has a row for each bucket of one snapshot.
 import ../rules/bucket { Nanos, Span, forever }
-import ../rules/estimates { Part }
+import ../rules/estimates { Part, could_be_merged }
 import ../rules/merge { CommonBucket }
 import ./snapshot { Layout, Problem, Unit, Unreadable }
 import ./words { is_infinity, quoted, read_count }
@@ -34,6 +34,8 @@ pub fn read_csv(heading_line: Int, lines: [CsvLine]) -> List<CommonBucket> {
   claim if succeeds {
     every i, row in result { has_counts_of(row, lines[i]) }
   }
+
+  claim if succeeds { could_be_merged(result) }
 
   var rows = List<CommonBucket>(), reached: Nanos = 0
   for at, line in lines {

@@ -34,6 +34,25 @@ pub fn join_estimates(rows: [CommonBucket]) -> List<Part> {
 
 fn is_estimate(row: CommonBucket) -> Bool { row.at_least < row.at_most }
 
+// What joining takes for granted of the rows. A request that may be in one row may be in the next
+// or the one before, so an estimate is never alone.
+pub spec fn could_be_merged(rows: [CommonBucket]) -> Bool {
+  every i, row in rows {
+    row.at_least <= row.count <= row.at_most
+      and (is_exact(rows, i) or not is_exact(rows, i - 1) or not is_exact(rows, i + 1))
+  }
+}
+
+spec fn is_exact(rows: [CommonBucket], at: Int) -> Bool {
+  row = rows.get(at) else return true
+  row.at_least >= row.at_most
+}
+
+// So refusing any other rows refuses no download.
+pub proof fn merged_rows_agree(buckets: [Bucket], grid: Grid) {
+  claim if merge(buckets, grid) returns rows { could_be_merged(rows) }
+}
+
 spec fn ends_at_sure_edges(parts: [Part], rows: [CommonBucket]) -> Bool {
   every k, part in parts {
     any i in 0..rows.size {
