@@ -9,14 +9,6 @@ It's written in Stet, whose pages are experimental. It has only been tried in Ch
     stet prove --thorough && stet test --thorough --scripts   # checks it
     stet release                                              # writes the site to site/dist
 
-## A question for the owner
-
-Should the download carry each original bucket? Where a region's servers have different edges, most of
-its CSV's `uploads` are estimates. The ticket has each row hold its `uploads`, but a target could then
-be marked Met that the real times miss. So estimated rows are joined when they're read back, which
-can leave little to go by: three of the five examples come back as one bucket. A download of the
-original buckets would lose nothing, but the ticket keeps the download as it is.
-
 ## Using it
 
 Paste your snapshots over the example, as a table for each server or as Prometheus scrapes:
@@ -73,6 +65,9 @@ These rules have limits:
 - A CSV that breaks any of this, or never reaches `inf`, is left out whole. It's reported once, at its
   first bad row or else at its heading. Another CSV, a `server`, edges or `@` line, a scraped line or
   a prompt cuts it short, and is read as usual.
+- So is a CSV that contradicts itself. A row is bad if its `uploads` is below its `at_least` or above
+  its `at_most`. If nothing else is wrong, the CSV is reported at its first estimate that has no
+  estimated row next to it.
 - Any other line in a CSV is a bad row. But if the CSV never reaches `inf`, and that line lacks five
   cells, it may be a `server` line with a slip in it, and leaves out what any stray line would.
 - **A row whose `at_least` is below its `at_most` is an estimate.** Its uploads may really be in the
@@ -82,6 +77,10 @@ These rules have limits:
 
 These rules have limits:
 
+- An edit that leaves the counts agreeing can't be seen. So a lost digit that brings the last row's
+  `at_most` down to its `at_least` and its `uploads` can still pass an estimate off as exact.
+- The download has the common buckets and not the original ones, so joining can leave little to go by.
+  Three of the five examples come back as one bucket.
 - If every row is an estimate, the CSV is one bucket, whose uploads could have taken any time. Exact
   buckets can come to that too, and their download of one row is left out.
 - A CSV has no window or warnings of its own, so nothing shows that two regions chose different
@@ -338,12 +337,14 @@ Carrying totals or a restart on from a table to a scrape, or between kinds of ta
 - **A CSV's rows are read all together or not at all.** If they're read, there are at least two, each
   has its own line's counts, and they run from 0 to no limit with no gap or overlap. Finding which
   lines are a CSV's, and that a sound CSV is accepted, are only tested.
+- **A CSV is only read if its counts agree.** Each row's `uploads` is within its bounds, and each
+  estimate has another next to it. The rows that this page merges always agree in that way.
 - **Joining a CSV's estimates loses no request,** and if every row is exact, none is joined. That no
   more are joined than the rule says is only tested.
 - **Joining leaves only certain counts, if the rows are just as this page merged them.** The count up
   to each edge that's kept is then the same wherever the requests fell in their original buckets.
-  Writing the CSV and making a snapshot of the joined rows are only tested. Nothing checks that a row's
-  three counts agree, so in a file that was edited or cut short, an estimate can pass for exact.
+  Writing the CSV and making a snapshot of the joined rows are only tested. In a file that was edited
+  so that its counts still agree, an estimate can pass for exact.
 
 #### Ticked names
 

@@ -1,6 +1,6 @@
 // Reads the CSV that the page downloads, which has a row for each bucket of one snapshot.
 import ../rules/bucket { Nanos, Span, forever }
-import ../rules/estimates { Part, could_be_merged }
+import ../rules/estimates { Part, could_be_merged, find_lone_estimate }
 import ../rules/merge { CommonBucket }
 import ./snapshot { Layout, Problem, Unit, Unreadable }
 import ./words { is_infinity, quoted, read_count }
@@ -40,6 +40,7 @@ pub fn read_csv(heading_line: Int, lines: [CsvLine]) -> List<CommonBucket> {
   var rows = List<CommonBucket>(), reached: Nanos = 0
   for at, line in lines {
     invariant rows.size == at and reached == if at == 0 { 0 } else { rows[at - 1].span.high }
+    invariant every kept in rows { kept.at_least <= kept.count <= kept.at_most }
 
     row = read_bucket(line, reached) catch e { fail left_out(line.number, e.message) }
     reached = row.span.high
@@ -49,6 +50,13 @@ pub fn read_csv(heading_line: Int, lines: [CsvLine]) -> List<CommonBucket> {
   if reached != forever { fail left_out(heading_line, "No row goes up to “inf”.") }
   if rows.size < 2 {
     fail left_out(heading_line, "There have to be at least two rows.")
+  }
+
+  if find_lone_estimate(rows) is some(at) {
+    fail left_out(
+      lines[at].number,
+      "This row is an estimate, so a row next to it has to be one too.",
+    )
   }
 
   rows
@@ -81,12 +89,20 @@ fn read_bucket(line: CsvLine, reached: Nanos) -> CommonBucket {
     fail Unreadable { message: "This row has to end above where it begins." }
   }
 
-  CommonBucket {
+  row = CommonBucket {
     span: Span { low, high },
     count: read_count(count),
     at_least: read_count(at_least),
     at_most: read_count(at_most),
   }
+
+  if not (row.at_least <= row.count <= row.at_most) {
+    fail Unreadable {
+      message: "This row can't have {row.count.with_noun("upload")}, if it has at least {row.at_least.with_commas()} and at most {row.at_most.with_commas()}.",
+    }
+  }
+
+  row
 }
 
 fn read_edge(cell: Str) -> Nanos {

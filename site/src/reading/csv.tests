@@ -69,6 +69,12 @@ test "a damaged CSV is reported once, and the next one is read" {
     ("0,1,-5,5,5 1,inf,5,5,5", "3: “-5” is negative, which a count can't be."),
     ("0,1,5,0.5,5 1,inf,5,5,5", "3: “0.5” isn't a whole number."),
     ("0,1,5,5,5 1,inf,5,5,", "4: “” isn't a whole number."),
+    (
+      "0,1,5,5,5 1,inf,5,2,4",
+      "4: This row can't have 5 uploads, if it has at least 2 and at most 4.",
+    ),
+    ("0,1,5,5,5 1,inf,5,0,9", "4: This row is an estimate, so a row next to it has to be one too."),
+    ("0,1,5,5,5 1,2,5,0,9", "2: No row goes up to “inf”."),
     ("0,1,2e12,5,5 1,inf,5,5,5", "3: “2e12” is over a trillion, which is too many."),
   )
 

@@ -34,6 +34,19 @@ pub fn join_estimates(rows: [CommonBucket]) -> List<Part> {
 
 fn is_estimate(row: CommonBucket) -> Bool { row.at_least < row.at_most }
 
+// The position of the first estimate that has no other next to it.
+pub fn find_lone_estimate(rows: [CommonBucket]) -> Int? {
+  claim if could_be_merged(rows) { result is none }
+
+  for i, row in rows {
+    is_after_one = i > 0 and is_estimate(rows[i - 1])
+    is_before_one = i + 1 < rows.size and is_estimate(rows[i + 1])
+    if is_estimate(row) and not is_after_one and not is_before_one { return i }
+  }
+
+  none
+}
+
 // What joining takes for granted of the rows. A request that may be in one row may be in the next
 // or the one before, so an estimate is never alone.
 pub spec fn could_be_merged(rows: [CommonBucket]) -> Bool {
