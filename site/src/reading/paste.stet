@@ -39,17 +39,12 @@ pub const file_divider = "=== next file ==="
 
 // The paste that opening these files gives.
 pub fn join_files(texts: [Text]) -> Text {
-  var paste = ""
-  for i, text in texts {
-    if i > 0 {
-      if not paste.ends_with("\n") { paste.add("\n") }
-      paste.add("{file_divider}\n")
-    }
+  files = List.filled_by(texts.size, i => {
+    text = texts[i].trim_prefix("\u{feff}")
+    if i == texts.size - 1 or text.ends_with("\n") { Text(text) } else { "{text}\n" }
+  })
 
-    paste.add(text.trim_prefix("\u{feff}"))
-  }
-
-  paste
+  files.join("{file_divider}\n")
 }
 
 pub fn read_paste(text: Str) -> Paste {
