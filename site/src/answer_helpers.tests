@@ -1,0 +1,24 @@
+// The answer as the page would give it, for tests that need no browser.
+import ./caveats { caveats }
+import ./explaining { verdict_text }
+import ./reading/paste { read_paste }
+import ./rules/bounds { Target, judge }
+import ./rules/bucket { total }
+import ./rules/helpers { ms }
+import ./rules/window { pool }
+import ./stages/sources { Intake, take_in }
+import ./stages/stops { usual_stretch }
+import ./work { Work }
+
+pub fn intake_of(work: Work) -> Intake { take_in(read_paste(work.text), work.choices, work.ticks) }
+
+// The accepted uploads, and the verdict on 99% within 3 s.
+pub fn outcome_of(intake: Intake) -> Text {
+  accepted = pool(intake.series(), usual_stretch(intake.sources).window())
+  verdict = judge(accepted, Target { share: 99_000, limit: ms(3000) })
+  "{total(accepted).with_commas()} | {verdict_text(verdict)}"
+}
+
+pub fn warnings_of(intake: Intake) -> List<Text> {
+  caveats(intake, usual_stretch(intake.sources)).map(it => it.text.replace("\u{a0}", " "))
+}
