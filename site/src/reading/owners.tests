@@ -65,3 +65,19 @@ test "after a prompt, a table is left out and a scrape is read as if there were 
   expect read_paste(prompted).snapshots == read_paste(plain).snapshots
   expect read_paste(prompted).problems.size == read_paste(plain).problems.size + below.size
 }
+
+test "a heading ends the server before it, unless it's written just as a metric's line is" {
+  name = each("", "server:", "server_") + each("web", "photo_web", "photo.web_eu", "up")
+  joint = each("", "-", "+", ",", ";", "|", ":", "=", ", ", " | ", " ", " -", "\t")
+  number = each("2", "2.5", "inf")
+  rest = each("", " # New", " eu", ",3")
+  text = "server a\n"
+    + scrape_at("14:00", [histogram("", "1 1 1")])
+    + "{name}{joint}{number}{rest}\n"
+    + scrape_at("14:05", [histogram("", "9 9 9")])
+
+  is_metric =
+    (name.has('_') or name == "up") and joint is " " | " -" | "\t" and rest is "" | " # New"
+  paste = read_paste(text)
+  expect (paste.snapshots.size, paste.problems.size) == if is_metric { (2, 0) } else { (1, 1) }
+}
