@@ -96,6 +96,8 @@ These rules have limits:
 - A stray line may be a `server` line with a slip in it. So once a `server` line has snapshots under
   it, a stray one leaves out all that follows, as far as the next. A damaged bucket's line doesn't,
   and nor does any line while no `server` line is in force.
+- Another metric's line is passed over. One with no labels has to be a name that has an `_` or is `up`,
+  then a value, and perhaps a time, with white space between them. So `photo_web-2` is a stray line.
 - A stray line with a word that ends in `$`, before any `#`, is a shell's prompt. It's reported, and
   tables after it are left out as for any stray line. Scrapes after it are read, under the `server`
   line in force. Naming a histogram in its command, as `grep` does, doesn't make it a damaged line.
@@ -125,6 +127,8 @@ These rules have limits:
 - The restart stage lists eight new histograms and restarts at most, and marks the rest on the timeline.
 - Until a `server` line joins them, one unplaced set of labels can't show another's restart, or that
   it's new. The verdicts can then be wrong, with just that warning beside them.
+- A heading that has just a metric's form, such as `photo_web 2` or `web{2}`, is passed over in
+  silence, and what's under it goes to the server before.
 - A prompt's command isn't read, so another server's page needs its own `server` line. A prompt that
   ends in `%` or `#` is an ordinary stray line, and so is anything else that a command prints.
 - An upgrade that changes the `instance` or the `job` makes a new server.

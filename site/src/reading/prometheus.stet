@@ -20,8 +20,12 @@ pub fn is_metric_line(line: Str) -> Bool {
   if scanner.rest.starts_with("\{") { return true }
 
   // A line such as "edges 100" has the same shape, and so might a slip in one.
-  words = split_words(scanner.rest.cut('#').0)
-  (name.has('_') or name == "up") and words.size is 1 | 2 and is_number(words[0])
+  if not (name.has('_') or name == "up") { return false }
+
+  // A name, a value and perhaps a time, with only white space between them. A heading such as
+  // "photo_web-2" isn't a name and the value -2.
+  words = line.cut('#').0.words().list()
+  words.size is 2 | 3 and words[0] == name and words[1..].all(word => is_number(word))
 }
 
 fn is_number(word: Str) -> Bool {
