@@ -133,6 +133,27 @@ These rules have limits:
   ends in `%` or `#` is an ordinary stray line, and so is anything else that a command prints.
 - An upgrade that changes the `instance` or the `job` makes a new server.
 
+## A table among its server's scrapes
+
+- A table and scrapes that have the same name are one history, so running totals carry on from one to
+  the other.
+- But a table of counts per interval that has a row between two of its server's scrapes is a histogram
+  of its own, such as "web-1 (table)", whatever its edges. It then counts just as it would beside
+  scrapes with a `status` label. A row at the very time of the first or last scrape isn't between them.
+- It's per interval if you say so, or else if its rows are recognized as that, by themselves or after
+  the scrapes before them. Where by themselves they're clearly running totals, that takes most of the
+  rows. Saying that it has running totals puts it back.
+- Rows are one table if they're under one edges line, or have the same edges and no scrape between
+  them. One-row tables between the scrapes are one table too, if they have the same edges.
+
+These rules have limits:
+
+- A table that's taken for running totals stays among the scrapes, and if its edges are different it
+  brings in the server's old uploads. That has no warning if the table has just one row, or counts that
+  keep growing. Choose "Per interval" on its card.
+- A table of counts per interval that's wholly before the scrapes still leads on to them, so all of the
+  first scrape's uploads are taken to have come since its last row.
+
 ## When a whole server restarts
 
 - Take two successive scrapes of a server, and the histograms with counted names that are readable in

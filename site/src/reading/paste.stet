@@ -82,7 +82,7 @@ fn Reader.read_line(edit self, line: Str, number: Int) {
     :next_file => @begin_file()
     :time => @read_time(split_words(content[1..]))
     :server => @read_server(words[1..])
-    :edges(format) => @read_edges(format, words[1..])
+    :edges(format) => @read_edges(format, words[1..], number)
     :csv_heading => @begin_csv(number)
     :counts => @read_counts(words, number)
     :prompt if @server is not :broken => @read_prompt(line, number)
@@ -154,19 +154,20 @@ fn Reader.read_server(edit self, words: [Str]) {
   @server = if words.is_empty() { :absent } else { :given(words.map(word => Text(word)).join(" ")) }
 }
 
-fn Reader.begin_table(edit self) {
+fn Reader.begin_table(edit self, number: Int) {
+  @paste.table_lines.push(number)
   @layout = :broken
   @note_table()
   if @server is :absent { @unnamed_tables += 1 }
 }
 
-fn Reader.read_edges(edit self, format: Format, words: [Str]) {
-  @begin_table()
+fn Reader.read_edges(edit self, format: Format, words: [Str], number: Int) {
+  @begin_table(number)
   @layout = :given(read_layout(format, words))
 }
 
 fn Reader.begin_csv(edit self, number: Int) {
-  @begin_table()
+  @begin_table(number)
   @csv = OpenCsv { heading_line: number }
 }
 

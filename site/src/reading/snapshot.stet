@@ -67,6 +67,8 @@ pub data Paste {
   gaps: Map<Text, List<Gap>> = Map(),
   // These are kept by their ids.
   origins: Map<Text, Origin> = Map(),
+  // The line on which each table or CSV begins.
+  table_lines: List<Int> = [],
   metrics: List<Text> = [],
   // Whether any one scrape of a server has several of those, or might have, since an unplaced
   // histogram could be from the same scrape as any other.

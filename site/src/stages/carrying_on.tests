@@ -45,11 +45,17 @@ fn snapshot_of(minutes: [Minute]) -> Text {
 
 fn spaced(numbers: [Int]) -> Text { numbers.map(it => "{it}").join(" ") }
 
-// The engineer has put right any wrong guesses.
+// The engineer has put right any wrong guesses. A table that was guessed to be per interval has one
+// card at first, and may have several once it's back among the scrapes.
 fn intake_of(minutes: [Minute]) -> Intake {
   paste = read_paste(List.filled_by(minutes.size, i => snapshot_of(minutes[..i + 1])).join(""))
   truth = Choices { unit: :seconds, shape: :separate, counting: :running }
-  take_in(paste, Map.of(take_in(paste, Map(), Map()).sources, it => (it.id, truth)), Map())
+  var choices = Map<Text, Choices>()
+  for _ in 0..2 {
+    for source in take_in(paste, choices, Map()).sources { choices[source.id] = truth }
+  }
+
+  take_in(paste, choices, Map())
 }
 
 test "however running totals are written, each upload is accepted once" (minutes: Minutes) {

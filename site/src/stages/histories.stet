@@ -8,7 +8,13 @@ import ./unticked { is_same_unless_unticked }
 
 part proofs/histories
 
-pub data Timed { at: Seconds, snapshot: Snapshot }
+// A table's row may be set apart from the scrapes that have its name. Then `card` is the number
+// that its run would have among them, as it is for the rows that are left.
+pub data Timed { at: Seconds, snapshot: Snapshot, is_apart: Bool = false, card: Int? = none }
+
+fn Timed.history_name(self) -> Text {
+  if @is_apart { "{@snapshot.histogram} (table)" } else { @snapshot.histogram }
+}
 
 // Each run has the snapshots that were taken with one set of edges, and none is empty.
 pub data History {
@@ -55,7 +61,7 @@ fn counted_in(all: [Timed], selection: Selection) -> List<Timed> {
   all.filter(it => selection.lets_in(it.snapshot.metric))
 }
 
-// A table and scrapes with the same name are one history.
+// A table and scrapes with the same name are one history, unless the table was set apart.
 pub fn histories(
   snapshots: [Timed],
   take schedules: Map<Text, Schedule>,
@@ -63,7 +69,7 @@ pub fn histories(
   edit problems: List<Problem>,
 ) -> List<History> {
   var groups =
-    without_untimed(snapshots, edit gaps, edit problems).group_by(it => Text(it.snapshot.histogram))
+    without_untimed(snapshots, edit gaps, edit problems).group_by(it => it.history_name())
   var reordered = Set<Text>()
   for name, edit own in groups {
     if own.any(it => it.snapshot.stamp is :clock(_)) and not own.map(it => it.at).is_sorted() {

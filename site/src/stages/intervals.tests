@@ -55,7 +55,9 @@ test "a table that's per interval counts just as it does beside scrapes with a s
   if not server.has_row_between_scrapes() { return }
   (plain, labeled) = (server.write(web_1), server.write(web_1 + `,status="200"`))
   (recognized, wanted) = (intake_of(Work { text: plain }), intake_of(Work { text: labeled }))
-  if (recognized.sources + wanted.sources).any(it => it.counting.value == :per_interval) {
+  if wanted.sources.any(it => it.counting.value == :per_interval)
+      or (wanted.sources.any(it => it.counting.basis == :guess)
+        and recognized.sources.any(it => it.counting.value == :per_interval)) {
     expect is_alike(recognized, wanted)
   }
 

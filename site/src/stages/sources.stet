@@ -10,6 +10,7 @@ import ../rules/selection { Selection, Ticks, select }
 import ../rules/window { Series }
 import ./arrivals { Schedule }
 import ./histories { History, Timed, histories, place }
+import ./intervals { set_intervals_apart }
 import ./recognize { Counting, Finding, Shape, find_counting, find_shape, find_unit }
 import ./server_restarts { ScrapeSum, mark_restarts, restarts_by_server, scrape_sums_by_server }
 
@@ -40,6 +41,8 @@ pub data Source {
   shape: Finding<Shape>,
   counting: Finding<Counting>,
   series: Series,
+  // The line of each snapshot.
+  lines: List<Int>,
   // Each snapshot's time, and the sum of its counts as they're written.
   sums: List<(Seconds, Count)>,
   // These are kept by the time at which the step ends.
@@ -74,8 +77,14 @@ pub fn Intake.guesses(self) -> Int { @sources.sum(source => source.guesses()) }
 pub fn take_in(paste: Paste, choices: Map<Text, Choices>, ticks: Ticks) -> Intake {
   selection = select(paste.metrics, paste.may_mix_names, ticks)
   placed = place(paste.snapshots, selection)
-  (counted, restarts) =
-    take_counted(placed.counted, placed.schedules, copy paste.gaps, paste.origins, choices)
+  (counted, restarts) = take_counted(
+    placed.counted,
+    placed.schedules,
+    copy paste.gaps,
+    paste.origins,
+    paste.table_lines,
+    choices,
+  )
   var problems = paste.problems + counted.problems
   var others = histories(placed.unticked, Map(), Map(), edit problems)
   mark_restarts(edit others, restarts)
@@ -93,6 +102,22 @@ pub fn take_in(paste: Paste, choices: Map<Text, Choices>, ticks: Ticks) -> Intak
 
 // It's never given an unticked histogram. It also returns the restarts that each server shows.
 fn take_counted(
+  take snapshots: List<Timed>,
+  take schedules: Map<Text, Schedule>,
+  take gaps: Map<Text, List<Gap>>,
+  origins: Map<Text, Origin>,
+  table_lines: [Int],
+  choices: Map<Text, Choices>,
+) -> (Intake, Map<Text, Restarts>) {
+  set_intervals_apart(
+    edit snapshots,
+    table_lines,
+    few => take_histories(few, Map(), Map(), origins, choices).0.sources,
+  )
+  take_histories(snapshots, schedules, gaps, origins, choices)
+}
+
+fn take_histories(
   snapshots: [Timed],
   take schedules: Map<Text, Schedule>,
   take gaps: Map<Text, List<Gap>>,
@@ -208,6 +233,7 @@ fn Intake.add_run(
     shape,
     counting,
     series,
+    lines: run.map(it => it.snapshot.line),
     sums: run.map(it => (it.at, it.snapshot.counts.sum())),
     odd_restarts,
   })
@@ -222,11 +248,24 @@ fn find_choices(
   layout: Layout,
   all: Map<Text, Choices>,
 ) -> (Text, Choices) {
-  origin = history.runs[at][0].snapshot.origin
-  number = history.runs[..at].count(run => run[0].snapshot.origin == origin)
+  first = history.runs[at][0].snapshot
   edges = layout.edges.map(edge => "{edge}").join(" ")
-  owner = if origin is some(scraped) { "#scrape {scraped}" } else { "#table {history.name}" }
-  id = "{owner}/{number}/{edges}"
+  owner = if first.origin is some(scraped) {
+    "#scrape {scraped}"
+  } else {
+    "#table {first.histogram}"
+  }
+
+  var numbers = Set.of(history.runs[at].filter_map(it => it.card)).keys().sorted()
+  if numbers.is_empty() {
+    numbers.push(history.runs[..at].count(run => run[0].snapshot.origin == first.origin))
+  }
+
+  // A table that was set apart may have had several cards. It goes by any that says how it counts.
+  ids = numbers.map(number => "{owner}/{number}/{edges}")
+  id = ids.first_where(it => all.get(it)?.counting == :per_interval)
+    else ids.first_where(it => all.get(it)?.counting is not none)
+    else ids[0]
 
   // Work that was saved by an earlier version has its choices under the histogram's title.
   (id, all.get(id) else all.get("{history.name}/{at}/{edges}") else Choices {})

@@ -16,7 +16,8 @@ pub proof fn unticked_counts_are_set_apart(a: [Snapshot], b: [Snapshot], selecti
 
 proof fn same_are_counted(a: [Timed], b: [Timed], selection: Selection) {
   require a.size == b.size and every i in 0..a.size {
-    a[i].at == b[i].at and is_same_unless_unticked(a[i].snapshot, b[i].snapshot, selection)
+    (a[i].at, a[i].is_apart, a[i].card) == (b[i].at, b[i].is_apart, b[i].card)
+      and is_same_unless_unticked(a[i].snapshot, b[i].snapshot, selection)
   }
 
   claim if counted_in(a, selection) returns one and counted_in(b, selection) returns other {

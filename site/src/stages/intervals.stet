@@ -1,0 +1,113 @@
+// Sets a table of counts per interval apart from the scrapes that it falls between. In one history
+// with them it would pass for two restarts, and bring in all of the server's old uploads.
+import graph { UnionFind }
+
+import ../reading/snapshot { Format }
+import ./clocks { Period }
+import ./histories { Timed }
+import ./recognize { Counting }
+import ./sources { Source }
+
+// `table_lines` has the line on which each table begins, and `sources_of` says what some of the
+// snapshots would give by themselves.
+pub fn set_intervals_apart(
+  edit all: List<Timed>,
+  table_lines: [Int],
+  sources_of: fn([Timed]) -> List<Source>,
+) {
+  for history in shared_histories(all) {
+    cards = sources_of((history.scrapes + history.rows).sorted().map(at => all[at]))
+      .filter(source => source.metric is none)
+    number_rows(edit all, history.rows, cards)
+    for table in history.tables(all, table_lines) {
+      rows = table.map(at => all[at])
+      if not rows.any(row => history.surrounds(row)) { continue }
+      own_cards = rows.filter_map(row => cards.get(try row.card)?.counting.value)
+      if not is_per_interval(sources_of(rows)[0], own_cards) { continue }
+      for at in table {
+        all[at].is_apart = true
+        all[at].snapshot.server = copy history.server
+      }
+    }
+  }
+}
+
+// The positions of a scraped histogram's snapshots, and of the rows that have its name. `scraped`
+// runs from its server's first scrape to the last.
+data Shared { server: Text, scraped: Period, scrapes: List<Int>, rows: List<Int> }
+
+fn Shared.surrounds(self, row: Timed) -> Bool { @scraped.from < row.at < @scraped.to }
+
+// Just those that have a row between two scrapes.
+fn shared_histories(all: [Timed]) -> List<Shared> {
+  timed = List.filled_by(all.size, at => at).filter(at => all[at].snapshot.stamp != :missing)
+  rows = timed
+    .filter(at => not all[at].snapshot.is_scraped())
+    .group_by(at => Text(all[at].snapshot.histogram))
+  if rows.is_empty() { return [] }
+
+  scrapes = timed.filter(at => all[at].snapshot.is_scraped()).sorted_by(at => all[at].at)
+  by_server = scrapes.group_by(at => Text(all[at].snapshot.server))
+  scrapes.group_by(at => Text(all[at].snapshot.histogram)).filter_map((name, own) => {
+    server = all[own[0]].snapshot.server
+    (first, last) = (try by_server[server].first(), try by_server[server].last())
+    scraped = Period { from: all[first].at, to: all[last].at }
+    history = Shared { server, scraped, scrapes: own, rows: try rows.get(name) }
+    if history.rows.any(at => history.surrounds(all[at])) { history } else { none }
+  })
+}
+
+// Each row keeps the number of its card in the one history. So a table can move in or out of that,
+// and every choice stays with its own rows.
+fn number_rows(edit all: List<Timed>, rows: [Int], cards: [Source]) {
+  var numbers = Map<Int, Int>()
+  for number, card in cards {
+    for line in card.lines { numbers[line] = number }
+  }
+
+  // A row that has a scrape's time may be on no card, and has a number to itself.
+  for i, at in rows {
+    all[at].card = numbers.get(all[at].snapshot.line) else (cards.size + i)
+  }
+}
+
+// Rows are one table if they're under one heading, or on one card. So are lone rows among the
+// scrapes that have the same edges, since one alone can't show how it counts.
+type Link = heading(Int) | card(Int?) | lone_row(Format, List<Int>)
+
+fn Shared.tables(self, all: [Timed], table_lines: [Int]) -> List<List<Int>> {
+  headings = @rows.map(at => table_lines.partition_point(line => line <= all[at].snapshot.line))
+  var tables = UnionFind(), firsts = Map<Link, Int>()
+  for i, at in @rows {
+    is_lone = headings.get(i - 1) != headings[i] and headings.get(i + 1) != headings[i]
+    written: Link = if is_lone and @surrounds(all[at]) {
+      layout = all[at].snapshot.layout
+      :lone_row(layout.format, layout.nanos(layout.unit else :seconds))
+    } else {
+      :heading(headings[i])
+    }
+
+    for link in [written, :card(all[at].card)] {
+      _ = tables.union(i, firsts.get_or_insert(link, i))
+    }
+  }
+
+  List
+    .filled_by(@rows.size, i => i)
+    .group_by(i => tables.find(i))
+    .map((_, own) => own.map(i => @rows[i]))
+}
+
+// `alone` is what a table's rows give by themselves, and `cards` how each row counts in the one
+// history, where one that's less than the scrape before it is evidence too.
+fn is_per_interval(alone: Source, cards: [Counting]) -> Bool {
+  if alone.counting.value == :per_interval { return true }
+  match alone.counting.basis {
+    :stated => false
+    // A table that would have no card in the one history would leave no way to choose again.
+    :chosen => cards.is_empty()
+    // Running totals can have a row that's less too, just after a restart.
+    :clear => cards.count(it => it == :per_interval) * 2 > cards.size
+    :guess => cards.has(:per_interval)
+  }
+}
