@@ -22,3 +22,6 @@ pub fn outcome_of(intake: Intake) -> Text {
 pub fn warnings_of(intake: Intake) -> List<Text> {
   caveats(intake, usual_stretch(intake.sources)).map(it => it.text.replace("\u{a0}", " "))
 }
+
+// The work after an edit in the paste's field.
+pub fn edited(work: Work, text: Str) -> Work { Work { ..work, text } }

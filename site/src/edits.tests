@@ -1,0 +1,181 @@
+// Histograms are added, corrected and taken out, at once or a little at a time, among choices.
+import json
+
+import ./answer_helpers { edited, intake_of }
+import ./csv_helpers { exact_csv }
+import ./scrape_helpers { histogram, scrape_at, web_1 }
+import ./stages/grouping { Groups }
+import ./stages/sources { Choices }
+import ./work { Work }
+
+type Form = csv | one_row | three_rows
+
+// No two have the same `serial`. `fast` is the count that gets corrected.
+data Block { serial: Int, form: Form, fast: Int, is_off: Bool = false }
+
+fn Block.write(self) -> Text {
+  own = 20 + @serial
+  match @form {
+    :csv => exact_csv(@fast, own, 0)
+    :one_row => "edges ms 1000 3000 inf\n{@fast} {own} 0\n"
+    :three_rows =>
+      "edges ms 1000 3000 inf\n14:00 0 0 0\n14:05 {@fast} {own} 0\n14:10 9999 {own} 0\n"
+  }
+}
+
+type Pace = at_once | by_lines | by_keys
+type Direction = forward | backward
+
+type Act =
+  | add(at: u8, form: Form, pace: Pace)
+  | take_out(at: u8, pace: Pace, direction: Direction)
+  | correct(at: u8, is_typed: Bool)
+  | cut_and_paste(from: u8, to: u8)
+  | switch(at: u8)
+  | show_alone(at: u8)
+  | pick_baseline(at: u8)
+  | reload
+
+type Acts = List<Act> where it.size <= 8
+
+// The places in `text` at which a step ends.
+fn Pace.stops(self, text: Str) -> List<Int> {
+  List.filled_by(text.size + 1, at => at).filter(at => match self {
+    :at_once => at == 0 or at == text.size
+    :by_lines => at == 0 or text[at - 1] == '\n'
+    :by_keys => true
+  })
+}
+
+// `shown` and `baseline` are serials.
+data Truth { blocks: List<Block> = [], made: Int = 0, shown: Int? = none, baseline: Int? = none }
+
+fn text_of(blocks: [Block]) -> Text { blocks.map(block => block.write()).join("") }
+
+// It puts each of `stages` in turn between the blocks above and those below.
+fn go_through(edit work: Work, above: [Block], stages: [Text], below: [Block]) {
+  for stage in stages { work = edited(work, text_of(above) + stage + text_of(below)) }
+}
+
+fn Truth.add(edit self, edit work: Work, at: Int, form: Form, pace: Pace) {
+  @made += 1
+  block = Block { serial: @made, form, fast: 500 + @made * 10 }
+  text = block.write()
+  go_through(
+    edit work,
+    @blocks[..at],
+    pace.stops(text).map(end => Text(text[..end])),
+    @blocks[at..],
+  )
+  @blocks.insert(at, block)
+}
+
+fn Truth.act(edit self, edit work: Work, act: Act) {
+  size = @blocks.size
+  match act {
+    :add(at, form, pace) => @add(edit work, Int(at) % (size + 1), form, pace)
+    :reload => work = json.decode<Work>(json.encode(work)).brought_up_to_date()
+    _ if size == 0 => {}
+    :take_out(pick, pace, direction) => {
+      at = Int(pick) % size
+      text = @blocks.remove(at).write()
+      stages = match direction {
+        :forward => pace.stops(text).map(start => Text(text[start..]))
+        :backward => pace.stops(text).reversed().map(end => Text(text[..end]))
+      }
+
+      go_through(edit work, @blocks[..at], stages, @blocks[at..])
+    }
+    :correct(pick, is_typed) => {
+      at = Int(pick) % size
+      (text, was) = (@blocks[at].write(), "{@blocks[at].fast}")
+      @blocks[at].fast += 1
+      now = "{@blocks[at].fast}"
+
+      // Each cell is emptied, and then typed again.
+      var stages = List<Text>(), so_far = copy text
+      while is_typed and so_far.cut_text(was) is (before, some(after)) {
+        for end in 0..=now.size { stages.push("{before}{now[..end]}{after}") }
+        so_far = "{before}{now}{after}"
+      }
+
+      go_through(edit work, @blocks[..at], stages + [@blocks[at].write()], @blocks[at + 1..])
+    }
+    :cut_and_paste(from, to) => {
+      block = @blocks.remove(Int(from) % size)
+      work = edited(work, text_of(@blocks))
+      @blocks.insert(Int(to) % size, block)
+      work = edited(work, text_of(@blocks))
+    }
+    :switch(pick) => {
+      edit block = @blocks[Int(pick) % size]
+      block.is_off = not block.is_off
+      id = copy intake_of(work).sources[Int(pick) % size].id
+      work.choices[id] = Choices { is_included: not block.is_off }
+    }
+    :show_alone(pick) => {
+      @shown = @blocks[Int(pick) % size].serial
+      work.shown = Groups(intake_of(work), :server).all[Int(pick) % size].picked()
+    }
+    :pick_baseline(pick) => {
+      @baseline = @blocks[Int(pick) % size].serial
+      work.baseline = Groups(intake_of(work), :server).all[Int(pick) % size].picked()
+    }
+  }
+}
+
+test "each choice stays with its own unnamed table or CSV, and never passes to another" (
+  forms: (Form, Form, Form),
+  first: u8,
+  acts: Acts,
+) {
+  var work = Work { grouping: :server }, truth = Truth {}
+  for form in [forms.0, forms.1, forms.2] { truth.add(edit work, 0, form, :at_once) }
+  for act in [Act.switch(first)] + acts {
+    truth.act(edit work, act)
+    intake = intake_of(work)
+    expect intake.series().map(it => it.is_included) == truth.blocks.map(it => not it.is_off)
+
+    groups = Groups(intake, :server, baseline: work.baseline, shown: work.shown)
+    for (group, serial) in [(groups.shown, truth.shown), (groups.baseline, truth.baseline)] {
+      member = if group is some(at) { groups.all[at].members.first().map(it => it) } else { none }
+      expect member == truth.blocks.find_where(it => it.serial == serial)
+    }
+  }
+}
+
+type Minute = Int where 0 <= it <= 6
+type Release = Int where 1 <= it <= 2
+
+// One named server, whose edges change with its release.
+fn releases_at(minutes: [Int], releases: Map<Minute, Release>, is_scraped: Bool) -> Text {
+  minutes
+    .map(minute => {
+      (edge, counts) = (releases.get(minute) else 1, "{minute + 1} ".repeat(3))
+      if is_scraped {
+        scrape_at("0:0{minute}", [histogram(web_1, counts).replace(`le="1"`, "le=\"{edge}\"")])
+      } else {
+        "server web-1\nle s {edge} 3\n0:0{minute} {counts}\n"
+      }
+    })
+    .join("")
+}
+
+test "a named server's choice stays with its snapshots, when earlier ones come or go" (
+  releases: Map<Minute, Release>,
+  is_scraped: Bool,
+  starts: (Minute, Minute),
+  pick: u8,
+) {
+  [before, after] = [starts.0, starts.1].map(start => {
+    releases_at(List.filled_by(7 - start, i => start + i), releases, is_scraped)
+  }) else never
+
+  var work = Work { text: before }
+  cards = intake_of(work).sources
+  chosen = cards[Int(pick) % cards.size]
+  work.choices[chosen.id] = Choices { is_included: false }
+  for card in intake_of(edited(work, after)).sources {
+    expect card.series.is_included == not card.sums.any(sum => chosen.sums.has(sum))
+  }
+}
