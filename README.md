@@ -133,6 +133,27 @@ These rules have limits:
   ends in `%` or `#` is an ordinary stray line, and so is anything else that a command prints.
 - An upgrade that changes the `instance` or the `job` makes a new server.
 
+## Your choices, through edits
+
+- What you choose for an unnamed table or CSV stays with it when others are added or taken out, though
+  its number changes. That goes for its card, for showing it alone and for picking it as the baseline.
+- It's the same one after an edit if it has the same rows. It also is if it's in the same place and
+  had one count corrected, or some rows added or taken out together, or if it's a table that kept most
+  of its rows that have uploads. It may be unreadable along the way, as while you type.
+- One that's taken out gets its choices again if it's put back with the same rows. Until then, if it
+  was shown alone or was the baseline, it stays chosen with no uploads, as "server 1 (gone)".
+- Where a named server has several cards, each one's choices stay with the snapshots that it had.
+
+These rules have limits:
+
+- If an edit leaves no telling which it was, the choice is dropped, so one that was off comes back on.
+  That's so if you delete one of two neighbors with the same counts, or paste a copy next to one, or if
+  it could now be either of two. One that had a twin or no uploads isn't known again once it's taken out.
+- One edit that changes more than that makes it another histogram, with no choices. So does giving it
+  a name, or moving it and correcting it at once.
+- Pasting another over it passes for a correction if they differ in no more than that.
+- A card's choices are for the edges as they're written, so they don't apply once those are changed.
+
 ## A table among its server's scrapes
 
 - A table and scrapes that have the same name are one history, so running totals carry on from one to

@@ -1,5 +1,6 @@
 // The answer as the page would give it, for tests that need no browser.
 import ./caveats { caveats }
+import ./edits { Version, follow_edit }
 import ./explaining { verdict_text }
 import ./reading/paste { read_paste }
 import ./rules/bounds { Target, judge }
@@ -24,4 +25,13 @@ pub fn warnings_of(intake: Intake) -> List<Text> {
 }
 
 // The work after an edit in the paste's field.
-pub fn edited(work: Work, text: Str) -> Work { Work { ..work, text } }
+pub fn edited(work: Work, text: Str) -> Work {
+  next = Work { ..work, text }
+  (was, now) = (read_paste(work.text), read_paste(text))
+  (before, after) = (take_in(was, work.choices, work.ticks), take_in(now, work.choices, work.ticks))
+  follow_edit(
+    next,
+    Version { text: work.text, unnamed: was.unnamed, sources: before.sources },
+    Version { text, unnamed: now.unnamed, sources: after.sources },
+  )
+}

@@ -4,7 +4,7 @@ import json
 import ./answer_helpers { edited, intake_of }
 import ./csv_helpers { exact_csv }
 import ./scrape_helpers { histogram, scrape_at, web_1 }
-import ./stages/grouping { Groups }
+import ./stages/grouping { Groups, Picked }
 import ./stages/sources { Choices }
 import ./work { Work }
 
@@ -178,4 +178,86 @@ test "a named server's choice stays with its snapshots, when earlier ones come o
   for card in intake_of(edited(work, after)).sources {
     expect card.series.is_included == not card.sums.any(sum => chosen.sums.has(sum))
   }
+}
+
+const small = exact_csv(500, 0, 0)
+const slow = exact_csv(600, 100, 300)
+
+// The positions of the cards that are off, if the one at `at` was switched off in the first text.
+fn off_after(at: Int, texts: [Text]) -> List<Int> {
+  var work = Work { text: texts[0] }
+  id = copy intake_of(work).sources[at].id
+  work.choices[id] = Choices { is_included: false }
+  for text in texts[1..] { work = edited(work, text) }
+  series = intake_of(work).series()
+  List.filled_by(series.size, i => i).filter(i => not series[i].is_included)
+}
+
+test "one edit can add, take out and correct" {
+  corrected = exact_csv(501, 0, 0)
+  expect off_after(0, [small + slow, exact_csv(100, 50, 50) + corrected]) == [1]
+  expect off_after(0, [small + slow, slow + small]) == [1]
+  expect off_after(1, [(slow + small).replace("\n", "\r\n"), corrected]) == [0]
+}
+
+test "another CSV doesn't get the choice, whether it's pasted over it, after it or later" {
+  similar = exact_csv(700, 0, 0)
+  expect off_after(0, [small + slow, exact_csv(9000, 1000, 0) + slow]) == []
+  expect off_after(0, [small + slow, slow + similar]) == []
+  expect off_after(0, [small + slow, slow, similar + slow]) == []
+  expect off_after(0, [small + similar, similar, small]) == []
+}
+
+test "where there's no telling which it was, the choice is dropped" {
+  expect off_after(each(0, 1), [small + small, small, small + slow + small]) == []
+  expect off_after(0, [small, small + small, small]) == []
+  expect off_after(0, [small, exact_csv(501, 0, 0) + exact_csv(502, 0, 0)]) == []
+  expect off_after(0, [small + exact_csv(700, 0, 0), exact_csv(701, 0, 0)]) == []
+}
+
+test "CSVs with the same counts are told apart by what's around them" {
+  expect off_after(1, [small + small, slow + small + small]) == [2]
+  expect off_after(1, [small + small, "# Top\n{small}{small}# End"]) == [1]
+  expect off_after(1, [small + small, small + exact_csv(501, 0, 0)]) == [1]
+  expect off_after(2, [small + slow + small, slow + small]) == [1]
+  expect off_after(0, [small + slow + small, slow + small]) == []
+  expect off_after(1, ["# eu\n{small}# us\n{small}", "# us\n{small}"]) == [0]
+}
+
+fn table_of(rows: Str) -> Text { "edges ms 1000 inf\n{rows.replace(", ", "\n")}\n" }
+
+test "a table keeps its choice as rows come and go, but idle rows don't make it the same table" {
+  first = table_of("14:00 9 1, 14:05 8 2, 14:10 7 1")
+  expect off_after(0, [first, slow + table_of("14:05 8 2, 14:10 7 1, 14:15 9 3")]) == [1]
+  expect off_after(0, [first, table_of("14:00 9 1, 14:05 6 3, 14:10 7 1")]) == [0]
+  expect off_after(0, [first, table_of("14:00 9 1, 14:05 6 3, 14:10 5 2")]) == []
+
+  idle = "14:00 0 0, 14:05 0 0"
+  expect off_after(0, [table_of("{idle}, 14:10 7 1"), table_of("{idle}, 14:10 5 2")]) == []
+}
+
+test "tables that change places keep their choices, though one begins like the other" {
+  first = table_of("14:00 9 1")
+  other = each(table_of("14:00 9 1, 14:05 8 2"), first.replace("1000", "500"))
+  expect off_after(0, [first + other, other + first]) == [1]
+}
+
+test "a line break that's lost between two tables, and put back, leaves each its own choice" {
+  at = each(0, 1)
+  (upper, lower) = (table_of(each("14:00 9 1", "14:00 0 0, 14:05 8 2, 14:10 7 1")), table_of("5 2"))
+  expect off_after(at, [upper + lower, upper.trim() + lower, upper + lower]) == [at]
+}
+
+test "choices that earlier versions saved are kept, and pass to no other" {
+  off = Choices { is_included: false }
+  key = each("server 1/0/1000 3000", "#table server 1/0/1000 3000")
+  work = Work { text: small, choices: Map.of_pairs([(key, off), (key.replace("r 1", "r 3"), off)]) }
+  expect intake_of(edited(work, slow + small + slow)).series().map(it => it.is_included)
+    == [true, false, true]
+}
+
+test "a label's value isn't taken for an unnamed table's name" {
+  picked = Picked { id: "server 1", name: "server 1" }
+  work = Work { text: small, grouping: :label("host"), shown: picked }
+  expect edited(work, slow + small).shown == picked
 }

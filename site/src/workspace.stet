@@ -2,6 +2,7 @@
 import storage
 
 import ./breakdown { Breakdown }
+import ./edits { Version, follow_edit }
 import ./reading/paste { read_paste }
 import ./rules/bounds { Share, Target, percentile }
 import ./rules/bucket { total }
@@ -98,7 +99,10 @@ pub fn replace_all(take next: Work) {
 
 pub fn set_text(pasted: Str) {
   @current.ticks = @intake.selection.noted_in(@ticks)
+  before = Version { text: @text, unnamed: @paste.unnamed, sources: @intake.sources }
   @current.text = pasted
+  after = Version { text: @text, unnamed: @paste.unnamed, sources: @intake.sources }
+  @current = follow_edit(@current, before, after)
 }
 
 pub fn tick(name: Str, is_ticked: Bool) {

@@ -3,7 +3,9 @@
 import ../rules/estimates { join_estimates }
 import ./csv { CsvLine, csv_heading, csv_layout, read_csv }
 import ./prometheus { Scrapes, is_metric_line, read_bucket_line, read_lost_line }
-import ./snapshot { Format, Gap, Layout, Paste, Problem, Snapshot, Stamp, Unreadable }
+import ./snapshot {
+  Format, Gap, Layout, Paste, Problem, Snapshot, Stamp, Unnamed, Unreadable, unnamed_title,
+}
 import ./tables { Row, read_layout, read_row }
 import ./words { quoted, read_stamp, read_unix_time, split_words }
 
@@ -28,7 +30,8 @@ type Reader {
   skips_tables: Bool = false,
   layout: Heading<Layout> = :absent,
   stamp: Heading<Stamp> = :absent,
-  unnamed_tables: Int = 0,
+  // Whether a row would be the last unnamed table's.
+  is_in_unnamed: Bool = false,
   csv: OpenCsv? = none,
   scrapes: Scrapes = Scrapes(),
 }
@@ -78,6 +81,7 @@ fn Reader.read_line(edit self, line: Str, number: Int) {
   }
 
   @end_csv()
+  if kind is not :counts | :time { @is_in_unnamed = false }
   match kind {
     :next_file => @begin_file()
     :time => @read_time(split_words(content[1..]))
@@ -145,8 +149,8 @@ fn Reader.note_table(edit self) {
 
 // Only what has been read is kept, and nothing that's in force.
 fn Reader.begin_file(edit self) {
-  Reader { paste, unnamed_tables, scrapes, .. } = replace(edit self, Reader {})
-  self = Reader { paste, unnamed_tables, scrapes }
+  Reader { paste, scrapes, .. } = replace(edit self, Reader {})
+  self = Reader { paste, scrapes }
 }
 
 fn Reader.read_server(edit self, words: [Str]) {
@@ -154,20 +158,25 @@ fn Reader.read_server(edit self, words: [Str]) {
   @server = if words.is_empty() { :absent } else { :given(words.map(word => Text(word)).join(" ")) }
 }
 
-fn Reader.begin_table(edit self, number: Int) {
+fn Reader.begin_table(edit self, number: Int, is_csv: Bool) {
   @paste.table_lines.push(number)
   @layout = :broken
   @note_table()
-  if @server is :absent { @unnamed_tables += 1 }
+  @is_in_unnamed = @server is :absent
+  if @is_in_unnamed { @paste.unnamed.push(Unnamed { heading: number, is_csv }) }
+}
+
+fn Reader.note_row(edit self, number: Int) {
+  if @is_in_unnamed and edit @paste.unnamed.last() is some(table) { table.rows.push(number) }
 }
 
 fn Reader.read_edges(edit self, format: Format, words: [Str], number: Int) {
-  @begin_table(number)
+  @begin_table(number, is_csv: false)
   @layout = :given(read_layout(format, words))
 }
 
 fn Reader.begin_csv(edit self, number: Int) {
-  @begin_table(number)
+  @begin_table(number, is_csv: true)
   @csv = OpenCsv { heading_line: number }
 }
 
@@ -181,6 +190,7 @@ fn Reader.add_to_csv(edit self, row: CsvLine, line: Str, kind: LineKind) {
     if row.is_last() { open.stray = none }
   }
 
+  @note_row(row.number)
   @note_lost(line, row.number)
   if row.is_last() { @end_csv() }
 }
@@ -188,6 +198,7 @@ fn Reader.add_to_csv(edit self, row: CsvLine, line: Str, kind: LineKind) {
 // A damaged CSV leaves the layout broken, so that any more of its rows aren't reported again.
 fn Reader.end_csv(edit self) {
   open = @csv.take() else return
+  @is_in_unnamed = false
   rows = read_csv(open.heading_line, open.lines) catch problem {
     var message = problem.message
     if open.stray is some(stray) { message.add(" {@distrust_what_follows(stray)}") }
@@ -224,6 +235,7 @@ fn Reader.stamp_for(self, own: Stamp) -> Stamp? {
 }
 
 fn Reader.read_counts(edit self, words: [Str], line: Int) {
+  @note_row(line)
   layout = match @layout {
     :given(given) => given
     :broken => return @note_table()
@@ -240,7 +252,11 @@ fn Reader.add_row(edit self, row: Row, layout: Layout, line: Int, has_joined_row
   server: Text = match @server {
     :given(name) => name
     :broken => return
-    :absent => "server {@unnamed_tables}"
+    :absent => unnamed_title(@paste.unnamed.size)
+  }
+
+  if @server is :absent and row.counts.any(count => count > 0) {
+    @paste.unnamed[@paste.unnamed.size - 1].has_uploads = true
   }
 
   @paste.snapshots.push(Snapshot {

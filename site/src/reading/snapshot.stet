@@ -60,6 +60,12 @@ pub data Problem { line: Int, message: Text }
 // Where a scraped histogram had lines that gave no snapshot. `stamp` is none if it was unreadable.
 pub data Gap { line: Int, stamp: Stamp? }
 
+// The lines of a table or CSV that has no name, whether or not they could be read.
+pub data Unnamed { heading: Int, is_csv: Bool, rows: List<Int> = [], has_uploads: Bool = false }
+
+// They're numbered from 1.
+pub fn unnamed_title(number: Int) -> Text { "server {number}" }
+
 pub data Paste {
   snapshots: List<Snapshot> = [],
   problems: List<Problem> = [],
@@ -69,6 +75,7 @@ pub data Paste {
   origins: Map<Text, Origin> = Map(),
   // The line on which each table or CSV begins.
   table_lines: List<Int> = [],
+  unnamed: List<Unnamed> = [],
   metrics: List<Text> = [],
   // Whether any one scrape of a server has several of those, or might have, since an unplaced
   // histogram could be from the same scrape as any other.

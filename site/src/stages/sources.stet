@@ -9,6 +9,7 @@ import ../rules/restarts { Restarts }
 import ../rules/selection { Selection, Ticks, select }
 import ../rules/window { Series }
 import ./arrivals { Schedule }
+import ./card_ids { CardId }
 import ./histories { History, Timed, histories, place }
 import ./intervals { set_intervals_apart }
 import ./recognize { Counting, Finding, Shape, find_counting, find_shape, find_unit }
@@ -239,9 +240,7 @@ fn Intake.add_run(
   })
 }
 
-// A run's id, and what has been chosen for it. The edges are part of the id, so that a choice isn't
-// applied to different data. Nothing about any other histogram is, so that it outlasts edits to
-// them.
+// A run's id, and what has been chosen for it.
 fn find_choices(
   history: History,
   at: Int,
@@ -250,19 +249,16 @@ fn find_choices(
 ) -> (Text, Choices) {
   first = history.runs[at][0].snapshot
   edges = layout.edges.map(edge => "{edge}").join(" ")
-  owner = if first.origin is some(scraped) {
-    "#scrape {scraped}"
-  } else {
-    "#table {first.histogram}"
-  }
-
+  owner = first.origin else first.histogram
   var numbers = Set.of(history.runs[at].filter_map(it => it.card)).keys().sorted()
   if numbers.is_empty() {
     numbers.push(history.runs[..at].count(run => run[0].snapshot.origin == first.origin))
   }
 
   // A table that was set apart may have had several cards. It goes by any that says how it counts.
-  ids = numbers.map(number => "{owner}/{number}/{edges}")
+  ids = numbers.map(
+    number => CardId { is_scraped: first.is_scraped(), owner, number, edges }.text()
+  )
   id = ids.first_where(it => all.get(it)?.counting == :per_interval)
     else ids.first_where(it => all.get(it)?.counting is not none)
     else ids[0]
