@@ -9,6 +9,13 @@ It's written in Stet, whose pages are experimental. It has only been tried in Ch
     stet prove --thorough && stet test --thorough --scripts   # checks it
     stet release                                              # writes the site to site/dist
 
+## A question for the owner
+
+Should any table with other edges, between two scrapes whose total didn't fall, be set apart or warned
+of? Only a table of counts per interval is. One with a single row, or counts that keep growing, is
+taken for running totals, and still brings in the server's old uploads with no warning until you choose
+"Per interval".
+
 ## Using it
 
 Paste your snapshots over the example, as a table for each server or as Prometheus scrapes:
@@ -45,6 +52,9 @@ These rules have limits:
   earlier version opened have no such line until they're opened again.
 - A bucket's line that's left out of one file can still show that a histogram in another didn't stand
   at zero, since they may be one server's.
+- Scrapes with the same labels and no `server` line are one server's, whichever files they're in.
+- A file whose lines end in a bare carriage return is read as one line until the paste is edited, so
+  its counts are lost, and if it begins with `server` or `#` there's no warning.
 
 ## Reading the page's own CSV
 
@@ -87,15 +97,19 @@ These rules have limits:
   windows, or that one's counts rested on a guess. One that's given twice, unnamed, counts twice.
 - One `server` line takes one CSV for each time, as it does a table's rows. Nothing says whether
   several at different times are running totals, so that's recognized as for a table, and can be a guess.
+  If they keep growing, each is subtracted from the next with no warning.
+- A CSV under an `@` line with the time at which the window opens is left out with no warning, and
+  shows only in the ledger.
 
 ## Servers and their histograms
 
 - Scraped lines are one server's when they agree in their `instance` label, their `job` label and any
   `server` line that names them. `server web-1` and `instance="web-1"` name the same one, and an empty
   label is the same as none. A `server` line that has a table of its own doesn't name scrapes.
-- A stray line may be a `server` line with a slip in it. So once a `server` line has snapshots under
-  it, a stray one leaves out all that follows, as far as the next. A damaged bucket's line doesn't,
-  and nor does any line while no `server` line is in force.
+- A stray line is one of no kind that the page knows, and doesn't begin with a digit or a dash. It may
+  be a `server` line with a slip in it. So once a `server` line has snapshots under it, a stray one
+  leaves out all that follows, as far as the next or the end of its file. A damaged bucket's line
+  doesn't, and nor does any line while no `server` line is in force.
 - Another metric's line is passed over. One with no labels has to be a name that has an `_` or is `up`,
   then a value, and perhaps a time, with white space between them. So `photo_web-2` is a stray line.
 - A stray line with a word that ends in `$`, before any `#`, is a shell's prompt. It's reported, and
@@ -124,13 +138,26 @@ These rules have limits:
 - A histogram that goes missing and comes back only counts from zero if a counted total on its server
   fell meanwhile, which shows a restart. Otherwise its step runs across the gap. It isn't missing
   from a scrape that has only unticked names.
+- So a version that's rolled back can have its old counts subtracted from its new ones, which loses
+  uploads with no warning.
+- A histogram that's missing from its server's last scrape loses its latest uploads with no warning.
+- Nor is there one for a server whose snapshots stop early, though the answer still counts it among its
+  servers.
 - The restart stage lists eight new histograms and restarts at most, and marks the rest on the timeline.
 - Until a `server` line joins them, one unplaced set of labels can't show another's restart, or that
   it's new. The verdicts can then be wrong, with just that warning beside them.
 - A heading that has just a metric's form, such as `photo_web 2` or `web{2}`, is passed over in
   silence, and what's under it goes to the server before.
 - A prompt's command isn't read, so another server's page needs its own `server` line. A prompt that
-  ends in `%` or `#` is an ordinary stray line, and so is anything else that a command prints.
+  ends in `%` or `#` is an ordinary stray line, and what a command prints is read like any other line.
+- So an HTTP header such as `Server: nginx` is a `server` line, and merges the pages that have it.
+- A heading that begins with a digit or a dash, such as `2. server web-2` or `--- web-2 ---`, is reported
+  as bad counts, but what's under it still goes to the server before.
+- A `#` begins a comment even in a name, so `server web #1` and `server web #2` are one server.
+- A line whose name doesn't end in `_bucket`, such as `upload_seconds_bucket:sum`, is passed over in
+  silence even if it has an `le` label.
+- A table's row can't begin with a Unix time, so a lone row that does, and is one count short, is read
+  as all counts.
 - An upgrade that changes the `instance` or the `job` makes a new server.
 
 ## Your choices, through edits
@@ -171,7 +198,7 @@ These rules have limits:
 
 - A table that's taken for running totals stays among the scrapes, and if its edges are different it
   brings in the server's old uploads. That has no warning if the table has just one row, or counts that
-  keep growing. Choose "Per interval" on its card.
+  keep growing, until you choose "Per interval" on its card.
 - A table of counts per interval that's wholly before the scrapes still leads on to them, so all of the
   first scrape's uploads are taken to have come since its last row.
 
@@ -195,6 +222,8 @@ These rules have limits:
   left out or missing, the next busiest decides. That can miss a restart, or take one label's reset
   for the server's and bring in old uploads, with just the warning about those.
 - A busiest total that's mistyped too low looks just like a restart.
+- Where one instance has several workers, the busiest one's restart is taken for the whole server's,
+  and brings in the others' old uploads with no warning.
 - The rules above for histograms that appear still apply. One that's new or comes back after a restart
   is listed as having appeared. One whose earlier lines were all left out has no step to span the
   restart, so its first counts still go under "Before a server's first snapshot".
@@ -219,14 +248,15 @@ on, whatever the window, and the restart stage says what to check for each.
 
 These warnings have limits:
 
-- A doubtful restart still counts, with all of its running total. Leaving the step out would lose a
-  real upgrade's first uploads instead.
+- A doubtful restart still counts, with all of its running total, so a target can be Met on old uploads.
+  Leaving the step out would lose a real upgrade's first uploads instead.
 - Older uploads pass unwarned if they're no more than that scrape's sum, as when a quieter histogram
   was trimmed from the paste, or another page of the server has a busier name that's counted.
 - A real new histogram is questioned too if its server had counted less than it.
 - Wrong times pass unwarned if sorting moves nothing, as with just 00:05 and then 23:55, or if they
-  all have dates. Counts per interval have no total to fall, and two rows that are the wrong way round
-  are guessed to be those, with only the warning about guesses.
+  all have dates, and the restart that they seem to show brings in all the old uploads. Counts per
+  interval have no total to fall, and two rows that are the wrong way round are guessed to be those,
+  with only the warning about guesses.
 - A table is only compared with the scrapes of the server that's listed under its name. So one under
   `server web-1` can count twice unwarned with scrapes that have a `job` label, or an `instance` of
   `web-1:9100`. Nor are two tables compared, or two scraped histograms.
@@ -249,6 +279,8 @@ These rules have limits:
 
 - If no histogram is unplaced, names that are never in one server's scrape together are all counted,
   unasked.
+- A new name's uploads show only in the ledger until it's ticked, with no warning, even if an upgrade
+  only renamed a ticked one.
 - An unticked histogram's lines are still read. They show when their server was scraped, so a ticked
   histogram that first appears later can have stood at zero then, and a bad one is reported as left out.
 - A second name, even unticked, parts a table from its server's later scrapes. With one name and no
@@ -266,9 +298,13 @@ These rules have limits:
 - A paste with no dates numbers its days from its earliest snapshot. If an edit renumbers them, or
   adds or removes the dates, a moved end stays with the snapshots that it was chosen among.
 
-That has a limit. Those snapshots are recognized by their clock times and counts, from a sample of
-200 whose counts had changed. If none is left, a moved end keeps its clock time, and goes on the day
-when the old paste would overlap the new one most, or else come nearest to it.
+These rules have limits:
+
+- Those snapshots are recognized by their clock times and counts, from a sample of 200 whose counts had
+  changed. If none is left, a moved end keeps its clock time, and goes on the day when the old paste
+  would overlap the new one most, or else come nearest to it.
+- An end that's put back at the slider's limit has still been moved, so later snapshots are outside the
+  window with no warning.
 
 ## Groups
 
@@ -298,7 +334,8 @@ It never changes how restarts are found, the window or the warnings, even while 
 - The report names the grouping, the baseline and any group shown alone, and has every row.
 - The grouping, a picked baseline and a shown group outlast edits and reloads. A group that the paste
   no longer has stays chosen, with no uploads, and so does a label. Changing the grouping drops the
-  other two choices. Clear, Open files and the examples start afresh.
+  other two choices, and an edit drops one if it leaves no telling which unnamed table that was. Clear,
+  Open files and the examples start afresh.
 
 These rules have limits:
 
@@ -317,7 +354,7 @@ These rules have limits:
 Each rule is proved of one stage, for whatever that stage is given. Reading the paste, telling its
 servers apart, recognizing what its counts mean, and keeping each switch with its histogram are only
 tested. So "Met" is proved of the counts as the page read them, and a misread paste can still get a
-wrong one. REVIEWS.md has examples.
+wrong one, as the limits above say.
 
 A *step* is what a histogram counted from one snapshot to the next.
 
@@ -353,7 +390,8 @@ A *step* is what a histogram counted from one snapshot to the next.
 - A histogram's buckets end at its edges, with no gap or overlap. Turning the edges into nanoseconds
   is only tested.
 
-Carrying totals or a restart on from a table to a scrape, or between kinds of table, is only tested.
+Carrying totals or a restart on from a table to a scrape, or between kinds of table, is only tested. So
+is setting a table apart from its server's scrapes.
 
 #### The window
 
@@ -425,9 +463,13 @@ or exported.
 - A slow, plain version of the rules for scrapes gives the steps, the doubtful restarts and the
   ledger's count for unticked names. It's compared on those servers, and on counts that rise, fall and
   go missing at random.
-- Generated pastes check that each snapshot goes to its own server however its heading is damaged, and
-  to its own day around midnight. Others have prompts between any two lines, or write one server's
-  totals in every form, and with slips.
+- Generated pastes check that each snapshot goes to its own server or is left out, under headings that
+  are damaged in many ways, and to its own day around midnight. Others have prompts between any two
+  lines, or write one server's totals in every form, and with slips.
+- Generated files that are opened together must each be read as they would be alone.
+- Generated tables and CSVs are added, corrected, moved and taken out, at once, by lines or by keys.
+  Each must keep its own choices and get no other's.
+- A generated table of counts per interval among scrapes must count just as it does beside labeled ones.
 - A server with 10,000 old uploads has its scrapes trimmed and its small histograms reset at random,
   or its times written on a 12-hour clock or newest first. Those uploads must never be accepted
   without a warning.
@@ -440,9 +482,9 @@ or exported.
 - Page tests compare the figures and drawings with answers that were worked out separately.
 
 No proof can say that your counts mean what the page takes them to. So it shows its evidence, lets
-you overrule it, and warns beside the answer when it has guessed or left out a line. It can be wrong
-with no warning: separate counts that climb and level off pass for cumulative, and counts per interval
-that keep growing pass for running totals.
+you overrule it, and warns beside the answer when it has guessed or reported a line. It can be wrong
+with no warning: separate counts that climb and level off pass for cumulative, even in just one row, and
+counts per interval that keep growing pass for running totals.
 
 ## Where the brief is silent
 
@@ -467,16 +509,19 @@ that keep growing pass for running totals.
   The other possible slips are under "Warnings that uploads may be counted wrongly".
 - A scrape with only some of the edges of the one beside it is left out as incomplete, unless its
   other neighbor has the same edges. Two in a row that lost the same line pass for a change of edges,
-  with that warning.
+  with that warning. A single scrape from before an upgrade that added an edge is left out too, and so
+  the uploads in the first one after it aren't accepted.
 - A share that's known exactly is shown rounded down.
 - A clock time, or a date with no zone, is in UTC. A server's clock time that goes back over 12 hours,
   from a date or from another, has passed midnight. A server with no dates goes on the day when it
-  overlaps the others most, or else comes nearest to them.
+  overlaps the others most, or else comes nearest to them. A tie between days is settled with no
+  warning, so its uploads can end up outside the window.
 - A snapshot with no time is left out if any of its server's others has one. Otherwise it's put at the
   paste's latest time.
 - Merged counts spread a bucket's uploads evenly, and take one with no upper edge to end at twice its
   lower one. No percentile or verdict uses that estimate.
-- A bucket's share of the doubt is its uploads times the part of the range that it covers.
+- A bucket's share of the doubt is its uploads times the part of the range that it covers. That isn't
+  how much splitting it would narrow the range, so the one that's blamed most may not be the best to split.
 - The chart's range label is clear of the pins at its own level, and in front of any other but the one
   that's being pointed at.
 - Each tab has its own work, which outlasts a reload. A new tab starts from whichever was changed last,
@@ -486,10 +531,11 @@ that keep growing pass for running totals.
 
 | In site/src | |
 |-|-|
-| reading/ | Turns the paste into snapshots |
-| stages/ | Places them in time, finds new histograms, servers' restarts and overlaps, and recognizes what their counts mean. grouping.stet sorts them into groups, ends.stet keeps the window's moved ends, and unticked.stet states the promise about unticked names |
+| reading/ | Turns the paste into snapshots. unnamed.stet finds an unnamed table again after an edit |
+| stages/ | Places them in time, finds new histograms, servers' restarts and overlaps, and recognizes what their counts mean. intervals.stet sets a table apart from scrapes, grouping.stet sorts them into groups, ends.stet keeps the window's moved ends, and unticked.stet states the promise about unticked names |
 | rules/ | The ticked names, restarts, differences, the window, the merge, the bounds, joining a CSV's estimates, and each group's part and comparison. guarantees.stet states the promises about real times |
 | breakdown.stet | Each group's row, their order and the baseline |
+| edits.stet | Moves the choices along with their histograms when the paste is edited |
 | workspace.stet | The page's state, and the stages joined up |
 | charts/, views/ | The geometry of the drawings, and the markup |
 

@@ -1,5 +1,7 @@
 # Reviews
 
+Bugs 1 to 4, 6 and 7 have since been fixed. README.md gives the other bugs, and the questions, as limits.
+
 ## 2027-01-09, at d3a471e
 
 The review found five bugs. The first four each show a wrong "Met" with no warning.
