@@ -70,3 +70,11 @@ test "each file is read as it would be by itself" (files: DrawnFiles) {
   expect together.problems.map(it => Text(it.message))
     == alone.flat_map(paste => paste.problems.map(it => Text(it.message)))
 }
+
+test "lines under a stray one may be any server's in their file, but no other's unless they name it" {
+  (labels, owners) =
+    each<(Text, List<Text>)>(("", ["a"]), (`instance="b"`, ["b"]), (`instance="c"`, []))
+  first = "server a\n{histogram("", "1 2 3")}sever x\n{histogram(labels, "1 2 3")}"
+  paste = read_paste(join_files([first, histogram(`instance="b"`, "1 2 3")]))
+  expect paste.gaps.filter((_, gaps) => not gaps.is_empty()).keys() == owners
+}
