@@ -51,7 +51,7 @@ These rules have limits:
 - Deleting that line joins the two files, and mistyping it makes it a stray line. Files that an
   earlier version opened have no such line until they're opened again.
 - A bucket's line that's left out of one file can still show that a histogram in another didn't stand
-  at zero, since they may be one server's.
+  at zero, but only if it names that server or its own file has scrapes of it.
 - Scrapes with the same labels and no `server` line are one server's, whichever files they're in.
 - A file whose lines end in a bare carriage return is read as one line until the paste is edited, so
   its counts are lost, and if it begins with `server` or `#` there's no warning.

@@ -151,6 +151,7 @@ fn Reader.note_table(edit self) {
 fn Reader.begin_file(edit self) {
   Reader { paste, scrapes, .. } = replace(edit self, Reader {})
   self = Reader { paste, scrapes }
+  @scrapes.begin_file()
 }
 
 fn Reader.read_server(edit self, words: [Str]) {

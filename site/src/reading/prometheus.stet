@@ -131,21 +131,25 @@ fn read_value(words: [Str]) -> (Count, Stamp) {
 }
 
 data ScrapeKey { origin: Origin, stamp: Stamp }
-data Scrape { line: Int, owner: Text, buckets: List<(F64, Count)> = [] }
+data Scrape { line: Int, file: Int, owner: Text, buckets: List<(F64, Count)> = [] }
 
 // Gathers lines into snapshots, in whatever order they come.
 pub type Scrapes {
   found: Map<ScrapeKey, Scrape> = Map(),
   gaps: Map<Origin, List<Gap>> = Map(),
-  // These origins lack the labels that couldn't be read, so each may fit several histograms.
-  vague_gaps: Map<Origin, List<Gap>> = Map(),
+  // These origins lack the labels that couldn't be read, so each may fit several histograms. Each
+  // has the number of its file.
+  vague_gaps: Map<(Origin, Int), List<Gap>> = Map(),
+  file: Int = 0,
 }
 
 pub fn Scrapes.new() -> Scrapes { Scrapes {} }
 
+pub fn Scrapes.begin_file(edit self) { @file += 1 }
+
 pub fn Scrapes.add(edit self, bucket: BucketLine, stamp: Stamp, line: Int) {
   key = ScrapeKey { origin: bucket.origin, stamp }
-  edit scrape = @found.get_or_insert(key, Scrape { line, owner: bucket.owner })
+  edit scrape = @found.get_or_insert(key, Scrape { line, file: @file, owner: bucket.owner })
   if scrape.buckets.any(((edge, _)) => edge == bucket.edge) {
     fail Unreadable {
       message: "This bucket was already given for this time. Put a line such as “@ 14:05” above each scrape.",
@@ -156,8 +160,12 @@ pub fn Scrapes.add(edit self, bucket: BucketLine, stamp: Stamp, line: Int) {
 }
 
 pub fn Scrapes.add_lost(edit self, lost: LostLine, gap: Gap) {
-  edit by_origin = if lost.has_all_labels { @gaps } else { @vague_gaps }
-  edit gaps = by_origin.get_or_insert(lost.origin, [])
+  edit gaps = if lost.has_all_labels {
+    @gaps.get_or_insert(lost.origin, [])
+  } else {
+    @vague_gaps.get_or_insert((copy lost.origin, @file), [])
+  }
+
   if not (gaps.last() is some(last) and last.stamp == gap.stamp) { gaps.push(gap) }
 }
 
@@ -165,8 +173,13 @@ pub fn Scrapes.finish(self, edit paste: Paste) {
   var owners = Map<Origin, Text>()
   for key, scrape in @found { _ = owners.get_or_insert(key.origin, scrape.owner) }
   titles = titles_for(owners)
+  var files = Map<Text, Set<Int>>()
+  for key, scrape in @found {
+    files.get_or_insert(titles[key.origin].server, Set()).add(scrape.file)
+  }
+
   for origin, own in titles {
-    paste.gaps[own.histogram] = @gaps_of(origin)
+    paste.gaps[own.histogram] = @gaps_of(origin, files[own.server])
     paste.origins[origin.id()] = origin
   }
 
@@ -192,10 +205,12 @@ pub fn Scrapes.finish(self, edit paste: Paste) {
   }
 }
 
-fn Scrapes.gaps_of(self, origin: Origin) -> List<Gap> {
+// A line that names no server can only be from one in its own file. `files` are this origin's
+// server's.
+fn Scrapes.gaps_of(self, origin: Origin, files: Set<Int>) -> List<Gap> {
   var gaps: List<Gap> = @gaps.get(origin) else []
-  for vague, own in @vague_gaps {
-    if vague.might_be(origin) { gaps.extend(own) }
+  for (vague, file), own in @vague_gaps {
+    if vague.might_be(origin) and (not vague.is_unplaced() or files.has(file)) { gaps.extend(own) }
   }
 
   gaps
