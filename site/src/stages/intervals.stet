@@ -3,6 +3,7 @@
 import graph { UnionFind }
 
 import ../reading/snapshot { Format }
+import ../rules/counters { Seconds }
 import ./clocks { Period }
 import ./histories { Timed }
 import ./recognize { Counting }
@@ -60,14 +61,14 @@ fn shared_histories(all: [Timed]) -> List<Shared> {
 // Each row keeps the number of its card in the one history. So a table can move in or out of that,
 // and every choice stays with its own rows.
 fn number_rows(edit all: List<Timed>, rows: [Int], cards: [Source]) {
-  var numbers = Map<Int, Int>()
+  var numbers = Map<Seconds, Int>()
   for number, card in cards {
-    for line in card.lines { numbers[line] = number }
+    for (time, _) in card.sums { numbers[time] = number }
   }
 
-  // A row that has a scrape's time may be on no card, and has a number to itself.
+  // Only the first snapshot with each time is on a card. Any other row has a number to itself.
   for i, at in rows {
-    all[at].card = numbers.get(all[at].snapshot.line) else (cards.size + i)
+    all[at].card = numbers.swap_remove(all[at].at) else (cards.size + i)
   }
 }
 

@@ -42,8 +42,6 @@ pub data Source {
   shape: Finding<Shape>,
   counting: Finding<Counting>,
   series: Series,
-  // The line of each snapshot.
-  lines: List<Int>,
   // Each snapshot's time, and the sum of its counts as they're written.
   sums: List<(Seconds, Count)>,
   // These are kept by the time at which the step ends.
@@ -234,7 +232,6 @@ fn Intake.add_run(
     shape,
     counting,
     series,
-    lines: run.map(it => it.snapshot.line),
     sums: run.map(it => (it.at, it.snapshot.counts.sum())),
     odd_restarts,
   })
