@@ -9,13 +9,6 @@ It's written in Stet, whose pages are experimental. It has only been tried in Ch
     stet prove --thorough && stet test --thorough --scripts   # checks it
     stet release                                              # writes the site to site/dist
 
-## A question for the owner
-
-Should any table with other edges, between two scrapes whose total didn't fall, be set apart or warned
-of? Only a table of counts per interval is. One with a single row, or counts that keep growing, is
-taken for running totals, and still brings in the server's old uploads with no warning until you choose
-"Per interval".
-
 ## Using it
 
 Paste your snapshots over the example, as a table for each server or as Prometheus scrapes:
@@ -196,9 +189,10 @@ These rules have limits:
 
 These rules have limits:
 
-- A table that's taken for running totals stays among the scrapes, and if its edges are different it
-  brings in the server's old uploads. That has no warning if the table has just one row, or counts that
-  keep growing, until you choose "Per interval" on its card.
+- A table that's taken for running totals stays among the scrapes, and can bring in the server's old
+  uploads until you choose "Per interval" on its card. With other edges there's a warning of a possible
+  slip, unless the table's counts are all 0. With the same edges, counts that keep growing can bring
+  them in with no warning.
 - A table of counts per interval that's wholly before the scrapes still leads on to them, so all of the
   first scrape's uploads are taken to have come since its last row.
 
