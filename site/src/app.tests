@@ -1,6 +1,6 @@
 import test_tabs { css, open_tab }
 
-import ./page_helpers { open_with, shown }
+import ./tests/helpers/page_helpers { open_with, shown }
 
 with test_tabs
 

@@ -1,7 +1,7 @@
 import ./reading/paste { read_paste }
-import ./scrape_helpers { histogram, scrape_at, statuses, web_1, web_2 }
 import ./stages/sources { Choices, take_in }
 import ./stages/stops { usual_stretch }
+import ./tests/helpers/scrape_helpers { histogram, scrape_at, statuses, web_1, web_2 }
 
 const early = "server a\nle 1s\n0:00 9 9\n0:09 9 9 restart\n"
 

@@ -3,8 +3,8 @@ import json
 import test_tabs { BrowserTab, css, open_blank_tab, open_tab, wait }
 
 import ./examples { Example }
-import ./page_helpers { ledger, paste_over, shown, verdict }
-import ./scrape_helpers { histogram, scrape_at, web_1 }
+import ./tests/helpers/page_helpers { ledger, paste_over, shown, verdict }
+import ./tests/helpers/scrape_helpers { histogram, scrape_at, web_1 }
 
 with test_tabs
 

@@ -1,8 +1,8 @@
 // What the page shows when a server has both a table and labeled scrapes.
 import test_tabs
 
-import ./page_helpers { ledger, open_with, shown, warns_of }
-import ./scrape_helpers { histogram, scrape_at, web_1 }
+import ./tests/helpers/page_helpers { ledger, open_with, shown, warns_of }
+import ./tests/helpers/scrape_helpers { histogram, scrape_at, web_1 }
 
 with test_tabs
 

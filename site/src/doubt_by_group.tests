@@ -1,9 +1,9 @@
 // The doubt, the lanes and the merged distribution, when the answer is grouped.
 import test_tabs { css, open_tab }
 
-import ./group_helpers { from_zero, open_grouped, release, rows, with_canary }
-import ./page_helpers { shown }
-import ./scrape_helpers { web_2 }
+import ./tests/helpers/group_helpers { from_zero, open_grouped, release, rows, with_canary }
+import ./tests/helpers/page_helpers { shown }
+import ./tests/helpers/scrape_helpers { web_2 }
 
 with test_tabs
 

@@ -1,12 +1,10 @@
 // Histograms are added, corrected and taken out, at once or a little at a time, among choices.
 import json
 
-import ./answer_helpers { edited, intake_of }
-import ./csv_helpers { exact_csv }
-import ./scrape_helpers { histogram, scrape_at, web_1 }
-import ./stages/grouping { Groups, Picked }
-import ./stages/sources { Choices }
-import ./work { Work }
+import ./stages/grouping { Groups }
+import ./tests/helpers/answer_helpers { edited, intake_of }
+import ./tests/helpers/csv_helpers { exact_csv }
+import ./tests/helpers/scrape_helpers { histogram, scrape_at, web_1 }
 
 type Form = csv | one_row | three_rows
 

@@ -1,9 +1,9 @@
-import ./figure_helpers { percents_in, times_in }
 import ./reading/paste { read_paste }
 import ./rules/bounds { Share }
 import ./rules/helpers { ms }
 import ./rules/window { TimeWindow, pool }
 import ./stages/sources { take_in }
+import ./tests/helpers/figure_helpers { percents_in, times_in }
 
 test "a verdict's reason never claims more than the counts show" (
   fast: u16,

@@ -1,9 +1,9 @@
 // What's chosen for an unnamed CSV, as the paste is edited around it.
 import test_tabs { BrowserTab, wait }
 
-import ./csv_helpers { exact_csv }
-import ./group_helpers { open_grouped, rows }
-import ./page_helpers { ledger, outcome, paste_over, shown }
+import ./tests/helpers/csv_helpers { exact_csv }
+import ./tests/helpers/group_helpers { open_grouped, rows }
+import ./tests/helpers/page_helpers { ledger, outcome, paste_over, shown }
 
 with test_tabs
 

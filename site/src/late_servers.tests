@@ -1,8 +1,8 @@
 // What the page shows when a server's first snapshot comes after the others'.
 import test_tabs { BrowserTab }
 
-import ./page_helpers { ledger, open_with, shown, verdict }
-import ./scrape_helpers { histogram, scrape_at, web_1, web_2 }
+import ./tests/helpers/page_helpers { ledger, open_with, shown, verdict }
+import ./tests/helpers/scrape_helpers { histogram, scrape_at, web_1, web_2 }
 
 with test_tabs
 

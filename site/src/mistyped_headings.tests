@@ -1,7 +1,7 @@
 // A second server's heading looks a little like another metric's line.
-import ./answer_helpers { intake_of, outcome_of }
-import ./scrape_helpers { histogram, scrape_at }
 import ./stages/sources { Intake }
+import ./tests/helpers/answer_helpers { intake_of, outcome_of }
+import ./tests/helpers/scrape_helpers { histogram, scrape_at }
 import ./work { Work }
 
 fn under(heading: Str) -> Intake {

@@ -1,8 +1,8 @@
 // What the page shows when a server's histogram is renamed, or gains a label.
 import test_tabs { css }
 
-import ./page_helpers { ledger, open_with, shown, verdict }
-import ./scrape_helpers { histogram, scrape_at, web_1 }
+import ./tests/helpers/page_helpers { ledger, open_with, shown, verdict }
+import ./tests/helpers/scrape_helpers { histogram, scrape_at, web_1 }
 
 with test_tabs
 

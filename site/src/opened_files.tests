@@ -1,10 +1,10 @@
 // What the page shows when several files are opened together.
 import test_tabs { BrowserTab, css, wait }
 
-import ./csv_helpers { exact_csv }
-import ./group_helpers { open_grouped }
-import ./page_helpers { outcome, paste_over, shown }
-import ./scrape_helpers { histogram, scrape_at }
+import ./tests/helpers/csv_helpers { exact_csv }
+import ./tests/helpers/group_helpers { open_grouped }
+import ./tests/helpers/page_helpers { outcome, paste_over, shown }
+import ./tests/helpers/scrape_helpers { histogram, scrape_at }
 
 with test_tabs
 

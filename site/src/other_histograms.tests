@@ -2,8 +2,8 @@
 import json
 import test_tabs { BrowserTab, css, open_blank_tab, open_tab, wait }
 
-import ./page_helpers { ledger, open_with, paste_over, shown, verdict }
-import ./scrape_helpers { histogram, scrape_at, web_1, web_2 }
+import ./tests/helpers/page_helpers { ledger, open_with, paste_over, shown, verdict }
+import ./tests/helpers/scrape_helpers { histogram, scrape_at, web_1, web_2 }
 
 with test_tabs
 

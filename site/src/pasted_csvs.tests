@@ -1,9 +1,9 @@
 // What the page shows when it's given its own CSVs.
 import test_tabs { BrowserTab, css }
 
-import ./csv_helpers { csv_of, eu_rows, us_rows }
-import ./group_helpers { from_zero, open_grouped, rows }
-import ./page_helpers { ledger, paste_over, shown, warns_of }
+import ./tests/helpers/csv_helpers { csv_of, eu_rows, us_rows }
+import ./tests/helpers/group_helpers { from_zero, open_grouped, rows }
+import ./tests/helpers/page_helpers { ledger, paste_over, shown, warns_of }
 
 with test_tabs
 

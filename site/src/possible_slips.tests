@@ -1,8 +1,8 @@
 // What the page shows when the paste can't settle whether old uploads have been counted.
 import test_tabs
 
-import ./page_helpers { ledger, open_with, shown, verdict, warns_of }
-import ./scrape_helpers { histogram, scrape_at, statuses, web_1 }
+import ./tests/helpers/page_helpers { ledger, open_with, shown, verdict, warns_of }
+import ./tests/helpers/scrape_helpers { histogram, scrape_at, statuses, web_1 }
 
 with test_tabs
 

@@ -1,8 +1,8 @@
 // What the page shows for a /metrics page that doesn't say which server it's from.
 import test_tabs { css }
 
-import ./page_helpers { ledger, open_with, shown, verdict }
-import ./scrape_helpers { histogram, scrape_at, statuses }
+import ./tests/helpers/page_helpers { ledger, open_with, shown, verdict }
+import ./tests/helpers/scrape_helpers { histogram, scrape_at, statuses }
 
 with test_tabs
 

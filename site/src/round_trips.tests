@@ -1,5 +1,4 @@
 // Generated downloads are pasted back in, whole and damaged.
-import ./csv_helpers { csv_of }
 import ./exports { csv }
 import ./reading/paste { read_paste }
 import ./rules/bounds { Share, Target, judge, percentile }
@@ -8,9 +7,10 @@ import ./rules/grid { Grid, safe_edges }
 import ./rules/helpers { SmallBucket, ms, small_buckets }
 import ./rules/merge { merge }
 import ./rules/window { pool }
-import ./scrape_helpers { histogram, scrape_at }
 import ./stages/sources { take_in }
 import ./stages/stops { usual_stretch }
+import ./tests/helpers/csv_helpers { csv_of }
+import ./tests/helpers/scrape_helpers { histogram, scrape_at }
 
 type Edge = Int where 1 <= it <= 26
 

@@ -1,8 +1,8 @@
 // What the page shows when a server restarts, and only some of its totals fall.
 import test_tabs
 
-import ./page_helpers { ledger, open_with, shown, verdict }
-import ./scrape_helpers { histogram, scrape_at, statuses, web_1, web_2 }
+import ./tests/helpers/page_helpers { ledger, open_with, shown, verdict }
+import ./tests/helpers/scrape_helpers { histogram, scrape_at, statuses, web_1, web_2 }
 
 with test_tabs
 

@@ -1,12 +1,12 @@
 // A dashboard's table has rows between two of its server's scrapes.
 import test_tabs
 
-import ./answer_helpers { intake_of, outcome_of, warnings_of }
-import ./group_helpers { open_grouped }
-import ./page_helpers { outcome, shown }
-import ./scrape_helpers { histogram, scrape_at, web_1 }
 import ./stages/recognize { Counting }
 import ./stages/sources { Choices, Intake }
+import ./tests/helpers/answer_helpers { intake_of, outcome_of, warnings_of }
+import ./tests/helpers/group_helpers { open_grouped }
+import ./tests/helpers/page_helpers { outcome, shown }
+import ./tests/helpers/scrape_helpers { histogram, scrape_at, web_1 }
 import ./work { Work }
 
 const scrapes = scrape_at("13:55", [histogram(web_1, "20000 20000 20000")])

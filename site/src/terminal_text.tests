@@ -1,8 +1,8 @@
 // What the page shows when a terminal's text is pasted, prompts and all.
 import test_tabs
 
-import ./page_helpers { ledger, open_with, shown, verdict }
-import ./scrape_helpers { histogram, scrape_at }
+import ./tests/helpers/page_helpers { ledger, open_with, shown, verdict }
+import ./tests/helpers/scrape_helpers { histogram, scrape_at }
 
 with test_tabs
 

@@ -1,4 +1,4 @@
-import ./figure_helpers { percents_in, times_in }
+import ./tests/helpers/figure_helpers { percents_in, times_in }
 
 fn plain(text: Str) -> Text { text.replace("\u{a0}", " ") }
 

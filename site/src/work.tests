@@ -1,7 +1,5 @@
 // The window's ends are moved, and the paste is edited, in any order.
-import json
-
-import ./scrape_helpers { histogram, scrape_at, web_1 }
+import ./tests/helpers/scrape_helpers { histogram, scrape_at, web_1 }
 
 // Since the first hour that a snapshot can have, which may be on the day before the others.
 type Hour = Int where 0 <= it <= 11

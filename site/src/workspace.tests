@@ -1,7 +1,7 @@
 // Two tabs are changed, reloaded and replaced in any order.
 import test_tabs { open_tab, wait }
 
-import ./page_helpers { paste_over }
+import ./tests/helpers/page_helpers { paste_over }
 
 with test_tabs
 

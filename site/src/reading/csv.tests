@@ -1,5 +1,5 @@
-import ../csv_helpers { csv_of, eu_rows, us_rows }
-import ../scrape_helpers { histogram, scrape_at, web_1 }
+import ../tests/helpers/csv_helpers { csv_of, eu_rows, us_rows }
+import ../tests/helpers/scrape_helpers { histogram, scrape_at, web_1 }
 import ./paste { read_paste }
 import ./snapshot { Snapshot }
 

@@ -1,6 +1,6 @@
 // Files are made of any lines, sound or not, and are opened together.
-import ../csv_helpers { csv_of, us_rows }
-import ../scrape_helpers { histogram }
+import ../tests/helpers/csv_helpers { csv_of, us_rows }
+import ../tests/helpers/scrape_helpers { histogram }
 import ./paste { join_files, read_paste }
 import ./snapshot { Paste }
 

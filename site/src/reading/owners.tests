@@ -1,6 +1,6 @@
 // However a paste's headings are written or damaged, each snapshot is its own server's or is left
 // out.
-import ../scrape_helpers { histogram, scrape_at }
+import ../tests/helpers/scrape_helpers { histogram, scrape_at }
 import ./paste { read_paste }
 
 type Few = Int where 0 <= it <= 2

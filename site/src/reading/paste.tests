@@ -1,4 +1,4 @@
-import ../scrape_helpers { histogram, scrape_at, web_1 }
+import ../tests/helpers/scrape_helpers { histogram, scrape_at, web_1 }
 
 fn problem_lines(text: Str) -> List<Int> { read_paste(text).problems.map(it => it.line) }
 

@@ -1,7 +1,7 @@
 // Snapshots whose real times are known are written with and without their dates, and placed again.
 import ../reading/paste { read_paste }
 import ../rules/selection { select }
-import ../scrape_helpers { histogram, scrape_at }
+import ../tests/helpers/scrape_helpers { histogram, scrape_at }
 import ./histories { place }
 
 type Hour = Int where 0 <= it <= 23

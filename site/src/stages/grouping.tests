@@ -1,4 +1,4 @@
-import ../scrape_helpers { histogram, scrape_at, statuses, web_1, web_2 }
+import ../tests/helpers/scrape_helpers { histogram, scrape_at, statuses, web_1, web_2 }
 import ./fleet_helpers { intake_of }
 
 // Each group's name, and then its sources'.

@@ -1,6 +1,6 @@
 import ../reading/paste { read_paste }
 import ../rules/selection { select }
-import ../scrape_helpers { histogram, scrape_at, web_1, web_2 }
+import ../tests/helpers/scrape_helpers { histogram, scrape_at, web_1, web_2 }
 
 fn histories_in(text: Str, edit problems: List<Problem>) -> List<History> {
   paste = read_paste(text)

@@ -1,7 +1,7 @@
 // A server with 10,000 old uploads is scraped, and has a table of counts per interval, at any
 // times.
-import ../answer_helpers { intake_of, warnings_of }
-import ../scrape_helpers { histogram, scrape_at, web_1 }
+import ../tests/helpers/answer_helpers { intake_of, warnings_of }
+import ../tests/helpers/scrape_helpers { histogram, scrape_at, web_1 }
 import ../work { Work }
 import ./sources { Choices, Intake }
 

@@ -2,7 +2,7 @@
 import ../caveats { caveats }
 import ../reading/paste { read_paste }
 import ../rules/window { tally }
-import ../scrape_helpers { histogram, scrape_at, web_1 }
+import ../tests/helpers/scrape_helpers { histogram, scrape_at, web_1 }
 import ./sources { Choices, Intake, take_in }
 import ./stops { usual_stretch }
 

@@ -2,7 +2,7 @@
 import ../caveats { caveats }
 import ../reading/paste { read_paste }
 import ../rules/window { pool }
-import ../scrape_helpers { histogram, scrape_at }
+import ../tests/helpers/scrape_helpers { histogram, scrape_at }
 import ./sources { Choices, take_in }
 import ./stops { Stretch, usual_stretch }
 

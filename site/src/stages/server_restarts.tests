@@ -1,6 +1,6 @@
 import ../reading/paste { read_paste }
 import ../rules/counters { StepKind }
-import ../scrape_helpers { histogram, scrape_at, statuses, web_1 }
+import ../tests/helpers/scrape_helpers { histogram, scrape_at, statuses, web_1 }
 import ./sources { Intake, take_in }
 
 const ok = web_1 + `,status="200"`

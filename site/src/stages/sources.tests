@@ -5,12 +5,11 @@ import ../charts/timeline { bars }
 import ../exports { report }
 import ../reading/paste { read_paste }
 import ../rules/bounds { Share, Target, judge, percentile }
-import ../rules/bucket { Count }
 import ../rules/grid { round_edges }
 import ../rules/helpers { above, ms, span }
 import ../rules/merge { combine }
 import ../rules/window { TimeWindow, tally }
-import ../scrape_helpers { histogram, scrape_at, statuses, web_1, web_2 }
+import ../tests/helpers/scrape_helpers { histogram, scrape_at, statuses, web_1, web_2 }
 import ./common_edges { GridKind, grid_for }
 import ./grouping { Grouping, Groups }
 import ./stops { latecomers, usual_stretch }

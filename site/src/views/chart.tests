@@ -1,8 +1,8 @@
 import test_tabs { css, open_tab }
 
 import ../examples { Example }
-import ../group_helpers { open_grouped }
-import ../page_helpers { open_small, shown }
+import ../tests/helpers/group_helpers { open_grouped }
+import ../tests/helpers/page_helpers { open_small, shown }
 
 with test_tabs
 

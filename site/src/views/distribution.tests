@@ -1,6 +1,6 @@
 import test_tabs { BrowserTab, css }
 
-import ../page_helpers { open_small, shown }
+import ../tests/helpers/page_helpers { open_small, shown }
 
 with test_tabs
 

@@ -1,7 +1,9 @@
 import test_tabs { BrowserTab }
 
-import ../group_helpers { open_grouped, thirteen_servers, with_canary, without_canary }
-import ../page_helpers { open_small, open_with, paste_over }
+import ../tests/helpers/group_helpers {
+  open_grouped, thirteen_servers, with_canary, without_canary,
+}
+import ../tests/helpers/page_helpers { open_small, open_with, paste_over }
 
 with test_tabs
 

@@ -1,11 +1,11 @@
 import test_tabs { BrowserTab, css, open_tab, wait }
 
-import ../group_helpers {
+import ../tests/helpers/group_helpers {
   choices, from_zero, open_grouped, release, restarted_statuses, rows, thirteen_servers,
   with_canary, without_canary,
 }
-import ../page_helpers { ledger, paste_over, shown }
-import ../scrape_helpers { histogram, scrape_at, web_1 }
+import ../tests/helpers/page_helpers { ledger, paste_over, shown }
+import ../tests/helpers/scrape_helpers { histogram, scrape_at, web_1 }
 
 with test_tabs
 

@@ -1,7 +1,7 @@
 import test_tabs { BrowserTab, css, open_tab, wait }
 
-import ../group_helpers { rows }
-import ../page_helpers { open_with, shown }
+import ../tests/helpers/group_helpers { rows }
+import ../tests/helpers/page_helpers { open_with, shown }
 
 with test_tabs
 

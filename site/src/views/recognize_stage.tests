@@ -1,7 +1,7 @@
 import test_tabs { css }
 
-import ../group_helpers { open_grouped, with_canary }
-import ../page_helpers { open_with, paste_over, shown }
+import ../tests/helpers/group_helpers { open_grouped, with_canary }
+import ../tests/helpers/page_helpers { open_with, paste_over, shown }
 
 with test_tabs
 

@@ -1,6 +1,6 @@
 import test_tabs { BrowserTab, css }
 
-import ../page_helpers { open_small, open_with, shown }
+import ../tests/helpers/page_helpers { open_small, open_with, shown }
 
 with test_tabs
 

@@ -1,6 +1,6 @@
 import test_tabs { css }
 
-import ../page_helpers { ledger, open_with, shown }
+import ../tests/helpers/page_helpers { ledger, open_with, shown }
 
 with test_tabs
 

@@ -1,15 +1,15 @@
 // The answer as the page would give it, for tests that need no browser.
-import ./caveats { caveats }
-import ./edits { Version, follow_edit }
-import ./explaining { verdict_text }
-import ./reading/paste { read_paste }
-import ./rules/bounds { Target, judge }
-import ./rules/bucket { total }
-import ./rules/helpers { ms }
-import ./rules/window { pool }
-import ./stages/sources { Intake, take_in }
-import ./stages/stops { usual_stretch }
-import ./work { Work }
+import ../../caveats { caveats }
+import ../../edits { Version, follow_edit }
+import ../../explaining { verdict_text }
+import ../../reading/paste { read_paste }
+import ../../rules/bounds { Target, judge }
+import ../../rules/bucket { total }
+import ../../rules/helpers { ms }
+import ../../rules/window { pool }
+import ../../stages/sources { Intake, take_in }
+import ../../stages/stops { usual_stretch }
+import ../../work { Work }
 
 pub fn intake_of(work: Work) -> Intake { take_in(read_paste(work.text), work.choices, work.ticks) }
 

@@ -2,10 +2,10 @@
 import json
 import test_tabs { BrowserTab, css, open_blank_tab }
 
+import ../../rules/bounds { Target }
+import ../../work { Work }
 import ./page_helpers { shown }
-import ./rules/bounds { Target }
 import ./scrape_helpers { histogram, scrape_at, statuses, web_1 }
-import ./work { Work }
 
 // Each histogram has its labels' counts at 14:05, and had none at 14:00.
 pub fn from_zero(all: [(Text, Text)]) -> Text {

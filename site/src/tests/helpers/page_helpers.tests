@@ -1,7 +1,7 @@
 // Steps and questions that the page tests share.
 import test_tabs { BrowserTab, css, open_tab }
 
-import ./examples { Example }
+import ../../examples { Example }
 
 pub fn open_with(text: Str) -> BrowserTab {
   tab = open_tab("/")
