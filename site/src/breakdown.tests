@@ -1,5 +1,6 @@
-import ./stages/fleet_helpers { all_along, intake_of }
 import ./rules/window { TimeWindow, pool }
+import ./stages/fleet_helpers { all_along }
+import ./tests/helpers/answer_helpers { intake_of }
 
 // Each server's one snapshot is a table.
 fn by_server(tables: [Text]) -> Breakdown {

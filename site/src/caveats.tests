@@ -1,13 +1,14 @@
 import ./reading/paste { read_paste }
 import ./stages/sources { Choices, take_in }
 import ./stages/stops { usual_stretch }
+import ./tests/helpers/answer_helpers { intake_of }
 import ./tests/helpers/scrape_helpers { histogram, scrape_at, statuses, web_1, web_2 }
 
 const early = "server a\nle 1s\n0:00 9 9\n0:09 9 9 restart\n"
 
 // The part of the warning that names the servers.
 fn late_in(text: Str, choices: Map<Text, Choices> = Map()) -> Text? {
-  intake = take_in(read_paste(text), choices, Map())
+  intake = intake_of(text, choices: choices)
   warning = try describe(:late_servers, intake, usual_stretch(intake.sources))
   Text(try warning.cut_text(": ").1)
 }
@@ -64,7 +65,7 @@ test "a server line that has a table of its own doesn't place the scrapes under 
 }
 
 fn counted_twice_in(text: Str) -> Text? {
-  intake = take_in(read_paste(text), Map(), Map())
+  intake = intake_of(text)
   warning = try describe(:counted_twice, intake, usual_stretch(intake.sources))
   Text(try warning.cut_text(": ").1)
 }

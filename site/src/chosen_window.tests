@@ -1,9 +1,9 @@
 // What the page shows when the paste is edited after the window has been chosen.
 import json
-import test_tabs { BrowserTab, css, open_blank_tab, open_tab, wait }
+import test_tabs { BrowserTab, open_blank_tab, open_tab, wait }
 
 import ./examples { Example }
-import ./tests/helpers/page_helpers { ledger, paste_over, shown, verdict }
+import ./tests/helpers/page_helpers { drop_texts, ledger, open_saved, paste_over, shown, verdict }
 import ./tests/helpers/scrape_helpers { histogram, scrape_at, web_1 }
 
 with test_tabs
@@ -66,10 +66,7 @@ test "Clear, Open files and the examples start afresh, and Undo brings the windo
       tab.click("Examples")
       tab.click(Example.by_hand.title)
     }
-    else => {
-      tab.add_file("a.txt", "text/plain", scrapes([0, 1]).bytes)
-      tab.drop_files(css(".editor"), ["a.txt"])
-    }
+    else => drop_texts(tab, [scrapes([0, 1])])
   }
 
   paste_over(tab, scrapes([0, 1, 2, 3]))
@@ -87,9 +84,7 @@ fn old_work(times: Str) -> Text {
 test "an earlier version's window opens as it was last shown, and then outlasts edits" {
   set_time_limit(120s)
   (times, start) = each(("50400,50700,51000", "14:05"), ("0,60,120", "14:00"))
-  tab = open_blank_tab()
-  tab.store(:local, "work", old_work(times))
-  tab.visit("/")
+  tab = open_saved(old_work(times))
   expect shown(tab, "#window .outcome") == ["{start} to 14:10"]
   paste_over(tab, scrapes([0, 1, 2, 3]))
   expect shown(tab, "#window .outcome") == ["{start} to 14:15"]

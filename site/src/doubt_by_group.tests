@@ -2,7 +2,7 @@
 import test_tabs { css, open_tab }
 
 import ./tests/helpers/group_helpers { from_zero, open_grouped, release, rows, with_canary }
-import ./tests/helpers/page_helpers { shown }
+import ./tests/helpers/page_helpers { open_with_one_target, shown }
 import ./tests/helpers/scrape_helpers { web_2 }
 
 with test_tabs
@@ -13,7 +13,7 @@ test "a bucket that two servers share leads the doubt once they're grouped" {
   text = with_edge(from_zero([(web_2, "80 100 100")]), "5")
     + from_zero([(`instance="web-3"`, "40 100 100")])
     + "server a\nle ms 1000 5000 inf\n14:00 0 0 0\n14:05 80 100 100\n"
-  tab = open_grouped(text, "Nothing")
+  tab = open_with_one_target(text)
   expect shown(tab, ".culprits tbody td")[..4] == ["web-3", "1 s – 3 s", "60", "43%"]
 
   tab.type("Group by", "Edges")
@@ -66,7 +66,7 @@ test "the merged distribution is colored by group" {
 test "grouping doesn't change how the merged counts are rounded" {
   // Each server's one upload is shared out by itself, and is too few to split at 2 s.
   text = from_zero([(release("a", "1"), "0 1 1"), (release("b", "1"), "0 1 1")])
-  tab = open_grouped(text, "Nothing")
+  tab = open_with_one_target(text)
   before = shown(tab, ".distribution td")
   tab.type("Group by", "version")
   expect shown(tab, ".distribution td") == before

@@ -2,7 +2,7 @@
 import json
 
 import ./stages/grouping { Groups }
-import ./tests/helpers/answer_helpers { edited, intake_of }
+import ./tests/helpers/answer_helpers { edited }
 import ./tests/helpers/csv_helpers { exact_csv }
 import ./tests/helpers/scrape_helpers { histogram, scrape_at, web_1 }
 
@@ -108,16 +108,16 @@ fn Truth.act(edit self, edit work: Work, act: Act) {
     :switch(pick) => {
       edit block = @blocks[Int(pick) % size]
       block.is_off = not block.is_off
-      id = copy intake_of(work).sources[Int(pick) % size].id
+      id = copy work.intake().sources[Int(pick) % size].id
       work.choices[id] = Choices { is_included: not block.is_off }
     }
     :show_alone(pick) => {
       @shown = @blocks[Int(pick) % size].serial
-      work.shown = Groups(intake_of(work), :server).all[Int(pick) % size].picked()
+      work.shown = Groups(work.intake(), :server).all[Int(pick) % size].picked()
     }
     :pick_baseline(pick) => {
       @baseline = @blocks[Int(pick) % size].serial
-      work.baseline = Groups(intake_of(work), :server).all[Int(pick) % size].picked()
+      work.baseline = Groups(work.intake(), :server).all[Int(pick) % size].picked()
     }
   }
 }
@@ -131,7 +131,7 @@ test "each choice stays with its own unnamed table or CSV, and never passes to a
   for form in [forms.0, forms.1, forms.2] { truth.add(edit work, 0, form, :at_once) }
   for act in [Act.switch(first)] + acts {
     truth.act(edit work, act)
-    intake = intake_of(work)
+    intake = work.intake()
     expect intake.series().map(it => it.is_included) == truth.blocks.map(it => not it.is_off)
 
     groups = Groups(intake, :server, baseline: work.baseline, shown: work.shown)
@@ -170,10 +170,10 @@ test "a named server's choice stays with its snapshots, when earlier ones come o
   }) else never
 
   var work = Work { text: before }
-  cards = intake_of(work).sources
+  cards = work.intake().sources
   chosen = cards[Int(pick) % cards.size]
   work.choices[chosen.id] = Choices { is_included: false }
-  for card in intake_of(edited(work, after)).sources {
+  for card in edited(work, after).intake().sources {
     expect card.series.is_included == not card.sums.any(sum => chosen.sums.has(sum))
   }
 }
@@ -184,10 +184,10 @@ const slow = exact_csv(600, 100, 300)
 // The positions of the cards that are off, if the one at `at` was switched off in the first text.
 fn off_after(at: Int, texts: [Text]) -> List<Int> {
   var work = Work { text: texts[0] }
-  id = copy intake_of(work).sources[at].id
+  id = copy work.intake().sources[at].id
   work.choices[id] = Choices { is_included: false }
   for text in texts[1..] { work = edited(work, text) }
-  series = intake_of(work).series()
+  series = work.intake().series()
   List.filled_by(series.size, i => i).filter(i => not series[i].is_included)
 }
 
@@ -250,7 +250,7 @@ test "choices that earlier versions saved are kept, and pass to no other" {
   off = Choices { is_included: false }
   key = each("server 1/0/1000 3000", "#table server 1/0/1000 3000")
   work = Work { text: small, choices: Map.of_pairs([(key, off), (key.replace("r 1", "r 3"), off)]) }
-  expect intake_of(edited(work, slow + small + slow)).series().map(it => it.is_included)
+  expect edited(work, slow + small + slow).intake().series().map(it => it.is_included)
     == [true, false, true]
 }
 

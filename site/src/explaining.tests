@@ -1,8 +1,7 @@
-import ./reading/paste { read_paste }
 import ./rules/bounds { Share }
 import ./rules/helpers { ms }
 import ./rules/window { TimeWindow, pool }
-import ./stages/sources { take_in }
+import ./tests/helpers/answer_helpers { intake_of }
 import ./tests/helpers/figure_helpers { percents_in, times_in }
 
 test "a verdict's reason never claims more than the counts show" (
@@ -13,7 +12,7 @@ test "a verdict's reason never claims more than the counts show" (
 ) {
   (least, most) = (Int(fast), Int(fast) + unsure)
   whole = most + slow
-  intake = take_in(read_paste("le 1s 3s\n{least} {most} {whole}"), Map(), Map())
+  intake = intake_of("le 1s 3s\n{least} {most} {whole}")
   buckets = pool(intake.series(), TimeWindow { from: none, to: 0 })
   target = Target { share, limit: ms(2000) }
   said = percents_in(explain_verdict(target, buckets, Groups(intake, :nothing)))

@@ -7,11 +7,11 @@ import ./rules/helpers { ms }
 import ./rules/parts { alone }
 import ./rules/window { pool }
 import ./stages/fleet_helpers {
-  Fleet, Millis, Recorded, Server, all_along, buckets_of, intake_of, paste_of, placed_inside,
-  scrapes_of,
+  Fleet, Millis, Recorded, Server, all_along, buckets_of, paste_of, placed_inside, scrapes_of,
 }
 import ./stages/grouping { Grouping, Groups }
 import ./stages/sources { Choices, Intake, take_in }
+import ./tests/helpers/answer_helpers { intake_of }
 
 const groupings: List<Grouping> = [
   :server, :edges, :label("version"), :label("status"), :label("job"),

@@ -3,7 +3,7 @@ import test_tabs { BrowserTab, wait }
 
 import ./tests/helpers/csv_helpers { exact_csv }
 import ./tests/helpers/group_helpers { open_grouped, rows }
-import ./tests/helpers/page_helpers { ledger, outcome, paste_over, shown }
+import ./tests/helpers/page_helpers { ledger, open_with_one_target, outcome, paste_over, shown }
 
 with test_tabs
 
@@ -18,7 +18,7 @@ fn switched_off(tab: BrowserTab) -> Text {
 
 test "deleting a CSV that's switched off doesn't switch off the next" {
   set_time_limit(120s)
-  tab = open_grouped(small + slow + big, "Nothing")
+  tab = open_with_one_target(small + slow + big)
   tab.click("Include server 1")
   expect outcome(tab) == "11,000 | Missed" and switched_off(tab) == "500"
   paste_over(tab, slow + big)
@@ -27,7 +27,7 @@ test "deleting a CSV that's switched off doesn't switch off the next" {
 
 test "a CSV stays off when another is pasted above it, and when a count is corrected" {
   set_time_limit(120s)
-  tab = open_grouped(small + slow + big, "Nothing")
+  tab = open_with_one_target(small + slow + big)
   tab.click("Include server 1")
   paste_over(tab, exact_csv(100, 50, 50) + small + slow + big)
   expect outcome(tab) == "11,200 | Missed" and switched_off(tab) == "500"

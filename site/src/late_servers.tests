@@ -1,20 +1,15 @@
 // What the page shows when a server's first snapshot comes after the others'.
 import test_tabs { BrowserTab }
 
-import ./tests/helpers/page_helpers { ledger, open_with, shown, verdict }
+import ./tests/helpers/answer_helpers { late_warning }
+import ./tests/helpers/page_helpers { ledger, open_with, shown, verdict, warns_of }
 import ./tests/helpers/scrape_helpers { histogram, scrape_at, web_1, web_2 }
 
 with test_tabs
 
-fn warning(servers: Str) -> Text {
-  "Left out uploads that may belong in the window, since a server's first snapshot came after it opened: {servers}."
-}
-
-fn warns_of(tab: BrowserTab, servers: Str) -> Bool {
-  tab.click("Copy report")
-  shown(tab, ".caveat") == ["{warning(servers)} See the window"]
-    and tab.copied() is some(report)
-    and report.lines().has(warning(servers))
+fn warns_only_of_late(tab: BrowserTab, servers: Str) -> Bool {
+  warning = late_warning(servers)
+  warns_of(tab, warning) and shown(tab, ".caveat") == ["{warning} See the window"]
 }
 
 test "a server with one snapshot doesn't let the others' old uploads in" {
@@ -26,7 +21,7 @@ test "a server with one snapshot doesn't let the others' old uploads in" {
 
   expect shown(tab, ".scope") == ["14:00 to 14:05 · 2 servers"]
   expect ledger(tab)[..2] == ["Accepted", "100"] and verdict(tab).starts_with("Missed:")
-  expect warns_of(tab, "web-2 at 14:05 (5 uploads)")
+  expect warns_only_of_late(tab, "web-2 at 14:05 (5 uploads)")
   tab.type("Start of the window", "0")
   expect ledger(tab)[..2] == ["Accepted", "10,105"] and shown(tab, ".caveat") == []
 }
@@ -40,11 +35,11 @@ test "a late server's first uploads are warned of, while it's counted and they m
   )
 
   expect ledger(tab)[..2] == ["Accepted", "300"] and verdict(tab).starts_with("Met:")
-  expect warns_of(tab, "web-2 at 14:05 (200 uploads)")
+  expect warns_only_of_late(tab, "web-2 at 14:05 (200 uploads)")
   tab.click("Include web-2")
   expect shown(tab, ".caveat") == []
   tab.click("Include web-2")
-  expect warns_of(tab, "web-2 at 14:05 (200 uploads)")
+  expect warns_only_of_late(tab, "web-2 at 14:05 (200 uploads)")
   tab.type("Start of the window", "2")
   expect shown(tab, ".caveat") == []
 }

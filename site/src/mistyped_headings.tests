@@ -2,7 +2,6 @@
 import ./stages/sources { Intake }
 import ./tests/helpers/answer_helpers { intake_of, outcome_of }
 import ./tests/helpers/scrape_helpers { histogram, scrape_at }
-import ./work { Work }
 
 fn under(heading: Str) -> Intake {
   text = "server photo_web-1\n"
@@ -12,7 +11,7 @@ fn under(heading: Str) -> Intake {
     + scrape_at("14:06", [histogram("", "9000 9000 9010")])
     + scrape_at("14:10", [histogram("", "9100 9100 9110")])
 
-  intake_of(Work { text })
+  intake_of(text)
 }
 
 test "a mistyped heading is reported, and what's under it is left out" {

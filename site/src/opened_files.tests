@@ -1,24 +1,17 @@
 // What the page shows when several files are opened together.
-import test_tabs { BrowserTab, css, wait }
+import test_tabs { BrowserTab, wait }
 
+import ./tests/helpers/answer_helpers { late_warning }
 import ./tests/helpers/csv_helpers { exact_csv }
-import ./tests/helpers/group_helpers { open_grouped }
-import ./tests/helpers/page_helpers { outcome, paste_over, shown }
+import ./tests/helpers/page_helpers { drop_texts, open_with_one_target, outcome, paste_over, shown }
 import ./tests/helpers/scrape_helpers { histogram, scrape_at }
 
 with test_tabs
 
 fn open_files(texts: [Text]) -> BrowserTab {
-  tab = open_grouped("", "Nothing")
-  names = List.filled_by(texts.size, i => "{i}.txt")
-  for i, text in texts { tab.add_file(names[i], "text/plain", text.bytes) }
-  tab.drop_files(css(".editor"), names)
+  tab = open_with_one_target("")
+  drop_texts(tab, texts)
   tab
-}
-
-fn late_warning(server: Str) -> Text {
-  "Left out uploads that may belong in the window, since a server's first snapshot came after it "
-    + "opened: {server}. See the window"
 }
 
 const named = """
@@ -42,7 +35,8 @@ test "a file doesn't take the server of the one before it, even after a reload o
   set_time_limit(120s)
   tab = open_files(each<List<Text>>([named, unnamed], [unnamed, named]))
   expect outcome(tab) == "720 | Missed" and tab.is_visible("8 snapshots from 2 servers")
-  expect shown(tab, ".caveat") == [late_warning("server 1 at 14:20 (9,900 uploads)")]
+  expect shown(tab, ".caveat")
+    == [late_warning("server 1 at 14:20 (9,900 uploads)") + " See the window"]
   before = shown(tab, ".answer")
   wait(1s)
   tab.reload()
@@ -73,5 +67,6 @@ test "a CSV doesn't take the time of the file before it" {
   ])
 
   expect outcome(tab) == "100 | Met"
-  expect shown(tab, ".caveat") == [late_warning("server 1 at 14:05 (1,000 uploads)")]
+  expect shown(tab, ".caveat")
+    == [late_warning("server 1 at 14:05 (1,000 uploads)") + " See the window"]
 }

@@ -1,13 +1,11 @@
 // What the page shows when a scrape has histograms of other things than uploads.
 import json
-import test_tabs { BrowserTab, css, open_blank_tab, open_tab, wait }
+import test_tabs { BrowserTab, css, open_tab, wait }
 
-import ./tests/helpers/page_helpers { ledger, open_with, paste_over, shown, verdict }
-import ./tests/helpers/scrape_helpers { histogram, scrape_at, web_1, web_2 }
+import ./tests/helpers/page_helpers { ledger, open_saved, open_with, paste_over, shown, verdict }
+import ./tests/helpers/scrape_helpers { histogram, queries, scrape_at, web_1, web_2 }
 
 with test_tabs
-
-fn queries(counts: Str) -> Text { histogram(web_1, counts, name: "db_query_seconds") }
 
 fn whole_pages() -> Text {
   scrape_at("14:00", [histogram(web_1, "900 1000 1000"), queries("40000 50000 50000")])
@@ -148,10 +146,8 @@ test "on a phone, the question leads to the names" {
 
 test "work that was saved before there were ticks opens with its choices" {
   set_time_limit(120s)
-  tab = open_blank_tab()
   choices = `{"web-1 db_query_seconds/0/0.01 0.1":{"is_included":false}}`
-  tab.store(:local, "work", `{"text":` + json.encode(whole_pages()) + `,"choices":` + choices + "}")
-  tab.visit("/")
+  tab = open_saved(`{"text":` + json.encode(whole_pages()) + `,"choices":` + choices + "}")
   tab.click("db_query_seconds")
   expect not tab.is_checked("Include web-1 db_query_seconds")
 }

@@ -1,9 +1,12 @@
 // What the page shows when it's given its own CSVs.
-import test_tabs { BrowserTab, css }
+import test_tabs { BrowserTab }
 
+import ./tests/helpers/answer_helpers { late_warning }
 import ./tests/helpers/csv_helpers { csv_of, eu_rows, us_rows }
 import ./tests/helpers/group_helpers { from_zero, open_grouped, rows }
-import ./tests/helpers/page_helpers { ledger, paste_over, shown, warns_of }
+import ./tests/helpers/page_helpers {
+  drop_texts, ledger, open_with_one_target, paste_over, shown, warns_of,
+}
 
 with test_tabs
 
@@ -16,7 +19,7 @@ fn answer(tab: BrowserTab) -> Text {
 }
 
 test "an exact CSV is downloaded again just as it was pasted" {
-  tab = open_grouped(eu, "Nothing")
+  tab = open_with_one_target(eu)
   expect answer(tab) == "10,000 | between 1 s and 3 s | Met" and shown(tab, ".caveat") == []
   tab.click("Exact")
   tab.click("Download CSV")
@@ -37,16 +40,14 @@ test "two regions' CSVs give one answer, and each is a server that can be switch
 }
 
 test "CSVs can be opened as files, with Windows line endings and no names" {
-  tab = open_grouped("", "Nothing")
-  tab.add_file("eu.csv", "text/csv", csv_of(eu_rows).replace("\n", "\r\n").bytes)
-  tab.add_file("us.csv", "text/csv", csv_of(us_rows).replace("\n", "\r\n").bytes)
-  tab.drop_files(css(".editor"), ["eu.csv", "us.csv"])
+  tab = open_with_one_target("")
+  drop_texts(tab, [eu_rows, us_rows].map(it => csv_of(it).replace("\n", "\r\n")), as_csvs: true)
   expect answer(tab) == "10,100 | between 1 s and 3 s | Met" and shown(tab, ".caveat") == []
   expect shown(tab, ".sources .title b") == ["server 1", "server 2"]
 }
 
 test "a CSV's counts are separate even if they rise" {
-  tab = open_grouped(csv_of("0,0.5,10,10,10 0.5,3000,20,20,20 3000,inf,30,30,30"), "Nothing")
+  tab = open_with_one_target(csv_of("0,0.5,10,10,10 0.5,3000,20,20,20 3000,inf,30,30,30"))
   tab.type("Another percentile", "10")
   expect answer(tab) == "60 | 500 µs or less | Missed" and shown(tab, ".caveat") == []
   expect tab.is_visible("Nothing to check")
@@ -61,20 +62,15 @@ test "a damaged CSV is left out whole" {
     "0,inf,7,7,7",
   )
 
-  tab = open_grouped("server eu\n{csv_of(damaged)}{us}", "Nothing")
+  tab = open_with_one_target("server eu\n{csv_of(damaged)}{us}")
   expect answer(tab) == "100 | over 2 s | Can't tell"
   expect shown(tab, ".caveat") == ["Left out 1 part of the paste. See why"]
 }
 
 test "beside scrapes, a CSV is a late server until the window is opened to the start" {
-  tab = open_grouped(eu + from_zero([(`instance="web-3"`, "60 80 100")]), "Nothing")
+  tab = open_with_one_target(eu + from_zero([(`instance="web-3"`, "60 80 100")]))
   expect answer(tab) == "100 | over 3 s | Missed"
-  expect warns_of(
-    tab,
-    "Left out uploads that may belong in the window, since a server's first snapshot came after it "
-      + "opened: eu at 14:05 (10,000 uploads).",
-  )
-
+  expect warns_of(tab, late_warning("eu at 14:05 (10,000 uploads)"))
   tab.type("Start of the window", "0")
   expect answer(tab) == "10,100 | between 1 s and 3 s | Met" and shown(tab, ".caveat") == []
 }
@@ -86,7 +82,7 @@ fn joined_warning(servers: Str) -> Text {
 
 test "a download's estimates don't settle a target that its own paste couldn't" {
   // The 12 slow uploads might all have taken 4 s, but the estimates put four of them within 2 s.
-  tab = open_grouped("server eu\nle 1s 4s\n988 1000 1000", "Nothing")
+  tab = open_with_one_target("server eu\nle 1s 4s\n988 1000 1000")
   expect answer(tab) == "1,000 | between 1 s and 4 s | Can't tell"
   tab.click("Download CSV")
   download = tab.downloads()[0].text()
@@ -112,7 +108,7 @@ test "a CSV that's all estimates keeps its uploads, which could have taken any t
 
 test "a download that lost its last digit is reported, and gives no verdict" {
   whole = csv_of("0,1000,9860,9860,9860 1000,2000,40,0,120 2000,inf,100,20,140")
-  tab = open_grouped(whole, "Nothing")
+  tab = open_with_one_target(whole)
   expect answer(tab) == "10,000 | over 1 s | Can't tell"
   paste_over(tab, whole.trim_suffix("0\n"))
   expect shown(tab, ".targets .badge") == [] and shown(tab, ".problems b") == ["Line 4:"]

@@ -2,7 +2,7 @@
 import test_tabs
 
 import ./tests/helpers/page_helpers { ledger, open_with, shown, verdict, warns_of }
-import ./tests/helpers/scrape_helpers { histogram, scrape_at, statuses, web_1 }
+import ./tests/helpers/scrape_helpers { histogram, queries, scrape_at, statuses, web_1 }
 
 with test_tabs
 
@@ -33,11 +33,10 @@ test "a busy histogram that comes back after a small one's reset is questioned" 
 
 test "uploads whose page was fetched a second after another are questioned" {
   set_time_limit(120s)
-  queries = histogram(web_1, "4 5 5", name: "db_query_seconds")
   tab = open_with(
-    scrape_at("14:00:00", [queries])
+    scrape_at("14:00:00", [queries("4 5 5")])
       + scrape_at("14:00:01", [histogram(web_1, "9000 10000 10000")])
-      + scrape_at("14:05:00", [queries])
+      + scrape_at("14:05:00", [queries("4 5 5")])
       + scrape_at("14:05:01", [histogram(web_1, "9060 10080 10100")])
   )
 

@@ -7,8 +7,8 @@ import ./rules/grid { Grid, safe_edges }
 import ./rules/helpers { SmallBucket, ms, small_buckets }
 import ./rules/merge { merge }
 import ./rules/window { pool }
-import ./stages/sources { take_in }
 import ./stages/stops { usual_stretch }
+import ./tests/helpers/answer_helpers { intake_of }
 import ./tests/helpers/csv_helpers { csv_of }
 import ./tests/helpers/scrape_helpers { histogram, scrape_at }
 
@@ -23,7 +23,7 @@ fn Region.download(self) -> Text {
 }
 
 fn accepted(text: Str) -> List<Bucket> {
-  intake = take_in(read_paste(text), Map(), Map())
+  intake = intake_of(text)
   expect intake.guesses() == 0
   pool(intake.series(), usual_stretch(intake.sources).window())
 }
@@ -139,7 +139,7 @@ test "wherever a CSV is in a paste, it has the server, time and steps that its t
   pieces: Pieces,
 ) {
   [ours, retyped] = [false, true].map(as_table => {
-    take_in(read_paste(pieces.map(piece => piece.write(as_table)).join("")), Map(), Map())
+    intake_of(pieces.map(piece => piece.write(as_table)).join(""))
   }) else never
 
   expect ours.servers == retyped.servers and ours.series() == retyped.series()

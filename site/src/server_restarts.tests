@@ -2,7 +2,7 @@
 import test_tabs
 
 import ./tests/helpers/page_helpers { ledger, open_with, shown, verdict }
-import ./tests/helpers/scrape_helpers { histogram, scrape_at, statuses, web_1, web_2 }
+import ./tests/helpers/scrape_helpers { histogram, queries, scrape_at, statuses, web_1, web_2 }
 
 with test_tabs
 
@@ -75,12 +75,11 @@ test "a small label that was reset doesn't bring in the busy one's old uploads" 
 
 test "an unticked name never shows a restart" {
   set_time_limit(120s)
-  name = "db_query_seconds"
   tab = open_with(
     scrape_at("14:00", [histogram(web_1, "900 1000 1000")])
-      + histogram(web_1, "40000 50000 50000", name: name)
+      + queries("40000 50000 50000")
       + scrape_at("14:05", [histogram(web_1, "990 1100 1100")])
-      + histogram(web_1, "400 500 500", name: name)
+      + queries("400 500 500")
   )
 
   tab.click("upload_seconds")
@@ -89,10 +88,9 @@ test "an unticked name never shows a restart" {
 
 test "a scrape with only an unticked name doesn't turn a miss into a false “Met”" {
   set_time_limit(120s)
-  queries = histogram(web_1, "1 2 3", name: "db_query_seconds")
   tab = open_with(
-    scrape_at("14:00", statuses(web_1, "9000 10000 10000", "0 0 20") + [queries])
-      + scrape_at("14:05", [queries])
+    scrape_at("14:00", statuses(web_1, "9000 10000 10000", "0 0 20") + [queries("1 2 3")])
+      + scrape_at("14:05", [queries("1 2 3")])
       + scrape_at("14:10", statuses(web_1, "9090 10100 10100", "0 0 3"))
   )
 

@@ -3,9 +3,8 @@ import test_tabs
 
 import ./stages/recognize { Counting }
 import ./stages/sources { Choices, Intake }
-import ./tests/helpers/answer_helpers { intake_of, outcome_of, warnings_of }
-import ./tests/helpers/group_helpers { open_grouped }
-import ./tests/helpers/page_helpers { outcome, shown }
+import ./tests/helpers/answer_helpers { intake_of, late_warning, outcome_of, warnings_of }
+import ./tests/helpers/page_helpers { open_with_one_target, outcome, shown }
 import ./tests/helpers/scrape_helpers { histogram, scrape_at, web_1 }
 import ./work { Work }
 
@@ -23,19 +22,18 @@ fn restarts_in(intake: Intake) -> Int {
 }
 
 test "a table of counts per interval is a histogram of its own, whatever its edges" {
-  intake = intake_of(Work { text: scrapes + table_of(each(500, 1000), intervals) })
+  intake = intake_of(scrapes + table_of(each(500, 1000), intervals))
   expect outcome_of(intake) == "350 | Missed"
   expect intake.sources.size == 2 and restarts_in(intake) == 0
   expect warnings_of(intake) == [
     "Uploads may be counted twice, since a table overlaps its server's scrapes: web-1.",
-    "Left out uploads that may belong in the window, since a server's first snapshot came after it "
-      + "opened: web-1 at 14:00 (50 uploads).",
+    late_warning("web-1 at 14:00 (50 uploads)"),
   ]
 }
 
 test "with the table switched off, the scrapes answer by themselves" with test_tabs {
   set_time_limit(120s)
-  tab = open_grouped(scrapes + table_of(500, intervals), "Nothing")
+  tab = open_with_one_target(scrapes + table_of(500, intervals))
   expect outcome(tab) == "350 | Missed" and tab.is_visible("0 restarts")
   expect shown(tab, ".sources .title b") == ["web-1", "web-1 (table)"]
   tab.click("Include web-1 (table)")
@@ -56,7 +54,7 @@ fn outline(intake: Intake) -> List<Text> {
 const running = "14:00 20040 9 1\n14:05 20078 10 2\n14:10 20119 11 3\n"
 
 test "a table of running totals still carries on from one scrape to the next" {
-  expect outline(intake_of(Work { text: scrapes + table_of(1000, running) })) == [
+  expect outline(intake_of(scrapes + table_of(1000, running))) == [
     "web-1 (edges 1) = ?: 20000",
     "web-1 (edges 2) = 55: 50, 60: 40, 65: 43",
     "web-1 (edges 3) = 70: 67",
@@ -64,7 +62,7 @@ test "a table of running totals still carries on from one scrape to the next" {
 }
 
 test "a lone row is set apart if it's less than the scrape before it, with the same edges" {
-  expect outline(intake_of(Work { text: scrapes + table_of(1000, "14:00 40 9 1\n") }))
+  expect outline(intake_of(scrapes + table_of(1000, "14:00 40 9 1\n")))
     == ["web-1 = ?: 20000, 55: 200", "web-1 (table) = ?: 50"]
 }
 
@@ -73,13 +71,13 @@ test "clear running totals aren't set apart for one row that follows a restart" 
     + table_of(1000, running + "14:12 20150 11 3\n14:14 5 1 0\n")
     + scrape_at("14:13", [histogram(web_1, "20160 20171 20174")])
     + scrape_at("14:20", [histogram(web_1, "9 10 10")])
-  expect intake_of(Work { text }).sources.all(it => it.name.starts_with("web-1 (edges"))
+  expect intake_of(text).sources.all(it => it.name.starts_with("web-1 (edges"))
 }
 
 test "a table of counts per interval that's before or after all the scrapes stays with them" {
   before = table_of(500, "13:00 40 9 1\n13:05 38 10 2\n")
   after = table_of(500, "14:25 40 9 1\n14:30 38 10 2\n")
-  expect outline(intake_of(Work { text: before + scrapes + after })) == [
+  expect outline(intake_of(before + scrapes + after)) == [
     "web-1 (edges 1) = ?: 50, 0: 50",
     "web-1 (edges 2) = 5: 20000, 55: 200",
     "web-1 (edges 3) = 80: 50, 85: 50",
@@ -90,7 +88,7 @@ test "running totals still lead on to the scrapes, beside a table that's set apa
   first_edge = each(500, 1000)
   text =
     table_of(1000, "13:00 19000 0 0\n13:05 19500 0 0\n") + scrapes + table_of(first_edge, intervals)
-  expect outline(intake_of(Work { text })) == [
+  expect outline(intake_of(text)) == [
     "web-1 (old) = ?: 19000, 0: 500",
     "web-1 (new) = 5: 500, 55: 200",
     "web-1 (table) = ?: 50, 60: 50, 65: 50, 70: 50",
@@ -107,7 +105,7 @@ test "a table is set apart whole, however its rows are spread over headings and 
 
   middle =
     ["14:02", "14:10", "14:12"].map(at => scrape_at(at, [histogram(web_1, "20100 20100 20100")]))
-  intake = intake_of(Work { text: scrapes + middle.join("") + tables })
+  intake = intake_of(scrapes + middle.join("") + tables)
   expect intake.problems == []
     and outline(intake) == [
       "web-1 = ?: 20000, 55: 100, 62: 0, 70: 0, 72: 100",
@@ -116,7 +114,7 @@ test "a table is set apart whole, however its rows are spread over headings and 
 }
 
 fn choose(edit work: Work, name: Str, chosen: Choices) {
-  card = intake_of(work).sources.first_where(it => it.name == name) else panic("it has a card")
+  card = work.intake().sources.first_where(it => it.name == name) else panic("it has a card")
   work.choices[card.id] = chosen
 }
 
@@ -125,13 +123,13 @@ test "saying how a table counts moves it in or out, and each card keeps its own 
     text: scrapes + table_of(500, "14:00 40 9 1\n") + table_of(1000, "14:25 1 1 1\n"),
   }
 
-  before = outline(intake_of(work))
+  before = outline(work.intake())
   choose(edit work, "web-1 (edges 4)", Choices { is_included: false })
   choose(edit work, "web-1 (edges 2)", Choices { counting: :per_interval })
-  expect intake_of(work).sources.map(it => (Text(it.name), it.series.is_included))
+  expect work.intake().sources.map(it => (Text(it.name), it.series.is_included))
     == [("web-1 (old)", true), ("web-1 (new)", false), ("web-1 (table)", true)]
 
   choose(edit work, "web-1 (table)", Choices { counting: each<Counting?>(:running, none) })
-  expect outline(intake_of(work)) == before
-  expect intake_of(work).series().map(it => it.is_included) == [true, true, true, false]
+  expect outline(work.intake()) == before
+  expect work.intake().series().map(it => it.is_included) == [true, true, true, false]
 }

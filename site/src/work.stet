@@ -8,7 +8,7 @@ import ./rules/selection { Ticks }
 import ./stages/common_edges { GridKind }
 import ./stages/ends { Ends, PasteTimes }
 import ./stages/grouping { Grouping, Picked }
-import ./stages/sources { Choices, take_in }
+import ./stages/sources { Choices, Intake, take_in }
 import ./stages/stops { Stretch }
 
 pub data Work {
@@ -46,11 +46,13 @@ pub fn Work.grouped_by(take self, grouping: Grouping) -> Work {
   Work { ..self, grouping, baseline: none, shown: none }
 }
 
+pub fn Work.intake(self) -> Intake { take_in(read_paste(@text), @choices, @ticks) }
+
 // An earlier version's window opens as it was last shown. It only held while the snapshots had the
 // times that it was chosen among.
 pub fn Work.brought_up_to_date(take self) -> Work {
   chosen = @stretch.take() else return self
-  times = PasteTimes(take_in(read_paste(@text), @choices, @ticks).sources)
+  times = PasteTimes(@intake().sources)
   if chosen.times == times.usual.times {
     @ends = Ends {}.moved_to(times, chosen.first, chosen.last)
   }

@@ -1,5 +1,6 @@
 // The window's ends are moved, and the paste is edited, in any order.
-import ./tests/helpers/scrape_helpers { histogram, scrape_at, web_1 }
+import ./tests/helpers/answer_helpers { intake_of }
+import ./tests/helpers/scrape_helpers { queries, scrape_at }
 
 // Since the first hour that a snapshot can have, which may be on the day before the others.
 type Hour = Int where 0 <= it <= 11
@@ -15,9 +16,7 @@ fn table_of(hours: [Int], has_dates: Bool) -> Text {
   "le 1s\n{rows.join("")}"
 }
 
-fn times_of(work: Work) -> PasteTimes {
-  PasteTimes(take_in(read_paste(work.text), Map(), Map()).sources)
-}
+fn times_of(work: Work) -> PasteTimes { PasteTimes(work.intake().sources) }
 
 // What the engineer has pasted and moved, in real hours. "The start" is -1.
 data Truth { hours: List<Int> = [], start: Int? = none, end: Int? = none }
@@ -103,11 +102,10 @@ test "a moved end that's left on the day before a paste with no dates has no dat
 }
 
 test "a moved end finds its date, though only an unticked name was scraped on the first day" {
-  text = scrape_at("23:55", [histogram(web_1, "1 1 1", name: "db_query_seconds")])
-    + "server a\nle 1s\n0:00 1 1\n0:05 2 2\n0:10 3 3"
+  text = scrape_at("23:55", [queries("1 1 1")]) + "server a\nle 1s\n0:00 1 1\n0:05 2 2\n0:10 3 3"
   ticks: Ticks = Map.of_pairs([("db_query_seconds", false)])
   (before, after) = (text, text.replace("0:10", "2027-01-09T00:10"))
-  ends = Ends {}.moved_to(PasteTimes(take_in(read_paste(before), Map(), ticks).sources), 2, 3)
-  expect ends.stretch_in(PasteTimes(take_in(read_paste(after), Map(), ticks).sources)).text()
+  ends = Ends {}.moved_to(PasteTimes(intake_of(before, ticks: ticks).sources), 2, 3)
+  expect ends.stretch_in(PasteTimes(intake_of(after, ticks: ticks).sources)).text()
     == "00:05 to 00:10 UTC"
 }

@@ -1,17 +1,8 @@
 import ../tests/helpers/csv_helpers { csv_of, eu_rows, us_rows }
+import ../tests/helpers/reading_helpers { counts_read, problem_lines, problems_in }
 import ../tests/helpers/scrape_helpers { histogram, scrape_at, web_1 }
 import ./paste { read_paste }
 import ./snapshot { Snapshot }
-
-fn problems(text: Str) -> List<Text> {
-  read_paste(text).problems.map(it => "{it.line}: {it.message}")
-}
-
-fn problem_lines(text: Str) -> List<Int> { read_paste(text).problems.map(it => it.line) }
-
-fn counted(text: Str) -> List<Text> {
-  read_paste(text).snapshots.map(it => "{it.server}: {it.counts.map(n => "{n}").join(" ")}")
-}
 
 const unfinished = csv_of("0,1000,9000,9000,9000")
 
@@ -38,7 +29,7 @@ test "a CSV is one snapshot, however it's spaced" {
 }
 
 test "CSVs are numbered along with the unnamed tables, even if they're damaged" {
-  expect counted("edges 1\n1 2\n{csv_of(eu_rows)}{unfinished}{csv_of(us_rows)}edges 1\n3 4")
+  expect counts_read("edges 1\n1 2\n{csv_of(eu_rows)}{unfinished}{csv_of(us_rows)}edges 1\n3 4")
     == ["server 1: 1 2", "server 2: 9000 1000 0", "server 4: 60 20 20", "server 5: 3 4"]
 }
 
@@ -79,8 +70,8 @@ test "a damaged CSV is reported once, and the next one is read" {
   )
 
   text = "server us\n" + csv_of(rows) + csv_of(us_rows)
-  expect problems(text) == ["{problem} The whole CSV is left out."]
-  expect counted(text) == ["us: 60 20 20"]
+  expect problems_in(text) == ["{problem} The whole CSV is left out."]
+  expect counts_read(text) == ["us: 60 20 20"]
 }
 
 test "a CSV that contradicts itself is reported at a row that's out of bounds, or else a lone estimate" {
@@ -94,7 +85,7 @@ test "a CSV that contradicts itself is reported at a row that's out of bounds, o
   )
 
   text = csv_of(eu_rows) + csv_of(rows)
-  expect problem_lines(text) == [line] and counted(text) == ["server 1: 9000 1000 0"]
+  expect problem_lines(text) == [line] and counts_read(text) == ["server 1: 9000 1000 0"]
 }
 
 test "whatever cuts a CSV short is read as usual" {
@@ -106,30 +97,30 @@ test "whatever cuts a CSV short is read as usual" {
   )
 
   text = "server eu\n{unfinished}{next}"
-  expect problem_lines(text) == [2] and counted(text) == [snapshot]
+  expect problem_lines(text) == [2] and counts_read(text) == [snapshot]
 }
 
 test "a CSV's rows are never taken for those of the table above it" {
   above = "edges 1 2 3 4\n1 2 3 4 5\n"
-  expect counted(above + csv_of("0,1,5,5,5 2,inf,5,5,5 1,2,5,5,5")) == ["server 1: 1 2 3 4 5"]
+  expect counts_read(above + csv_of("0,1,5,5,5 2,inf,5,5,5 1,2,5,5,5")) == ["server 1: 1 2 3 4 5"]
 
   text = above + csv_of("{us_rows} 1,2,3,4,5")
-  expect counted(text) == ["server 1: 1 2 3 4 5", "server 2: 60 20 20"]
+  expect counts_read(text) == ["server 1: 1 2 3 4 5", "server 2: 60 20 20"]
   expect problem_lines(text) == [7]
 }
 
 test "a mistyped server line after a CSV doesn't give the next one to the wrong server" {
   rest = "sever us\n{csv_of(us_rows)}server asia\n{csv_of(us_rows)}"
-  expect counted("server eu\n{csv_of(eu_rows)}{rest}") == ["eu: 9000 1000 0", "asia: 60 20 20"]
-  expect counted("server eu\n{unfinished}{rest}") == ["asia: 60 20 20"]
-  expect problems("server eu\n{unfinished}{rest}") == [
+  expect counts_read("server eu\n{csv_of(eu_rows)}{rest}") == ["eu: 9000 1000 0", "asia: 60 20 20"]
+  expect counts_read("server eu\n{unfinished}{rest}") == ["asia: 60 20 20"]
+  expect problems_in("server eu\n{unfinished}{rest}") == [
     "4: This row has 1 cell but needs 5. The whole CSV is left out. All that's under it is left out, as far as the next “server” line.",
   ]
 }
 
 test "a prompt leaves out a CSV just where it would a table" {
   text = "server eu\n$ cat eu.csv\n{csv_of(eu_rows)}$ cat us.csv\n{csv_of(us_rows)}"
-  expect counted(text) == ["eu: 9000 1000 0"] and problem_lines(text) == [2, 7]
+  expect counts_read(text) == ["eu: 9000 1000 0"] and problem_lines(text) == [2, 7]
 }
 
 test "a damaged bucket's line after an unfinished CSV is still a lost line" {

@@ -1,10 +1,5 @@
+import ../tests/helpers/reading_helpers { counts_read, problem_lines }
 import ../tests/helpers/scrape_helpers { histogram, scrape_at, web_1 }
-
-fn problem_lines(text: Str) -> List<Int> { read_paste(text).problems.map(it => it.line) }
-
-fn rows(text: Str) -> List<Text> {
-  read_paste(text).snapshots.map(it => "{it.server}: {it.counts.map(n => "{n}").join(" ")}")
-}
 
 test "a table is read with its server, edges, unit and times" {
   paste = read_paste("# A note\nserver eu 1\nedges ms 100 250 inf\n\n14:05 1 2 3 restart # why")
@@ -29,26 +24,26 @@ test "a spreadsheet's header can have a unit on each edge, and leave out inf" {
 }
 
 test "tables with no name aren't taken for the same server" {
-  expect rows("edges 1\n1 2\nedges 2\n3 4") == ["server 1: 1 2", "server 2: 3 4"]
+  expect counts_read("edges 1\n1 2\nedges 2\n3 4") == ["server 1: 1 2", "server 2: 3 4"]
 }
 
 test "a bad row is reported, and the others are kept" {
   text = "server a\nedges 1 inf\n14:00 1\n14:01 1 x\n25:00 1 2\n14:03 1 -2\n14:04 5 6"
   expect problem_lines(text) == [3, 4, 5, 6]
-  expect rows(text) == ["a: 5 6"]
+  expect counts_read(text) == ["a: 5 6"]
 }
 
 test "rows under a broken heading don't go to the one before it" {
   heading = each("edges 5 3", "edges 1s 5", "edges ms", "sever b", "server_b eu")
   text = "server a\nedges 1 2\n14:00 1 2 3\n{heading}\n14:05 4 5 6"
   expect problem_lines(text) == [4]
-  expect rows(text) == ["a: 1 2 3"]
+  expect counts_read(text) == ["a: 1 2 3"]
 }
 
 test "a table under a mistyped server line doesn't go to the server before it" {
   text = "server a\nedges 1\n14:00 1 2\nsever b\nedges 1\n14:05 3 4\nserver c\nedges 1\n14:05 5 6"
   expect problem_lines(text) == [4]
-  expect rows(text) == ["a: 1 2", "c: 5 6"]
+  expect counts_read(text) == ["a: 1 2", "c: 5 6"]
 }
 
 test "a scrape under a stray line isn't counted as a second server" {
@@ -58,7 +53,7 @@ test "a scrape under a stray line isn't counted as a second server" {
     + scrape_at("14:05", [histogram("", "4 5 6")])
 
   expect problem_lines(text) == [6]
-  expect rows(text) == ["a: 1 2 3"]
+  expect counts_read(text) == ["a: 1 2 3"]
 }
 
 test "a server line and an instance label that agree name one server" {
@@ -66,7 +61,7 @@ test "a server line and an instance label that agree name one server" {
     + "server web-1\n"
     + scrape_at("14:05", [histogram(web_1, "4 5 6")])
 
-  expect rows(text) == ["web-1: 1 2 3", "web-1: 4 5 6"]
+  expect counts_read(text) == ["web-1: 1 2 3", "web-1: 4 5 6"]
 }
 
 test "a new server needs its own edges" {
@@ -94,19 +89,19 @@ fn session(second: Str) -> Text {
 test "the scrapes after a shell's prompt are read, under the server line in force" {
   text = session(each(prompt, "$ curl localhost/metrics\n", "[ann@box ~]$\n", "box ~ $ ./scrape\n"))
   expect problem_lines(text) == [3, 8, 13]
-  expect rows(text)
+  expect counts_read(text)
     == ["web-1: 9000 10000 10000", "web-1: 9090 10100 10100", "web-1: 9150 10180 10200"]
 }
 
 test "any other stray line leaves out all that follows, even after a later prompt" {
   text = session(each("sever web-2\n", "sever $web\n", "sever web-2 # costs 5$\n"))
-  expect problem_lines(text) == [3, 8, 13] and rows(text) == ["web-1: 9000 10000 10000"]
+  expect problem_lines(text) == [3, 8, 13] and counts_read(text) == ["web-1: 9000 10000 10000"]
 }
 
 test "a table after a prompt is left out as far as the next server line, and the scrapes aren't" {
   text =
     session(prompt + each("le 1s\n", "") + "14:01 1 2\n") + "server b\n{prompt}le 1s\n14:00 3 4"
-  expect rows(text)[1..] == ["web-1: 9090 10100 10100", "web-1: 9150 10180 10200", "b: 3 4"]
+  expect counts_read(text)[1..] == ["web-1: 9090 10100 10100", "web-1: 9150 10180 10200", "b: 3 4"]
 }
 
 test "a bucket's line after a prompt is a lost line, but its name in a command isn't" {

@@ -1,3 +1,4 @@
+import ../tests/helpers/reading_helpers { problem_lines }
 import ./paste { read_paste }
 
 fn scrape(name: Str, labels: Str, counts: (Int, Int)) -> Text {
@@ -5,8 +6,6 @@ fn scrape(name: Str, labels: Str, counts: (Int, Int)) -> Text {
 }
 
 fn servers(text: Str) -> List<Text> { read_paste(text).snapshots.map(it => it.server) }
-
-fn problem_lines(text: Str) -> List<Int> { read_paste(text).problems.map(it => it.line) }
 
 test "a /metrics page is read, whatever else is on it" {
   paste = read_paste("""

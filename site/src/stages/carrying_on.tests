@@ -47,7 +47,7 @@ fn spaced(numbers: [Int]) -> Text { numbers.map(it => "{it}").join(" ") }
 
 // The engineer has put right any wrong guesses. A table that was guessed to be per interval has one
 // card at first, and may have several once it's back among the scrapes.
-fn intake_of(minutes: [Minute]) -> Intake {
+fn corrected_intake(minutes: [Minute]) -> Intake {
   paste = read_paste(List.filled_by(minutes.size, i => snapshot_of(minutes[..i + 1])).join(""))
   truth = Choices { unit: :seconds, shape: :separate, counting: :running }
   var choices = Map<Text, Choices>()
@@ -59,7 +59,7 @@ fn intake_of(minutes: [Minute]) -> Intake {
 }
 
 test "however running totals are written, each upload is accepted once" (minutes: Minutes) {
-  intake = intake_of(minutes.map(it => Minute { ..it, slip: none }))
+  intake = corrected_intake(minutes.map(it => Minute { ..it, slip: none }))
   stretch = usual_stretch(intake.sources)
   accepted = pool(intake.series(), stretch.window())
   by_bucket = [0, 1000, 3000].map(low => accepted.filter(it => it.span.low == ms(low)))
@@ -68,7 +68,7 @@ test "however running totals are written, each upload is accepted once" (minutes
 }
 
 test "a slip in the edges never has an upload counted twice without a warning" (minutes: Minutes) {
-  intake = intake_of(minutes)
+  intake = corrected_intake(minutes)
   counted = intake.series().sum(series => series.steps.sum(step => step.total()))
   is_warned = caveats(intake, usual_stretch(intake.sources)).any(it => it.concern == :odd_restart)
   expect is_warned == (counted > counts_in(minutes).sum()) or (is_warned and intake.problems != [])

@@ -8,12 +8,12 @@ import ../rules/grid { every_edge, round_edges }
 import ../rules/helpers { ms }
 import ../rules/merge { combine }
 import ../rules/window { TimeWindow, tally }
+import ../tests/helpers/answer_helpers { intake_of }
 import ./fleet_helpers {
-  Fleet, Interval, Intervals, Millis, Minute, Naming, Scraped, Server, Status, Upload, accepted,
-  all_along, buckets_of, clock, intake_of, paste_of, paste_with, placed_inside, scrapes_of,
-  windows_of,
+  Fleet, Interval, Millis, Minute, Naming, Scraped, Server, Status, Upload, accepted, all_along,
+  buckets_of, clock, paste_of, paste_with, placed_inside, scrapes_of, windows_of,
 }
-import ./plain_rules { outcome_of, plain_outcome }
+import ./plain_rules { pipeline_outcome, plain_outcome }
 import ./sources { Choices, Intake, take_in }
 import ./stops { usual_stretch }
 
@@ -75,7 +75,7 @@ test "a crash loop loses no uploads, and isn't taken for a slip" (
 // Only new edges and steps that outgrew a scrape are questioned, and the plain rules say which.
 fn questions_only_the_doubtful(intake: Intake, fleet: [Server]) -> Bool {
   scrapes = scrapes_of(fleet)
-  outcome_of(intake) == plain_outcome(scrapes, scrapes.map(it => Text(it.metric)))
+  pipeline_outcome(intake) == plain_outcome(scrapes, scrapes.map(it => Text(it.metric)))
     and intake.sources.all(
       source => source.series.steps.all(
         step => step.kind == :new_edges
@@ -271,9 +271,9 @@ test "ticking the others too moves their counts out of that heading, and loses n
   all = take_in(paste, Map(), Map.of(paste.metrics, name => (name, true)))
   expect steps_in(mixed).sum(step => step.total())
     == fleet.sum(server => server.intervals.sum(it => it.uploads.size))
-  expect outcome_of(mixed)
+  expect pipeline_outcome(mixed)
     == plain_outcome(scrapes, paste.metrics.filter(name => name.starts_with("upload")))
-  expect outcome_of(all) == plain_outcome(scrapes, paste.metrics)
+  expect pipeline_outcome(all) == plain_outcome(scrapes, paste.metrics)
   (before, after) = (steps_in(mixed) + mixed.unticked, steps_in(all))
   expect after.map(step => step.to).sorted() == before.map(step => step.to).sorted()
 

@@ -1,9 +1,8 @@
 // Simulates scraped servers whose uploads' real times are known, and writes out their scrapes.
-import ../reading/paste { read_paste }
 import ../rules/bucket { forever }
 import ../rules/counters { Seconds }
 import ../rules/window { TimeWindow, pool }
-import ./sources { Intake, take_in }
+import ./sources { Intake }
 
 pub type Millis = Int where 1 <= it <= 30
 pub type Minute = Int where 0 <= it <= 2
@@ -159,8 +158,6 @@ pub fn paste_with(all: [Scraped], lines_of: fn(Scraped) -> List<Text>) -> Text {
 pub fn paste_of(all: [Scraped]) -> Text { paste_with(all, it => it.lines()) }
 
 pub fn clock(at: Seconds) -> Text { "00:{(at / 60).zero_pad(2)}:{(at % 60).zero_pad(2)}" }
-
-pub fn intake_of(text: Str) -> Intake { take_in(read_paste(text), Map(), Map()) }
 
 pub const all_along = TimeWindow { from: 0, to: 3600 }
 

@@ -1,5 +1,5 @@
+import ../tests/helpers/answer_helpers { intake_of }
 import ../tests/helpers/scrape_helpers { histogram, scrape_at, statuses, web_1, web_2 }
-import ./fleet_helpers { intake_of }
 
 // Each group's name, and then its sources'.
 fn grouped(text: Str, grouping: Grouping) -> List<Text> {

@@ -38,10 +38,10 @@ fn Server.has_row_between_scrapes(self) -> Bool {
 // If the table has a card, the engineer says on one of them that it's per interval.
 fn told(text: Str, pick: u8) -> Intake? {
   var work = Work { text }
-  cards = intake_of(work).sources.filter(source => source.metric is none)
+  cards = work.intake().sources.filter(source => source.metric is none)
   if cards.is_empty() { return none }
   work.choices[cards[Int(pick) % cards.size].id] = Choices { counting: :per_interval }
-  intake_of(work)
+  work.intake()
 }
 
 fn is_alike(intake: Intake, labeled: Intake) -> Bool {
@@ -54,7 +54,7 @@ test "a table that's per interval counts just as it does beside scrapes with a s
 ) {
   if not server.has_row_between_scrapes() { return }
   (plain, labeled) = (server.write(web_1), server.write(web_1 + `,status="200"`))
-  (recognized, wanted) = (intake_of(Work { text: plain }), intake_of(Work { text: labeled }))
+  (recognized, wanted) = (intake_of(plain), intake_of(labeled))
   if wanted.sources.any(it => it.counting.value == :per_interval)
       or (wanted.sources.any(it => it.counting.basis == :guess)
         and recognized.sources.any(it => it.counting.value == :per_interval)) {

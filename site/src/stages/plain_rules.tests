@@ -1,8 +1,8 @@
 // README.md's rules for scraped histograms, written slowly and plainly from its words. It shares no
 // code with the pipeline, so that one slip can't change both.
-import ../reading/paste { read_paste }
+import ../tests/helpers/answer_helpers { intake_of }
 import ./fleet_helpers { Scraped, paste_of }
-import ./sources { Intake, take_in }
+import ./sources { Intake }
 
 // When it ends, when it begins or else -1, and each bucket's count.
 type PlainStep = (Int, Int, List<Int>)
@@ -11,7 +11,7 @@ type PlainStep = (Int, Int, List<Int>)
 // the ledger's count for unticked names.
 pub data Outcome { steps: List<PlainStep>, questioned: List<Int>, unticked: Int }
 
-pub fn outcome_of(intake: Intake) -> Outcome {
+pub fn pipeline_outcome(intake: Intake) -> Outcome {
   steps = intake.series().flat_map(series => series.steps)
   Outcome {
     steps: steps.map(it => (it.to, it.from else -1, it.counts.map(count => Int(count)))).sorted(),
@@ -177,10 +177,10 @@ test "any scrapes give the steps that the plain rules do, in whichever order the
     Map.of_pairs([("upload_seconds", true), ("query_seconds", counts_queries)])
   ticked = ticks.keys().filter(name => ticks[name])
   for pasted in [all, all.reversed(), all.sorted_by(it => it.labels[..])] {
-    intake = take_in(read_paste(paste_of(pasted)), Map(), ticks)
-    expect intake.problems == [] and outcome_of(intake) == plain_outcome(pasted, ticked)
+    intake = intake_of(paste_of(pasted), ticks: ticks)
+    expect intake.problems == [] and pipeline_outcome(intake) == plain_outcome(pasted, ticked)
 
     // The order can raise a warning, but that changes no step.
-    expect outcome_of(intake).steps == plain_outcome(all, ticked).steps
+    expect pipeline_outcome(intake).steps == plain_outcome(all, ticked).steps
   }
 }

@@ -1,18 +1,14 @@
-import ../reading/paste { read_paste }
 import ../rules/counters { StepKind }
-import ../tests/helpers/scrape_helpers { histogram, scrape_at, statuses, web_1 }
-import ./sources { Intake, take_in }
+import ../tests/helpers/answer_helpers { intake_of, uploads_ticked }
+import ../tests/helpers/scrape_helpers { histogram, queries, scrape_at, statuses, web_1 }
 
 const ok = web_1 + `,status="200"`
 const timed_out = web_1 + `,status="504"`
 
-fn intake_of(text: Str) -> Intake {
-  take_in(read_paste(text), Map(), Map.of_pairs([("upload_seconds", true)]))
-}
-
 // The kind and the total of each step after the first, for the source with this name.
 fn steps_of(name: Str, text: Str) -> List<(StepKind, Int)> {
-  source = intake_of(text).sources.first_where(it => it.name == name) else panic("it's pasted")
+  source = intake_of(text, ticks: uploads_ticked).sources.first_where(it => it.name == name)
+    else panic("it's pasted")
   source.series.steps[1..].map(step => (step.kind, Int(step.total())))
 }
 
@@ -21,8 +17,6 @@ fn before() -> Text {
 }
 
 fn after() -> Text { scrape_at("0:10", statuses(web_1, "90 100 100", "0 0 25")) }
-
-fn queries(counts: Str) -> Text { histogram(web_1, counts, name: "db_query_seconds") }
 
 // The ways in which a snapshot with this total is read, but left out.
 fn left_out(labels: Str, total: Int) -> List<Text> {
@@ -79,7 +73,7 @@ test "a scrape with only unticked names doesn't let a small reset bring in old u
 
 test "an unticked histogram counts from zero in the ledger, and can't outweigh the uploads" {
   text = before() + queries("0 0 5000") + after() + queries("0 0 6000")
-  expect intake_of(text).unticked.map(step => step.total()) == [5000, 6000]
+  expect intake_of(text, ticks: uploads_ticked).unticked.map(step => step.total()) == [5000, 6000]
   expect steps_of("web-1 504", text) == [(:restart, 25)]
 }
 
@@ -93,5 +87,6 @@ test "a table neither takes its server's restart nor shows one" {
 
 test "a histogram whose earlier lines were left out still has no known zero" {
   text = scrape_at("0:00", statuses(web_1, "900 1000 1000", "0 0")) + after()
-  expect intake_of(text).sources[1].series.steps.map(step => step.from) == [none]
+  expect intake_of(text, ticks: uploads_ticked).sources[1].series.steps.map(step => step.from)
+    == [none]
 }

@@ -9,12 +9,11 @@ import ../rules/grid { round_edges }
 import ../rules/helpers { above, ms, span }
 import ../rules/merge { combine }
 import ../rules/window { TimeWindow, tally }
-import ../tests/helpers/scrape_helpers { histogram, scrape_at, statuses, web_1, web_2 }
+import ../tests/helpers/answer_helpers { intake_of, uploads_ticked }
+import ../tests/helpers/scrape_helpers { histogram, queries, scrape_at, statuses, web_1, web_2 }
 import ./common_edges { GridKind, grid_for }
 import ./grouping { Grouping, Groups }
 import ./stops { latecomers, usual_stretch }
-
-fn intake_of(text: Str) -> Intake { take_in(read_paste(text), Map(), Map()) }
 
 fn counts_in(source: Source) -> List<List<Count>> { source.series.steps.map(step => step.counts) }
 
@@ -131,8 +130,6 @@ test "a scrape above the first @ line isn't taken for the last" {
   expect intake.problems.map(it => it.line) == [1]
 }
 
-fn queries(counts: Str) -> Text { histogram(web_1, counts, name: "db_query_seconds") }
-
 test "an incomplete histogram is enough to ask which are upload times" {
   expect intake_of(histogram(web_1, "1 2") + queries("1 2 3")).selection.is_waiting()
 }
@@ -146,7 +143,7 @@ test "one unplaced histogram is enough to ask about several names, but not about
 test "a scrape that has only unticked names still shows that the uploads stood at zero" {
   text = scrape_at("0:00", [queries("1 2 3")])
     + scrape_at("0:05", [queries("1 2 3"), histogram(web_1, "4 5 6")])
-  intake = take_in(read_paste(text), Map(), Map.of_pairs([("upload_seconds", true)]))
+  intake = intake_of(text, ticks: uploads_ticked)
   window = usual_stretch(intake.sources).window()
   expect window == TimeWindow { from: 0, to: 300 }
     and tally(intake.series(), window, :accepted) == 6
@@ -155,7 +152,7 @@ test "a scrape that has only unticked names still shows that the uploads stood a
 test "an unticked histogram isn't part of the history of a table with its server's name" {
   text = scrape_at("0:05", [queries("1 2 3")]) + "server web-1\nle 1s\n0:00 1 1\n0:05 3 3"
   ticks: Ticks = Map.of_pairs([("upload_seconds", true), ("db_query_seconds", false)])
-  intake = take_in(read_paste(text), Map(), ticks)
+  intake = intake_of(text, ticks: ticks)
   expect intake.problems == [] and intake.sources.map(it => Text(it.name)) == ["web-1"]
 }
 
@@ -163,7 +160,7 @@ test "a table leads on to its server's scrapes, unless those have several names"
   (others, from, late) = each<(Text, Seconds?, Int)>(("", 300, 0), (queries("1 2 3"), none, 1))
   text = "server web-1\nle 1s\n0:00 1 1\n0:05 3 3\n"
     + scrape_at("0:10", [histogram(web_1, "4 5 6"), others])
-  intake = take_in(read_paste(text), Map(), Map.of_pairs([("upload_seconds", true)]))
+  intake = intake_of(text, ticks: uploads_ticked)
   expect intake.sources[1].series.steps.map(step => step.from) == [from]
   expect latecomers(intake.sources, usual_stretch(intake.sources).window()).size == late
 }
@@ -172,7 +169,7 @@ test "a server that has only unticked names is listed after the others" {
   text = histogram(`instance="db"`, "1 2 3", name: "db_query_seconds")
     + histogram(web_1, "1 2 3")
     + queries("1 2 3")
-  intake = take_in(read_paste(text), Map(), Map.of_pairs([("upload_seconds", true)]))
+  intake = intake_of(text, ticks: uploads_ticked)
   expect intake.servers == ["web-1", "db"] and intake.sources.map(it => it.server) == [0]
 }
 

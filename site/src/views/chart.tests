@@ -1,8 +1,7 @@
 import test_tabs { css, open_tab }
 
 import ../examples { Example }
-import ../tests/helpers/group_helpers { open_grouped }
-import ../tests/helpers/page_helpers { open_small, shown }
+import ../tests/helpers/page_helpers { open_small, open_with_one_target, shown }
 
 with test_tabs
 
@@ -97,7 +96,7 @@ test "the range's label stays on the chart, and clear of the pins at its level" 
   set_time_limit(120s)
   (percentile, label) =
     each(("99", "p99: over 3 s"), ("99.99", "p99.99: over 3 s"), ("50", "p50: up to 1 s"))
-  tab = open_grouped("le 1s 3s\n60 80 100", "Nothing")
+  tab = open_with_one_target("le 1s 3s\n60 80 100")
   tab.resize(each(360, 1360), 640)
   tab.type("Another percentile", percentile)
   tab.type("Share of uploads", percentile)

@@ -1,7 +1,7 @@
 import test_tabs { BrowserTab, css, open_tab, wait }
 
 import ../tests/helpers/group_helpers { rows }
-import ../tests/helpers/page_helpers { open_with, shown }
+import ../tests/helpers/page_helpers { drop_texts, open_with, shown }
 
 with test_tabs
 
@@ -46,12 +46,10 @@ test "clearing leaves the field ready for a paste, and keeps the targets" {
 
 test "dropped files are read together, unless one isn't text" {
   tab = open_tab("/")
-  tab.add_file("a.txt", "text/plain", mine.bytes)
-  tab.add_file("b.txt", "text/plain", "server b\nle 9s\n4 4".bytes)
-  tab.add_file("c.png", "image/png", [0xff, 0xfe])
-  tab.drop_files(css(".editor"), ["a.txt", "b.txt"])
+  drop_texts(tab, [mine, "server b\nle 9s\n4 4"])
   expect tab.is_visible("2 snapshots from 2 servers")
-  tab.drop_files(css(".editor"), ["a.txt", "c.png"])
+  tab.add_file("c.png", "image/png", [0xff, 0xfe])
+  tab.drop_files(css(".editor"), ["0.txt", "c.png"])
   expect tab.is_visible("c.png isn't text.") and tab.is_visible("2 snapshots from 2 servers")
 }
 
@@ -116,7 +114,6 @@ test "examples and opened files drop what was chosen among the groups" {
 
   pick(tab, :canary)
   tab.click("Show alone: 1.9")
-  tab.add_file("a.txt", "text/plain", Example.canary.text.bytes)
-  tab.drop_files(css(".editor"), ["a.txt"])
+  drop_texts(tab, [Example.canary.text])
   expect tab.value("Group by") == "Nothing" and shown(tab, ".shown") == []
 }

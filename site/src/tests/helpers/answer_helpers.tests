@@ -6,12 +6,17 @@ import ../../reading/paste { read_paste }
 import ../../rules/bounds { Target, judge }
 import ../../rules/bucket { total }
 import ../../rules/helpers { ms }
+import ../../rules/selection { Ticks }
 import ../../rules/window { pool }
-import ../../stages/sources { Intake, take_in }
+import ../../stages/sources { Choices, Intake, take_in }
 import ../../stages/stops { usual_stretch }
 import ../../work { Work }
 
-pub fn intake_of(work: Work) -> Intake { take_in(read_paste(work.text), work.choices, work.ticks) }
+pub fn intake_of(text: Str, choices: Map<Text, Choices> = Map(), ticks: Ticks = Map()) -> Intake {
+  take_in(read_paste(text), choices, ticks)
+}
+
+pub const uploads_ticked: Ticks = Map.of_pairs([("upload_seconds", true)])
 
 // The accepted uploads, and the verdict on 99% within 3 s.
 pub fn outcome_of(intake: Intake) -> Text {
@@ -22,6 +27,11 @@ pub fn outcome_of(intake: Intake) -> Text {
 
 pub fn warnings_of(intake: Intake) -> List<Text> {
   caveats(intake, usual_stretch(intake.sources)).map(it => it.text.replace("\u{a0}", " "))
+}
+
+pub fn late_warning(servers: Str) -> Text {
+  "Left out uploads that may belong in the window, since a server's first snapshot came after it "
+    + "opened: {servers}."
 }
 
 // The work after an edit in the paste's field.

@@ -1,10 +1,7 @@
 // A fleet with a slow canary, and ways to read its breakdown off the page.
-import json
-import test_tabs { BrowserTab, css, open_blank_tab }
+import test_tabs { BrowserTab, css }
 
-import ../../rules/bounds { Target }
-import ../../work { Work }
-import ./page_helpers { shown }
+import ./page_helpers { open_with_one_target, shown }
 import ./scrape_helpers { histogram, scrape_at, statuses, web_1 }
 
 // Each histogram has its labels' counts at 14:05, and had none at 14:00.
@@ -39,12 +36,8 @@ pub fn thirteen_servers() -> Text {
   from_zero(slow + [(`instance="big"`, "90000 100000 100000")])
 }
 
-// Its only target is 99% within 3 s.
 pub fn open_grouped(text: Str, grouping: Str) -> BrowserTab {
-  work = Work { text, targets: [Target { share: 99_000, limit: 3_000_000_000 }] }
-  tab = open_blank_tab()
-  tab.store(:local, "work", json.encode(work))
-  tab.visit("/")
+  tab = open_with_one_target(text)
   tab.type("Group by", grouping)
   tab
 }

@@ -1,12 +1,37 @@
 // Steps and questions that the page tests share.
-import test_tabs { BrowserTab, css, open_tab }
+import json
+import test_tabs { BrowserTab, css, open_blank_tab, open_tab }
 
 import ../../examples { Example }
+import ../../rules/bounds { Target }
+import ../../rules/helpers { ms }
+import ../../work { Work }
 
 pub fn open_with(text: Str) -> BrowserTab {
   tab = open_tab("/")
   tab.type("Snapshots", text)
   tab
+}
+
+// `saved` is the JSON of the work that the browser had kept.
+pub fn open_saved(saved: Str) -> BrowserTab {
+  tab = open_blank_tab()
+  tab.store(:local, "work", saved)
+  tab.visit("/")
+  tab
+}
+
+// That's 99% within 3 s.
+pub fn open_with_one_target(text: Str) -> BrowserTab {
+  open_saved(json.encode(Work { text, targets: [Target { share: 99_000, limit: ms(3000) }] }))
+}
+
+// Opens a file for each text, all together.
+pub fn drop_texts(tab: BrowserTab, texts: [Text], as_csvs: Bool = false) {
+  (ending, kind) = if as_csvs { ("csv", "text/csv") } else { ("txt", "text/plain") }
+  names = List.filled_by(texts.size, i => "{i}.{ending}")
+  for i, text in texts { tab.add_file(names[i], kind, text.bytes) }
+  tab.drop_files(css(".editor"), names)
 }
 
 // It's quicker than typing, for a long text.

@@ -23,3 +23,6 @@ pub fn scrape_at(time: Str, histograms: [Text]) -> Text { "@ {time}\n{histograms
 
 pub const web_1 = `instance="web-1"`
 pub const web_2 = `instance="web-2"`
+
+// A histogram on web-1 that isn't of uploads.
+pub fn queries(counts: Str) -> Text { histogram(web_1, counts, name: "db_query_seconds") }
