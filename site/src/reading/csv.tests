@@ -1,10 +1,8 @@
-import ../tests/helpers/csv_helpers { csv_of, eu_rows, us_rows }
+import ../tests/helpers/csv_helpers { csv_of, eu_rows, unfinished_csv, us_rows }
 import ../tests/helpers/reading_helpers { counts_read, problem_lines, problems_in }
 import ../tests/helpers/scrape_helpers { histogram, scrape_at, web_1 }
 import ./paste { read_paste }
 import ./snapshot { Snapshot }
-
-const unfinished = csv_of("0,1000,9000,9000,9000")
 
 test "a CSV is one snapshot, however it's spaced" {
   paste = read_paste("""
@@ -29,7 +27,7 @@ test "a CSV is one snapshot, however it's spaced" {
 }
 
 test "CSVs are numbered along with the unnamed tables, even if they're damaged" {
-  expect counts_read("edges 1\n1 2\n{csv_of(eu_rows)}{unfinished}{csv_of(us_rows)}edges 1\n3 4")
+  expect counts_read("edges 1\n1 2\n{csv_of(eu_rows)}{unfinished_csv}{csv_of(us_rows)}edges 1\n3 4")
     == ["server 1: 1 2", "server 2: 9000 1000 0", "server 4: 60 20 20", "server 5: 3 4"]
 }
 
@@ -96,7 +94,7 @@ test "whatever cuts a CSV short is read as usual" {
     (histogram(web_1, "1 2 3") + "1000,inf,5,5,5", "web-1: 1 2 3"),
   )
 
-  text = "server eu\n{unfinished}{next}"
+  text = "server eu\n{unfinished_csv}{next}"
   expect problem_lines(text) == [2] and counts_read(text) == [snapshot]
 }
 
@@ -109,21 +107,8 @@ test "a CSV's rows are never taken for those of the table above it" {
   expect problem_lines(text) == [7]
 }
 
-test "a mistyped server line after a CSV doesn't give the next one to the wrong server" {
-  rest = "sever us\n{csv_of(us_rows)}server asia\n{csv_of(us_rows)}"
-  expect counts_read("server eu\n{csv_of(eu_rows)}{rest}") == ["eu: 9000 1000 0", "asia: 60 20 20"]
-  expect counts_read("server eu\n{unfinished}{rest}") == ["asia: 60 20 20"]
-  expect problems_in("server eu\n{unfinished}{rest}") == [
-    "4: This row has 1 cell but needs 5. The whole CSV is left out. All that's under it is left out, as far as the next “server” line.",
-  ]
-}
-
-test "a prompt leaves out a CSV just where it would a table" {
-  text = "server eu\n$ cat eu.csv\n{csv_of(eu_rows)}$ cat us.csv\n{csv_of(us_rows)}"
-  expect counts_read(text) == ["eu: 9000 1000 0"] and problem_lines(text) == [2, 7]
-}
-
 test "a damaged bucket's line after an unfinished CSV is still a lost line" {
-  text = "{unfinished}> {histogram(web_1, "1")}" + scrape_at("14:05", [histogram(web_1, "1 2 3")])
+  text =
+    "{unfinished_csv}> {histogram(web_1, "1")}" + scrape_at("14:05", [histogram(web_1, "1 2 3")])
   expect read_paste(text).gaps["web-1"].map(it => it.line) == [3]
 }

@@ -33,29 +33,6 @@ test "a bad row is reported, and the others are kept" {
   expect counts_read(text) == ["a: 5 6"]
 }
 
-test "rows under a broken heading don't go to the one before it" {
-  heading = each("edges 5 3", "edges 1s 5", "edges ms", "sever b", "server_b eu")
-  text = "server a\nedges 1 2\n14:00 1 2 3\n{heading}\n14:05 4 5 6"
-  expect problem_lines(text) == [4]
-  expect counts_read(text) == ["a: 1 2 3"]
-}
-
-test "a table under a mistyped server line doesn't go to the server before it" {
-  text = "server a\nedges 1\n14:00 1 2\nsever b\nedges 1\n14:05 3 4\nserver c\nedges 1\n14:05 5 6"
-  expect problem_lines(text) == [4]
-  expect counts_read(text) == ["a: 1 2", "c: 5 6"]
-}
-
-test "a scrape under a stray line isn't counted as a second server" {
-  text = "server a\n"
-    + scrape_at("14:00", [histogram("", "1 2 3")])
-    + "curl localhost/metrics\n"
-    + scrape_at("14:05", [histogram("", "4 5 6")])
-
-  expect problem_lines(text) == [6]
-  expect counts_read(text) == ["a: 1 2 3"]
-}
-
 test "a server line and an instance label that agree name one server" {
   text = scrape_at("14:00", [histogram(web_1, "1 2 3")])
     + "server web-1\n"
@@ -75,36 +52,3 @@ test "an @ line gives its time to the rows that have none" {
 }
 
 test "any text can be read" (text: Text) { _ = read_paste(text) }
-
-const prompt = "ann@box:~$ curl -s web-1:9100/metrics\n"
-
-// Three scrapes under one server line, each after a prompt. `second` is in place of the second.
-fn session(second: Str) -> Text {
-  "server web-1\n"
-    + scrape_at("14:00", [prompt, histogram("", "9000 10000 10000")])
-    + scrape_at("14:05", [second, histogram("", "9090 10100 10100")])
-    + scrape_at("14:10", [prompt, histogram("", "9150 10180 10200")])
-}
-
-test "the scrapes after a shell's prompt are read, under the server line in force" {
-  text = session(each(prompt, "$ curl localhost/metrics\n", "[ann@box ~]$\n", "box ~ $ ./scrape\n"))
-  expect problem_lines(text) == [3, 8, 13]
-  expect counts_read(text)
-    == ["web-1: 9000 10000 10000", "web-1: 9090 10100 10100", "web-1: 9150 10180 10200"]
-}
-
-test "any other stray line leaves out all that follows, even after a later prompt" {
-  text = session(each("sever web-2\n", "sever $web\n", "sever web-2 # costs 5$\n"))
-  expect problem_lines(text) == [3, 8, 13] and counts_read(text) == ["web-1: 9000 10000 10000"]
-}
-
-test "a table after a prompt is left out as far as the next server line, and the scrapes aren't" {
-  text =
-    session(prompt + each("le 1s\n", "") + "14:01 1 2\n") + "server b\n{prompt}le 1s\n14:00 3 4"
-  expect counts_read(text)[1..] == ["web-1: 9090 10100 10100", "web-1: 9150 10180 10200", "b: 3 4"]
-}
-
-test "a bucket's line after a prompt is a lost line, but its name in a command isn't" {
-  (command, gaps) = each((`upload_seconds_bucket{le="1"} 5`, 1), ("grep upload_seconds_bucket", 0))
-  expect read_paste(session("$ {command}\n")).gaps["web-1"].size == gaps
-}

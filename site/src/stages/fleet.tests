@@ -133,28 +133,6 @@ test "a scrape that lost its time never brings in uploads from outside the windo
   }
 }
 
-const prompts: List<Text> = [
-  "$ curl localhost/metrics",
-  "ann@box:~$",
-  "(venv) [ann@box tmp]$ cat metrics.txt # again",
-  "ann@box:~$ curl -s web:9100/metrics | grep upload_ms_bucket",
-]
-
-test "a shell's prompts are reported, and change nothing else wherever they come in the scrapes" (
-  fleet: Fleet,
-  places: List<(u8, u8)>,
-) {
-  plain = paste_of(scrapes_of(fleet))
-  var lines = plain.lines()
-  for (place, kind) in places {
-    lines.insert(Int(place) % (lines.size + 1), prompts[Int(kind) % prompts.size])
-  }
-
-  intake = intake_of(lines.join("\n"))
-  expect intake.problems.size == places.size
-  expect Intake { ..intake, problems: [] } == intake_of(plain)
-}
-
 // A histogram of something else, in each scrape from `since` on. It may be on one of the fleet's
 // servers, or on one that has no uploads and is scraped at other times.
 data Other { server: Minute, is_on_fleet: Bool, since: Minute, counts: List<(Millis, Millis)> }

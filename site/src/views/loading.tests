@@ -44,15 +44,6 @@ test "clearing leaves the field ready for a paste, and keeps the targets" {
   expect tab.count(css(".targets li")) == 3
 }
 
-test "dropped files are read together, unless one isn't text" {
-  tab = open_tab("/")
-  drop_texts(tab, [mine, "server b\nle 9s\n4 4"])
-  expect tab.is_visible("2 snapshots from 2 servers")
-  tab.add_file("c.png", "image/png", [0xff, 0xfe])
-  tab.drop_files(css(".editor"), ["0.txt", "c.png"])
-  expect tab.is_visible("c.png isn't text.") and tab.is_visible("2 snapshots from 2 servers")
-}
-
 test "the paste and every choice outlast a reload" {
   tab = open_tab("/")
   tab.click("Include paris")

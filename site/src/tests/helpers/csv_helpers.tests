@@ -14,3 +14,5 @@ pub fn exact_csv(fast: Int, middling: Int, slow: Int) -> Text {
     "0,1000,{fast},{fast},{fast} 1000,3000,{middling},{middling},{middling} 3000,inf,{slow},{slow},{slow}"
   )
 }
+
+pub const unfinished_csv = csv_of("0,1000,9000,9000,9000")

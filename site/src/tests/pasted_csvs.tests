@@ -1,10 +1,10 @@
 // What the page shows when it's given its own CSVs.
 import test_tabs { BrowserTab }
 
-import ./tests/helpers/answer_helpers { late_warning }
-import ./tests/helpers/csv_helpers { csv_of, eu_rows, us_rows }
-import ./tests/helpers/group_helpers { from_zero, open_grouped, rows }
-import ./tests/helpers/page_helpers {
+import ./helpers/answer_helpers { late_warning }
+import ./helpers/csv_helpers { csv_of, eu_rows, us_rows }
+import ./helpers/group_helpers { from_zero, open_grouped, rows }
+import ./helpers/page_helpers {
   drop_texts, ledger, open_with_one_target, paste_over, shown, warns_of,
 }
 

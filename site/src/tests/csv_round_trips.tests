@@ -1,16 +1,16 @@
 // Generated downloads are pasted back in, whole and damaged.
-import ./exports { csv }
-import ./reading/paste { read_paste }
-import ./rules/bounds { Share, Target, judge, percentile }
-import ./rules/bucket { Bucket, total }
-import ./rules/grid { Grid, safe_edges }
-import ./rules/helpers { SmallBucket, ms, small_buckets }
-import ./rules/merge { merge }
-import ./rules/window { pool }
-import ./stages/stops { usual_stretch }
-import ./tests/helpers/answer_helpers { intake_of }
-import ./tests/helpers/csv_helpers { csv_of }
-import ./tests/helpers/scrape_helpers { histogram, scrape_at }
+import ../exports { csv }
+import ../reading/paste { read_paste }
+import ../rules/bounds { Share, Target, judge, percentile }
+import ../rules/bucket { Bucket, total }
+import ../rules/grid { Grid, safe_edges }
+import ../rules/helpers { SmallBucket, ms, small_buckets }
+import ../rules/merge { merge }
+import ../rules/window { pool }
+import ../stages/stops { usual_stretch }
+import ./helpers/answer_helpers { intake_of }
+import ./helpers/csv_helpers { csv_of }
+import ./helpers/scrape_helpers { histogram, scrape_at }
 
 type Edge = Int where 1 <= it <= 26
 
