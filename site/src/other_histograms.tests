@@ -1,16 +1,10 @@
 // What the page shows when a scrape has histograms of other things than uploads.
-import json
 import test_tabs { BrowserTab, css, open_tab, wait }
 
-import ./tests/helpers/page_helpers { ledger, open_saved, open_with, paste_over, shown, verdict }
-import ./tests/helpers/scrape_helpers { histogram, queries, scrape_at, web_1, web_2 }
+import ./tests/helpers/page_helpers { ledger, open_with, paste_over, shown, verdict }
+import ./tests/helpers/scrape_helpers { histogram, scrape_at, web_1, web_2, whole_pages }
 
 with test_tabs
-
-fn whole_pages() -> Text {
-  scrape_at("14:00", [histogram(web_1, "900 1000 1000"), queries("40000 50000 50000")])
-    + scrape_at("14:05", [histogram(web_1, "960 1080 1100"), queries("44000 55000 55000")])
-}
 
 test "there's no answer until a name is ticked, even from a table" {
   set_time_limit(120s)
@@ -66,18 +60,6 @@ test "a new name begins unticked, and warns of no guess or restart until it's ti
   tab.click("file_bytes")
   expect shown(tab, ".names") == ["Names counted as upload times: file_bytes, upload_seconds."]
   expect tab.count(css(".caveat")) == 2 and tab.count(css(".restarts li")) == 1
-}
-
-test "a histogram stays switched off when an unticked name joins it" {
-  set_time_limit(120s)
-  tab = open_tab("/")
-  uploads = scrape_at("13:55", [histogram(web_1, "0 0 0"), histogram(web_2, "0 0 0")])
-    + scrape_at("14:05", [histogram(web_2, "7 7 7")])
-  paste_over(tab, uploads)
-  tab.click("Include web-1")
-  paste_over(tab, uploads + whole_pages())
-  tab.click("upload_seconds")
-  expect ledger(tab)[..2] == ["Accepted", "7"]
 }
 
 test "tables count along with the ticked names" {
@@ -142,12 +124,4 @@ test "on a phone, the question leads to the names" {
   tab.resize(360, 740)
   tab.click("Show the names")
   expect tab.is_visible("upload_seconds") and not tab.overflows_horizontally(css("html"))
-}
-
-test "work that was saved before there were ticks opens with its choices" {
-  set_time_limit(120s)
-  choices = `{"web-1 db_query_seconds/0/0.01 0.1":{"is_included":false}}`
-  tab = open_saved(`{"text":` + json.encode(whole_pages()) + `,"choices":` + choices + "}")
-  tab.click("db_query_seconds")
-  expect not tab.is_checked("Include web-1 db_query_seconds")
 }

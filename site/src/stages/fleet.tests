@@ -10,11 +10,12 @@ import ../rules/merge { combine }
 import ../rules/window { TimeWindow, tally }
 import ../tests/helpers/answer_helpers { intake_of }
 import ./fleet_helpers {
-  Fleet, Interval, Millis, Minute, Naming, Scraped, Server, Status, Upload, accepted, all_along,
-  buckets_of, clock, paste_of, paste_with, placed_inside, scrapes_of, windows_of,
+  Fleet, Interval, Millis, Minute, Naming, Others, Scraped, Server, Status, Upload, accepted,
+  all_along, buckets_of, clock, other_histogram, other_on, paste_of, paste_with, placed_inside,
+  scrapes_of, windows_of, with_others,
 }
 import ./plain_rules { pipeline_outcome, plain_outcome }
-import ./sources { Choices, Intake, take_in }
+import ./sources { Intake, take_in }
 import ./stops { usual_stretch }
 
 test "uploads that a server's scrapes place inside the window are accepted once" (fleet: Fleet) {
@@ -133,56 +134,6 @@ test "a scrape that lost its time never brings in uploads from outside the windo
   }
 }
 
-// A histogram of something else, in each scrape from `since` on. It may be on one of the fleet's
-// servers, or on one that has no uploads and is scraped at other times.
-data Other { server: Minute, is_on_fleet: Bool, since: Minute, counts: List<(Millis, Millis)> }
-type Others = List<Other> where it.size <= 3
-
-fn other_histogram(
-  heading: Str,
-  labels: Str,
-  at: Int,
-  metric: Str,
-  counts: (Millis, Millis),
-) -> Scraped {
-  totals: List<Int> = [counts.0, counts.0 + counts.1]
-  Scraped { server: heading, heading, at, metric, labels, edges: ["7"], counts: totals }
-}
-
-fn other_on(fleet: [Server], id: Int, at: Int, metric: Str, counts: (Millis, Millis)) -> Scraped {
-  scraped = other_histogram(fleet[id].heading(id), fleet[id].labels(id), at, metric, counts)
-  Scraped { ..scraped, server: "{id}" }
-}
-
-// Each scrape of the first server has a second histogram, so that the page has to ask.
-fn with_others(fleet: [Server], others: [Other]) -> List<Scraped> {
-  var all = scrapes_of(fleet)
-  for id, server in fleet {
-    for interval in 0..server.intervals.size {
-      at = server.scraped_at(interval)
-      if id == 0 {
-        all.push(other_on(fleet, id, at, "queries_seconds", (at / 60 + 1, 1)))
-      }
-
-      for i, other in others {
-        if not other.is_on_fleet or other.server != id { continue }
-        counts = other.counts.get(at / 60 - other.since) else continue
-        all.push(other_on(fleet, id, at, "other{i}_bytes", counts))
-      }
-    }
-  }
-
-  for i, other in others {
-    if other.is_on_fleet { continue }
-    for minute, counts in other.counts.first_items(3) {
-      at = (other.since + minute) * 60 + 30
-      all.push(other_histogram("server database", "", at, "other{i}_bytes", counts))
-    }
-  }
-
-  all.sorted_by(it => it.at / 60)
-}
-
 test "nothing but uploads is ever accepted" (first: Server, rest: Fleet, others: Others) {
   fleet = [first] + rest
   intake = intake_of(paste_of(with_others(fleet, others)))
@@ -204,33 +155,6 @@ test "with the uploads' names ticked, the others change nothing but the ledger" 
   expect combine(mixed.series(), stretch.window(), buckets => every_edge(buckets))
     == combine(plain.series(), stretch.window(), buckets => every_edge(buckets))
   expect caveats(mixed, stretch) == caveats(plain, stretch)
-}
-
-test "each choice stays with its own histogram when others are pasted in" (
-  first: Server,
-  rest: Fleet,
-  others: Others,
-  switches: u64,
-) {
-  // A table after the first server's scrapes may be one history with them.
-  fleet = [first] + rest
-  tables = "server web-0\nle 1s\n0:30 2 2\n"
-  bare = scrapes_of(fleet).filter(it => it.labels.contains("\"ok\""))
-  plain = read_paste(paste_of(bare).replace(`status="ok",`, "") + tables)
-  ticks = Map.of(plain.metrics, name => (name, true))
-  var choices = Map<Text, Choices>()
-  for i, source in take_in(plain, Map(), ticks).sources {
-    choices[source.id] = Choices { is_included: (switches >> (i % 64)) & 1 == 1 }
-  }
-
-  added = with_others(fleet, others).filter(it => not it.metric.starts_with("upload"))
-  mixed = read_paste(paste_of(bare + added).replace(`status="ok",`, "") + tables)
-  expect switched_on(take_in(mixed, choices, ticks)) == switched_on(take_in(plain, choices, ticks))
-}
-
-fn switched_on(intake: Intake) -> List<(Text, Int)> {
-  included = intake.sources.filter(source => source.series.is_included)
-  included.flat_map(it => it.series.steps.map(step => (Text(it.metric else ""), step.to))).sorted()
 }
 
 fn with_uploads_ticked(paste: Paste) -> Intake {

@@ -215,3 +215,60 @@ pub fn accepted(intake: Intake, window: TimeWindow) -> List<(Int, Int)> {
     .flat_map(it => List.filled(it.count, (Int(it.span.low), Int(it.span.high))))
     .sorted()
 }
+
+// A histogram of something else, in each scrape from `since` on. It may be on one of the fleet's
+// servers, or on one that has no uploads and is scraped at other times.
+pub data Other { server: Minute, is_on_fleet: Bool, since: Minute, counts: List<(Millis, Millis)> }
+
+pub type Others = List<Other> where it.size <= 3
+
+pub fn other_histogram(
+  heading: Str,
+  labels: Str,
+  at: Int,
+  metric: Str,
+  counts: (Millis, Millis),
+) -> Scraped {
+  totals: List<Int> = [counts.0, counts.0 + counts.1]
+  Scraped { server: heading, heading, at, metric, labels, edges: ["7"], counts: totals }
+}
+
+pub fn other_on(
+  fleet: [Server],
+  id: Int,
+  at: Int,
+  metric: Str,
+  counts: (Millis, Millis),
+) -> Scraped {
+  scraped = other_histogram(fleet[id].heading(id), fleet[id].labels(id), at, metric, counts)
+  Scraped { ..scraped, server: "{id}" }
+}
+
+// Each scrape of the first server has a second histogram, so that the page has to ask.
+pub fn with_others(fleet: [Server], others: [Other]) -> List<Scraped> {
+  var all = scrapes_of(fleet)
+  for id, server in fleet {
+    for interval in 0..server.intervals.size {
+      at = server.scraped_at(interval)
+      if id == 0 {
+        all.push(other_on(fleet, id, at, "queries_seconds", (at / 60 + 1, 1)))
+      }
+
+      for i, other in others {
+        if not other.is_on_fleet or other.server != id { continue }
+        counts = other.counts.get(at / 60 - other.since) else continue
+        all.push(other_on(fleet, id, at, "other{i}_bytes", counts))
+      }
+    }
+  }
+
+  for i, other in others {
+    if other.is_on_fleet { continue }
+    for minute, counts in other.counts.first_items(3) {
+      at = (other.since + minute) * 60 + 30
+      all.push(other_histogram("server database", "", at, "other{i}_bytes", counts))
+    }
+  }
+
+  all.sorted_by(it => it.at / 60)
+}

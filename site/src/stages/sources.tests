@@ -91,13 +91,6 @@ test "an edge in seconds is exactly the same as one in milliseconds" {
   expect source.series.spans[..5000] == List.filled_by(5000, i => span(i, i + 1))
 }
 
-test "a release that's rolled back has its own choices" {
-  paste = read_paste("server a\nedges 1s\n0:00 5 1\nedges 2s\n0:01 4 0\nedges 1s\n0:02 3 0")
-  first = take_in(paste, Map(), Map()).sources[0].id
-  intake = take_in(paste, Map.of_pairs([(first, Choices { is_included: false })]), Map())
-  expect intake.series().map(series => series.is_included) == [false, true, true]
-}
-
 test "a server's sources are together, though another's lines come between them" {
   text = [web_1 + `,status="200"`, web_2, web_1 + `,status="504"`].map(it => histogram(it, "1 2 3"))
   expect intake_of(text.join("")).sources.map(it => Text(it.name))

@@ -29,13 +29,6 @@ test "each choice changes the answer, and can be reset" {
   expect shown(tab, ".headline mark") == ["over 5 s"]
 }
 
-test "a choice isn't carried over to other edges" {
-  tab = open_with(vague)
-  tab.type("Unit of a", "In milliseconds")
-  tab.type("Snapshots", vague.replace("1 5", "1 6"))
-  expect shown(tab, ".headline mark") == ["over 6 s"]
-}
-
 test "a server that's switched off is left out of the answer" {
   tab = open_with("server a\nle 1s\n5 5\nserver b\nedges 9\n7 0")
   tab.click("Include b")

@@ -16,3 +16,7 @@ pub fn exact_csv(fast: Int, middling: Int, slow: Int) -> Text {
 }
 
 pub const unfinished_csv = csv_of("0,1000,9000,9000,9000")
+
+pub const small_csv = exact_csv(500, 0, 0)
+pub const slow_csv = exact_csv(600, 100, 300)
+pub const big_csv = exact_csv(9000, 1000, 0)

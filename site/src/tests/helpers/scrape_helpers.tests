@@ -26,3 +26,15 @@ pub const web_2 = `instance="web-2"`
 
 // A histogram on web-1 that isn't of uploads.
 pub fn queries(counts: Str) -> Text { histogram(web_1, counts, name: "db_query_seconds") }
+
+// Each is a position among four scrapes, of which the last two have the incident.
+pub fn incident_scrapes(wanted: [Int]) -> Text {
+  counts = ["0 0 0", "9000 10000 10000", "9060 10080 10100", "9160 10180 10200"]
+  wanted.map(i => scrape_at("14:{(i * 5).zero_pad(2)}", [histogram(web_1, counts[i])])).join("")
+}
+
+// Two scrapes of web-1, with 100 uploads and 5,000 queries between them.
+pub fn whole_pages() -> Text {
+  scrape_at("14:00", [histogram(web_1, "900 1000 1000"), queries("40000 50000 50000")])
+    + scrape_at("14:05", [histogram(web_1, "960 1080 1100"), queries("44000 55000 55000")])
+}

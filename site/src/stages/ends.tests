@@ -1,6 +1,75 @@
-// The window's ends are moved, and the paste is edited, in any order.
-import ./tests/helpers/answer_helpers { intake_of }
-import ./tests/helpers/scrape_helpers { queries, scrape_at }
+// The window's ends are moved, and the paste is edited.
+import test_tabs { BrowserTab, open_tab }
+
+import ../examples { Example }
+import ../rules/selection { Ticks }
+import ../tests/helpers/answer_helpers { intake_of }
+import ../tests/helpers/page_helpers { drop_texts, ledger, paste_over, shown, verdict }
+import ../tests/helpers/scrape_helpers { incident_scrapes, queries, scrape_at }
+import ../work { Work }
+
+fn open_at_incident() -> BrowserTab {
+  tab = open_tab("/")
+  paste_over(tab, incident_scrapes([0, 1, 2]))
+  tab.type("Start of the window", "2")
+  tab
+}
+
+// The window, the accepted uploads and the verdict.
+fn answer(tab: BrowserTab) -> List<Text> {
+  [shown(tab, "#window .outcome")[0], ledger(tab)[1], verdict(tab).cut(':').0]
+}
+
+test "a start that was moved outlasts the next scrape and a reload, while the end follows"
+    with test_tabs {
+  set_time_limit(120s)
+  tab = open_at_incident()
+  expect answer(tab) == ["14:05 to 14:10", "100", "Missed"]
+  paste_over(tab, incident_scrapes([0, 1, 2, 3]))
+  expect answer(tab) == ["14:05 to 14:15", "200", "Missed"]
+  tab.reload()
+  expect answer(tab) == ["14:05 to 14:15", "200", "Missed"]
+}
+
+test "a start that was moved keeps its time when its scrape is deleted" with test_tabs {
+  set_time_limit(120s)
+  tab = open_at_incident()
+  paste_over(tab, incident_scrapes([0, 2, 3]))
+  expect answer(tab) == ["14:05 to 14:15", "100", "Met"]
+  expect shown(tab, ".caveat")
+    == ["Left out 10,100 uploads that may have been in the window or outside it. See the window"]
+}
+
+test "a thumb that leaves a stop with no snapshot shows where it has gone" with test_tabs {
+  set_time_limit(120s)
+  tab = open_tab("/")
+  paste_over(tab, incident_scrapes([0, 1, 2]))
+  tab.type("End of the window", "2")
+  paste_over(tab, incident_scrapes([0, 2, 3]))
+  tab.press_in("End of the window", "right")
+  expect answer(tab)[0] == "14:00 to 14:10" and tab.value("End of the window") == "2"
+  tab.press_in("End of the window", "right")
+  expect answer(tab)[0] == "14:00 to 14:15"
+}
+
+test "Clear, Open files and the examples start afresh, and Undo brings the window back"
+    with test_tabs {
+  set_time_limit(120s)
+  tab = open_at_incident()
+  match each("Clear", "Open files", "Examples") {
+    "Clear" => tab.click("Clear")
+    "Examples" => {
+      tab.click("Examples")
+      tab.click(Example.by_hand.title)
+    }
+    else => drop_texts(tab, [incident_scrapes([0, 1])])
+  }
+
+  paste_over(tab, incident_scrapes([0, 1, 2, 3]))
+  expect answer(tab)[0] == "14:00 to 14:15"
+  tab.click("Undo")
+  expect answer(tab)[0] == "14:05 to 14:10"
+}
 
 // Since the first hour that a snapshot can have, which may be on the day before the others.
 type Hour = Int where 0 <= it <= 11
