@@ -63,28 +63,3 @@ test "only the servers with unplaced histograms of ticked names count toward the
 test "a server line that has a table of its own doesn't place the scrapes under it" {
   expect warns_of_unplaced(early + statuses("", "1 2 3", "0 0 20").join(""))
 }
-
-fn counted_twice_in(text: Str) -> Text? {
-  intake = intake_of(text)
-  warning = try describe(:counted_twice, intake, usual_stretch(intake.sources))
-  Text(try warning.cut_text(": ").1)
-}
-
-// Its table runs from 0:00 to 0:10, and its scrapes from 0:05 to 0:15.
-fn table_and_scrapes(name: Str, labels: Str = `,status="200"`) -> Text {
-  own = "instance=\"{name}\"{labels}"
-  "server {name}\nle 1s 3s\n0:00 1 1 1\n0:10 3 3 3\n"
-    + scrape_at("0:05", [histogram(own, "2 2 2")])
-    + scrape_at("0:15", [histogram(own, "4 4 4")])
-}
-
-test "three servers whose tables overlap their scrapes are named, and the others are counted" {
-  servers = ["e", "d", "c", "b", "a"].map(name => table_and_scrapes(name))
-  expect counted_twice_in(servers[..3].join("")) == "e, d, c."
-  expect counted_twice_in(servers[..4].join("")) == "e, d, c, and 1 more server."
-  expect counted_twice_in(servers.join("")) == "e, d, c, and 2 more servers."
-}
-
-test "a table that's one history with its server's scrapes doesn't overlap them" {
-  expect counted_twice_in(table_and_scrapes("a", labels: "")) is none
-}

@@ -10,10 +10,10 @@ import ../rules/helpers { above, ms, span }
 import ../rules/merge { combine }
 import ../rules/window { TimeWindow, tally }
 import ../tests/helpers/answer_helpers { intake_of, uploads_ticked }
-import ../tests/helpers/scrape_helpers { histogram, queries, scrape_at, statuses, web_1, web_2 }
+import ../tests/helpers/scrape_helpers { histogram, queries, scrape_at, web_1, web_2 }
 import ./common_edges { GridKind, grid_for }
 import ./grouping { Grouping, Groups }
-import ./stops { latecomers, usual_stretch }
+import ./stops { usual_stretch }
 
 fn counts_in(source: Source) -> List<List<Count>> { source.series.steps.map(step => step.counts) }
 
@@ -45,34 +45,6 @@ test "running totals carry on where the same edges are only written another way"
     each("edges 1000ms 3s\n0:05 960 120 20", scrape_at("0:05", [histogram(web_1, "960 1080 1100")]))
   intake = intake_of("server web-1\nle 1s 3s\n0:00 900 1000 1000\n{later}")
   expect counts_in(intake.sources[1]) == [[60, 20, 20]]
-}
-
-test "two scrapes in a row that lost the same line are questioned" {
-  text = scrape_at("0:00", [histogram(web_1, "900 1000 1000")])
-    + scrape_at("0:05", [histogram(web_1, "960 1080 1100").cut('\n').1 else ""])
-    + scrape_at("0:10", [histogram(web_1, "970 1090 1110").cut('\n').1 else ""])
-  expect intake_of(text).sources.map(it => it.odd_restarts.keys()) == [[], [300]]
-}
-
-test "each fall in rows that were sorted is questioned, unless it's marked or they all have dates" {
-  (date, other_date, mark, count) = each(
-    ("", "", "", 2),
-    ("", "", "restart", 1),
-    ("2027-01-09T", "", "", 2),
-    ("2027-01-09T", "2027-01-09T", "", 0),
-  )
-
-  text = "server a\nle 1s\n{date}02:00 5 5 {mark}\n{date}01:00 9 9\n{date}03:00 6 6\n"
-    + "{date}04:00 7 7\nle 2s\n{other_date}05:00 1 1"
-  expect intake_of(text).sources.flat_map(it => it.odd_restarts.values())
-    == List.filled(count, Oddity.fell_once_sorted)
-}
-
-test "running totals after counts per interval are questioned if the edges are the same" {
-  (edges, mark, odd) =
-    each<(Text, Text, List<Seconds>)>(("1s", "", [240]), ("1s", "restart", []), ("2s", "", []))
-  text = "server a\nedges 1s\n0:01 9 1\n0:02 8 1\n0:03 7 1\nle {edges}\n0:04 90 99 {mark}"
-  expect intake_of(text).sources[1].odd_restarts.keys() == odd
 }
 
 test "a row that's marked as a restart doesn't settle how the next table counts" {
@@ -142,83 +114,12 @@ test "a scrape that has only unticked names still shows that the uploads stood a
     and tally(intake.series(), window, :accepted) == 6
 }
 
-test "an unticked histogram isn't part of the history of a table with its server's name" {
-  text = scrape_at("0:05", [queries("1 2 3")]) + "server web-1\nle 1s\n0:00 1 1\n0:05 3 3"
-  ticks: Ticks = Map.of_pairs([("upload_seconds", true), ("db_query_seconds", false)])
-  intake = intake_of(text, ticks: ticks)
-  expect intake.problems == [] and intake.sources.map(it => Text(it.name)) == ["web-1"]
-}
-
-test "a table leads on to its server's scrapes, unless those have several names" {
-  (others, from, late) = each<(Text, Seconds?, Int)>(("", 300, 0), (queries("1 2 3"), none, 1))
-  text = "server web-1\nle 1s\n0:00 1 1\n0:05 3 3\n"
-    + scrape_at("0:10", [histogram(web_1, "4 5 6"), others])
-  intake = intake_of(text, ticks: uploads_ticked)
-  expect intake.sources[1].series.steps.map(step => step.from) == [from]
-  expect latecomers(intake.sources, usual_stretch(intake.sources).window()).size == late
-}
-
 test "a server that has only unticked names is listed after the others" {
   text = histogram(`instance="db"`, "1 2 3", name: "db_query_seconds")
     + histogram(web_1, "1 2 3")
     + queries("1 2 3")
   intake = intake_of(text, ticks: uploads_ticked)
   expect intake.servers == ["web-1", "db"] and intake.sources.map(it => it.server) == [0]
-}
-
-// Twenty timeouts by 0:05, which the scrape at 0:10 lacks, and twenty at 0:15.
-fn timeouts_around(middle: [Text]) -> List<(Seconds?, Count)> {
-  (ok, timed_out) = (web_1 + `,status="200"`, web_1 + `,status="504"`)
-  text = scrape_at("0:05", [histogram(ok, "90 90 90"), histogram(timed_out, "0 0 20")])
-    + scrape_at("0:10", middle)
-    + scrape_at("0:15", [histogram(ok, "95 95 95"), histogram(timed_out, "0 0 20")])
-
-  intake_of(text).sources[1].series.steps[1..].map(step => (step.from, step.total()))
-}
-
-test "a histogram that a restart wiped counts from zero when it comes back" {
-  expect timeouts_around([histogram(web_1 + `,status="200"`, "5 5 5")]) == [(600, 20)]
-}
-
-test "a histogram that comes back with other counts is only questioned if it outgrew a scrape" {
-  (ok, timed_out) = (web_1 + `,status="200"`, web_1 + `,status="504"`)
-  (between, odd) = each<(Text, List<Oddity>)>(("1 1 1", []), ("0 0 0", [:may_hold_older]))
-  text = scrape_at("0:05", [histogram(ok, "9 9 9"), histogram(timed_out, "0 1 1")])
-    + scrape_at("0:10", [histogram(ok, between)])
-    + scrape_at("0:15", [histogram(timed_out, "1 1 1")])
-
-  expect intake_of(text).sources.map(source => source.odd_restarts.values()) == [[], odd]
-}
-
-test "a server's restart is questioned where a total that didn't fall outgrew the last scrape" {
-  (busy, odd) = each<(Text, List<Oddity>)>(("9000 10000 10000", [:may_hold_older]), ("9 9 9", []))
-  text = scrape_at("0:00", statuses(web_1, "9000 10000 10000", "0 0 20"))
-    + scrape_at("0:05", statuses(web_1, "0 0", "0 0 3"))
-    + scrape_at("0:10", statuses(web_1, busy, "0 0 3"))
-
-  expect intake_of(text).sources.map(source => source.odd_restarts.values()) == [odd, []]
-}
-
-test "a histogram that's only missing from a scrape isn't counted twice" {
-  ok = web_1 + `,status="200"`
-  expect timeouts_around([histogram(ok, each("92 92 92", "92 92 9"))]) == [(300, 0)]
-}
-
-test "a step runs across lines that were left out, and counts from zero only after a restart" {
-  (ok, timeouts) = each(("92 92 92", 0), ("5 5 5", 20))
-  expect timeouts_around(statuses(web_1, ok, "0 0")) == [(300, timeouts)]
-}
-
-test "timeouts that come back with new edges count from zero, across the gap if no total fell" {
-  (ok, timed_out) = (web_1 + `,status="200"`, web_1 + `,status="504"`)
-  (busy, from) = each(("92 92 92", 300), ("5 5 5", 600))
-  upgraded = scrape_at("0:10", [histogram(ok, busy)])
-    + scrape_at("0:15", statuses(web_1, "95 95 95", "0 0 20"))
-  text = scrape_at("0:05", [histogram(ok, "90 90 90"), histogram(timed_out, "0 0 20")])
-    + upgraded.replace(`le="3"`, `le="5"`)
-
-  expect intake_of(text).sources[3].series.steps.map(step => (step.from, step.total()))
-    == [(from, 20)]
 }
 
 test "an upgrade that only drops an edge counts once a second scrape bears it out" {

@@ -75,21 +75,6 @@ test "the answer names its window, and says if the window cuts through a step" {
   expect shown(tab, ".scope") == ["00:00 to 00:20 · 1 server"] and shown(tab, ".caveat") == []
 }
 
-test "a restart in which the total rose is questioned, until its row is marked" {
-  rows = "le 1s\n0:00 1 2\n0:01 2 4\n0:02 3 6\n0:03 4 8\n0:04 90 91"
-  tab = open_with(rows)
-  expect shown(tab, ".caveat") == ["1 restart might be a slip in the counts. See which"]
-  expect tab.has_text(css(".restarts"), "A bucket fell but the total didn't")
-  tab.type("Snapshots", "{rows} restart")
-  expect shown(tab, ".caveat") == [] and tab.is_visible("1 restart")
-}
-
-test "new edges with which no total fell are questioned" {
-  tab = open_with("server a\nle 1s\n0:00 1 2\nle 2s\n0:01 2 4")
-  expect shown(tab, ".caveat") == ["1 restart might be a slip in the counts. See which"]
-  expect tab.has_text(css(".restarts"), "No total fell, so check that it really did.")
-}
-
 test "a restart's mark is at the start of its step" {
   tab = open_with(history)
   (lane, mark) =

@@ -1,5 +1,5 @@
 // The answer as the page would give it, for tests that need no browser.
-import ../../caveats { caveats }
+import ../../caveats { Concern, caveats }
 import ../../edits { Version, follow_edit }
 import ../../explaining { verdict_text }
 import ../../reading/paste { read_paste }
@@ -27,6 +27,12 @@ pub fn outcome_of(intake: Intake) -> Text {
 
 pub fn warnings_of(intake: Intake) -> List<Text> {
   caveats(intake, usual_stretch(intake.sources)).map(it => it.text.replace("\u{a0}", " "))
+}
+
+// The part of a warning that names the servers.
+pub fn servers_warned_of(concern: Concern, intake: Intake) -> Text? {
+  all = caveats(intake, usual_stretch(intake.sources))
+  Text(try (try all.first_where(it => it.concern == concern)).text.cut_text(": ").1)
 }
 
 pub fn late_warning(servers: Str) -> Text {

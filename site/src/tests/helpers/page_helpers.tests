@@ -49,6 +49,8 @@ pub fn shown(tab: BrowserTab, selector: Str) -> List<Text> {
   tab.texts(css(selector)).map(text => text.replace("\u{a0}", " "))
 }
 
+pub const before_first = "Before a server's first snapshot"
+
 pub fn ledger(tab: BrowserTab) -> List<Text> { shown(tab, ".ledger dt, .ledger dd") }
 
 // What's said of “99% within 3 s”, which is the second of the targets that the page starts with.

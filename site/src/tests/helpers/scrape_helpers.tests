@@ -14,15 +14,17 @@ pub fn histogram(labels: Str, counts: Str, name: Str = "upload_seconds") -> Text
 }
 
 // A server's uploads that succeeded, and those that timed out. `server` is the labels that name it.
-pub fn statuses(server: Str, ok: Str, timed_out: Str) -> List<Text> {
+pub fn statuses(server: Str, successes: Str, timeouts: Str) -> List<Text> {
   before = if server.is_empty() { "" } else { "{server}," }
-  [histogram(before + `status="200"`, ok), histogram(before + `status="504"`, timed_out)]
+  [histogram(before + `status="200"`, successes), histogram(before + `status="504"`, timeouts)]
 }
 
 pub fn scrape_at(time: Str, histograms: [Text]) -> Text { "@ {time}\n{histograms.join("")}" }
 
 pub const web_1 = `instance="web-1"`
 pub const web_2 = `instance="web-2"`
+pub const ok = web_1 + `,status="200"`
+pub const timed_out = web_1 + `,status="504"`
 
 // A histogram on web-1 that isn't of uploads.
 pub fn queries(counts: Str) -> Text { histogram(web_1, counts, name: "db_query_seconds") }

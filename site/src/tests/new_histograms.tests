@@ -1,14 +1,13 @@
-// What the page shows when a server's histogram is renamed, or gains a label.
+// A server's histogram appears, or goes missing and comes back.
 import test_tabs { css }
 
-import ./tests/helpers/page_helpers { ledger, open_with, shown, verdict }
-import ./tests/helpers/scrape_helpers { histogram, scrape_at, web_1 }
+import ../rules/bucket { Count }
+import ../rules/counters { Seconds }
+import ./helpers/answer_helpers { intake_of }
+import ./helpers/page_helpers { before_first, ledger, open_with, shown, verdict }
+import ./helpers/scrape_helpers { histogram, ok, scrape_at, statuses, timed_out, web_1 }
 
-with test_tabs
-
-const before_first = "Before a server's first snapshot"
-
-test "an upgrade that renames or relabels the histogram loses no uploads" {
+test "an upgrade that renames or relabels the histogram loses no uploads" with test_tabs {
   set_time_limit(120s)
   (old_name, old_labels, new_labels, listed) = each(
     ("upload_milliseconds", "", "", "web-1 upload_seconds"),
@@ -32,15 +31,15 @@ test "an upgrade that renames or relabels the histogram loses no uploads" {
 
 // Twenty uploads time out between the first two scrapes. `server` is the labels that name it.
 fn timeouts(server: Str = `instance="web-1",`) -> List<Text> {
-  (ok, timed_out) = (server + `status="200"`, server + `status="504"`)
+  (good, slow) = (server + `status="200"`, server + `status="504"`)
   [
-    scrape_at("14:00", [histogram(ok, "9000 10000 10000")]),
-    scrape_at("14:05", [histogram(ok, "9090 10100 10100"), histogram(timed_out, "0 0 20")]),
-    scrape_at("14:10", [histogram(ok, "9180 10200 10200"), histogram(timed_out, "0 0 20")]),
+    scrape_at("14:00", [histogram(good, "9000 10000 10000")]),
+    scrape_at("14:05", [histogram(good, "9090 10100 10100"), histogram(slow, "0 0 20")]),
+    scrape_at("14:10", [histogram(good, "9180 10200 10200"), histogram(slow, "0 0 20")]),
   ]
 }
 
-test "timeouts under a new label are a step that the window takes or leaves" {
+test "timeouts under a new label are a step that the window takes or leaves" with test_tabs {
   set_time_limit(120s)
   tab = open_with(each(timeouts().join(""), "server web-1\n" + timeouts(server: "").join("")))
   expect shown(tab, ".scope") == ["14:00 to 14:10 · 1 server"]
@@ -52,7 +51,7 @@ test "timeouts under a new label are a step that the window takes or leaves" {
   expect verdict(tab).starts_with("Met:")
 }
 
-test "each of a server's histograms can be switched off by itself" {
+test "each of a server's histograms can be switched off by itself" with test_tabs {
   set_time_limit(120s)
   tab = open_with(timeouts().join(""))
   tab.click("Include web-1 504")
@@ -60,14 +59,14 @@ test "each of a server's histograms can be switched off by itself" {
   expect shown(tab, ".scope") == ["14:00 to 14:10 · 1 server"]
 }
 
-test "a histogram that's only in the last scrape doesn't let old uploads in" {
+test "a histogram that's only in the last scrape doesn't let old uploads in" with test_tabs {
   set_time_limit(120s)
   tab = open_with(timeouts()[..2].join(""))
   expect shown(tab, ".scope") == ["14:00 to 14:05 · 1 server"]
   expect ledger(tab)[..2] == ["Accepted", "120"] and verdict(tab).starts_with("Missed:")
 }
 
-test "a histogram whose earlier lines were left out didn't stand at zero" {
+test "a histogram whose earlier lines were left out didn't stand at zero" with test_tabs {
   set_time_limit(120s)
   scrapes = timeouts()
   tab = open_with(scrapes[0] + histogram(web_1 + `,status="504"`, "0 0") + scrapes[1])
@@ -76,7 +75,7 @@ test "a histogram whose earlier lines were left out didn't stand at zero" {
   expect tab.count(css(".restarts li")) == 0
 }
 
-test "a server has one lane on the timeline, in which its histograms add up" {
+test "a server has one lane on the timeline, in which its histograms add up" with test_tabs {
   set_time_limit(120s)
   tab = open_with(timeouts().join(""))
   expect shown(tab, ".history .name") == ["web-1"]
@@ -88,4 +87,37 @@ test "a server has one lane on the timeline, in which its histograms add up" {
     == "M33.63 100V17H66.37V100ZM66.97 100V17H99.70V100Z"
   expect tab.attribute(css(".history .left-out"), "d")
     == "M0.30 100V85H33.03V100ZM33.63 17V0H66.37V17Z"
+}
+
+// Twenty timeouts by 0:05, which the scrape at 0:10 lacks, and twenty at 0:15.
+fn timeouts_around(middle: [Text]) -> List<(Seconds?, Count)> {
+  text = scrape_at("0:05", [histogram(ok, "90 90 90"), histogram(timed_out, "0 0 20")])
+    + scrape_at("0:10", middle)
+    + scrape_at("0:15", [histogram(ok, "95 95 95"), histogram(timed_out, "0 0 20")])
+
+  intake_of(text).sources[1].series.steps[1..].map(step => (step.from, step.total()))
+}
+
+test "a histogram that a restart wiped counts from zero when it comes back" {
+  expect timeouts_around([histogram(web_1 + `,status="200"`, "5 5 5")]) == [(600, 20)]
+}
+
+test "a histogram that's only missing from a scrape isn't counted twice" {
+  expect timeouts_around([histogram(ok, each("92 92 92", "92 92 9"))]) == [(300, 0)]
+}
+
+test "a step runs across lines that were left out, and counts from zero only after a restart" {
+  (busy, timeouts) = each(("92 92 92", 0), ("5 5 5", 20))
+  expect timeouts_around(statuses(web_1, busy, "0 0")) == [(300, timeouts)]
+}
+
+test "timeouts that come back with new edges count from zero, across the gap if no total fell" {
+  (busy, from) = each(("92 92 92", 300), ("5 5 5", 600))
+  upgraded = scrape_at("0:10", [histogram(ok, busy)])
+    + scrape_at("0:15", statuses(web_1, "95 95 95", "0 0 20"))
+  text = scrape_at("0:05", [histogram(ok, "90 90 90"), histogram(timed_out, "0 0 20")])
+    + upgraded.replace(`le="3"`, `le="5"`)
+
+  expect intake_of(text).sources[3].series.steps.map(step => (step.from, step.total()))
+    == [(from, 20)]
 }
