@@ -9,8 +9,8 @@ import ../rules/grid { round_edges }
 import ../rules/helpers { above, ms, span }
 import ../rules/merge { combine }
 import ../rules/window { TimeWindow, tally }
-import ../tests/helpers/answer_helpers { intake_of, uploads_ticked }
-import ../tests/helpers/scrape_helpers { histogram, queries, scrape_at, web_1, web_2 }
+import ../tests/helpers/answer_helpers { intake_of }
+import ../tests/helpers/scrape_helpers { histogram, scrape_at, web_1, web_2 }
 import ./common_edges { GridKind, grid_for }
 import ./grouping { Grouping, Groups }
 import ./stops { usual_stretch }
@@ -93,33 +93,6 @@ test "a scrape above the first @ line isn't taken for the last" {
 
   expect counts_in(intake.sources[0]) == [[960, 120, 20], [10, 0, 0]]
   expect intake.problems.map(it => it.line) == [1]
-}
-
-test "an incomplete histogram is enough to ask which are upload times" {
-  expect intake_of(histogram(web_1, "1 2") + queries("1 2 3")).selection.is_waiting()
-}
-
-test "one unplaced histogram is enough to ask about several names, but not about one" {
-  unplaced = histogram(each("", `status="200"`), each("1 2 3", "1 2"))
-  expect intake_of(unplaced + queries("1 2 3")).selection.is_waiting()
-  expect not intake_of(unplaced + histogram(web_1, "1 2 3")).selection.is_asked
-}
-
-test "a scrape that has only unticked names still shows that the uploads stood at zero" {
-  text = scrape_at("0:00", [queries("1 2 3")])
-    + scrape_at("0:05", [queries("1 2 3"), histogram(web_1, "4 5 6")])
-  intake = intake_of(text, ticks: uploads_ticked)
-  window = usual_stretch(intake.sources).window()
-  expect window == TimeWindow { from: 0, to: 300 }
-    and tally(intake.series(), window, :accepted) == 6
-}
-
-test "a server that has only unticked names is listed after the others" {
-  text = histogram(`instance="db"`, "1 2 3", name: "db_query_seconds")
-    + histogram(web_1, "1 2 3")
-    + queries("1 2 3")
-  intake = intake_of(text, ticks: uploads_ticked)
-  expect intake.servers == ["web-1", "db"] and intake.sources.map(it => it.server) == [0]
 }
 
 test "an upgrade that only drops an edge counts once a second scrape bears it out" {

@@ -1,12 +1,13 @@
-// What the page shows when a scrape has histograms of other things than uploads.
+// A scrape has histograms of other things than uploads.
 import test_tabs { BrowserTab, css, open_tab, wait }
 
-import ./tests/helpers/page_helpers { ledger, open_with, paste_over, shown, verdict }
-import ./tests/helpers/scrape_helpers { histogram, scrape_at, web_1, web_2, whole_pages }
+import ../rules/window { TimeWindow, tally }
+import ../stages/stops { usual_stretch }
+import ./helpers/answer_helpers { intake_of, uploads_ticked }
+import ./helpers/page_helpers { ledger, open_with, paste_over, shown, verdict }
+import ./helpers/scrape_helpers { histogram, queries, scrape_at, web_1, web_2, whole_pages }
 
-with test_tabs
-
-test "there's no answer until a name is ticked, even from a table" {
+test "there's no answer until a name is ticked, even from a table" with test_tabs {
   set_time_limit(120s)
   tab = open_with(whole_pages() + each("", "server b\nle 1s\n14:00 1 1\n14:05 9 9"))
   expect shown(tab, ".headline, .tile, .targets li, .distribution") == []
@@ -27,7 +28,7 @@ const balanced: List<Text> = [
   "56,100",
 ]
 
-test "only the ticked name counts, through a reload and an edit" {
+test "only the ticked name counts, through a reload and an edit" with test_tabs {
   set_time_limit(120s)
   tab = open_with(whole_pages())
   tab.click("upload_seconds")
@@ -48,7 +49,8 @@ test "only the ticked name counts, through a reload and an edit" {
   expect tab.is_visible("Which histograms are upload times?")
 }
 
-test "a new name begins unticked, and warns of no guess or restart until it's ticked" {
+test "a new name begins unticked, and warns of no guess or restart until it's ticked"
+    with test_tabs {
   set_time_limit(120s)
   tab = open_with(whole_pages())
   tab.click("upload_seconds")
@@ -62,7 +64,7 @@ test "a new name begins unticked, and warns of no guess or restart until it's ti
   expect tab.count(css(".caveat")) == 2 and tab.count(css(".restarts li")) == 1
 }
 
-test "tables count along with the ticked names" {
+test "tables count along with the ticked names" with test_tabs {
   set_time_limit(120s)
   tab = open_with(whole_pages() + "server b\nle 1s\n14:00 1 1\n14:05 9 9")
   tab.click("upload_seconds")
@@ -74,7 +76,7 @@ fn parted_pages() -> Text {
     .replace(`query_seconds_bucket{instance="web-1"`, `query_seconds_bucket{instance="db"`)
 }
 
-test "a name that was passed over stays out, even once no scrape has two" {
+test "a name that was passed over stays out, even once no scrape has two" with test_tabs {
   set_time_limit(120s)
   tab = open_with(whole_pages())
   tab.click("upload_seconds")
@@ -91,14 +93,14 @@ fn open_with_names_parted() -> BrowserTab {
   tab
 }
 
-test "unticking the last name counts none, even once no scrape has two" {
+test "unticking the last name counts none, even once no scrape has two" with test_tabs {
   set_time_limit(120s)
   tab = open_with_names_parted()
   tab.click("upload_seconds")
   expect shown(tab, ".answer h2") == ["Which histograms are upload times?"]
 }
 
-test "ticking the last name can be taken back, even once no scrape has two" {
+test "ticking the last name can be taken back, even once no scrape has two" with test_tabs {
   set_time_limit(120s)
   tab = open_with_names_parted()
   tab.click("db_query_seconds")
@@ -107,7 +109,8 @@ test "ticking the last name can be taken back, even once no scrape has two" {
   expect ledger(tab) == balanced
 }
 
-test "nothing is asked of names that are never in one scrape, but the answer gives them" {
+test "nothing is asked of names that are never in one scrape, but the answer gives them"
+    with test_tabs {
   set_time_limit(120s)
   tab = open_with(whole_pages())
   tab.click("upload_seconds")
@@ -118,10 +121,37 @@ test "nothing is asked of names that are never in one scrape, but the answer giv
     == ["Names counted as upload times: upload_milliseconds, upload_seconds."]
 }
 
-test "on a phone, the question leads to the names" {
+test "on a phone, the question leads to the names" with test_tabs {
   set_time_limit(120s)
   tab = open_with(whole_pages().replace("db_query", "a_long_name".repeat(8)))
   tab.resize(360, 740)
   tab.click("Show the names")
   expect tab.is_visible("upload_seconds") and not tab.overflows_horizontally(css("html"))
+}
+
+test "an incomplete histogram is enough to ask which are upload times" {
+  expect intake_of(histogram(web_1, "1 2") + queries("1 2 3")).selection.is_waiting()
+}
+
+test "one unplaced histogram is enough to ask about several names, but not about one" {
+  unplaced = histogram(each("", `status="200"`), each("1 2 3", "1 2"))
+  expect intake_of(unplaced + queries("1 2 3")).selection.is_waiting()
+  expect not intake_of(unplaced + histogram(web_1, "1 2 3")).selection.is_asked
+}
+
+test "a scrape that has only unticked names still shows that the uploads stood at zero" {
+  text = scrape_at("0:00", [queries("1 2 3")])
+    + scrape_at("0:05", [queries("1 2 3"), histogram(web_1, "4 5 6")])
+  intake = intake_of(text, ticks: uploads_ticked)
+  window = usual_stretch(intake.sources).window()
+  expect window == TimeWindow { from: 0, to: 300 }
+    and tally(intake.series(), window, :accepted) == 6
+}
+
+test "a server that has only unticked names is listed after the others" {
+  text = histogram(`instance="db"`, "1 2 3", name: "db_query_seconds")
+    + histogram(web_1, "1 2 3")
+    + queries("1 2 3")
+  intake = intake_of(text, ticks: uploads_ticked)
+  expect intake.servers == ["web-1", "db"] and intake.sources.map(it => it.server) == [0]
 }
