@@ -1,6 +1,6 @@
 import ./rules/window { TimeWindow, pool }
-import ./stages/fleet_helpers { all_along }
 import ./tests/helpers/answer_helpers { intake_of }
+import ./tests/simulated/fleet_helpers { all_along }
 
 // Each server's one snapshot is a table.
 fn by_server(tables: [Text]) -> Breakdown {

@@ -3,7 +3,6 @@ import json
 import test_tabs { BrowserTab, open_tab, wait }
 
 import ../reading/paste { read_paste }
-import ../stages/fleet_helpers { Fleet, Others, Server, paste_of, scrapes_of, with_others }
 import ../stages/grouping { Groups, Picked }
 import ../stages/sources { Choices, Intake, take_in }
 import ../work { Work }
@@ -14,6 +13,7 @@ import ./helpers/page_helpers {
   ledger, open_with, open_with_one_target, outcome, paste_over, shown,
 }
 import ./helpers/scrape_helpers { histogram, scrape_at, web_1, web_2, whole_pages }
+import ./simulated/fleet_helpers { Fleet, Others, Server, paste_of, scrapes_of, with_others }
 
 fn switched_off(tab: BrowserTab) -> Text {
   entries = ledger(tab)

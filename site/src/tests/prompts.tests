@@ -2,7 +2,6 @@
 import test_tabs
 
 import ../reading/paste { read_paste }
-import ../stages/fleet_helpers { Fleet, paste_of, scrapes_of }
 import ../stages/sources { Intake }
 import ./helpers/answer_helpers { intake_of }
 import ./helpers/block_helpers { Block, Blocks }
@@ -10,6 +9,7 @@ import ./helpers/csv_helpers { csv_of, eu_rows, us_rows }
 import ./helpers/page_helpers { ledger, open_with, shown, verdict }
 import ./helpers/reading_helpers { counts_read, problem_lines }
 import ./helpers/scrape_helpers { histogram, scrape_at }
+import ./simulated/fleet_helpers { Fleet, paste_of, scrapes_of }
 
 const prompt = "ann@box:~$ curl -s web-1:9100/metrics\n"
 

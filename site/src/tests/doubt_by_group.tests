@@ -1,9 +1,9 @@
 // The doubt, the lanes and the merged distribution, when the answer is grouped.
 import test_tabs { css, open_tab }
 
-import ./tests/helpers/group_helpers { from_zero, open_grouped, release, rows, with_canary }
-import ./tests/helpers/page_helpers { open_with_one_target, shown }
-import ./tests/helpers/scrape_helpers { web_2 }
+import ./helpers/group_helpers { from_zero, open_grouped, release, rows, with_canary }
+import ./helpers/page_helpers { open_with_one_target, shown }
+import ./helpers/scrape_helpers { web_2 }
 
 with test_tabs
 

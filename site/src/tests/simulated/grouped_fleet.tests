@@ -1,17 +1,17 @@
 // Checks each group's answer against the truth about simulated servers, from the pasted text on.
-import ./breakdown { Breakdown }
-import ./reading/paste { read_paste }
-import ./rules/bounds { Share, Target, judge, percentile }
-import ./rules/bucket { Bucket, total }
-import ./rules/helpers { ms }
-import ./rules/parts { alone }
-import ./rules/window { pool }
-import ./stages/fleet_helpers {
+import ../../breakdown { Breakdown }
+import ../../reading/paste { read_paste }
+import ../../rules/bounds { Share, Target, judge, percentile }
+import ../../rules/bucket { Bucket, total }
+import ../../rules/helpers { ms }
+import ../../rules/parts { alone }
+import ../../rules/window { pool }
+import ../../stages/grouping { Grouping, Groups }
+import ../../stages/sources { Choices, Intake, take_in }
+import ../helpers/answer_helpers { intake_of }
+import ./fleet_helpers {
   Fleet, Millis, Recorded, Server, all_along, buckets_of, paste_of, placed_inside, scrapes_of,
 }
-import ./stages/grouping { Grouping, Groups }
-import ./stages/sources { Choices, Intake, take_in }
-import ./tests/helpers/answer_helpers { intake_of }
 
 const groupings: List<Grouping> = [
   :server, :edges, :label("version"), :label("status"), :label("job"),

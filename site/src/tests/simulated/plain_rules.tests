@@ -1,8 +1,8 @@
 // README.md's rules for scraped histograms, written slowly and plainly from its words. It shares no
 // code with the pipeline, so that one slip can't change both.
-import ../tests/helpers/answer_helpers { intake_of }
+import ../../stages/sources { Intake }
+import ../helpers/answer_helpers { intake_of }
 import ./fleet_helpers { Scraped, paste_of }
-import ./sources { Intake }
 
 // When it ends, when it begins or else -1, and each bucket's count.
 type PlainStep = (Int, Int, List<Int>)

@@ -1,22 +1,22 @@
 // Checks the pipeline against the truth about simulated servers, from the pasted text on.
-import ../caveats { caveats }
-import ../reading/paste { read_paste }
-import ../reading/snapshot { Paste }
-import ../rules/bounds { Share, Target, judge, percentile }
-import ../rules/counters { Step }
-import ../rules/grid { every_edge, round_edges }
-import ../rules/helpers { ms }
-import ../rules/merge { combine }
-import ../rules/window { TimeWindow, tally }
-import ../tests/helpers/answer_helpers { intake_of }
+import ../../caveats { caveats }
+import ../../reading/paste { read_paste }
+import ../../reading/snapshot { Paste }
+import ../../rules/bounds { Share, Target, judge, percentile }
+import ../../rules/counters { Step }
+import ../../rules/grid { every_edge, round_edges }
+import ../../rules/helpers { ms }
+import ../../rules/merge { combine }
+import ../../rules/window { TimeWindow, tally }
+import ../../stages/sources { Intake, take_in }
+import ../../stages/stops { usual_stretch }
+import ../helpers/answer_helpers { intake_of }
 import ./fleet_helpers {
   Fleet, Interval, Millis, Minute, Naming, Others, Scraped, Server, Status, Upload, accepted,
   all_along, buckets_of, clock, other_histogram, other_on, paste_of, paste_with, placed_inside,
   scrapes_of, windows_of, with_others,
 }
 import ./plain_rules { pipeline_outcome, plain_outcome }
-import ./sources { Intake, take_in }
-import ./stops { usual_stretch }
 
 test "uploads that a server's scrapes place inside the window are accepted once" (fleet: Fleet) {
   intake = intake_of(paste_of(scrapes_of(fleet)))

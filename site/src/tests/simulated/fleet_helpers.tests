@@ -1,8 +1,8 @@
 // Simulates scraped servers whose uploads' real times are known, and writes out their scrapes.
-import ../rules/bucket { forever }
-import ../rules/counters { Seconds }
-import ../rules/window { TimeWindow, pool }
-import ./sources { Intake }
+import ../../rules/bucket { forever }
+import ../../rules/counters { Seconds }
+import ../../rules/window { TimeWindow, pool }
+import ../../stages/sources { Intake }
 
 pub type Millis = Int where 1 <= it <= 30
 pub type Minute = Int where 0 <= it <= 2

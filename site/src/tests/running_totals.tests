@@ -3,8 +3,22 @@ import ../caveats { caveats }
 import ../reading/paste { read_paste }
 import ../rules/helpers { ms }
 import ../rules/window { pool }
-import ./sources { Choices, Intake, take_in }
-import ./stops { usual_stretch }
+import ../stages/sources { Choices, Intake, take_in }
+import ../stages/stops { usual_stretch }
+import ./helpers/answer_helpers { intake_of }
+import ./helpers/scrape_helpers { histogram, scrape_at, web_1 }
+
+test "running totals carry on where the same edges are only written another way" {
+  later =
+    each("edges 1000ms 3s\n0:05 960 120 20", scrape_at("0:05", [histogram(web_1, "960 1080 1100")]))
+  intake = intake_of("server web-1\nle 1s 3s\n0:00 900 1000 1000\n{later}")
+  expect intake.sources[1].series.steps.map(step => step.counts) == [[60, 20, 20]]
+}
+
+test "a row that's marked as a restart doesn't settle how the next table counts" {
+  intake = intake_of("server a\nedges 1s\n0:01 9 1 restart\nle 1s\n0:02 10 11")
+  expect intake.sources.map(it => it.counting.basis) == [:stated, :guess]
+}
 
 type Few = Int where 0 <= it <= 5
 type Form = separate_table | cumulative_table | table_with_no_unit | scrape

@@ -1,10 +1,10 @@
 // One group is shown alone.
 import test_tabs { css, wait }
 
-import ./tests/helpers/group_helpers {
+import ./helpers/group_helpers {
   from_zero, open_grouped, release, restarted_statuses, rows, with_canary, without_canary,
 }
-import ./tests/helpers/page_helpers { ledger, paste_over, shown }
+import ./helpers/page_helpers { ledger, paste_over, shown }
 
 with test_tabs
 
