@@ -57,6 +57,20 @@ test "the CSV that's shown alone and the baseline stay the same, or have no uplo
   expect shown(tab, ".shown b") == ["Showing only “server 1 (gone)”"]
 }
 
+test "an unnamed table keeps its unit under a new CSV, but not once it has a name" with test_tabs {
+  set_time_limit(120s)
+  table = "edges 1 3 inf\n80 10 10\n"
+  tab = open_with_one_target(table)
+  expect outcome(tab) == "100 | Missed" and tab.is_visible("1 guess to check")
+  expect shown(tab, ".finding.guess option:checked") == ["In seconds"]
+  tab.type("Unit of server 1", "In milliseconds")
+  expect outcome(tab) == "100 | Can't tell"
+  paste_over(tab, small_csv + table)
+  expect outcome(tab) == "600 | Can't tell" and tab.is_visible("Nothing to check")
+  paste_over(tab, "{small_csv}server eu\n{table}")
+  expect outcome(tab) == "600 | Missed" and tab.is_visible("1 guess to check")
+}
+
 test "a histogram stays switched off when an unticked name joins it" with test_tabs {
   set_time_limit(120s)
   tab = open_tab("/")

@@ -7,7 +7,7 @@ import ../work { Work }
 import ./helpers/answer_helpers { edited }
 import ./helpers/csv_helpers { slow_csv, small_csv }
 import ./helpers/page_helpers { open_saved, paste_over, shown }
-import ./helpers/scrape_helpers { incident_scrapes, whole_pages }
+import ./helpers/scrape_helpers { histogram, incident_scrapes, web_1, whole_pages }
 
 // The start was moved to the second of `times`.
 fn with_old_window(times: Str) -> Text {
@@ -54,4 +54,16 @@ test "choices that earlier versions saved are kept, and pass to no other" {
 
   expect edited(work, slow_csv + small_csv + slow_csv).intake().series().map(it => it.is_included)
     == [true, false, true]
+}
+
+// Choices were once saved under a histogram's title, and are now saved under its card's id.
+const both_kinds_of_key = `{"#scrape web-1\nupload_seconds\npath=/a/b/0/1 3":{"is_included":false},`
+  + `"#table eu/1/2":{"unit":"milliseconds","is_included":true},"eu/0/1":{"is_included":false}}`
+
+test "choices are read under either kind of key, and are saved again as they were" {
+  text = histogram(web_1 + `,path="/a/b"`, "1 2 3") + "server eu\nle 1\n0:00 1 1\nle 2\n0:05 1 1"
+  work = json.decode<Work>(`{"text":` + json.encode(text) + `,"choices":` + both_kinds_of_key + "}")
+  expect work.intake().sources.map(it => (it.series.is_included, it.unit.value))
+    == [(false, :seconds), (false, :seconds), (true, :milliseconds)]
+  expect json.encode(work).contains(both_kinds_of_key)
 }

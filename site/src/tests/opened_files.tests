@@ -5,8 +5,10 @@ import ../reading/paste { join_files, read_paste }
 import ../reading/snapshot { Paste }
 import ./helpers/answer_helpers { late_warning }
 import ./helpers/csv_helpers { csv_of, exact_csv, unfinished_csv, us_rows }
-import ./helpers/page_helpers { drop_texts, open_with_one_target, outcome, paste_over, shown }
-import ./helpers/scrape_helpers { histogram, scrape_at }
+import ./helpers/page_helpers {
+  drop_texts, ledger, open_with_one_target, outcome, paste_over, shown,
+}
+import ./helpers/scrape_helpers { histogram, scrape_at, web_1_table }
 
 fn open_files(texts: [Text]) -> BrowserTab {
   tab = open_with_one_target("")
@@ -14,16 +16,7 @@ fn open_files(texts: [Text]) -> BrowserTab {
   tab
 }
 
-const named = """
-  server web-1
-  edges ms 1000 3000 inf
-  14:00 100 20 0
-  14:05 200 40 0
-  14:10 300 60 0
-  14:15 400 80 0
-  """
-
-const unnamed = """
+const unnamed_table = """
   edges ms 1000 3000 inf
   14:20 9000 900 0
   14:25 9100 910 10
@@ -34,7 +27,7 @@ const unnamed = """
 test "a file doesn't take the server of the one before it, even after a reload or an edit"
     with test_tabs {
   set_time_limit(120s)
-  tab = open_files(each<List<Text>>([named, unnamed], [unnamed, named]))
+  tab = open_files(each<List<Text>>([web_1_table, unnamed_table], [unnamed_table, web_1_table]))
   expect outcome(tab) == "720 | Missed" and tab.is_visible("8 snapshots from 2 servers")
   expect shown(tab, ".caveat")
     == [late_warning("server 1 at 14:20 (9,900 uploads)") + " See the window"]
@@ -44,6 +37,24 @@ test "a file doesn't take the server of the one before it, even after a reload o
   expect shown(tab, ".answer") == before
   paste_over(tab, "# A note\n" + tab.value("Snapshots"))
   expect shown(tab, ".answer") == before
+}
+
+test "the line between files can be typed, and is a stray line if it's mistyped" with test_tabs {
+  set_time_limit(120s)
+  tab = open_with_one_target(web_1_table)
+  paste_over(tab, "{web_1_table}\n=== next file ===\n{unnamed_table}")
+  expect outcome(tab) == "720 | Missed" and tab.is_visible("8 snapshots from 2 servers")
+  paste_over(tab, "{web_1_table}\n== next file ==\n{unnamed_table}")
+  expect ledger(tab)[..2] == ["Accepted", "360"] and tab.is_visible("4 snapshots from 1 server")
+  expect shown(tab, ".problems b") == ["Line 7:"]
+}
+
+test "files that come to over 4 MB together are refused" with test_tabs {
+  set_time_limit(120s)
+  tab = open_with_one_target(web_1_table)
+  drop_texts(tab, ["#".repeat(2_000_000), "#".repeat(2_000_001)])
+  expect tab.is_visible("That's over 4 MB. Try just the histogram's lines.")
+  expect tab.value("Snapshots") == web_1_table and ledger(tab)[..2] == ["Accepted", "360"]
 }
 
 test "one server's snapshots can be spread over several files" with test_tabs {

@@ -8,7 +8,9 @@ import ../rules/window { tally }
 import ../stages/sources { Choices, Intake, Oddity, take_in }
 import ../stages/stops { usual_stretch }
 import ./helpers/answer_helpers { intake_of }
-import ./helpers/page_helpers { ledger, open_with, shown, verdict, warns_of }
+import ./helpers/page_helpers {
+  ledger, open_with, open_with_one_target, outcome, shown, verdict, warns_of,
+}
 import ./helpers/scrape_helpers { histogram, ok, queries, scrape_at, statuses, timed_out, web_1 }
 
 test "a restart in which the total rose is questioned, until its row is marked" with test_tabs {
@@ -75,6 +77,22 @@ test "a small histogram that appears, and outlasts a restart, isn't questioned" 
   expect shown(tab, ".caveat, .restarts .warning") == []
   tab.click("Include web-1 200")
   expect ledger(tab)[..2] == ["Accepted", "40"] and shown(tab, ".caveat") == []
+}
+
+test "a possible slip is listed first, so that a long list doesn't hide it" with test_tabs {
+  set_time_limit(120s)
+  servers: List<Text> = List.filled_by(9, i => "instance=\"s{i + 1}\"")
+  tab = open_with_one_target(
+    scrape_at("14:00", servers.map(it => histogram(it, "100 100 100")))
+      + scrape_at("14:05", servers[..8].map(it => histogram(it, "10 10 10")))
+      + histogram(servers[8], "10 10 110")
+  )
+
+  expect outcome(tab) == "190 | Missed" and tab.is_visible("9 restarts")
+  expect shown(tab, ".restarts b") == ["s9", "s1", "s2", "s3", "s4", "s5", "s6", "s7"]
+  expect shown(tab, ".restarts li:first-child .warning") == shown(tab, ".restarts .warning")
+    and tab.count(css(".restarts .warning")) == 1
+  expect shown(tab, ".restarts li").last() == "And 1 more, marked below."
 }
 
 // Three rows, of which the last was taken at one in the afternoon.

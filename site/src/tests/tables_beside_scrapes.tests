@@ -13,7 +13,10 @@ import ../work { Work }
 import ./helpers/answer_helpers {
   intake_of, late_warning, outcome_of, servers_warned_of, uploads_ticked, warnings_of,
 }
-import ./helpers/page_helpers { ledger, open_with, open_with_one_target, outcome, shown, warns_of }
+import ./helpers/group_helpers { open_grouped }
+import ./helpers/page_helpers {
+  ledger, open_with, open_with_one_target, outcome, paste_over, shown, warns_of,
+}
 import ./helpers/scrape_helpers { histogram, ok, queries, scrape_at, web_1 }
 
 test "a table leads on to its server's scrapes, unless those have several names" {
@@ -32,8 +35,9 @@ test "an unticked histogram isn't part of the history of a table with its server
   expect intake.problems == [] and intake.sources.map(it => Text(it.name)) == ["web-1"]
 }
 
-const two_scrapes = scrape_at("13:55", [histogram(web_1, "20000 20000 20000")])
-  + scrape_at("14:20", [histogram(web_1, "20180 20192 20200")])
+const first_scrape = scrape_at("13:55", [histogram(web_1, "20000 20000 20000")])
+const last_scrape = scrape_at("14:20", [histogram(web_1, "20180 20192 20200")])
+const two_scrapes = first_scrape + last_scrape
 
 const intervals = "14:00 40 9 1\n14:05 38 10 2\n14:10 41 6 3\n14:15 39 9 2\n"
 
@@ -64,6 +68,42 @@ test "with the table switched off, the scrapes answer by themselves" with test_t
   expect outcome(tab) == "200 | Missed" and shown(tab, ".caveat") == []
 }
 
+test "a table that's set apart is in its server's group, and in that of its own edges"
+    with test_tabs {
+  set_time_limit(120s)
+  tab = open_grouped(two_scrapes + table_of(500, intervals), "Server")
+  expect shown(tab, ".breakdown :is(.name, .uploads)") == ["web-1", "350 from 1 server"]
+  tab.type("Group by", "Edges")
+  expect shown(tab, ".breakdown :is(.name, .uploads)")
+    == ["1 s, 3 s", "200 from 1 server", "500 ms, 3 s", "150 from 1 server"]
+}
+
+test "a table stays switched off as an edit moves it among the scrapes and out again"
+    with test_tabs {
+  set_time_limit(120s)
+  table = table_of(500, intervals)
+  tab = open_with_one_target(two_scrapes + table)
+  tab.click("Include web-1 (table)")
+  paste_over(tab, first_scrape + table)
+  expect shown(tab, ".sources .title b") == ["web-1 (old)", "web-1 (new)"]
+  expect shown(tab, ".sources .off .title b") == ["web-1 (new)"]
+  expect ledger(tab)[..2] == ["Accepted", "0"]
+  paste_over(tab, two_scrapes + table)
+  expect shown(tab, ".sources .off .title b") == ["web-1 (table)"]
+  expect outcome(tab) == "200 | Missed" and shown(tab, ".caveat") == []
+}
+
+test "a table that's taken for running totals brings in old uploads, with or without a warning" {
+  (first_edge, rows, accepted, warnings) = each<(Int, Text, Text, List<Text>)>(
+    (500, "14:00 40 9 1\n", "20,250", ["1 restart might be a slip in the counts."]),
+    (500, "14:00 0 0 0\n", "20,200", []),
+    (1000, "14:00 40 9 1\n14:05 48 10 2\n14:10 51 11 3\n14:15 59 12 4\n", "20,200", []),
+  )
+
+  intake = intake_of(first_scrape + table_of(first_edge, rows) + last_scrape)
+  expect outcome_of(intake) == "{accepted} | Met" and warnings_of(intake) == warnings
+}
+
 // Where each card's steps begin, in minutes past 13:00, and what they hold.
 fn outline(intake: Intake) -> List<Text> {
   intake.sources.map(source => {
@@ -91,7 +131,7 @@ test "a lone row is set apart if it's less than the scrape before it, with the s
 }
 
 test "clear running totals aren't set apart for one row that follows a restart" {
-  text = scrape_at("13:55", [histogram(web_1, "20000 20000 20000")])
+  text = first_scrape
     + table_of(1000, running + "14:12 20150 11 3\n14:14 5 1 0\n")
     + scrape_at("14:13", [histogram(web_1, "20160 20171 20174")])
     + scrape_at("14:20", [histogram(web_1, "9 10 10")])

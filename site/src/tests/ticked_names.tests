@@ -4,8 +4,10 @@ import test_tabs { BrowserTab, css, open_tab, wait }
 import ../rules/window { TimeWindow, tally }
 import ../stages/stops { usual_stretch }
 import ./helpers/answer_helpers { intake_of, uploads_ticked }
-import ./helpers/page_helpers { ledger, open_with, paste_over, shown, verdict }
-import ./helpers/scrape_helpers { histogram, queries, scrape_at, web_1, web_2, whole_pages }
+import ./helpers/page_helpers { before_first, ledger, open_with, paste_over, shown, verdict }
+import ./helpers/scrape_helpers {
+  histogram, queries, scrape_at, web_1, web_1_table, web_2, whole_pages,
+}
 
 test "there's no answer until a name is ticked, even from a table" with test_tabs {
   set_time_limit(120s)
@@ -69,6 +71,23 @@ test "tables count along with the ticked names" with test_tabs {
   tab = open_with(whole_pages() + "server b\nle 1s\n14:00 1 1\n14:05 9 9")
   tab.click("upload_seconds")
   expect ledger(tab)[..2] == ["Accepted", "108"]
+}
+
+test "the answer says so if only tables are left to count" with test_tabs {
+  set_time_limit(120s)
+  tab = open_with(
+    scrape_at("14:00", [histogram(web_1, "0 0 0"), queries("0 0 0")])
+      + scrape_at("14:05", [histogram(web_1, "90 100 100"), queries("5 5 5")])
+      + web_1_table.replace("web-1", "web-2")
+  )
+
+  tab.click("upload_seconds")
+  tab.click("Include web-1 upload_seconds")
+  expect shown(tab, ".names") == ["Only tables are counted as upload times."]
+  expect ledger(tab) == [
+    "Accepted", "360", before_first, "120", "On servers that are switched off", "100",
+    "Under names that aren't ticked", "5", "Counted in all", "585",
+  ]
 }
 
 fn parted_pages() -> Text {

@@ -1,5 +1,6 @@
 import test_tabs { BrowserTab, css, open_tab, wait }
 
+import ../tests/helpers/csv_helpers { exact_csv }
 import ../tests/helpers/group_helpers {
   choices, from_zero, open_grouped, release, restarted_statuses, rows, thirteen_servers,
   with_canary, without_canary,
@@ -178,4 +179,21 @@ test "the columns follow the percentile and the targets" {
   tab.click("Add target")
   expect shown(tab, ".breakdown tr:first-child .verdicts") == ["99.99% within 250 ms Missed"]
   expect not tab.overflows_horizontally(css(".breakdown tr:first-child .goal"))
+}
+
+test "a seventh group has the first one's color, and no other does" {
+  set_time_limit(120s)
+  numbers = List.filled_by(7, i => i + 1)
+  csvs = numbers.map(n => "server s{n}\n{exact_csv(100, 0, 0)}")
+  versions = numbers.map(n => histogram(release("web-1", "{n}"), "100 100 100"))
+  (parts, grouping, sharing) = each<(List<Text>, Text, List<Text>)>(
+    (csvs, "Server", ["s1", "s7"]),
+    (versions, "version", ["1", "7"]),
+  )
+
+  tab = open_grouped(parts.join(""), grouping)
+  expect shown(tab, ".breakdown .swatch.server-0") == sharing
+  for color in 1..6 {
+    expect tab.count(css(".breakdown .swatch.server-{color}")) == 1
+  }
 }

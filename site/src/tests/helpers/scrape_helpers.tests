@@ -40,3 +40,13 @@ pub fn whole_pages() -> Text {
   scrape_at("14:00", [histogram(web_1, "900 1000 1000"), queries("40000 50000 50000")])
     + scrape_at("14:05", [histogram(web_1, "960 1080 1100"), queries("44000 55000 55000")])
 }
+
+// It has 360 uploads after its first row, and none is slow.
+pub const web_1_table = """
+  server web-1
+  edges ms 1000 3000 inf
+  14:00 100 20 0
+  14:05 200 40 0
+  14:10 300 60 0
+  14:15 400 80 0
+  """
