@@ -49,6 +49,8 @@ pub fn Snapshot.is_scraped(self) -> Bool { @metric is not none }
 // When and where a snapshot was taken, with nothing of what it counted.
 pub data Sighting { server: Text, metric: Text?, stamp: Stamp }
 
+pub fn Sighting.is_scraped(self) -> Bool { @metric is not none }
+
 // It's none for a table's row, and for a scrape whose counts aren't cumulative, which is left out.
 pub fn Snapshot.scraped_total(self) -> Count? {
   if @is_scraped() and @counts.is_sorted() { @counts[@counts.size - 1] } else { none }

@@ -21,7 +21,7 @@ pub fn schedules_of(
 ) -> Map<Text, Schedule> {
   var schedules = Map<Text, Schedule>()
   for i, sighting in sightings {
-    if sighting.metric is none { continue }
+    if not sighting.is_scraped() { continue }
     edit schedule = schedules.get_or_insert(sighting.server, Schedule {})
     schedule.by_stamp[sighting.stamp] = times[i]
     if selection.lets_in(sighting.metric) { schedule.counted.push(times[i]) }

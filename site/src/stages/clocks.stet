@@ -49,7 +49,7 @@ fn Timeline.add(edit self, position: Int, sighting: Sighting) {
       at
     }
     // All the histograms of one scrape are on the same day.
-    :clock(seconds) if sighting.metric is not none =>
+    :clock(seconds) if sighting.is_scraped() =>
       @times.get(@scrapes.get_or_insert(seconds, position)) else @follow(seconds)
     :clock(seconds) => @follow(seconds)
   }

@@ -1,6 +1,7 @@
 // Sorts the sources into groups. It comes after their steps are made, so it can't change those.
 import json { Json }
 
+import ../colors { color_at }
 import ../rules/bucket { Bucket, Span }
 import ../rules/parts
 import ../wording { exact_time }
@@ -31,8 +32,8 @@ pub fn labels_offered(sources: [Source], chosen: Grouping) -> List<Text> {
   names.keys().sorted()
 }
 
-// A group's id doesn't depend on the rest of the paste, though its name may. `color` is one of the
-// style sheet's six, and `members` has the positions of its sources.
+// A group's name may depend on the rest of the paste. Its id only does if it's an unnamed table's,
+// which edits.stet then follows. `members` has the positions of its sources.
 pub data Group { key id: Text, name: Text, color: Int, members: List<Int> = [] }
 
 // A group that the engineer chose. It keeps its name, for when the paste no longer has it.
@@ -69,7 +70,7 @@ pub fn Groups.new(
         :label(label) => by_label(source, label)
       }
 
-      color = if grouping is :nothing | :server { source.color() } else { found.size % 6 }
+      color = if grouping is :nothing | :server { source.color() } else { color_at(found.size) }
       at = found.position_or_insert(id, Group { id, name, color })
       found.value_at(at).members.push(of_source.size)
       of_source.push(at)
@@ -86,7 +87,7 @@ pub fn Groups.new(
 fn find_or_add(edit all: List<Group>, picked: Picked?) -> Int? {
   wanted = try picked
   if all.find_where(it => it.id == wanted.id) is some(at) { return at }
-  all.push(Group { id: wanted.id, name: wanted.name, color: all.size % 6 })
+  all.push(Group { id: wanted.id, name: wanted.name, color: color_at(all.size) })
   all.size - 1
 }
 

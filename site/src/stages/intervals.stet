@@ -18,7 +18,7 @@ pub fn set_intervals_apart(
 ) {
   for history in shared_histories(all) {
     cards = sources_of((history.scrapes + history.rows).sorted().map(at => all[at]))
-      .filter(source => source.metric is none)
+      .filter(source => not source.is_scraped())
     number_rows(edit all, history.rows, cards)
     for table in history.tables(all, table_lines) {
       rows = table.map(at => all[at])

@@ -8,9 +8,9 @@ import ./sources { Source }
 pub fn overlapping_servers(sources: [Source], window: TimeWindow) -> List<Int> {
   var found = List<Int>()
   for own in sources.chunks_by(source => source.server) {
-    if own.all(it => it.metric is none) or own.all(it => it.metric is not none) { continue }
-    tables = own.filter(it => it.metric is none).flat_map(it => accepted_periods(it, window))
-    scrapes = own.filter(it => it.metric is not none).flat_map(it => accepted_periods(it, window))
+    if own.all(it => not it.is_scraped()) or own.all(it => it.is_scraped()) { continue }
+    tables = own.filter(it => not it.is_scraped()).flat_map(it => accepted_periods(it, window))
+    scrapes = own.filter(it => it.is_scraped()).flat_map(it => accepted_periods(it, window))
     if any_overlap(tables, scrapes) { found.push(own[0].server) }
   }
 

@@ -1,6 +1,7 @@
 // Takes a paste as far as the requests in each step of each histogram's history.
 import json { Json }
 
+import ../colors { color_at }
 import ../reading/origin { Origin }
 import ../reading/snapshot { Gap, Layout, Paste, Problem, Unit }
 import ../rules/bucket { Count, Nanos, Span, forever }
@@ -48,8 +49,9 @@ pub data Source {
   odd_restarts: Map<Seconds, Oddity>,
 }
 
-// Which of the style sheet's six colors it's drawn in.
-pub fn Source.color(self) -> Int { @server % 6 }
+pub fn Source.is_scraped(self) -> Bool { @metric is not none }
+
+pub fn Source.color(self) -> Int { color_at(@server) }
 
 pub fn Source.guesses(self) -> Int {
   if not @series.is_included { return 0 }

@@ -31,7 +31,7 @@ pub fn latecomers(sources: [Source], window: TimeWindow) -> List<Latecomer> {
   var found = List<Latecomer>()
 
   // A table doesn't say when its server's scraped counts began, or the other way round.
-  for group, own in sources.group_by(source => (source.server, source.metric is none)) {
+  for group, own in sources.group_by(source => (source.server, source.is_scraped())) {
     at = snapshot_times(own).keys().min() else continue
     count = own.sum(source => {
       step = source.series.steps.first() else return 0

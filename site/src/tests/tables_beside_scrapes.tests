@@ -282,7 +282,7 @@ fn Server.has_row_between_scrapes(self) -> Bool {
 // If the table has a card, the engineer says on one of them that it's per interval.
 fn told(text: Str, pick: u8) -> Intake? {
   var work = Work { text }
-  cards = work.intake().sources.filter(source => source.metric is none)
+  cards = work.intake().sources.filter(source => not source.is_scraped())
   if cards.is_empty() { return none }
   work.choices[cards[Int(pick) % cards.size].id] = Choices { counting: :per_interval }
   work.intake()
@@ -343,7 +343,7 @@ test "a server is warned of exactly when some of its uploads are accepted twice"
   paste = read_paste(List.filled_by(servers.size, id => servers[id].write(id)).join(""))
   choices = Map.of(take_in(paste, Map(), Map()).sources, source => {
     server = servers[source.name[4..5].to_int() else panic("each is named by its position")]
-    is_included = if source.metric is none { server.is_table_on } else { server.is_scrape_on }
+    is_included = if source.is_scraped() { server.is_scrape_on } else { server.is_table_on }
     (source.id, Choices { is_included })
   })
 
