@@ -2,11 +2,9 @@
 // cards.
 import ./reading/snapshot { Unnamed }
 import ./reading/unnamed { Edit, is_gone }
-import ./rules/bucket { Count }
-import ./rules/counters { Seconds }
 import ./stages/card_ids { CardId }
-import ./stages/clocks { day }
 import ./stages/grouping { Picked }
+import ./stages/landmarks { LandmarkKey }
 import ./stages/sources { Choices, Source }
 import ./work { Work }
 
@@ -61,13 +59,13 @@ fn follow_cards(
   after: [Source],
 ) -> Map<Text, Choices> {
   kinds = Set.of(choices.keys().filter_map(key => kind_of(key)))
-  var owners = Map<(Text, Seconds, Count), Text?>()
+  var owners = Map<(Text, LandmarkKey), Text?>()
   for card in before {
     kind = kind_of(card.id) else continue
     if not kinds.has(kind) { continue }
-    for (at, sum) in card.sums {
+    for landmark in card.landmarks {
       // A snapshot that two cards had shows nothing.
-      edit owner = owners.get_or_insert((kind, at.floor_mod(day), sum), card.id)
+      edit owner = owners.get_or_insert((kind, landmark.key()), card.id)
       if owner != card.id { owner = none }
     }
   }
@@ -76,7 +74,7 @@ fn follow_cards(
   for card in after {
     kind = kind_of(card.id) else continue
     if not kinds.has(kind) { continue }
-    earlier = card.sums.filter_map(((at, sum)) => try owners.get((kind, at.floor_mod(day), sum)))
+    earlier = card.landmarks.filter_map(it => try owners.get((kind, it.key())))
     if earlier.first() is some(was) { moves.push((was, card.id)) }
   }
 

@@ -1,9 +1,9 @@
 // The ends of the window that the engineer has moved, which keep their times as the paste changes.
 import json { Json }
 
-import ../rules/bucket { Count }
 import ../rules/counters { Seconds }
 import ./clocks { Period, day }
+import ./landmarks { Landmark, LandmarkKey }
 import ./sources { Source }
 import ./stops { Stretch, usual_stretch }
 
@@ -26,24 +26,19 @@ fn are_in_order(first: End?, last: End?) -> Bool {
   end.at is some(closes) and opens <= closes
 }
 
-// A snapshot that can be found again after an edit, by its clock time and its sum. An idle
-// histogram has none, since it looks the same on every day.
-pub data Landmark { at: Seconds, sum: Count }
-
-fn Landmark.key(self) -> (Seconds, Count) { (@at.floor_mod(day), @sum) }
-
-// A sample of them is enough, and leaves room in the browser's storage for the paste.
+// A sample of the landmarks is enough, and leaves room in the browser's storage for the paste.
 const landmarks_kept = 200
 
-// A paste's own window, and its landmarks by their keys.
-pub type PasteTimes { pub readonly usual: Stretch, landmarks: Map<(Seconds, Count), Landmark> }
+// A paste's own window, and its landmarks by their keys. An idle histogram's are left out, since it
+// looks the same on every day.
+pub type PasteTimes { pub readonly usual: Stretch, landmarks: Map<LandmarkKey, Landmark> }
 
 pub fn PasteTimes.new(sources: [Source]) -> PasteTimes {
-  var landmarks = Map<(Seconds, Count), Landmark>()
+  var landmarks = Map<LandmarkKey, Landmark>()
   for source in sources {
-    for i in 1..source.sums.size {
-      found = Landmark { at: source.sums[i].0, sum: source.sums[i].1 }
-      if found.sum != source.sums[i - 1].1 { landmarks[found.key()] = found }
+    for i in 1..source.landmarks.size {
+      found = source.landmarks[i]
+      if found.sum != source.landmarks[i - 1].sum { landmarks[found.key()] = found }
     }
   }
 

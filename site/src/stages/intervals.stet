@@ -63,7 +63,7 @@ fn shared_histories(all: [Timed]) -> List<Shared> {
 fn number_rows(edit all: List<Timed>, rows: [Int], cards: [Source]) {
   var numbers = Map<Seconds, Int>()
   for number, card in cards {
-    for (time, _) in card.sums { numbers[time] = number }
+    for landmark in card.landmarks { numbers[landmark.at] = number }
   }
 
   // Only the first snapshot with each time is on a card. Any other row has a number to itself.

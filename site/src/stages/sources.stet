@@ -4,7 +4,7 @@ import json { Json }
 import ../colors { color_at }
 import ../reading/origin { Origin }
 import ../reading/snapshot { Gap, Layout, Paste, Problem, Unit }
-import ../rules/bucket { Count, Nanos, Span, forever }
+import ../rules/bucket { Nanos, Span, forever }
 import ../rules/counters { Sample, Seconds, Step, Zero, any_fell, per_bucket, step_between, steps }
 import ../rules/restarts { Restarts }
 import ../rules/selection { Selection, Ticks, select }
@@ -13,6 +13,7 @@ import ./arrivals { Schedule }
 import ./card_ids { CardId }
 import ./histories { History, Timed, histories, place }
 import ./intervals { set_intervals_apart }
+import ./landmarks { Landmark }
 import ./recognize { Counting, Finding, Shape, find_counting, find_shape, find_unit }
 import ./server_restarts { ScrapeSum, mark_restarts, restarts_by_server, scrape_sums_by_server }
 
@@ -43,8 +44,8 @@ pub data Source {
   shape: Finding<Shape>,
   counting: Finding<Counting>,
   series: Series,
-  // Each snapshot's time, and the sum of its counts as they're written.
-  sums: List<(Seconds, Count)>,
+  // There's one for each snapshot.
+  landmarks: List<Landmark>,
   // These are kept by the time at which the step ends.
   odd_restarts: Map<Seconds, Oddity>,
 }
@@ -234,7 +235,7 @@ fn Intake.add_run(
     shape,
     counting,
     series,
-    sums: run.map(it => (it.at, it.snapshot.counts.sum())),
+    landmarks: run.map(it => Landmark { at: it.at, sum: it.snapshot.counts.sum() }),
     odd_restarts,
   })
 }

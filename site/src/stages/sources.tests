@@ -1,3 +1,4 @@
+import ../rules/bucket { Count }
 import ../rules/helpers { above, span }
 import ../tests/helpers/answer_helpers { intake_of }
 import ../tests/helpers/scrape_helpers { histogram, scrape_at, web_1, web_2 }

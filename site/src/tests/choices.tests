@@ -339,7 +339,7 @@ test "a named server's choice stays with its snapshots, when earlier ones come o
   chosen = cards[Int(pick) % cards.size]
   work.choices[chosen.id] = Choices { is_included: false }
   for card in edited(work, after).intake().sources {
-    expect card.series.is_included == not card.sums.any(sum => chosen.sums.has(sum))
+    expect card.series.is_included == not card.landmarks.any(it => chosen.landmarks.has(it))
   }
 }
 
