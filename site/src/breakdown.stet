@@ -1,8 +1,8 @@
 // The answer for each group, which the page and the copied report share.
 import ./rules/bounds { Share, Target, Verdict, judge, percentile }
 import ./rules/bucket { Bucket, Count, Span, total }
+import ./rules/by_group { split }
 import ./rules/comparison { Comparison, compare }
-import ./rules/parts { split }
 import ./stages/grouping { Groups }
 import ./stages/sources { Source }
 

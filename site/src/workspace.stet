@@ -6,9 +6,9 @@ import ./edits { Version, follow_edit }
 import ./reading/paste { read_paste }
 import ./rules/bounds { Share, Target, percentile }
 import ./rules/bucket { total }
+import ./rules/by_group { alone }
 import ./rules/doubt
 import ./rules/merge { Combined, combine }
-import ./rules/parts { alone }
 import ./rules/window { Series, pool }
 import ./stages/common_edges { GridKind, grid_for }
 import ./stages/ends { PasteTimes }

@@ -3,7 +3,7 @@ import json { Json }
 
 import ../colors { color_at }
 import ../rules/bucket { Bucket, Span }
-import ../rules/parts
+import ../rules/by_group
 import ../wording { exact_time }
 import ./sources { Intake, Source }
 
@@ -104,7 +104,7 @@ pub fn Groups.answering(self, sources: [Source]) -> List<Int> {
 
 // The buckets that doubt is blamed on. Each one's `series` is the position of its group.
 pub fn Groups.add_up(self, buckets: [Bucket]) -> List<Bucket> {
-  if @is_grouped() { parts.add_up(buckets, @of_source) } else { buckets.list() }
+  if @is_grouped() { by_group.add_up(buckets, @of_source) } else { buckets.list() }
 }
 
 pub fn Group.guesses(self, sources: [Source]) -> Int { @members.sum(at => sources[at].guesses()) }

@@ -1,8 +1,8 @@
 // The merged distribution as bars, each in its servers' or groups' colors, with a whisker for its
 // bounds.
 import ../rules/bucket { Count }
+import ../rules/by_group { split }
 import ../rules/merge { Combined, CommonBucket, merge }
-import ../rules/parts { split }
 import ../stages/grouping { Groups }
 import ../wording { bucket_text, short_time, uploads }
 import ../workspace

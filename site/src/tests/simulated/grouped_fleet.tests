@@ -3,8 +3,8 @@ import ../../breakdown { Breakdown }
 import ../../reading/paste { read_paste }
 import ../../rules/bounds { Share, Target, judge, percentile }
 import ../../rules/bucket { Bucket, total }
+import ../../rules/by_group { alone }
 import ../../rules/helpers { ms }
-import ../../rules/parts { alone }
 import ../../rules/window { pool }
 import ../../stages/grouping { Grouping, Groups }
 import ../../stages/sources { Choices, Intake, take_in }

@@ -1,4 +1,4 @@
-part of parts
+part of by_group
 
 // `left` is what remains of `bucket` once the other groups are switched off.
 spec fn is_left_of(left: Bucket, bucket: Bucket, group_of: [Int], group: Int) -> Bool {

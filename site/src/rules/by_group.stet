@@ -3,7 +3,7 @@ import ./bounds { Share, Target, ended_by, judge, percentile, started_by }
 import ./bucket { Bucket, Count, Span }
 import ./window { Series, TimeWindow, first_bucket, is_pooled, pool }
 
-part proofs/parts
+part proofs/by_group
 
 // Each group's own buckets.
 pub fn split(buckets: [Bucket], group_of: [Int], groups: Size) -> List<List<Bucket>> {
@@ -15,10 +15,10 @@ pub fn split(buckets: [Bucket], group_of: [Int], groups: Size) -> List<List<Buck
 
   claim result.sum(own => own.sum(it => it.count)) == buckets.sum(it => it.count)
 
-  var parts = List.filled(groups, List<Bucket>())
-  for bucket in buckets { parts[group_of[bucket.series]].push(bucket) }
+  var divided = List.filled(groups, List<Bucket>())
+  for bucket in buckets { divided[group_of[bucket.series]].push(bucket) }
 
-  parts
+  divided
 }
 
 // Switches off every series that's in another group.
@@ -98,7 +98,7 @@ pub proof fn adding_up_changes_no_answer(
 }
 
 // A group's range and verdicts are those that switching off every other group's series gives.
-pub proof fn a_part_is_as_if_alone(
+pub proof fn a_group_is_as_if_alone(
   all: [Series],
   window: TimeWindow,
   group_of: [Int],
@@ -109,22 +109,22 @@ pub proof fn a_part_is_as_if_alone(
 ) {
   require 0 <= group < groups
   claim if pool(all, window) returns buckets
-      and split(buckets, group_of, groups) returns parts
+      and split(buckets, group_of, groups) returns divided
       and alone(all, group_of, group) returns switched
       and pool(switched, window) returns left {
-    have_same_answer(parts[group], left, share, target)
+    have_same_answer(divided[group], left, share, target)
   }
 
   if pool(all, window) returns buckets
-      and split(buckets, group_of, groups) returns parts
+      and split(buckets, group_of, groups) returns divided
       and alone(all, group_of, group) returns switched
       and pool(switched, window) returns left {
     others_are_emptied(all, switched, buckets, left, window, group_of, group, all.size)
-    prove every time: Int { agree_at(parts[group], left, time) } by {
-      same_counts(parts[group], left, buckets, group_of, group, time)
+    prove every time: Int { agree_at(divided[group], left, time) } by {
+      same_counts(divided[group], left, buckets, group_of, group, time)
     }
 
-    same_counts_give_same_answer(parts[group], left, share, target)
+    same_counts_give_same_answer(divided[group], left, share, target)
   }
 }
 
