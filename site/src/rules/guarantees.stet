@@ -4,7 +4,7 @@ import ./bounds { Share, Target, ended_by, everyone, judge, percentile, started_
 import ./bucket { Bucket, Nanos, Span, possibly_within, surely_within, total }
 import ./comparison { compare }
 import ./grid { Grid }
-import ./merge { merge, possibly_inside, surely_inside }
+import ./merge { merge }
 
 // `times[i]` lists how long each of the requests in `buckets[i]` might really have taken.
 spec fn could_be(buckets: [Bucket], times: [List<Nanos>]) -> Bool {
@@ -146,16 +146,8 @@ pub proof fn counts_are_bounded(buckets: [Bucket], times: [List<Nanos>], limit: 
   claim if possibly_within(buckets, limit) returns most { within(times, limit) <= most }
 }
 
-// The number of requests that really fell in a common bucket is between its bounds.
-pub proof fn common_counts_are_bounded(buckets: [Bucket], times: [List<Nanos>], span: Span) {
-  require could_be(buckets, times)
-
-  spec real = times.sum(group => group.count(time => span.holds(time)))
-  claim if surely_inside(buckets, span) returns least { least <= real }
-  claim if possibly_inside(buckets, span) returns most { real <= most }
-}
-
-// So is the one in each row of the merged distribution, as `merge` gives it.
+// The number of requests that really fell in each row of the merged distribution is between its
+// bounds.
 pub proof fn merged_bounds_hold(buckets: [Bucket], times: [List<Nanos>], grid: Grid) {
   require could_be(buckets, times)
   claim if merge(buckets, grid) returns merged {

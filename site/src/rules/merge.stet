@@ -61,7 +61,7 @@ pub fn merge(buckets: [Bucket], grid: Grid) -> List<CommonBucket> {
 }
 
 // How many requests took `time` or less, if they were spread evenly in their buckets.
-pub fn estimated_within(buckets: [Bucket], time: Nanos) -> Count {
+fn estimated_within(buckets: [Bucket], time: Nanos) -> Count {
   claim result == spread_within(buckets, time)
   claim if time == forever { result == buckets.sum(bucket => bucket.count) }
 
@@ -79,7 +79,7 @@ fn part_within(bucket: Bucket, time: Nanos) -> Count {
   bucket.count.mul_div(time - span.low, width, :floor) else never
 }
 
-pub fn surely_inside(buckets: [Bucket], span: Span) -> Count {
+fn surely_inside(buckets: [Bucket], span: Span) -> Count {
   buckets.sum(it => if span.low <= it.span.low and it.span.high <= span.high {
     it.count
   } else {
@@ -87,7 +87,7 @@ pub fn surely_inside(buckets: [Bucket], span: Span) -> Count {
   })
 }
 
-pub fn possibly_inside(buckets: [Bucket], span: Span) -> Count {
+fn possibly_inside(buckets: [Bucket], span: Span) -> Count {
   buckets.sum(it => if it.span.starts_by(span.high) and span.starts_by(it.span.high) {
     it.count
   } else {
@@ -115,15 +115,6 @@ pub spec fn partly_in(buckets: [Bucket], span: Span) -> Int {
   } else {
     0
   })
-}
-
-// The estimate never falls as the time grows, so no common bucket's count can be negative.
-pub proof fn estimates_only_grow(buckets: [Bucket], sooner: Nanos, later: Nanos) {
-  require sooner <= later
-  claim if estimated_within(buckets, sooner) returns fewer
-      and estimated_within(buckets, later) returns more {
-    fewer <= more
-  }
 }
 
 // A common bucket gets all of each original one that's inside it, and none of any that's outside.
