@@ -3,37 +3,39 @@
 import ../rules/estimates { join_estimates }
 import ./csv { CsvLine, csv_heading, csv_layout, read_csv }
 import ./prometheus { Scrapes, is_metric_line, read_bucket_line, read_lost_line }
+import ./server_line { ServerLine }
 import ./snapshot {
   Format, Gap, Layout, Paste, Problem, Snapshot, Stamp, Unnamed, Unreadable, unnamed_title,
 }
 import ./tables { Row, read_layout, read_row }
 import ./words { quoted, read_stamp, read_unix_time, split_words }
 
-// A heading that can't be read is `broken`, so that the lines under it aren't taken for part of
-// the one before.
-type Heading<T> = absent | broken | given(T)
-
-// What there has been under the last server line.
-type Contents = nothing | scrapes | table
-
 // What a line is, if it's neither blank nor a metric's.
 type LineKind = next_file | time | server | edges(Format) | csv_heading | counts | prompt | stray
 
-// None of a CSV counts until it has ended. `stray` is a line in it that may be a server line.
-data OpenCsv { heading_line: Int, lines: List<CsvLine> = [], stray: Text? = none }
+// What the next row of counts would be part of.
+type Table =
+  // There's no heading for it, so it's reported.
+  | no_heading
+  | open(Layout)
+  | csv(OpenCsv)
+  // It's left out, along with its table's edges line, which couldn't be read.
+  | bad_edges
+  // It's left out, since a prompt, a stray line or a damaged CSV parts it from any heading. That
+  // has been reported, so the row isn't.
+  | cut_off
 
+// None of a CSV counts until it has ended.
+data OpenCsv { heading_line: Int, lines: List<CsvLine> = [], may_have_server_line: Bool = false }
+
+// What has been read, and then what's in force. Any server line can go with any table and any time.
 type Reader {
   paste: Paste = Paste {},
-  server: Heading<Text> = :absent,
-  contents: Contents = :nothing,
-  // Whether a prompt has ended the server line for tables, though not for scrapes.
-  skips_tables: Bool = false,
-  layout: Heading<Layout> = :absent,
-  stamp: Heading<Stamp> = :absent,
-  // Whether a row would be the last unnamed table's.
-  is_in_unnamed: Bool = false,
-  csv: OpenCsv? = none,
   scrapes: Scrapes = Scrapes(),
+  server: ServerLine = :absent,
+  table: Table = :no_heading,
+  // That of the last @ line. It's none if that couldn't be read.
+  time: Stamp? = Stamp.missing,
 }
 
 // Where one opened file ends is written in the paste, so that it outlasts edits and reloads. It
@@ -76,24 +78,20 @@ fn Reader.read_line(edit self, line: Str, number: Int) {
   words = split_words(content)
   first = words.first() else return
   kind = kind_of(content, words)
-  if @csv is not none and kind is :counts | :stray {
+  if @table is :csv(_) and kind is :counts | :stray {
     return @add_to_csv(CsvLine(number, content), line, kind)
   }
 
   @end_csv()
-  if kind is not :counts | :time { @is_in_unnamed = false }
   match kind {
     :next_file => @begin_file()
     :time => @read_time(split_words(content[1..]))
-    :server => @read_server(words[1..])
+    :server => (@server, @table) = (ServerLine(words[1..]), :no_heading)
     :edges(format) => @read_edges(format, words[1..], number)
     :csv_heading => @begin_csv(number)
     :counts => @read_counts(words, number)
-    :prompt if @server is not :broken => @read_prompt(line, number)
-    else => fail Unreadable {
-      message: "A line begins with “server”, “edges” or a time, and not {quoted(first)}. "
-        + @distrust_what_follows(line),
-    }
+    :prompt if @server is not :in_doubt => @read_prompt(line, number)
+    else => @read_stray(line, first)
   }
 }
 
@@ -112,24 +110,36 @@ fn kind_of(content: Str, words: [Str]) -> LineKind {
   }
 }
 
-// A stray line may be a heading with a slip in it. It isn't another server's if it's part of a
-// scrape, or if this server has had nothing yet.
-fn Reader.may_begin_another_server(self, stray: Str) -> Bool {
-  @server is not :absent and @contents != :nothing and read_lost_line(stray, "") is none
+// Only what has been read is kept, and nothing that's in force.
+fn Reader.begin_file(edit self) {
+  Reader { paste, scrapes, .. } = replace(edit self, Reader {})
+  self = Reader { paste, scrapes }
+  @scrapes.begin_file()
 }
 
-// Returns a sentence on what's left out.
-fn Reader.distrust_what_follows(edit self, stray: Str) -> Text {
-  @layout = :broken
-  if not @may_begin_another_server(stray) { return "Any rows under it are left out." }
-  @server = :broken
-  "All that's under it is left out, as far as the next “server” line."
+// A stray line may be a server line with a slip in it, unless it's part of a scrape.
+fn Reader.may_be_server_line(self, stray: Str) -> Bool {
+  @server.has_been_used() and read_lost_line(stray, "") is none
+}
+
+const all_is_left_out = "All that's under it is left out, as far as the next “server” line."
+
+fn Reader.read_stray(edit self, line: Str, first_word: Str) {
+  ends_server = @may_be_server_line(line)
+  if ends_server { @server = :in_doubt }
+  @table = :cut_off
+
+  left_out = if ends_server { all_is_left_out } else { "Any rows under it are left out." }
+  fail Unreadable {
+    message: "A line begins with “server”, “edges” or a time, and not {quoted(first_word)}. {left_out}",
+  }
 }
 
 fn Reader.read_prompt(edit self, line: Str, number: Int) {
-  @layout = :broken
-  if @may_begin_another_server(line) { @skips_tables = true }
-  left_out = if @skips_tables {
+  if @may_be_server_line(line) { @server.end_for_tables() }
+  @table = :cut_off
+
+  left_out = if @server is :after_prompt(_, _) {
     "tables are left out as far as the next “server” line"
   } else {
     "any rows are left out"
@@ -142,53 +152,70 @@ fn Reader.read_prompt(edit self, line: Str, number: Int) {
   if line.contains("_bucket\{") { @note_lost(line, number) }
 }
 
-// A table that's left out for a prompt doesn't stop the server line from naming scrapes.
-fn Reader.note_table(edit self) {
-  if not @skips_tables { @contents = :table }
+fn Reader.read_time(edit self, words: [Str]) {
+  @time = time_in(words)
+  if @time is none {
+    fail Unreadable {
+      message: "Write a time after the @, such as 14:05. The snapshots under it are left out.",
+    }
+  }
 }
 
-// Only what has been read is kept, and nothing that's in force.
-fn Reader.begin_file(edit self) {
-  Reader { paste, scrapes, .. } = replace(edit self, Reader {})
-  self = Reader { paste, scrapes }
-  @scrapes.begin_file()
+fn time_in(words: [Str]) -> Stamp? {
+  if read_stamp(words) is some((stamp, size)) and size == words.size { return stamp }
+  if words is [word] and word.size >= 9 { read_unix_time(word) } else { none }
 }
 
-fn Reader.read_server(edit self, words: [Str]) {
-  (@layout, @contents, @skips_tables) = (:absent, :nothing, false)
-  @server = if words.is_empty() { :absent } else { :given(words.map(word => Text(word)).join(" ")) }
+// A snapshot with no time of its own has that of the last @ line.
+fn Reader.stamp_for(self, own: Stamp) -> Stamp? {
+  if own == :missing { @time } else { own }
 }
 
-fn Reader.begin_table(edit self, number: Int, is_csv: Bool) {
+fn Reader.note_heading(edit self, number: Int, is_csv: Bool) {
+  @server.note_table()
   @paste.table_lines.push(number)
-  @layout = :broken
-  @note_table()
-  @is_in_unnamed = @server is :absent
-  if @is_in_unnamed { @paste.unnamed.push(Unnamed { heading: number, is_csv }) }
+  if @server is :absent { @paste.unnamed.push(Unnamed { heading: number, is_csv }) }
 }
 
 fn Reader.note_row(edit self, number: Int) {
-  if @is_in_unnamed and edit @paste.unnamed.last() is some(table) { table.rows.push(number) }
+  if @server is not :absent or @table is :no_heading | :cut_off { return }
+  if edit @paste.unnamed.last() is some(table) { table.rows.push(number) }
 }
 
 fn Reader.read_edges(edit self, format: Format, words: [Str], number: Int) {
-  @begin_table(number, is_csv: false)
-  @layout = :given(read_layout(format, words))
+  @note_heading(number, is_csv: false)
+  layout = read_layout(format, words) catch e {
+    @table = :bad_edges
+    fail e
+  }
+
+  @table = :open(layout)
+}
+
+fn Reader.read_counts(edit self, words: [Str], number: Int) {
+  @note_row(number)
+  match @table {
+    :open(layout) => @add_row(read_row(words, layout), layout, number)
+    :no_heading => fail Unreadable {
+      message: "These counts need a line such as “edges ms 100 250 1000 inf” above them.",
+    }
+    // A row that's left out still shows that the server line is a table's.
+    else => @server.note_table()
+  }
 }
 
 fn Reader.begin_csv(edit self, number: Int) {
-  @begin_table(number, is_csv: true)
-  @csv = OpenCsv { heading_line: number }
+  @note_heading(number, is_csv: true)
+  @table = :csv(OpenCsv { heading_line: number })
 }
 
 fn Reader.add_to_csv(edit self, row: CsvLine, line: Str, kind: LineKind) {
-  may_be_server = kind == :stray and not row.has_all_cells() and @may_begin_another_server(line)
-  if edit @csv is some(open) {
+  may_be_server = kind == :stray and not row.has_all_cells() and @may_be_server_line(line)
+  if edit @table is :csv(open) {
     open.lines.push(row)
-    if may_be_server { open.stray = line }
 
     // What comes before a CSV's last row isn't the heading of what comes after.
-    if row.is_last() { open.stray = none }
+    open.may_have_server_line = (open.may_have_server_line or may_be_server) and not row.is_last()
   }
 
   @note_row(row.number)
@@ -196,64 +223,33 @@ fn Reader.add_to_csv(edit self, row: CsvLine, line: Str, kind: LineKind) {
   if row.is_last() { @end_csv() }
 }
 
-// A damaged CSV leaves the layout broken, so that any more of its rows aren't reported again.
 fn Reader.end_csv(edit self) {
-  open = @csv.take() else return
-  @is_in_unnamed = false
+  if @table is not :csv(_) { return }
+  :csv(open) = replace(edit @table, :no_heading) else never
   rows = read_csv(open.heading_line, open.lines) catch problem {
-    var message = problem.message
-    if open.stray is some(stray) { message.add(" {@distrust_what_follows(stray)}") }
-    return @paste.problems.push(Problem { line: problem.line, message })
+    return @leave_out_csv(problem, open.may_have_server_line)
   }
 
-  @layout = :absent
   parts = join_estimates(rows)
   row = Row { stamp: :missing, counts: parts.map(part => part.count), follows_restart: false }
   @add_row(row, csv_layout(parts), open.heading_line, has_joined_rows: parts.size < rows.size)
 }
 
-fn Reader.read_time(edit self, words: [Str]) {
-  @stamp = :broken
-  if read_stamp(words) is some((stamp, size)) and size == words.size {
-    @stamp = :given(stamp)
-  } else if words is [word] and word.size >= 9 and read_unix_time(word) is some(stamp) {
-    @stamp = :given(stamp)
-  } else {
-    fail Unreadable {
-      message: "Write a time after the @, such as 14:05. The snapshots under it are left out.",
-    }
-  }
-}
-
-// A snapshot with no time of its own has that of the last @ line. It's none if that was unreadable.
-fn Reader.stamp_for(self, own: Stamp) -> Stamp? {
-  if own != :missing { return own }
-  match @stamp {
-    :absent => Stamp.missing
-    :broken => none
-    :given(stamp) => stamp
-  }
-}
-
-fn Reader.read_counts(edit self, words: [Str], line: Int) {
-  @note_row(line)
-  layout = match @layout {
-    :given(given) => given
-    :broken => return @note_table()
-    :absent => fail Unreadable {
-      message: "These counts need a line such as “edges ms 100 250 1000 inf” above them.",
-    }
+fn Reader.leave_out_csv(edit self, take problem: Problem, may_have_server_line: Bool) {
+  @table = :cut_off
+  if may_have_server_line {
+    @server = :in_doubt
+    problem.message.add(" {all_is_left_out}")
   }
 
-  @add_row(read_row(words, layout), layout, line)
+  @paste.problems.push(problem)
 }
 
 fn Reader.add_row(edit self, row: Row, layout: Layout, line: Int, has_joined_rows: Bool = false) {
-  if @skips_tables { return }
   server: Text = match @server {
-    :given(name) => name
-    :broken => return
     :absent => unnamed_title(@paste.unnamed.size)
+    :fresh(name) | :in_use(name, _) => name
+    :after_prompt(_, _) | :in_doubt => return
   }
 
   if @server is :absent and row.counts.any(count => count > 0) {
@@ -272,15 +268,10 @@ fn Reader.add_row(edit self, row: Row, layout: Layout, line: Int, has_joined_row
   })
 }
 
-// A server line names the scrapes under it, unless it has a table of its own.
-fn Reader.scrape_heading(self) -> Text {
-  if @contents != :table and @server is :given(name) { name } else { "" }
-}
-
 fn Reader.read_metric(edit self, line: Str, number: Int) {
-  bucket = read_bucket_line(line, @scrape_heading()) else return
-  if @contents == :nothing { @contents = :scrapes }
-  if @server is not :broken and @stamp_for(bucket.stamp) is some(stamp) {
+  bucket = read_bucket_line(line, @server.name_for_scrapes()) else return
+  @server.note_scrape()
+  if @server is not :in_doubt and @stamp_for(bucket.stamp) is some(stamp) {
     @scrapes.add(bucket, stamp, number)
   } else {
     @note_lost(line, number)
@@ -288,9 +279,9 @@ fn Reader.read_metric(edit self, line: Str, number: Int) {
 }
 
 fn Reader.note_lost(edit self, line: Str, number: Int) {
-  var lost = read_lost_line(line, @scrape_heading()) else return
+  var lost = read_lost_line(line, @server.name_for_scrapes()) else return
 
   // With its server line in doubt, it might have been under any.
-  if @server is :broken { lost.has_all_labels = false }
+  if @server is :in_doubt { lost.has_all_labels = false }
   @scrapes.add_lost(lost, Gap { line: number, stamp: @stamp_for(lost.stamp) })
 }
