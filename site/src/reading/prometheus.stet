@@ -169,31 +169,41 @@ pub fn Scrapes.add_lost(edit self, lost: LostLine, gap: Gap) {
   if not (gaps.last() is some(last) and last.stamp == gap.stamp) { gaps.push(gap) }
 }
 
+// Adds all that was scraped to the paste.
 pub fn Scrapes.finish(self, edit paste: Paste) {
+  titles = @titles()
+  paste.origins = Map.of(titles.keys(), origin => (origin.id(), origin))
+  paste.metrics = Set.of(titles.map((origin, _) => Text(origin.metric))).keys().sorted()
+  paste.may_mix_names = paste.metrics.size > 1 and @may_mix_names(titles)
+  paste.gaps = @gaps_by_histogram(titles)
+  @add_snapshots(edit paste, titles)
+}
+
+fn Scrapes.titles(self) -> Map<Origin, Titles> {
   var owners = Map<Origin, Text>()
   for key, scrape in @found { _ = owners.get_or_insert(key.origin, scrape.owner) }
-  titles = titles_for(owners)
-  var files = Map<Text, Set<Int>>()
-  for key, scrape in @found {
-    files.get_or_insert(titles[key.origin].server, Set()).add(scrape.file)
-  }
 
-  for origin, own in titles {
-    paste.gaps[own.histogram] = @gaps_of(origin, files[own.server])
-    paste.origins[origin.id()] = origin
-  }
+  titles_for(owners)
+}
 
-  paste.metrics = Set.of(owners.map((origin, _) => Text(origin.metric))).keys().sorted()
-  paste.may_mix_names = paste.metrics.size > 1 and owners.any((origin, _) => origin.is_unplaced())
-
+// It takes for granted that there are several names.
+fn Scrapes.may_mix_names(self, titles: Map<Origin, Titles>) -> Bool {
+  if titles.any((origin, _) => origin.is_unplaced()) { return true }
   var first_metrics = Map<(Text, Stamp), Text>()
+  for key, _ in @found {
+    metric = key.origin.metric
+    if first_metrics.get_or_insert((titles[key.origin].server, key.stamp), metric) != metric {
+      return true
+    }
+  }
+
+  false
+}
+
+// An incomplete snapshot is reported instead, and leaves a gap.
+fn Scrapes.add_snapshots(self, edit paste: Paste, titles: Map<Origin, Titles>) {
   for key, scrape in @found {
     own = titles[key.origin]
-    if first_metrics.get_or_insert((own.server, key.stamp), key.origin.metric)
-        != key.origin.metric {
-      paste.may_mix_names = true
-    }
-
     if scrape.snapshot(own, key) is some(snapshot) {
       paste.snapshots.push(snapshot)
     } else {
@@ -203,6 +213,17 @@ pub fn Scrapes.finish(self, edit paste: Paste) {
       paste.gaps[own.histogram].push(Gap { line: scrape.line, stamp: key.stamp })
     }
   }
+}
+
+fn Scrapes.gaps_by_histogram(self, titles: Map<Origin, Titles>) -> Map<Text, List<Gap>> {
+  var files = Map<Text, Set<Int>>()
+  for key, scrape in @found {
+    files.get_or_insert(titles[key.origin].server, Set()).add(scrape.file)
+  }
+
+  Map.of_pairs(
+    titles.map((origin, own) => (Text(own.histogram), @gaps_of(origin, files[own.server])))
+  )
 }
 
 // A line that names no server can only be from one in its own file. `files` are this origin's
