@@ -2,10 +2,10 @@
 // cards.
 import ./reading/snapshot { Unnamed }
 import ./reading/unnamed { Edit, is_gone }
-import ./stages/card_ids { CardId }
+import ./stages/cards { CardId, Choices }
 import ./stages/grouping { Picked }
 import ./stages/landmarks { LandmarkKey }
-import ./stages/sources { Choices, Source }
+import ./stages/sources { Source }
 import ./work { Work }
 
 // A paste and what it gave, before or after an edit.

@@ -5,10 +5,11 @@ import ./examples { Example }
 import ./reading/paste { read_paste }
 import ./rules/bounds { Share, Target }
 import ./rules/selection { Ticks }
+import ./stages/cards { Choices }
 import ./stages/common_edges { GridKind }
 import ./stages/ends { Ends, PasteTimes }
 import ./stages/grouping { Grouping, Picked }
-import ./stages/sources { Choices, Intake, take_in }
+import ./stages/sources { Intake, take_in }
 import ./stages/stops { Stretch }
 
 pub data Work {

@@ -10,10 +10,11 @@ import ./rules/by_group { alone }
 import ./rules/doubt
 import ./rules/merge { Combined, combine }
 import ./rules/window { Series, pool }
+import ./stages/cards { Choices }
 import ./stages/common_edges { GridKind, grid_for }
 import ./stages/ends { PasteTimes }
 import ./stages/grouping { Grouping, Groups }
-import ./stages/sources { Choices, take_in }
+import ./stages/sources { take_in }
 import ./work { Work }
 
 // Each tab has its own work, and a new one starts from whichever was changed last.

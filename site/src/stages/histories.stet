@@ -8,9 +8,9 @@ import ./unticked { is_same_unless_unticked }
 
 part proofs/histories
 
-// A table's row may be set apart from the scrapes that have its name. Then `card` is the number
-// that its run would have among them, as it is for the rows that are left.
-pub data Timed { at: Seconds, snapshot: Snapshot, is_apart: Bool = false, card: Int? = none }
+// A table's row may be set apart from the scrapes that have its name. It then keeps its card's
+// number, which is for cards.stet to give and to read.
+pub data Timed { at: Seconds, snapshot: Snapshot, is_apart: Bool = false, kept_number: Int? = none }
 
 fn Timed.history_name(self) -> Text {
   if @is_apart { "{@snapshot.histogram} (table)" } else { @snapshot.histogram }
@@ -25,6 +25,11 @@ pub data History {
   arrivals: Map<Seconds, Seconds>,
   // Whether it has clock times with no date, and sorting moved any of its snapshots.
   is_order_in_doubt: Bool,
+}
+
+// A run's edges, with their unit if any of its snapshots gives that.
+pub fn layout_of(run: [Timed]) -> read Layout {
+  run[run.find_where(it => it.snapshot.layout.unit is not none) else 0].snapshot.layout
 }
 
 // A paste's snapshots, placed in time. Only `unticked` has anything that an unticked name counted.

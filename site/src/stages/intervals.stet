@@ -2,10 +2,10 @@
 // with them it would pass for two restarts, and bring in all of the server's old uploads.
 import graph { UnionFind }
 
-import ../reading/snapshot { Format }
-import ../rules/counters { Seconds }
+import ../reading/snapshot { Format, Problem }
+import ./cards { keep_numbers }
 import ./clocks { Period }
-import ./histories { Timed }
+import ./histories { History, Timed, histories }
 import ./recognize { Counting }
 import ./sources { Source }
 
@@ -17,13 +17,13 @@ pub fn set_intervals_apart(
   sources_of: fn([Timed]) -> List<Source>,
 ) {
   for history in shared_histories(all) {
-    cards = sources_of((history.scrapes + history.rows).sorted().map(at => all[at]))
-      .filter(source => not source.is_scraped())
-    number_rows(edit all, history.rows, cards)
+    joined = (history.scrapes + history.rows).sorted().map(at => all[at])
+    cards = sources_of(joined).filter(source => not source.is_scraped())
+    keep_numbers(edit all, history.rows, history_of(joined))
     for table in history.tables(all, table_lines) {
       rows = table.map(at => all[at])
       if not rows.any(row => history.surrounds(row)) { continue }
-      own_cards = rows.filter_map(row => cards.get(try row.card)?.counting.value)
+      own_cards = rows.filter_map(row => cards.get(try row.kept_number)?.counting.value)
       if not is_per_interval(sources_of(rows)[0], own_cards) { continue }
       for at in table {
         all[at].is_apart = true
@@ -31,6 +31,12 @@ pub fn set_intervals_apart(
       }
     }
   }
+}
+
+// They all have one name. Any that are left out will be reported with the rest of the paste.
+fn history_of(snapshots: [Timed]) -> History {
+  var unreported = List<Problem>()
+  histories(snapshots, Map(), Map(), edit unreported).remove(0)
 }
 
 // The positions of a scraped histogram's snapshots, and of the rows that have its name. `scraped`
@@ -58,20 +64,6 @@ fn shared_histories(all: [Timed]) -> List<Shared> {
   })
 }
 
-// Each row keeps the number of its card in the one history. So a table can move in or out of that,
-// and every choice stays with its own rows.
-fn number_rows(edit all: List<Timed>, rows: [Int], cards: [Source]) {
-  var numbers = Map<Seconds, Int>()
-  for number, card in cards {
-    for landmark in card.landmarks { numbers[landmark.at] = number }
-  }
-
-  // Only the first snapshot with each time is on a card. Any other row has a number to itself.
-  for i, at in rows {
-    all[at].card = numbers.swap_remove(all[at].at) else (cards.size + i)
-  }
-}
-
 // Rows are one table if they're under one heading, or on one card. So are lone rows among the
 // scrapes that have the same edges, since one alone can't show how it counts.
 type Link = heading(Int) | card(Int?) | lone_row(Format, List<Int>)
@@ -88,7 +80,7 @@ fn Shared.tables(self, all: [Timed], table_lines: [Int]) -> List<List<Int>> {
       :heading(headings[i])
     }
 
-    for link in [written, :card(all[at].card)] {
+    for link in [written, :card(all[at].kept_number)] {
       _ = tables.union(i, firsts.get_or_insert(link, i))
     }
   }

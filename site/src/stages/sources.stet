@@ -1,6 +1,4 @@
 // Takes a paste as far as the requests in each step of each histogram's history.
-import json { Json }
-
 import ../colors { color_at }
 import ../reading/origin { Origin }
 import ../reading/snapshot { Gap, Layout, Paste, Problem, Unit }
@@ -10,22 +8,12 @@ import ../rules/restarts { Restarts }
 import ../rules/selection { Selection, Ticks, select }
 import ../rules/window { Series }
 import ./arrivals { Schedule }
-import ./card_ids { CardId }
-import ./histories { History, Timed, histories, place }
+import ./cards { Card, Choices, cards_of }
+import ./histories { History, Timed, histories, layout_of, place }
 import ./intervals { set_intervals_apart }
 import ./landmarks { Landmark }
 import ./recognize { Counting, Finding, Shape, find_counting, find_shape, find_unit }
 import ./server_restarts { ScrapeSum, mark_restarts, restarts_by_server, scrape_sums_by_server }
-
-// What the engineer has said about one source, in place of what was recognized.
-pub data Choices {
-  unit: Unit? = none,
-  shape: Shape? = none,
-  counting: Counting? = none,
-  is_included: Bool = true,
-}
-
-pub Choices is Json
 
 // Why a step that counts from zero might be a slip.
 pub type Oddity = only_a_bucket_fell | no_total_fell | may_hold_older | fell_once_sorted
@@ -136,8 +124,8 @@ fn take_histories(
     own_restarts = restarts.get(history.server) else Restarts()
     own_sums = scrape_sums.get(history.server) else []
     var ending: Ending? = none
-    for at in 0..history.runs.size {
-      intake.add_run(history, at, server, origins, choices, own_restarts, own_sums, edit ending)
+    for at, card in cards_of(history, choices) {
+      intake.add_run(history, at, server, origins, card, own_restarts, own_sums, edit ending)
     }
   }
 
@@ -168,16 +156,16 @@ fn Intake.add_run(
   at: Int,
   server: Int,
   origins: Map<Text, Origin>,
-  all_choices: Map<Text, Choices>,
+  card: Card,
   restarts: Restarts,
   scrape_sums: [ScrapeSum],
   edit ending: Ending?,
 ) {
   run = history.runs[at]
   is_scraped = run[0].snapshot.is_scraped()
-  layout = (run.first_where(it => it.snapshot.layout.unit is not none) else run[0]).snapshot.layout
+  layout = layout_of(run)
 
-  (id, choices) = find_choices(history, at, layout, all_choices)
+  Card { id, choices } = card
   unit = find_unit(layout).unless_chosen(choices.unit)
   shape = find_shape(layout.format, run.map(it => it.snapshot.counts)).unless_chosen(choices.shape)
   spans = spans_of(layout, unit.value)
@@ -238,33 +226,6 @@ fn Intake.add_run(
     landmarks: run.map(it => Landmark { at: it.at, sum: it.snapshot.counts.sum() }),
     odd_restarts,
   })
-}
-
-// A run's id, and what has been chosen for it.
-fn find_choices(
-  history: History,
-  at: Int,
-  layout: Layout,
-  all: Map<Text, Choices>,
-) -> (Text, Choices) {
-  first = history.runs[at][0].snapshot
-  edges = layout.edges.map(edge => "{edge}").join(" ")
-  owner = first.origin else first.histogram
-  var numbers = Set.of(history.runs[at].filter_map(it => it.card)).keys().sorted()
-  if numbers.is_empty() {
-    numbers.push(history.runs[..at].count(run => run[0].snapshot.origin == first.origin))
-  }
-
-  // A table that was set apart may have had several cards. It goes by any that says how it counts.
-  ids = numbers.map(
-    number => CardId { is_scraped: first.is_scraped(), owner, number, edges }.text()
-  )
-  id = ids.first_where(it => all.get(it)?.counting == :per_interval)
-    else ids.first_where(it => all.get(it)?.counting is not none)
-    else ids[0]
-
-  // Work that was saved by an earlier version has its choices under the histogram's title.
-  (id, all.get(id) else all.get("{history.name}/{at}/{edges}") else Choices {})
 }
 
 // Counting begins afresh with the first of `samples`, and wherever the histogram arrives.

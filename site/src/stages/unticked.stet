@@ -1,8 +1,9 @@
 // The promise that the page makes about the names that aren't ticked.
 import ../reading/snapshot { Paste, Snapshot }
 import ../rules/selection { Selection, Ticks, select }
+import ./cards { Choices }
 import ./histories { is_unticked, unticked_counts_are_set_apart }
-import ./sources { Choices, take_in }
+import ./sources { take_in }
 
 // Whatever the unticked histograms counted, in whatever buckets, the answer is made from the same
 // sources. Every range, verdict and merged count, and the window's stops, come from those.

@@ -1,7 +1,7 @@
 // A server's first snapshot comes after the others'.
 import test_tabs { BrowserTab }
 
-import ../stages/sources { Choices }
+import ../stages/cards { Choices }
 import ./helpers/answer_helpers { intake_of, late_warning, servers_warned_of }
 import ./helpers/page_helpers { ledger, open_with, shown, verdict, warns_of }
 import ./helpers/scrape_helpers { histogram, scrape_at, web_1, web_2 }

@@ -2,7 +2,7 @@
 import json
 import test_tabs { open_blank_tab, open_tab, wait }
 
-import ../stages/sources { Choices }
+import ../stages/cards { Choices }
 import ../work { Work }
 import ./helpers/answer_helpers { edited }
 import ./helpers/csv_helpers { slow_csv, small_csv }

@@ -5,7 +5,8 @@ import ../caveats { caveats }
 import ../reading/paste { read_paste }
 import ../rules/counters { Seconds }
 import ../rules/window { tally }
-import ../stages/sources { Choices, Intake, Oddity, take_in }
+import ../stages/cards { Choices }
+import ../stages/sources { Intake, Oddity, take_in }
 import ../stages/stops { usual_stretch }
 import ./helpers/answer_helpers { intake_of }
 import ./helpers/page_helpers {

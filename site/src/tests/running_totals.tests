@@ -3,7 +3,8 @@ import ../caveats { caveats }
 import ../reading/paste { read_paste }
 import ../rules/helpers { ms }
 import ../rules/window { pool }
-import ../stages/sources { Choices, Intake, take_in }
+import ../stages/cards { Choices }
+import ../stages/sources { Intake, take_in }
 import ../stages/stops { usual_stretch }
 import ./helpers/answer_helpers { intake_of }
 import ./helpers/scrape_helpers { histogram, scrape_at, web_1 }

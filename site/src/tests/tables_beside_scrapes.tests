@@ -6,8 +6,9 @@ import ../reading/paste { read_paste }
 import ../rules/counters { Seconds }
 import ../rules/selection { Ticks }
 import ../rules/window { pool }
+import ../stages/cards { Choices }
 import ../stages/recognize { Counting }
-import ../stages/sources { Choices, Intake, take_in }
+import ../stages/sources { Intake, take_in }
 import ../stages/stops { Stretch, latecomers, usual_stretch }
 import ../work { Work }
 import ./helpers/answer_helpers {

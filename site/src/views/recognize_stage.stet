@@ -1,7 +1,8 @@
 import ../reading/snapshot { Unit }
+import ../stages/cards { Choices }
 import ../stages/grouping { Group }
 import ../stages/recognize { Basis, Counting, Shape }
-import ../stages/sources { Choices, Source }
+import ../stages/sources { Source }
 import ../workspace
 import ./stage { Stage }
 

@@ -16,7 +16,7 @@ pub proof fn unticked_counts_are_set_apart(a: [Snapshot], b: [Snapshot], selecti
 
 proof fn same_are_counted(a: [Timed], b: [Timed], selection: Selection) {
   require a.size == b.size and every i in 0..a.size {
-    (a[i].at, a[i].is_apart, a[i].card) == (b[i].at, b[i].is_apart, b[i].card)
+    (a[i].at, a[i].is_apart, a[i].kept_number) == (b[i].at, b[i].is_apart, b[i].kept_number)
       and is_same_unless_unticked(a[i].snapshot, b[i].snapshot, selection)
   }
 

@@ -8,7 +8,8 @@ import ../../rules/bucket { total }
 import ../../rules/helpers { ms }
 import ../../rules/selection { Ticks }
 import ../../rules/window { pool }
-import ../../stages/sources { Choices, Intake, take_in }
+import ../../stages/cards { Choices }
+import ../../stages/sources { Intake, take_in }
 import ../../stages/stops { usual_stretch }
 import ../../work { Work }
 

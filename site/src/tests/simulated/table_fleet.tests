@@ -6,8 +6,9 @@ import ../../rules/grid { round_edges }
 import ../../rules/helpers { ms }
 import ../../rules/merge { combine }
 import ../../rules/window { TimeWindow }
+import ../../stages/cards { Choices }
 import ../../stages/recognize { Counting, Shape }
-import ../../stages/sources { Choices, Intake, take_in }
+import ../../stages/sources { Intake, take_in }
 
 type Millis = Int where 0 <= it <= 40
 
