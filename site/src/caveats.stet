@@ -11,7 +11,7 @@ pub table Concern | stage: Str  | link: Str {
   unplaced        | "paste"     | "See the paste"
   joined_rows     | "paste"     | "See the paste"
   guessed         | "recognize" | "Check"
-  odd_restart     | "restarts"  | "See which"
+  possible_slip   | "restarts"  | "See which"
   counted_twice   | "recognize" | "See the histograms"
   cut_steps       | "window"    | "See the window"
   late_servers    | "window"    | "See the window"
@@ -49,8 +49,8 @@ fn describe(concern: Concern, intake: Intake, stretch: Stretch) -> Text? {
       count = try any_of(intake.guesses())
       "This rests on {count.with_noun("guess", "guesses")} about what the counts mean."
     }
-    :odd_restart => {
-      count = try any_of(included.sum(source => source.odd_restarts.size))
+    :possible_slip => {
+      count = try any_of(included.sum(source => source.slips.size))
       "{count.with_noun("restart")} might be a slip in the counts."
     }
     :counted_twice => {

@@ -92,17 +92,26 @@ pub fn restarts_by_server(all: [History]) -> Map<Text, Restarts> {
   found
 }
 
-// A scrape's time, and the sum of its readable totals.
-pub type ScrapeSum = (Seconds, Int)
+// What one server's scrapes show together. `sums` has each one's time and the sum of its readable
+// totals, in order.
+pub data ServerScrapes { restarts: Restarts = Restarts(), sums: List<(Seconds, Int)> = [] }
 
-// Each server's are in order.
-pub fn scrape_sums_by_server(all: [History]) -> Map<Text, List<ScrapeSum>> {
-  var found = Map<Text, List<ScrapeSum>>()
+pub fn scrapes_by_server(
+  all: [History],
+  restarts: Map<Text, Restarts>,
+) -> Map<Text, ServerScrapes> {
+  var found = Map<Text, ServerScrapes>()
   for server, own in gather(readings_in(all)) {
-    found[server] = own.map((at, totals) => (at, totals.values().sum())).sorted()
+    sums = own.map((at, totals) => (at, totals.values().sum())).sorted()
+    found[server] = ServerScrapes { restarts: restarts[server], sums }
   }
 
   found
+}
+
+// That of the last scrape before `time`, or zero if there's none.
+pub fn ServerScrapes.sum_before(self, time: Seconds) -> Int {
+  @sums.get(@sums.partition_point(((at, _)) => at < time) - 1).map(((_, sum)) => sum) else 0
 }
 
 // One histogram's total in one scrape.

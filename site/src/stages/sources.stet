@@ -1,22 +1,20 @@
 // Takes a paste as far as the requests in each step of each histogram's history.
 import ../colors { color_at }
 import ../reading/origin { Origin }
-import ../reading/snapshot { Gap, Layout, Paste, Problem, Unit }
-import ../rules/bucket { Nanos, Span, forever }
-import ../rules/counters { Sample, Seconds, Step, Zero, any_fell, per_bucket, step_between, steps }
+import ../reading/snapshot { Gap, Paste, Problem, Unit }
+import ../rules/counters { Sample, Seconds, Step, Zero, step_between, steps }
 import ../rules/restarts { Restarts }
 import ../rules/selection { Selection, Ticks, select }
 import ../rules/window { Series }
 import ./arrivals { Schedule }
-import ./cards { Card, Choices, cards_of }
-import ./histories { History, Timed, histories, layout_of, place }
+import ./cards { Choices }
+import ./histories { History, Timed, histories, place }
 import ./intervals { set_intervals_apart }
 import ./landmarks { Landmark }
-import ./recognize { Counting, Finding, Shape, find_counting, find_shape, find_unit }
-import ./server_restarts { ScrapeSum, mark_restarts, restarts_by_server, scrape_sums_by_server }
-
-// Why a step that counts from zero might be a slip.
-pub type Oddity = only_a_bucket_fell | no_total_fell | may_hold_older | fell_once_sorted
+import ./recognize { Counting, Finding, Shape }
+import ./runs { Recognized, recognize_runs, separate_samples }
+import ./server_restarts { ServerScrapes, mark_restarts, restarts_by_server, scrapes_by_server }
+import ./slips { Slip, find_slips }
 
 // One histogram with one set of edges. `server` is its position among the servers.
 pub data Source {
@@ -35,7 +33,7 @@ pub data Source {
   // There's one for each snapshot.
   landmarks: List<Landmark>,
   // These are kept by the time at which the step ends.
-  odd_restarts: Map<Seconds, Oddity>,
+  slips: Map<Seconds, Slip>,
 }
 
 pub fn Source.is_scraped(self) -> Bool { @metric is not none }
@@ -114,118 +112,62 @@ fn take_histories(
   origins: Map<Text, Origin>,
   choices: Map<Text, Choices>,
 ) -> (Intake, Map<Text, Restarts>) {
-  var intake = Intake {}, servers = Map<Text, Int>()
-  var all = histories(snapshots, schedules, gaps, edit intake.problems)
+  var problems = List<Problem>()
+  var all = histories(snapshots, schedules, gaps, edit problems)
   restarts = restarts_by_server(all)
   mark_restarts(edit all, restarts)
-  scrape_sums = scrape_sums_by_server(all)
+  sources = sources_of(all, restarts, origins, choices, edit problems)
+  servers = Set.of(all.map(history => Text(history.server))).keys()
+  (Intake { servers, sources, problems }, restarts)
+}
+
+// The servers are numbered as they first come in `all`, and each one's sources are together.
+pub fn sources_of(
+  all: [History],
+  restarts: Map<Text, Restarts>,
+  origins: Map<Text, Origin>,
+  choices: Map<Text, Choices>,
+  edit problems: List<Problem>,
+) -> List<Source> {
+  var sources = List<Source>(), servers = Map<Text, Int>()
+  var by_server = scrapes_by_server(all, restarts)
   for history in all {
     server = servers.get_or_insert(history.server, servers.size)
-    own_restarts = restarts.get(history.server) else Restarts()
-    own_sums = scrape_sums.get(history.server) else []
-    var ending: Ending? = none
-    for at, card in cards_of(history, choices) {
-      intake.add_run(history, at, server, origins, card, own_restarts, own_sums, edit ending)
+    scrapes = by_server.get_or_insert(history.server, ServerScrapes {})
+    for at, run in recognize_runs(history, choices, scrapes.restarts, edit problems) {
+      series = series_of(history, at, run)
+      (snapshots, first) = (history.runs[at], history.runs[at][0].snapshot)
+      sources.push(Source {
+        id: run.card.id,
+        name: run_name(history, at),
+        server,
+        metric: first.metric,
+        origin: first.origin.map(it => origins[it]),
+        is_unplaced: first.is_unplaced,
+        has_joined_rows: snapshots.any(it => it.snapshot.has_joined_rows),
+        choices: run.card.choices,
+        unit: run.unit,
+        shape: run.shape,
+        counting: run.counting,
+        landmarks: snapshots.map(it => Landmark { at: it.at, sum: it.snapshot.counts.sum() }),
+        slips: find_slips(history, run, series.steps, scrapes),
+        series,
+      })
     }
   }
 
-  intake.servers = servers.keys()
-  intake.sources.sort_by(source => source.server)
-  (intake, restarts)
+  sources.sort_by(source => source.server)
+  sources
 }
 
-// The last sample of a histogram's earlier runs.
-data Ending { sample: Sample, spans: List<Span>, is_running: Bool }
+fn series_of(history: History, at: Int, run: Recognized) -> Series {
+  is_included = run.card.choices.is_included
+  spans = run.spans else return Series { spans: [], steps: [], is_included }
+  var own = steps_of(history, at, run.samples, run.is_running())
 
-// Running totals carry on where the same edges are only written another way.
-fn Ending.carried_to(self, spans: List<Span>?) -> List<Sample> {
-  if @is_running and @spans == spans { [Sample { ..@sample, follows_restart: false }] } else { [] }
-}
-
-// Whether running totals that begin a run might have carried on after all. Lost lines or a mistyped
-// edge look like new edges, and counts per interval have no total to fall.
-fn Ending.doubts_restart(self, next: Sample, spans: [Span]) -> Bool {
-  if next.follows_restart { return false }
-  if not @is_running { return @spans == spans }
-  @spans != spans and 0 < @sample.counts.sum() <= next.counts.sum()
-}
-
-fn Intake.add_run(
-  edit self,
-  history: History,
-  at: Int,
-  server: Int,
-  origins: Map<Text, Origin>,
-  card: Card,
-  restarts: Restarts,
-  scrape_sums: [ScrapeSum],
-  edit ending: Ending?,
-) {
-  run = history.runs[at]
-  is_scraped = run[0].snapshot.is_scraped()
-  layout = layout_of(run)
-
-  Card { id, choices } = card
-  unit = find_unit(layout).unless_chosen(choices.unit)
-  shape = find_shape(layout.format, run.map(it => it.snapshot.counts)).unless_chosen(choices.shape)
-  spans = spans_of(layout, unit.value)
-  var own = separate_samples(run, shape.value, edit @problems)
-  if is_scraped and ending is some(last) and edit own.first() is some(first) {
-    first.follows_restart = restarts.any_within(last.sample.at, first.at)
-  }
-
-  carried = ending?.carried_to(spans) else []
-  samples = carried + own
-  counting = find_counting(layout.format, samples).unless_chosen(choices.counting)
-  is_running = counting.value == :running
-
-  var series = Series { spans: [], steps: [], is_included: choices.is_included }
-  var odd_restarts = if is_running { find_odd_restarts(samples) } else { Map() }
-  falls = if is_running { find_falls(ending, own) } else { Set() }
-  if spans is some(made) {
-    own_steps = steps_of(history, at, samples, is_running)[carried.size..]
-    series = Series { ..series, spans: made, steps: own_steps }
-    if own.first() is some(first) {
-      if is_running and ending?.doubts_restart(first, made) == true {
-        odd_restarts[first.at] = :no_total_fell
-      }
-
-      ending = Ending { sample: own[own.size - 1], spans: made, is_running }
-    }
-  } else {
-    message =
-      "In {unit.value.plural}, this server's edges are over 100 days or under a nanosecond apart."
-    @problems.push(Problem { line: run[0].snapshot.line, message })
-  }
-
-  odd_restarts.retain((time, _) => not history.arrivals.has(time))
-  for i, step in series.steps {
-    if falls.has(step.to) {
-      is_marked_row = not is_scraped and own[i].follows_restart
-      if history.is_order_in_doubt and not is_marked_row {
-        odd_restarts[step.to] = :fell_once_sorted
-      }
-    } else if is_scraped and may_hold_older(step, restarts, scrape_sums) {
-      odd_restarts[step.to] = :may_hold_older
-    }
-  }
-
-  @sources.push(Source {
-    id,
-    name: run_name(history, at),
-    server,
-    metric: run[0].snapshot.metric,
-    origin: run[0].snapshot.origin.map(it => origins[it]),
-    is_unplaced: run[0].snapshot.is_unplaced,
-    has_joined_rows: run.any(it => it.snapshot.has_joined_rows),
-    choices,
-    unit,
-    shape,
-    counting,
-    series,
-    landmarks: run.map(it => Landmark { at: it.at, sum: it.snapshot.counts.sum() }),
-    odd_restarts,
-  })
+  // A sample that was carried on has its step in the run before.
+  own.remove_range(0, run.first_own)
+  Series { spans, steps: own, is_included }
 }
 
 // Counting begins afresh with the first of `samples`, and wherever the histogram arrives.
@@ -289,99 +231,4 @@ fn run_name(history: History, at: Int) -> Text {
     2 => "{history.name} ({if at == 0 { "old" } else { "new" }})"
     else => "{history.name} (edges {at + 1})"
   }
-}
-
-fn separate_samples(run: [Timed], shape: Shape, edit problems: List<Problem>) -> List<Sample> {
-  // Only cumulative counts that fall along their row are left out, and each such row is reported.
-  spec kept = usable(run, shape)
-  claim result.size == kept.size
-    and every i, sample in result { is_sample_of(sample, kept[i], shape) }
-  claim problems.size == (old problems).size + run.size - kept.size
-
-  var samples = List<Sample>()
-  for timed in run {
-    snapshot = timed.snapshot
-    counts = if shape == :separate {
-      snapshot.counts
-    } else {
-      per_bucket(snapshot.counts) else {
-        message = "These counts are cumulative, so none can be less than the one before it."
-        problems.push(Problem { line: snapshot.line, message })
-        continue
-      }
-    }
-
-    samples.push(Sample { at: timed.at, counts, follows_restart: snapshot.follows_restart })
-  }
-
-  samples
-}
-
-spec fn usable(run: [Timed], shape: Shape) -> [Timed] {
-  run.filter(it => shape == :separate or it.snapshot.counts.is_sorted())
-}
-
-spec fn is_sample_of(sample: Sample, timed: Timed, shape: Shape) -> Bool {
-  written = timed.snapshot.counts
-  sample.at == timed.at
-    and sample.follows_restart == timed.snapshot.follows_restart
-    and sample.counts.size == written.size
-    and every i, count in written {
-      count == if shape == :separate { sample.counts[i] } else { sample.counts[..i + 1].sum() }
-    }
-}
-
-// When a bucket fell though the total didn't. That's taken for a restart, but a mistyped count
-// looks the same, and would have all of the server's running totals counted again.
-fn find_odd_restarts(samples: [Sample]) -> Map<Seconds, Oddity> {
-  var found = Map<Seconds, Oddity>()
-  for i in 1..samples.size {
-    (before, after) = (samples[i - 1].counts, samples[i].counts)
-    if not samples[i].follows_restart and any_fell(before, after) and after.sum() >= before.sum() {
-      found[samples[i].at] = :only_a_bucket_fell
-    }
-  }
-
-  found
-}
-
-// When a run's running total was less than at its histogram's snapshot before, whatever the edges.
-fn find_falls(ending: Ending?, own: [Sample]) -> Set<Seconds> {
-  var times = Set<Seconds>()
-  var before = if ending is some(last) and last.is_running { last.sample.counts.sum() } else { 0 }
-  for sample in own {
-    total = sample.counts.sum()
-    if total < before { times.add(sample.at) }
-    before = total
-  }
-
-  times
-}
-
-// Whether a scraped step counts from zero on the evidence of other histograms, and then has more
-// than all that its server's last scrape had counted.
-fn may_hold_older(step: Step, restarts: Restarts, scrape_sums: [ScrapeSum]) -> Bool {
-  from = step.from else return false
-  if step.kind != :appeared and not restarts.any_within(from, step.to) { return false }
-  last = scrape_sums.get(scrape_sums.partition_point(((at, _)) => at < step.to) - 1)
-  step.total() > (last.map(((_, sum)) => sum) else 0)
-}
-
-fn spans_of(layout: Layout, unit: Unit) -> List<Span>? {
-  // The spans end at the edges and then at no limit, and each begins where the one before it ended.
-  claim if result is some(made) and layout.nanos(unit) returns edges {
-    made.size == edges.size + 1 and every i, span in made {
-      span.low == (edges.get(i - 1) else 0) and span.high == (edges.get(i) else forever)
-    }
-  }
-
-  var spans = List<Span>(), low: Nanos = 0
-  for edge in layout.nanos(unit) {
-    if edge >= forever or (edge <= low and not spans.is_empty()) { return none }
-    spans.push(Span { low, high: edge })
-    low = edge
-  }
-
-  spans.push(Span { low, high: forever })
-  spans
 }

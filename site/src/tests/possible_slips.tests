@@ -6,7 +6,8 @@ import ../reading/paste { read_paste }
 import ../rules/counters { Seconds }
 import ../rules/window { tally }
 import ../stages/cards { Choices }
-import ../stages/sources { Intake, Oddity, take_in }
+import ../stages/slips { Slip }
+import ../stages/sources { Intake, take_in }
 import ../stages/stops { usual_stretch }
 import ./helpers/answer_helpers { intake_of }
 import ./helpers/page_helpers {
@@ -124,7 +125,7 @@ test "two scrapes in a row that lost the same line are questioned" {
   text = scrape_at("0:00", [histogram(web_1, "900 1000 1000")])
     + scrape_at("0:05", [histogram(web_1, "960 1080 1100").cut('\n').1 else ""])
     + scrape_at("0:10", [histogram(web_1, "970 1090 1110").cut('\n').1 else ""])
-  expect intake_of(text).sources.map(it => it.odd_restarts.keys()) == [[], [300]]
+  expect intake_of(text).sources.map(it => it.slips.keys()) == [[], [300]]
 }
 
 test "each fall in rows that were sorted is questioned, unless it's marked or they all have dates" {
@@ -137,33 +138,33 @@ test "each fall in rows that were sorted is questioned, unless it's marked or th
 
   text = "server a\nle 1s\n{date}02:00 5 5 {mark}\n{date}01:00 9 9\n{date}03:00 6 6\n"
     + "{date}04:00 7 7\nle 2s\n{other_date}05:00 1 1"
-  expect intake_of(text).sources.flat_map(it => it.odd_restarts.values())
-    == List.filled(count, Oddity.fell_once_sorted)
+  expect intake_of(text).sources.flat_map(it => it.slips.values())
+    == List.filled(count, Slip.fell_once_sorted)
 }
 
 test "running totals after counts per interval are questioned if the edges are the same" {
   (edges, mark, slips) =
     each<(Text, Text, List<Seconds>)>(("1s", "", [240]), ("1s", "restart", []), ("2s", "", []))
   text = "server a\nedges 1s\n0:01 9 1\n0:02 8 1\n0:03 7 1\nle {edges}\n0:04 90 99 {mark}"
-  expect intake_of(text).sources[1].odd_restarts.keys() == slips
+  expect intake_of(text).sources[1].slips.keys() == slips
 }
 
 test "a histogram that comes back with other counts is only questioned if it outgrew a scrape" {
-  (between, slips) = each<(Text, List<Oddity>)>(("1 1 1", []), ("0 0 0", [:may_hold_older]))
+  (between, slips) = each<(Text, List<Slip>)>(("1 1 1", []), ("0 0 0", [:may_hold_older]))
   text = scrape_at("0:05", [histogram(ok, "9 9 9"), histogram(timed_out, "0 1 1")])
     + scrape_at("0:10", [histogram(ok, between)])
     + scrape_at("0:15", [histogram(timed_out, "1 1 1")])
 
-  expect intake_of(text).sources.map(source => source.odd_restarts.values()) == [[], slips]
+  expect intake_of(text).sources.map(source => source.slips.values()) == [[], slips]
 }
 
 test "a server's restart is questioned where a total that didn't fall outgrew the last scrape" {
-  (busy, slips) = each<(Text, List<Oddity>)>(("9000 10000 10000", [:may_hold_older]), ("9 9 9", []))
+  (busy, slips) = each<(Text, List<Slip>)>(("9000 10000 10000", [:may_hold_older]), ("9 9 9", []))
   text = scrape_at("0:00", statuses(web_1, "9000 10000 10000", "0 0 20"))
     + scrape_at("0:05", statuses(web_1, "0 0", "0 0 3"))
     + scrape_at("0:10", statuses(web_1, busy, "0 0 3"))
 
-  expect intake_of(text).sources.map(source => source.odd_restarts.values()) == [slips, []]
+  expect intake_of(text).sources.map(source => source.slips.values()) == [slips, []]
 }
 
 // The server had served this many before the paste begins, and never restarts.
@@ -173,7 +174,7 @@ fn is_right_or_warned(intake: Intake) -> Bool {
   stretch = usual_stretch(intake.sources)
   stretch.first == 0
     or tally(intake.series(), stretch.window(), :accepted) < old_uploads
-    or caveats(intake, stretch).any(it => it.concern == :odd_restart)
+    or caveats(intake, stretch).any(it => it.concern == :possible_slip)
 }
 
 type Few = Int where 0 <= it <= 5

@@ -85,6 +85,6 @@ test "however running totals are written, each upload is accepted once" (minutes
 test "a slip in the edges never has an upload counted twice without a warning" (minutes: Minutes) {
   intake = corrected_intake(minutes)
   counted = intake.series().sum(series => series.steps.sum(step => step.total()))
-  is_warned = caveats(intake, usual_stretch(intake.sources)).any(it => it.concern == :odd_restart)
+  is_warned = caveats(intake, usual_stretch(intake.sources)).any(it => it.concern == :possible_slip)
   expect is_warned == (counted > counts_in(minutes).sum()) or (is_warned and intake.problems != [])
 }

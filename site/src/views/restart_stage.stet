@@ -1,31 +1,32 @@
 import ../rules/counters { Step }
-import ../stages/sources { Oddity, Source }
+import ../stages/slips { Slip }
+import ../stages/sources { Source }
 import ../wording { uploads }
 import ../workspace
 import ./stage { Stage }
 
 const most_shown = 8
 
-data Restart { source: Text, color: Int, step: Step, oddity: Oddity? }
+data Restart { source: Text, color: Int, step: Step, slip: Slip? }
 
-table advice(oddity: Oddity) -> Str {
+table advice(slip: Slip) -> Str {
   :only_a_bucket_fell => "A bucket fell but the total didn't, so check that snapshot."
   :no_total_fell      => "No total fell, so check that it really did."
   :may_hold_older     => "This step may hold older uploads, since it has more than all of its server's last scrape."
   :fell_once_sorted   => "Its snapshots were sorted by their clock times, so check the order of the times."
 }
 
-// The odd ones come first, so that a long list doesn't hide them.
+// The possible slips come first, so that a long list doesn't hide them.
 fn restarts_in(sources: [Source]) -> List<Restart> {
   var restarts = List<Restart>()
   for source in sources {
     for step in source.series.steps.filter(it => it.follows_restart()) {
-      oddity = source.odd_restarts.get(step.to).map(it => it)
-      restarts.push(Restart { source: source.name, color: source.color(), step, oddity })
+      slip = source.slips.get(step.to).map(it => it)
+      restarts.push(Restart { source: source.name, color: source.color(), step, slip })
     }
   }
 
-  restarts.sorted_by(restart => (restart.oddity is none, restart.step.to))
+  restarts.sorted_by(restart => (restart.slip is none, restart.step.to))
 }
 
 pub view RestartStage() {
@@ -69,6 +70,6 @@ view RestartItem(restart: Restart) {
   <li>
     <b class="swatch server-{restart.color}">{restart.source}</b>
     " {what} between {from} and {to}, {then} counted {uploads(step.total())}."
-    if restart.oddity is some(oddity) { <span class="warning">" {advice(oddity)}"</span> }
+    if restart.slip is some(slip) { <span class="warning">" {advice(slip)}"</span> }
   </li>
 }

@@ -79,8 +79,7 @@ fn questions_only_the_doubtful(intake: Intake, fleet: [Server]) -> Bool {
   pipeline_outcome(intake) == plain_outcome(scrapes, scrapes.map(it => Text(it.metric)))
     and intake.sources.all(
       source => source.series.steps.all(
-        step => step.kind == :new_edges
-          or source.odd_restarts.get(step.to) is none | some(:may_hold_older)
+        step => step.kind == :new_edges or source.slips.get(step.to) is none | some(:may_hold_older)
       )
     )
 }
@@ -271,7 +270,7 @@ test "the usual window has no old uploads, and leaves out no others without a wo
   taken = tally(intake.series(), stretch.window(), :accepted)
   expect questions_only_the_doubtful(intake, fleet)
   said =
-    caveats(intake, stretch).filter(it => it.concern != :odd_restart).map(it => it.text).join(" ")
+    caveats(intake, stretch).filter(it => it.concern != :possible_slip).map(it => it.text).join(" ")
 
   // With nothing to take a difference from, the totals are all that there is.
   if fleet.all(server => server.intervals.size == 1) {

@@ -15,7 +15,7 @@ pub fn pipeline_outcome(intake: Intake) -> Outcome {
   steps = intake.series().flat_map(series => series.steps)
   Outcome {
     steps: steps.map(it => (it.to, it.from else -1, it.counts.map(count => Int(count)))).sorted(),
-    questioned: intake.sources.flat_map(source => source.odd_restarts.keys()).sorted(),
+    questioned: intake.sources.flat_map(source => source.slips.keys()).sorted(),
     unticked: intake.unticked.sum(step => step.total()),
   }
 }
