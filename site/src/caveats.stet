@@ -1,7 +1,7 @@
 // What the answer takes on trust. The page and the copied report both show these beside it.
 import ./rules/window { tally }
+import ./stages/intake { Intake }
 import ./stages/overlaps { overlapping_servers }
-import ./stages/sources { Intake }
 import ./stages/stops { Stretch, latecomers }
 import ./wording { uploads }
 

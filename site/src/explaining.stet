@@ -5,7 +5,7 @@ import ./rules/comparison { Comparison, Gap }
 import ./rules/doubt { straddlers }
 import ./rules/window { Fate }
 import ./stages/grouping { Groups }
-import ./stages/sources { Intake }
+import ./stages/intake { Intake }
 import ./wording {
   bucket_text, exact_time, outward, percent, range_text, share_text, time_at_least, uploads,
 }

@@ -11,7 +11,7 @@ import ./rules/bucket { Bucket, Nanos, forever, total }
 import ./rules/doubt { culprits }
 import ./rules/merge { CommonBucket }
 import ./stages/grouping { Groups }
-import ./stages/sources { Intake }
+import ./stages/intake { Intake }
 import ./stages/stops { Stretch }
 import ./wording { decimal, range_text, share_number, uploads }
 

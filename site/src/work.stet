@@ -9,7 +9,7 @@ import ./stages/cards { Choices }
 import ./stages/common_edges { GridKind }
 import ./stages/ends { Ends, PasteTimes }
 import ./stages/grouping { Grouping, Picked }
-import ./stages/sources { Intake, take_in }
+import ./stages/intake { Intake, take_in }
 import ./stages/stops { Stretch }
 
 pub data Work {

@@ -14,7 +14,7 @@ import ./stages/cards { Choices }
 import ./stages/common_edges { GridKind, grid_for }
 import ./stages/ends { PasteTimes }
 import ./stages/grouping { Grouping, Groups }
-import ./stages/sources { take_in }
+import ./stages/intake { take_in }
 import ./work { Work }
 
 // Each tab has its own work, and a new one starts from whichever was changed last.

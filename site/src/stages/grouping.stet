@@ -5,7 +5,8 @@ import ../colors { color_at }
 import ../rules/bucket { Bucket, Span }
 import ../rules/by_group
 import ../wording { exact_time }
-import ./sources { Intake, Source }
+import ./intake { Intake }
+import ./sources { Source }
 
 pub type Grouping = nothing | server | edges | label(Text)
 

@@ -3,34 +3,38 @@
 import graph { UnionFind }
 
 import ../reading/snapshot { Format, Problem }
-import ./cards { keep_numbers }
+import ../rules/restarts { Restarts }
+import ./cards { Choices, keep_numbers }
 import ./clocks { Period }
 import ./histories { History, Timed, histories }
-import ./recognize { Counting }
-import ./sources { Source }
+import ./recognize { Counting, Finding }
+import ./runs { recognize_runs }
 
-// `table_lines` has the line on which each table begins, and `sources_of` says what some of the
-// snapshots would give by themselves.
-pub fn set_intervals_apart(
-  edit all: List<Timed>,
-  table_lines: [Int],
-  sources_of: fn([Timed]) -> List<Source>,
-) {
-  for history in shared_histories(all) {
-    joined = (history.scrapes + history.rows).sorted().map(at => all[at])
-    cards = sources_of(joined).filter(source => not source.is_scraped())
-    keep_numbers(edit all, history.rows, history_of(joined))
-    for table in history.tables(all, table_lines) {
+// `table_lines` has the line on which each table begins.
+pub fn set_intervals_apart(edit all: List<Timed>, table_lines: [Int], choices: Map<Text, Choices>) {
+  for shared in shared_histories(all) {
+    joined = history_of((shared.scrapes + shared.rows).sorted().map(at => all[at]))
+    keep_numbers(edit all, shared.rows, joined)
+    when_joined = table_countings(joined, choices)
+    for table in shared.tables(all, table_lines) {
       rows = table.map(at => all[at])
-      if not rows.any(row => history.surrounds(row)) { continue }
-      own_cards = rows.filter_map(row => cards.get(try row.kept_number)?.counting.value)
-      if not is_per_interval(sources_of(rows)[0], own_cards) { continue }
+      if not rows.any(row => shared.surrounds(row)) { continue }
+      alone = table_countings(history_of(rows), choices)
+      own_cards = rows.filter_map(row => when_joined.get(try row.kept_number)?.value)
+      if not is_per_interval(alone[0], own_cards) { continue }
       for at in table {
         all[at].is_apart = true
-        all[at].snapshot.server = copy history.server
+        all[at].snapshot.server = copy shared.server
       }
     }
   }
+}
+
+// How each of a history's runs of rows would be taken to count. That doesn't depend on restarts.
+fn table_countings(history: History, choices: Map<Text, Choices>) -> List<Finding<Counting>> {
+  var unreported = List<Problem>()
+  recognize_runs(history, choices, Restarts(), edit unreported)
+    .filter_map(run => if run.is_scraped { none } else { run.counting })
 }
 
 // They all have one name. Any that are left out will be reported with the rest of the paste.
@@ -91,11 +95,11 @@ fn Shared.tables(self, all: [Timed], table_lines: [Int]) -> List<List<Int>> {
     .map((_, own) => own.map(i => @rows[i]))
 }
 
-// `alone` is what a table's rows give by themselves, and `cards` how each row counts in the one
+// `alone` is how a table's rows count by themselves, and `cards` how each row counts in the one
 // history, where one that's less than the scrape before it is evidence too.
-fn is_per_interval(alone: Source, cards: [Counting]) -> Bool {
-  if alone.counting.value == :per_interval { return true }
-  match alone.counting.basis {
+fn is_per_interval(alone: Finding<Counting>, cards: [Counting]) -> Bool {
+  if alone.value == :per_interval { return true }
+  match alone.basis {
     :stated => false
     // A table that would have no card in the one history would leave no way to choose again.
     :chosen => cards.is_empty()

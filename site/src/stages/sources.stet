@@ -1,19 +1,16 @@
-// Takes a paste as far as the requests in each step of each histogram's history.
+// Makes a source of each run of each history, with the requests in each of its steps.
 import ../colors { color_at }
 import ../reading/origin { Origin }
-import ../reading/snapshot { Gap, Paste, Problem, Unit }
+import ../reading/snapshot { Problem, Unit }
 import ../rules/counters { Sample, Seconds, Step, Zero, step_between, steps }
 import ../rules/restarts { Restarts }
-import ../rules/selection { Selection, Ticks, select }
 import ../rules/window { Series }
-import ./arrivals { Schedule }
 import ./cards { Choices }
-import ./histories { History, Timed, histories, place }
-import ./intervals { set_intervals_apart }
+import ./histories { History }
 import ./landmarks { Landmark }
 import ./recognize { Counting, Finding, Shape }
-import ./runs { Recognized, recognize_runs, separate_samples }
-import ./server_restarts { ServerScrapes, mark_restarts, restarts_by_server, scrapes_by_server }
+import ./runs { Recognized, recognize_runs }
+import ./server_restarts { ServerScrapes, scrapes_by_server }
 import ./slips { Slip, find_slips }
 
 // One histogram with one set of edges. `server` is its position among the servers.
@@ -43,82 +40,6 @@ pub fn Source.color(self) -> Int { color_at(@server) }
 pub fn Source.guesses(self) -> Int {
   if not @series.is_included { return 0 }
   [@unit.basis, @shape.basis, @counting.basis].count(basis => basis == :guess)
-}
-
-// Each server's sources are next to each other. A histogram whose name isn't ticked gives no
-// source, so that nothing but the ledger can see it.
-pub data Intake {
-  servers: List<Text> = [],
-  sources: List<Source> = [],
-  problems: List<Problem> = [],
-  selection: Selection = Selection {},
-  unticked: List<Step> = [],
-}
-
-// All that the answer is made from.
-pub fn Intake.series(self) -> List<Series> {
-  if @selection.is_waiting() { [] } else { @sources.map(source => source.series) }
-}
-
-pub fn Intake.guesses(self) -> Int { @sources.sum(source => source.guesses()) }
-
-pub fn take_in(paste: Paste, choices: Map<Text, Choices>, ticks: Ticks) -> Intake {
-  selection = select(paste.metrics, paste.may_mix_names, ticks)
-  placed = place(paste.snapshots, selection)
-  (counted, restarts) = take_counted(
-    placed.counted,
-    placed.schedules,
-    copy paste.gaps,
-    paste.origins,
-    paste.table_lines,
-    choices,
-  )
-  var problems = paste.problems + counted.problems
-  var others = histories(placed.unticked, Map(), Map(), edit problems)
-  mark_restarts(edit others, restarts)
-  var servers = Set.of(counted.servers), unticked = List<Step>()
-  for history in others {
-    servers.add(history.server)
-    for run in history.runs {
-      unticked.append(steps(separate_samples(run, :cumulative, edit problems), true, :unknown))
-    }
-  }
-
-  problems.sort_by(problem => problem.line)
-  Intake { servers: servers.keys(), sources: counted.sources, problems, selection, unticked }
-}
-
-// It's never given an unticked histogram. It also returns the restarts that each server shows.
-fn take_counted(
-  take snapshots: List<Timed>,
-  take schedules: Map<Text, Schedule>,
-  take gaps: Map<Text, List<Gap>>,
-  origins: Map<Text, Origin>,
-  table_lines: [Int],
-  choices: Map<Text, Choices>,
-) -> (Intake, Map<Text, Restarts>) {
-  set_intervals_apart(
-    edit snapshots,
-    table_lines,
-    few => take_histories(few, Map(), Map(), origins, choices).0.sources,
-  )
-  take_histories(snapshots, schedules, gaps, origins, choices)
-}
-
-fn take_histories(
-  snapshots: [Timed],
-  take schedules: Map<Text, Schedule>,
-  take gaps: Map<Text, List<Gap>>,
-  origins: Map<Text, Origin>,
-  choices: Map<Text, Choices>,
-) -> (Intake, Map<Text, Restarts>) {
-  var problems = List<Problem>()
-  var all = histories(snapshots, schedules, gaps, edit problems)
-  restarts = restarts_by_server(all)
-  mark_restarts(edit all, restarts)
-  sources = sources_of(all, restarts, origins, choices, edit problems)
-  servers = Set.of(all.map(history => Text(history.server))).keys()
-  (Intake { servers, sources, problems }, restarts)
 }
 
 // The servers are numbered as they first come in `all`, and each one's sources are together.

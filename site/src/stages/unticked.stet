@@ -3,7 +3,7 @@ import ../reading/snapshot { Paste, Snapshot }
 import ../rules/selection { Selection, Ticks, select }
 import ./cards { Choices }
 import ./histories { is_unticked, unticked_counts_are_set_apart }
-import ./sources { take_in }
+import ./intake { take_in }
 
 // Whatever the unticked histograms counted, in whatever buckets, the answer is made from the same
 // sources. Every range, verdict and merged count, and the window's stops, come from those.

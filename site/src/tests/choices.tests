@@ -5,7 +5,7 @@ import test_tabs { BrowserTab, open_tab, wait }
 import ../reading/paste { read_paste }
 import ../stages/cards { Choices }
 import ../stages/grouping { Groups, Picked }
-import ../stages/sources { Intake, take_in }
+import ../stages/intake { Intake, take_in }
 import ../work { Work }
 import ./helpers/answer_helpers { edited }
 import ./helpers/csv_helpers { big_csv, exact_csv, slow_csv, small_csv }

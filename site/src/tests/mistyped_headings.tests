@@ -1,7 +1,7 @@
 // However a paste's headings are written or damaged, each snapshot is its own server's or is left
 // out.
 import ../reading/paste { read_paste }
-import ../stages/sources { Intake }
+import ../stages/intake { Intake }
 import ./helpers/answer_helpers { intake_of, outcome_of }
 import ./helpers/block_helpers { Block, Blocks }
 import ./helpers/csv_helpers { csv_of, eu_rows, unfinished_csv, us_rows }

@@ -6,8 +6,8 @@ import ../reading/paste { read_paste }
 import ../rules/counters { Seconds }
 import ../rules/window { tally }
 import ../stages/cards { Choices }
+import ../stages/intake { Intake, take_in }
 import ../stages/slips { Slip }
-import ../stages/sources { Intake, take_in }
 import ../stages/stops { usual_stretch }
 import ./helpers/answer_helpers { intake_of }
 import ./helpers/page_helpers {

@@ -2,7 +2,7 @@
 import test_tabs
 
 import ../reading/paste { read_paste }
-import ../stages/sources { Intake }
+import ../stages/intake { Intake }
 import ./helpers/answer_helpers { intake_of }
 import ./helpers/block_helpers { Block, Blocks }
 import ./helpers/csv_helpers { csv_of, eu_rows, us_rows }

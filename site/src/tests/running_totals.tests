@@ -4,7 +4,7 @@ import ../reading/paste { read_paste }
 import ../rules/helpers { ms }
 import ../rules/window { pool }
 import ../stages/cards { Choices }
-import ../stages/sources { Intake, take_in }
+import ../stages/intake { Intake, take_in }
 import ../stages/stops { usual_stretch }
 import ./helpers/answer_helpers { intake_of }
 import ./helpers/scrape_helpers { histogram, scrape_at, web_1 }

@@ -7,8 +7,8 @@ import ../rules/counters { Seconds }
 import ../rules/selection { Ticks }
 import ../rules/window { pool }
 import ../stages/cards { Choices }
+import ../stages/intake { Intake, take_in }
 import ../stages/recognize { Counting }
-import ../stages/sources { Intake, take_in }
 import ../stages/stops { Stretch, latecomers, usual_stretch }
 import ../work { Work }
 import ./helpers/answer_helpers {

@@ -3,7 +3,7 @@ import test_tabs { css }
 
 import ../caveats { caveats }
 import ../reading/paste { read_paste }
-import ../stages/sources { take_in }
+import ../stages/intake { take_in }
 import ../stages/stops { usual_stretch }
 import ./helpers/page_helpers { ledger, open_with, shown, verdict }
 import ./helpers/scrape_helpers { histogram, scrape_at, statuses, web_1, web_2 }

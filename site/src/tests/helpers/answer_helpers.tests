@@ -9,7 +9,7 @@ import ../../rules/helpers { ms }
 import ../../rules/selection { Ticks }
 import ../../rules/window { pool }
 import ../../stages/cards { Choices }
-import ../../stages/sources { Intake, take_in }
+import ../../stages/intake { Intake, take_in }
 import ../../stages/stops { usual_stretch }
 import ../../work { Work }
 

@@ -8,7 +8,7 @@ import ../../rules/grid { every_edge, round_edges }
 import ../../rules/helpers { ms }
 import ../../rules/merge { combine }
 import ../../rules/window { TimeWindow, tally }
-import ../../stages/sources { Intake, take_in }
+import ../../stages/intake { Intake, take_in }
 import ../../stages/stops { usual_stretch }
 import ../helpers/answer_helpers { intake_of }
 import ./fleet_helpers {

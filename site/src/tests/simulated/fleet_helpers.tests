@@ -2,7 +2,7 @@
 import ../../rules/bucket { forever }
 import ../../rules/counters { Seconds }
 import ../../rules/window { TimeWindow, pool }
-import ../../stages/sources { Intake }
+import ../../stages/intake { Intake }
 
 pub type Millis = Int where 1 <= it <= 30
 pub type Minute = Int where 0 <= it <= 2

@@ -8,7 +8,7 @@ import ../../rules/helpers { ms }
 import ../../rules/window { pool }
 import ../../stages/cards { Choices }
 import ../../stages/grouping { Grouping, Groups }
-import ../../stages/sources { Intake, take_in }
+import ../../stages/intake { Intake, take_in }
 import ../helpers/answer_helpers { intake_of }
 import ./fleet_helpers {
   Fleet, Millis, Recorded, Server, all_along, buckets_of, paste_of, placed_inside, scrapes_of,

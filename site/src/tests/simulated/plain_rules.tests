@@ -1,6 +1,6 @@
 // README.md's rules for scraped histograms, written slowly and plainly from its words. It shares no
 // code with the pipeline, so that one slip can't change both.
-import ../../stages/sources { Intake }
+import ../../stages/intake { Intake }
 import ../helpers/answer_helpers { intake_of }
 import ./fleet_helpers { Scraped, paste_of }
 

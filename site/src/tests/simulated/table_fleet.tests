@@ -7,8 +7,8 @@ import ../../rules/helpers { ms }
 import ../../rules/merge { combine }
 import ../../rules/window { TimeWindow }
 import ../../stages/cards { Choices }
+import ../../stages/intake { Intake, take_in }
 import ../../stages/recognize { Counting, Shape }
-import ../../stages/sources { Intake, take_in }
 
 type Millis = Int where 0 <= it <= 40
 
