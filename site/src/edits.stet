@@ -1,8 +1,9 @@
 // Keeps each choice with its own histogram when an edit renumbers the unnamed tables, or a server's
 // cards.
+import ./old_work { without_titles }
 import ./reading/snapshot { Unnamed }
 import ./reading/unnamed { Edit, is_gone }
-import ./stages/cards { CardId, Choices }
+import ./stages/cards { AllChoices, CardId, Choices }
 import ./stages/grouping { Picked }
 import ./stages/landmarks { LandmarkKey }
 import ./stages/sources { Source }
@@ -17,8 +18,9 @@ pub fn follow_edit(take work: Work, before: Version, after: Version) -> Work {
   if before.text == after.text or (work.choices.is_empty() and not has_picks) { return work }
 
   change = Edit(before.text, before.unnamed, after.text, after.unnamed)
-  choices = follow_cards(with_ids(work.choices, before.sources), before.sources, after.sources)
-  work.choices = follow_tables(choices, change)
+  choices =
+    follow_cards(without_titles(work.choices, before.sources), before.sources, after.sources)
+  work.choices = AllChoices { by_card: follow_tables(choices, change) }
   if has_picks {
     work.baseline = follow_pick(work.baseline, change)
     work.shown = follow_pick(work.shown, change)
@@ -27,21 +29,10 @@ pub fn follow_edit(take work: Work, before: Version, after: Version) -> Work {
   work
 }
 
-// An earlier version saved choices under titles, which can pass to other histograms.
-fn with_ids(saved: Map<Text, Choices>, sources: [Source]) -> Map<Text, Choices> {
-  var choices = saved.filter((key, _) => CardId.read(key) is not none)
-  for source in sources {
-    if source.choices != Choices {} { choices[source.id] = source.choices }
-  }
-
-  choices
-}
-
-fn follow_tables(choices: Map<Text, Choices>, change: Edit) -> Map<Text, Choices> {
-  Map.of_pairs(choices.filter_map((key, chosen) => {
-    var id = try CardId.read(key)
-    if not id.is_scraped { id.owner = try change.follow(id.owner) }
-    (id.text(), chosen)
+fn follow_tables(choices: Map<CardId, Choices>, change: Edit) -> Map<CardId, Choices> {
+  Map.of_pairs(choices.filter_map((id, chosen) => {
+    owner: Text = if id.is_scraped { id.owner } else { try change.follow(id.owner) }
+    (CardId { ..id, owner }, chosen)
   }))
 }
 
@@ -54,28 +45,27 @@ fn follow_pick(picked: Picked?, change: Edit) -> Picked? {
 
 // A card whose number has changed is known by a snapshot that it had before.
 fn follow_cards(
-  choices: Map<Text, Choices>,
+  choices: Map<CardId, Choices>,
   before: [Source],
   after: [Source],
-) -> Map<Text, Choices> {
-  kinds = Set.of(choices.keys().filter_map(key => kind_of(key)))
-  var owners = Map<(Text, LandmarkKey), Text?>()
+) -> Map<CardId, Choices> {
+  // Among cards that differ only in their numbers, the number of the one that had each snapshot.
+  var numbers = Map.of(choices.keys(), id => (id.without_number(), Map<LandmarkKey, Int?>()))
   for card in before {
-    kind = kind_of(card.id) else continue
-    if not kinds.has(kind) { continue }
-    for landmark in card.landmarks {
-      // A snapshot that two cards had shows nothing.
-      edit owner = owners.get_or_insert((kind, landmark.key()), card.id)
-      if owner != card.id { owner = none }
+    if edit numbers.get(card.id.without_number()) is some(own) {
+      for landmark in card.landmarks {
+        // A snapshot that two cards had shows nothing.
+        edit number = own.get_or_insert(landmark.key(), card.id.number)
+        if number != card.id.number { number = none }
+      }
     }
   }
 
-  var moves = List<(Text, Text)>()
+  var moves = List<(CardId, CardId)>()
   for card in after {
-    kind = kind_of(card.id) else continue
-    if not kinds.has(kind) { continue }
-    earlier = card.landmarks.filter_map(it => try owners.get((kind, it.key())))
-    if earlier.first() is some(was) { moves.push((was, card.id)) }
+    own = numbers.get(card.id.without_number()) else continue
+    earlier = card.landmarks.filter_map(it => try own.get(it.key()))
+    if earlier.first() is some(number) { moves.push((CardId { ..card.id, number }, card.id)) }
   }
 
   var followed = copy choices
@@ -90,6 +80,3 @@ fn follow_cards(
 
   followed
 }
-
-// A card's id without its number.
-fn kind_of(id: Str) -> Text? { CardId { ..try CardId.read(id), number: 0 }.text() }

@@ -5,20 +5,19 @@ import ./examples { Example }
 import ./reading/paste { read_paste }
 import ./rules/bounds { Share, Target }
 import ./rules/selection { Ticks }
-import ./stages/cards { Choices }
+import ./stages/cards { AllChoices }
 import ./stages/common_edges { GridKind }
-import ./stages/ends { Ends, PasteTimes }
+import ./stages/ends { Ends }
 import ./stages/grouping { Grouping, Picked }
 import ./stages/intake { Intake, take_in }
 import ./stages/stops { Stretch }
 
 pub data Work {
   text: Text = "",
-  // These are kept by the source's id.
-  choices: Map<Text, Choices> = Map(),
+  choices: AllChoices = AllChoices {},
   ticks: Ticks = Map(),
   ends: Ends = Ends {},
-  // Only work that an earlier version saved has this, in place of `ends`.
+  // Only an earlier version saved this, and it's for old_work.stet to read.
   stretch: Stretch? = none,
   grid_kind: GridKind = :round,
   own_edges: Text = "300ms 1s 3s",
@@ -39,7 +38,7 @@ pub fn Work.example(example: Example) -> Work {
 
 // Other snapshots, to be asked the same questions.
 pub fn Work.with_text(self, text: Str) -> Work {
-  Work { ..self, text, choices: Map(), ticks: Map(), ends: Ends {} }.grouped_by(:nothing)
+  Work { ..self, text, choices: AllChoices {}, ticks: Map(), ends: Ends {} }.grouped_by(:nothing)
 }
 
 // What was picked among the old groups means nothing among the new.
@@ -48,18 +47,6 @@ pub fn Work.grouped_by(take self, grouping: Grouping) -> Work {
 }
 
 pub fn Work.intake(self) -> Intake { take_in(read_paste(@text), @choices, @ticks) }
-
-// An earlier version's window opens as it was last shown. It only held while the snapshots had the
-// times that it was chosen among.
-pub fn Work.brought_up_to_date(take self) -> Work {
-  chosen = @stretch.take() else return self
-  times = PasteTimes(@intake().sources)
-  if chosen.times == times.usual.times {
-    @ends = Ends {}.moved_to(times, chosen.first, chosen.last)
-  }
-
-  self
-}
 
 pub fn Work.is_worth_keeping(self) -> Bool {
   not Example.all.any(example => self == Work.example(example))

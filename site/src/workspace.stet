@@ -3,6 +3,7 @@ import storage
 
 import ./breakdown { Breakdown }
 import ./edits { Version, follow_edit }
+import ./old_work { brought_up_to_date, has_old_window }
 import ./reading/paste { read_paste }
 import ./rules/bounds { Share, Target, percentile }
 import ./rules/bucket { total }
@@ -10,7 +11,7 @@ import ./rules/by_group { alone }
 import ./rules/doubt
 import ./rules/merge { Combined, combine }
 import ./rules/window { Series, pool }
-import ./stages/cards { Choices }
+import ./stages/cards { CardId, Choices }
 import ./stages/common_edges { GridKind, grid_for }
 import ./stages/ends { PasteTimes }
 import ./stages/grouping { Grouping, Groups }
@@ -21,7 +22,7 @@ import ./work { Work }
 live shared = storage.slot("work", Work.example(:upgrade))
 live own = storage.slot("tab-work", Work {}, area: :session)
 
-pub var current = (@own.found else @shared.value).brought_up_to_date()
+pub var current = brought_up_to_date(@own.found else @shared.value)
 
 // This counts the times that all the work was replaced, so that fields know to start over.
 pub var edition = 0
@@ -30,7 +31,7 @@ task save_soon {
   restart on @current
 
   // Opening work isn't a change to it, so it doesn't become what new tabs start from.
-  if @own.found is none or @own.value.stretch is not none { @own.set(@current) }
+  if @own.found is none or has_old_window(@own.value) { @own.set(@current) }
   await sleep(300ms)
   save()
 }
@@ -110,7 +111,7 @@ pub fn tick(name: Str, is_ticked: Bool) {
   @current.ticks = @intake.selection.with_tick(@ticks, name, is_ticked)
 }
 
-pub fn choose(source_id: Str, chosen: Choices) { @current.choices[source_id] = chosen }
+pub fn choose(id: CardId, chosen: Choices) { @current.choices.by_card[id] = chosen }
 
 pub fn choose_window(first: Size, last: Size) {
   @current.ends = @ends.moved_to(@times, first, last)

@@ -2,6 +2,7 @@
 // of the engineer's choices are its own.
 import json { Json }
 
+import ../old_work { find_by_title }
 import ../reading/snapshot { Unit }
 import ../rules/counters { Seconds }
 import ./histories { History, Timed, layout_of }
@@ -21,37 +22,65 @@ pub Choices is Json
 // earlier cards. The edges are part of it, so that a choice isn't applied to different data.
 pub data CardId { is_scraped: Bool, owner: Text, number: Int, edges: Text }
 
+pub fn CardId.without_number(self) -> CardId { CardId { ..self, number: 0 } }
+
+// `by_title` is only filled by work that an earlier version saved, and is for old_work.stet to
+// read.
+pub data AllChoices { by_card: Map<CardId, Choices> = Map(), by_title: Map<Text, Choices> = Map() }
+
+pub fn AllChoices.is_empty(self) -> Bool { @by_card.is_empty() and @by_title.is_empty() }
+
+// They're saved as one map, in which a card's id is told from a title by its prefix.
+pub AllChoices is StandIn {
+  fn stand_in(self) -> Map<Text, Choices> {
+    var saved = Map.of_pairs(@by_card.map((id, choices) => (id.text(), choices)))
+    for title, choices in @by_title { saved[title] = choices }
+
+    saved
+  }
+
+  fn from_stand_in(take saved: Map<Text, Choices>) -> AllChoices? {
+    var all = AllChoices {}
+    for key, choices in saved {
+      if CardId.read(key) is some(id) {
+        all.by_card[id] = choices
+      } else {
+        all.by_title[key] = choices
+      }
+    }
+
+    all
+  }
+}
+
 fn prefix(is_scraped: Bool) -> Str {
   if is_scraped { "#scrape " } else { "#table " }
 }
 
 pub fn CardId.text(self) -> Text { "{prefix(@is_scraped)}{@owner}/{@number}/{@edges}" }
 
-// It's none for the title that an earlier version saved them under.
-pub fn CardId.read(text: Str) -> CardId? {
+fn CardId.read(text: Str) -> CardId? {
   is_scraped = text.starts_with(prefix(true))
   (rest, edges) = (try text.strip_prefix(prefix(is_scraped))).cut_last('/')
   (owner, number) = rest.cut_last('/')
   CardId { is_scraped, owner, number: try (try number).to_int(), edges: try edges }
 }
 
-pub data Card { id: Text, choices: Choices }
+pub data Card { id: CardId, choices: Choices }
 
 // There's one for each run.
-pub fn cards_of(history: History, all: Map<Text, Choices>) -> List<Card> {
+pub fn cards_of(history: History, all: AllChoices) -> List<Card> {
   numbers = count_runs(history)
   List.filled_by(history.runs.size, at => {
     ids = ids_of(history.runs[at], numbers[at])
 
-    // A table that was set apart may have had several cards. It goes by any that says how it
-    // counts.
-    id = ids.first_where(it => all.get(it.text())?.counting == :per_interval)
-      else ids.first_where(it => all.get(it.text())?.counting is not none)
+    // A table that was set apart goes by whichever of its cards says how it counts.
+    id = ids.first_where(it => all.by_card.get(it)?.counting == :per_interval)
+      else ids.first_where(it => all.by_card.get(it)?.counting is not none)
       else ids[0]
 
-    // Work that was saved by an earlier version has its choices under the histogram's title.
-    choices = all.get(id.text()) else all.get("{history.name}/{at}/{id.edges}") else Choices {}
-    Card { id: id.text(), choices }
+    choices = all.by_card.get(id) else find_by_title(all, history, at, id) else Choices {}
+    Card { id, choices }
   })
 }
 

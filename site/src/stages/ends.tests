@@ -2,6 +2,7 @@
 import test_tabs { BrowserTab, open_tab }
 
 import ../examples { Example }
+import ../old_work { brought_up_to_date }
 import ../rules/selection { Ticks }
 import ../tests/helpers/answer_helpers { intake_of }
 import ../tests/helpers/page_helpers { drop_texts, ledger, paste_over, shown, verdict }
@@ -125,7 +126,7 @@ test "an end that was moved keeps its time, and the other follows the paste" (
         if stop != shown.last { truth.end = stops[stop] }
         work.ends = work.ends.moved_to(times, shown.first, stop)
       }
-      :reload => work = json.decode<Work>(json.encode(work)).brought_up_to_date()
+      :reload => work = brought_up_to_date(json.decode<Work>(json.encode(work)))
     }
 
     // The stops are in order and under a day apart, so their clock times tell them apart.

@@ -65,7 +65,7 @@ pub fn Groups.new(
     server = (server_id(own, intake.servers), Text(intake.servers[own[0].server]))
     for source in own {
       (id, name) = match grouping {
-        :nothing => (source.id, source.name)
+        :nothing => (source.id.text(), source.name)
         :server => server
         :edges => (edges_text(source.series.spans), short_edges_text(source.series.spans))
         :label(label) => by_label(source, label)

@@ -4,7 +4,7 @@ import ../reading/snapshot { Paste, Problem }
 import ../rules/counters { Step, steps }
 import ../rules/selection { Selection, Ticks, select }
 import ../rules/window { Series }
-import ./cards { Choices }
+import ./cards { AllChoices }
 import ./histories { History, histories, place }
 import ./intervals { set_intervals_apart }
 import ./runs { separate_samples }
@@ -29,7 +29,7 @@ pub fn Intake.series(self) -> List<Series> {
 pub fn Intake.guesses(self) -> Int { @sources.sum(source => source.guesses()) }
 
 // The sources are made before any unticked snapshot is looked at, so those can't change them.
-pub fn take_in(paste: Paste, choices: Map<Text, Choices>, ticks: Ticks) -> Intake {
+pub fn take_in(paste: Paste, choices: AllChoices, ticks: Ticks) -> Intake {
   selection = select(paste.metrics, paste.may_mix_names, ticks)
   var placed = place(paste.snapshots, selection), found = List<Problem>()
   set_intervals_apart(edit placed.counted, paste.table_lines, choices)

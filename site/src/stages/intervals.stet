@@ -4,14 +4,14 @@ import graph { UnionFind }
 
 import ../reading/snapshot { Format, Problem }
 import ../rules/restarts { Restarts }
-import ./cards { Choices, keep_numbers }
+import ./cards { AllChoices, keep_numbers }
 import ./clocks { Period }
 import ./histories { History, Timed, histories }
 import ./recognize { Counting, Finding }
 import ./runs { recognize_runs }
 
 // `table_lines` has the line on which each table begins.
-pub fn set_intervals_apart(edit all: List<Timed>, table_lines: [Int], choices: Map<Text, Choices>) {
+pub fn set_intervals_apart(edit all: List<Timed>, table_lines: [Int], choices: AllChoices) {
   for shared in shared_histories(all) {
     joined = history_of((shared.scrapes + shared.rows).sorted().map(at => all[at]))
     keep_numbers(edit all, shared.rows, joined)
@@ -31,7 +31,7 @@ pub fn set_intervals_apart(edit all: List<Timed>, table_lines: [Int], choices: M
 }
 
 // How each of a history's runs of rows would be taken to count. That doesn't depend on restarts.
-fn table_countings(history: History, choices: Map<Text, Choices>) -> List<Finding<Counting>> {
+fn table_countings(history: History, choices: AllChoices) -> List<Finding<Counting>> {
   var unreported = List<Problem>()
   recognize_runs(history, choices, Restarts(), edit unreported)
     .filter_map(run => if run.is_scraped { none } else { run.counting })

@@ -4,7 +4,7 @@ import ../reading/snapshot { Layout, Problem, Unit }
 import ../rules/bucket { Nanos, Span, forever }
 import ../rules/counters { Sample, per_bucket }
 import ../rules/restarts { Restarts }
-import ./cards { Card, Choices, cards_of }
+import ./cards { AllChoices, Card, cards_of }
 import ./histories { History, Timed, layout_of }
 import ./recognize { Counting, Finding, Shape, find_counting, find_shape, find_unit }
 
@@ -41,7 +41,7 @@ fn Ending.carried_to(self, spans: List<Span>?) -> Sample? {
 // There's one for each run. `restarts` are those of the history's server.
 pub fn recognize_runs(
   history: History,
-  choices: Map<Text, Choices>,
+  choices: AllChoices,
   restarts: Restarts,
   edit problems: List<Problem>,
 ) -> List<Recognized> {

@@ -5,7 +5,7 @@ import ../reading/snapshot { Problem, Unit }
 import ../rules/counters { Sample, Seconds, Step, Zero, step_between, steps }
 import ../rules/restarts { Restarts }
 import ../rules/window { Series }
-import ./cards { Choices }
+import ./cards { AllChoices, CardId, Choices }
 import ./histories { History }
 import ./landmarks { Landmark }
 import ./recognize { Counting, Finding, Shape }
@@ -15,7 +15,7 @@ import ./slips { Slip, find_slips }
 
 // One histogram with one set of edges. `server` is its position among the servers.
 pub data Source {
-  key id: Text,
+  key id: CardId,
   name: Text,
   server: Int,
   metric: Text?,
@@ -47,7 +47,7 @@ pub fn sources_of(
   all: [History],
   restarts: Map<Text, Restarts>,
   origins: Map<Text, Origin>,
-  choices: Map<Text, Choices>,
+  choices: AllChoices,
   edit problems: List<Problem>,
 ) -> List<Source> {
   var sources = List<Source>(), servers = Map<Text, Int>()

@@ -1,7 +1,7 @@
 // The promise that the page makes about the names that aren't ticked.
 import ../reading/snapshot { Paste, Snapshot }
 import ../rules/selection { Selection, Ticks, select }
-import ./cards { Choices }
+import ./cards { AllChoices }
 import ./histories { is_unticked, unticked_counts_are_set_apart }
 import ./intake { take_in }
 
@@ -10,7 +10,7 @@ import ./intake { take_in }
 pub proof fn unticked_counts_change_no_answer(
   a: Paste,
   b: Paste,
-  choices: Map<Text, Choices>,
+  choices: AllChoices,
   ticks: Ticks,
 ) {
   require identical(b, Paste { ..a, snapshots: b.snapshots, problems: b.problems })

@@ -2,12 +2,13 @@
 import json
 import test_tabs { BrowserTab, open_tab, wait }
 
+import ../old_work { brought_up_to_date }
 import ../reading/paste { read_paste }
-import ../stages/cards { Choices }
+import ../stages/cards { AllChoices, CardId, Choices }
 import ../stages/grouping { Groups, Picked }
 import ../stages/intake { Intake, take_in }
 import ../work { Work }
-import ./helpers/answer_helpers { edited }
+import ./helpers/answer_helpers { edited, intake_of }
 import ./helpers/csv_helpers { big_csv, exact_csv, slow_csv, small_csv }
 import ./helpers/group_helpers { open_grouped, rows }
 import ./helpers/page_helpers {
@@ -85,9 +86,9 @@ test "a histogram stays switched off when an unticked name joins it" with test_t
 }
 
 test "a release that's rolled back has its own choices" {
-  paste = read_paste("server a\nedges 1s\n0:00 5 1\nedges 2s\n0:01 4 0\nedges 1s\n0:02 3 0")
-  first = take_in(paste, Map(), Map()).sources[0].id
-  intake = take_in(paste, Map.of_pairs([(first, Choices { is_included: false })]), Map())
+  text = "server a\nedges 1s\n0:00 5 1\nedges 2s\n0:01 4 0\nedges 1s\n0:02 3 0"
+  first = intake_of(text).sources[0].id
+  intake = intake_of(text, choices: Map.of_pairs([(first, Choices { is_included: false })]))
   expect intake.series().map(series => series.is_included) == [false, true, true]
 }
 
@@ -103,7 +104,7 @@ test "a choice isn't carried over to other edges" with test_tabs {
 fn off_after(at: Int, texts: [Text]) -> List<Int> {
   var work = Work { text: texts[0] }
   id = copy work.intake().sources[at].id
-  work.choices[id] = Choices { is_included: false }
+  work.choices.by_card[id] = Choices { is_included: false }
   for text in texts[1..] { work = edited(work, text) }
   series = work.intake().series()
   List.filled_by(series.size, i => i).filter(i => not series[i].is_included)
@@ -238,7 +239,7 @@ fn Truth.act(edit self, edit work: Work, act: Act) {
   size = @blocks.size
   match act {
     :add(at, form, pace) => @add(edit work, Int(at) % (size + 1), form, pace)
-    :reload => work = json.decode<Work>(json.encode(work)).brought_up_to_date()
+    :reload => work = brought_up_to_date(json.decode<Work>(json.encode(work)))
     _ if size == 0 => {}
     :take_out(pick, pace, direction) => {
       at = Int(pick) % size
@@ -275,7 +276,7 @@ fn Truth.act(edit self, edit work: Work, act: Act) {
       edit block = @blocks[Int(pick) % size]
       block.is_off = not block.is_off
       id = copy work.intake().sources[Int(pick) % size].id
-      work.choices[id] = Choices { is_included: not block.is_off }
+      work.choices.by_card[id] = Choices { is_included: not block.is_off }
     }
     :show_alone(pick) => {
       @shown = @blocks[Int(pick) % size].serial
@@ -338,7 +339,7 @@ test "a named server's choice stays with its snapshots, when earlier ones come o
   var work = Work { text: before }
   cards = work.intake().sources
   chosen = cards[Int(pick) % cards.size]
-  work.choices[chosen.id] = Choices { is_included: false }
+  work.choices.by_card[chosen.id] = Choices { is_included: false }
   for card in edited(work, after).intake().sources {
     expect card.series.is_included == not card.landmarks.any(it => chosen.landmarks.has(it))
   }
@@ -356,14 +357,15 @@ test "each choice stays with its own histogram when others are pasted in" (
   bare = scrapes_of(fleet).filter(it => it.labels.contains("\"ok\""))
   plain = read_paste(paste_of(bare).replace(`status="ok",`, "") + tables)
   ticks = Map.of(plain.metrics, name => (name, true))
-  var choices = Map<Text, Choices>()
-  for i, source in take_in(plain, Map(), ticks).sources {
+  var choices = Map<CardId, Choices>()
+  for i, source in take_in(plain, AllChoices {}, ticks).sources {
     choices[source.id] = Choices { is_included: (switches >> (i % 64)) & 1 == 1 }
   }
 
   added = with_others(fleet, others).filter(it => not it.metric.starts_with("upload"))
   mixed = read_paste(paste_of(bare + added).replace(`status="ok",`, "") + tables)
-  expect switched_on(take_in(mixed, choices, ticks)) == switched_on(take_in(plain, choices, ticks))
+  expect switched_on(take_in(mixed, AllChoices { by_card: choices }, ticks))
+    == switched_on(take_in(plain, AllChoices { by_card: choices }, ticks))
 }
 
 fn switched_on(intake: Intake) -> List<(Text, Int)> {

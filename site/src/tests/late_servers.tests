@@ -1,7 +1,7 @@
 // A server's first snapshot comes after the others'.
 import test_tabs { BrowserTab }
 
-import ../stages/cards { Choices }
+import ../stages/cards { CardId, Choices }
 import ./helpers/answer_helpers { intake_of, late_warning, servers_warned_of }
 import ./helpers/page_helpers { ledger, open_with, shown, verdict, warns_of }
 import ./helpers/scrape_helpers { histogram, scrape_at, web_1, web_2 }
@@ -46,7 +46,7 @@ test "a late server's first uploads are warned of, while it's counted and they m
 
 const early = "server a\nle 1s\n0:00 9 9\n0:09 9 9 restart\n"
 
-fn late_in(text: Str, choices: Map<Text, Choices> = Map()) -> Text? {
+fn late_in(text: Str, choices: Map<CardId, Choices> = Map()) -> Text? {
   servers_warned_of(:late_servers, intake_of(text, choices: choices))
 }
 
@@ -67,7 +67,8 @@ fn two_statuses() -> Text {
 
 test "a late server's count is that of its histograms that are switched on" {
   expect late_in(two_statuses() + early) == "web-1 at 00:05 (23 uploads)."
-  choices = Map.of_pairs([(Text("web-1 504/0/1 3"), Choices { is_included: false })])
+  timeouts = copy intake_of(two_statuses()).sources[1].id
+  choices = Map.of_pairs([(timeouts, Choices { is_included: false })])
   expect late_in(two_statuses() + early, choices: choices) == "web-1 at 00:05 (3 uploads)."
 }
 

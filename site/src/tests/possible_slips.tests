@@ -5,7 +5,7 @@ import ../caveats { caveats }
 import ../reading/paste { read_paste }
 import ../rules/counters { Seconds }
 import ../rules/window { tally }
-import ../stages/cards { Choices }
+import ../stages/cards { AllChoices, Choices }
 import ../stages/intake { Intake, take_in }
 import ../stages/slips { Slip }
 import ../stages/stops { usual_stretch }
@@ -203,7 +203,7 @@ test "trimmed scrapes and small resets never let old uploads in without a warnin
 ) {
   paste = read_paste(List.filled_by(scrapes.size, i => scrapes[i].write(i)).join(""))
   ticks = Map.of(paste.metrics, name => (name, counts_queries or name == "upload_seconds"))
-  expect is_right_or_warned(take_in(paste, Map(), ticks))
+  expect is_right_or_warned(take_in(paste, AllChoices {}, ticks))
 }
 
 type Hour = Int where 0 <= it <= 23
@@ -226,8 +226,8 @@ test "clock times never let old uploads in without a warning, on either clock an
   })
 
   if is_newest_first { parts.reverse() }
-  paste = read_paste("server a\n{parts.join("")}")
+  text = "server a\n{parts.join("")}"
   running = Choices { counting: :running }
-  choices = Map.of(take_in(paste, Map(), Map()).sources, it => (it.id, running))
-  expect is_right_or_warned(take_in(paste, choices, Map()))
+  choices = Map.of(intake_of(text).sources, it => (it.id, running))
+  expect is_right_or_warned(intake_of(text, choices: choices))
 }

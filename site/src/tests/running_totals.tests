@@ -1,10 +1,9 @@
 // A server that never restarts has its running totals written in any way, and with slips in them.
 import ../caveats { caveats }
-import ../reading/paste { read_paste }
 import ../rules/helpers { ms }
 import ../rules/window { pool }
-import ../stages/cards { Choices }
-import ../stages/intake { Intake, take_in }
+import ../stages/cards { CardId, Choices }
+import ../stages/intake { Intake }
 import ../stages/stops { usual_stretch }
 import ./helpers/answer_helpers { intake_of }
 import ./helpers/scrape_helpers { histogram, scrape_at, web_1 }
@@ -63,14 +62,14 @@ fn spaced(numbers: [Int]) -> Text { numbers.map(it => "{it}").join(" ") }
 // The engineer has put right any wrong guesses. A table that was guessed to be per interval has one
 // card at first, and may have several once it's back among the scrapes.
 fn corrected_intake(minutes: [Minute]) -> Intake {
-  paste = read_paste(List.filled_by(minutes.size, i => snapshot_of(minutes[..i + 1])).join(""))
+  text = List.filled_by(minutes.size, i => snapshot_of(minutes[..i + 1])).join("")
   truth = Choices { unit: :seconds, shape: :separate, counting: :running }
-  var choices = Map<Text, Choices>()
+  var choices = Map<CardId, Choices>()
   for _ in 0..2 {
-    for source in take_in(paste, choices, Map()).sources { choices[source.id] = truth }
+    for source in intake_of(text, choices: choices).sources { choices[source.id] = truth }
   }
 
-  take_in(paste, choices, Map())
+  intake_of(text, choices: choices)
 }
 
 test "however running totals are written, each upload is accepted once" (minutes: Minutes) {

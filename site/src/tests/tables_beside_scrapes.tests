@@ -2,12 +2,11 @@
 import test_tabs
 
 import ../caveats { caveats }
-import ../reading/paste { read_paste }
 import ../rules/counters { Seconds }
 import ../rules/selection { Ticks }
 import ../rules/window { pool }
 import ../stages/cards { Choices }
-import ../stages/intake { Intake, take_in }
+import ../stages/intake { Intake }
 import ../stages/recognize { Counting }
 import ../stages/stops { Stretch, latecomers, usual_stretch }
 import ../work { Work }
@@ -181,7 +180,7 @@ test "a table is set apart whole, however its rows are spread over headings and 
 
 fn choose(edit work: Work, name: Str, chosen: Choices) {
   card = work.intake().sources.first_where(it => it.name == name) else panic("it has a card")
-  work.choices[card.id] = chosen
+  work.choices.by_card[card.id] = chosen
 }
 
 test "saying how a table counts moves it in or out, and each card keeps its own choices" {
@@ -285,7 +284,7 @@ fn told(text: Str, pick: u8) -> Intake? {
   var work = Work { text }
   cards = work.intake().sources.filter(source => not source.is_scraped())
   if cards.is_empty() { return none }
-  work.choices[cards[Int(pick) % cards.size].id] = Choices { counting: :per_interval }
+  work.choices.by_card[cards[Int(pick) % cards.size].id] = Choices { counting: :per_interval }
   work.intake()
 }
 
@@ -341,14 +340,14 @@ test "a server is warned of exactly when some of its uploads are accepted twice"
   servers: DoubledServers,
   ends: (u8, u8),
 ) {
-  paste = read_paste(List.filled_by(servers.size, id => servers[id].write(id)).join(""))
-  choices = Map.of(take_in(paste, Map(), Map()).sources, source => {
+  text = List.filled_by(servers.size, id => servers[id].write(id)).join("")
+  choices = Map.of(intake_of(text).sources, source => {
     server = servers[source.name[4..5].to_int() else panic("each is named by its position")]
     is_included = if source.is_scraped() { server.is_scrape_on } else { server.is_table_on }
     (source.id, Choices { is_included })
   })
 
-  intake = take_in(paste, choices, Map())
+  intake = intake_of(text, choices: choices)
   times = usual_stretch(intake.sources).times
   (one, other) = (Int(ends.0) % (times.size + 1), Int(ends.1) % (times.size + 1))
   for stretch in [

@@ -3,6 +3,7 @@ import test_tabs { css }
 
 import ../caveats { caveats }
 import ../reading/paste { read_paste }
+import ../stages/cards { AllChoices }
 import ../stages/intake { take_in }
 import ../stages/stops { usual_stretch }
 import ./helpers/page_helpers { ledger, open_with, shown, verdict }
@@ -63,7 +64,8 @@ test "a server line lets their restart be seen" with test_tabs {
 // Only the names of uploads are ticked.
 fn warns_of_unplaced(text: Str) -> Bool {
   paste = read_paste(text)
-  intake = take_in(paste, Map(), Map.of(paste.metrics, name => (name, name.starts_with("upload"))))
+  intake =
+    take_in(paste, AllChoices {}, Map.of(paste.metrics, name => (name, name.starts_with("upload"))))
   caveats(intake, usual_stretch(intake.sources)).any(it => it.concern == :unplaced)
 }
 

@@ -1,5 +1,5 @@
 import ../reading/snapshot { Unit }
-import ../stages/cards { Choices }
+import ../stages/cards { CardId, Choices }
 import ../stages/grouping { Group }
 import ../stages/recognize { Basis, Counting, Shape }
 import ../stages/sources { Source }
@@ -30,7 +30,7 @@ pub view RecognizeStage() {
 
 view Folds() {
   // Another unit can move a card to another group, where it shouldn't be hidden.
-  var changed_id: Text? = none
+  var changed_id: CardId? = none
 
   <div class="folds" tabindex="-1">
     for group in workspace.groups.all {
@@ -40,7 +40,7 @@ view Folds() {
   </div>
 }
 
-view Fold(group: Group, edit changed_id: Text?) {
+view Fold(group: Group, edit changed_id: CardId?) {
   live sources = group.members.map(at => workspace.intake.sources[at])
   live guesses = group.guesses(workspace.intake.sources)
   live has_changed = @sources.any(source => source.id == @changed_id)

@@ -8,13 +8,13 @@ import ../../rules/bucket { total }
 import ../../rules/helpers { ms }
 import ../../rules/selection { Ticks }
 import ../../rules/window { pool }
-import ../../stages/cards { Choices }
+import ../../stages/cards { AllChoices, CardId, Choices }
 import ../../stages/intake { Intake, take_in }
 import ../../stages/stops { usual_stretch }
 import ../../work { Work }
 
-pub fn intake_of(text: Str, choices: Map<Text, Choices> = Map(), ticks: Ticks = Map()) -> Intake {
-  take_in(read_paste(text), choices, ticks)
+pub fn intake_of(text: Str, choices: Map<CardId, Choices> = Map(), ticks: Ticks = Map()) -> Intake {
+  take_in(read_paste(text), AllChoices { by_card: choices }, ticks)
 }
 
 pub const uploads_ticked: Ticks = Map.of_pairs([("upload_seconds", true)])

@@ -8,6 +8,7 @@ import ../../rules/grid { every_edge, round_edges }
 import ../../rules/helpers { ms }
 import ../../rules/merge { combine }
 import ../../rules/window { TimeWindow, tally }
+import ../../stages/cards { AllChoices }
 import ../../stages/intake { Intake, take_in }
 import ../../stages/stops { usual_stretch }
 import ../helpers/answer_helpers { intake_of }
@@ -157,7 +158,7 @@ test "with the uploads' names ticked, the others change nothing but the ledger" 
 }
 
 fn with_uploads_ticked(paste: Paste) -> Intake {
-  take_in(paste, Map(), Map.of(paste.metrics, name => (name, name.starts_with("upload"))))
+  take_in(paste, AllChoices {}, Map.of(paste.metrics, name => (name, name.starts_with("upload"))))
 }
 
 test "ticking the others too moves their counts out of that heading, and loses none" (
@@ -169,7 +170,7 @@ test "ticking the others too moves their counts out of that heading, and loses n
   scrapes = with_others(fleet, others)
   paste = read_paste(paste_of(scrapes))
   mixed = with_uploads_ticked(paste)
-  all = take_in(paste, Map(), Map.of(paste.metrics, name => (name, true)))
+  all = take_in(paste, AllChoices {}, Map.of(paste.metrics, name => (name, true)))
   expect steps_in(mixed).sum(step => step.total())
     == fleet.sum(server => server.intervals.sum(it => it.uploads.size))
   expect pipeline_outcome(mixed)
@@ -214,7 +215,7 @@ test "a scrape with only unticked names can only move the start of a new histogr
   var expected = plain.series()
   for i, source in plain.sources {
     edit step = expected[i].steps[0]
-    if step.kind == :appeared and source.id.contains("/0/") {
+    if step.kind == :appeared and source.id.number == 0 {
       from = mixed.sources[i].series.steps[0].from
       expect from is some(moved) and step.from is some(was) and was <= moved < step.to
       step.from = from
@@ -255,7 +256,7 @@ test "a raw page's uploads are all accepted, or else there's a warning" (
 ) {
   (fleet, text) = paste_with_raw_pages(first, rest)
   paste = read_paste(text)
-  intake = take_in(paste, Map(), Map.of(paste.metrics, name => (name, true)))
+  intake = take_in(paste, AllChoices {}, Map.of(paste.metrics, name => (name, true)))
   is_warned =
     caveats(intake, usual_stretch(intake.sources)).any(it => it.text.contains("taken for a server"))
 

@@ -1,14 +1,13 @@
 // Checks each group's answer against the truth about simulated servers, from the pasted text on.
 import ../../breakdown { Breakdown }
-import ../../reading/paste { read_paste }
 import ../../rules/bounds { Share, Target, judge, percentile }
 import ../../rules/bucket { Bucket, total }
 import ../../rules/by_group { alone }
 import ../../rules/helpers { ms }
 import ../../rules/window { pool }
-import ../../stages/cards { Choices }
+import ../../stages/cards { CardId, Choices }
 import ../../stages/grouping { Grouping, Groups }
-import ../../stages/intake { Intake, take_in }
+import ../../stages/intake { Intake }
 import ../helpers/answer_helpers { intake_of }
 import ./fleet_helpers {
   Fleet, Millis, Recorded, Server, all_along, buckets_of, paste_of, placed_inside, scrapes_of,
@@ -94,17 +93,17 @@ test "a group's answer is the one that switching off the others gives" (
   pick: u8,
 ) {
   set_time_limit(120s)
-  paste = read_paste(paste_of(scrapes_of(fleet)))
-  intake = take_in(paste, Map(), Map())
+  text = paste_of(scrapes_of(fleet))
+  intake = intake_of(text)
   target = Target { share, limit: ms(limit) }
   groups = Groups(intake, groupings[Int(pick) % groupings.size])
   for row in breakdown_of(intake, groups, share).rows {
-    var choices = Map<Text, Choices>()
+    var choices = Map<CardId, Choices>()
     for at, source in intake.sources {
       choices[source.id] = Choices { is_included: groups.all[row.group].members.has(at) }
     }
 
-    series = take_in(paste, choices, Map()).series()
+    series = intake_of(text, choices: choices).series()
     buckets = pool(series, all_along)
     expect series == alone(intake.series(), groups.of_source, row.group)
     expect row.uploads == total(buckets) and row.range == percentile(buckets, share)

@@ -1,14 +1,14 @@
 // Simulates servers whose uploads' real times are known, writes out the tables that they would
 // report, and checks the whole pipeline against the truth.
-import ../../reading/paste { read_paste }
 import ../../rules/bounds { Share, Target, judge, percentile }
 import ../../rules/grid { round_edges }
 import ../../rules/helpers { ms }
 import ../../rules/merge { combine }
 import ../../rules/window { TimeWindow }
 import ../../stages/cards { Choices }
-import ../../stages/intake { Intake, take_in }
+import ../../stages/intake { Intake }
 import ../../stages/recognize { Counting, Shape }
+import ../helpers/answer_helpers { intake_of }
 
 type Millis = Int where 0 <= it <= 40
 
@@ -42,15 +42,15 @@ fn Simulated.write(self, name: Str) -> Text {
 }
 
 fn simulated_intake(servers: [Simulated]) -> Intake {
-  paste = read_paste(List.filled_by(servers.size, i => servers[i].write("{i}")).join(""))
-  choices = Map.of(take_in(paste, Map(), Map()).sources, source => {
+  text = List.filled_by(servers.size, i => servers[i].write("{i}")).join("")
+  choices = Map.of(intake_of(text).sources, source => {
     server = servers[source.name.to_int() else panic("each is named by its position")]
     shape: Shape = if server.is_cumulative { :cumulative } else { :separate }
     counting: Counting = if server.is_running { :running } else { :per_interval }
     (source.id, Choices { shape, counting })
   })
 
-  take_in(paste, choices, Map())
+  intake_of(text, choices: choices)
 }
 
 test "the pipeline agrees with the uploads' real times" (

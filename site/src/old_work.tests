@@ -2,12 +2,10 @@
 import json
 import test_tabs { open_blank_tab, open_tab, wait }
 
-import ../stages/cards { Choices }
-import ../work { Work }
-import ./helpers/answer_helpers { edited }
-import ./helpers/csv_helpers { slow_csv, small_csv }
-import ./helpers/page_helpers { open_saved, paste_over, shown }
-import ./helpers/scrape_helpers { histogram, incident_scrapes, web_1, whole_pages }
+import ./tests/helpers/answer_helpers { edited }
+import ./tests/helpers/csv_helpers { slow_csv, small_csv }
+import ./tests/helpers/page_helpers { open_saved, paste_over, shown }
+import ./tests/helpers/scrape_helpers { histogram, incident_scrapes, web_1, whole_pages }
 
 // The start was moved to the second of `times`.
 fn with_old_window(times: Str) -> Text {
@@ -47,10 +45,8 @@ test "work that was saved before there were ticks opens with its choices" with t
 test "choices that earlier versions saved are kept, and pass to no other" {
   off = Choices { is_included: false }
   key = each("server 1/0/1000 3000", "#table server 1/0/1000 3000")
-  work = Work {
-    text: small_csv,
-    choices: Map.of_pairs([(key, off), (key.replace("r 1", "r 3"), off)]),
-  }
+  saved = Map.of_pairs([(key, off), (key.replace("r 1", "r 3"), off)])
+  work = Work { text: small_csv, choices: json.decode<AllChoices>(json.encode(saved)) }
 
   expect edited(work, slow_csv + small_csv + slow_csv).intake().series().map(it => it.is_included)
     == [true, false, true]
