@@ -1,8 +1,7 @@
 // Keeps each choice with its own histogram when an edit renumbers the unnamed tables, or a server's
 // cards.
 import ./old_work { without_titles }
-import ./reading/snapshot { Unnamed }
-import ./reading/unnamed { Edit, is_gone }
+import ./reading/unnamed { Edit, Unnamed, is_gone }
 import ./stages/cards { AllChoices, CardId, Choices }
 import ./stages/grouping { Picked }
 import ./stages/landmarks { LandmarkKey }

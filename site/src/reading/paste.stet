@@ -4,10 +4,9 @@ import ../rules/estimates { join_estimates }
 import ./csv { CsvLine, csv_heading, csv_layout, read_csv }
 import ./prometheus { Scrapes, is_metric_line, read_bucket_line, read_lost_line }
 import ./server_line { ServerLine }
-import ./snapshot {
-  Format, Gap, Layout, Paste, Problem, Snapshot, Stamp, Unnamed, Unreadable, unnamed_title,
-}
+import ./snapshot { Format, Gap, Layout, Paste, Problem, Snapshot, Stamp, Unreadable }
 import ./tables { Row, read_layout, read_row }
+import ./unnamed { Unnamed }
 import ./words { quoted, read_stamp, read_unix_time, split_words }
 
 // What a line is, if it's neither blank nor a metric's.
@@ -55,7 +54,7 @@ pub fn join_files(texts: [Text]) -> Text {
 pub fn read_paste(text: Str) -> Paste {
   var reader = Reader {}
   for index, line in text.trim_prefix("\u{feff}").lines() {
-    _ = reader.read_line(line.trim(), index + 1) catch e {
+    _ = reader.read_line(line, index + 1) catch e {
       reader.paste.problems.push(Problem { line: index + 1, message: e.message })
       reader.note_lost(line, index + 1)
     }
@@ -68,7 +67,8 @@ pub fn read_paste(text: Str) -> Paste {
   paste
 }
 
-fn Reader.read_line(edit self, line: Str, number: Int) {
+fn Reader.read_line(edit self, written: Str, number: Int) {
+  line = written.trim()
   if is_metric_line(line) {
     @end_csv()
     return @read_metric(line, number)
@@ -78,6 +78,7 @@ fn Reader.read_line(edit self, line: Str, number: Int) {
   words = split_words(content)
   first = words.first() else return
   kind = kind_of(content, words)
+  if @server is :absent { @note_unnamed(kind, written, number) }
   if @table is :csv(_) and kind is :counts | :stray {
     return @add_to_csv(CsvLine(number, content), line, kind)
   }
@@ -171,19 +172,24 @@ fn Reader.stamp_for(self, own: Stamp) -> Stamp? {
   if own == :missing { @time } else { own }
 }
 
-fn Reader.note_heading(edit self, number: Int, is_csv: Bool) {
-  @server.note_table()
-  @paste.table_lines.push(number)
-  if @server is :absent { @paste.unnamed.push(Unnamed { heading: number, is_csv }) }
+// An unnamed table keeps its lines, so that it can be found again after an edit.
+fn Reader.note_unnamed(edit self, kind: LineKind, written: Str, number: Int) {
+  match (kind, @table) {
+    (:edges(_) | :csv_heading, _) =>
+      @paste.unnamed.push(Unnamed(@paste.unnamed, written, number, is_csv: kind == :csv_heading))
+    (:counts, :open(_) | :bad_edges) | (:counts | :stray, :csv(_)) =>
+      @paste.unnamed[@paste.unnamed.size - 1].add_row(written, number)
+    else => {}
+  }
 }
 
-fn Reader.note_row(edit self, number: Int) {
-  if @server is not :absent or @table is :no_heading | :cut_off { return }
-  if edit @paste.unnamed.last() is some(table) { table.rows.push(number) }
+fn Reader.note_heading(edit self, number: Int) {
+  @server.note_table()
+  @paste.table_lines.push(number)
 }
 
 fn Reader.read_edges(edit self, format: Format, words: [Str], number: Int) {
-  @note_heading(number, is_csv: false)
+  @note_heading(number)
   layout = read_layout(format, words) catch e {
     @table = :bad_edges
     fail e
@@ -193,7 +199,6 @@ fn Reader.read_edges(edit self, format: Format, words: [Str], number: Int) {
 }
 
 fn Reader.read_counts(edit self, words: [Str], number: Int) {
-  @note_row(number)
   match @table {
     :open(layout) => @add_row(read_row(words, layout), layout, number)
     :no_heading => fail Unreadable {
@@ -205,7 +210,7 @@ fn Reader.read_counts(edit self, words: [Str], number: Int) {
 }
 
 fn Reader.begin_csv(edit self, number: Int) {
-  @note_heading(number, is_csv: true)
+  @note_heading(number)
   @table = :csv(OpenCsv { heading_line: number })
 }
 
@@ -218,7 +223,6 @@ fn Reader.add_to_csv(edit self, row: CsvLine, line: Str, kind: LineKind) {
     open.may_have_server_line = (open.may_have_server_line or may_be_server) and not row.is_last()
   }
 
-  @note_row(row.number)
   @note_lost(line, row.number)
   if row.is_last() { @end_csv() }
 }
@@ -247,13 +251,13 @@ fn Reader.leave_out_csv(edit self, take problem: Problem, may_have_server_line: 
 
 fn Reader.add_row(edit self, row: Row, layout: Layout, line: Int, has_joined_rows: Bool = false) {
   server: Text = match @server {
-    :absent => unnamed_title(@paste.unnamed.size)
+    :absent => {
+      edit table = @paste.unnamed[@paste.unnamed.size - 1]
+      if row.counts.any(count => count > 0) { table.has_uploads = true }
+      table.title
+    }
     :fresh(name) | :in_use(name, _) => name
     :after_prompt(_, _) | :in_doubt => return
-  }
-
-  if @server is :absent and row.counts.any(count => count > 0) {
-    @paste.unnamed[@paste.unnamed.size - 1].has_uploads = true
   }
 
   @paste.snapshots.push(Snapshot {

@@ -2,6 +2,7 @@
 import ../rules/bucket { Count }
 import ../rules/counters { Seconds }
 import ./origin { Origin }
+import ./unnamed { Unnamed }
 
 pub table Unit | symbol: Str | plural: Str    | nanos: Int {
   nanoseconds  | "ns"        | "nanoseconds"  | 1
@@ -61,12 +62,6 @@ pub data Problem { line: Int, message: Text }
 
 // Where a scraped histogram had lines that gave no snapshot. `stamp` is none if it was unreadable.
 pub data Gap { line: Int, stamp: Stamp? }
-
-// The lines of a table or CSV that has no name, whether or not they could be read.
-pub data Unnamed { heading: Int, is_csv: Bool, rows: List<Int> = [], has_uploads: Bool = false }
-
-// They're numbered from 1.
-pub fn unnamed_title(number: Int) -> Text { "server {number}" }
 
 pub data Paste {
   snapshots: List<Snapshot> = [],

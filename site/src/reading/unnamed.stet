@@ -1,33 +1,34 @@
-// Finds an unnamed table or CSV again after an edit, which may have changed its number or its
-// counts.
+// A table or CSV that has no name, and how it's found again after an edit, which may have changed
+// its number or its counts.
 import codec
 import sha256
 
-import ./snapshot { Unnamed, unnamed_title }
 import ./words { split_words }
 
-// It runs from line `first` to line `last`, counting from 0. Each line is kept as its words.
-data Table {
+// It runs from line `first` to line `last`, counting from 0. Its heading and rows are kept as their
+// words with one space between them, whether or not they could be read.
+pub type Unnamed {
+  pub readonly title: Text,
   first: Int,
   last: Int,
   is_csv: Bool,
-  has_uploads: Bool,
-  heading: List<Text>,
-  rows: List<List<Text>>,
+  heading: Text,
+  rows: List<Text> = [],
+  pub has_uploads: Bool = false,
 }
 
-fn Table.new(unnamed: Unnamed, lines: [Str]) -> Table {
-  Table {
-    first: unnamed.heading - 1,
-    last: (unnamed.rows.last() else unnamed.heading) - 1,
-    is_csv: unnamed.is_csv,
-    has_uploads: unnamed.has_uploads,
-    heading: words_in(lines[unnamed.heading - 1]),
-    rows: unnamed.rows.map(line => words_in(lines[line - 1])),
-  }
+// Its title has its number, which follows on from the `earlier` ones. `line` counts from 1.
+pub fn Unnamed.new(earlier: [Unnamed], heading: Str, line: Int, is_csv: Bool) -> Unnamed {
+  title = "server {earlier.size + 1}"
+  Unnamed { title, first: line - 1, last: line - 1, is_csv, heading: words_in(heading) }
 }
 
-fn words_in(line: Str) -> List<Text> { split_words(line.cut('#').0).map(word => Text(word)) }
+pub fn Unnamed.add_row(edit self, row: Str, line: Int) {
+  @rows.push(words_in(row))
+  @last = line - 1
+}
+
+fn words_in(line: Str) -> Text { split_words(line.cut('#').0).join(" ") }
 
 // No server's name has a "#".
 const gone = "#gone "
@@ -35,18 +36,17 @@ const gone = "#gone "
 pub fn is_gone(name: Str) -> Bool { name.starts_with(gone) }
 
 // What it goes by while it's out of the paste.
-fn Table.name_when_gone(self) -> Text {
-  gone + codec.hex(sha256.sha256(@rows.map(row => row.join(" ")).join("\n")))
-}
+fn Unnamed.name_when_gone(self) -> Text { gone + codec.hex(sha256.sha256(@rows.join("\n"))) }
 
 // Whether one could be the other with rows added or taken out, or with counts corrected.
-fn Table.resembles(self, other: Table) -> Bool {
+fn Unnamed.resembles(self, other: Unnamed) -> Bool {
   if @is_csv != other.is_csv or @rows.is_empty() or other.rows.is_empty() { return false }
   (own, others) = differing(@rows, other.rows)
   if own.is_empty() or others.is_empty() { return true }
   if own is [row] and others is [other_row] {
     // A CSV's row has its count three times.
-    (words, other_words) = differing(row, other_row)
+    (all_words, all_other_words) = (split_words(row), split_words(other_row))
+    (words, other_words) = differing(all_words, all_other_words)
     if max(words.size, other_words.size) <= (if @is_csv { 3 } else { 1 }) { return true }
   }
 
@@ -55,7 +55,9 @@ fn Table.resembles(self, other: Table) -> Bool {
   not @is_csv and busy.count(row => other_busy.has(row)) * 2 > min(busy.size, other_busy.size)
 }
 
-fn is_busy(row: List<Text>) -> Bool { row.any(word => (word.to_float() else 0.0) > 0.0) }
+fn is_busy(row: Text) -> Bool {
+  split_words(row).any(word => (word.to_float() else 0.0) > 0.0)
+}
 
 // What's left of each without what they both begin and end with.
 fn differing<T: Equal>(a: [T], b: [T]) -> ([T], [T]) {
@@ -66,8 +68,8 @@ fn differing<T: Equal>(a: [T], b: [T]) -> ([T], [T]) {
 
 // The unnamed tables before and after one edit. The maps and lists hold their positions.
 pub type Edit {
-  before: List<Table>,
-  after: List<Table>,
+  before: [Unnamed],
+  after: [Unnamed],
   // Where a heading is surely the same line, its table after the edit, and its table before.
   heading_after: Map<Int, Int> = Map(),
   heading_before: Map<Int, Int> = Map(),
@@ -79,13 +81,8 @@ pub type Edit {
 }
 
 pub fn Edit.new(old_text: Str, before: [Unnamed], new_text: Str, after: [Unnamed]) -> Edit {
-  (was, now) = (old_text.lines(), new_text.lines())
-  var change = Edit {
-    before: before.map(it => Table(it, was)),
-    after: after.map(it => Table(it, now)),
-  }
-
-  above = change.find_by_place(was, now)
+  var change = Edit { before, after }
+  above = change.find_by_place(old_text.lines(), new_text.lines())
   change.find_by_words()
   change.find_by_first_rows(above)
   change.note_changed()
@@ -122,7 +119,7 @@ fn Edit.find_by_words(edit self) {
   }
 }
 
-fn by_words(tables: [Table], except: Set<Int>) -> Map<List<List<Text>>, List<Int>> {
+fn by_words(tables: [Unnamed], except: Set<Int>) -> Map<List<Text>, List<Int>> {
   List
     .filled_by(tables.size, at => at)
     .filter(at => not except.has(at))
@@ -169,21 +166,15 @@ fn Edit.may_be_same(self, from: Int, to: Int) -> Bool {
 // name was out of use and is now another's.
 pub fn Edit.follow(self, name: Str) -> Text? {
   if is_gone(name) { return @follow_gone(name) }
-  if position_of(name, @before) is some(from) { return @follow_table(from) }
-  if position_of(name, @after) is none { name } else { none }
-}
-
-fn position_of(name: Str, tables: [Table]) -> Int? {
-  number = try (try name.cut(' ').1).to_int()
-  if 1 <= number <= tables.size and name == unnamed_title(number) { number - 1 } else { none }
+  if @before.find_where(it => it.title == name) is some(from) { return @follow_table(from) }
+  if @after.any(it => it.title == name) { none } else { name }
 }
 
 fn Edit.follow_table(self, from: Int) -> Text? {
-  if @found.get(from) is some(to) { return unnamed_title(to + 1) }
+  if @found.get(from) is some(to) { return @after[to].title }
   table = @before[from]
   match @changed_after.keys().filter(to => @may_be_same(from, to)) {
-    [to] if @changed_before.count((other, _) => @may_be_same(other, to)) == 1 =>
-      unnamed_title(to + 1)
+    [to] if @changed_before.count((other, _) => @may_be_same(other, to)) == 1 => @after[to].title
     // Only its counts could show that it has come back, so they have to be its own.
     [] if @before.count(it => it.rows == table.rows) == 1 => table.name_when_gone()
     else => none
@@ -199,7 +190,7 @@ fn Edit.follow_gone(self, name: Str) -> Text? {
   fresh = (@changed_after.keys() + mended.values()).filter(at => @after[at].has_uploads)
   match fresh.filter(at => @after[at].name_when_gone() == name) {
     [] => name
-    [to] if not @was_another(to) => unnamed_title(to + 1)
+    [to] if not @was_another(to) => @after[to].title
     else => none
   }
 }
