@@ -214,17 +214,18 @@ fn Reader.begin_csv(edit self, number: Int) {
   @table = :csv(OpenCsv { heading_line: number })
 }
 
-fn Reader.add_to_csv(edit self, row: CsvLine, line: Str, kind: LineKind) {
+fn Reader.add_to_csv(edit self, take row: CsvLine, line: Str, kind: LineKind) {
+  @note_lost(line, row.number)
+  is_last = row.is_last()
   may_be_server = kind == :stray and not row.has_all_cells() and @may_be_server_line(line)
   if edit @table is :csv(open) {
     open.lines.push(row)
 
     // What comes before a CSV's last row isn't the heading of what comes after.
-    open.may_have_server_line = (open.may_have_server_line or may_be_server) and not row.is_last()
+    open.may_have_server_line = (open.may_have_server_line or may_be_server) and not is_last
   }
 
-  @note_lost(line, row.number)
-  if row.is_last() { @end_csv() }
+  if is_last { @end_csv() }
 }
 
 fn Reader.end_csv(edit self) {

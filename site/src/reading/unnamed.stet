@@ -5,8 +5,8 @@ import sha256
 
 import ./words { split_words }
 
-// It runs from line `first` to line `last`, counting from 0. Its heading and rows are kept as their
-// words with one space between them, whether or not they could be read.
+// It runs from line `first` to line `last`, counting from 0. Its heading and rows are its lines,
+// whether or not they could be read.
 pub type Unnamed {
   pub readonly title: Text,
   first: Int,
@@ -20,12 +20,17 @@ pub type Unnamed {
 // Its title has its number, which follows on from the `earlier` ones. `line` counts from 1.
 pub fn Unnamed.new(earlier: [Unnamed], heading: Str, line: Int, is_csv: Bool) -> Unnamed {
   title = "server {earlier.size + 1}"
-  Unnamed { title, first: line - 1, last: line - 1, is_csv, heading: words_in(heading) }
+  Unnamed { title, first: line - 1, last: line - 1, is_csv, heading }
 }
 
 pub fn Unnamed.add_row(edit self, row: Str, line: Int) {
-  @rows.push(words_in(row))
+  @rows.push(row)
   @last = line - 1
+}
+
+// Spacing and comments make no difference to which table it is.
+fn Unnamed.with_just_words(self) -> Unnamed {
+  Unnamed { ..self, heading: words_in(@heading), rows: @rows.map(row => words_in(row)) }
 }
 
 fn words_in(line: Str) -> Text { split_words(line.cut('#').0).join(" ") }
@@ -68,8 +73,8 @@ fn differing<T: Equal>(a: [T], b: [T]) -> ([T], [T]) {
 
 // The unnamed tables before and after one edit. The maps and lists hold their positions.
 pub type Edit {
-  before: [Unnamed],
-  after: [Unnamed],
+  before: List<Unnamed>,
+  after: List<Unnamed>,
   // Where a heading is surely the same line, its table after the edit, and its table before.
   heading_after: Map<Int, Int> = Map(),
   heading_before: Map<Int, Int> = Map(),
@@ -81,7 +86,11 @@ pub type Edit {
 }
 
 pub fn Edit.new(old_text: Str, before: [Unnamed], new_text: Str, after: [Unnamed]) -> Edit {
-  var change = Edit { before, after }
+  var change = Edit {
+    before: before.map(it => it.with_just_words()),
+    after: after.map(it => it.with_just_words()),
+  }
+
   above = change.find_by_place(old_text.lines(), new_text.lines())
   change.find_by_words()
   change.find_by_first_rows(above)
