@@ -56,6 +56,7 @@ pub data LostLine { origin: Origin, has_all_labels: Bool, stamp: Stamp }
 
 // Returns none if it doesn't seem to be a bucket's line.
 pub fn read_lost_line(line: Str, heading: Str) -> LostLine? {
+  if not line.contains("_bucket") { return none }
   var scanner = scan.new(line), labels = Map<Text, Text>(), name = ""
   while not name.ends_with("_bucket") {
     _ = scanner.eat_until_one_of(name_bytes)

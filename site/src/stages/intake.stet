@@ -43,7 +43,8 @@ pub fn take_in(paste: Paste, choices: AllChoices, ticks: Ticks) -> Intake {
   unticked = unticked_steps(others, edit found)
 
   servers = Set.of(counted.map(it => Text(it.server)) + others.map(it => Text(it.server))).keys()
-  problems = (paste.problems + found).sorted_by(problem => problem.line)
+  var problems = paste.problems + found
+  problems.sort_by(problem => problem.line)
   Intake { servers, sources, problems, selection, unticked }
 }
 
