@@ -109,22 +109,22 @@ pub proof fn a_group_is_as_if_alone(
 ) {
   require 0 <= group < groups
   claim if pool(all, window) returns buckets
-      and split(buckets, group_of, groups) returns divided
+      and split(buckets, group_of, groups) returns parts
       and alone(all, group_of, group) returns switched
       and pool(switched, window) returns left {
-    have_same_answer(divided[group], left, share, target)
+    have_same_answer(parts[group], left, share, target)
   }
 
   if pool(all, window) returns buckets
-      and split(buckets, group_of, groups) returns divided
+      and split(buckets, group_of, groups) returns parts
       and alone(all, group_of, group) returns switched
       and pool(switched, window) returns left {
     others_are_emptied(all, switched, buckets, left, window, group_of, group, all.size)
-    prove every time: Int { agree_at(divided[group], left, time) } by {
-      same_counts(divided[group], left, buckets, group_of, group, time)
+    prove every time: Int { agree_at(parts[group], left, time) } by {
+      same_counts(parts[group], left, buckets, group_of, group, time)
     }
 
-    same_counts_give_same_answer(divided[group], left, share, target)
+    same_counts_give_same_answer(parts[group], left, share, target)
   }
 }
 
