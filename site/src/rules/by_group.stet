@@ -15,10 +15,10 @@ pub fn split(buckets: [Bucket], group_of: [Int], groups: Size) -> List<List<Buck
 
   claim result.sum(own => own.sum(it => it.count)) == buckets.sum(it => it.count)
 
-  var divided = List.filled(groups, List<Bucket>())
-  for bucket in buckets { divided[group_of[bucket.series]].push(bucket) }
+  var parts = List.filled(groups, List<Bucket>())
+  for bucket in buckets { parts[group_of[bucket.series]].push(bucket) }
 
-  divided
+  parts
 }
 
 // Switches off every series that's in another group.
@@ -98,7 +98,7 @@ pub proof fn adding_up_changes_no_answer(
 }
 
 // A group's range and verdicts are those that switching off every other group's series gives.
-pub proof fn a_group_is_as_if_alone(
+pub proof fn a_part_is_as_if_alone(
   all: [Series],
   window: TimeWindow,
   group_of: [Int],
